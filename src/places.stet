@@ -1,0 +1,38 @@
+// The routes for places and travel times.
+import error
+import json { Json }
+import server/http { Request, Response, Staff }
+import server/verbs { Verbs }
+import ./harbor { Code, Name, PlaceDetails, PlaceError, TravelMinutes }
+import ./state { database }
+
+pub fn add_routes(edit router: http.Router<Text>) { router.write("PUT /places/:code", put) }
+
+data PlaceBody is Json {
+  name: Name,
+  gate: Code? = none,
+  minutes_to: Map<Text, TravelMinutes> = Map(),
+  minutes_from: Map<Text, TravelMinutes> = Map(),
+}
+
+fn put(caller: Staff<Text>, request: Request, code: Code, body: PlaceBody) -> Response {
+  PlaceBody { name, gate, minutes_to, minutes_from } = body
+  database.write(request, caller, (state, _) => {
+    var places = state.harbor()
+    places.put(code, PlaceDetails { name, gate, minutes_to, minutes_from }) catch e {
+      fail refusal(e)
+    }
+
+    for id, place in places.places { state.places.put(id, place) }
+    http.empty(204)
+  })
+}
+
+fn refusal(problem: PlaceError) -> error.Error {
+  match problem {
+    :unknown_place => error.bad_request("A time isn't to another known place.", code: "{problem}")
+    :missing_travel_time =>
+      error.bad_request("Give a time to every other place.", code: "{problem}")
+    :too_many_places => error.conflict("There are too many places.", code: "{problem}")
+  }
+}
