@@ -10,12 +10,14 @@ import server/http
 import server/members
 import server/saved_state
 import ./accounts
-import ./places
+import ./fleet_routes
+import ./place_routes
 import ./state { coordinator_role, database }
 
 fn add_routes(edit router: http.Router<Text>) {
   accounts.add_routes(edit router)
-  places.add_routes(edit router)
+  place_routes.add_routes(edit router)
+  fleet_routes.add_routes(edit router)
   router.health("/healthz", () => true)
 }
 

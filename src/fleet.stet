@@ -1,0 +1,25 @@
+// The mission's vans, and its volunteer drivers with their gate passes.
+import json { Json }
+import ./harbor { Code }
+
+// Passenger seats, or the people in a party.
+pub type People = Int where 1 <= it <= 60
+
+pub data Shift is Json { from: Moment, until: Moment } where from < until
+
+// A van is only planned during its shifts, so one with none is off the road.
+pub data Van { seats: People, shifts: List<Shift> }
+
+pub fn Van.shift_at(self, time: Moment) -> Shift? {
+  @shifts.filter(shift => shift.from <= time < shift.until).max_by(shift => shift.until)
+}
+
+pub data Pass is Json { gate: Code, valid_until: Moment }
+
+pub data Driver { name: Text, passes: List<Pass> }
+
+pub fn Driver.may_enter(self, gate: Str, time: Moment) -> Bool {
+  claim result == any pass in @passes { pass.gate == gate and time <= pass.valid_until }
+
+  @passes.any(pass => pass.gate == gate and time <= pass.valid_until)
+}

@@ -1,0 +1,74 @@
+// The routes by which a coordinator keeps the lists of vans and drivers.
+import error
+import json { Json }
+import server/http { Request, Response, Staff }
+import server/verbs { Verbs }
+import ./fleet { Driver, Pass, People, Shift, Van }
+import ./harbor { Code }
+import ./state { database }
+
+const max_vans = 20
+const max_drivers = 500
+
+pub fn add_routes(edit router: http.Router<Text>) {
+  router.read("GET /vans", list_vans)
+  router.write("PUT /vans/:code", put_van)
+  router.read("GET /drivers", list_drivers)
+  router.write("PUT /drivers/:name", put_driver)
+  router.write("DELETE /drivers/:name", remove_driver)
+}
+
+data VanView is Json { code: Text, seats: Int, shifts: List<Shift> }
+data VanList is Json { vans: List<VanView> }
+
+fn list_vans(_: Staff<Text>, request: Request) -> VanList {
+  database.read(request, state => {
+    vans = state.vans.all().to_list()
+    VanList {
+      vans: vans.map(((code, van)) => VanView { code, seats: van.seats, shifts: van.shifts }),
+    }
+  })
+}
+
+type Shifts = List<Shift> where it.size <= 100
+data VanBody is Json { seats: People, shifts: Shifts }
+
+fn put_van(caller: Staff<Text>, request: Request, code: Code, body: VanBody) -> Response {
+  database.write(request, caller, (state, _) => {
+    state.vans.put(code, Van { seats: body.seats, shifts: body.shifts })
+    if state.vans.size() > max_vans { fail error.conflict(code: "too_many_vans") }
+    http.empty(204)
+  })
+}
+
+data DriverView is Json { name: Text, passes: List<Pass> }
+data DriverList is Json { drivers: List<DriverView> }
+
+fn list_drivers(_: Staff<Text>, request: Request) -> DriverList {
+  database.read(request, state => {
+    drivers = state.drivers.all().values().sorted_by(driver => driver.name[..])
+    DriverList { drivers: drivers.map(each => DriverView { name: each.name, passes: each.passes }) }
+  })
+}
+
+type Passes = List<Pass> where it.size <= 30
+data DriverBody is Json { passes: Passes }
+
+// A volunteer joins like anyone else, and becomes a driver when a coordinator records their passes.
+fn put_driver(caller: Staff<Text>, request: Request, name: Str, body: DriverBody) -> Response {
+  database.write(request, caller, (state, tx) => {
+    member = error.found(tx.members.by_name(name))
+    state.drivers.put(member.id, Driver { name: member.name, passes: body.passes })
+    if state.drivers.size() > max_drivers { fail error.conflict(code: "too_many_drivers") }
+    http.empty(204)
+  })
+}
+
+fn remove_driver(caller: Staff<Text>, request: Request, name: Str) -> Response {
+  database.write(request, caller, (state, tx) => {
+    member = error.found(tx.members.by_name(name))
+    if not state.drivers.has(member.id) { fail error.not_found() }
+    state.drivers.remove(member.id)
+    http.empty(204)
+  })
+}
