@@ -12,12 +12,14 @@ import server/saved_state
 import ./accounts
 import ./fleet_routes
 import ./place_routes
+import ./ship_routes
 import ./state { coordinator_role, database }
 
 fn add_routes(edit router: http.Router<Text>) {
   accounts.add_routes(edit router)
   place_routes.add_routes(edit router)
   fleet_routes.add_routes(edit router)
+  ship_routes.add_routes(edit router)
   router.health("/healthz", () => true)
 }
 

@@ -1,12 +1,35 @@
 // The routes for places and travel times.
 import error
 import json { Json }
-import server/http { Request, Response, Staff }
+import server/http { Request, Response, SignedIn, Staff }
 import server/verbs { Verbs }
 import ./harbor { Code, Name, PlaceDetails, PlaceError, TravelMinutes }
 import ./state { database }
 
-pub fn add_routes(edit router: http.Router<Text>) { router.write("PUT /places/:code", put) }
+pub fn add_routes(edit router: http.Router<Text>) {
+  router.read("GET /places", list)
+  router.write("PUT /places/:code", put)
+}
+
+data PlaceView is Json { code: Text, name: Text, gate: Text?, minutes_to: Map<Text, Int> }
+data PlaceList is Json { places: List<PlaceView> }
+
+fn list(_: SignedIn<Text>, request: Request) -> PlaceList {
+  database.read(request, state => {
+    known = state.harbor()
+    var places = List<PlaceView>()
+    for id, place in known.places {
+      var minutes_to = Map<Text, Int>()
+      for other, minutes in place.minutes_to {
+        if other != id { minutes_to[known.places[other].code] = minutes }
+      }
+
+      places.push(PlaceView { code: place.code, name: place.name, gate: place.gate, minutes_to })
+    }
+
+    PlaceList { places }
+  })
+}
 
 data PlaceBody is Json {
   name: Name,

@@ -13,5 +13,6 @@ test "only a coordinator adds a place, and it needs a time to every other" {
     kill()
     start([])
     expect cora.put("/places/market", mall).text_at("error") == "missing_travel_time"
+    expect log_in("ann").get("/places").json_at("places.0.minutes_to") == `{"mall":10}`
   })
 }

@@ -3,11 +3,13 @@ import server/saved_state { Tx }
 import server/store
 import ./fleet { Driver, Van }
 import ./harbor { Harbor, Place }
+import ./ship { Ship }
 
 pub type State {
   pub places: store.Table<Int, Place> = store.Table(),
   pub vans: store.Table<Text, Van> = store.Table(),        // by code
   pub drivers: store.Table<Text, Driver> = store.Table(),  // by member id
+  pub ships: store.Table<Text, Ship> = store.Table(),
 }
 
 pub State is store.Tables
@@ -24,11 +26,12 @@ pub State is saved_state.Stored {
 
   fn rules(before: State, after: State, edit tx: Tx) {
     // A new table won't compile until it's listed here.
-    State { places, vans, drivers } = after
+    State { places, vans, drivers, ships } = after
 
     is_setup_unchanged = places.all_changes(before.places, (_, _, _) => false)
       and vans.all_changes(before.vans, (_, _, _) => false)
       and drivers.all_changes(before.drivers, (_, _, _) => false)
+      and ships.all_changes(before.ships, (_, _, _) => false)
     tx.guard_rule(
       "only a coordinator changes the setup",
       is_setup_unchanged or tx.role >= coordinator_role,
