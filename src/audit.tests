@@ -1,0 +1,72 @@
+// The planner never breaks these rules, so only these tests would notice if one were weakened.
+import ./sample { at, driver, mall, north_quay, party, port, south_quay, van }
+
+fn stop(kind: StopKind, time: Moment) -> Stop {
+  place = if kind.is_at_ship { north_quay } else { mall }
+  Stop { ride: "a", kind, place, people: 4, at: time, promised: time }
+}
+
+// Starts from a sound plan, in which four people go to the mall at 10:00 and are back at 14:00.
+fn is_sound_after(change: fn(edit World, edit List<Trip>)) -> Bool {
+  var world = port()
+  world.parties["a"] = party(4, at(10), at(14))
+  out = [stop(:leave_ship, at(10)), stop(:reach_shore, at(10, 20))]
+  back = [stop(:leave_shore, at(13, 40)), stop(:reach_ship, at(14))]
+  var trips: List<Trip> = [
+    Trip {
+      number: 1,
+      van: "blue",
+      driver: "dan",
+      departs_at: at(9, 45),
+      ends_at: at(10, 30),
+      stops: out,
+    },
+    Trip { number: 2, van: "blue", departs_at: at(13, 30), ends_at: at(14, 15), stops: back },
+  ]
+
+  change(edit world, edit trips)
+  has_timely_returns(world, trips)
+    and has_enough_seats(world, trips)
+    and can_be_driven(world, trips)
+    and has_passes(world, trips)
+    and matches_parties(world, trips)
+}
+
+test "a plan may use every seat and every minute" {
+  expect is_sound_after((world, _) => world.vans["blue"] = van(4))
+}
+
+test "a return can't be missing, late, to another berth, or without a pickup" {
+  expect not is_sound_after((_, trips) => trips.truncate(1))
+  expect not is_sound_after((world, _) => world.parties["a"] = party(4, at(10), at(13, 59)))
+  expect not is_sound_after((_, trips) => trips[1].stops[1].place = south_quay)
+  expect not is_sound_after((_, trips) => { _ = trips[1].stops.remove(0) })
+}
+
+test "a party isn't fetched before it's ready, or before its stay is over" {
+  expect not is_sound_after((world, _) => world.parties["a"] = party(4, at(10, 1), at(14)))
+  expect not is_sound_after((world, _) => {
+    world.parties["a"] = Party { ..party(4, at(10), at(14)), stay: 4h }
+  })
+}
+
+test "a van can't be overfilled, even by miscounting" {
+  expect not is_sound_after((world, _) => world.vans["blue"] = van(3))
+  expect not is_sound_after((world, _) => world.parties["a"] = party(9, at(10), at(14)))
+  expect not is_sound_after((_, trips) => trips[0].aboard = -1)
+}
+
+test "a van can't beat the table, or be in two places" {
+  expect not is_sound_after((_, trips) => trips[0].departs_at = at(9, 46))
+  expect not is_sound_after((_, trips) => trips[0].stops[1].at = at(10, 19))
+  expect not is_sound_after((_, trips) => trips[0].ends_at = at(10, 29))
+  expect not is_sound_after((_, trips) => trips[0].ends_at = at(13, 31))
+}
+
+test "a driver can't hold a trip without its pass, or two at once" {
+  expect not is_sound_after((world, _) => world.drivers["dan"] = driver(["south"]))
+  expect not is_sound_after((world, trips) => {
+    world.vans["red"] = van(8)
+    trips[1] = Trip { ..trips[1], van: "red", driver: "dan", departs_at: at(10) }
+  })
+}

@@ -1,0 +1,57 @@
+// A small port for the planner's tests. Its clock starts at 08:00.
+import ./fleet { Driver, Pass, People, Shift, Van }
+import ./harbor { Harbor, PlaceDetails, PlaceId }
+import ./world { Party, World }
+
+pub const mall: PlaceId = 1
+pub const north_quay: PlaceId = 2
+pub const south_quay: PlaceId = 3
+
+// A time of day, as in `at(9, 30)`.
+pub fn at(hour: Int, minute: Int = 0) -> Moment { Moment.epoch() + 1h * hour + 1m * minute }
+
+pub fn van(seats: People) -> Van {
+  Van { seats, shifts: [Shift { from: at(8), until: at(22) }] }
+}
+
+pub fn driver(gates: [Str]) -> Driver {
+  Driver { name: "driver", passes: gates.map(gate => Pass { gate, valid_until: at(48) }) }
+}
+
+// It has one van, with 8 seats, and one driver, who has both passes.
+pub fn port() -> World {
+  var harbor = Harbor([])
+  harbor.put("mall", PlaceDetails { name: "Mall", minutes_to: Map.of_pairs([("center", 10)]) })
+  harbor.put("north-quay", PlaceDetails {
+    name: "North Quay",
+    gate: "north",
+    minutes_to: Map.of_pairs([("center", 15), ("mall", 20)]),
+  })
+
+  harbor.put("south-quay", PlaceDetails {
+    name: "South Quay",
+    gate: "south",
+    minutes_to: Map.of_pairs([("center", 15), ("mall", 20), ("north-quay", 5)]),
+  })
+
+  World {
+    now: at(8),
+    harbor,
+    vans: Map.of_pairs([("blue", van(8))]),
+    drivers: Map.of_pairs([("dan", driver(["north", "south"]))]),
+    parties: Map(),
+  }
+}
+
+// A party at the north quay that wants at least half an hour at the mall.
+pub fn party(people: People, ready_at: Moment, deadline: Moment) -> Party {
+  Party {
+    people,
+    berth: north_quay,
+    destination: mall,
+    ready_at,
+    stay: 30m,
+    deadline,
+    progress: :on_ship,
+  }
+}

@@ -1,0 +1,72 @@
+// A trip is one outing of a van, from the center and back to it.
+import ./fleet { Driver, People }
+import ./harbor { Harbor, PlaceId, center }
+
+// The four stops of a ride, in order.
+pub table StopKind | is_pickup: Bool | is_at_ship: Bool {
+  leave_ship       | true            | true
+  reach_shore      | false           | false
+  leave_shore      | true            | false
+  reach_ship       | false           | true
+}
+
+// One party gets in or out at each stop, so several in a row may have the same place and time.
+pub data Stop {
+  ride: Text,
+  kind: StopKind,
+  place: PlaceId,
+  people: People,
+  at: Moment,
+  promised: Moment,  // the time that it had when it was put on this trip
+}
+
+// What the stop adds to the number of passengers.
+pub fn Stop.boarding(self) -> Int {
+  if @kind.is_pickup { @people } else { -@people }
+}
+
+pub data Position { place: PlaceId, at: Moment }
+
+// A running trip has the next place and time from which its van can be sent somewhere.
+pub type Phase = planned | running(Position) | heading_home
+
+pub data Trip {
+  number: Int,
+  van: Text,
+  driver: Text? = none,  // the member who has claimed it
+  phase: Phase = :planned,
+  departs_at: Moment,
+  ends_at: Moment,
+  aboard: Int = 0,    // the passengers who are in the van now
+  stops: List<Stop>,  // those that haven't been reported yet
+}
+
+// Where the drive to the first of its stops begins.
+pub fn Trip.start(self) -> Position {
+  match @phase {
+    :planned => Position { place: center, at: @departs_at }
+    :running(position) => position
+    :heading_home => Position { place: center, at: @ends_at }
+  }
+}
+
+pub fn Trip.shares_van_or_driver(self, other: Trip) -> Bool {
+  @van == other.van or (@driver is not none and @driver == other.driver)
+}
+
+pub fn Trip.clashes_with(self, other: Trip) -> Bool {
+  @departs_at < other.ends_at and other.departs_at < @ends_at and @shares_van_or_driver(other)
+}
+
+// Whether the driver has a pass for each gate, at the time that the trip stops there.
+pub fn Trip.is_open_to(self, driver: Driver, harbor: Harbor) -> Bool {
+  claim result == every stop in @stops {
+    if harbor.places.get(stop.place)?.gate is some(gate) {
+      any pass in driver.passes { pass.gate == gate and stop.at <= pass.valid_until }
+    }
+  }
+
+  @stops.all(
+    stop => harbor.places[stop.place].gate is not some(gate) or driver.may_enter(gate, stop.at)
+  )
+}

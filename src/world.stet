@@ -1,0 +1,35 @@
+// All that the planner knows, as one plain value.
+import ./fleet { Driver, People, Van }
+import ./harbor { Harbor, PlaceId }
+
+pub type Progress = on_ship | riding_out | ashore | riding_back
+
+// The people of one ride that hasn't ended.
+pub data Party {
+  people: People,
+  berth: PlaceId,
+  destination: PlaceId,
+  ready_at: Moment,  // for its next pickup
+  stay: Duration,    // the least time at the destination that's worth going for
+  deadline: Moment,
+  progress: Progress,
+}
+
+// A party counts as ashore from when it leaves its ship until it's back, even while it's in a van.
+pub fn Party.has_left(self) -> Bool { @progress is not :on_ship }
+
+pub data World {
+  now: Moment,
+  harbor: Harbor,
+  vans: Map<Text, Van>,        // by code
+  drivers: Map<Text, Driver>,  // by member id
+  parties: Map<Text, Party>,   // by ride id, in the order that they asked
+}
+
+pub fn World.party(self, ride: Str) -> read Party {
+  @parties.get(ride) else panic("only open rides are planned")
+}
+
+pub fn World.van(self, code: Str) -> read Van {
+  @vans.get(code) else panic("vans are never removed")
+}
