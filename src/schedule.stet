@@ -1,0 +1,90 @@
+// Every trip that hasn't ended, and the slots in which a van could take on more.
+import ./harbor { center }
+import ./trip { Position, StopKind, Trip }
+import ./world { World }
+
+// A trip is planned at least this long before it departs, so that a driver can claim it.
+const notice = 10m
+
+// The trips are in the order that they depart.
+pub data Schedule { trips: List<Trip> = [], last_number: Int = 0 }
+
+// Adds a trip, or replaces the one with its number.
+pub fn Schedule.put(edit self, take trip: Trip) {
+  @last_number = max(@last_number, trip.number)
+  @trips.retain(other => other.number != trip.number)
+  at = @trips.partition_point(other => other.departs_at <= trip.departs_at)
+  @trips.insert(at, trip)
+}
+
+// When each of a ride's stops is planned.
+pub data Itinerary { times: [Moment?; 4] = [none; 4] }
+
+pub fn Itinerary.at(self, kind: StopKind) -> Moment? { @times[Int(kind)] }
+
+pub data Itineraries { by_ride: Map<Text, Itinerary> }
+
+pub fn Itineraries.at(self, ride: Str, kind: StopKind) -> Moment? {
+  (try @by_ride.get(ride)).at(kind)
+}
+
+pub fn Schedule.itineraries(self) -> Itineraries {
+  var by_ride = Map<Text, Itinerary>()
+  for trip in @trips {
+    for stop in trip.stops {
+      by_ride.get_or_insert(stop.ride, Itinerary {}).times[Int(stop.kind)] = stop.at
+    }
+  }
+
+  Itineraries { by_ride }
+}
+
+// A time when a van is free for one trip. That's the one at `position` in the schedule, which may
+// grow to fill the slot, or else a new one.
+pub data Slot { van: Text, position: Size?, start: Position, end_by: Moment, shift_end: Moment }
+
+pub fn Schedule.slots(self, world: World) -> List<Slot> {
+  var slots = List<Slot>()
+  for code, van in world.vans {
+    var free_at = world.now + notice
+    for position, trip in @trips {
+      if trip.van != code { continue }
+      add_gaps(edit slots, world, code, free_at, trip.departs_at)
+      free_at = max(free_at, trip.ends_at)
+      if trip.phase is not :heading_home and van.shift_at(trip.departs_at) is not none {
+        slots.push(@slot_of(world, position))
+      }
+    }
+
+    add_gaps(edit slots, world, code, free_at, world.now + forever)
+  }
+
+  slots
+}
+
+fn add_gaps(edit slots: List<Slot>, world: World, van: Str, from: Moment, until: Moment) {
+  for shift in world.van(van).shifts {
+    start = Position { place: center, at: max(from, shift.from) }
+    if start.at < min(until, shift.until) {
+      slots.push(Slot { van, position: none, start, end_by: until, shift_end: shift.until })
+    }
+  }
+}
+
+// How far a trip can grow before it meets another that has its van or its driver.
+pub fn Schedule.slot_of(self, world: World, position: Size) -> Slot {
+  trip = @trips[position]
+  shift = world.van(trip.van).shift_at(trip.departs_at)
+  var start = trip.start()
+
+  // A driver who has claimed a trip isn't asked to come any earlier.
+  if trip.phase is :planned and trip.driver is none and shift is some(hours) {
+    before = @trips[..position].last_where(other => other.van == trip.van)
+    start.at =
+      min(start.at, max(max(world.now + notice, hours.from), before?.ends_at else world.now))
+  }
+
+  next = @trips[position + 1..].first_where(other => other.shares_van_or_driver(trip))
+  end_by = next?.departs_at else world.now + forever
+  Slot { van: trip.van, position, start, end_by, shift_end: shift?.until else trip.ends_at }
+}
