@@ -1,5 +1,5 @@
 // The planner never breaks these rules, so only these tests would notice if one were weakened.
-import ./sample { at, driver, mall, north_quay, party, port, south_quay, van }
+import ./sample { at, driver, is_sound, mall, north_quay, party, port, south_quay, van }
 
 fn stop(kind: StopKind, time: Moment) -> Stop {
   place = if kind.is_at_ship { north_quay } else { mall }
@@ -25,11 +25,7 @@ fn is_sound_after(change: fn(edit World, edit List<Trip>)) -> Bool {
   ]
 
   change(edit world, edit trips)
-  has_timely_returns(world, trips)
-    and has_enough_seats(world, trips)
-    and can_be_driven(world, trips)
-    and has_passes(world, trips)
-    and matches_parties(world, trips)
+  is_sound(world, trips)
 }
 
 test "a plan may use every seat and every minute" {

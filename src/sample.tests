@@ -1,6 +1,10 @@
 // A small port for the planner's tests. Its clock starts at 08:00.
+import ./audit
+import ./booking
 import ./fleet { Driver, Pass, People, Shift, Van }
 import ./harbor { Harbor, PlaceDetails, PlaceId }
+import ./schedule { Schedule }
+import ./trip { StopKind, Trip }
 import ./world { Party, World }
 
 pub const mall: PlaceId = 1
@@ -54,4 +58,30 @@ pub fn party(people: People, ready_at: Moment, deadline: Moment) -> Party {
     deadline,
     progress: :on_ship,
   }
+}
+
+pub fn is_sound(world: World, trips: [Trip]) -> Bool {
+  audit.has_timely_returns(world, trips)
+    and audit.has_enough_seats(world, trips)
+    and audit.can_be_driven(world, trips)
+    and audit.has_passes(world, trips)
+    and audit.matches_parties(world, trips)
+}
+
+// Returns whether the party was accepted.
+pub fn book(edit world: World, edit schedule: Schedule, ride: Str, take party: Party) -> Bool {
+  world.parties[ride] = party
+  booked = booking.with_round_trip(world, schedule, ride) else {
+    _ = world.parties.swap_remove(ride)
+    return false
+  }
+
+  schedule = booked
+  expect is_sound(world, schedule.trips)
+  true
+}
+
+// The times of the stops that a ride has left.
+pub fn times_of(schedule: Schedule, ride: Str) -> List<Moment> {
+  StopKind.all.filter_map(kind => schedule.itineraries().at(ride, kind))
 }

@@ -70,3 +70,11 @@ pub fn Trip.is_open_to(self, driver: Driver, harbor: Harbor) -> Bool {
     stop => harbor.places[stop.place].gate is not some(gate) or driver.may_enter(gate, stop.at)
   )
 }
+
+// `times` has one for each stop, and then one for the end of the trip.
+pub fn Trip.set_times(edit self, times: [Moment]) {
+  require times.size == @stops.size + 1
+
+  for i, edit stop in @stops { stop.at = times[i] }
+  @ends_at = times[times.size - 1]
+}

@@ -1,6 +1,7 @@
 // All that the planner knows, as one plain value.
 import ./fleet { Driver, People, Van }
 import ./harbor { Harbor, PlaceId }
+import ./trip { StopKind, Trip }
 
 pub type Progress = on_ship | riding_out | ashore | riding_back
 
@@ -18,6 +19,10 @@ pub data Party {
 // A party counts as ashore from when it leaves its ship until it's back, even while it's in a van.
 pub fn Party.has_left(self) -> Bool { @progress is not :on_ship }
 
+pub fn Party.place_of(self, kind: StopKind) -> PlaceId {
+  if kind.is_at_ship { @berth } else { @destination }
+}
+
 pub data World {
   now: Moment,
   harbor: Harbor,
@@ -32,4 +37,10 @@ pub fn World.party(self, ride: Str) -> read Party {
 
 pub fn World.van(self, code: Str) -> read Van {
   @vans.get(code) else panic("vans are never removed")
+}
+
+// Whether the trip's driver has its passes, or if it's unclaimed, whether any driver does.
+pub fn World.has_driver_for(self, trip: Trip) -> Bool {
+  id = trip.driver else return @drivers.any((_, driver) => trip.is_open_to(driver, @harbor))
+  @drivers.get(id) is some(driver) and trip.is_open_to(driver, @harbor)
 }

@@ -1,0 +1,38 @@
+// Puts a party on the schedule, without spoiling the plans of those who are on it.
+import ./pooling { Leg, Purpose }
+import ./schedule { Schedule }
+import ./world { World }
+
+// Returns the schedule with both legs of a ride, or none if it can't have both.
+pub fn with_round_trip(world: World, schedule: Schedule, ride: Str) -> Schedule? {
+  party = world.party(ride)
+  leg = Leg { ride, party, purpose: :outward, ready_at: party.ready_at }
+  options = pooling.options(world, schedule, leg)
+
+  // The cheapest way out may be too late for any return, so then try the quickest.
+  for ordered in [options, options.sorted_by(option => option.arrives_at())] {
+    for option in ordered {
+      trip = option.to_trip(world, schedule, leg) else continue
+      var outward = copy schedule
+      outward.put(trip)
+      if add_return(world, edit outward, ride, :back) { return outward }
+      break
+    }
+  }
+
+  none
+}
+
+// Gives a return to a party that has none. Returns false, and changes nothing, if none fits.
+pub fn add_return(world: World, edit schedule: Schedule, ride: Str, purpose: Purpose) -> Bool {
+  party = world.party(ride)
+  arrives_at = schedule.itineraries().at(ride, :reach_shore)
+  ready_at = if arrives_at is some(time) { time + party.stay } else { party.ready_at }
+  leg = Leg { ride, party, purpose, ready_at }
+  for option in pooling.options(world, schedule, leg) {
+    schedule.put(option.to_trip(world, schedule, leg) else continue)
+    return true
+  }
+
+  false
+}

@@ -1,0 +1,88 @@
+import ./sample { at, book, driver, is_sound, party, port, south_quay, times_of, van }
+import ./world { Party }
+
+test "a party leaves when it's ready, and is back 15 minutes before its deadline" {
+  var world = port(), schedule = Schedule {}
+  expect book(edit world, edit schedule, "a", party(4, at(10), at(14)))
+  expect times_of(schedule, "a") == [at(10), at(10, 20), at(13, 25), at(13, 45)]
+  expect schedule.trips.map(trip => (trip.departs_at, trip.ends_at))
+    == [(at(9, 45), at(10, 30)), (at(13, 15), at(14))]
+}
+
+test "a ride is accepted if its return just meets the deadline, and not a minute less" {
+  var world = port(), schedule = Schedule {}
+  expect not book(edit world, edit schedule, "a", party(4, at(10), at(11, 9)))
+  expect book(edit world, edit schedule, "a", party(4, at(10), at(11, 10)))
+  expect schedule.trips.size == 1  // The van waits at the mall.
+}
+
+test "there's no ride out if the van is off the road before it could bring them back" {
+  var world = port(), schedule = Schedule {}
+  expect not book(edit world, edit schedule, "a", party(4, at(21), at(24)))
+  expect schedule.trips.is_empty()
+}
+
+test "parties from two ships share a van both ways" {
+  var world = port(), schedule = Schedule {}
+  expect book(edit world, edit schedule, "a", party(4, at(10), at(14)))
+  expect book(edit world, edit schedule, "b", Party {
+    ..party(4, at(10, 5), at(14, 10)),
+    berth: south_quay,
+  })
+
+  expect schedule.trips.size == 2
+  expect times_of(schedule, "a") == [at(10), at(10, 25), at(13, 25), at(13, 45)]
+  expect times_of(schedule, "b") == [at(10, 5), at(10, 25), at(13, 25), at(13, 50)]
+}
+
+test "a party that doesn't fit beside another waits for the van to come back" {
+  var world = port(), schedule = Schedule {}
+  expect not book(edit world, edit schedule, "crowd", party(9, at(10), at(14)))
+  expect book(edit world, edit schedule, "a", party(5, at(10), at(14)))
+  expect book(edit world, edit schedule, "b", party(4, at(10), at(14)))
+  expect times_of(schedule, "b")[0] == at(10, 40)
+}
+
+test "a seat is used again once its passenger is out" {
+  var world = port(), schedule = Schedule {}
+  expect book(edit world, edit schedule, "a", party(8, at(8, 30), at(11)))
+  expect book(edit world, edit schedule, "b", party(8, at(10, 45), at(14)))
+  expect schedule.trips[1].stops.map(stop => stop.ride) == ["a", "a", "b", "b"]
+}
+
+test "gates are only pooled if one driver has both passes" {
+  var world = port(), schedule = Schedule {}
+  world.vans["red"] = van(8)
+  world.drivers = Map.of_pairs([("dan", driver(["north"]))])
+  southern = Party { ..party(2, at(10), at(14)), berth: south_quay }
+  expect book(edit world, edit schedule, "a", party(2, at(10), at(14)))
+  expect not book(edit world, edit schedule, "b", southern)
+
+  world.drivers["eve"] = driver(["south"])
+  expect book(edit world, edit schedule, "b", southern)
+  expect schedule.trips.size == 4
+}
+
+type Minutes = Int where 0 <= it <= 600
+type Size8 = Int where 1 <= it <= 8
+
+// The other van may get any amount of work, but "spare" is only put on the road for the last party.
+test "a ride is never refused while a van is free to make it directly" (
+  others: List<(Size8, Minutes, Minutes)>,
+  people: Size8,
+  ready: Minutes,
+  slack: Minutes,
+) {
+  var world = port(), schedule = Schedule {}
+  for i, (size, from, length) in others.first_items(12) {
+    _ = book(edit world, edit schedule, "{i}", party(size, at(8, from), at(9, from + length)))
+  }
+
+  world.vans["spare"] = van(8)
+  expect book(
+    edit world,
+    edit schedule,
+    "last",
+    party(people, at(8, 25 + ready), at(9, 35 + ready + slack)),
+  )
+}

@@ -1,0 +1,187 @@
+// Finds the ways to fit one leg of a ride into the schedule, on a trip of its own or a shared one.
+import ./harbor { PlaceId, center }
+import ./schedule { Itineraries, Schedule, Slot }
+import ./timetable { Visit }
+import ./trip { Stop, StopKind, Trip }
+import ./world { Party, World }
+
+// Pooling makes no pickup later than this after the time that was promised.
+pub const max_delay = 20m
+
+// A return aims to be this long before its deadline, to allow for traffic.
+const margin = 15m
+
+// A trip takes no more parties once it has this many stops to make.
+const max_stops = 30
+
+// Starting a trip needs a volunteer, so it counts as this much more driving.
+const new_trip_cost = 10m
+
+// A hurried return arrives as soon as it can, even if that's late, or after the van's shift.
+pub type Purpose = outward | back | hurried_back
+
+pub data Leg { ride: Text, party: Party, purpose: Purpose, ready_at: Moment }
+
+// A stop as the search sees it. Its visit's travel time is filled in once the order is known.
+pub data Call { place: PlaceId, visit: Visit }
+
+fn call(place: PlaceId, earliest: Moment, wanted: Moment, latest: Moment, waits: Bool) -> Call {
+  Call { place, visit: Visit { travel: 0s, earliest, wanted, latest, waits } }
+}
+
+// The leg's pickup and its drop-off.
+fn Leg.calls(self, world: World) -> (Call, Call) {
+  Party { berth, destination, stay, deadline, .. } = @party
+  (ready, end) = (@ready_at, world.now + forever)
+  match @purpose {
+    :outward => {
+      latest = deadline - world.harbor.travel(destination, berth) - stay
+      (call(berth, ready, ready, latest, true), call(destination, ready, latest, latest, false))
+    }
+    :back => (
+      call(destination, ready, deadline, deadline, true),
+      call(berth, ready, deadline - margin, deadline, false),
+    )
+    :hurried_back =>
+      (call(destination, ready, ready, end, true), call(berth, ready, end, end, false))
+  }
+}
+
+// How far a planned stop may move to make room. A pickup never gets earlier, since its party
+// wouldn't be there. Only a hurried return may use up another party's margin.
+pub fn call_for(world: World, plans: Itineraries, stop: Stop, purpose: Purpose) -> Call {
+  latest = match stop.kind {
+    :leave_ship | :leave_shore => stop.promised + max_delay
+    :reach_shore => match plans.at(stop.ride, :leave_shore) {
+      some(leaves) => min(leaves - world.party(stop.ride).stay, stop.promised + max_delay)
+      none => stop.at
+    }
+    :reach_ship => world.party(stop.ride).deadline
+      - if purpose is :hurried_back { 0s } else { margin }
+  }
+
+  earliest = if stop.kind.is_pickup { stop.at } else { world.now }
+  call(stop.place, earliest, stop.at, max(latest, stop.at), stop.kind.is_pickup)
+}
+
+// Times the calls in this order. The last time is the van's arrival at the center.
+pub fn time_calls(world: World, slot: Slot, calls: [Call], end_by: Moment) -> List<Moment>? {
+  var visits = List<Visit>(), place = slot.start.place
+  visits.reserve(calls.size + 1)
+  for next in calls {
+    visits.push(Visit { ..next.visit, travel: world.harbor.travel(place, next.place) })
+    place = next.place
+  }
+
+  home = call(center, world.now, end_by, end_by, false)
+  visits.push(Visit { ..home.visit, travel: world.harbor.travel(place, center) })
+  timetable.times_for(slot.start.at, visits)
+}
+
+// One way to carry the leg. `pickup` and `drop_off` are its positions among the trip's stops.
+pub data Option {
+  slot: Slot,
+  pickup: Int,
+  drop_off: Int,
+  times: List<Moment>,
+  departs_at: Moment,
+  cost: Duration = 0s,
+}
+
+pub fn Option.arrives_at(self) -> Moment { @times[@drop_off] }
+
+// Lower is better.
+fn Option.rank(self, leg: Leg) -> (Moment, Duration) {
+  (if leg.purpose is :hurried_back { @arrives_at() } else { Moment.epoch() }, @cost)
+}
+
+// The best option in each slot that has one, with the best of those first.
+pub fn options(world: World, schedule: Schedule, leg: Leg) -> List<Option> {
+  plans = schedule.itineraries()
+  var found = schedule.slots(world).filter_map(slot => best_in(world, schedule, plans, leg, slot))
+  found.sort_by(option => option.rank(leg))
+  found
+}
+
+// The trip in a slot, which in a gap is a new one with no stops.
+fn trip_in(schedule: Schedule, slot: Slot) -> Trip {
+  if slot.position is some(position) { return schedule.trips[position] }
+  at = slot.start.at
+  Trip { number: schedule.last_number + 1, van: slot.van, departs_at: at, ends_at: at, stops: [] }
+}
+
+fn best_in(world: World, schedule: Schedule, plans: Itineraries, leg: Leg, slot: Slot) -> Option? {
+  (pickup, drop_off) = leg.calls(world)
+  end_by = if leg.purpose is :hurried_back { slot.end_by } else { min(slot.end_by, slot.shift_end) }
+  if end_by < pickup.visit.earliest or slot.start.at > drop_off.visit.latest { return none }
+
+  trip = trip_in(schedule, slot)
+  if trip.stops.size + 2 > max_stops { return none }
+  planned = trip.stops.map(stop => call_for(world, plans, stop, leg.purpose))
+
+  // How many are aboard after each number of stops.
+  var loads: List<Int> = [trip.aboard]
+  for i, stop in trip.stops { loads.push(loads[i] + stop.boarding()) }
+
+  room = world.van(slot.van).seats - leg.party.people
+  var best: Option? = none
+  for i in 0..=planned.size {
+    for j in i..=planned.size {
+      if loads[j] > room { break }
+      var calls = copy planned
+      calls.insert(j, drop_off)
+      calls.insert(i, pickup)
+      times = time_calls(world, slot, calls, end_by) else continue
+
+      departs_at = if trip.phase is :planned {
+        times[0] - world.harbor.travel(center, calls[0].place)
+      } else {
+        trip.departs_at
+      }
+
+      if departs_at >= slot.shift_end { continue }
+
+      var option = Option { slot, pickup: i, drop_off: j + 1, times, departs_at }
+      option.cost = cost_of(option, trip, leg)
+      if best is not some(other) or option.rank(leg) < other.rank(leg) { best = option }
+    }
+  }
+
+  best
+}
+
+// The van's extra time on the road, plus the time that its parties lose.
+fn cost_of(option: Option, trip: Trip, leg: Leg) -> Duration {
+  times = option.times
+  var cost = (times[times.size - 1] - option.departs_at) - (trip.ends_at - trip.departs_at)
+  if option.slot.position is none { cost += new_trip_cost }
+
+  for i, stop in trip.stops {
+    moved_by = if i < option.pickup { 0 } else if i + 1 < option.drop_off { 1 } else { 2 }
+    if not stop.kind.is_pickup { cost += times[i + moved_by] - stop.at }
+  }
+
+  if leg.purpose is :outward { return cost + (option.arrives_at() - leg.ready_at) }
+  margin_used = max(option.arrives_at() - (leg.party.deadline - margin), 0s)
+  cost + (leg.party.deadline - times[option.pickup]) + margin_used * 4
+}
+
+// The slot's trip with the leg on it, or none if no driver could drive that.
+pub fn Option.to_trip(self, world: World, schedule: Schedule, leg: Leg) -> Trip? {
+  var trip = trip_in(schedule, @slot)
+  (pickup, drop_off): (StopKind, StopKind) = if leg.purpose is :outward {
+    (:leave_ship, :reach_shore)
+  } else {
+    (:leave_shore, :reach_ship)
+  }
+
+  trip.stops.insert(@pickup, leg.stop(pickup, @times[@pickup]))
+  trip.stops.insert(@drop_off, leg.stop(drop_off, @times[@drop_off]))
+  trip.departs_at = @departs_at
+  trip.set_times(@times)
+  if world.has_driver_for(trip) { trip } else { none }
+}
+
+fn Leg.stop(self, kind: StopKind, at: Moment) -> Stop {
+  Stop { ride: @ride, kind, place: @party.place_of(kind), people: @party.people, at, promised: at }
+}
