@@ -119,10 +119,7 @@ fn best_in(world: World, schedule: Schedule, plans: Itineraries, leg: Leg, slot:
   if trip.stops.size + 2 > max_stops { return none }
   planned = trip.stops.map(stop => call_for(world, plans, stop, leg.purpose))
 
-  // How many are aboard after each number of stops.
-  var loads: List<Int> = [trip.aboard]
-  for i, stop in trip.stops { loads.push(loads[i] + stop.boarding()) }
-
+  loads = trip.loads()
   room = world.van(slot.van).seats - leg.party.people
   var best: Option? = none
   for i in 0..=planned.size {

@@ -78,3 +78,10 @@ pub fn Trip.set_times(edit self, times: [Moment]) {
   for i, edit stop in @stops { stop.at = times[i] }
   @ends_at = times[times.size - 1]
 }
+
+// How many are aboard now, and then after each stop.
+pub fn Trip.loads(self) -> List<Int> {
+  var loads: List<Int> = [@aboard]
+  for i, stop in @stops { loads.push(loads[i] + stop.boarding()) }
+  loads
+}

@@ -1,0 +1,123 @@
+// Brings a schedule up to date with the world, and takes off it whatever no longer works. It adds
+// nothing, so it may leave a party without a return, for the planner to deal with.
+import ./harbor { center }
+import ./pooling { max_delay }
+import ./schedule { Schedule }
+import ./trip { Position, StopKind, Trip }
+import ./world { World }
+
+// The pickups to give up, by ride. Each takes the ride's later stops with it.
+pub type Pickups = Map<Text, StopKind>
+
+pub fn repaired(world: World, take schedule: Schedule) -> Schedule {
+  for edit trip in schedule.trips {
+    advance(world, edit trip)
+    trip.stops.retain(stop => world.parties.has(stop.ride))
+    for edit stop in trip.stops { stop.place = world.party(stop.ride).place_of(stop.kind) }
+  }
+
+  without(world, schedule, Map())
+}
+
+// Leaving out a stop can make a trip longer, if the table has a slow direct road. So this goes on
+// until nothing else has to go. It ends, since each round removes a stop.
+pub fn without(world: World, take schedule: Schedule, take pickups: Pickups) -> Schedule {
+  loop {
+    for edit trip in schedule.trips {
+      trip.stops.retain(
+        stop => pickups.get(stop.ride) is not some(first) or Int(stop.kind) < Int(first)
+      )
+    }
+
+    schedule.trips.retain(trip => trip.phase is not :planned or not trip.stops.is_empty())
+    retime(world, edit schedule)
+    for edit trip in schedule.trips {
+      if trip.phase is :planned and not world.has_driver_for(trip) { trip.driver = none }
+    }
+
+    pickups = unworkable_pickups(world, schedule)
+    if pickups.is_empty() { return schedule }
+  }
+}
+
+// We don't know where a van is between stops, so it's taken to finish the drive that it's on. If
+// it's overdue there, it can't go on before now.
+fn advance(world: World, edit trip: Trip) {
+  :running(position) = trip.phase else return
+  if position.at >= world.now { return }
+  place = trip.stops.first()?.place else center
+  at = max(position.at + world.harbor.travel(position.place, place), world.now)
+  trip.phase = :running(Position { place, at })
+}
+
+// Passes each delay on to the later stops and trips. No pickup gets earlier.
+fn retime(world: World, edit schedule: Schedule) {
+  schedule.trips.sort_by(trip => (trip.phase is :planned, trip.departs_at))
+  var van_free_at = Map<Text, Moment>(), driver_free_at = Map<Text, Moment>()
+  for edit trip in schedule.trips {
+    var place = trip.start().place, at = trip.start().at
+    if trip.phase is :planned {
+      at = max(at, max(world.now, van_free_at.get(trip.van) else world.now))
+      if trip.driver is some(id) and driver_free_at.get(id) is some(free) { at = max(at, free) }
+    }
+
+    for edit stop in trip.stops {
+      at += world.harbor.travel(place, stop.place)
+      if stop.kind.is_pickup { at = max(at, stop.at) }
+      (place, stop.at) = (stop.place, at)
+    }
+
+    trip.ends_at = at + world.harbor.travel(place, center)
+    if trip.phase is :planned {
+      trip.departs_at = trip.stops[0].at - world.harbor.travel(center, trip.stops[0].place)
+    }
+
+    van_free_at[trip.van] = trip.ends_at
+    if trip.driver is some(id) { driver_free_at[id] = trip.ends_at }
+  }
+
+  schedule.trips.sort_by(trip => trip.departs_at)
+}
+
+// A party that's ashore keeps a return that has become late, until there's a better one.
+fn unworkable_pickups(world: World, schedule: Schedule) -> Pickups {
+  var pickups = Pickups()
+  plans = schedule.itineraries()
+  for ride, party in world.parties {
+    leaves = plans.at(ride, :leave_shore) else continue
+    is_too_soon = plans.at(ride, :reach_shore) is some(arrives) and leaves < arrives + party.stay
+    is_late = plans.at(ride, :reach_ship) is some(back) and back > party.deadline
+    if is_too_soon or (is_late and not party.has_left()) { pickups[ride] = :leave_shore }
+  }
+
+  for trip in schedule.trips {
+    (ride, kind) = pickup_to_drop(world, trip) else continue
+    if pickups.get(ride) != :leave_ship { pickups[ride] = kind }
+  }
+
+  pickups
+}
+
+// A trip that can't go on as it is drops one pickup at a time. Parties on their ships go before
+// those who are ashore, and the last to ask goes first.
+fn pickup_to_drop(world: World, trip: Trip) -> (Text, StopKind)? {
+  van = world.van(trip.van)
+  shift = van.shift_at(trip.departs_at)
+  is_impossible = (trip.phase is :planned and shift is none)
+    or trip.loads().any(load => load > van.seats)
+    or not world.has_driver_for(trip)
+
+  // A van that runs past its shift still fetches those who are ashore.
+  is_overtime = shift is not some(hours) or trip.ends_at > hours.until
+
+  droppable = trip.stops.filter(stop => {
+    if not stop.kind.is_pickup { return false }
+    if world.party(stop.ride).has_left() { return is_impossible }
+
+    // If nobody has come to drive, the trip mustn't hold up the van's others for long.
+    is_impossible or is_overtime or (trip.driver is none and stop.at > stop.promised + max_delay)
+  })
+
+  last = try droppable.max_by(stop => (not world.party(stop.ride).has_left(), stop.ride[..]))
+  (last.ride, last.kind)
+}

@@ -1,0 +1,78 @@
+import ./fleet { Shift, Van }
+import ./sample { at, book, driver, mall, north_quay, party, port, south_quay, times_of, van }
+import ./world { Party }
+
+// Parties a and b share a trip out at 10:00, and one back at 13:25.
+fn two_parties() -> (World, Schedule) {
+  var world = port(), schedule = Schedule {}
+  for ride in ["a", "b"] {
+    expect book(edit world, edit schedule, ride, party(4, at(10), at(14)))
+  }
+
+  (world, schedule)
+}
+
+const as_booked: List<Moment> = [at(10), at(10, 20), at(13, 25), at(13, 45)]
+
+test "a schedule that still works is left alone" {
+  (world, schedule) = two_parties()
+  expect repaired(world, schedule) == schedule
+}
+
+test "a trip that hasn't set off slips with the clock, and is given up after 20 minutes" {
+  (world, schedule) = two_parties()
+  expect times_of(repaired(World { ..world, now: at(10, 5) }, schedule), "a")[0] == at(10, 20)
+  expect repaired(World { ..world, now: at(10, 6) }, schedule).trips.is_empty()
+}
+
+test "a van that's overdue at a stop goes on from there, now" {
+  (world, booked) = two_parties()
+  var schedule = copy booked
+  schedule.trips[0].driver = "dan"
+  schedule.trips[0].phase = :running(Position { place: center, at: at(9, 45) })
+  late = repaired(World { ..world, now: at(10, 30) }, schedule)
+  expect late.trips[0].start() == Position { place: north_quay, at: at(10, 30) }
+  expect times_of(late, "a") == [at(10, 30), at(10, 50), at(13, 25), at(13, 45)]
+}
+
+test "a party on its ship loses a return that's late, and one that's ashore keeps it" {
+  (booked, schedule) = two_parties()
+  var world = copy booked, after = copy schedule
+  world.parties["a"] = Party { ..party(4, at(10), at(13)), progress: :ashore }
+  world.parties["b"] = party(4, at(10), at(13))
+  after.trips[0].stops.retain(stop => stop.ride != "a")
+  after = repaired(world, after)
+  expect times_of(after, "a") == as_booked[2..] and times_of(after, "b") == as_booked[..2]
+}
+
+test "a smaller van keeps the party that asked first, unless the other is ashore" {
+  (booked, schedule) = two_parties()
+  var world = copy booked, after = copy schedule
+  world.vans["blue"] = van(4)
+  expect times_of(repaired(world, schedule), "a") == as_booked
+  expect times_of(repaired(world, schedule), "b").is_empty()
+
+  world.parties["b"] = Party { ..party(4, at(10), at(14)), progress: :ashore }
+  after.trips[0].stops.retain(stop => stop.ride != "b")
+  after = repaired(world, after)
+  expect times_of(after, "a") == as_booked[..2] and times_of(after, "b") == as_booked[2..]
+}
+
+test "a driver who loses a pass loses the claim" {
+  (booked, schedule) = two_parties()
+  var world = copy booked, claimed = copy schedule
+  claimed.trips[0].driver = "dan"
+  world.drivers = Map.of_pairs([("dan", driver([])), ("eve", driver(["north"]))])
+  expect repaired(world, claimed) == schedule
+}
+
+test "stops follow a ship to its new berth" {
+  (booked, schedule) = two_parties()
+  var world = copy booked
+  for ride in ["a", "b"] {
+    world.parties[ride] = Party { ..booked.party(ride), berth: south_quay }
+  }
+
+  places = repaired(world, schedule).trips[0].stops.map(stop => stop.place)
+  expect places == [south_quay, south_quay, mall, mall]
+}
