@@ -50,6 +50,13 @@ fn Leg.calls(self, world: World) -> (Call, Call) {
 // How far a planned stop may move to make room. A pickup never gets earlier, since its party
 // wouldn't be there. Only a hurried return may use up another party's margin.
 pub fn call_for(world: World, plans: Itineraries, stop: Stop, purpose: Purpose) -> Call {
+  claim if stop.kind.is_pickup { result.visit.earliest == stop.at }
+
+  // Making room for someone else can't make a party late, or later if it already is.
+  claim if stop.kind is :reach_ship {
+    result.visit.latest <= max(stop.at, world.party(stop.ride).deadline)
+  }
+
   latest = match stop.kind {
     :leave_ship | :leave_shore => stop.promised + max_delay
     :reach_shore => match plans.at(stop.ride, :leave_shore) {

@@ -29,6 +29,16 @@ pub fn Itineraries.at(self, ride: Str, kind: StopKind) -> Moment? {
 }
 
 pub fn Schedule.itineraries(self) -> Itineraries {
+  claim every ride, itinerary in result.by_ride {
+    if itinerary.at(:reach_ship) is some(time) {
+      any trip in @trips {
+        any stop in trip.stops {
+          stop.ride == ride and stop.kind is :reach_ship and stop.at == time
+        }
+      }
+    }
+  }
+
   var by_ride = Map<Text, Itinerary>()
   for trip in @trips {
     for stop in trip.stops {

@@ -1,0 +1,175 @@
+// Finds better returns for the parties that are ashore and wouldn't be back in time.
+import ./booking
+import ./pooling
+import ./repair { Pickups }
+import ./schedule { Schedule }
+import ./trip { Stop, StopKind }
+import ./world { World }
+
+// How badly a schedule serves the parties that are ashore. Less is better, field by field.
+pub data Shortfall is Ordered {
+  without_return: Size = 0,
+  late: Size = 0,
+  total_delay: Duration = 0s,
+}
+
+pub fn shortfall(world: World, schedule: Schedule) -> Shortfall {
+  claim result >= Shortfall {}
+
+  plans = schedule.itineraries()
+  var total = Shortfall {}
+  for ride in in_trouble(world, schedule) {
+    if plans.at(ride, :reach_ship) is some(back) {
+      total.late += 1
+      total.total_delay += max(back - world.party(ride).deadline, 0s)
+    } else {
+      total.without_return += 1
+    }
+  }
+
+  total
+}
+
+// The parties that are ashore with no return in time, with the soonest deadline first.
+pub fn in_trouble(world: World, schedule: Schedule) -> List<Text> {
+  // None is left out.
+  claim every ride, party in world.parties {
+    party.progress is :on_ship or result.has(ride) or any trip in schedule.trips {
+      any stop in trip.stops {
+        stop.ride == ride and stop.kind is :reach_ship and stop.at <= party.deadline
+      }
+    }
+  }
+
+  plans = schedule.itineraries()
+  rides: List<Text> = world.parties.filter_map((ride, party) => {
+    is_in_time = plans.at(ride, :reach_ship) is some(back) and back <= party.deadline
+    if party.has_left() and not is_in_time { ride } else { none }
+  })
+
+  rides.sorted_by(ride => world.party(ride).deadline)
+}
+
+// Does the best it can for them without taking any party that's on its ship off the schedule. It
+// tries the mildest change first, and only keeps one that helps.
+pub fn rescued(world: World, schedule: Schedule) -> Schedule {
+  troubled = in_trouble(world, schedule)
+  var best = copy schedule
+  for effort in Effort.all {
+    if in_trouble(world, best).is_empty() { break }
+    attempt = replanned(world, schedule, troubled, effort)
+    spares_others = in_trouble(world, attempt).all(ride => troubled.has(ride))
+    if spares_others and shortfall(world, attempt) < shortfall(world, best) { best = attempt }
+  }
+
+  best
+}
+
+type Effort =
+  | keeping_time_ashore  // Each stays as long as its deadline allows.
+  | at_once              // Each is fetched as soon as it can be, which leaves room for the next.
+  | moving_others        // They also go ahead of parties ashore that have time to spare.
+
+fn replanned(world: World, schedule: Schedule, troubled: [Text], effort: Effort) -> Schedule {
+  plans = schedule.itineraries()
+  var rides = copy troubled
+  if effort is :moving_others {
+    horizon = troubled.map(ride => plans.at(ride, :reach_ship) else world.now + forever).max()
+    others: List<Text> = world.parties.filter_map((ride, party) => {
+      is_in_the_way =
+        plans.at(ride, :leave_shore) is some(leaves) and horizon is some(end) and leaves < end
+      if party.has_left() and is_in_the_way and not troubled.has(ride) { ride } else { none }
+    })
+
+    rides += others.sorted_by(ride => world.party(ride).deadline)
+  }
+
+  to_fetch = rides.filter(ride => world.party(ride).progress is not :riding_back)
+  var result =
+    repair.without(world, schedule, Map.of(to_fetch, ride => (ride, StopKind.leave_shore)))
+  for ride in troubled { let_out_sooner(world, edit result, ride) }
+  for ride in to_fetch {
+    is_urgent = effort is not :keeping_time_ashore and troubled.has(ride)
+    if is_urgent or not booking.add_return(world, edit result, ride, :back) {
+      _ = booking.add_return(world, edit result, ride, :hurried_back)
+    }
+  }
+
+  result
+}
+
+// If the party is in a van, moves its drop-off as early in that trip as the other stops allow. Any
+// other passengers for the same place get out with it.
+fn let_out_sooner(world: World, edit schedule: Schedule, ride: Str) {
+  position = schedule.trips.find_where(trip => {
+    trip.stops.any(stop => stop.ride == ride and is_passenger(world, stop))
+  }) else return
+
+  var trip = copy schedule.trips[position]
+  own = trip.stops.find_where(stop => stop.ride == ride) else panic("the trip has this stop")
+  place = trip.stops[own].place
+  moved = trip.stops.filter(stop => stop.place == place and is_passenger(world, stop))
+  rest = trip.stops.filter(stop => not moved.has(stop))
+
+  (slot, plans) = (schedule.slot_of(world, position), schedule.itineraries())
+  for at in 0..(trip.stops.find(moved[0]) else panic("the trip has this stop")) + 1 {
+    trip.stops = rest[..at] + moved + rest[at..]
+    calls = trip.stops.map(stop => pooling.call_for(world, plans, stop, :hurried_back))
+    trip.set_times(pooling.time_calls(world, slot, calls, slot.end_by) else continue)
+    if world.has_driver_for(trip) { schedule.put(trip) }
+    return
+  }
+}
+
+// Whether this stop lets out a party that's in the van now.
+fn is_passenger(world: World, stop: Stop) -> Bool {
+  (world.party(stop.ride).progress, stop.kind) is (:riding_out, :reach_shore)
+    | (:riding_back, :reach_ship)
+}
+
+// Like `rescued`, but takes vans and seats from parties that haven't left their ships, if that
+// helps.
+pub fn with_ashore_first(world: World, schedule: Schedule) -> Schedule {
+  // Those ashore do as well as they would if everyone still on a ship were taken off the schedule.
+  claim if shortfall(world, rescued_alone(world, rescued(world, schedule))) returns if_alone {
+    shortfall(world, result) <= if_alone
+  }
+
+  // And nobody gives way for nothing.
+  claim result == rescued(world, schedule)
+    or shortfall(world, result) < shortfall(world, rescued(world, schedule))
+
+  kept = rescued(world, schedule)
+  if shortfall(world, kept) == Shortfall {} { return kept }
+  alone = rescued_alone(world, kept)
+  if shortfall(world, alone) >= shortfall(world, kept) { return kept }
+
+  // It's usually enough to move those who are in the way of the trips that this found.
+  modest = rescued(world, repair.without(world, kept, pickups_in_the_way(world, kept, alone)))
+  if shortfall(world, modest) <= shortfall(world, alone) { modest } else { alone }
+}
+
+fn rescued_alone(world: World, schedule: Schedule) -> Schedule {
+  var pickups = Pickups()
+  for ride, party in world.parties {
+    if not party.has_left() { pickups[ride] = :leave_ship }
+  }
+
+  rescued(world, repair.without(world, schedule, pickups))
+}
+
+fn pickups_in_the_way(world: World, kept: Schedule, alone: Schedule) -> Pickups {
+  troubled = in_trouble(world, kept)
+  needed = alone.trips.filter(trip => trip.stops.any(stop => troubled.has(stop.ride)))
+  var pickups = Pickups()
+  for trip in kept.trips {
+    if not needed.any(other => other.number == trip.number or other.clashes_with(trip)) { continue }
+    for stop in trip.stops {
+      if stop.kind.is_pickup and not world.party(stop.ride).has_left() {
+        if pickups.get(stop.ride) != :leave_ship { pickups[stop.ride] = stop.kind }
+      }
+    }
+  }
+
+  pickups
+}

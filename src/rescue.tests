@@ -1,0 +1,92 @@
+import ./sample { at, book, is_sound, mall, north_quay, party, port, south_quay, times_of }
+import ./trip { Phase, Position, Trip }
+import ./world { Party }
+
+fn ashore(people: Int, deadline: Moment) -> Party {
+  Party { ..party(people, at(8), deadline), progress: :ashore, stay: 1m }
+}
+
+fn add_ashore(edit world: World, edit schedule: Schedule, ride: Str, take party: Party) {
+  world.parties[ride] = party
+  expect booking.add_return(world, edit schedule, ride, :back)
+}
+
+test "a party whose deadline moves up still stays as long as it can" {
+  var world = port(), schedule = Schedule {}
+  add_ashore(edit world, edit schedule, "a", ashore(4, at(18)))
+  world.parties["a"] = ashore(4, at(12))
+  expect times_of(rescued(world, schedule), "a") == [at(11, 25), at(11, 45)]
+}
+
+test "a party that can't be back in time is fetched as soon as it can be" {
+  var world = port(), schedule = Schedule {}
+  add_ashore(edit world, edit schedule, "a", ashore(4, at(18)))
+  world.parties["a"] = ashore(4, at(8, 30))
+  after = rescued(world, schedule)
+  expect times_of(after, "a") == [at(8, 20), at(8, 40)]
+  expect shortfall(world, after) == Shortfall { late: 1, total_delay: 10m }
+  expect rescued(world, after) == after
+}
+
+test "two vanloads are fetched at once if a leisurely first would make the second late" {
+  var world = port(), schedule = Schedule {}
+  for ride in ["a", "b"] {
+    add_ashore(edit world, edit schedule, ride, ashore(8, at(18)))
+  }
+
+  world.parties["a"] = ashore(8, at(9, 15))
+  world.parties["b"] = ashore(8, at(9, 20))
+  after = rescued(world, schedule)
+  expect times_of(after, "a") == [at(8, 20), at(8, 40)]
+    and times_of(after, "b") == [at(9), at(9, 20)]
+}
+
+test "a party ashore with time to spare makes room, but is never made late" {
+  var world = port(), schedule = Schedule {}
+  add_ashore(edit world, edit schedule, "a", ashore(8, at(9)))
+  add_ashore(edit world, edit schedule, "b", ashore(8, at(18)))
+  world.parties["b"] = ashore(8, at(8, 45))
+  expect in_trouble(world, rescued(world, schedule)) == ["b"]
+
+  world.parties["a"] = ashore(8, at(10))
+  expect in_trouble(world, rescued(world, schedule)).is_empty()
+}
+
+test "passengers whose ship is leaving are let out before those with time to spare" {
+  var world = port(), stops = List<Stop>()
+  for (ride, place, arrives, deadline) in [
+    ("a", south_quay, at(8, 20), at(12)),
+    ("b", north_quay, at(8, 25), at(8, 22)),
+    ("c", north_quay, at(8, 25), at(8, 22)),
+  ] {
+    world.parties[ride] = Party { ..ashore(2, deadline), berth: place, progress: :riding_back }
+    stops.push(Stop { ride, kind: :reach_ship, place, people: 2, at: arrives, promised: arrives })
+  }
+
+  phase = Phase.running(Position { place: mall, at: at(8) })
+  running = Trip {
+    number: 1,
+    van: "blue",
+    driver: "dan",
+    phase,
+    departs_at: at(7, 50),
+    ends_at: at(8, 40),
+    aboard: 6,
+    stops,
+  }
+
+  after = rescued(world, Schedule { trips: [running], last_number: 1 })
+  expect after.trips[0].stops.map(stop => stop.ride) == ["b", "c", "a"]
+  expect in_trouble(world, after).is_empty() and is_sound(world, after.trips)
+}
+
+test "only the party that's in the way gives up its van" {
+  var world = port(), schedule = Schedule {}
+  add_ashore(edit world, edit schedule, "a", ashore(8, at(20)))
+  expect book(edit world, edit schedule, "near", party(8, at(8, 30), at(9, 40)))
+  expect book(edit world, edit schedule, "far", party(8, at(14), at(17)))
+  world.parties["a"] = ashore(8, at(8, 45))
+  after = with_ashore_first(world, schedule)
+  expect in_trouble(world, after).is_empty() and times_of(after, "near").is_empty()
+  expect times_of(after, "far") == times_of(schedule, "far")
+}
