@@ -34,9 +34,10 @@ type Shifts = List<Shift> where it.size <= 100
 data VanBody is Json { seats: People, shifts: Shifts }
 
 fn put_van(caller: Staff<Text>, request: Request, code: Code, body: VanBody) -> Response {
-  database.write(request, caller, (state, _) => {
+  database.write(request, caller, (state, tx) => {
     state.vans.put(code, Van { seats: body.seats, shifts: body.shifts })
     if state.vans.size() > max_vans { fail error.conflict(code: "too_many_vans") }
+    state.replan(tx.now)
     http.empty(204)
   })
 }
@@ -60,6 +61,7 @@ fn put_driver(caller: Staff<Text>, request: Request, name: Str, body: DriverBody
     member = error.found(tx.members.by_name(name))
     state.drivers.put(member.id, Driver { name: member.name, passes: body.passes })
     if state.drivers.size() > max_drivers { fail error.conflict(code: "too_many_drivers") }
+    state.replan(tx.now)
     http.empty(204)
   })
 }
@@ -69,6 +71,7 @@ fn remove_driver(caller: Staff<Text>, request: Request, name: Str) -> Response {
     member = error.found(tx.members.by_name(name))
     if not state.drivers.has(member.id) { fail error.not_found() }
     state.drivers.remove(member.id)
+    state.replan(tx.now)
     http.empty(204)
   })
 }

@@ -12,6 +12,7 @@ import server/saved_state
 import ./accounts
 import ./fleet_routes
 import ./place_routes
+import ./ride_routes
 import ./ship_routes
 import ./state { coordinator_role, database }
 
@@ -20,6 +21,7 @@ fn add_routes(edit router: http.Router<Text>) {
   place_routes.add_routes(edit router)
   fleet_routes.add_routes(edit router)
   ship_routes.add_routes(edit router)
+  ride_routes.add_routes(edit router)
   router.health("/healthz", () => true)
 }
 

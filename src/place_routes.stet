@@ -40,13 +40,14 @@ data PlaceBody is Json {
 
 fn put(caller: Staff<Text>, request: Request, code: Code, body: PlaceBody) -> Response {
   PlaceBody { name, gate, minutes_to, minutes_from } = body
-  database.write(request, caller, (state, _) => {
+  database.write(request, caller, (state, tx) => {
     var places = state.harbor()
     places.put(code, PlaceDetails { name, gate, minutes_to, minutes_from }) catch e {
       fail refusal(e)
     }
 
     for id, place in places.places { state.places.put(id, place) }
+    state.replan(tx.now)
     http.empty(204)
   })
 }

@@ -1,4 +1,3 @@
-import ./fleet { Shift, Van }
 import ./sample { at, book, driver, mall, north_quay, party, port, south_quay, times_of, van }
 import ./world { Party }
 

@@ -1,5 +1,6 @@
 // Helpers for the tests that run the real server on a simulated network, disk and clock.
-import server/scenarios { TestClient, anonymous, as_user }
+import json
+import server/scenarios { Reply, TestClient, anonymous, as_user }
 import ./main
 
 pub fn with_server(scene: fn()) {
@@ -14,4 +15,53 @@ pub fn sign_up(name: Str) -> TestClient {
 pub fn log_in(name: Str) -> TestClient {
   as_user(name)
     .with_login(anonymous().post("/login", "name={name}&password={name}+password", :form))
+}
+
+// A time on the day of the scene, which starts at 09:00, as the server writes it.
+pub fn time(clock: Str) -> Text { "2027-03-01T{clock}:00.000Z" }
+
+pub fn van(seats: Int) -> Text {
+  shift = `{"from":"2027-03-01T08:00:00Z","until":"2027-03-01T22:00:00Z"}`
+  "\{\"seats\":{seats},\"shifts\":[{shift}]}"
+}
+
+pub fn add_driver(cora: TestClient, name: Str, gate: Str) -> TestClient {
+  driver = sign_up(name)
+  pass = json.object().put("gate", gate).put("valid_until", "2028-01-01T00:00:00Z").finish()
+  expect cora.put("/drivers/{name}", "\{\"passes\":[{pass}]}").status() == 204
+  driver
+}
+
+// Adds a ship at the quay that sails at 20:00, and returns its id.
+pub fn add_ship(cora: TestClient, name: Str) -> Text {
+  ship = json.object().put("name", name).put("berth", "quay").put("departs_at", time("20:00"))
+  cora.post("/ships", ship.finish()).text_at("id")
+}
+
+pub data Mission { cora: TestClient, dan: TestClient, ship: Text }
+
+// Cora coordinates one van with 8 seats, and Dan can drive it to the quay.
+pub fn with_mission(scene: fn(Mission)) {
+  with_server(() => {
+    cora = log_in("cora")
+    _ = cora.put("/places/mall", `{"name":"Mall","minutes_to":{"center":10}}`)
+    _ = cora.put(
+      "/places/quay",
+      `{"name":"Quay","gate":"north","minutes_to":{"center":15,"mall":20}}`,
+    )
+    _ = cora.put("/vans/blue", van(8))
+    scene(Mission { cora, dan: add_driver(cora, "dan", "north"), ship: add_ship(cora, "Tern") })
+  })
+}
+
+// Asks for a ride to the mall.
+pub fn ask(crew: TestClient, ship: Str, people: Int, leave_at: Str, back_by: Str) -> Reply {
+  body = json.object()
+    .put("ship", ship)
+    .put("contact", "{crew.name} on 555-0100")
+    .put("people", people)
+    .put("destination", "mall")
+    .put("leave_at", time(leave_at))
+    .put("back_by", time(back_by))
+  crew.post("/rides", body.finish())
 }

@@ -65,12 +65,13 @@ fn add(caller: Staff<Text>, request: Request, body: ShipBody) -> Response {
 }
 
 fn change(caller: Staff<Text>, request: Request, id: Str, patch: http.Patch<ShipBody>) -> Response {
-  database.write(request, caller, (state, _) => {
+  database.write(request, caller, (state, tx) => {
     harbor = state.harbor()
     Ship { name, berth, departs_at, boarding_minutes } = error.found(state.ships.get(id))
     current = ShipBody { name, berth: harbor.places[berth].code, departs_at, boarding_minutes }
     ship = patch.applied_to(current).to_ship(harbor)
     state.ships.put(id, ship)
+    state.replan(tx.now)
     http.json_of(200, view(harbor, id, ship))
   })
 }

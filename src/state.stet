@@ -1,18 +1,36 @@
 // The stored data, and the rules that every change has to follow.
 import server/saved_state { Tx }
 import server/store
+import ./audit
 import ./fleet { Driver, Van }
 import ./harbor { Harbor, Place }
+import ./planner
+import ./ride { Ending, Outcome, Ride }
+import ./schedule { Schedule }
 import ./ship { Ship }
+import ./trip { Trip }
+import ./world { Party, World }
 
 pub type State {
   pub places: store.Table<Int, Place> = store.Table(),
   pub vans: store.Table<Text, Van> = store.Table(),        // by code
   pub drivers: store.Table<Text, Driver> = store.Table(),  // by member id
   pub ships: store.Table<Text, Ship> = store.Table(),
+  pub rides: store.Table<Text, Ride, store.InMemory, RideIndexes> = store.Table(),
+  trips: store.Table<Int, Trip> = store.Table(),  // by number, until they end
+  last_trip_number: Int = 0,
 }
 
 pub State is store.Tables
+
+pub data RideIndexes { requester: store.Index<Text>, open: store.Index<Text> }
+
+pub RideIndexes is store.Indexes<Text, Ride> {
+  fn add_keys(edit self, id: Text, ride: Ride) {
+    @requester.add(ride.requester)
+    if ride.ending is none { @open.add(id) }
+  }
+}
 
 pub const database = saved_state.Database<State>.new()
 
@@ -21,20 +39,89 @@ pub const coordinator_role = 1
 
 pub fn State.harbor(self) -> Harbor { Harbor(@places.all().values()) }
 
+pub fn State.ship_of(self, ride: Ride) -> Ship {
+  @ships.get(ride.ship) else panic("ships are never removed")
+}
+
+// Plans are made by the minute, so a driver who is some seconds behind doesn't delay anyone.
+pub fn State.world(self, now: Moment) -> World {
+  var parties = Map<Text, Party>()
+  for (id, ride) in @rides.all_by(it => it.open).to_list() {
+    parties[id] = ride.party(@ship_of(ride))
+  }
+
+  World {
+    now: now.round_down(1m),
+    harbor: @harbor(),
+    vans: @vans.all().to_map(),
+    drivers: @drivers.all().to_map(),
+    parties,
+  }
+}
+
+pub fn State.schedule(self) -> Schedule {
+  trips = @trips.all().values().sorted_by(trip => trip.departs_at)
+  Schedule { trips, last_number: @last_trip_number }
+}
+
+pub fn State.set_schedule(edit self, schedule: Schedule) {
+  numbers = Set.of(schedule.trips.map(trip => trip.number))
+  for number in @trips.all().keys() {
+    if not numbers.has(number) { @trips.remove(number) }
+  }
+
+  for trip in schedule.trips {
+    if @trips.get(trip.number) != trip { @trips.put(trip.number, trip) }
+  }
+
+  @last_trip_number = schedule.last_number
+}
+
+pub fn State.end_ride(edit self, id: Str, outcome: Outcome, at: Moment) {
+  if not @rides.update(id, ride => { ride.ending = Ending { outcome, at } }) {
+    panic("no such ride")
+  }
+}
+
+// Every change to something that the planner reads has to end with this.
+pub fn State.replan(edit self, now: Moment) {
+  for ride, party in @world(now).parties {
+    if not party.has_left() and party.deadline <= now { @end_ride(ride, :expired, now) }
+  }
+
+  @set_schedule(planner.replanned(@world(now), @schedule()))
+}
+
 pub State is saved_state.Stored {
   keeps_members = true
 
   fn rules(before: State, after: State, edit tx: Tx) {
     // A new table won't compile until it's listed here.
-    State { places, vans, drivers, ships } = after
+    State { places, vans, drivers, ships, rides, trips: _, last_trip_number: _ } = after
 
+    is_coordinator = tx.role >= coordinator_role
     is_setup_unchanged = places.all_changes(before.places, (_, _, _) => false)
       and vans.all_changes(before.vans, (_, _, _) => false)
       and drivers.all_changes(before.drivers, (_, _, _) => false)
       and ships.all_changes(before.ships, (_, _, _) => false)
-    tx.guard_rule(
-      "only a coordinator changes the setup",
-      is_setup_unchanged or tx.role >= coordinator_role,
-    )
+    tx.guard_rule("only a coordinator changes the setup", is_setup_unchanged or is_coordinator)
+
+    is_by_requester = rides.all_changes(before.rides, (_, old_ride, new_ride) => {
+      ride = new_ride else return true
+      was = old_ride else return ride.requester == tx.user_id
+      is_canceled_now = was.ending is none and ride.ending?.outcome == :canceled
+      ride.requester == was.requester
+        and (not is_canceled_now or is_coordinator or ride.requester == tx.user_id)
+    })
+
+    tx.guard_rule("a ride is asked for and canceled by its own party", is_by_requester)
+
+    // The plan is checked as a whole, since a change to any table can spoil it.
+    (world, trips) = (after.world(tx.now), after.schedule().trips)
+    tx.guard_rule("the stops match the parties", audit.matches_parties(world, trips))
+    tx.guard_rule("every ride out has a return in time", audit.has_timely_returns(world, trips))
+    tx.guard_rule("no van is overfilled", audit.has_enough_seats(world, trips))
+    tx.guard_rule("the trips can be driven", audit.can_be_driven(world, trips))
+    tx.guard_rule("drivers hold their trips' passes", audit.has_passes(world, trips))
   }
 }

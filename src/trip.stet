@@ -41,6 +41,10 @@ pub data Trip {
   stops: List<Stop>,  // those that haven't been reported yet
 }
 
+pub fn Trip.stop_of(self, ride: Str, kind: StopKind) -> read Stop? {
+  @stops.first_where(stop => stop.kind == kind and stop.ride == ride)
+}
+
 // Where the drive to the first of its stops begins.
 pub fn Trip.start(self) -> Position {
   match @phase {

@@ -1,0 +1,27 @@
+// Who may see and do what. A route that's only for coordinators says so by taking a `Staff`.
+import error
+import server/http { SignedIn }
+import ./ride { Ride }
+import ./state { State, coordinator_role }
+
+pub fn is_coordinator(caller: SignedIn<Text>) -> Bool { caller.role >= coordinator_role }
+
+// Someone else's ride gets 404, as if it didn't exist.
+pub fn ride(state: State, caller: SignedIn<Text>, id: Str) -> Ride {
+  claim if succeeds {
+    result.requester == caller.id or caller.role >= coordinator_role
+  }
+
+  found = error.found(state.rides.get(id))
+  if found.requester != caller.id and not is_coordinator(caller) { fail error.not_found() }
+  found
+}
+
+// A coordinator asks on behalf of crews who can't, and has no quota.
+pub fn check_quota(state: State, caller: SignedIn<Text>) {
+  if is_coordinator(caller) { return }
+  rides = state.rides.all_with_key(it => it.requester, caller.id).values()
+  if rides.size >= 200 or rides.count(each => each.ending is none) >= 10 {
+    fail error.conflict("You have asked for too many rides.", code: "over_quota")
+  }
+}

@@ -1,0 +1,43 @@
+// What a crew can do about its rides.
+import error
+import ./booking
+import ./ride { Ride }
+import ./state { State }
+
+// Each change replans all of the open rides, so this bounds its work.
+pub const max_open_rides = 200
+
+// Accepts the ride only if both of its legs can be planned.
+pub fn request(edit state: State, id: Str, take ride: Ride, now: Moment) {
+  // Those who asked earlier get any room that has come free.
+  state.replan(now)
+  if state.rides.all_by(it => it.open).count() >= max_open_rides {
+    fail error.conflict("The mission can't take any more rides now.", code: "too_many_rides")
+  }
+
+  state.rides.insert(id, ride)
+  booked = booking.with_round_trip(state.world(now), state.schedule(), id) else fail error.conflict(
+    "No van can take this party and have it back in time.",
+    code: "no_workable_return",
+  )
+
+  state.set_schedule(booked)
+}
+
+pub fn cancel(edit state: State, id: Str, now: Moment) {
+  if open_ride(state, id).progress is not :on_ship {
+    fail error.conflict("This party has left its ship, and needs its return.", code: "already_left")
+  }
+
+  state.end_ride(id, :canceled, now)
+  state.replan(now)
+}
+
+fn open_ride(state: State, id: Str) -> Ride {
+  ride = error.found(state.rides.get(id))
+  if ride.ending is not none {
+    fail error.conflict("This ride has ended.", code: "ride_ended")
+  }
+
+  ride
+}

@@ -1,0 +1,93 @@
+// The routes by which crews ask for rides and follow them.
+import error
+import json { Json }
+import server/http { Request, Response, SignedIn }
+import server/verbs { Verbs }
+import ./access
+import ./fleet { People }
+import ./harbor { Code, Name }
+import ./paging { Wanted }
+import ./requests
+import ./ride { Ride, StayMinutes }
+import ./ride_view { RideView, Viewer }
+import ./state { State, database }
+
+pub fn add_routes(edit router: http.Router<Text>) {
+  router.write("POST /rides", create)
+  router.read("GET /rides", list)
+  router.read("GET /rides/:id", show)
+  router.write("POST /rides/:id/cancel", cancel)
+}
+
+fn view(state: State, caller: SignedIn<Text>, id: Str) -> RideView {
+  Viewer(state).view(state, id, access.ride(state, caller, id))
+}
+
+data RideBody is Json {
+  ship: Text,
+  contact: Name,
+  people: People,
+  destination: Code,
+  leave_at: Moment? = none,  // as soon as possible
+  back_by: Moment,
+  min_stay_minutes: StayMinutes = 30,
+}
+
+fn create(caller: SignedIn<Text>, request: Request, body: RideBody) -> Response {
+  RideBody { ship, contact, people, leave_at, back_by, min_stay_minutes, .. } = body
+  database.write(request, caller, (state, tx) => {
+    berth = error.check_field("ship", state.ships.get(ship), "isn't a known ship").berth
+    destination =
+      error.check_field("destination", state.harbor().find(body.destination), "isn't a known place")
+    error.check(destination != berth, "The destination is the ship's own berth.")
+    access.check_quota(state, caller)
+
+    id = tx.new_id()
+    ride = Ride {
+      requester: tx.user_id,
+      ship,
+      contact,
+      people,
+      destination,
+      leave_at: leave_at else tx.now.round_down(1m),
+      back_by,
+      min_stay_minutes,
+    }
+
+    requests.request(edit state, id, ride, tx.now)
+    http.json_of(201, view(state, caller, id))
+  })
+}
+
+data RideList is Json { rides: List<RideView>, next: Text? }
+
+// The caller's rides, or everyone's for a coordinator, with the newest first.
+fn list(caller: SignedIn<Text>, request: Request, wanted: Wanted) -> RideList {
+  database.read(request, state => {
+    viewer = Viewer(state)
+    page = if access.is_coordinator(caller) {
+      state.rides.all()
+        .reversed()
+        .page(wanted.from, wanted.limit, (id, ride) => viewer.view(state, id, ride))
+    } else {
+      state.rides
+        .all_with_key(it => it.requester, caller.id)
+        .reversed()
+        .page(wanted.from, wanted.limit, (id, ride) => viewer.view(state, id, ride))
+    }
+
+    RideList { rides: page.items, next: page.next }
+  })
+}
+
+fn show(caller: SignedIn<Text>, request: Request, id: Str) -> RideView {
+  database.read(request, state => view(state, caller, id))
+}
+
+fn cancel(caller: SignedIn<Text>, request: Request, id: Str) -> Response {
+  database.write(request, caller, (state, tx) => {
+    _ = access.ride(state, caller, id)
+    requests.cancel(edit state, id, tx.now)
+    http.json_of(200, view(state, caller, id))
+  })
+}

@@ -1,0 +1,85 @@
+import tasks
+import server/scenarios { kill, start }
+import ./scenes { ask, sign_up, time, with_mission }
+
+with scenarios
+
+test "a ride is accepted with both legs planned, and outlasts a crash" {
+  with_mission(mission => {
+    ann = sign_up("ann")
+    id = ask(ann, mission.ship, 4, "10:00", "14:00").text_at("id")
+    kill()
+    start([])
+    ride = ann.get("/rides/{id}")
+    expect ride.text_at("status") == "scheduled"
+    expect ride.text_at("outward.pickup_at") == time("10:00")
+    expect ride.text_at("return.arrives_at") == time("13:45")
+  })
+}
+
+test "a party is due back an hour before its ship sails, whatever it asks for" {
+  with_mission(mission => {
+    ann = sign_up("ann")
+    expect ask(ann, mission.ship, 4, "10:00", "23:00").text_at("deadline") == time("19:00")
+    expect ask(ann, mission.ship, 4, "18:00", "23:00").text_at("error") == "no_workable_return"
+    expect ask(ann, mission.ship, 4, "12:00", "07:00").text_at("error") == "no_workable_return"
+    expect ask(ann, "guess", 4, "10:00", "14:00").text_at("field") == "ship"
+    expect ann.get("/rides").int_at("rides.size") == 1
+  })
+}
+
+test "of three parties that ask at once for the last seats, one gets them" {
+  with_mission(mission => {
+    crews = ["ann", "bo", "cy"].map(name => sign_up(name))
+    statuses = simulate(only: [], () => {
+      tasks.map_index(3, i => ask(crews[i], mission.ship, 5, "10:00", "11:10").status())
+    })
+
+    expect statuses.sorted() == [201, 409, 409]
+  })
+}
+
+test "only its crew or a coordinator sees or cancels a ride, which frees its seats" {
+  with_mission(mission => {
+    (ann, bo) = (sign_up("ann"), sign_up("bo"))
+    id = ask(ann, mission.ship, 8, "10:00", "11:10").text_at("id")
+    expect bo.get("/rides/{id}").status() == 404 and bo.get("/rides").int_at("rides.size") == 0
+    expect bo.post("/rides/{id}/cancel", "").status() == 404
+    expect mission.cora.get("/rides").int_at("rides.size") == 1
+
+    expect ann.post("/rides/{id}/cancel", "").text_at("status") == "canceled"
+    expect ann.post("/rides/{id}/cancel", "").text_at("error") == "ride_ended"
+    expect ask(bo, mission.ship, 8, "10:00", "11:10").status() == 201
+  })
+}
+
+test "a member has at most ten open rides" {
+  with_mission(mission => {
+    ann = sign_up("ann")
+    for _ in 0..10 {
+      expect ask(ann, mission.ship, 1, "10:00", "18:00").status() == 201
+    }
+
+    expect ask(ann, mission.ship, 1, "10:00", "18:00").text_at("error") == "over_quota"
+  })
+}
+
+test "a change to a ship, a van, a driver or a road replans" {
+  with_mission(mission => {
+    (ann, cora) = (sign_up("ann"), mission.cora)
+    path = "/rides/" + ask(ann, mission.ship, 4, "10:00", "18:00").text_at("id")
+    _ = cora.patch("/ships/{mission.ship}", `{"departs_at":"2027-03-01T15:00:00Z"}`)
+    expect ann.get(path).text_at("return.arrives_at") == time("13:45")
+
+    _ = cora.put("/places/mall", `{"name":"Mall","minutes_to":{"center":10,"quay":25}}`)
+    expect ann.get(path).text_at("outward.arrives_at") == time("10:25")
+
+    for (seats, status) in [(3, "unscheduled"), (4, "scheduled")] {
+      _ = cora.put("/vans/blue", scenes.van(seats))
+      expect ann.get(path).text_at("status") == status
+    }
+
+    _ = cora.delete("/drivers/dan")
+    expect ann.get(path).text_at("status") == "unscheduled"
+  })
+}
