@@ -3,6 +3,7 @@ import error
 import server/http { SignedIn }
 import ./ride { Ride }
 import ./state { State, coordinator_role }
+import ./trip { Trip }
 
 pub fn is_coordinator(caller: SignedIn<Text>) -> Bool { caller.role >= coordinator_role }
 
@@ -24,4 +25,28 @@ pub fn check_quota(state: State, caller: SignedIn<Text>) {
   if rides.size >= 200 or rides.count(each => each.ending is none) >= 10 {
     fail error.conflict("You have asked for too many rides.", code: "over_quota")
   }
+}
+
+pub fn check_is_driver(state: State, caller: SignedIn<Text>) {
+  if not state.drivers.has(caller.id) { fail error.forbidden(code: "not_a_driver") }
+}
+
+pub fn check_sees_trips(state: State, caller: SignedIn<Text>) {
+  if not is_coordinator(caller) { check_is_driver(state, caller) }
+}
+
+// A driver sees their own trips, and those that nobody has claimed.
+pub fn sees_trip(state: State, caller: SignedIn<Text>, trip: Trip) -> Bool {
+  runs_trip(state, caller, trip) or (trip.driver is none and state.drivers.has(caller.id))
+}
+
+// A coordinator may act for a trip's driver, as when the driver phones in.
+pub fn runs_trip(state: State, caller: SignedIn<Text>, trip: Trip) -> Bool {
+  is_coordinator(caller) or (trip.driver == caller.id and state.drivers.has(caller.id))
+}
+
+pub fn check_runs_trip(state: State, caller: SignedIn<Text>, number: Int) {
+  check_sees_trips(state, caller)
+  trip = error.found(state.trip(number))
+  if not runs_trip(state, caller, trip) { fail error.forbidden(code: "not_your_trip") }
 }

@@ -15,6 +15,7 @@ import ./place_routes
 import ./ride_routes
 import ./ship_routes
 import ./state { coordinator_role, database }
+import ./trip_routes
 
 fn add_routes(edit router: http.Router<Text>) {
   accounts.add_routes(edit router)
@@ -22,6 +23,7 @@ fn add_routes(edit router: http.Router<Text>) {
   fleet_routes.add_routes(edit router)
   ship_routes.add_routes(edit router)
   ride_routes.add_routes(edit router)
+  trip_routes.add_routes(edit router)
   router.health("/healthz", () => true)
 }
 

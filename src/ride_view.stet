@@ -60,7 +60,7 @@ pub fn Viewer.view(self, state: State, id: Str, ride: Ride) -> RideView {
 fn Viewer.leg(self, state: State, id: Str, pickup: StopKind, drop_off: StopKind) -> LegView? {
   for trip in @schedule.trips {
     arrival = trip.stop_of(id, drop_off) else continue
-    driver = if trip.driver is some(member) { state.drivers.get(member)?.name } else { none }
+    driver = state.driver_name(trip)
     pickup_at = trip.stop_of(id, pickup)?.at
     return LegView { trip: trip.number, van: trip.van, driver, pickup_at, arrives_at: arrival.at }
   }

@@ -64,6 +64,12 @@ pub fn State.schedule(self) -> Schedule {
   Schedule { trips, last_number: @last_trip_number }
 }
 
+pub fn State.trip(self, number: Int) -> Trip? { @trips.get(number) }
+
+pub fn State.put_trip(edit self, take trip: Trip) { @trips.put(trip.number, trip) }
+
+pub fn State.driver_name(self, trip: Trip) -> Text? { @drivers.get(try trip.driver)?.name }
+
 pub fn State.set_schedule(edit self, schedule: Schedule) {
   numbers = Set.of(schedule.trips.map(trip => trip.number))
   for number in @trips.all().keys() {

@@ -44,3 +44,7 @@ pub fn World.has_driver_for(self, trip: Trip) -> Bool {
   id = trip.driver else return @drivers.any((_, driver) => trip.is_open_to(driver, @harbor))
   @drivers.get(id) is some(driver) and trip.is_open_to(driver, @harbor)
 }
+
+pub fn World.serves_party_ashore(self, trip: Trip) -> Bool {
+  trip.stops.any(stop => @party(stop.ride).has_left())
+}
