@@ -1,9 +1,14 @@
 // What a driver can do with a trip. The routes have already checked whose trip it is.
 import error
+import ./harbor { center }
+import ./ride { Ending }
 import ./schedule { Schedule }
 import ./state { State }
-import ./trip { Trip }
+import ./trip { Position, Stop, StopKind, Trip }
 import ./world { World }
+
+// How long before its time a driver may set off.
+const max_early_start = 15m
 
 pub type ClaimRefusal = already_claimed | no_gate_pass | driver_busy
 
@@ -50,4 +55,112 @@ fn planned_trip(state: State, number: Int) -> Trip {
   }
 
   trip
+}
+
+pub fn start(edit state: State, number: Int, now: Moment) {
+  (world, trip) = (state.world(now), planned_trip(state, number))
+  var schedule = state.schedule()
+  check_can_start(world, schedule, trip)
+
+  // If the van or the driver was thought to be still heading home, they've got there.
+  schedule.trips.retain(
+    other => other.phase is not :heading_home or not other.shares_van_or_driver(trip)
+  )
+  position = Position { place: center, at: world.now }
+  schedule.put(Trip { ..trip, phase: :running(position), departs_at: world.now })
+  state.set_schedule(schedule)
+  state.replan(now)
+}
+
+fn check_can_start(world: World, schedule: Schedule, trip: Trip) {
+  if trip.driver is none {
+    fail error.conflict("Nobody has claimed this trip.", code: "unclaimed")
+  }
+
+  // A trip that has been pushed back may still start at the time that it first had.
+  first = trip.stops[0]
+  due = min(trip.departs_at, first.promised - world.harbor.travel(center, first.place))
+  if world.now < due - max_early_start or world.van(trip.van).shift_at(world.now) is none {
+    fail error.conflict("It isn't time for this trip.", code: "not_time")
+  }
+
+  for other in schedule.trips {
+    if other.phase is :running(_) and other.shares_van_or_driver(trip) {
+      fail error.conflict("The van or its driver is out on another trip.", code: "still_out")
+    }
+
+    is_ahead = other.van == trip.van and other.departs_at < trip.departs_at
+    if is_ahead and world.serves_party_ashore(other) and not world.serves_party_ashore(trip) {
+      fail error.conflict("The van has to fetch a party that's ashore first.", code: "ashore_first")
+    }
+  }
+}
+
+// Records that a party has got in or out, or with `no_show`, that it wasn't there to be picked up.
+pub fn report(
+  edit state: State,
+  number: Int,
+  ride: Str,
+  kind: StopKind,
+  no_show: Bool,
+  now: Moment,
+) {
+  // This is the last chance to keep a party on its ship, so its return is worked out again first.
+  if kind is :leave_ship { state.replan(now) }
+
+  var trip = error.found(state.trip(number))
+  if trip.phase is :planned {
+    fail error.conflict("Start the trip first.", code: "not_started")
+  }
+
+  position = trip.stops.find_where(stop => stop.ride == ride and stop.kind == kind)
+    else fail error.conflict(
+      "This stop isn't on the trip. Don't take this party.",
+      code: "not_on_trip",
+    )
+
+  stop = trip.stops.remove(position)
+  is_due = state.rides.get(ride)?.progress.next_stop == kind
+  if not is_due or not trip.stops[..position].all(other => may_go_before(stop, other)) {
+    fail error.conflict("An earlier stop hasn't been reported.", code: "out_of_order")
+  }
+
+  trip.phase = :running(Position { place: stop.place, at: now.round_down(1m) })
+  if not no_show { trip.aboard += stop.boarding() }
+  state.put_trip(trip)
+  if no_show { record_no_show(edit state, stop, now) } else { record_stop(edit state, stop, now) }
+  state.replan(now)
+}
+
+// Parties at one place may come in any order, but nobody gets in before the seats are free.
+fn may_go_before(stop: Stop, other: Stop) -> Bool {
+  other.place == stop.place and (other.kind.is_pickup or not stop.kind.is_pickup)
+}
+
+fn record_stop(edit state: State, stop: Stop, now: Moment) {
+  planned_return = state.schedule().itineraries().at(stop.ride, :leave_shore)
+  state.edit_ride(stop.ride, ride => match stop.kind {
+    :leave_ship => (ride.progress, ride.expected_pickup) = (:riding_out, planned_return)
+    :reach_shore => ride.progress = :ashore
+    :leave_shore => ride.progress = :riding_back
+    :reach_ship => ride.ending = Ending { outcome: :back_aboard, at: now }
+  })
+}
+
+// A party that isn't at its ship's gangway has lost its ride. One that's ashore is tried again.
+fn record_no_show(edit state: State, stop: Stop, now: Moment) {
+  error.check(stop.kind.is_pickup, "Only a pickup can be a no-show.")
+  if now < stop.promised {
+    fail error.conflict("The party isn't due yet.", code: "not_time")
+  }
+
+  if stop.kind is :leave_ship { return state.end_ride(stop.ride, :no_show, now) }
+
+  state.edit_ride(stop.ride, ride => {
+    (ride.missed_pickup_at, ride.expected_pickup) = (now.round_down(1m), none)
+  })
+
+  var schedule = state.schedule()
+  schedule.withdraw(Map.of_pairs([(stop.ride, stop.kind)]))
+  state.set_schedule(schedule)
 }

@@ -35,6 +35,10 @@ data VanBody is Json { seats: People, shifts: Shifts }
 
 fn put_van(caller: Staff<Text>, request: Request, code: Code, body: VanBody) -> Response {
   database.write(request, caller, (state, tx) => {
+    if state.schedule().trips.any(trip => trip.van == code and trip.aboard > body.seats) {
+      fail error.conflict("More people than that are in the van now.", code: "seats_in_use")
+    }
+
     state.vans.put(code, Van { seats: body.seats, shifts: body.shifts })
     if state.vans.size() > max_vans { fail error.conflict(code: "too_many_vans") }
     state.replan(tx.now)

@@ -1,8 +1,8 @@
 // Replans after any change: to a ship, a van, a driver, a ride or the time.
 import ./booking
-import ./repair { Pickups }
+import ./repair
 import ./rescue
-import ./schedule { Schedule }
+import ./schedule { Pickups, Schedule }
 import ./world { World }
 
 // Keeps what still works, serves the parties that are ashore, and then fits in the rest.

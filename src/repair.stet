@@ -2,12 +2,9 @@
 // nothing, so it may leave a party without a return, for the planner to deal with.
 import ./harbor { center }
 import ./pooling { max_delay }
-import ./schedule { Schedule }
+import ./schedule { Pickups, Schedule }
 import ./trip { Position, StopKind, Trip }
 import ./world { World }
-
-// The pickups to give up, by ride. Each takes the ride's later stops with it.
-pub type Pickups = Map<Text, StopKind>
 
 pub fn repaired(world: World, take schedule: Schedule) -> Schedule {
   for edit trip in schedule.trips {
@@ -23,12 +20,7 @@ pub fn repaired(world: World, take schedule: Schedule) -> Schedule {
 // until nothing else has to go. It ends, since each round removes a stop.
 pub fn without(world: World, take schedule: Schedule, take pickups: Pickups) -> Schedule {
   loop {
-    for edit trip in schedule.trips {
-      trip.stops.retain(
-        stop => pickups.get(stop.ride) is not some(first) or Int(stop.kind) < Int(first)
-      )
-    }
-
+    schedule.withdraw(pickups)
     schedule.trips.retain(trip => trip.phase is not :planned or not trip.stops.is_empty())
     retime(world, edit schedule)
     for edit trip in schedule.trips {

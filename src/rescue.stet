@@ -1,8 +1,8 @@
 // Finds better returns for the parties that are ashore and wouldn't be back in time.
 import ./booking
 import ./pooling
-import ./repair { Pickups }
-import ./schedule { Schedule }
+import ./repair
+import ./schedule { Pickups, Schedule }
 import ./trip { Stop, StopKind }
 import ./world { World }
 

@@ -6,6 +6,9 @@ import ./world { Party, Progress }
 
 pub type StayMinutes = Int where 1 <= it <= 24 * 60
 
+// How long after a party has missed its return a van may try again.
+const retry_after = 10m
+
 pub type Outcome = back_aboard | canceled | no_show | expired
 pub data Ending { outcome: Outcome, at: Moment }
 
@@ -19,6 +22,8 @@ pub data Ride {
   back_by: Moment,
   min_stay_minutes: StayMinutes,
   progress: Progress = :on_ship,
+  expected_pickup: Moment? = none,  // when the party, once it has left, thinks it will be fetched
+  missed_pickup_at: Moment? = none,
   ending: Ending? = none,
 }
 
@@ -32,7 +37,11 @@ pub fn Ride.party(self, ship: Ship) -> Party {
     people: @people,
     berth: ship.berth,
     destination: @destination,
-    ready_at: if @progress is :on_ship { @leave_at } else { Moment.epoch() },
+    ready_at: if @progress is :on_ship {
+      @leave_at
+    } else {
+      (@missed_pickup_at else Moment.epoch()) + retry_after
+    },
     stay: if @progress is :on_ship { 1m * @min_stay_minutes } else { 1m },
     deadline: ship.deadline(@back_by),
     progress: @progress,

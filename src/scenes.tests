@@ -1,6 +1,7 @@
 // Helpers for the tests that run the real server on a simulated network, disk and clock.
 import json
-import server/scenarios { Reply, TestClient, anonymous, as_user }
+import time as times
+import server/scenarios { Reply, TestClient, anonymous, as_user, checkpoint, move_clock }
 import ./main
 
 pub fn with_server(scene: fn()) {
@@ -64,4 +65,37 @@ pub fn ask(crew: TestClient, ship: Str, people: Int, leave_at: Str, back_by: Str
     .put("leave_at", time(leave_at))
     .put("back_by", time(back_by))
   crew.post("/rides", body.finish())
+}
+
+pub fn skip_to(clock: Str) {
+  moment = times.parse(time(clock)) else panic("that isn't a time")
+  move_clock(moment - Moment.from_ms(checkpoint().at))
+}
+
+pub fn report_stop(
+  driver: TestClient,
+  trip: Int,
+  ride: Str,
+  kind: Str,
+  no_show: Bool = false,
+) -> Reply {
+  body = json.object().put("ride", ride).put("kind", kind).put("no_show", no_show)
+  driver.post("/trips/{trip}/stops", body.finish())
+}
+
+pub fn set_off(driver: TestClient, trip: Int) {
+  expect driver.post("/trips/{trip}/claim", "").status() == 200
+  expect driver.post("/trips/{trip}/start", "").status() == 200
+}
+
+// Has Dan take the scene's first party to the mall, by 10:20. Returns the ride's id.
+pub fn take_ashore(mission: Mission, crew: TestClient, people: Int, back_by: Str) -> Text {
+  id = ask(crew, mission.ship, people, "10:00", back_by).text_at("id")
+  skip_to("09:45")
+  set_off(mission.dan, 1)
+  skip_to("10:00")
+  expect report_stop(mission.dan, 1, id, "leave_ship").status() == 200
+  skip_to("10:20")
+  expect report_stop(mission.dan, 1, id, "reach_shore").status() == 200
+  id
 }

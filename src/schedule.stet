@@ -17,6 +17,17 @@ pub fn Schedule.put(edit self, take trip: Trip) {
   @trips.insert(at, trip)
 }
 
+// The pickups to give up, by ride. Each takes the ride's later stops with it.
+pub type Pickups = Map<Text, StopKind>
+
+pub fn Schedule.withdraw(edit self, pickups: Pickups) {
+  for edit trip in @trips {
+    trip.stops.retain(
+      stop => pickups.get(stop.ride) is not some(first) or Int(stop.kind) < Int(first)
+    )
+  }
+}
+
 // When each of a ride's stops is planned.
 pub data Itinerary { times: [Moment?; 4] = [none; 4] }
 

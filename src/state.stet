@@ -83,10 +83,12 @@ pub fn State.set_schedule(edit self, schedule: Schedule) {
   @last_trip_number = schedule.last_number
 }
 
+pub fn State.edit_ride(edit self, id: Str, change: fn(edit Ride)) {
+  if not @rides.update(id, change) { panic("the caller has found this ride") }
+}
+
 pub fn State.end_ride(edit self, id: Str, outcome: Outcome, at: Moment) {
-  if not @rides.update(id, ride => { ride.ending = Ending { outcome, at } }) {
-    panic("no such ride")
-  }
+  @edit_ride(id, ride => ride.ending = Ending { outcome, at })
 }
 
 // Every change to something that the planner reads has to end with this.

@@ -15,6 +15,8 @@ pub fn add_routes(edit router: http.Router<Text>) {
   router.read("GET /trips/:number", show)
   router.write("POST /trips/:number/claim", claim_trip)
   router.write("POST /trips/:number/release", release)
+  router.write("POST /trips/:number/start", start)
+  router.write("POST /trips/:number/stops", report)
 }
 
 data StopView is Json {
@@ -121,6 +123,26 @@ fn release(caller: SignedIn<Text>, request: Request, number: Int) -> Response {
   database.write(request, caller, (state, tx) => {
     access.check_runs_trip(state, caller, number)
     dispatch.release(edit state, number, tx.now)
+    respond(state, caller, number, tx.now)
+  })
+}
+
+fn start(caller: SignedIn<Text>, request: Request, number: Int) -> Response {
+  database.write(request, caller, (state, tx) => {
+    access.check_runs_trip(state, caller, number)
+    dispatch.start(edit state, number, tx.now)
+    respond(state, caller, number, tx.now)
+  })
+}
+
+// A stop is named by its ride and kind, since its position may have changed since the driver
+// looked.
+data Report is Json { ride: Text, kind: StopKind, no_show: Bool = false }
+
+fn report(caller: SignedIn<Text>, request: Request, number: Int, body: Report) -> Response {
+  database.write(request, caller, (state, tx) => {
+    access.check_runs_trip(state, caller, number)
+    dispatch.report(edit state, number, body.ride, body.kind, body.no_show, tx.now)
     respond(state, caller, number, tx.now)
   })
 }

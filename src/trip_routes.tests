@@ -1,6 +1,8 @@
 import tasks
 import server/scenarios
-import ./scenes { add_driver, ask, sign_up, van, with_mission }
+import ./scenes {
+  add_driver, ask, report_stop, set_off, sign_up, skip_to, take_ashore, time, van, with_mission,
+}
 
 with scenarios
 
@@ -43,5 +45,88 @@ test "a driver can't claim two trips at the same time" {
 
     expect mission.dan.post("/trips/1/claim", "").status() == 200
     expect mission.dan.post("/trips/2/claim", "").text_at("error") == "driver_busy"
+  })
+}
+
+test "a driver reports each stop, until the party is back aboard" {
+  with_mission(mission => {
+    (ann, dan) = (sign_up("ann"), mission.dan)
+    id = take_ashore(mission, ann, 4, "14:00")
+    expect dan.get("/trips/1").text_at("status") == "heading_home"
+    expect ann.post("/rides/{id}/cancel", "").text_at("error") == "already_left"
+
+    _ = dan.post("/trips/2/claim", "")
+    expect dan.post("/trips/2/start", "").text_at("error") == "not_time"
+    skip_to("13:15")
+    expect report_stop(dan, 2, id, "leave_shore").text_at("error") == "not_started"
+    set_off(dan, 2)
+    expect report_stop(dan, 2, id, "reach_ship").text_at("error") == "out_of_order"
+    expect report_stop(ann, 2, id, "leave_shore").status() == 403
+    expect report_stop(dan, 2, id, "leave_shore").int_at("aboard") == 4
+    expect mission.cora.put("/vans/blue", van(3)).text_at("error") == "seats_in_use"
+    expect report_stop(dan, 2, id, "reach_ship").int_at("aboard") == 0
+    expect ann.get("/rides/{id}").text_at("status") == "back_aboard"
+  })
+}
+
+test "parties at one place get in in any order, but only after others are out" {
+  with_mission(mission => {
+    (ann, dan) = (sign_up("ann"), mission.dan)
+    back = take_ashore(mission, ann, 8, "14:00")
+    out = [4, 4].map(people => ask(ann, mission.ship, people, "13:45", "18:00").text_at("id"))
+    skip_to("13:15")
+    set_off(dan, 2)
+    _ = report_stop(dan, 2, back, "leave_shore")
+    expect report_stop(dan, 2, out[0], "leave_ship").text_at("error") == "out_of_order"
+    _ = report_stop(dan, 2, back, "reach_ship")
+    expect report_stop(dan, 2, out[each(0, 1)], "leave_ship").int_at("aboard") == 4
+  })
+}
+
+test "a driver who comes too late to have a party back is told to leave it aboard" {
+  with_mission(mission => {
+    ann = sign_up("ann")
+    id = ask(ann, mission.ship, 4, "10:00", "11:10").text_at("id")
+    skip_to("09:45")
+    set_off(mission.dan, 1)
+    skip_to("10:01")
+    expect report_stop(mission.dan, 1, id, "leave_ship").text_at("error") == "not_on_trip"
+  })
+}
+
+test "a no-show at the ship ends the ride" {
+  with_mission(mission => {
+    (ann, dan) = (sign_up("ann"), mission.dan)
+    id = ask(ann, mission.ship, 4, "10:00", "14:00").text_at("id")
+    skip_to("09:45")
+    set_off(dan, 1)
+    expect report_stop(dan, 1, id, "leave_ship", no_show: true).text_at("error") == "not_time"
+    skip_to("10:05")
+    expect report_stop(dan, 1, id, "leave_ship", no_show: true).int_at("stops.size") == 0
+    expect ann.get("/rides/{id}").text_at("status") == "no_show"
+  })
+}
+
+test "a party that misses its return is given another" {
+  with_mission(mission => {
+    ann = sign_up("ann")
+    id = take_ashore(mission, ann, 4, "14:00")
+    skip_to("13:15")
+    set_off(mission.dan, 2)
+    skip_to("13:28")
+    again = report_stop(mission.dan, 2, id, "leave_shore", no_show: true)
+    expect again.text_at("stops.0.at") == time("13:38") and again.int_at("aboard") == 0
+  })
+}
+
+test "a van that's needed for a party ashore can't go for one that isn't" {
+  with_mission(mission => {
+    (ann, eve) = (sign_up("ann"), add_driver(mission.cora, "eve", "north"))
+    _ = take_ashore(mission, ann, 8, "14:00")
+    _ = mission.dan.post("/trips/2/claim", "")
+    later = ask(ann, mission.ship, 8, "14:45", "18:00").int_at("outward.trip")
+    _ = eve.post("/trips/{later}/claim", "")
+    skip_to("14:30")
+    expect eve.post("/trips/{later}/start", "").text_at("error") == "ashore_first"
   })
 }

@@ -3,7 +3,12 @@ import ./fleet { Driver, People, Van }
 import ./harbor { Harbor, PlaceId }
 import ./trip { StopKind, Trip }
 
-pub type Progress = on_ship | riding_out | ashore | riding_back
+pub table Progress | next_stop: StopKind {
+  on_ship          | :leave_ship
+  riding_out       | :reach_shore
+  ashore           | :leave_shore
+  riding_back      | :reach_ship
+}
 
 // The people of one ride that hasn't ended.
 pub data Party {
