@@ -7,12 +7,14 @@ import system
 import server/auth
 import server/config
 import server/http
+import server/jobs
 import server/members
 import server/saved_state
 import ./accounts
 import ./fleet_routes
 import ./place_routes
 import ./ride_routes
+import ./risk_routes
 import ./ship_routes
 import ./state { coordinator_role, database }
 import ./trip_routes
@@ -24,6 +26,10 @@ fn add_routes(edit router: http.Router<Text>) {
   ship_routes.add_routes(edit router)
   ride_routes.add_routes(edit router)
   trip_routes.add_routes(edit router)
+  risk_routes.add_routes(edit router)
+
+  // A driver who is late reports nothing, so only the clock can show it.
+  router.background(() => jobs.every(database, "replan", 1m, (state, tx) => state.replan(tx.now)))
   router.health("/healthz", () => true)
 }
 

@@ -9,7 +9,7 @@ import ./world { Party, World }
 pub const max_delay = 20m
 
 // A return aims to be this long before its deadline, to allow for traffic.
-const margin = 15m
+pub const margin = 15m
 
 // A trip takes no more parties once it has this many stops to make.
 const max_stops = 30

@@ -33,6 +33,19 @@ pub fn cancel(edit state: State, id: Str, now: Moment) {
   state.replan(now)
 }
 
+// Records that a party ashore has been told to expect its van at this time.
+pub fn confirm_pickup(edit state: State, id: Str, pickup_at: Moment) {
+  if open_ride(state, id).progress is not :riding_out | :ashore {
+    fail error.conflict("This party isn't waiting to be fetched.", code: "not_ashore")
+  }
+
+  if state.schedule().itineraries().at(id, :leave_shore) != pickup_at {
+    fail error.conflict("That isn't the planned time. Look at the ride again.", code: "wrong_time")
+  }
+
+  state.edit_ride(id, ride => ride.expected_pickup = pickup_at)
+}
+
 fn open_ride(state: State, id: Str) -> Ride {
   ride = error.found(state.rides.get(id))
   if ride.ending is not none {

@@ -17,6 +17,7 @@ pub fn add_routes(edit router: http.Router<Text>) {
   router.read("GET /rides", list)
   router.read("GET /rides/:id", show)
   router.write("POST /rides/:id/cancel", cancel)
+  router.write("POST /rides/:id/confirm", confirm)
 }
 
 fn view(state: State, caller: SignedIn<Text>, id: Str) -> RideView {
@@ -88,6 +89,16 @@ fn cancel(caller: SignedIn<Text>, request: Request, id: Str) -> Response {
   database.write(request, caller, (state, tx) => {
     _ = access.ride(state, caller, id)
     requests.cancel(edit state, id, tx.now)
+    http.json_of(200, view(state, caller, id))
+  })
+}
+
+data Confirmation is Json { pickup_at: Moment }
+
+fn confirm(caller: SignedIn<Text>, request: Request, id: Str, body: Confirmation) -> Response {
+  database.write(request, caller, (state, _) => {
+    _ = access.ride(state, caller, id)
+    requests.confirm_pickup(edit state, id, body.pickup_at)
     http.json_of(200, view(state, caller, id))
   })
 }

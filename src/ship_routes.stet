@@ -8,6 +8,7 @@ import server/http { Created, Reply, Request, Response, Staff }
 import server/verbs { Verbs }
 import ./harbor { Code, Harbor, Name }
 import ./paging { Wanted }
+import ./risk_routes { AtRisk }
 import ./ship { BoardingMinutes, Ship }
 import ./state { database }
 
@@ -64,6 +65,9 @@ fn add(caller: Staff<Text>, request: Request, body: ShipBody) -> Response {
   })
 }
 
+data ChangedShip is Json { ship: ShipView, at_risk: List<AtRisk> }
+
+// A departure that moves up can put other ships' crews at risk too, so the reply lists them all.
 fn change(caller: Staff<Text>, request: Request, id: Str, patch: http.Patch<ShipBody>) -> Response {
   database.write(request, caller, (state, tx) => {
     harbor = state.harbor()
@@ -72,6 +76,7 @@ fn change(caller: Staff<Text>, request: Request, id: Str, patch: http.Patch<Ship
     ship = patch.applied_to(current).to_ship(harbor)
     state.ships.put(id, ship)
     state.replan(tx.now)
-    http.json_of(200, view(harbor, id, ship))
+    at_risk = risk_routes.at_risk(state, tx.now)
+    http.json_of(200, ChangedShip { ship: view(harbor, id, ship), at_risk })
   })
 }

@@ -13,7 +13,7 @@ test "only a coordinator lists ships and changes their departures" {
 
     earlier = `{"departs_at":"2027-03-01T18:00:00+02:00"}`
     expect ann.patch("/ships/{id}", earlier).status() == 403 and ann.get("/ships").status() == 403
-    expect cora.patch("/ships/{id}", earlier).int_at("boarding_minutes") == 60
+    expect cora.patch("/ships/{id}", earlier).int_at("ship.boarding_minutes") == 60
     expect cora.get("/ships").text_at("ships.0.departs_at") == "2027-03-01T16:00:00.000Z"
   })
 }

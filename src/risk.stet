@@ -1,0 +1,70 @@
+// Works out which parties a coordinator should look at, and why.
+import ./pooling { margin, max_delay }
+import ./rescue
+import ./ride { Ride }
+import ./schedule { Schedule }
+import ./world { World }
+
+// The gravest comes first.
+pub type Reason =
+  | no_return
+  | late_return
+  | missed_pickup
+  | no_gate_pass     // The driver who has set off can't get through a gate any more.
+  | pickup_moved_up  // The party may not know to be there earlier.
+  | no_driver        // for its return
+  | running_late
+  | little_time_to_spare
+  | unscheduled  // It was accepted, but has lost its ride. It's still on its ship.
+
+// The reasons for each party that has any, by ride id. `rides` has every open ride.
+pub fn assess(world: World, schedule: Schedule, rides: Map<Text, Ride>) -> Map<Text, List<Reason>> {
+  // Every party that's ashore is here, unless it's planned to reach its ship in time.
+  claim every id, party in world.parties {
+    party.progress is :on_ship or result.has(id) or any trip in schedule.trips {
+      any stop in trip.stops {
+        stop.ride == id and stop.kind is :reach_ship and stop.at <= party.deadline
+      }
+    }
+  }
+
+  troubled = rescue.in_trouble(world, schedule)
+  var at_risk = Map<Text, List<Reason>>()
+  for id, _ in world.parties {
+    var reasons = warnings(world, schedule, id, rides.get(id) else panic("it's an open ride"))
+    if troubled.has(id) {
+      has_return = schedule.trips.any(trip => trip.stop_of(id, :reach_ship) is not none)
+      reasons.insert(0, if has_return { :late_return } else { :no_return })
+    }
+
+    if not reasons.is_empty() { at_risk[id] = reasons }
+  }
+
+  at_risk
+}
+
+fn warnings(world: World, schedule: Schedule, id: Str, ride: Ride) -> List<Reason> {
+  party = world.party(id)
+  trips = schedule.trips.filter(trip => trip.stops.any(stop => stop.ride == id))
+  stops = trips.flat_map(trip => trip.stops.filter(stop => stop.ride == id))
+  pickup = stops.first_where(stop => stop.kind is :leave_shore)?.at
+  arrival = stops.first_where(stop => stop.kind is :reach_ship)?.at
+  is_to_be_fetched = party.progress is :riding_out | :ashore
+
+  Reason.all.filter(reason => match reason {
+    :no_return | :late_return => false  // `assess` adds these.
+    :missed_pickup =>
+      is_to_be_fetched and ride.missed_pickup_at is not none and ride.expected_pickup is none
+    :no_gate_pass => trips.any(trip => not world.has_driver_for(trip))
+    :pickup_moved_up => is_to_be_fetched
+      and pickup is some(planned)
+      and ride.expected_pickup is some(expected)
+      and planned < expected
+    :no_driver => party.has_left() and trips.any(trip => trip.driver is none)
+    :running_late => stops.any(stop => stop.at > stop.promised + max_delay)
+    :little_time_to_spare => party.has_left()
+      and arrival is some(back)
+      and party.deadline - margin < back <= party.deadline
+    :unscheduled => not party.has_left() and stops.is_empty()
+  })
+}

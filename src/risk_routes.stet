@@ -1,0 +1,31 @@
+// The coordinator's list of the parties that are at risk.
+import json { Json }
+import server/http { Request, Staff }
+import server/verbs { Verbs }
+import ./ride_view { RideView, Viewer }
+import ./risk { Reason }
+import ./state { State, database }
+
+pub fn add_routes(edit router: http.Router<Text>) { router.read("GET /at-risk", list) }
+
+pub data AtRisk is Json { reasons: List<Reason>, ride: RideView }
+
+// Parties that are ashore come first, by their gravest reason and then their deadline.
+pub fn at_risk(state: State, now: Moment) -> List<AtRisk> {
+  (world, viewer) = (state.world(now), Viewer(state))
+  rides = state.rides.all_by(it => it.open).to_map()
+  found = risk.assess(world, state.schedule(), rides).map((id, reasons) => {
+    AtRisk { reasons, ride: viewer.view(state, id, rides.get(id) else panic("it's an open ride")) }
+  })
+
+  found.sorted_by(
+    each => (not world.party(each.ride.id).has_left(), Int(each.reasons[0]), each.ride.deadline)
+  )
+}
+
+data RiskList is Json { at_risk: List<AtRisk> }
+
+fn list(_: Staff<Text>, request: Request) -> RiskList {
+  now = Clock.now()
+  database.read(request, state => RiskList { at_risk: at_risk(state, now) })
+}

@@ -1,0 +1,86 @@
+import json
+import server/scenarios { Reply, wait }
+import ./scenes {
+  Mission, add_driver, add_ship, ask, report_stop, set_off, sign_up, skip_to, take_ashore, time,
+  with_mission,
+}
+
+with scenarios
+
+fn move_departure(mission: Mission, clock: Str) -> Reply {
+  mission.cora.patch("/ships/{mission.ship}", json.object().put("departs_at", time(clock)).finish())
+}
+
+fn reasons(mission: Mission) -> Text { mission.cora.get("/at-risk").json_at("at_risk.0.reasons") }
+
+test "when a departure moves up, a party ashore is listed until it has a driver and has been told" {
+  with_mission(mission => {
+    ann = sign_up("ann")
+    id = take_ashore(mission, ann, 4, "18:00")
+    _ = mission.dan.post("/trips/2/claim", "")
+    expect mission.cora.get("/at-risk").int_at("at_risk.size") == 0
+    expect ann.get("/at-risk").status() == 403
+
+    moved = move_departure(mission, "14:00")
+    expect moved.json_at("at_risk.0.reasons") == `["pickup_moved_up","no_driver"]`
+    expect moved.text_at("at_risk.0.ride.return.pickup_at") == time("12:25")
+
+    _ = mission.dan.post("/trips/{moved.int_at("at_risk.0.ride.return.trip")}/claim", "")
+    confirmation = json.object().put("pickup_at", time("12:25")).finish()
+    expect sign_up("bo").post("/rides/{id}/confirm", confirmation).status() == 404
+    expect ann.post("/rides/{id}/confirm", confirmation).status() == 200
+    expect mission.cora.get("/at-risk").int_at("at_risk.size") == 0
+  })
+}
+
+test "a party ashore takes the van from one that hasn't left, and both are listed" {
+  with_mission(mission => {
+    ashore = take_ashore(mission, sign_up("ann"), 8, "18:00")
+    waiting = ask(sign_up("bo"), add_ship(mission.cora, "Gull"), 8, "10:45", "11:55").text_at("id")
+    moved = move_departure(mission, "12:10")
+    expect moved.text_at("at_risk.0.ride.id") == ashore
+    expect moved.text_at("at_risk.0.ride.return.arrives_at") == time("11:00")
+    expect moved.text_at("at_risk.1.ride.id") == waiting
+    expect moved.json_at("at_risk.1.reasons") == `["unscheduled"]`
+  })
+}
+
+test "a party that can't be back in time is listed, and still fetched" {
+  with_mission(mission => {
+    _ = take_ashore(mission, sign_up("ann"), 4, "18:00")
+    moved = move_departure(mission, "11:30")
+    expect moved.text_at("at_risk.0.reasons.0") == "late_return"
+    expect moved.text_at("at_risk.0.ride.return.arrives_at") == time("11:00")
+
+    _ = mission.cora.put("/vans/blue", `{"seats":8,"shifts":[]}`)
+    expect reasons(mission) == `["no_return"]`
+  })
+}
+
+test "a driver who doesn't turn up is noticed without anyone's asking" {
+  with_mission(mission => {
+    _ = take_ashore(mission, sign_up("ann"), 4, "14:00")
+    _ = mission.dan.post("/trips/2/claim", "")
+    skip_to("13:19")
+    wait(90s)
+    expect reasons(mission) == `["little_time_to_spare"]`
+    skip_to("13:40")
+    wait(90s)
+    expect reasons(mission) == `["late_return","running_late"]`
+  })
+}
+
+test "a missed pickup and a lost pass are listed" {
+  with_mission(mission => {
+    id = take_ashore(mission, sign_up("ann"), 4, "14:00")
+    skip_to("13:15")
+    set_off(mission.dan, 2)
+    skip_to("13:25")
+    _ = report_stop(mission.dan, 2, id, "leave_shore", no_show: true)
+    expect reasons(mission) == `["missed_pickup","little_time_to_spare"]`
+
+    _ = report_stop(mission.dan, 2, id, "leave_shore")
+    _ = mission.cora.put("/drivers/dan", `{"passes":[]}`)
+    expect reasons(mission) == `["no_gate_pass"]`
+  })
+}
