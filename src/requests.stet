@@ -33,6 +33,16 @@ pub fn cancel(edit state: State, id: Str, now: Moment) {
   state.replan(now)
 }
 
+// Ends the ride of a party that has got back some other way, such as by taxi.
+pub fn end_without_van(edit state: State, id: Str, now: Moment) {
+  if open_ride(state, id).progress is not :ashore {
+    fail error.conflict("This party is on its ship or in a van.", code: "not_ashore")
+  }
+
+  state.end_ride(id, :back_aboard, now)
+  state.replan(now)
+}
+
 // Records that a party ashore has been told to expect its van at this time.
 pub fn confirm_pickup(edit state: State, id: Str, pickup_at: Moment) {
   if open_ride(state, id).progress is not :riding_out | :ashore {

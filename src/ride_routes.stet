@@ -18,6 +18,7 @@ pub fn add_routes(edit router: http.Router<Text>) {
   router.read("GET /rides/:id", show)
   router.write("POST /rides/:id/cancel", cancel)
   router.write("POST /rides/:id/confirm", confirm)
+  router.write("POST /rides/:id/back-aboard", back_aboard)
 }
 
 fn view(state: State, caller: SignedIn<Text>, id: Str) -> RideView {
@@ -99,6 +100,14 @@ fn confirm(caller: SignedIn<Text>, request: Request, id: Str, body: Confirmation
   database.write(request, caller, (state, _) => {
     _ = access.ride(state, caller, id)
     requests.confirm_pickup(edit state, id, body.pickup_at)
+    http.json_of(200, view(state, caller, id))
+  })
+}
+
+fn back_aboard(caller: SignedIn<Text>, request: Request, id: Str) -> Response {
+  database.write(request, caller, (state, tx) => {
+    _ = access.ride(state, caller, id)
+    requests.end_without_van(edit state, id, tx.now)
     http.json_of(200, view(state, caller, id))
   })
 }

@@ -1,6 +1,6 @@
 import tasks
 import server/scenarios { kill, start }
-import ./scenes { ask, sign_up, time, with_mission }
+import ./scenes { ask, sign_up, take_ashore, time, with_mission }
 
 with scenarios
 
@@ -81,5 +81,15 @@ test "a change to a ship, a van, a driver or a road replans" {
 
     _ = cora.delete("/drivers/dan")
     expect ann.get(path).text_at("status") == "unscheduled"
+  })
+}
+
+test "a party that makes its own way back frees its van" {
+  with_mission(mission => {
+    ann = sign_up("ann")
+    id = take_ashore(mission, ann, 4, "14:00")
+    expect sign_up("bo").post("/rides/{id}/back-aboard", "").status() == 404
+    expect ann.post("/rides/{id}/back-aboard", "").text_at("status") == "back_aboard"
+    expect mission.dan.get("/trips/2").status() == 404
   })
 }

@@ -1,10 +1,11 @@
 // The routes by which drivers claim trips and report on them.
 import error
 import json { Json }
-import server/http { Request, Response, SignedIn }
+import server/http { Request, Response, SignedIn, Staff }
 import server/verbs { Verbs }
 import ./access
 import ./dispatch
+import ./harbor { Code }
 import ./schedule { Schedule }
 import ./state { State, database }
 import ./trip { StopKind, Trip }
@@ -17,6 +18,7 @@ pub fn add_routes(edit router: http.Router<Text>) {
   router.write("POST /trips/:number/release", release)
   router.write("POST /trips/:number/start", start)
   router.write("POST /trips/:number/stops", report)
+  router.write("POST /trips/:number/breakdown", break_down)
 }
 
 data StopView is Json {
@@ -144,5 +146,16 @@ fn report(caller: SignedIn<Text>, request: Request, number: Int, body: Report) -
     access.check_runs_trip(state, caller, number)
     dispatch.report(edit state, number, body.ride, body.kind, body.no_show, tx.now)
     respond(state, caller, number, tx.now)
+  })
+}
+
+data Breakdown is Json { passengers_at: Code }
+
+fn break_down(caller: Staff<Text>, request: Request, number: Int, body: Breakdown) -> Response {
+  database.write(request, caller, (state, tx) => {
+    place = state.harbor().find(body.passengers_at)
+    passengers_at = error.check_field("passengers_at", place, "isn't a known place")
+    dispatch.break_down(edit state, number, passengers_at, tx.now)
+    http.empty(204)
   })
 }

@@ -130,3 +130,20 @@ test "a van that's needed for a party ashore can't go for one that isn't" {
     expect eve.post("/trips/{later}/start", "").text_at("error") == "ashore_first"
   })
 }
+
+test "after a breakdown, another van fetches the passengers from where they are" {
+  with_mission(mission => {
+    (ann, cora) = (sign_up("ann"), mission.cora)
+    id = ask(ann, mission.ship, 4, "10:00", "14:00").text_at("id")
+    _ = cora.put("/vans/red", van(8))
+    skip_to("09:45")
+    set_off(mission.dan, 1)
+    _ = report_stop(mission.dan, 1, id, "leave_ship")
+    expect mission.dan.post("/trips/1/breakdown", `{"passengers_at":"center"}`).status() == 403
+    expect cora.post("/trips/1/breakdown", `{"passengers_at":"center"}`).status() == 204
+
+    ride = ann.get("/rides/{id}")
+    expect ride.text_at("status") == "ashore" and ride.text_at("destination") == "center"
+    expect ride.text_at("return.van") == "red"
+  })
+}
