@@ -30,6 +30,14 @@ fn add_routes(edit router: http.Router<Text>) {
 
   // A driver who is late reports nothing, so only the clock can show it.
   router.background(() => jobs.every(database, "replan", 1m, (state, tx) => state.replan(tx.now)))
+  router.background(() => {
+    jobs.when_due(
+      database,
+      s => s.rides.times(it => it.forget_at),
+      (state, _, id) => state.rides.remove(id),
+    )
+  })
+
   router.health("/healthz", () => true)
 }
 

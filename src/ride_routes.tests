@@ -1,6 +1,6 @@
 import tasks
-import server/scenarios { kill, start }
-import ./scenes { ask, sign_up, take_ashore, time, with_mission }
+import server/scenarios { day, kill, move_clock, start, wait }
+import ./scenes { ask, log_in, sign_up, take_ashore, time, with_mission }
 
 with scenarios
 
@@ -91,5 +91,17 @@ test "a party that makes its own way back frees its van" {
     expect sign_up("bo").post("/rides/{id}/back-aboard", "").status() == 404
     expect ann.post("/rides/{id}/back-aboard", "").text_at("status") == "back_aboard"
     expect mission.dan.get("/trips/2").status() == 404
+  })
+}
+
+test "a ride that nobody drove expires, and is forgotten after 30 days" {
+  with_mission(mission => {
+    id = ask(sign_up("ann"), mission.ship, 4, "10:00", "14:00").text_at("id")
+    move_clock(day)
+    wait(90s)
+    expect log_in("ann").get("/rides/{id}").text_at("status") == "expired"
+    move_clock(day * 30)
+    wait(90s)
+    expect log_in("ann").get("/rides/{id}").status() == 404
   })
 }

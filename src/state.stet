@@ -23,12 +23,18 @@ pub type State {
 
 pub State is store.Tables
 
-pub data RideIndexes { requester: store.Index<Text>, open: store.Index<Text> }
+// A ride has someone's phone number and movements, so it isn't kept for long after it ends.
+const keep_rides_for = 24h * 30
+
+pub data RideIndexes { requester: store.Index<Text>, open: store.Index<Text>, forget_at: store.Due }
 
 pub RideIndexes is store.Indexes<Text, Ride> {
   fn add_keys(edit self, id: Text, ride: Ride) {
     @requester.add(ride.requester)
-    if ride.ending is none { @open.add(id) }
+    match ride.ending {
+      none => @open.add(id)
+      some(ending) => @forget_at.add(ending.at + keep_rides_for)
+    }
   }
 }
 
@@ -124,6 +130,17 @@ pub State is saved_state.Stored {
     })
 
     tx.guard_rule("a ride is asked for and canceled by its own party", is_by_requester)
+
+    // Otherwise a party could be left ashore by dropping its ride.
+    is_accounted_for = rides.all_changes(before.rides, (_, old_ride, new_ride) => {
+      was = old_ride else return true
+      if was.ending is not none or was.progress is :on_ship { return true }
+      ride = new_ride else return false
+      ride.progress is not :on_ship
+        and (ride.ending is none or ride.ending?.outcome == :back_aboard)
+    })
+
+    tx.guard_rule("a party that has left keeps its ride until it's back aboard", is_accounted_for)
 
     // The plan is checked as a whole, since a change to any table can spoil it.
     (world, trips) = (after.world(tx.now), after.schedule().trips)

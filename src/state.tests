@@ -1,0 +1,77 @@
+// These break each rule in `State.rules` on purpose. The routes never do, so nothing else would
+// notice if a rule were weakened or removed.
+import ./requests
+import ./sample { at, driver, mall, north_quay, port, van }
+import ./world { Progress }
+
+// Returns the rule that a member breaks by making this edit, when Ann has a ride with two trips.
+fn broken_by(member: Str, make_edit: fn(edit State), progress_of_b: Progress = :on_ship) -> Text? {
+  var before = State {}
+  for id, place in port().harbor.places { before.places.put(id, place) }
+  before.vans.put("blue", van(8))
+  before.drivers.put("dan", driver(["north"]))
+  before.ships.put("tern", Ship {
+    name: "Tern",
+    berth: north_quay,
+    departs_at: at(20),
+    boarding_minutes: 60,
+  })
+
+  requests.request(edit before, "a", anns_ride(), at(8))
+  before.rides.put("b", Ride { ..anns_ride(), progress: progress_of_b })
+
+  var after = copy before
+  var tx = saved_state.fake_tx(member, at(8), if member == "cora" { coordinator_role } else { 0 })
+  make_edit(edit after)
+  saved_state.run_rules(before, after, edit tx)
+  "{(try tx.broken_rule).text()}"
+}
+
+fn anns_ride() -> Ride {
+  Ride {
+    requester: "ann",
+    ship: "tern",
+    contact: "Ann",
+    people: 4,
+    destination: mall,
+    leave_at: at(10),
+    back_by: at(14),
+    min_stay_minutes: 30,
+  }
+}
+
+fn edit_trip(edit state: State, number: Int, change: fn(edit Trip)) {
+  expect state.trips.update(number, change)
+}
+
+test "only a coordinator changes the setup" {
+  expect broken_by("cora", state => state.vans.put("red", van(8))) is none
+  expect broken_by("dan", state => state.drivers.put("dan", driver(["north", "south"])))
+    == "only a coordinator changes the setup"
+}
+
+test "a ride is asked for and canceled by its own party" {
+  rule = "a ride is asked for and canceled by its own party"
+  expect broken_by(each("ann", "cora"), state => state.end_ride("b", :canceled, at(8))) is none
+  expect broken_by("bo", state => state.end_ride("b", :canceled, at(8))) == rule
+  expect broken_by("bo", state => state.rides.put("c", anns_ride())) == rule
+}
+
+test "a party that has left keeps its ride until it's back aboard" {
+  rule = "a party that has left keeps its ride until it's back aboard"
+  expect broken_by("ann", state => state.end_ride("b", :back_aboard, at(8)), :ashore) is none
+  expect broken_by("cora", state => state.end_ride("b", :expired, at(8)), :ashore) == rule
+  expect broken_by("cora", state => state.rides.remove("b"), :ashore) == rule
+}
+
+test "a change that spoils the plan can't be saved without replanning" {
+  expect broken_by("cora", state => state.edit_ride("a", ride => ride.back_by = at(13)))
+    == "every ride out has a return in time"
+  expect broken_by("cora", state => state.vans.put("blue", van(3))) == "no van is overfilled"
+  expect broken_by("cora", state => state.end_ride("a", :canceled, at(8)))
+    == "the stops match the parties"
+  expect broken_by("cora", state => edit_trip(edit state, 1, trip => trip.ends_at = at(10)))
+    == "the trips can be driven"
+  expect broken_by("eve", state => edit_trip(edit state, 1, trip => trip.driver = "eve"))
+    == "drivers hold their trips' passes"
+}
