@@ -17,8 +17,8 @@ pub type State {
   pub drivers: store.Table<Text, Driver> = store.Table(),  // by member id
   pub ships: store.Table<Text, Ship> = store.Table(),
   pub rides: store.Table<Text, Ride, store.InMemory, RideIndexes> = store.Table(),
-  trips: store.Table<Int, Trip> = store.Table(),  // by number, until they end
-  last_trip_number: Int = 0,
+  pub trips: store.Table<Int, Trip> = store.Table(),  // by number, until they end
+  pub last_trip_number: Int = 0,
 }
 
 pub State is store.Tables

@@ -1,0 +1,217 @@
+// Plays random days at a busy port, and checks the rules after every event. Travel times are random
+// too, so a detour is sometimes quicker than the direct road.
+import random { Rng }
+import server/saved_state
+import ./dispatch
+import ./fleet { Driver, Pass, Shift, Van }
+import ./harbor { Harbor, PlaceDetails, center }
+import ./requests
+import ./ride { Ride }
+import ./risk_routes
+import ./sample { at }
+import ./ship { Ship }
+import ./state { State, coordinator_role }
+import ./trip { Trip }
+import ./world { Party, World }
+
+const gates: List<Text> = ["north", "south"]
+
+fn set_place(edit state: State, edit rng: Rng, number: Int) {
+  var harbor = state.harbor(), details = PlaceDetails { name: "A place" }
+  if number <= 2 { details.gate = gates[number - 1] }
+  for other in harbor.places {
+    if other.code == "p{number}" { continue }
+    details.minutes_to[other.code] = 3 + rng.below(25)
+    if rng.below(3) == 0 { details.minutes_from[other.code] = 3 + rng.below(25) }
+  }
+
+  harbor.put("p{number}", details)
+  for id, place in harbor.places { state.places.put(id, place) }
+}
+
+fn set_van(edit state: State, edit rng: Rng, code: Str) {
+  seats = 4 + rng.below(6)
+  if state.schedule().trips.any(trip => trip.van == code and trip.aboard > seats) { return }
+  noon = at(12 + rng.below(3))
+  shifts = [
+    Shift { from: at(8), until: noon },
+    Shift { from: noon + 30m * rng.below(2), until: at(24) },
+  ]
+  state.vans.put(code, Van {
+    seats,
+    shifts: if rng.below(2) == 0 { shifts } else { [Shift { from: at(8), until: at(24) }] },
+  })
+}
+
+fn set_driver(edit state: State, edit rng: Rng, name: Str) {
+  var passes = List<Pass>()
+  for gate in gates {
+    if rng.below(5) > 0 {
+      passes.push(Pass { gate, valid_until: at(12 + rng.below(60)) })
+    }
+  }
+
+  state.drivers.put(name, Driver { name, passes })
+}
+
+fn set_ship(edit state: State, edit rng: Rng, id: Str, departs_at: Moment) {
+  berth = if state.ships.get(id) is some(ship) and rng.below(6) > 0 {
+    ship.berth
+  } else {
+    1 + rng.below(3)
+  }
+
+  state.ships.put(id, Ship { name: id, berth, departs_at, boarding_minutes: 30 })
+}
+
+fn ask(edit state: State, edit rng: Rng, id: Str, now: Moment) {
+  leave_at = now + 1m * rng.below(90)
+  ride = Ride {
+    requester: "cora",
+    ship: "s{rng.below(4)}",
+    contact: "A crew",
+    people: 1 + rng.below(6),
+    destination: 4 + rng.below(2),
+    leave_at,
+    back_by: leave_at + 1m * (60 + rng.below(300)),
+    min_stay_minutes: 1 + rng.below(60),
+  }
+
+  state.replan(now)
+  before = state.schedule().itineraries()
+  requests.request(edit state, id, ride, now)
+
+  // The new party has cost nobody their ride, and has made nobody late.
+  after = state.schedule().itineraries()
+  for other, party in state.world(now).parties {
+    was = before.at(other, :reach_ship) else continue
+    expect after.at(other, :reach_ship) is some(back) and back <= max(was, party.deadline)
+  }
+}
+
+// Takes a trip's next step if it's due, as a driver would.
+fn drive(edit state: State, edit rng: Rng, now: Moment) {
+  due = state.schedule().trips.filter(trip => {
+    if trip.phase is :planned {
+      trip.departs_at <= now + 5m
+    } else {
+      trip.stops.first() is some(stop) and stop.at <= now + 2m
+    }
+  })
+
+  trip = rng.choice(due) else return
+  if trip.driver is none {
+    return dispatch.claim_trip(edit state, trip.number, "d{rng.below(4)}", now)
+  }
+
+  if trip.phase is :planned { return dispatch.start(edit state, trip.number, now) }
+  stop = trip.stops[if rng.below(8) == 0 { rng.below(trip.stops.size) } else { 0 }]
+  dispatch.report(edit state, trip.number, stop.ride, stop.kind, rng.below(15) == 0, now)
+}
+
+fn happen(edit state: State, edit rng: Rng, step: Int, now: Moment) {
+  trip = rng.choice(state.schedule().trips)?.number else 0
+  ride = rng.choice(state.world(now).parties.keys()) else ""
+  match rng.below(200) {
+    0..=19 => return ask(edit state, edit rng, step.zero_pad(4), now)
+    20..=25 => set_ship(edit state, edit rng, "s{rng.below(4)}", now + 1m * (40 + rng.below(400)))
+    26 => set_van(edit state, edit rng, "v{rng.below(2)}")
+    27 => set_driver(edit state, edit rng, "d{rng.below(4)}")
+    28 => set_place(edit state, edit rng, 1 + rng.below(5))
+    29 => return requests.cancel(edit state, ride, now)
+    30 => return requests.end_without_van(edit state, ride, now)
+    31 => return dispatch.release(edit state, trip, now)
+    32 => if rng.below(3) == 0 {
+      return dispatch.break_down(edit state, trip, rng.below(6), now)
+    }
+    33..=42 => return dispatch.claim_trip(edit state, trip, "d{rng.below(4)}", now)
+    else => return drive(edit state, edit rng, now)
+  }
+
+  state.replan(now)
+}
+
+// Whether a van could fetch this party in time, on a trip of its own, if every trip that hasn't
+// started and is only for parties on their ships were called off. It tries every minute.
+fn could_be_fetched(world: World, trips: [Trip], party: Party) -> Bool {
+  fixed = trips.filter(trip => {
+    trip.phase is not :planned
+      or trip.stops.any(stop => world.party(stop.ride).progress is not :on_ship)
+  })
+
+  harbor = world.harbor
+  for minute in 10..(party.deadline - world.now) / 1m {
+    departs_at = world.now + 1m * minute
+    pickup_at = departs_at + harbor.travel(center, party.destination)
+    arrives_at = pickup_at + harbor.travel(party.destination, party.berth)
+    ends_at = arrives_at + harbor.travel(party.berth, center)
+    has_driver = world.drivers.any((_, driver) => {
+      [party.destination, party.berth].all(place => {
+        harbor.places[place].gate is not some(gate)
+          or driver.passes.any(pass => pass.gate == gate and pass.valid_until >= arrives_at)
+      })
+    })
+
+    has_van = world.vans.any((code, van) => {
+      van.seats >= party.people
+        and van.shifts.any(shift => shift.from <= departs_at and ends_at <= shift.until)
+        and not fixed.any(
+          trip => trip.van == code and trip.departs_at < ends_at and departs_at < trip.ends_at
+        )
+    })
+
+    if has_driver and has_van and party.ready_at <= pickup_at and arrives_at <= party.deadline {
+      return true
+    }
+  }
+
+  false
+}
+
+fn check_parties_ashore(state: State, now: Moment) {
+  (world, trips) = (state.world(now), state.schedule().trips)
+  for id, party in world.parties {
+    is_in_time =
+      trips.any(trip => trip.stop_of(id, :reach_ship) is some(stop) and stop.at <= party.deadline)
+    if is_in_time { continue }
+    expect risk_routes.at_risk(state, now).any(each => each.ride.id == id)
+    if party.progress is :ashore { expect not could_be_fetched(world, trips, party) }
+  }
+}
+
+// Returns how many parties were brought back.
+fn play(seed: u64) -> Int {
+  var rng = random.new(seed), state = State {}, now = at(8)
+  for number in 1..=5 { set_place(edit state, edit rng, number) }
+  for i in 0..2 { set_van(edit state, edit rng, "v{i}") }
+  for i in 0..4 {
+    set_driver(edit state, edit rng, "d{i}")
+    set_ship(edit state, edit rng, "s{i}", at(13 + rng.below(8)))
+  }
+
+  for step in 0..500 {
+    now += 1s * rng.below(120)
+    var after = copy state, tx = saved_state.fake_tx("cora", now, coordinator_role)
+
+    // A refusal is rolled back.
+    happen(edit after, edit rng, step, now) catch _ { after = copy state }
+    saved_state.run_rules(state, after, edit tx)
+    expect tx.broken_rule is none
+
+    state = after
+    state.replan(now)
+    expect sample.is_sound(state.world(now), state.schedule().trips)
+    check_parties_ashore(state, now)
+  }
+
+  state.rides.all().values().count(ride => ride.ending?.outcome == :back_aboard)
+}
+
+test "the rules hold all day" (seed: u64) {
+  set_time_limit(5m)
+  _ = play(seed)
+}
+
+test "those days are busy ones" {
+  expect List.filled_by(10, seed => play(u64(seed))).sum() >= 50
+}
