@@ -1,5 +1,5 @@
 // Plays random days at a busy port, and checks the rules after every event. Travel times are random
-// too, so a detour is sometimes quicker than the direct road.
+// too, and on half of the days a detour can be quicker than the direct road.
 import random { Rng }
 import server/saved_state
 import ./dispatch
@@ -16,13 +16,20 @@ import ./world { Party, World }
 
 const gates: List<Text> = ["north", "south"]
 
-fn set_place(edit state: State, edit rng: Rng, number: Int) {
+// No two times of 12 to 24 minutes add up to less than a third.
+fn travel_minutes(edit rng: Rng, has_detours: Bool) -> Int {
+  if has_detours { 3 + rng.below(25) } else { 12 + rng.below(13) }
+}
+
+fn set_place(edit state: State, edit rng: Rng, number: Int, has_detours: Bool) {
   var harbor = state.harbor(), details = PlaceDetails { name: "A place" }
   if number <= 2 { details.gate = gates[number - 1] }
   for other in harbor.places {
     if other.code == "p{number}" { continue }
-    details.minutes_to[other.code] = 3 + rng.below(25)
-    if rng.below(3) == 0 { details.minutes_from[other.code] = 3 + rng.below(25) }
+    details.minutes_to[other.code] = travel_minutes(edit rng, has_detours)
+    if rng.below(3) == 0 {
+      details.minutes_from[other.code] = travel_minutes(edit rng, has_detours)
+    }
   }
 
   harbor.put("p{number}", details)
@@ -64,8 +71,16 @@ fn set_ship(edit state: State, edit rng: Rng, id: Str, departs_at: Moment) {
   state.ships.put(id, Ship { name: id, berth, departs_at, boarding_minutes: 30 })
 }
 
+// Moves up the departure of a ship whose crew is ashore, to leave just about enough time.
+fn hurry_a_ship(edit state: State, edit rng: Rng, now: Moment) {
+  ashore =
+    state.rides.all().values().filter(ride => ride.ending is none and ride.progress is :ashore)
+  ship = rng.choice(ashore)?.ship else return
+  set_ship(edit state, edit rng, ship, now + 1m * (60 + rng.below(50)))
+}
+
 fn ask(edit state: State, edit rng: Rng, id: Str, now: Moment) {
-  leave_at = now + 1m * rng.below(90)
+  leave_at = now + 1m * rng.below(40)
   ride = Ride {
     requester: "cora",
     ship: "s{rng.below(4)}",
@@ -77,8 +92,9 @@ fn ask(edit state: State, edit rng: Rng, id: Str, now: Moment) {
     min_stay_minutes: 1 + rng.below(60),
   }
 
-  state.replan(now)
-  before = state.schedule().itineraries()
+  var if_nobody_asked = copy state
+  if_nobody_asked.replan(now)
+  before = if_nobody_asked.schedule().itineraries()
   requests.request(edit state, id, ride, now)
 
   // The new party has cost nobody their ride, and has made nobody late.
@@ -109,15 +125,16 @@ fn drive(edit state: State, edit rng: Rng, now: Moment) {
   dispatch.report(edit state, trip.number, stop.ride, stop.kind, rng.below(15) == 0, now)
 }
 
-fn happen(edit state: State, edit rng: Rng, step: Int, now: Moment) {
+fn happen(edit state: State, edit rng: Rng, step: Int, now: Moment, has_detours: Bool) {
   trip = rng.choice(state.schedule().trips)?.number else 0
   ride = rng.choice(state.world(now).parties.keys()) else ""
   match rng.below(200) {
-    0..=19 => return ask(edit state, edit rng, step.zero_pad(4), now)
+    0..=19 | 51..=70 => return ask(edit state, edit rng, step.zero_pad(4), now)
     20..=25 => set_ship(edit state, edit rng, "s{rng.below(4)}", now + 1m * (40 + rng.below(400)))
+    43..=50 => hurry_a_ship(edit state, edit rng, now)
     26 => set_van(edit state, edit rng, "v{rng.below(2)}")
     27 => set_driver(edit state, edit rng, "d{rng.below(4)}")
-    28 => set_place(edit state, edit rng, 1 + rng.below(5))
+    28 => set_place(edit state, edit rng, 1 + rng.below(5), has_detours)
     29 => return requests.cancel(edit state, ride, now)
     30 => return requests.end_without_van(edit state, ride, now)
     31 => return dispatch.release(edit state, trip, now)
@@ -131,14 +148,9 @@ fn happen(edit state: State, edit rng: Rng, step: Int, now: Moment) {
   state.replan(now)
 }
 
-// Whether a van could fetch this party in time, on a trip of its own, if every trip that hasn't
-// started and is only for parties on their ships were called off. It tries every minute.
-fn could_be_fetched(world: World, trips: [Trip], party: Party) -> Bool {
-  fixed = trips.filter(trip => {
-    trip.phase is not :planned
-      or trip.stops.any(stop => world.party(stop.ride).progress is not :on_ship)
-  })
-
+// Whether a van could fetch this party in time, on a trip of its own, if only the `fixed` trips
+// were kept. It tries every minute.
+fn could_be_fetched(world: World, fixed: [Trip], party: Party) -> Bool {
   harbor = world.harbor
   for minute in 10..(party.deadline - world.now) / 1m {
     departs_at = world.now + 1m * minute
@@ -168,21 +180,34 @@ fn could_be_fetched(world: World, trips: [Trip], party: Party) -> Bool {
   false
 }
 
-fn check_parties_ashore(state: State, now: Moment) {
+fn check_parties_ashore(state: State, now: Moment, has_detours: Bool) {
   (world, trips) = (state.world(now), state.schedule().trips)
   for id, party in world.parties {
     is_in_time =
       trips.any(trip => trip.stop_of(id, :reach_ship) is some(stop) and stop.at <= party.deadline)
     if is_in_time { continue }
     expect risk_routes.at_risk(state, now).any(each => each.ride.id == id)
-    if party.progress is :ashore { expect not could_be_fetched(world, trips, party) }
+
+    // Trips that are only for parties on their ships have to give way. But where there are detours,
+    // dropping any stop can make another party late, so there we only ask that a party with no
+    // return at all gets a van that's idle.
+    has_return = trips.any(trip => trip.stop_of(id, :reach_ship) is not none)
+    if has_detours and has_return { continue }
+    fixed = trips.filter(trip => {
+      has_detours
+        or trip.phase is not :planned
+        or trip.stops.any(stop => world.party(stop.ride).progress is not :on_ship)
+    })
+
+    if party.progress is :ashore { expect not could_be_fetched(world, fixed, party) }
   }
 }
 
 // Returns how many parties were brought back.
 fn play(seed: u64) -> Int {
+  has_detours = seed % 2 == 1
   var rng = random.new(seed), state = State {}, now = at(8)
-  for number in 1..=5 { set_place(edit state, edit rng, number) }
+  for number in 1..=5 { set_place(edit state, edit rng, number, has_detours) }
   for i in 0..2 { set_van(edit state, edit rng, "v{i}") }
   for i in 0..4 {
     set_driver(edit state, edit rng, "d{i}")
@@ -194,14 +219,14 @@ fn play(seed: u64) -> Int {
     var after = copy state, tx = saved_state.fake_tx("cora", now, coordinator_role)
 
     // A refusal is rolled back.
-    happen(edit after, edit rng, step, now) catch _ { after = copy state }
+    happen(edit after, edit rng, step, now, has_detours) catch _ { after = copy state }
     saved_state.run_rules(state, after, edit tx)
     expect tx.broken_rule is none
 
     state = after
     state.replan(now)
     expect sample.is_sound(state.world(now), state.schedule().trips)
-    check_parties_ashore(state, now)
+    check_parties_ashore(state, now, has_detours)
   }
 
   state.rides.all().values().count(ride => ride.ending?.outcome == :back_aboard)
@@ -214,4 +239,8 @@ test "the rules hold all day" (seed: u64) {
 
 test "those days are busy ones" {
   expect List.filled_by(10, seed => play(u64(seed))).sum() >= 50
+}
+
+test "a party gets an idle van even when another's rescue would make a third late" {
+  _ = play(2697)
 }

@@ -58,11 +58,27 @@ pub fn rescued(world: World, schedule: Schedule) -> Schedule {
   for effort in Effort.all {
     if in_trouble(world, best).is_empty() { break }
     attempt = replanned(world, schedule, troubled, effort)
-    spares_others = in_trouble(world, attempt).all(ride => troubled.has(ride))
-    if spares_others and shortfall(world, attempt) < shortfall(world, best) { best = attempt }
+    if helps(world, attempt, troubled, best) { best = attempt }
+  }
+
+  // One party can spoil an attempt for the whole group, so those who are left each get their own.
+  left = in_trouble(world, best)
+  plans = best.itineraries()
+  for ride in left {
+    party = world.party(ride)
+    is_too_late = world.now + world.harbor.travel(party.destination, party.berth) > party.deadline
+    if is_too_late and plans.at(ride, :reach_ship) is not none { continue }
+    attempt = replanned(world, best, [ride], :keeping_time_ashore)
+    if helps(world, attempt, in_trouble(world, best), best) { best = attempt }
   }
 
   best
+}
+
+// An attempt has to beat the best so far, and make nobody late who wasn't in trouble before it.
+fn helps(world: World, attempt: Schedule, troubled: [Text], best: Schedule) -> Bool {
+  in_trouble(world, attempt).all(ride => troubled.has(ride))
+    and shortfall(world, attempt) < shortfall(world, best)
 }
 
 type Effort =
