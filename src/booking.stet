@@ -26,7 +26,7 @@ pub fn with_round_trip(world: World, schedule: Schedule, ride: Str) -> Schedule?
 // Gives a return to a party that has none. Returns false, and changes nothing, if none fits.
 pub fn add_return(world: World, edit schedule: Schedule, ride: Str, purpose: Purpose) -> Bool {
   party = world.party(ride)
-  arrives_at = schedule.itineraries().at(ride, :reach_shore)
+  arrives_at = schedule.time_of(ride, :reach_shore)
   ready_at = if arrives_at is some(time) { time + party.stay } else { party.ready_at }
   leg = Leg { ride, party, purpose, ready_at }
   for option in pooling.options(world, schedule, leg) {

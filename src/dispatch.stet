@@ -138,7 +138,7 @@ fn may_go_before(stop: Stop, other: Stop) -> Bool {
 }
 
 fn record_stop(edit state: State, stop: Stop, now: Moment) {
-  planned_return = state.schedule().itineraries().at(stop.ride, :leave_shore)
+  planned_return = state.schedule().time_of(stop.ride, :leave_shore)
   state.edit_ride(stop.ride, ride => match stop.kind {
     :leave_ship => (ride.progress, ride.expected_pickup) = (:riding_out, planned_return)
     :reach_shore => ride.progress = :ashore

@@ -1,8 +1,8 @@
 // Finds the ways to fit one leg of a ride into the schedule, on a trip of its own or a shared one.
-import ./harbor { PlaceId, center }
+import ./harbor { Harbor, PlaceId, center }
 import ./schedule { Itineraries, Schedule, Slot }
 import ./timetable { Visit }
-import ./trip { Stop, StopKind, Trip }
+import ./trip { Position, Stop, StopKind, Trip }
 import ./world { Party, World }
 
 // Pooling makes no pickup later than this after the time that was promised.
@@ -105,7 +105,8 @@ fn Option.rank(self, leg: Leg) -> (Moment, Duration) {
 // The best option in each slot that has one, with the best of those first.
 pub fn options(world: World, schedule: Schedule, leg: Leg) -> List<Option> {
   plans = schedule.itineraries()
-  var found = schedule.slots(world).filter_map(slot => best_in(world, schedule, plans, leg, slot))
+  slots = schedule.slots(world, max(leg.party.deadline, leg.ready_at))
+  var found = slots.filter_map(slot => best_in(world, schedule, plans, leg, slot))
   found.sort_by(option => option.rank(leg))
   found
 }
@@ -126,32 +127,71 @@ fn best_in(world: World, schedule: Schedule, plans: Itineraries, leg: Leg, slot:
   if trip.stops.size + 2 > max_stops { return none }
   planned = trip.stops.map(stop => call_for(world, plans, stop, leg.purpose))
 
-  loads = trip.loads()
   room = world.van(slot.van).seats - leg.party.people
+  search = Search { planned, loads: trip.loads(), room, start: slot.start, end_by }
   var best: Option? = none
-  for i in 0..=planned.size {
-    for j in i..=planned.size {
-      if loads[j] > room { break }
-      var calls = copy planned
-      calls.insert(j, drop_off)
-      calls.insert(i, pickup)
-      times = time_calls(world, slot, calls, end_by) else continue
+  for (i, j) in search.openings(world.harbor, pickup, drop_off) {
+    var calls = copy planned
+    calls.insert(j, drop_off)
+    calls.insert(i, pickup)
+    times = time_calls(world, slot, calls, end_by) else continue
 
-      departs_at = if trip.phase is :planned {
-        times[0] - world.harbor.travel(center, calls[0].place)
-      } else {
-        trip.departs_at
-      }
-
-      if departs_at >= slot.shift_end { continue }
-
-      var option = Option { slot, pickup: i, drop_off: j + 1, times, departs_at }
-      option.cost = cost_of(option, trip, leg)
-      if best is not some(other) or option.rank(leg) < other.rank(leg) { best = option }
+    departs_at = if trip.phase is :planned {
+      times[0] - world.harbor.travel(center, calls[0].place)
+    } else {
+      trip.departs_at
     }
+
+    if departs_at >= slot.shift_end { continue }
+
+    var option = Option { slot, pickup: i, drop_off: j + 1, times, departs_at }
+    option.cost = cost_of(option, trip, leg)
+    if best is not some(other) or option.rank(leg) < other.rank(leg) { best = option }
   }
 
   best
+}
+
+// A trip that a leg might join. It can only pick the party up while at most `room` are aboard.
+type Search { planned: [Call], loads: List<Int>, room: Int, start: Position, end_by: Moment }
+
+// Each pair says how many planned calls come before the pickup, and how many before the drop-off.
+// Most pairs don't fit, and this rules each of those out in a few steps, without timing the trip.
+fn Search.openings(self, harbor: Harbor, pickup: Call, drop_off: Call) -> List<(Int, Int)> {
+  // Where the van has to be for each call, and at the end, if it's to make all the rest.
+  count = @planned.size
+  var due = List.filled(count + 1, Position { place: center, at: @end_by })
+  for i, next in reverse @planned {
+    last_chance = due[i + 1].at - harbor.travel(next.place, due[i + 1].place)
+    due[i] = Position { place: next.place, at: min(next.visit.latest, last_chance) }
+  }
+
+  var found = List<(Int, Int)>(), before_pickup = @start
+  for i in 0..=count {
+    var carrying = soonest(harbor, before_pickup, pickup)
+    for j in i..=count {
+      van = carrying else break
+      if @loads[j] > @room { break }
+      if soonest(harbor, van, drop_off) is some(after)
+          and after.at + harbor.travel(after.place, due[j].place) <= due[j].at {
+        found.push((i, j))
+      }
+
+      if j < count { carrying = soonest(harbor, van, @planned[j]) }
+    }
+
+    if i < count {
+      before_pickup = soonest(harbor, before_pickup, @planned[i]) else break
+    }
+  }
+
+  found
+}
+
+// The soonest that a van can make a call, or none if that's too late.
+fn soonest(harbor: Harbor, van: Position, next: Call) -> Position? {
+  at = max(van.at + harbor.travel(van.place, next.place), next.visit.earliest)
+  if at <= next.visit.latest { Position { place: next.place, at } } else { none }
 }
 
 // The van's extra time on the road, plus the time that its parties lose.

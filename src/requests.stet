@@ -49,7 +49,7 @@ pub fn confirm_pickup(edit state: State, id: Str, pickup_at: Moment) {
     fail error.conflict("This party isn't waiting to be fetched.", code: "not_ashore")
   }
 
-  if state.schedule().itineraries().at(id, :leave_shore) != pickup_at {
+  if state.schedule().time_of(id, :leave_shore) != pickup_at {
     fail error.conflict("That isn't the planned time. Look at the ride again.", code: "wrong_time")
   }
 

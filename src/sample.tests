@@ -83,5 +83,5 @@ pub fn book(edit world: World, edit schedule: Schedule, ride: Str, take party: P
 
 // The times of the stops that a ride has left.
 pub fn times_of(schedule: Schedule, ride: Str) -> List<Moment> {
-  StopKind.all.filter_map(kind => schedule.itineraries().at(ride, kind))
+  StopKind.all.filter_map(kind => schedule.time_of(ride, kind))
 }

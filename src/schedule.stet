@@ -1,4 +1,5 @@
 // Every trip that hasn't ended, and the slots in which a van could take on more.
+import ./fleet { Shift }
 import ./harbor { center }
 import ./trip { Position, StopKind, Trip }
 import ./world { World }
@@ -28,6 +29,14 @@ pub fn Schedule.withdraw(edit self, pickups: Pickups) {
   }
 }
 
+pub fn Schedule.time_of(self, ride: Str, kind: StopKind) -> Moment? {
+  for trip in @trips {
+    if trip.stop_of(ride, kind) is some(stop) { return stop.at }
+  }
+
+  none
+}
+
 // When each of a ride's stops is planned.
 pub data Itinerary { times: [Moment?; 4] = [none; 4] }
 
@@ -51,6 +60,7 @@ pub fn Schedule.itineraries(self) -> Itineraries {
   }
 
   var by_ride = Map<Text, Itinerary>()
+  by_ride.reserve(@trips.sum(trip => trip.stops.size) / 2)
   for trip in @trips {
     for stop in trip.stops {
       by_ride.get_or_insert(stop.ride, Itinerary {}).times[Int(stop.kind)] = stop.at
@@ -64,27 +74,33 @@ pub fn Schedule.itineraries(self) -> Itineraries {
 // grow to fill the slot, or else a new one.
 pub data Slot { van: Text, position: Size?, start: Position, end_by: Moment, shift_end: Moment }
 
-pub fn Schedule.slots(self, world: World) -> List<Slot> {
+// After a van's last trip, only one gap that starts past `horizon` is listed, since the rest can
+// do nothing sooner.
+pub fn Schedule.slots(self, world: World, horizon: Moment) -> List<Slot> {
   var slots = List<Slot>()
   for code, van in world.vans {
     var free_at = world.now + notice
     for position, trip in @trips {
       if trip.van != code { continue }
-      add_gaps(edit slots, world, code, free_at, trip.departs_at)
+      add_gaps(edit slots, code, van.shifts, free_at, trip.departs_at)
       free_at = max(free_at, trip.ends_at)
       if trip.phase is not :heading_home and van.shift_at(trip.departs_at) is not none {
         slots.push(@slot_of(world, position))
       }
     }
 
-    add_gaps(edit slots, world, code, free_at, world.now + forever)
+    next = van.shifts
+      .filter_map(shift => if shift.from > max(horizon, free_at) { shift.from } else { none })
+      .min()
+    shifts = van.shifts.filter(shift => next is not some(last) or shift.from <= last)
+    add_gaps(edit slots, code, shifts, free_at, world.now + forever)
   }
 
   slots
 }
 
-fn add_gaps(edit slots: List<Slot>, world: World, van: Str, from: Moment, until: Moment) {
-  for shift in world.van(van).shifts {
+fn add_gaps(edit slots: List<Slot>, van: Str, shifts: [Shift], from: Moment, until: Moment) {
+  for shift in shifts {
     start = Position { place: center, at: max(from, shift.from) }
     if start.at < min(until, shift.until) {
       slots.push(Slot { van, position: none, start, end_by: until, shift_end: shift.until })

@@ -1,3 +1,4 @@
+import ./fleet { Shift, Van }
 import ./sample { at, port, van }
 
 fn trip(number: Int, van: Str, from: Moment, until: Moment) -> Trip {
@@ -5,7 +6,7 @@ fn trip(number: Int, van: Str, from: Moment, until: Moment) -> Trip {
 }
 
 fn spans(world: World, schedule: Schedule) -> List<(Size?, Moment, Moment)> {
-  schedule.slots(world)
+  schedule.slots(world, at(22))
     .map(slot => (slot.position, slot.start.at, min(slot.end_by, slot.shift_end)))
 }
 
@@ -28,4 +29,11 @@ test "a claimed trip can't start earlier, or run into its driver's next one" {
   schedule.put(Trip { ..trip(1, "blue", at(10), at(11)), driver: "dan" })
   schedule.put(Trip { ..trip(2, "red", at(12), at(13)), driver: "dan" })
   expect spans(world, schedule).has((0, at(10), at(12)))
+}
+
+test "only the first shift past the horizon is listed" {
+  var world = port()
+  shifts = [2, 0, 1].map(day => Shift { from: at(24 * day + 9), until: at(24 * day + 17) })
+  world.vans["blue"] = Van { seats: 8, shifts }
+  expect spans(world, Schedule {}) == [(none, at(9), at(17)), (none, at(33), at(41))]
 }
