@@ -21,12 +21,17 @@ import ./trip_routes
 
 fn add_routes(edit router: http.Router<Text>) {
   accounts.add_routes(edit router)
-  place_routes.add_routes(edit router)
-  fleet_routes.add_routes(edit router)
-  ship_routes.add_routes(edit router)
-  ride_routes.add_routes(edit router)
-  trip_routes.add_routes(edit router)
-  risk_routes.add_routes(edit router)
+
+  // Replanning a full port in a crisis can take half a second, and mustn't be cut off on a slow
+  // machine, since the change that caused it would be lost too.
+  router.with(http.Options { cpu: 10s }, group => {
+    place_routes.add_routes(edit group)
+    fleet_routes.add_routes(edit group)
+    ship_routes.add_routes(edit group)
+    ride_routes.add_routes(edit group)
+    trip_routes.add_routes(edit group)
+    risk_routes.add_routes(edit group)
+  })
 
   // A driver who is late reports nothing, so only the clock can show it.
   router.background(() => jobs.every(database, "replan", 1m, (state, tx) => state.replan(tx.now)))

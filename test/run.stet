@@ -1,21 +1,136 @@
-// Checks the built server, with real sockets and files. It's run in an empty folder, with the
-// program's path in PROGRAM, a free port in PORT, and its address in URL.
+// Runs the built server at its limits: 100 places, 20 vans and 200 open rides. Half of the parties
+// are taken ashore, and then their ship's departure moves up.
+//
+// It's run in an empty folder, with the program's path in PROGRAM, a free port in PORT, and its
+// address in URL.
 import exec
+import json
 import settings
 import web
 
 // Starts the server, and waits until it says that it's ready.
 fn start() -> exec.Child {
   program = settings.program("PROGRAM") else panic("PROGRAM isn't set")
-  options = exec.Start { output: :pipe, error: :inherit, overrides: exec.any_environment() }
+  coordinator: List<exec.EnvVar> = [
+    exec.EnvVar { name: "COORDINATOR_NAME", value: "cora" },
+    exec.EnvVar { name: "COORDINATOR_PASSWORD", value: "a long password" },
+  ]
+
+  options = exec.Start {
+    output: :pipe,
+    error: :inherit,
+    settings: coordinator,
+    overrides: exec.any_environment(),
+  }
+
   :started(server) = exec.start(program, options) else panic("the server didn't start")
   if Exec.stream(server, :output)?.next() is none { panic("the server didn't start") }
   server
 }
 
+// Fails unless the reply is a success.
+fn send(api: web.Client, method: Str, path: Url, body: Str = "\{}") -> json.Doc {
+  reply = api.request(path, web.Request { method, body: :bytes("application/json", body) })
+  json.parse(if reply.body.is_empty() { "null".bytes } else { reply.body })
+}
+
+fn get(api: web.Client, path: Url) -> json.Doc { json.parse(api.get(path).body) }
+
+fn from_now(wait: Duration) -> Text { "{Clock.now() + wait}" }
+
+fn set_up(api: web.Client) {
+  for i in 1..100 {
+    var times = Map<Text, Int>()
+    for other in 0..i {
+      times[if other == 0 { "center" } else { "p{other}" }] = 3 + (i * other) % 4
+    }
+
+    place = json.object().put("name", "Place {i}").put("minutes_to", times)
+    _ = send(
+      api,
+      "PUT",
+      "/places/p{i}",
+      (if i <= 2 { place.put("gate", "main") } else { place }).finish(),
+    )
+  }
+
+  shifts = List.filled_by(100, day => {
+    json.object()
+      .put("from", from_now(24h * day - 1h))
+      .put("until", from_now(24h * day + 22h))
+      .finish()
+  })
+
+  van = "\{\"seats\":8,\"shifts\":[{shifts.join(",")}]}"
+  for i in 0..20 { _ = send(api, "PUT", "/vans/v{i}", van) }
+  _ = send(
+    api,
+    "PUT",
+    "/drivers/cora",
+    `{"passes":[{"gate":"main","valid_until":"2200-01-01T00:00:00Z"}]}`,
+  )
+}
+
+fn add_ship(api: web.Client, berth: Str) -> Text {
+  ship = json.object().put("name", "Tern").put("berth", berth).put("departs_at", from_now(12h))
+  send(api, "POST", "/ships", ship.finish()).at("id").text()
+}
+
+fn ask(api: web.Client, ship: Str, i: Int) -> json.Doc {
+  ride = json.object()
+    .put("ship", ship)
+    .put("contact", "c".repeat(200))
+    .put("people", 1 + i % 5)
+    .put("destination", "p{3 + i % 97}")
+    .put("back_by", from_now(6h + 1m * i))
+  send(api, "POST", "/rides", ride.finish())
+}
+
+fn take_ashore(api: web.Client, ride: json.Doc) {
+  trip = ride.at("outward").at("trip").int()
+  _ = send(api, "POST", "/trips/{trip}/claim")
+  _ = send(api, "POST", "/trips/{trip}/start")
+  for kind in ["leave_ship", "reach_shore"] {
+    report = json.object().put("ride", ride.at("id").text()).put("kind", kind)
+    _ = send(api, "POST", "/trips/{trip}/stops", report.finish())
+  }
+}
+
+fn count_at_risk(listing: json.Doc, reason: Str) -> Int {
+  var count = 0
+  for entry in listing.at("at_risk").items() {
+    if entry.at("reasons").item(0).text() == reason { count += 1 }
+  }
+
+  count
+}
+
 fn main() {
   url = settings.url("URL") else panic("URL isn't set")
+  var api = web.Client { site: web.site(url) }, server = start()
+  login = send(api, "POST", "/login", `{"name":"cora","password":"a long password"}`)
+  api.auth = web.bearer_from_secret(login.at("token").text(), url)
+  set_up(api)
+
+  (leaving, staying) = (add_ship(api, "p1"), add_ship(api, "p2"))
+  for i in 0..100 { take_ashore(api, ask(api, leaving, i)) }
+  for i in 100..200 { _ = ask(api, staying, i) }
+
+  // With 90 minutes to go everyone can be fetched. With none, they're late, but are still fetched.
+  for (time_left, late) in [(90m, 0), (0m, 100)] {
+    began = Clock.monotonic()
+    departure = json.object().put("departs_at", from_now(1h + time_left)).finish()
+    moved = send(api, "PATCH", "/ships/{leaving}", departure)
+    Console.print("replanned in {Clock.monotonic() - began}")
+    if count_at_risk(moved, "no_return") > 0 { panic("a party has no return") }
+    if count_at_risk(moved, "late_return") != late { panic("the wrong number are late") }
+  }
+
+  // The plan is really on the disk.
+  _ = exec.stop(server, :kill, 0s)
   server = start()
-  _ = web.Client { site: web.site(url) }.get("/healthz")
+  if count_at_risk(get(api, "/at-risk"), "late_return") != 100 { panic("the plan is lost") }
+  for path in ["places", "vans", "drivers", "ships", "trips"] { _ = get(api, "/{path}") }
+  _ = get(api, "/rides?limit=200")
   if exec.stop(server, :term, 10s) is not :exited(0) { panic("the server didn't stop cleanly") }
 }
