@@ -86,3 +86,12 @@ test "a ride is never refused while a van is free to make it directly" (
     party(people, at(8, 25 + ready), at(9, 35 + ready + slack)),
   )
 }
+
+test "a party going back isn't kept in the van for another's sake, even with time to spare" {
+  var world = port(), schedule = Schedule {}
+  expect book(edit world, edit schedule, "a", party(4, at(10), at(14)))
+  world.parties["a"] = party(4, at(10), at(20))
+  stop = schedule.trips[1].stops[1]
+  call = pooling.call_for(world, schedule.itineraries(), stop, :outward)
+  expect stop.at == at(13, 45) and call.visit.latest == at(14, 5)
+}

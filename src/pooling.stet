@@ -5,7 +5,7 @@ import ./timetable { Visit }
 import ./trip { Position, Stop, StopKind, Trip }
 import ./world { Party, World }
 
-// Pooling makes no pickup later than this after the time that was promised.
+// Pooling makes no stop later than this after the time that was promised, except in a rescue.
 pub const max_delay = 20m
 
 // A return aims to be this long before its deadline, to allow for traffic.
@@ -63,8 +63,14 @@ pub fn call_for(world: World, plans: Itineraries, stop: Stop, purpose: Purpose) 
       some(leaves) => min(leaves - world.party(stop.ride).stay, stop.promised + max_delay)
       none => stop.at
     }
-    :reach_ship => world.party(stop.ride).deadline
-      - if purpose is :hurried_back { 0s } else { margin }
+    :reach_ship => {
+      deadline = world.party(stop.ride).deadline
+      if purpose is :hurried_back {
+        deadline
+      } else {
+        min(deadline - margin, stop.promised + max_delay)
+      }
+    }
   }
 
   earliest = if stop.kind.is_pickup { stop.at } else { world.now }
