@@ -6,11 +6,9 @@ import ./world { Party, World }
 
 // Nobody is scheduled to leave their ship without a return that meets their deadline.
 pub fn has_timely_returns(world: World, trips: [Trip]) -> Bool {
-  claim if result {
-    every trip in trips {
-      every out in trip.stops {
-        if out.kind is :leave_ship { is_brought_back(world, trips, out.ride) }
-      }
+  claim result == every trip in trips {
+    every out in trip.stops {
+      if out.kind is :leave_ship { is_brought_back(world, trips, out.ride) }
     }
   }
 

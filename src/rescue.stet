@@ -15,6 +15,7 @@ pub data Shortfall is Ordered {
 
 pub fn shortfall(world: World, schedule: Schedule) -> Shortfall {
   claim result >= Shortfall {}
+  claim result.without_return + result.late == in_trouble(world, schedule).size
 
   plans = schedule.itineraries()
   var total = Shortfall {}
