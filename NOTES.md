@@ -18,3 +18,44 @@
 5. A driver can only claim a trip if they hold a valid pass for each of its gates.
 6. A trip allows the table's travel times, and no van or driver is on two trips at once.
 7. One crew can't see or change another's ride.
+
+## Other rules
+Planning
+- A party counts as ashore from when it's picked up at its ship until it's dropped there again.
+- Plans go by the minute. Travel times have to include the wait at a gate, and getting in and out.
+- A new trip departs at least 10 minutes from now, fits within one shift, and has at most 30 stops
+  to make. A party is never split between vans.
+- A party leaves as soon after `leave_at` as a van allows, which may be much later, and its return
+  aims to arrive 15 minutes before its deadline. It shares a van if that saves more of the van's
+  time than it costs the parties, or if there's no other way.
+- A new request never takes away another party's ride, or makes a pickup earlier. It may delay a
+  stop to 20 minutes after the time that the stop was given.
+- A claimed trip may gain or lose stops, but never departs earlier. A return that moves to another
+  trip doesn't take its driver with it.
+- An overdue trip is assumed to go on from now. If it's unclaimed and 20 minutes behind, its parties
+  that are still on their ships are planned afresh.
+
+When plans stop working
+- Parties ashore are served by soonest deadline. They lose their minimum stay, their van may run
+  past its shift, and one that can't be on time is fetched as soon as it can be. None that's on time
+  is made late to rescue another.
+- A party that's riding out is still taken to its destination, and is fetched from there.
+- A party that loses its ride is tried again at each replan, ahead of new requests, until its
+  deadline. The ride then expires. The ride of a party ashore never expires.
+- Nobody is sent a message. Crews and drivers have to look, and the coordinator has each `contact`.
+
+Drivers
+- A trip can start up to 15 minutes early, during a shift, once its van and driver are back. It can't
+  go ahead of a trip for a party ashore on the same van, unless it has such a party too.
+- Stops are reported in order. At one place they may be in any order, except that a pickup can't go
+  ahead of a drop-off. A stop may be reported early, but a no-show may not.
+- A no-show at a ship ends the ride. One ashore gets another pickup, at least 10 minutes later.
+- A driver who loses a pass, or is removed, loses their claims on the unstarted trips that need it.
+- A van's seats can't be set below the number who are in it.
+- Only a trip's own driver and the coordinators see its parties' contacts.
+
+Limits
+- There are at most 100 places, 20 vans with 60 seats and 100 shifts each, 500 drivers with 30
+  passes each, and 200 open rides. Places, vans and ships can't be removed.
+- A member other than a coordinator has at most 10 open rides, and 200 in all.
+- A ride is deleted 30 days after it ends, and a trip as soon as it ends.
