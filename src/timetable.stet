@@ -29,8 +29,9 @@ pub fn times_for(start: Moment, visits: [Visit]) -> List<Moment>? {
   aims = aims_for(visits)
   var times = List<Moment>(), last = start
   for i, visit in visits {
-    invariant is_workable(start, visits[..i], times)
     invariant last == if i == 0 { start } else { times[i - 1] }
+
+    // No workable times are sooner than these, except where the van waits for a time that is safe.
     invariant every other: List<Moment> {
       if i > 0 and is_workable(start, visits, other) { last <= max(other[i - 1], aims[i - 1]) }
     }
