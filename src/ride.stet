@@ -30,8 +30,7 @@ pub data Ride {
 // Once a party has left its ship, getting it back matters more than the length of its stay. A
 // minute is still kept, so that its pickup is always after its drop-off.
 pub fn Ride.party(self, ship: Ship) -> Party {
-  claim result.deadline <= @back_by and result.deadline <= ship.departs_at
-  claim result.people == @people and result.berth == ship.berth and result.progress == @progress
+  claim @is_planned_as(result, ship)
 
   Party {
     people: @people,
@@ -46,4 +45,17 @@ pub fn Ride.party(self, ship: Ship) -> Party {
     deadline: ship.deadline(@back_by),
     progress: @progress,
   }
+}
+
+// Whether the planner's party is true to what the crew asked for, and to its ship's times.
+pub spec fn Ride.is_planned_as(self, party: Party, ship: Ship) -> Bool {
+  boarding_closes = ship.departs_at - 1m * ship.boarding_minutes
+  party.deadline == min(@back_by, boarding_closes)
+    and party.people == @people
+    and party.berth == ship.berth
+    and party.destination == @destination
+    and party.progress == @progress
+    and if @progress is :on_ship {
+      party.ready_at == @leave_at and party.stay == 1m * @min_stay_minutes
+    }
 }

@@ -8,10 +8,12 @@ pub data Ship { name: Name, berth: PlaceId, departs_at: Moment, boarding_minutes
 
 // The deadline of a party that asked to be back by `back_by`.
 pub fn Ship.deadline(self, back_by: Moment) -> Moment {
-  claim result == back_by or result == @departs_at - 1m * @boarding_minutes
+  // Whatever a party asks for, it isn't due back once boarding has closed, or later than it said.
+  claim result <= @departs_at - 1m * @boarding_minutes and result <= @departs_at
+  claim result <= back_by
 
-  // Whatever a party asks for, it isn't due back after its ship has gone, or later than it said.
-  claim result <= @departs_at and result <= back_by
+  // And it loses no more of its time ashore than that.
+  claim result == back_by or result == @departs_at - 1m * @boarding_minutes
 
   min(back_by, @departs_at - 1m * @boarding_minutes)
 }
