@@ -1,7 +1,7 @@
 // Checks a plan against the rules, without knowing how it was made. The store runs these on every
 // change, so a mistake in the planner can't be saved. They mustn't call the planner's helpers.
 import ./harbor { center }
-import ./trip { Stop, StopKind, Trip }
+import ./trip { Position, Stop, StopKind, Trip }
 import ./world { Party, World }
 
 // Nobody is scheduled to leave their ship without a return that meets their deadline.
@@ -67,22 +67,75 @@ fn fits(trip: Trip, seats: Int) -> Bool {
 
 // Each trip allows its travel times, and has its van and its driver to itself.
 pub fn can_be_driven(world: World, trips: [Trip]) -> Bool {
+  claim result == every i, trip in trips {
+    allows_travel_times(world, trip) and every other in trips[..i] { are_apart(trip, other) }
+  }
+
   for i, trip in trips {
     if trips[..i].any(other => other.clashes_with(trip)) { return false }
-    var place = trip.start().place, at = trip.start().at
-    for stop in trip.stops {
-      if stop.at < at + world.harbor.travel(place, stop.place) { return false }
-      (place, at) = (stop.place, stop.at)
-    }
-
-    if trip.ends_at < at + world.harbor.travel(place, center) { return false }
+    if not is_slow_enough(world, trip) { return false }
   }
 
   true
 }
 
+spec fn are_apart(one: Trip, other: Trip) -> Bool {
+  one.ends_at <= other.departs_at
+    or other.ends_at <= one.departs_at
+    or (one.van != other.van and (one.driver is none or one.driver != other.driver))
+}
+
+spec fn allows_travel_times(world: World, trip: Trip) -> Bool {
+  every i in 0..=trip.stops.size { is_reachable(world, point(trip, i - 1), point(trip, i)) }
+}
+
+// A trip's stops by position, with where its van is now before them, and the center after them.
+spec fn point(trip: Trip, i: Int) -> Position {
+  if i >= trip.stops.size { return Position { place: center, at: trip.ends_at } }
+  if i >= 0 {
+    return Position { place: trip.stops[i].place, at: trip.stops[i].at }
+  }
+
+  match trip.phase {
+    :planned => Position { place: center, at: trip.departs_at }
+    :running(position) => position
+    :heading_home => Position { place: center, at: trip.ends_at }
+  }
+}
+
+spec fn is_reachable(world: World, from: Position, to: Position) -> Bool {
+  world.harbor.places.get(from.place) is some(place)
+    and place.minutes_to.get(to.place) is some(minutes)
+    and from.at + 1m * minutes <= to.at
+}
+
+fn is_slow_enough(world: World, trip: Trip) -> Bool {
+  claim result == allows_travel_times(world, trip)
+
+  var van = trip.start()
+  for i, stop in trip.stops {
+    invariant van == point(trip, i - 1)
+    invariant every j in 0..i { is_reachable(world, point(trip, j - 1), point(trip, j)) }
+
+    if stop.at < van.at + world.harbor.travel(van.place, stop.place) { return false }
+    van = Position { place: stop.place, at: stop.at }
+  }
+
+  trip.ends_at >= van.at + world.harbor.travel(van.place, center)
+}
+
 // A trip that hasn't set off can only be held by a driver who has its passes.
 pub fn has_passes(world: World, trips: [Trip]) -> Bool {
+  claim result == every trip in trips {
+    if trip.phase is :planned and trip.driver is some(id) {
+      world.drivers.get(id) is some(driver) and every stop in trip.stops {
+        if world.harbor.places.get(stop.place)?.gate is some(gate) {
+          any pass in driver.passes { pass.gate == gate and stop.at <= pass.valid_until }
+        }
+      }
+    }
+  }
+
   trips.all(trip => {
     if trip.phase is not :planned { return true }
     id = trip.driver else return true
