@@ -46,11 +46,13 @@ pub fn has_enough_seats(world: World, trips: [Trip]) -> Bool {
 }
 
 spec fn is_never_over(trip: Trip, seats: Int) -> Bool {
-  every made in 0..=trip.stops.size {
-    trip.aboard + trip.stops[..made].sum(stop => {
-      if stop.kind is :leave_ship | :leave_shore { stop.people } else { -stop.people }
-    }) <= seats
-  }
+  every made in 0..=trip.stops.size { load_after(trip, made) <= seats }
+}
+
+spec fn load_after(trip: Trip, made: Int) -> Int {
+  trip.aboard + trip.stops[..made.clamp(0, trip.stops.size)].sum(stop => {
+    if stop.kind is :leave_ship | :leave_shore { stop.people } else { -stop.people }
+  })
 }
 
 fn fits(trip: Trip, seats: Int) -> Bool {
@@ -146,38 +148,122 @@ pub fn has_passes(world: World, trips: [Trip]) -> Bool {
 // The stops are those that the parties still need, in order, and each van's count of passengers is
 // right. The other rules read the stops, so they rest on this one.
 pub fn matches_parties(world: World, trips: [Trip]) -> Bool {
+  claim if result {
+    every trip in trips { has_true_stops(world, trip) and has_true_counts(world, trip) }
+  }
+
+  claim if result {
+    every ride, party in world.parties { is_whole_journey(party, stops_of(trips, ride)) }
+  }
+
   stops = trips.flat_map(trip => trip.stops)
   trips.all(trip => carries_its_parties(world, trip)) and world.parties.all((ride, party) => {
-    is_itinerary(party, stops.filter(stop => stop.ride == ride).sorted_by(stop => Int(stop.kind)))
+    is_itinerary(party, stops.filter(stop => stop.ride == ride))
   })
 }
 
+// Each stop is for an open ride, at its place and with its size.
+pub spec fn has_true_stops(world: World, trip: Trip) -> Bool {
+  every stop in trip.stops {
+    world.parties.get(stop.ride) is some(party)
+      and stop.people == party.people
+      and stop.place
+        == if stop.kind is :leave_ship | :reach_ship { party.berth } else { party.destination }
+  }
+}
+
+// Counting from the stops gives the people who are really in the van, and nobody's left in it.
+pub spec fn has_true_counts(world: World, trip: Trip) -> Bool {
+  in_van(world, trip, trip.stops.size).is_empty() and every made in 0..=trip.stops.size {
+    head_count(world, in_van(world, trip, made)) == load_after(trip, made)
+  }
+}
+
+// The rides whose parties are in the van once it has made this many more stops.
+pub spec fn in_van(world: World, trip: Trip, made: Int) -> [Text] {
+  if made <= 0 or made > trip.stops.size {
+    return trip.stops.filter(stop => is_for_passenger(world, stop)).map(stop => stop.ride)
+  }
+
+  (before, stop) = (in_van(world, trip, made - 1), trip.stops[made - 1])
+  if stop.kind is :leave_ship | :leave_shore { return before + [stop.ride] }
+  if before.find(stop.ride) is some(seat) { before.without(seat) } else { before }
+}
+
+pub spec fn head_count(world: World, rides: [Text]) -> Int {
+  rides.sum(ride => world.parties.get(ride)?.people else 0)
+}
+
+// Whether this stop lets out a party that's in a van now.
+fn is_for_passenger(world: World, stop: Stop) -> Bool {
+  world.parties.get(stop.ride) is some(party)
+    and (party.progress, stop.kind) is (:riding_out, :reach_shore) | (:riding_back, :reach_ship)
+}
+
 fn carries_its_parties(world: World, trip: Trip) -> Bool {
-  var riders = Set<Text>(), already_aboard = 0
-  for stop in trip.stops {
+  claim if result { has_true_stops(world, trip) and has_true_counts(world, trip) }
+
+  var riders: List<Text> =
+    trip.stops.filter(stop => is_for_passenger(world, stop)).map(stop => stop.ride)
+  if riders.sum(ride => world.parties.get(ride)?.people else 0) != trip.aboard { return false }
+  for i, stop in trip.stops {
+    invariant riders == in_van(world, trip, i)
+    invariant every made in 0..=i {
+      head_count(world, in_van(world, trip, made)) == load_after(trip, made)
+    }
+
     party = world.parties.get(stop.ride) else return false
     place = if stop.kind.is_at_ship { party.berth } else { party.destination }
     if stop.place != place or stop.people != party.people { return false }
 
     if stop.kind.is_pickup {
       if riders.has(stop.ride) { return false }
-      riders.add(stop.ride)
-    } else if riders.has(stop.ride) {
-      _ = riders.swap_remove(stop.ride)
-    } else if (party.progress, stop.kind) is (:riding_out, :reach_shore)
-        | (:riding_back, :reach_ship) {
-      already_aboard += party.people
+      riders.push(stop.ride)
     } else {
-      return false
+      _ = riders.remove(riders.find(stop.ride) else return false)
     }
   }
 
-  riders.is_empty()
-    and already_aboard == trip.aboard
-    and (trip.aboard == 0 or trip.phase is :running(_))
+  riders.is_empty() and (trip.aboard == 0 or trip.phase is :running(_))
 }
 
-fn is_itinerary(party: Party, stops: [Stop]) -> Bool {
+pub spec fn stops_of(trips: [Trip], ride: Str) -> [Stop] {
+  trips.flat_map(trip => trip.stops).filter(stop => stop.ride == ride)
+}
+
+// A party has each of the stops that it still needs once, and in order. But it may have no return,
+// or if it's on its ship, no ride at all.
+pub spec fn is_whole_journey(party: Party, stops: [Stop]) -> Bool {
+  has_return = any stop in stops { stop.kind is :reach_ship }
+  (every kind: StopKind {
+    is_needed = match (party.progress, kind) {
+      (:riding_out, :reach_shore) | (:riding_back, :reach_ship) => true
+      (:on_ship, _) | (:riding_out | :ashore, :leave_shore | :reach_ship) => has_return
+      _ => false
+    }
+
+    stops.count(stop => stop.kind == kind) == if is_needed { 1 } else { 0 }
+  })
+    and every one in stops {
+      every next in stops {
+        if Int(one.kind) < Int(next.kind) { one.at <= next.at }
+      }
+    }
+    and if party.progress is :on_ship {
+      every one in stops {
+        (if one.kind is :leave_ship { party.ready_at <= one.at }) and every next in stops {
+          if one.kind is :reach_shore and next.kind is :leave_shore {
+            one.at + party.stay <= next.at
+          }
+        }
+      }
+    }
+}
+
+fn is_itinerary(party: Party, unsorted: [Stop]) -> Bool {
+  claim if result { is_whole_journey(party, unsorted) }
+
+  stops = unsorted.sorted_by(stop => Int(stop.kind))
   kinds: List<StopKind> = stops.map(stop => stop.kind)
   stops.map(stop => stop.at).is_sorted() and match party.progress {
     :on_ship => stops.is_empty()

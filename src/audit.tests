@@ -52,6 +52,22 @@ test "a van can't be overfilled, even by miscounting" {
   expect not is_sound_after((_, trips) => trips[0].aboard = -1)
 }
 
+test "a party's stops can't be doubled, made again, or split between vans" {
+  expect not is_sound_after((world, trips) => {
+    world.vans["red"] = van(8)
+    trips.push(Trip { ..trips[1], number: 3, van: "red" })
+  })
+
+  expect not is_sound_after((world, _) => {
+    world.parties["a"] = Party { ..world.party("a"), progress: :ashore }
+  })
+
+  expect not is_sound_after((_, trips) => {
+    trips[1].stops.insert(0, trips[0].stops.remove(1))
+    trips[1].stops[0].at = at(13, 40)
+  })
+}
+
 test "a van can't beat the table, or be in two places" {
   expect not is_sound_after((_, trips) => trips[0].departs_at = at(9, 46))
   expect not is_sound_after((_, trips) => trips[0].stops[1].at = at(10, 19))
