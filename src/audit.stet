@@ -174,18 +174,25 @@ pub spec fn has_true_stops(world: World, trip: Trip) -> Bool {
 
 // Counting from the stops gives the people who are really in the van, and nobody's left in it.
 pub spec fn has_true_counts(world: World, trip: Trip) -> Bool {
-  in_van(world, trip, trip.stops.size).is_empty() and every made in 0..=trip.stops.size {
-    head_count(world, in_van(world, trip, made)) == load_after(trip, made)
+  now = passengers_now(world, trip)
+  in_van(now, trip, trip.stops.size).is_empty() and every made in 0..=trip.stops.size {
+    head_count(world, in_van(now, trip, made)) == load_after(trip, made)
   }
 }
 
-// The rides whose parties are in the van once it has made this many more stops.
-pub spec fn in_van(world: World, trip: Trip, made: Int) -> [Text] {
-  if made <= 0 or made > trip.stops.size {
-    return trip.stops.filter(stop => is_for_passenger(world, stop)).map(stop => stop.ride)
+// The rides whose parties are in the van now.
+pub spec fn passengers_now(world: World, trip: Trip) -> [Text] {
+  trip.stops.filter(stop => is_for_passenger(world, stop)).map(stop => stop.ride)
+}
+
+// Those that are in it once it has made this many more stops.
+pub spec fn in_van(now: [Text], trip: Trip, made: Int) -> [Text] {
+  claim every ride in result {
+    now.has(ride) or any stop in trip.stops { stop.ride == ride }
   }
 
-  (before, stop) = (in_van(world, trip, made - 1), trip.stops[made - 1])
+  if made <= 0 or made > trip.stops.size { return now }
+  (before, stop) = (in_van(now, trip, made - 1), trip.stops[made - 1])
   if stop.kind is :leave_ship | :leave_shore { return before + [stop.ride] }
   if before.find(stop.ride) is some(seat) { before.without(seat) } else { before }
 }
@@ -207,9 +214,9 @@ fn carries_its_parties(world: World, trip: Trip) -> Bool {
     trip.stops.filter(stop => is_for_passenger(world, stop)).map(stop => stop.ride)
   if riders.sum(ride => world.parties.get(ride)?.people else 0) != trip.aboard { return false }
   for i, stop in trip.stops {
-    invariant riders == in_van(world, trip, i)
+    invariant riders == in_van(passengers_now(world, trip), trip, i)
     invariant every made in 0..=i {
-      head_count(world, in_van(world, trip, made)) == load_after(trip, made)
+      head_count(world, in_van(passengers_now(world, trip), trip, made)) == load_after(trip, made)
     }
 
     party = world.parties.get(stop.ride) else return false
@@ -228,6 +235,12 @@ fn carries_its_parties(world: World, trip: Trip) -> Bool {
 }
 
 pub spec fn stops_of(trips: [Trip], ride: Str) -> [Stop] {
+  claim every trip in trips {
+    every stop in trip.stops {
+      if stop.ride == ride { result.has(stop) }
+    }
+  }
+
   trips.flat_map(trip => trip.stops).filter(stop => stop.ride == ride)
 }
 
@@ -273,5 +286,23 @@ fn is_itinerary(party: Party, unsorted: [Stop]) -> Bool {
     :riding_out => kinds is [:reach_shore] | [:reach_shore, :leave_shore, :reach_ship]
     :ashore => kinds is [] | [:leave_shore, :reach_ship]
     :riding_back => kinds is [:reach_ship]
+  }
+}
+
+pub proof fn returns_come_last(world: World, trips: [Trip]) {
+  require matches_parties(world, trips)
+  claim every trip in trips {
+    every out in trip.stops {
+      every other in trips {
+        every back in other.stops {
+          if out.kind is :leave_ship and back.kind is :reach_ship and back.ride == out.ride {
+            out.at <= back.at
+          }
+        }
+      }
+    }
+  } by {
+    prove world.parties.get(out.ride) is some(party)
+      and is_whole_journey(party, stops_of(trips, out.ride))
   }
 }

@@ -1,4 +1,6 @@
 // The stored data, and the rules that every change has to follow.
+part promises
+
 import server/saved_state { Tx }
 import server/store
 import ./audit
@@ -8,7 +10,7 @@ import ./planner
 import ./ride { Ending, Outcome, Ride }
 import ./schedule { Schedule }
 import ./ship { Ship }
-import ./trip { Trip }
+import ./trip { Stop, Trip }
 import ./world { Party, World }
 
 pub type State {
@@ -51,8 +53,26 @@ pub fn State.ship_of(self, ride: Ride) -> Ship {
 
 // Plans are made by the minute, so a driver who is some seconds behind doesn't delay anyone.
 pub fn State.world(self, now: Moment) -> World {
+  claim @is_seen_as(result)
+
+  open = @rides.all_by(it => it.open).to_list()
+  prove every row in open { @rides.row(row.0) == row.1 and row.1.ending is none }
+  prove every id: Text {
+    if @rides.row(id) is some(ride) and ride.ending is none {
+      any row in open { row.0 == id }
+    }
+  }
+
   var parties = Map<Text, Party>()
-  for (id, ride) in @rides.all_by(it => it.open).to_list() {
+  for done, (id, ride) in open {
+    invariant every row in open[..done] { parties.has(row.0) }
+    invariant every key, party in parties {
+      @rides.row(key) is some(row)
+        and row.ending is none
+        and @ships.row(row.ship) is some(ship)
+        and row.is_planned_as(party, ship)
+    }
+
     parties[id] = ride.party(@ship_of(ride))
   }
 
@@ -66,6 +86,8 @@ pub fn State.world(self, now: Moment) -> World {
 }
 
 pub fn State.schedule(self) -> Schedule {
+  claim is_permutation(result.trips, @saved_trips())
+
   trips = @trips.all().values().sorted_by(trip => trip.departs_at)
   Schedule { trips, last_number: @last_trip_number }
 }
@@ -111,6 +133,10 @@ pub State is saved_state.Stored {
   keeps_jobs = true
 
   fn rules(before: State, after: State, edit tx: Tx) {
+    claim if tx.broken_rule is none {
+      after.brings_everyone_back() and after.seats_everyone() and after.lets_drivers_in()
+    }
+
     // A new table won't compile until it's listed here.
     State { places, vans, drivers, ships, rides, trips: _, last_trip_number: _ } = after
 
@@ -149,5 +175,10 @@ pub State is saved_state.Stored {
     tx.guard_rule("no van is overfilled", audit.has_enough_seats(world, trips))
     tx.guard_rule("the trips can be driven", audit.can_be_driven(world, trips))
     tx.guard_rule("drivers hold their trips' passes", audit.has_passes(world, trips))
+    proof if tx.broken_rule is none {
+      returns_are_as_saved(after, world, trips)
+      seats_are_as_saved(after, world, trips)
+      passes_are_as_saved(after, world, trips)
+    }
   }
 }
