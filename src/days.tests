@@ -7,6 +7,7 @@ import ./fleet { Driver, Pass, Shift, Van }
 import ./harbor { Harbor, PlaceDetails, center }
 import ./requests
 import ./ride { Ride }
+import ./rescue_model
 import ./risk_routes
 import ./sample { at }
 import ./ship { Ship }
@@ -187,9 +188,10 @@ fn check_parties_ashore(state: State, now: Moment, has_detours: Bool) {
       trips.any(trip => trip.stop_of(id, :reach_ship) is some(stop) and stop.at <= party.deadline)
     if is_in_time { continue }
     expect risk_routes.at_risk(state, now).any(each => each.ride.id == id)
+    if party.has_left() { expect rescue_model.timely_plan(world, trips, id) is none }
 
-    // Trips that are only for parties on their ships have to give way. But where there are detours,
-    // dropping any stop can make another party late, so there we only ask that a party with no
+    // A simpler model tries a lone trip at every minute. Where there are detours, it can't tell if
+    // dropping a stop would make another party late, so there it only asks that a party with no
     // return at all gets a van that's idle.
     has_return = trips.any(trip => trip.stop_of(id, :reach_ship) is not none)
     if has_detours and has_return { continue }
@@ -243,4 +245,8 @@ test "those days are busy ones" {
 
 test "a party gets an idle van even when another's rescue would make a third late" {
   _ = play(2697)
+}
+
+test "on these days, a party used to be late when the model could have had it back in time" {
+  _ = play(each(537, 763, 909, 1301, 1999, 3181, 3709, 5110))
 }

@@ -1,5 +1,6 @@
 // Replans after any change: to a ship, a van, a driver, a ride or the time.
 import ./booking
+import ./give_way
 import ./repair
 import ./rescue
 import ./schedule { Pickups, Schedule }
@@ -7,8 +8,7 @@ import ./world { World }
 
 // Keeps what still works, serves the parties that are ashore, and then fits in the rest.
 pub fn replanned(world: World, before: Schedule) -> Schedule {
-  var schedule = rescue.with_ashore_first(world, repair.repaired(world, before))
-  complete_round_trips(world, edit schedule)
+  var schedule = settled(world, repair.repaired(world, before))
 
   // A party that has just lost its place goes ahead of one that had none.
   (had, has) = (before.itineraries(), schedule.itineraries())
@@ -28,20 +28,33 @@ pub fn replanned(world: World, before: Schedule) -> Schedule {
   schedule
 }
 
-// A party on its ship that has lost its return gets another, or else loses its ride out too.
-fn complete_round_trips(world: World, edit schedule: Schedule) {
+// Taking a party off the schedule can free a van, or slow a trip, so the parties ashore are then
+// served again. This ends, since each round takes one off and none is put on.
+fn settled(world: World, take schedule: Schedule) -> Schedule {
   loop {
-    plans = schedule.itineraries()
-    var stuck = Pickups()
-    for ride, _ in world.parties {
-      if plans.at(ride, :leave_ship) is none or plans.at(ride, :leave_shore) is not none {
-        continue
-      }
-
-      if not booking.add_return(world, edit schedule, ride, :back) { stuck[ride] = :leave_ship }
-    }
-
-    if stuck.is_empty() { return }
-    schedule = repair.without(world, schedule, stuck)
+    var served = with_ashore_served(world, schedule)
+    stuck = complete_round_trips(world, edit served)
+    if stuck.is_empty() { return served }
+    schedule = repair.without(world, served, stuck)
   }
+}
+
+// The mildest steps come first. The last can make room for a party that was left out before.
+fn with_ashore_served(world: World, schedule: Schedule) -> Schedule {
+  kept = give_way.to_each_in_trouble(world, rescue.rescued(world, schedule))
+  served = rescue.with_ashore_first(world, kept)
+  if served == kept { served } else { give_way.to_each_in_trouble(world, served) }
+}
+
+// A party on its ship that has lost its return gets another. Returns those for whom none fits,
+// which have to lose their rides out too.
+fn complete_round_trips(world: World, edit schedule: Schedule) -> Pickups {
+  plans = schedule.itineraries()
+  var stuck = Pickups()
+  for ride, _ in world.parties {
+    if plans.at(ride, :leave_ship) is none or plans.at(ride, :leave_shore) is not none { continue }
+    if not booking.add_return(world, edit schedule, ride, :back) { stuck[ride] = :leave_ship }
+  }
+
+  stuck
 }

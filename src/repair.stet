@@ -21,7 +21,7 @@ pub fn repaired(world: World, take schedule: Schedule) -> Schedule {
 pub fn without(world: World, take schedule: Schedule, take pickups: Pickups) -> Schedule {
   loop {
     schedule.withdraw(pickups)
-    schedule.trips.retain(trip => trip.phase is not :planned or not trip.stops.is_empty())
+    schedule.trips.retain(trip => trip.is_needed())
     retime(world, edit schedule)
     for edit trip in schedule.trips {
       if trip.phase is :planned and not world.has_driver_for(trip) { trip.driver = none }
@@ -53,6 +53,7 @@ fn retime(world: World, edit schedule: Schedule) {
       if trip.driver is some(id) and driver_free_at.get(id) is some(free) { at = max(at, free) }
     }
 
+    soonest = at
     for edit stop in trip.stops {
       at += world.harbor.travel(place, stop.place)
       if stop.kind.is_pickup { at = max(at, stop.at) }
@@ -61,7 +62,9 @@ fn retime(world: World, edit schedule: Schedule) {
 
     trip.ends_at = at + world.harbor.travel(place, center)
     if trip.phase is :planned {
-      trip.departs_at = trip.stops[0].at - world.harbor.travel(center, trip.stops[0].place)
+      // It leaves as late as it can, unless its van would be off duty by then.
+      latest = trip.stops[0].at - world.harbor.travel(center, trip.stops[0].place)
+      trip.departs_at = if world.van(trip.van).shift_at(latest) is none { soonest } else { latest }
     }
 
     van_free_at[trip.van] = trip.ends_at

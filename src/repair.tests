@@ -1,4 +1,7 @@
-import ./sample { at, book, driver, mall, north_quay, party, port, south_quay, times_of, van }
+import ./fleet { Shift, Van }
+import ./sample {
+  trip_with, at, book, driver, mall, north_quay, party, port, south_quay, times_of, van,
+}
 import ./world { Party }
 
 // Parties a and b share a trip out at 10:00, and one back at 13:25.
@@ -74,4 +77,23 @@ test "stops follow a ship to its new berth" {
 
   places = repaired(world, schedule).trips[0].stops.map(stop => stop.place)
   expect places == [south_quay, south_quay, mall, mall]
+}
+
+test "a trip that loses its first stop isn't put off until its van is off duty" {
+  var world = port()
+  world.vans["blue"] = Van { seats: 8, shifts: [Shift { from: at(8), until: at(13) }] }
+  for ride in ["a", "b"] {
+    world.parties[ride] = Party { ..party(4, at(8), at(14)), progress: :ashore }
+  }
+
+  trip = trip_with(world, at(12, 25), [
+    ("a", :leave_shore, at(12, 35)),
+    ("a", :reach_ship, at(12, 55)),
+    ("b", :leave_shore, at(13, 15)),
+    ("b", :reach_ship, at(13, 35)),
+  ])
+
+  _ = world.parties.swap_remove("a")
+  after = repaired(world, Schedule { trips: [trip], last_number: 1 })
+  expect times_of(after, "b") == [at(13, 15), at(13, 35)]
 }

@@ -3,7 +3,7 @@ import ./booking
 import ./pooling
 import ./repair
 import ./schedule { Pickups, Schedule }
-import ./trip { Stop, StopKind }
+import ./trip { Stop, StopKind, Trip }
 import ./world { World }
 
 // How badly a schedule serves the parties that are ashore. Less is better, field by field.
@@ -77,7 +77,7 @@ pub fn rescued(world: World, schedule: Schedule) -> Schedule {
 }
 
 // An attempt has to beat the best so far, and make nobody late who wasn't in trouble before it.
-fn helps(world: World, attempt: Schedule, troubled: [Text], best: Schedule) -> Bool {
+pub fn helps(world: World, attempt: Schedule, troubled: [Text], best: Schedule) -> Bool {
   in_trouble(world, attempt).all(ride => troubled.has(ride))
     and shortfall(world, attempt) < shortfall(world, best)
 }
@@ -117,7 +117,7 @@ fn replanned(world: World, schedule: Schedule, troubled: [Text], effort: Effort)
 
 // If the party is in a van, moves its drop-off as early in that trip as the other stops allow. Any
 // other passengers for the same place get out with it.
-fn let_out_sooner(world: World, edit schedule: Schedule, ride: Str) {
+pub fn let_out_sooner(world: World, edit schedule: Schedule, ride: Str) {
   position = schedule.trips.find_where(trip => {
     trip.stops.any(stop => stop.ride == ride and is_passenger(world, stop))
   }) else return
@@ -144,40 +144,41 @@ fn is_passenger(world: World, stop: Stop) -> Bool {
     | (:riding_back, :reach_ship)
 }
 
-// Like `rescued`, but takes vans and seats from parties that haven't left their ships, if that
-// helps.
-pub fn with_ashore_first(world: World, schedule: Schedule) -> Schedule {
+// Takes vans and seats from parties that haven't left their ships, if that helps those ashore.
+pub fn with_ashore_first(world: World, kept: Schedule) -> Schedule {
   // Those ashore do as well as they would if everyone still on a ship were taken off the schedule.
-  claim if shortfall(world, rescued_alone(world, rescued(world, schedule))) returns if_alone {
+  claim if shortfall(world, rescued_alone(world, kept)) returns if_alone {
     shortfall(world, result) <= if_alone
   }
 
   // And nobody gives way for nothing.
-  claim result == rescued(world, schedule)
-    or shortfall(world, result) < shortfall(world, rescued(world, schedule))
+  claim result == kept or shortfall(world, result) < shortfall(world, kept)
 
-  kept = rescued(world, schedule)
   if shortfall(world, kept) == Shortfall {} { return kept }
   alone = rescued_alone(world, kept)
   if shortfall(world, alone) >= shortfall(world, kept) { return kept }
 
   // It's usually enough to move those who are in the way of the trips that this found.
-  modest = rescued(world, repair.without(world, kept, pickups_in_the_way(world, kept, alone)))
+  troubled = in_trouble(world, kept)
+  needed = alone.trips.filter(trip => trip.stops.any(stop => troubled.has(stop.ride)))
+  modest = rescued(world, repair.without(world, kept, pickups_in_the_way(world, kept, needed)))
   if shortfall(world, modest) <= shortfall(world, alone) { modest } else { alone }
 }
 
 fn rescued_alone(world: World, schedule: Schedule) -> Schedule {
+  rescued(world, repair.without(world, schedule, pickups_at_ships(world)))
+}
+
+pub fn pickups_at_ships(world: World) -> Pickups {
   var pickups = Pickups()
   for ride, party in world.parties {
     if not party.has_left() { pickups[ride] = :leave_ship }
   }
 
-  rescued(world, repair.without(world, schedule, pickups))
+  pickups
 }
 
-fn pickups_in_the_way(world: World, kept: Schedule, alone: Schedule) -> Pickups {
-  troubled = in_trouble(world, kept)
-  needed = alone.trips.filter(trip => trip.stops.any(stop => troubled.has(stop.ride)))
+pub fn pickups_in_the_way(world: World, kept: Schedule, needed: [Trip]) -> Pickups {
   var pickups = Pickups()
   for trip in kept.trips {
     if not needed.any(other => other.number == trip.number or other.clashes_with(trip)) { continue }

@@ -86,7 +86,7 @@ test "only the party that's in the way gives up its van" {
   expect book(edit world, edit schedule, "near", party(8, at(8, 30), at(9, 40)))
   expect book(edit world, edit schedule, "far", party(8, at(14), at(17)))
   world.parties["a"] = ashore(8, at(8, 45))
-  after = with_ashore_first(world, schedule)
+  after = with_ashore_first(world, rescued(world, schedule))
   expect in_trouble(world, after).is_empty() and times_of(after, "near").is_empty()
   expect times_of(after, "far") == times_of(schedule, "far")
 }

@@ -2,9 +2,9 @@
 import ./audit
 import ./booking
 import ./fleet { Driver, Pass, People, Shift, Van }
-import ./harbor { Harbor, PlaceDetails, PlaceId }
+import ./harbor { Harbor, PlaceDetails, PlaceId, center }
 import ./schedule { Schedule }
-import ./trip { StopKind, Trip }
+import ./trip { Stop, StopKind, Trip }
 import ./world { Party, World }
 
 pub const mall: PlaceId = 1
@@ -58,6 +58,18 @@ pub fn party(people: People, ready_at: Moment, deadline: Moment) -> Party {
     deadline,
     progress: :on_ship,
   }
+}
+
+// A trip of the blue van, with each stop's ride, kind and time.
+pub fn trip_with(world: World, departs_at: Moment, calls: [(Str, StopKind, Moment)]) -> Trip {
+  stops = calls.map(((ride, kind, time)) => {
+    rider = world.party(ride)
+    Stop { ride, kind, place: rider.place_of(kind), people: rider.people, at: time, promised: time }
+  })
+
+  last = stops[stops.size - 1]
+  ends_at = last.at + world.harbor.travel(last.place, center)
+  Trip { number: 1, van: "blue", departs_at, ends_at, stops }
 }
 
 pub fn is_sound(world: World, trips: [Trip]) -> Bool {

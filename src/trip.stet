@@ -54,6 +54,9 @@ pub fn Trip.start(self) -> Position {
   }
 }
 
+// A van that has set off has to come home, even if it has no stops left.
+pub fn Trip.is_needed(self) -> Bool { @phase is not :planned or not @stops.is_empty() }
+
 pub fn Trip.shares_van_or_driver(self, other: Trip) -> Bool {
   @van == other.van or (@driver is not none and @driver == other.driver)
 }

@@ -1,0 +1,79 @@
+// Gives one party ashore the seats and the time of the parties on ships that are in its way. It
+// takes the trips as they stand, since timing them again without those parties would put off their
+// departures for good.
+import ./audit
+import ./booking
+import ./repair
+import ./rescue { helps, in_trouble }
+import ./schedule { Pickups, Schedule }
+import ./world { World }
+
+// One party's new return can make room for another's, so this goes on until nobody is helped.
+pub fn to_each_in_trouble(world: World, take schedule: Schedule) -> Schedule {
+  loop {
+    troubled = in_trouble(world, schedule)
+    for ride in troubled {
+      if in_their_place(world, schedule, ride) is some(better) { schedule = better }
+    }
+
+    if in_trouble(world, schedule).size >= troubled.size { return schedule }
+  }
+}
+
+// Returns none unless this has the party back in time, and makes nobody late.
+fn in_their_place(world: World, schedule: Schedule, ride: Str) -> Schedule? {
+  party = world.party(ride)
+  is_to_be_fetched = party.progress is not :riding_back
+  drive = if is_to_be_fetched { world.harbor.travel(party.destination, party.berth) } else { 0s }
+  if world.now + drive > party.deadline { return none }
+
+  var modest = copy schedule
+  if is_to_be_fetched { modest.withdraw(Map.of_pairs([(ride, :leave_shore)])) }
+
+  // The party's own trip may be left empty. But it can set off sooner than a new one could.
+  own = schedule.trips.first_where(trip => trip.stop_of(ride, :reach_ship) is not none)?.number
+  bare = cleared(world, modest)
+  alone = with_timely_return(world, bare, ride, kept_trip: own)
+    else try with_timely_return(world, bare, ride, kept_trip: none)
+
+  // It's usually enough to move those who are in the way of its own trips.
+  needed = alone.trips.filter(trip => trip.stops.any(stop => stop.ride == ride))
+  modest.withdraw(rescue.pickups_in_the_way(world, modest, needed))
+  for trip in needed { modest.put(trip) }
+  for draft in [modest, alone] {
+    attempt = repair.without(world, draft, Pickups())
+    if helps(world, attempt, in_trouble(world, schedule), schedule) { return attempt }
+  }
+
+  none
+}
+
+fn with_timely_return(world: World, bare: Schedule, ride: Str, kept_trip: Int?) -> Schedule? {
+  party = world.party(ride)
+  var schedule = copy bare
+  schedule.trips.retain(trip => trip.is_needed() or trip.number == kept_trip)
+  rescue.let_out_sooner(world, edit schedule, ride)
+  if party.progress is not :riding_back
+      and not booking.add_return(world, edit schedule, ride, :back) {
+    _ = booking.add_return(world, edit schedule, ride, :hurried_back)
+  }
+
+  if (try schedule.time_of(ride, :reach_ship)) <= party.deadline { schedule } else { none }
+}
+
+// Takes off the parties that are on their ships, and leaves every other stop at its time. Those on
+// a trip that would be slower without them stay, since they're on a detour that beats the road.
+fn cleared(world: World, schedule: Schedule) -> Schedule {
+  var pickups = rescue.pickups_at_ships(world)
+  loop {
+    var rest = copy schedule
+    rest.withdraw(pickups)
+    count = pickups.size
+    for i, trip in rest.trips {
+      if not trip.is_needed() or audit.can_be_driven(world, [trip]) { continue }
+      for stop in schedule.trips[i].stops { _ = pickups.swap_remove(stop.ride) }
+    }
+
+    if pickups.size == count { return rest }
+  }
+}
