@@ -250,3 +250,7 @@ test "a party gets an idle van even when another's rescue would make a third lat
 test "on these days, a party used to be late when the model could have had it back in time" {
   _ = play(each(537, 763, 909, 1301, 1999, 3181, 3709, 5110))
 }
+
+test "on these days, taking every party on a ship off the schedule used to make one ashore late" {
+  _ = play(each(1877, 4871))
+}

@@ -4,12 +4,14 @@
 import ./audit
 import ./booking
 import ./repair
-import ./rescue { helps, in_trouble }
+import ./rescue { helps, in_trouble, spares_others }
 import ./schedule { Pickups, Schedule }
 import ./world { World }
 
 // One party's new return can make room for another's, so this goes on until nobody is helped.
 pub fn to_each_in_trouble(world: World, take schedule: Schedule) -> Schedule {
+  claim spares_others(world, old schedule, result)
+
   loop {
     troubled = in_trouble(world, schedule)
     for ride in troubled {
@@ -22,6 +24,8 @@ pub fn to_each_in_trouble(world: World, take schedule: Schedule) -> Schedule {
 
 // Returns none unless this has the party back in time, and makes nobody late.
 fn in_their_place(world: World, schedule: Schedule, ride: Str) -> Schedule? {
+  claim if result is some(better) { spares_others(world, schedule, better) }
+
   party = world.party(ride)
   is_to_be_fetched = party.progress is not :riding_back
   drive = if is_to_be_fetched { world.harbor.travel(party.destination, party.berth) } else { 0s }

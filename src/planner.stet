@@ -41,6 +41,9 @@ fn settled(world: World, take schedule: Schedule) -> Schedule {
 
 // The mildest steps come first. The last can make room for a party that was left out before.
 fn with_ashore_served(world: World, schedule: Schedule) -> Schedule {
+  // None that's in time is made late to rescue another.
+  claim rescue.spares_others(world, schedule, result)
+
   kept = give_way.to_each_in_trouble(world, rescue.rescued(world, schedule))
   served = rescue.with_ashore_first(world, kept)
   if served == kept { served } else { give_way.to_each_in_trouble(world, served) }

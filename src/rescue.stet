@@ -42,6 +42,20 @@ pub fn in_trouble(world: World, schedule: Schedule) -> List<Text> {
     }
   }
 
+  // And each one has left its ship, and has a return that's late, or none.
+  claim every ride in result {
+    world.parties.get(ride) is some(party)
+      and party.progress is not :on_ship
+      and ((any trip in schedule.trips {
+        any stop in trip.stops {
+          stop.ride == ride and stop.kind is :reach_ship and stop.at > party.deadline
+        }
+      })
+        or every trip in schedule.trips {
+          every stop in trip.stops { stop.ride != ride or stop.kind is not :reach_ship }
+        })
+  }
+
   plans = schedule.itineraries()
   rides: List<Text> = world.parties.filter_map((ride, party) => {
     is_in_time = plans.at(ride, :reach_ship) is some(back) and back <= party.deadline
@@ -54,6 +68,8 @@ pub fn in_trouble(world: World, schedule: Schedule) -> List<Text> {
 // Does the best it can for them without taking any party that's on its ship off the schedule. It
 // tries the mildest change first, and only keeps one that helps.
 pub fn rescued(world: World, schedule: Schedule) -> Schedule {
+  claim spares_others(world, schedule, result)
+
   troubled = in_trouble(world, schedule)
   var best = copy schedule
   for effort in Effort.all {
@@ -146,23 +162,31 @@ fn is_passenger(world: World, stop: Stop) -> Bool {
 
 // Takes vans and seats from parties that haven't left their ships, if that helps those ashore.
 pub fn with_ashore_first(world: World, kept: Schedule) -> Schedule {
-  // Those ashore do as well as they would if everyone still on a ship were taken off the schedule.
-  claim if shortfall(world, rescued_alone(world, kept)) returns if_alone {
-    shortfall(world, result) <= if_alone
+  // Those ashore do as well as they would if everyone still on a ship were taken off the schedule,
+  // unless that would make one of them late.
+  claim if rescued_alone(world, kept) returns alone and shortfall(world, alone) returns if_alone {
+    shortfall(world, result) <= if_alone or not spares_others(world, kept, alone)
   }
 
-  // And nobody gives way for nothing.
+  // Nobody gives way for nothing, and nobody who's in time is made late.
   claim result == kept or shortfall(world, result) < shortfall(world, kept)
+  claim spares_others(world, kept, result)
 
   if shortfall(world, kept) == Shortfall {} { return kept }
-  alone = rescued_alone(world, kept)
-  if shortfall(world, alone) >= shortfall(world, kept) { return kept }
+  (alone, troubled) = (rescued_alone(world, kept), in_trouble(world, kept))
+  if not helps(world, alone, troubled, kept) { return kept }
 
   // It's usually enough to move those who are in the way of the trips that this found.
-  troubled = in_trouble(world, kept)
   needed = alone.trips.filter(trip => trip.stops.any(stop => troubled.has(stop.ride)))
   modest = rescued(world, repair.without(world, kept, pickups_in_the_way(world, kept, needed)))
-  if shortfall(world, modest) <= shortfall(world, alone) { modest } else { alone }
+  is_enough =
+    helps(world, modest, troubled, kept) and shortfall(world, modest) <= shortfall(world, alone)
+  if is_enough { modest } else { alone }
+}
+
+// Whether each party ashore that was in time still is.
+pub spec fn spares_others(world: World, before: Schedule, after: Schedule) -> Bool {
+  every ride in in_trouble(world, after) { in_trouble(world, before).has(ride) }
 }
 
 fn rescued_alone(world: World, schedule: Schedule) -> Schedule {

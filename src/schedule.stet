@@ -59,6 +59,10 @@ pub fn Schedule.itineraries(self) -> Itineraries {
     }
   }
 
+  claim every trip in @trips {
+    every stop in trip.stops { result.at(stop.ride, stop.kind) is not none }
+  }
+
   var by_ride = Map<Text, Itinerary>()
   by_ride.reserve(@trips.sum(trip => trip.stops.size) / 2)
   for trip in @trips {
