@@ -5,6 +5,8 @@ import ./world { World }
 
 // Returns the schedule with both legs of a ride, or none if it can't have both.
 pub fn with_round_trip(world: World, schedule: Schedule, ride: Str) -> Schedule? {
+  claim if result is some(booked) { booked.keeps_plans_of(schedule, world) }
+
   party = world.party(ride)
   leg = Leg { ride, party, purpose: :outward, ready_at: party.ready_at }
   options = pooling.options(world, schedule, leg)
@@ -14,7 +16,7 @@ pub fn with_round_trip(world: World, schedule: Schedule, ride: Str) -> Schedule?
     for option in ordered {
       trip = option.to_trip(world, schedule, leg) else continue
       var outward = copy schedule
-      outward.put(trip)
+      outward.put_in(option.slot, trip)
       if add_return(world, edit outward, ride, :back) { return outward }
       break
     }
@@ -25,12 +27,15 @@ pub fn with_round_trip(world: World, schedule: Schedule, ride: Str) -> Schedule?
 
 // Gives a return to a party that has none. Returns false, and changes nothing, if none fits.
 pub fn add_return(world: World, edit schedule: Schedule, ride: Str, purpose: Purpose) -> Bool {
+  claim schedule.keeps_plans_of(old schedule, world)
+  claim result or schedule == old schedule
+
   party = world.party(ride)
   arrives_at = schedule.time_of(ride, :reach_shore)
   ready_at = if arrives_at is some(time) { time + party.stay } else { party.ready_at }
   leg = Leg { ride, party, purpose, ready_at }
   for option in pooling.options(world, schedule, leg) {
-    schedule.put(option.to_trip(world, schedule, leg) else continue)
+    schedule.put_in(option.slot, option.to_trip(world, schedule, leg) else continue)
     return true
   }
 

@@ -8,7 +8,11 @@ import ./world { World }
 
 // Keeps what still works, serves the parties that are ashore, and then fits in the rest.
 pub fn replanned(world: World, before: Schedule) -> Schedule {
+  // Fitting in the rest undoes nothing that was done for the parties ashore.
+  claim result.keeps_plans_of(settled(world, repair.repaired(world, before)), world)
+
   var schedule = settled(world, repair.repaired(world, before))
+  spec served = schedule
 
   // A party that has just lost its place goes ahead of one that had none.
   (had, has) = (before.itineraries(), schedule.itineraries())
@@ -17,6 +21,8 @@ pub fn replanned(world: World, before: Schedule) -> Schedule {
   })
 
   for ride in unplanned.sorted_by(ride => had.at(ride, :leave_ship) is none) {
+    invariant schedule.keeps_plans_of(served, world)
+
     if booking.with_round_trip(world, schedule, ride) is some(booked) { schedule = booked }
   }
 
@@ -24,7 +30,7 @@ pub fn replanned(world: World, before: Schedule) -> Schedule {
     if trip.stops.is_empty() { trip.phase = :heading_home }
   }
 
-  schedule.trips.retain(trip => trip.phase is not :heading_home or trip.ends_at > world.now)
+  schedule.trips.retain(trip => not trip.stops.is_empty() or trip.ends_at > world.now)
   schedule
 }
 
@@ -52,6 +58,8 @@ fn with_ashore_served(world: World, schedule: Schedule) -> Schedule {
 // A party on its ship that has lost its return gets another. Returns those for whom none fits,
 // which have to lose their rides out too.
 fn complete_round_trips(world: World, edit schedule: Schedule) -> Pickups {
+  claim schedule.keeps_plans_of(old schedule, world)
+
   plans = schedule.itineraries()
   var stuck = Pickups()
   for ride, _ in world.parties {

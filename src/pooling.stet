@@ -1,6 +1,6 @@
 // Finds the ways to fit one leg of a ride into the schedule, on a trip of its own or a shared one.
 import ./harbor { Harbor, PlaceId, center }
-import ./schedule { Itineraries, Schedule, Slot }
+import ./schedule { Itineraries, Schedule, Slot, keeps, may_move }
 import ./timetable { Visit }
 import ./trip { Position, Stop, StopKind, Trip }
 import ./world { Party, World }
@@ -79,9 +79,18 @@ pub fn call_for(world: World, plans: Itineraries, stop: Stop, purpose: Purpose) 
 
 // Times the calls in this order. The last time is the van's arrival at the center.
 pub fn time_calls(world: World, slot: Slot, calls: [Call], end_by: Moment) -> List<Moment>? {
+  claim if result is some(times) {
+    times.size == calls.size + 1
+      and every i, next in calls { next.visit.earliest <= times[i] <= next.visit.latest }
+  }
+
   var visits = List<Visit>(), place = slot.start.place
   visits.reserve(calls.size + 1)
-  for next in calls {
+  for done, next in calls {
+    invariant visits.size == done and every i in 0..done {
+      visits[i].earliest == calls[i].visit.earliest and visits[i].latest == calls[i].visit.latest
+    }
+
     visits.push(Visit { ..next.visit, travel: world.harbor.travel(place, next.place) })
     place = next.place
   }
@@ -103,6 +112,20 @@ pub data Option {
 
 pub fn Option.arrives_at(self) -> Moment { @times[@drop_off] }
 
+// Whether the stops that the slot's trip already has are given times that they may move to.
+pub spec fn Option.is_harmless(self, world: World, schedule: Schedule) -> Bool {
+  @pickup < @drop_off
+    and if @slot.position is some(position) {
+      schedule.trips.get(position) is some(trip) and every i, stop in trip.stops {
+        @times.get(@new_position(i)) is some(time) and may_move(world, stop, time)
+      }
+    }
+}
+
+spec fn Option.new_position(self, i: Int) -> Int {
+  if i < @pickup { i } else if i + 1 < @drop_off { i + 1 } else { i + 2 }
+}
+
 // Lower is better.
 fn Option.rank(self, leg: Leg) -> (Moment, Duration) {
   (if leg.purpose is :hurried_back { @arrives_at() } else { Moment.epoch() }, @cost)
@@ -110,6 +133,8 @@ fn Option.rank(self, leg: Leg) -> (Moment, Duration) {
 
 // The best option in each slot that has one, with the best of those first.
 pub fn options(world: World, schedule: Schedule, leg: Leg) -> List<Option> {
+  claim every option in result { option.is_harmless(world, schedule) }
+
   plans = schedule.itineraries()
   slots = schedule.slots(world, max(leg.party.deadline, leg.ready_at))
   var found = slots.filter_map(slot => best_in(world, schedule, plans, leg, slot))
@@ -125,6 +150,8 @@ fn trip_in(schedule: Schedule, slot: Slot) -> Trip {
 }
 
 fn best_in(world: World, schedule: Schedule, plans: Itineraries, leg: Leg, slot: Slot) -> Option? {
+  claim if result is some(option) { option.is_harmless(world, schedule) }
+
   (pickup, drop_off) = leg.calls(world)
   end_by = if leg.purpose is :hurried_back { slot.end_by } else { min(slot.end_by, slot.shift_end) }
   if end_by < pickup.visit.earliest or slot.start.at > drop_off.visit.latest { return none }
@@ -137,6 +164,8 @@ fn best_in(world: World, schedule: Schedule, plans: Itineraries, leg: Leg, slot:
   search = Search { planned, loads: trip.loads(), room, start: slot.start, end_by }
   var best: Option? = none
   for (i, j) in search.openings(world.harbor, pickup, drop_off) {
+    invariant if best is some(option) { option.is_harmless(world, schedule) }
+
     var calls = copy planned
     calls.insert(j, drop_off)
     calls.insert(i, pickup)
@@ -164,6 +193,8 @@ type Search { planned: [Call], loads: List<Int>, room: Int, start: Position, end
 // Each pair says how many planned calls come before the pickup, and how many before the drop-off.
 // Most pairs don't fit, and this rules each of those out in a few steps, without timing the trip.
 fn Search.openings(self, harbor: Harbor, pickup: Call, drop_off: Call) -> List<(Int, Int)> {
+  claim every pair in result { pair.0 <= pair.1 }
+
   // Where the van has to be for each call, and at the end, if it's to make all the rest.
   count = @planned.size
   var due = List.filled(count + 1, Position { place: center, at: @end_by })
@@ -218,6 +249,12 @@ fn cost_of(option: Option, trip: Trip, leg: Leg) -> Duration {
 
 // The slot's trip with the leg on it, or none if no driver could drive that.
 pub fn Option.to_trip(self, world: World, schedule: Schedule, leg: Leg) -> Trip? {
+  claim if result is some(trip)
+      and @is_harmless(world, schedule)
+      and @slot.position is some(position) {
+    every stop in schedule.trips[position].stops { keeps(world, trip, stop) }
+  }
+
   var trip = trip_in(schedule, @slot)
   (pickup, drop_off): (StopKind, StopKind) = if leg.purpose is :outward {
     (:leave_ship, :reach_shore)

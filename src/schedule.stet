@@ -1,7 +1,7 @@
 // Every trip that hasn't ended, and the slots in which a van could take on more.
 import ./fleet { Shift }
 import ./harbor { center }
-import ./trip { Position, StopKind, Trip }
+import ./trip { Position, Stop, StopKind, Trip }
 import ./world { World }
 
 // A trip is planned at least this long before it departs, so that a driver can claim it.
@@ -12,8 +12,21 @@ pub data Schedule { trips: List<Trip> = [], last_number: Int = 0 }
 
 // Adds a trip, or replaces the one with its number.
 pub fn Schedule.put(edit self, take trip: Trip) {
-  @last_number = max(@last_number, trip.number)
   @trips.retain(other => other.number != trip.number)
+  @insert(trip)
+}
+
+// Adds a trip in a gap, or replaces the slot's trip.
+pub fn Schedule.put_in(edit self, slot: Slot, take trip: Trip) {
+  claim @trips.has(old trip)
+  claim every i, other in old @trips { slot.position == i or @trips.has(other) }
+
+  if slot.position is some(position) { _ = @trips.remove(position) }
+  @insert(trip)
+}
+
+fn Schedule.insert(edit self, take trip: Trip) {
+  @last_number = max(@last_number, trip.number)
   at = @trips.partition_point(other => other.departs_at <= trip.departs_at)
   @trips.insert(at, trip)
 }
@@ -35,6 +48,36 @@ pub fn Schedule.time_of(self, ride: Str, kind: StopKind) -> Moment? {
   }
 
   none
+}
+
+// Whether this schedule still has every stop of the one before, with no pickup earlier, and no
+// party late at its ship, or later than it already was.
+pub spec fn Schedule.keeps_plans_of(self, before: Schedule, world: World) -> Bool {
+  every trip in before.trips {
+    every stop in trip.stops {
+      any other in @trips { keeps(world, other, stop) }
+    }
+  }
+}
+
+pub spec fn keeps(world: World, trip: Trip, was: Stop) -> Bool {
+  any stop in trip.stops {
+    stop.ride == was.ride and stop.kind == was.kind and may_move(world, was, stop.at)
+  }
+}
+
+pub spec fn may_move(world: World, stop: Stop, to: Moment) -> Bool {
+  match stop.kind {
+    :leave_ship | :leave_shore => to >= stop.at
+    :reach_shore => true
+    :reach_ship =>
+      to <= stop.at or (world.parties.get(stop.ride) is some(party) and to <= party.deadline)
+  }
+}
+
+pub proof fn keeping_adds_up(world: World, first: Schedule, second: Schedule, third: Schedule) {
+  require second.keeps_plans_of(first, world), third.keeps_plans_of(second, world)
+  claim third.keeps_plans_of(first, world)
 }
 
 // When each of a ride's stops is planned.

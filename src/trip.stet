@@ -81,6 +81,8 @@ pub fn Trip.is_open_to(self, driver: Driver, harbor: Harbor) -> Bool {
 // `times` has one for each stop, and then one for the end of the trip.
 pub fn Trip.set_times(edit self, times: [Moment]) {
   require times.size == @stops.size + 1
+  claim @stops.size == (old @stops).size
+  claim every i, stop in old @stops { @stops[i] == Stop { ..stop, at: times[i] } }
 
   for i, edit stop in @stops { stop.at = times[i] }
   @ends_at = times[times.size - 1]
