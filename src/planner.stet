@@ -1,6 +1,7 @@
 // Replans after any change: to a ship, a van, a driver, a ride or the time.
 import ./booking
 import ./give_way
+import ./precedence
 import ./repair
 import ./rescue
 import ./schedule { Pickups, Schedule }
@@ -8,6 +9,8 @@ import ./world { World }
 
 // Keeps what still works, serves the parties that are ashore, and then fits in the rest.
 pub fn replanned(world: World, before: Schedule) -> Schedule {
+  claim precedence.holds(world, result.trips)
+
   // Fitting in the rest undoes nothing that was done for the parties ashore.
   claim result.keeps_plans_of(settled(world, repair.repaired(world, before)), world)
 
@@ -22,9 +25,18 @@ pub fn replanned(world: World, before: Schedule) -> Schedule {
 
   for ride in unplanned.sorted_by(ride => had.at(ride, :leave_ship) is none) {
     invariant schedule.keeps_plans_of(served, world)
+    invariant precedence.holds(world, tidied(world, schedule).trips)
 
-    if booking.with_round_trip(world, schedule, ride) is some(booked) { schedule = booked }
+    booked = booking.with_round_trip(world, schedule, ride) else continue
+    if precedence.holds(world, tidied(world, booked).trips) { schedule = booked }
   }
+
+  tidied(world, schedule)
+}
+
+// Sends home each van that has nothing left to do, and forgets its trip once it's there.
+fn tidied(world: World, take schedule: Schedule) -> Schedule {
+  claim result.keeps_plans_of(old schedule, world)
 
   for edit trip in schedule.trips {
     if trip.stops.is_empty() { trip.phase = :heading_home }
@@ -37,9 +49,17 @@ pub fn replanned(world: World, before: Schedule) -> Schedule {
 // Taking a party off the schedule can free a van, or slow a trip, so the parties ashore are then
 // served again. This ends, since each round takes one off and none is put on.
 fn settled(world: World, take schedule: Schedule) -> Schedule {
+  claim precedence.holds(world, tidied(world, result).trips)
+
   loop {
     var served = with_ashore_served(world, schedule)
-    stuck = complete_round_trips(world, edit served)
+    var stuck = complete_round_trips(world, edit served)
+
+    // The rescue is a heuristic, and the store would refuse a plan that it has got wrong.
+    for ride in precedence.rides_in_the_way(world, tidied(world, served).trips) {
+      stuck[ride] = :leave_ship
+    }
+
     if stuck.is_empty() { return served }
     schedule = repair.without(world, served, stuck)
   }

@@ -1,6 +1,7 @@
 // What a crew can do about its rides.
 import error
 import ./booking
+import ./precedence
 import ./ride { Ride }
 import ./state { State }
 
@@ -16,12 +17,16 @@ pub fn request(edit state: State, id: Str, take ride: Ride, now: Moment) {
   }
 
   state.rides.insert(id, ride)
-  booked = booking.with_round_trip(state.world(now), state.schedule(), id) else fail error.conflict(
+  world = state.world(now)
+  if booking.with_round_trip(world, state.schedule(), id) is some(booked)
+      and precedence.holds(world, booked.trips) {
+    return state.set_schedule(booked)
+  }
+
+  fail error.conflict(
     "No van can take this party and have it back in time.",
     code: "no_workable_return",
   )
-
-  state.set_schedule(booked)
 }
 
 pub fn cancel(edit state: State, id: Str, now: Moment) {

@@ -7,6 +7,7 @@ import ./audit
 import ./fleet { Driver, Van }
 import ./harbor { Harbor, Place }
 import ./planner
+import ./precedence
 import ./ride { Ending, Outcome, Ride }
 import ./schedule { Schedule }
 import ./ship { Ship }
@@ -175,6 +176,13 @@ pub State is saved_state.Stored {
     tx.guard_rule("no van is overfilled", audit.has_enough_seats(world, trips))
     tx.guard_rule("the trips can be driven", audit.can_be_driven(world, trips))
     tx.guard_rule("drivers hold their trips' passes", audit.has_passes(world, trips))
+
+    // Time alone can spoil this one, and that's for the next replan to mend. It mustn't stop
+    // someone from logging in meanwhile.
+    comes_first = precedence.holds(world, trips)
+      or (trips == before.schedule().trips and world == before.world(tx.now))
+    tx.guard_rule("parties ashore come first", comes_first)
+
     proof if tx.broken_rule is none {
       returns_are_as_saved(after, world, trips)
       seats_are_as_saved(after, world, trips)

@@ -75,3 +75,9 @@ test "a change that spoils the plan can't be saved without replanning" {
   expect broken_by("eve", state => edit_trip(edit state, 1, trip => trip.driver = "eve"))
     == "drivers hold their trips' passes"
 }
+
+test "a party ashore can't be left late while its van is kept for one on its ship" {
+  expect broken_by("cora", state => {
+    state.edit_ride("b", ride => (ride.back_by, ride.missed_pickup_at) = (at(10, 20), at(9, 40)))
+  }, :ashore) == "parties ashore come first"
+}

@@ -1,0 +1,116 @@
+// Checks that no party ashore is kept late for the sake of one that hasn't left its ship. Like
+// audit.stet, it runs on every change, and mustn't call the planner's helpers. It looks for the two
+// plainest ways that this can happen, and rescue_model.tests looks for more.
+import ./audit
+import ./harbor { center }
+import ./trip { Position, Stop, Trip }
+import ./world { Party, World }
+
+// A new trip departs at least this long from now.
+const notice = 10m
+
+pub fn holds(world: World, trips: [Trip]) -> Bool { rides_in_the_way(world, trips).is_empty() }
+
+// Returns some rides whose parties are on their ships, and without which a party ashore that's
+// late, or has no return, could be back in time. It's empty if it finds none.
+pub fn rides_in_the_way(world: World, trips: [Trip]) -> List<Text> {
+  claim every ride in result { world.parties.get(ride)?.progress == :on_ship }
+
+  var in_time = Set<Text>()
+  for trip in trips {
+    for stop in trip.stops {
+      deadline = world.parties.get(stop.ride)?.deadline else continue
+      if stop.kind is :reach_ship and stop.at <= deadline { in_time.add(stop.ride) }
+    }
+  }
+
+  yielding = trips.filter(trip => is_only_for_ships(world, trip))
+  for ride, party in world.parties {
+    if party.progress is :on_ship or in_time.has(ride) or party.deadline < world.now { continue }
+    groups = [delaying_its_van(world, trips, ride)] + holding_a_van(world, trips, yielding, party)
+    for stops in groups {
+      rides = Set.of(stops.map(stop => stop.ride)).keys().filter(id => is_on_ship(world, id))
+      if not rides.is_empty() and can_do_without(world, trips, rides, ride) { return rides }
+    }
+  }
+
+  []
+}
+
+fn is_on_ship(world: World, ride: Str) -> Bool { world.parties.get(ride)?.progress == :on_ship }
+
+fn is_only_for_ships(world: World, trip: Trip) -> Bool {
+  trip.phase is :planned and trip.stops.all(stop => is_on_ship(world, stop.ride))
+}
+
+// The stops before the party's drop-off, if it would be in time without those for parties on ships.
+fn delaying_its_van(world: World, trips: [Trip], ride: Str) -> List<Stop> {
+  trip = trips.first_where(each => each.stop_of(ride, :reach_ship) is not none) else return []
+  party = world.party(ride)
+  var van = trip.start()
+  for i, stop in trip.stops {
+    if is_on_ship(world, stop.ride) { continue }
+    var at = van.at + world.harbor.travel(van.place, stop.place)
+    if stop.ride == ride and stop.kind is :reach_ship {
+      return if at <= party.deadline { trip.stops[..i] } else { [] }
+    }
+
+    is_waiting = stop.ride == ride and party.progress is :ashore
+    if stop.kind.is_pickup {
+      at = max(at, if is_waiting { party.ready_at } else { stop.at })
+    }
+
+    van = Position { place: stop.place, at }
+  }
+
+  []
+}
+
+// For each trip of its own that could fetch a waiting party in time, the stops of the `yielding`
+// trips that have its van then.
+fn holding_a_van(world: World, trips: [Trip], yielding: [Trip], party: Party) -> List<List<Stop>> {
+  var groups = List<List<Stop>>()
+  if party.progress is not :ashore { return groups }
+  for code, van in world.vans {
+    is_held = yielding.any(trip => trip.van == code and trip.departs_at < party.deadline)
+    if not is_held or van.seats < party.people { continue }
+
+    fixed = trips.filter(trip => trip.van == code and not is_only_for_ships(world, trip))
+    for free_at in van.shifts.map(shift => shift.from) + fixed.map(trip => trip.ends_at) {
+      lone = lone_trip(world, party, code, max(free_at, world.now + notice))
+      is_possible = lone.stops[1].at <= party.deadline
+        and van.shifts.any(shift => shift.from <= lone.departs_at and lone.ends_at <= shift.until)
+        and not fixed.any(trip => trip.clashes_with(lone))
+        and world.has_driver_for(lone)
+      if is_possible {
+        groups.push(yielding.filter(trip => trip.clashes_with(lone)).flat_map(trip => trip.stops))
+      }
+    }
+  }
+
+  groups
+}
+
+fn lone_trip(world: World, party: Party, van: Str, free_at: Moment) -> Trip {
+  Party { people, berth, destination, ready_at, .. } = party
+  way_there = world.harbor.travel(center, destination)
+  at = max(free_at + way_there, ready_at)
+  pickup = Stop { ride: "", kind: :leave_shore, place: destination, people, at, promised: at }
+  arrives_at = at + world.harbor.travel(destination, berth)
+  drop_off = Stop { ..pickup, kind: :reach_ship, place: berth, at: arrives_at }
+  ends_at = arrives_at + world.harbor.travel(berth, center)
+  Trip { number: 0, van, departs_at: at - way_there, ends_at, stops: [pickup, drop_off] }
+}
+
+// Whether the other stops could keep their times without these rides, and without the late party's
+// present return. They can't if those are on a detour that beats the direct road.
+fn can_do_without(world: World, trips: [Trip], rides: [Text], late: Str) -> Bool {
+  trips.all(trip => {
+    stops = trip.stops.filter(stop => {
+      is_old_return = stop.ride == late and stop.kind is :leave_shore | :reach_ship
+      not is_old_return and not rides.has(stop.ride)
+    })
+
+    stops.is_empty() or audit.can_be_driven(world, [Trip { ..trip, stops }])
+  })
+}
