@@ -39,7 +39,7 @@ fn add_routes(edit router: http.Router<Text>) {
     jobs.when_due(
       database,
       s => s.rides.times(it => it.forget_at),
-      (state, _, id) => state.rides.remove(id),
+      (state, _, id) => state.forget_ride(id),
     )
   })
 

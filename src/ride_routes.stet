@@ -3,7 +3,7 @@ import error
 import json { Json }
 import server/http { Request, Response, SignedIn }
 import server/verbs { Verbs }
-import ./access
+import ./access { Caller }
 import ./fleet { People }
 import ./harbor { Code, Name }
 import ./paging { Wanted }
@@ -21,7 +21,7 @@ pub fn add_routes(edit router: http.Router<Text>) {
   router.write("POST /rides/:id/back-aboard", back_aboard)
 }
 
-fn view(state: State, caller: SignedIn<Text>, id: Str) -> RideView {
+fn view(state: State, caller: Caller, id: Str) -> RideView {
   Viewer(state).view(state, id, access.ride(state, caller, id))
 }
 
@@ -35,9 +35,10 @@ data RideBody is Json {
   min_stay_minutes: StayMinutes = 30,
 }
 
-fn create(caller: SignedIn<Text>, request: Request, body: RideBody) -> Response {
+fn create(signed_in: SignedIn<Text>, request: Request, body: RideBody) -> Response {
   RideBody { ship, contact, people, leave_at, back_by, min_stay_minutes, .. } = body
-  database.write(request, caller, (state, tx) => {
+  database.write(request, signed_in, (state, tx) => {
+    caller = access.writer(tx)
     berth = error.check_field("ship", state.ships.get(ship), "isn't a known ship").berth
     destination =
       error.check_field("destination", state.harbor().find(body.destination), "isn't a known place")
@@ -46,7 +47,7 @@ fn create(caller: SignedIn<Text>, request: Request, body: RideBody) -> Response 
 
     id = tx.new_id()
     ride = Ride {
-      requester: tx.user_id,
+      requester: caller.id,
       ship,
       contact,
       people,
@@ -64,7 +65,8 @@ fn create(caller: SignedIn<Text>, request: Request, body: RideBody) -> Response 
 data RideList is Json { rides: List<RideView>, next: Text? }
 
 // The caller's rides, or everyone's for a coordinator, with the newest first.
-fn list(caller: SignedIn<Text>, request: Request, wanted: Wanted) -> RideList {
+fn list(signed_in: SignedIn<Text>, request: Request, wanted: Wanted) -> RideList {
+  caller = access.reader(signed_in)
   database.read(request, state => {
     viewer = Viewer(state)
     page = if access.is_coordinator(caller) {
@@ -82,12 +84,14 @@ fn list(caller: SignedIn<Text>, request: Request, wanted: Wanted) -> RideList {
   })
 }
 
-fn show(caller: SignedIn<Text>, request: Request, id: Str) -> RideView {
+fn show(signed_in: SignedIn<Text>, request: Request, id: Str) -> RideView {
+  caller = access.reader(signed_in)
   database.read(request, state => view(state, caller, id))
 }
 
-fn cancel(caller: SignedIn<Text>, request: Request, id: Str) -> Response {
-  database.write(request, caller, (state, tx) => {
+fn cancel(signed_in: SignedIn<Text>, request: Request, id: Str) -> Response {
+  database.write(request, signed_in, (state, tx) => {
+    caller = access.writer(tx)
     _ = access.ride(state, caller, id)
     requests.cancel(edit state, id, tx.now)
     http.json_of(200, view(state, caller, id))
@@ -96,16 +100,18 @@ fn cancel(caller: SignedIn<Text>, request: Request, id: Str) -> Response {
 
 data Confirmation is Json { pickup_at: Moment }
 
-fn confirm(caller: SignedIn<Text>, request: Request, id: Str, body: Confirmation) -> Response {
-  database.write(request, caller, (state, _) => {
+fn confirm(signed_in: SignedIn<Text>, request: Request, id: Str, body: Confirmation) -> Response {
+  database.write(request, signed_in, (state, tx) => {
+    caller = access.writer(tx)
     _ = access.ride(state, caller, id)
     requests.confirm_pickup(edit state, id, body.pickup_at)
     http.json_of(200, view(state, caller, id))
   })
 }
 
-fn back_aboard(caller: SignedIn<Text>, request: Request, id: Str) -> Response {
-  database.write(request, caller, (state, tx) => {
+fn back_aboard(signed_in: SignedIn<Text>, request: Request, id: Str) -> Response {
+  database.write(request, signed_in, (state, tx) => {
+    caller = access.writer(tx)
     _ = access.ride(state, caller, id)
     requests.end_without_van(edit state, id, tx.now)
     http.json_of(200, view(state, caller, id))

@@ -120,8 +120,22 @@ pub fn State.end_ride(edit self, id: Str, outcome: Outcome, at: Moment) {
   @edit_ride(id, ride => ride.ending = Ending { outcome, at })
 }
 
+pub fn State.forget_ride(edit self, id: Str) {
+  if @rides.get(id)?.ending is none { panic("only a ride that has ended is due to be forgotten") }
+  @rides.remove(id)
+}
+
 // Every change to something that the planner reads has to end with this.
 pub fn State.replan(edit self, now: Moment) {
+  // The only change to a ride is that it may expire, while its party is on its ship.
+  claim every id: Text {
+    @rides.row(id) == (old @rides).row(id)
+      or ((old @rides).row(id) is some(was)
+        and was.progress is :on_ship
+        and was.ending is none
+        and @rides.row(id) == Ride { ..was, ending: Ending { outcome: :expired, at: now } })
+  }
+
   for ride, party in @world(now).parties {
     if not party.has_left() and party.deadline <= now { @end_ride(ride, :expired, now) }
   }
@@ -134,10 +148,6 @@ pub State is saved_state.Stored {
   keeps_jobs = true
 
   fn rules(before: State, after: State, edit tx: Tx) {
-    claim if tx.broken_rule is none {
-      after.brings_everyone_back() and after.seats_everyone() and after.lets_drivers_in()
-    }
-
     // A new table won't compile until it's listed here.
     State { places, vans, drivers, ships, rides, trips: _, last_trip_number: _ } = after
 
@@ -146,7 +156,9 @@ pub State is saved_state.Stored {
       and vans.all_changes(before.vans, (_, _, _) => false)
       and drivers.all_changes(before.drivers, (_, _, _) => false)
       and ships.all_changes(before.ships, (_, _, _) => false)
-    tx.guard_rule("only a coordinator changes the setup", is_setup_unchanged or is_coordinator)
+    kept_setup =
+      tx.keeps_rule("only a coordinator changes the setup", is_setup_unchanged or is_coordinator)
+    proved require kept_setup
 
     is_by_requester = rides.all_changes(before.rides, (_, old_ride, new_ride) => {
       ride = new_ride else return true
@@ -156,7 +168,9 @@ pub State is saved_state.Stored {
         and (not is_canceled_now or is_coordinator or ride.requester == tx.user_id)
     })
 
-    tx.guard_rule("a ride is asked for and canceled by its own party", is_by_requester)
+    kept_requester =
+      tx.keeps_rule("a ride is asked for and canceled by its own party", is_by_requester)
+    proved require kept_requester
 
     // Otherwise a party could be left ashore by dropping its ride.
     is_accounted_for = rides.all_changes(before.rides, (_, old_ride, new_ride) => {
@@ -167,26 +181,62 @@ pub State is saved_state.Stored {
         and (ride.ending is none or ride.ending?.outcome == :back_aboard)
     })
 
-    tx.guard_rule("a party that has left keeps its ride until it's back aboard", is_accounted_for)
+    kept_accounted_for =
+      tx.keeps_rule("a party that has left keeps its ride until it's back aboard", is_accounted_for)
+    proved require kept_accounted_for
 
-    // The plan is checked as a whole, since a change to any table can spoil it.
-    (world, trips) = (after.world(tx.now), after.schedule().trips)
-    tx.guard_rule("the stops match the parties", audit.matches_parties(world, trips))
-    tx.guard_rule("every ride out has a return in time", audit.has_timely_returns(world, trips))
-    tx.guard_rule("no van is overfilled", audit.has_enough_seats(world, trips))
-    tx.guard_rule("the trips can be driven", audit.can_be_driven(world, trips))
-    tx.guard_rule("drivers hold their trips' passes", audit.has_passes(world, trips))
+    // Only a breakdown changes a destination.
+    is_as_asked = rides.all_changes(before.rides, (_, old_ride, new_ride) => {
+      was = old_ride else return true
+      ride = new_ride else return was.ending is not none
+      (ride.ship, ride.contact, ride.people) == (was.ship, was.contact, was.people)
+        and (ride.leave_at, ride.back_by) == (was.leave_at, was.back_by)
+        and ride.min_stay_minutes == was.min_stay_minutes
+        and (ride.destination == was.destination or is_coordinator)
+    })
 
-    // Time alone can spoil this one, and that's for the next replan to mend. It mustn't stop
-    // someone from logging in meanwhile.
-    comes_first = precedence.holds(world, trips)
-      or (trips == before.schedule().trips and world == before.world(tx.now))
-    tx.guard_rule("parties ashore come first", comes_first)
+    kept_as_asked = tx.keeps_rule("a ride stays as it was asked for", is_as_asked)
+    proved require kept_as_asked
 
-    proof if tx.broken_rule is none {
-      returns_are_as_saved(after, world, trips)
-      seats_are_as_saved(after, world, trips)
-      passes_are_as_saved(after, world, trips)
-    }
+    // Anyone's change may replan, and so expire a ride.
+    is_by_own_crew = rides.all_changes(before.rides, (_, old_ride, new_ride) => {
+      was = old_ride else return true
+      ride = new_ride else return true
+      was.requester == tx.user_id
+        or is_coordinator
+        or before.drivers.has(tx.user_id)
+        or (ride.ending?.outcome == :expired and was == Ride { ..ride, ending: none })
+    })
+
+    kept_own_crew = tx.keeps_rule("one crew can't change another's ride", is_by_own_crew)
+    proved require kept_own_crew
+
+    check_plan(before, after, edit tx)
+  }
+}
+
+// The plan is checked as a whole, since a change to any table can spoil it.
+fn check_plan(before: State, after: State, edit tx: Tx) {
+  claim if tx.broken_rule is none {
+    after.brings_everyone_back() and after.seats_everyone() and after.lets_drivers_in()
+  }
+
+  (world, trips) = (after.world(tx.now), after.schedule().trips)
+  tx.guard_rule("the stops match the parties", audit.matches_parties(world, trips))
+  tx.guard_rule("every ride out has a return in time", audit.has_timely_returns(world, trips))
+  tx.guard_rule("no van is overfilled", audit.has_enough_seats(world, trips))
+  tx.guard_rule("the trips can be driven", audit.can_be_driven(world, trips))
+  tx.guard_rule("drivers hold their trips' passes", audit.has_passes(world, trips))
+
+  // Time alone can spoil this one, and that's for the next replan to mend. It mustn't stop
+  // someone from logging in meanwhile.
+  comes_first = precedence.holds(world, trips)
+    or (trips == before.schedule().trips and world == before.world(tx.now))
+  tx.guard_rule("parties ashore come first", comes_first)
+
+  proof if tx.broken_rule is none {
+    returns_are_as_saved(after, world, trips)
+    seats_are_as_saved(after, world, trips)
+    passes_are_as_saved(after, world, trips)
   }
 }

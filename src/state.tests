@@ -40,6 +40,10 @@ fn anns_ride() -> Ride {
   }
 }
 
+fn move_departure(edit state: State, departs_at: Moment) {
+  expect state.ships.update("tern", ship => ship.departs_at = departs_at)
+}
+
 fn edit_trip(edit state: State, number: Int, change: fn(edit Trip)) {
   expect state.trips.update(number, change)
 }
@@ -57,6 +61,23 @@ test "a ride is asked for and canceled by its own party" {
   expect broken_by("bo", state => state.rides.put("c", anns_ride())) == rule
 }
 
+test "a ride stays as it was asked for" {
+  rule = "a ride stays as it was asked for"
+  expect broken_by("ann", state => state.edit_ride("b", ride => ride.people = 1)) == rule
+  expect broken_by("cora", state => state.edit_ride("b", ride => ride.back_by = at(15))) == rule
+  expect broken_by("dan", state => state.edit_ride("b", ride => ride.destination = 0)) == rule
+  expect broken_by("cora", state => state.rides.remove("b")) == rule
+  expect broken_by("cora", state => state.edit_ride("b", ride => ride.destination = 0)) is none
+}
+
+test "one crew can't change another's ride" {
+  rule = "one crew can't change another's ride"
+  expect broken_by("bo", state => state.end_ride("b", :back_aboard, at(8)), :ashore) == rule
+  expect broken_by("bo", state => state.edit_ride("b", ride => ride.expected_pickup = at(9)))
+    == rule
+  expect broken_by("dan", state => state.end_ride("b", :no_show, at(8))) is none
+}
+
 test "a party that has left keeps its ride until it's back aboard" {
   rule = "a party that has left keeps its ride until it's back aboard"
   expect broken_by("ann", state => state.end_ride("b", :back_aboard, at(8)), :ashore) is none
@@ -65,7 +86,7 @@ test "a party that has left keeps its ride until it's back aboard" {
 }
 
 test "a change that spoils the plan can't be saved without replanning" {
-  expect broken_by("cora", state => state.edit_ride("a", ride => ride.back_by = at(13)))
+  expect broken_by("cora", state => move_departure(edit state, at(14)))
     == "every ride out has a return in time"
   expect broken_by("cora", state => state.vans.put("blue", van(3))) == "no van is overfilled"
   expect broken_by("cora", state => state.end_ride("a", :canceled, at(8)))
@@ -77,7 +98,16 @@ test "a change that spoils the plan can't be saved without replanning" {
 }
 
 test "a party ashore can't be left late while its van is kept for one on its ship" {
-  expect broken_by("cora", state => {
-    state.edit_ride("b", ride => (ride.back_by, ride.missed_pickup_at) = (at(10, 20), at(9, 40)))
-  }, :ashore) == "parties ashore come first"
+  stranded = Ride {
+    ..anns_ride(),
+    progress: :ashore,
+    missed_pickup_at: at(9, 40),
+    back_by: at(10, 20),
+  }
+
+  expect broken_by("ann", state => state.rides.put("c", stranded)) == "parties ashore come first"
+  expect broken_by("ann", state => {
+    state.rides.put("c", stranded)
+    state.replan(at(8))
+  }) is none
 }

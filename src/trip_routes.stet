@@ -3,7 +3,7 @@ import error
 import json { Json }
 import server/http { Request, Response, SignedIn, Staff }
 import server/verbs { Verbs }
-import ./access
+import ./access { Caller }
 import ./dispatch
 import ./harbor { Code }
 import ./schedule { Schedule }
@@ -45,13 +45,7 @@ data TripView is Json {
   stops: List<StopView>,
 }
 
-fn view(
-  state: State,
-  world: World,
-  schedule: Schedule,
-  caller: SignedIn<Text>,
-  trip: Trip,
-) -> TripView {
+fn view(state: State, world: World, schedule: Schedule, caller: Caller, trip: Trip) -> TripView {
   stops = trip.stops.map(stop => {
     ride = state.rides.get(stop.ride) else panic("only open rides are planned")
     place = world.harbor.places[stop.place]
@@ -87,7 +81,8 @@ fn view(
 
 data TripList is Json { trips: List<TripView> }
 
-fn list(caller: SignedIn<Text>, request: Request) -> TripList {
+fn list(signed_in: SignedIn<Text>, request: Request) -> TripList {
+  caller = access.reader(signed_in)
   now = Clock.now()
   database.read(request, state => {
     access.check_sees_trips(state, caller)
@@ -97,7 +92,8 @@ fn list(caller: SignedIn<Text>, request: Request) -> TripList {
   })
 }
 
-fn show(caller: SignedIn<Text>, request: Request, number: Int) -> TripView {
+fn show(signed_in: SignedIn<Text>, request: Request, number: Int) -> TripView {
+  caller = access.reader(signed_in)
   now = Clock.now()
   database.read(request, state => {
     access.check_sees_trips(state, caller)
@@ -108,29 +104,32 @@ fn show(caller: SignedIn<Text>, request: Request, number: Int) -> TripView {
 }
 
 // The trip as it is after a change, or 204 if the change has ended it.
-fn respond(state: State, caller: SignedIn<Text>, number: Int, now: Moment) -> Response {
+fn respond(state: State, caller: Caller, number: Int, now: Moment) -> Response {
   trip = state.trip(number) else return http.empty(204)
   http.json_of(200, view(state, state.world(now), state.schedule(), caller, trip))
 }
 
-fn claim_trip(caller: SignedIn<Text>, request: Request, number: Int) -> Response {
-  database.write(request, caller, (state, tx) => {
+fn claim_trip(signed_in: SignedIn<Text>, request: Request, number: Int) -> Response {
+  database.write(request, signed_in, (state, tx) => {
+    caller = access.writer(tx)
     access.check_is_driver(state, caller)
-    dispatch.claim_trip(edit state, number, tx.user_id, tx.now)
+    dispatch.claim_trip(edit state, number, caller.id, tx.now)
     respond(state, caller, number, tx.now)
   })
 }
 
-fn release(caller: SignedIn<Text>, request: Request, number: Int) -> Response {
-  database.write(request, caller, (state, tx) => {
+fn release(signed_in: SignedIn<Text>, request: Request, number: Int) -> Response {
+  database.write(request, signed_in, (state, tx) => {
+    caller = access.writer(tx)
     access.check_runs_trip(state, caller, number)
     dispatch.release(edit state, number, tx.now)
     respond(state, caller, number, tx.now)
   })
 }
 
-fn start(caller: SignedIn<Text>, request: Request, number: Int) -> Response {
-  database.write(request, caller, (state, tx) => {
+fn start(signed_in: SignedIn<Text>, request: Request, number: Int) -> Response {
+  database.write(request, signed_in, (state, tx) => {
+    caller = access.writer(tx)
     access.check_runs_trip(state, caller, number)
     dispatch.start(edit state, number, tx.now)
     respond(state, caller, number, tx.now)
@@ -141,8 +140,9 @@ fn start(caller: SignedIn<Text>, request: Request, number: Int) -> Response {
 // looked.
 data Report is Json { ride: Text, kind: StopKind, no_show: Bool = false }
 
-fn report(caller: SignedIn<Text>, request: Request, number: Int, body: Report) -> Response {
-  database.write(request, caller, (state, tx) => {
+fn report(signed_in: SignedIn<Text>, request: Request, number: Int, body: Report) -> Response {
+  database.write(request, signed_in, (state, tx) => {
+    caller = access.writer(tx)
     access.check_runs_trip(state, caller, number)
     dispatch.report(edit state, number, body.ride, body.kind, body.no_show, tx.now)
     respond(state, caller, number, tx.now)
