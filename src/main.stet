@@ -13,6 +13,7 @@ import server/saved_state
 import ./accounts
 import ./fleet_routes
 import ./place_routes
+import ./privacy
 import ./ride_routes
 import ./risk_routes
 import ./ship_routes

@@ -3,7 +3,8 @@ import json
 import tasks
 import server/access_test { Customer }
 import server/request_search
-import server/scenarios { Reply, TestClient }
+import server/scenarios { Reply, TestClient, anonymous }
+import server/two_worlds
 import ./scenes {
   add_driver, add_ship, ask, log_in, report_stop, set_off, sign_up, skip_to, take_ashore, time,
   with_mission,
@@ -90,6 +91,36 @@ test "each route keeps crews apart" with scenarios {
     :shared_input("POST /rides", "ship"),
     :shared_table("trips"),
   ])
+}
+
+// Others can tell that a party has some seats, but nothing that they ask for shows how to reach it.
+test "a contact is hidden from other crews, and from drivers who don't have its trip"
+    with scenarios {
+  set_time_limit(5m)
+  two_worlds.run(with_server, worlds => {
+    (cora, ann, bo) = (log_in("cora"), sign_up("ann"), sign_up("bo"))
+    eve = add_driver(cora, "eve", "south")
+    ship = add_ship(cora, "Gull")
+    _ = ask(bo, ship, 2, "10:00", "14:00")
+    ride = worlds.secretly_either(
+      owner: ann,
+      outsiders: [bo, eve, anonymous()],
+      () => ask(ann, ship, 2, "10:00", "14:00", contact: "Ann, 555-0100"),
+      () => ask(ann, ship, 2, "10:00", "14:00", contact: "The bosun, on channel 16"),
+    )
+
+    id = ride.text_at("id")
+    for outsider in [bo, eve] {
+      for action in ["cancel", "back-aboard"] { _ = outsider.post("/rides/{id}/{action}", "") }
+      _ = outsider.post(
+        "/rides/{id}/confirm",
+        json.object().put("pickup_at", time("13:25")).finish(),
+      )
+      _ = outsider.post("/trips/1/claim", "")
+    }
+
+    worlds.also_get(["/rides/{id}", "/trips/1", "/trips/2"])
+  })
 }
 
 // This fails if a generated request breaks a rule in state.stet, causes a panic or gets a 500.

@@ -3,14 +3,14 @@ import error
 import json { Json }
 import server/http { Request, Response, SignedIn }
 import server/verbs { Verbs }
-import ./access { Caller }
+import ./access
 import ./fleet { People }
 import ./harbor { Code, Name }
 import ./paging { Wanted }
 import ./requests
 import ./ride { Ride, StayMinutes }
-import ./ride_view { RideView, Viewer }
-import ./state { State, database }
+import ./ride_view { RideList, RideView }
+import ./state { database }
 
 pub fn add_routes(edit router: http.Router<Text>) {
   router.write("POST /rides", create)
@@ -19,10 +19,6 @@ pub fn add_routes(edit router: http.Router<Text>) {
   router.write("POST /rides/:id/cancel", cancel)
   router.write("POST /rides/:id/confirm", confirm)
   router.write("POST /rides/:id/back-aboard", back_aboard)
-}
-
-fn view(state: State, caller: Caller, id: Str) -> RideView {
-  Viewer(state).view(state, id, access.ride(state, caller, id))
 }
 
 data RideBody is Json {
@@ -58,35 +54,17 @@ fn create(signed_in: SignedIn<Text>, request: Request, body: RideBody) -> Respon
     }
 
     requests.request(edit state, id, ride, tx.now)
-    http.json_of(201, view(state, caller, id))
+    http.json_of(201, ride_view.of(state, caller, id))
   })
 }
 
-data RideList is Json { rides: List<RideView>, next: Text? }
-
-// The caller's rides, or everyone's for a coordinator, with the newest first.
 fn list(signed_in: SignedIn<Text>, request: Request, wanted: Wanted) -> RideList {
-  caller = access.reader(signed_in)
-  database.read(request, state => {
-    viewer = Viewer(state)
-    page = if access.is_coordinator(caller) {
-      state.rides.all()
-        .reversed()
-        .page(wanted.from, wanted.limit, (id, ride) => viewer.view(state, id, ride))
-    } else {
-      state.rides
-        .all_with_key(it => it.requester, caller.id)
-        .reversed()
-        .page(wanted.from, wanted.limit, (id, ride) => viewer.view(state, id, ride))
-    }
-
-    RideList { rides: page.items, next: page.next }
-  })
+  database.read(request, state => ride_view.list(state, access.reader(signed_in), wanted))
 }
 
 fn show(signed_in: SignedIn<Text>, request: Request, id: Str) -> RideView {
   caller = access.reader(signed_in)
-  database.read(request, state => view(state, caller, id))
+  database.read(request, state => ride_view.of(state, caller, id))
 }
 
 fn cancel(signed_in: SignedIn<Text>, request: Request, id: Str) -> Response {
@@ -94,7 +72,7 @@ fn cancel(signed_in: SignedIn<Text>, request: Request, id: Str) -> Response {
     caller = access.writer(tx)
     _ = access.ride(state, caller, id)
     requests.cancel(edit state, id, tx.now)
-    http.json_of(200, view(state, caller, id))
+    http.json_of(200, ride_view.of(state, caller, id))
   })
 }
 
@@ -105,7 +83,7 @@ fn confirm(signed_in: SignedIn<Text>, request: Request, id: Str, body: Confirmat
     caller = access.writer(tx)
     _ = access.ride(state, caller, id)
     requests.confirm_pickup(edit state, id, body.pickup_at)
-    http.json_of(200, view(state, caller, id))
+    http.json_of(200, ride_view.of(state, caller, id))
   })
 }
 
@@ -114,6 +92,6 @@ fn back_aboard(signed_in: SignedIn<Text>, request: Request, id: Str) -> Response
     caller = access.writer(tx)
     _ = access.ride(state, caller, id)
     requests.end_without_van(edit state, id, tx.now)
-    http.json_of(200, view(state, caller, id))
+    http.json_of(200, ride_view.of(state, caller, id))
   })
 }

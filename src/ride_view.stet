@@ -1,9 +1,11 @@
 // A ride as its crew and the coordinators see it.
 import json { Json }
+import ./access { Caller }
 import ./harbor { Harbor }
+import ./paging { Wanted }
 import ./ride { Ride }
 import ./schedule { Schedule }
-import ./state { State }
+import ./state { State, coordinator_role }
 import ./trip { StopKind }
 
 data LegView is Json {
@@ -27,6 +29,34 @@ pub data RideView {
 }
 
 pub RideView is Json { back as "return" }
+
+pub fn of(state: State, caller: Caller, id: Str) -> RideView {
+  ride = access.ride(state, caller, id)
+  Viewer(state).view(state, id, ride)
+}
+
+pub data RideList is Json { rides: List<RideView>, next: Text? }
+
+// The caller's rides, or everyone's for a coordinator, with the newest first.
+pub fn list(state: State, caller: Caller, wanted: Wanted) -> RideList {
+  claim every shown in result.rides {
+    state.rides.row(shown.id) is some(ride)
+      and shown.contact == ride.contact
+      and (ride.requester == caller.id or caller.role >= coordinator_role)
+  }
+
+  page = if access.is_coordinator(caller) {
+    state.rides.all().reversed().page(wanted.from, wanted.limit, (id, ride) => (id, ride))
+  } else {
+    state.rides
+      .all_with_key(it => it.requester, caller.id)
+      .reversed()
+      .page(wanted.from, wanted.limit, (id, ride) => (id, ride))
+  }
+
+  viewer = Viewer(state)
+  RideList { rides: page.items.map(((id, ride)) => viewer.view(state, id, ride)), next: page.next }
+}
 
 // What's read once for all the rides in a reply.
 pub type Viewer { harbor: Harbor, schedule: Schedule }

@@ -56,10 +56,17 @@ pub fn with_mission(scene: fn(Mission)) {
 }
 
 // Asks for a ride to the mall.
-pub fn ask(crew: TestClient, ship: Str, people: Int, leave_at: Str, back_by: Str) -> Reply {
+pub fn ask(
+  crew: TestClient,
+  ship: Str,
+  people: Int,
+  leave_at: Str,
+  back_by: Str,
+  contact: Str? = none,
+) -> Reply {
   body = json.object()
     .put("ship", ship)
-    .put("contact", "{crew.name} on 555-0100")
+    .put("contact", contact else "{crew.name} on 555-0100")
     .put("people", people)
     .put("destination", "mall")
     .put("leave_at", time(leave_at))

@@ -6,10 +6,9 @@ import server/verbs { Verbs }
 import ./access { Caller }
 import ./dispatch
 import ./harbor { Code }
-import ./schedule { Schedule }
 import ./state { State, database }
-import ./trip { StopKind, Trip }
-import ./world { World }
+import ./trip { StopKind }
+import ./trip_view { TripView }
 
 pub fn add_routes(edit router: http.Router<Text>) {
   router.read("GET /trips", list)
@@ -21,64 +20,6 @@ pub fn add_routes(edit router: http.Router<Text>) {
   router.write("POST /trips/:number/breakdown", break_down)
 }
 
-data StopView is Json {
-  ride: Text,
-  kind: StopKind,
-  place: Text,
-  gate: Text?,
-  at: Moment,
-  people: Int,
-  ship: Text,
-  contact: Text?,  // only for the trip's driver and the coordinators
-}
-
-data TripView is Json {
-  number: Int,
-  status: Text,
-  van: Text,
-  driver: Text?,
-  can_claim: Bool,
-  fetches_party_ashore: Bool,
-  departs_at: Moment,
-  ends_at: Moment,
-  aboard: Int,
-  stops: List<StopView>,
-}
-
-fn view(state: State, world: World, schedule: Schedule, caller: Caller, trip: Trip) -> TripView {
-  stops = trip.stops.map(stop => {
-    ride = state.rides.get(stop.ride) else panic("only open rides are planned")
-    place = world.harbor.places[stop.place]
-    StopView {
-      ride: stop.ride,
-      kind: stop.kind,
-      place: place.code,
-      gate: place.gate,
-      at: stop.at,
-      people: stop.people,
-      ship: state.ship_of(ride).name,
-      contact: if access.runs_trip(state, caller, trip) { ride.contact } else { none },
-    }
-  })
-
-  TripView {
-    number: trip.number,
-    status: match trip.phase {
-      :planned => "planned"
-      :running(_) => "running"
-      :heading_home => "heading_home"
-    },
-    van: trip.van,
-    driver: state.driver_name(trip),
-    can_claim: dispatch.claim_refusal(world, schedule, trip, caller.id) is none,
-    fetches_party_ashore: world.serves_party_ashore(trip),
-    departs_at: trip.departs_at,
-    ends_at: trip.ends_at,
-    aboard: trip.aboard,
-    stops,
-  }
-}
-
 data TripList is Json { trips: List<TripView> }
 
 fn list(signed_in: SignedIn<Text>, request: Request) -> TripList {
@@ -88,7 +29,7 @@ fn list(signed_in: SignedIn<Text>, request: Request) -> TripList {
     access.check_sees_trips(state, caller)
     (world, schedule) = (state.world(now), state.schedule())
     trips = schedule.trips.filter(trip => access.sees_trip(state, caller, trip))
-    TripList { trips: trips.map(trip => view(state, world, schedule, caller, trip)) }
+    TripList { trips: trips.map(trip => trip_view.of(state, world, schedule, caller, trip)) }
   })
 }
 
@@ -99,14 +40,14 @@ fn show(signed_in: SignedIn<Text>, request: Request, number: Int) -> TripView {
     access.check_sees_trips(state, caller)
     trip = error.found(state.trip(number))
     if not access.sees_trip(state, caller, trip) { fail error.not_found() }
-    view(state, state.world(now), state.schedule(), caller, trip)
+    trip_view.of(state, state.world(now), state.schedule(), caller, trip)
   })
 }
 
 // The trip as it is after a change, or 204 if the change has ended it.
 fn respond(state: State, caller: Caller, number: Int, now: Moment) -> Response {
   trip = state.trip(number) else return http.empty(204)
-  http.json_of(200, view(state, state.world(now), state.schedule(), caller, trip))
+  http.json_of(200, trip_view.of(state, state.world(now), state.schedule(), caller, trip))
 }
 
 fn claim_trip(signed_in: SignedIn<Text>, request: Request, number: Int) -> Response {
