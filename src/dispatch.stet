@@ -20,6 +20,18 @@ pub fn claim_refusal(world: World, schedule: Schedule, trip: Trip, driver: Str) 
   // Nobody's trip is taken from them.
   claim if result is none { trip.driver is none }
 
+  // A driver who has the passes, and no other trip at that time, can always claim an open one.
+  claim if trip.driver is none
+      and world.drivers.get(driver) is some(holder)
+      and trip.is_open_to(holder, world.harbor) {
+    result is none or any other in schedule.trips {
+      other.number != trip.number
+        and other.departs_at < trip.ends_at
+        and trip.departs_at < other.ends_at
+        and (other.driver == driver or other.van == trip.van)
+    }
+  }
+
   if trip.driver is not none { return :already_claimed }
   claimed = Trip { ..trip, driver }
   if not world.has_driver_for(claimed) { return :no_gate_pass }

@@ -32,6 +32,21 @@ spec fn State.is_timely_return(self, out: Stop, back: Stop) -> Bool {
     and back.at <= ship.departs_at - 1m * ship.boarding_minutes
 }
 
+// Whether a saved trip drops this party at its ship by the time that it asked for, and before
+// boarding closes.
+pub spec fn State.has_timely_return(self, id: Str) -> Bool {
+  @rides.row(id) is some(ride)
+    and @ships.row(ride.ship) is some(ship)
+    and any trip in @saved_trips() {
+      any stop in trip.stops {
+        stop.ride == id
+          and stop.kind is :reach_ship
+          and stop.at <= ride.back_by
+          and stop.at <= ship.departs_at - 1m * ship.boarding_minutes
+      }
+    }
+}
+
 // The people who are in a van, now and after each of its stops, all have seats.
 spec fn State.seats_everyone(self) -> Bool {
   every trip in @saved_trips() {

@@ -66,6 +66,8 @@ pub fn Viewer.new(state: State) -> Viewer {
 }
 
 pub fn Viewer.view(self, state: State, id: Str, ride: Ride) -> RideView {
+  claim result.id == id and result.contact == ride.contact
+
   ship = state.ship_of(ride)
   outward = @leg(state, id, :leave_ship, :reach_shore)
   status = match (ride.ending, ride.progress) {

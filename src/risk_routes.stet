@@ -12,11 +12,29 @@ pub data AtRisk is Json { reasons: List<Reason>, ride: RideView }
 
 // Parties that are ashore come first, by their gravest reason and then their deadline.
 pub fn at_risk(state: State, now: Moment) -> List<AtRisk> {
+  // Each party that has left its ship is listed, unless a saved trip has it back in time.
+  claim every id: Text {
+    if state.rides.row(id) is some(ride) and ride.ending is none and ride.progress is not :on_ship {
+      state.has_timely_return(id) or any each in result { each.ride.id == id }
+    }
+  }
+
   (world, viewer) = (state.world(now), Viewer(state))
   rides = state.rides.all_by(it => it.open).to_map()
-  found = risk.assess(world, state.schedule(), rides).map((id, reasons) => {
+  assessed = risk.assess(world, state.schedule(), rides)
+  prove every id: Text {
+    if state.rides.row(id) is some(ride) and ride.ending is none and ride.progress is not :on_ship {
+      state.has_timely_return(id) or assessed.has(id)
+    }
+  }
+
+  found = assessed.map((id, reasons) => {
     AtRisk { reasons, ride: viewer.view(state, id, rides.get(id) else panic("it's an open ride")) }
   })
+
+  prove every id, _ in assessed {
+    any each in found { each.ride.id == id }
+  }
 
   found.sorted_by(
     each => (not world.party(each.ride.id).has_left(), Int(each.reasons[0]), each.ride.deadline)
