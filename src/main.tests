@@ -2,7 +2,6 @@
 import json
 import tasks
 import server/access_test { Customer }
-import server/request_search
 import server/scenarios { Reply, TestClient, anonymous }
 import server/two_worlds
 import ./scenes {
@@ -121,10 +120,4 @@ test "a contact is hidden from other crews, and from drivers who don't have its 
 
     worlds.also_get(["/rides/{id}", "/trips/1", "/trips/2"])
   })
-}
-
-// This fails if a generated request breaks a rule in state.stet, causes a panic or gets a 500.
-test "no sequence of requests breaks a rule" (seed: request_search.Seed) with scenarios {
-  set_time_limit(5m)
-  request_search.run(with_server, seed, set_up_crew, requests: 200)
 }

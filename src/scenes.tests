@@ -33,9 +33,9 @@ pub fn add_driver(cora: TestClient, name: Str, gate: Str) -> TestClient {
   driver
 }
 
-// Adds a ship at the quay that sails at 20:00, and returns its id.
-pub fn add_ship(cora: TestClient, name: Str) -> Text {
-  ship = json.object().put("name", name).put("berth", "quay").put("departs_at", time("20:00"))
+// Adds a ship that sails at 20:00, and returns its id.
+pub fn add_ship(cora: TestClient, name: Str, berth: Str = "quay") -> Text {
+  ship = json.object().put("name", name).put("berth", berth).put("departs_at", time("20:00"))
   cora.post("/ships", ship.finish()).text_at("id")
 }
 
