@@ -1,5 +1,6 @@
-import ./harbor { PlaceDetails }
-import ./sample { at, book, is_sound, mall, party, port, south_quay, times_of, trip_with }
+import ./sample {
+  at, book, is_sound, mall, party, port, port_with_detour, south_quay, times_of, trip_with,
+}
 import ./trip { Trip }
 import ./world { Party }
 
@@ -62,12 +63,7 @@ test "a trip that's about to leave goes straight to a party ashore, and keeps it
 }
 
 test "a party ashore is rescued if its trip is slower without one that can't go any more" {
-  var world = port()
-  world.harbor.put("mall", PlaceDetails {
-    name: "Mall",
-    minutes_to: Map.of_pairs([("center", 10), ("north-quay", 40), ("south-quay", 10)]),
-  })
-
+  var world = port_with_detour()
   world.parties["ashore"] = Party { ..party(4, at(8), at(12)), progress: :ashore }
   world.parties["b"] = Party { ..party(4, at(11, 40), at(12, 30)), berth: south_quay }
   trip = trip_with(world, at(11, 20), [
@@ -80,4 +76,38 @@ test "a party ashore is rescued if its trip is slower without one that can't go 
   var schedule = Schedule { trips: [trip], last_number: 1 }
   replan(world, edit schedule)
   expect schedule.time_of("ashore", :reach_ship) is some(back) and back <= at(12)
+}
+
+// Party c is only in time by way of the south quay, where b and d both get in. So they can't both
+// be taken off, and the rescue doesn't think of taking just one.
+test "a party on its ship gives way even where the rescue misses it" {
+  var world = port_with_detour()
+  ashore = Party { ..party(2, at(8, 21), at(8, 31)), progress: :ashore }
+  world.parties["a"] = Party { ..ashore, berth: south_quay }
+  world.parties["c"] = Party { ..ashore, ready_at: at(11, 30), deadline: at(11, 50) }
+  for ride in ["b", "d"] {
+    world.parties[ride] = Party { ..party(2, at(8), at(12)), destination: south_quay }
+  }
+
+  trips = [
+    trip_with(world, at(8), [("b", :leave_ship, at(8, 15)), ("b", :reach_shore, at(8, 20))]),
+    trip_with(world, at(10), [("d", :leave_ship, at(10, 15)), ("d", :reach_shore, at(10, 20))]),
+    trip_with(world, at(11, 20), [
+      ("c", :leave_shore, at(11, 30)),
+      ("b", :leave_shore, at(11, 40)),
+      ("d", :leave_shore, at(11, 40)),
+      ("b", :reach_ship, at(11, 45)),
+      ("c", :reach_ship, at(11, 45)),
+      ("d", :reach_ship, at(11, 45)),
+    ]),
+  ]
+
+  var schedule = Schedule {
+    trips: List.filled_by(3, i => Trip { ..trips[i], number: i + 1 }),
+    last_number: 3,
+  }
+
+  expect rescue.in_trouble(world, with_ashore_served(world, schedule)) == ["a"]
+  replan(world, edit schedule)
+  expect rescue.in_trouble(world, schedule).is_empty()
 }

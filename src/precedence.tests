@@ -1,7 +1,6 @@
 // The planner never saves such plans, so only these tests would notice if the check were weakened.
 import ./fleet { Shift, Van }
-import ./harbor { PlaceDetails }
-import ./sample { at, driver, mall, north_quay, party, port, south_quay, trip_with, van }
+import ./sample { at, driver, mall, party, port, port_with_detour, south_quay, trip_with, van }
 
 // Party a is ashore with no return. The only van could have it back by 08:40, but is taking b.
 fn with_van_taken(change: fn(edit World, edit Trip)) -> List<Text> {
@@ -65,12 +64,7 @@ test "it may call if the passenger is in time anyway, or would be late anyway" {
 }
 
 test "a party on its ship isn't in the way if the road would be slower without its stop" {
-  var world = port()
-  world.harbor.put("mall", PlaceDetails {
-    name: "Mall",
-    minutes_to: Map.of_pairs([("center", 10), ("north-quay", 40), ("south-quay", 10)]),
-  })
-
+  var world = port_with_detour()
   world.parties["a"] = Party { ..party(4, at(8), at(9)), progress: :ashore }
   world.parties["b"] = Party { ..party(4, at(8), at(16)), destination: south_quay }
   world.parties["c"] = Party { ..party(4, at(8), at(12)), progress: :ashore }

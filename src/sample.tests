@@ -47,6 +47,17 @@ pub fn port() -> World {
   }
 }
 
+// From the mall to the north quay takes 40 minutes, but only 15 by way of the south quay.
+pub fn port_with_detour() -> World {
+  var world = port()
+  world.harbor.put("mall", PlaceDetails {
+    name: "Mall",
+    minutes_to: Map.of_pairs([("center", 10), ("north-quay", 40), ("south-quay", 10)]),
+  })
+
+  world
+}
+
 // A party at the north quay that wants at least half an hour at the mall.
 pub fn party(people: People, ready_at: Moment, deadline: Moment) -> Party {
   Party {

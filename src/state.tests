@@ -4,22 +4,27 @@ import ./requests
 import ./sample { at, driver, mall, north_quay, port, van }
 import ./world { Progress }
 
-// Returns the rule that a member breaks by making this edit, when Ann has a ride with two trips.
-fn broken_by(member: Str, make_edit: fn(edit State), progress_of_b: Progress = :on_ship) -> Text? {
-  var before = State {}
-  for id, place in port().harbor.places { before.places.put(id, place) }
-  before.vans.put("blue", van(8))
-  before.drivers.put("dan", driver(["north"]))
-  before.ships.put("tern", Ship {
+// Ann has ride a, with two trips, and ride b, with none.
+fn with_two_rides(progress_of_b: Progress) -> State {
+  var state = State {}
+  for id, place in port().harbor.places { state.places.put(id, place) }
+  state.vans.put("blue", van(8))
+  state.drivers.put("dan", driver(["north"]))
+  state.ships.put("tern", Ship {
     name: "Tern",
     berth: north_quay,
     departs_at: at(20),
     boarding_minutes: 60,
   })
 
-  requests.request(edit before, "a", anns_ride(), at(8))
-  before.rides.put("b", Ride { ..anns_ride(), progress: progress_of_b })
+  requests.request(edit state, "a", anns_ride(), at(8))
+  state.rides.put("b", Ride { ..anns_ride(), progress: progress_of_b })
+  state
+}
 
+// Returns the rule that a member breaks by making this edit.
+fn broken_by(member: Str, make_edit: fn(edit State), progress_of_b: Progress = :on_ship) -> Text? {
+  before = with_two_rides(progress_of_b)
   var after = copy before
   var tx = saved_state.fake_tx(member, at(8), if member == "cora" { coordinator_role } else { 0 })
   make_edit(edit after)
@@ -38,6 +43,11 @@ fn anns_ride() -> Ride {
     back_by: at(14),
     min_stay_minutes: 30,
   }
+}
+
+// The van could only have it back in time in place of the trip out at 09:45.
+fn stranded_ride() -> Ride {
+  Ride { ..anns_ride(), progress: :ashore, missed_pickup_at: at(9, 40), back_by: at(10, 20) }
 }
 
 fn move_departure(edit state: State, departs_at: Moment) {
@@ -98,16 +108,17 @@ test "a change that spoils the plan can't be saved without replanning" {
 }
 
 test "a party ashore can't be left late while its van is kept for one on its ship" {
-  stranded = Ride {
-    ..anns_ride(),
-    progress: :ashore,
-    missed_pickup_at: at(9, 40),
-    back_by: at(10, 20),
-  }
-
-  expect broken_by("ann", state => state.rides.put("c", stranded)) == "parties ashore come first"
+  expect broken_by("ann", state => state.rides.put("c", stranded_ride()))
+    == "parties ashore come first"
   expect broken_by("ann", state => {
-    state.rides.put("c", stranded)
+    state.rides.put("c", stranded_ride())
     state.replan(at(8))
   }) is none
+}
+
+test "a plan that's waiting to be mended doesn't stop a change that leaves it alone" {
+  var before = with_two_rides(:on_ship), tx = saved_state.fake_tx("bo", at(8))
+  before.rides.put("c", stranded_ride())
+  saved_state.run_rules(before, copy before, edit tx)
+  expect tx.broken_rule is none
 }

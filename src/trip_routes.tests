@@ -48,6 +48,19 @@ test "a driver can't claim two trips at the same time" {
   })
 }
 
+test "a van can't set off again until it has let its passengers out" {
+  with_mission(mission => {
+    (ann, eve) = (sign_up("ann"), add_driver(mission.cora, "eve", "north"))
+    id = ask(ann, mission.ship, 4, "10:00", "14:00").text_at("id")
+    skip_to("09:45")
+    set_off(mission.dan, 1)
+    _ = report_stop(mission.dan, 1, id, "leave_ship")
+    _ = eve.post("/trips/2/claim", "")
+    skip_to("13:15")
+    expect eve.post("/trips/2/start", "").text_at("error") == "still_out"
+  })
+}
+
 test "a driver reports each stop, until the party is back aboard" {
   with_mission(mission => {
     (ann, dan) = (sign_up("ann"), mission.dan)
