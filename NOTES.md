@@ -18,6 +18,9 @@
 5. A driver can only claim a trip if they hold a valid pass for each of its gates.
 6. A trip allows the table's travel times, and no van or driver is on two trips at once.
 7. One crew can't see or change another's ride.
+8. A ride stays as it was asked for, except that a breakdown moves its destination. A party that has
+   left its ship keeps its ride until it's back aboard.
+9. Only a coordinator changes places, vans, drivers and ships.
 
 ## Other rules
 Planning
@@ -32,6 +35,7 @@ Planning
   stop to 20 minutes after the time that the stop was given.
 - A claimed trip may gain or lose stops, but never departs earlier. A return that moves to another
   trip doesn't take its driver with it.
+- A trip departs as late as its first stop allows, unless its van would be off duty by then.
 - An overdue trip is assumed to go on from now. If it's unclaimed and 20 minutes behind, its parties
   that are still on their ships are planned afresh.
 
@@ -39,6 +43,8 @@ When plans stop working
 - Parties ashore are served by soonest deadline. They lose their minimum stay, their van may run
   past its shift, and one that can't be on time is fetched as soon as it can be. None that's on time
   is made late to rescue another.
+- A van takes the direct road between its stops, even where the table has a quicker detour. So a
+  party on its ship needn't give way if a trip would be slower without its stop.
 - A party that's riding out is still taken to its destination, and is fetched from there.
 - A party that loses its ride is tried again at each replan, ahead of new requests, until its
   deadline. The ride then expires. The ride of a party ashore never expires.
