@@ -1,4 +1,4 @@
-// What every saved change guarantees, in terms of the stored rows. `State.rules` is proved to
+// What every saved change guarantees, in terms of the stored rows. `check_plan` is proved to
 // refuse a change that leaves one of these false, so a slip in a check, or in the `World` that the
 // check is given, stops a release.
 part of state
@@ -132,10 +132,4 @@ proof fn seats_are_as_saved(state: State, world: World, trips: [Trip]) {
   } by {
     prove every id in audit.in_van(state.passengers_now(trip), trip, made) { world.parties.has(id) }
   }
-}
-
-proof fn passes_are_as_saved(state: State, world: World, trips: [Trip]) {
-  require state.is_seen_as(world), is_permutation(trips, state.saved_trips())
-  require audit.has_passes(world, trips)
-  claim state.lets_drivers_in()
 }

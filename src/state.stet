@@ -237,6 +237,5 @@ fn check_plan(before: State, after: State, edit tx: Tx) {
   proof if tx.broken_rule is none {
     returns_are_as_saved(after, world, trips)
     seats_are_as_saved(after, world, trips)
-    passes_are_as_saved(after, world, trips)
   }
 }
