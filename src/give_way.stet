@@ -53,10 +53,19 @@ fn in_their_place(world: World, schedule: Schedule, ride: Str) -> Schedule? {
 }
 
 fn with_timely_return(world: World, bare: Schedule, ride: Str, kept_trip: Int?) -> Schedule? {
-  party = world.party(ride)
   var schedule = copy bare
   schedule.trips.retain(trip => trip.is_needed() or trip.number == kept_trip)
-  rescue.let_out_sooner(world, edit schedule, ride)
+
+  // Letting a passenger out sooner can use up the time that its return needs, so that comes second.
+  var sooner = copy schedule
+  rescue.let_out_sooner(world, edit sooner, ride)
+  if sooner == schedule { return if_in_time(world, schedule, ride) }
+  if_in_time(world, schedule, ride) else if_in_time(world, sooner, ride)
+}
+
+// Gives the party a return, unless it's already on its way back.
+fn if_in_time(world: World, take schedule: Schedule, ride: Str) -> Schedule? {
+  party = world.party(ride)
   if party.progress is not :riding_back
       and not booking.add_return(world, edit schedule, ride, :back) {
     _ = booking.add_return(world, edit schedule, ride, :hurried_back)

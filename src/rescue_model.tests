@@ -21,6 +21,10 @@ pub fn timely_plan(world: World, trips: [Trip], ride: Str) -> List<Trip>? {
       continue
     }
 
+    // Parties on ships only stay on a trip if they shorten it, so they aren't in anyone's way
+    // there.
+    if trip.stops.any(stop => world.party(stop.ride).progress is :on_ship) { continue }
+
     others = bare.filter(other => other.number != trip.number)
     for stops in orders(world, trip, ride) {
       for start in starts(world, others, trip) {
@@ -68,11 +72,12 @@ fn new_trips(world: World, trips: [Trip]) -> List<Trip> {
   })
 }
 
-// Each order of the trip's stops that has the party's way back somewhere among them.
+// Each order of the trip's stops that has the party's way back somewhere among them. A trip has at
+// most 30 stops.
 fn orders(world: World, trip: Trip, ride: Str) -> List<List<Stop>> {
   var found = List<List<Stop>>()
   is_passenger = world.party(ride).progress is :riding_back
-  if trip.phase is :heading_home { return found }
+  if trip.phase is :heading_home or (not is_passenger and trip.stops.size + 2 > 30) { return found }
 
   // A passenger stays in its own van, and is let out no later in the trip than was planned.
   planned = trip.stops.find_where(stop => stop.ride == ride)
@@ -140,7 +145,12 @@ fn timed(world: World, take trip: Trip, start: Position, ride: Str, plan: [Trip]
     van = Position { place: stop.place, at }
   }
 
-  if trip.phase is :planned { trip.departs_at = start.at }
+  // A van may run past its shift, but doesn't set off early just to wait for a pickup after it.
+  if trip.phase is :planned {
+    trip.departs_at = trip.stops[0].at - world.harbor.travel(center, trip.stops[0].place)
+    if world.van(trip.van).shift_at(trip.departs_at) is none { return none }
+  }
+
   trip.ends_at = van.at + world.harbor.travel(van.place, center)
   trip
 }
