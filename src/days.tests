@@ -248,7 +248,7 @@ test "a party gets an idle van even when another's rescue would make a third lat
 }
 
 test "on these days, a party used to be late when the model could have had it back in time" {
-  _ = play(each(537, 763, 909, 1301, 1999, 3181, 3709, 5110, 12065, 20825))
+  _ = play(each(537, 763, 909, 1301, 1999, 3181, 3709, 5110, 12065, 20825, 31453, 41151))
 }
 
 test "on these days, taking every party on a ship off the schedule used to make one ashore late" {

@@ -28,7 +28,12 @@ fn in_their_place(world: World, schedule: Schedule, ride: Str) -> Schedule? {
 
   party = world.party(ride)
   is_to_be_fetched = party.progress is not :riding_back
-  drive = if is_to_be_fetched { world.harbor.travel(party.destination, party.berth) } else { 0s }
+  drive = if is_to_be_fetched {
+    world.harbor.least_travel(party.destination, party.berth)
+  } else {
+    0s
+  }
+
   if world.now + drive > party.deadline { return none }
 
   var modest = copy schedule

@@ -35,6 +35,17 @@ pub fn Harbor.travel(self, from: PlaceId, to: PlaceId) -> Duration {
   1m * @places[from].minutes_to[to]
 }
 
+// No drive between these places is quicker than this, even by way of others.
+pub fn Harbor.least_travel(self, from: PlaceId, to: PlaceId) -> Duration {
+  var out = @travel(from, to), back = out
+  for other, place in @places {
+    if other != from { out = min(out, 1m * @places[from].minutes_to[other]) }
+    if other != to { back = min(back, 1m * place.minutes_to[to]) }
+  }
+
+  min(@travel(from, to), out + back)
+}
+
 pub fn Harbor.find(self, code: Str) -> PlaceId? {
   PlaceId.of(try @places.find_where(place => place.code == code))
 }

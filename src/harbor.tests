@@ -1,3 +1,5 @@
+import ./sample
+
 fn details(times: [(Text, TravelMinutes)]) -> PlaceDetails {
   PlaceDetails { name: "A place", minutes_to: Map.of_pairs(times) }
 }
@@ -38,4 +40,11 @@ test "there are at most 100 places" {
   }
 
   expect harbor.put("one-more", details(times)) fails :too_many_places
+}
+
+test "the least travel time allows for a detour" {
+  harbor = sample.port_with_detour().harbor
+  expect harbor.travel(sample.mall, sample.north_quay) == 40m
+  expect harbor.least_travel(sample.mall, sample.north_quay) == 15m
+  expect harbor.least_travel(sample.south_quay, sample.north_quay) == 5m
 }
