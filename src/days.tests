@@ -17,6 +17,9 @@ import ./world { Party, World }
 
 const gates: List<Text> = ["north", "south"]
 
+// A ragged day has short passes and shifts, rides to the center, and drivers who come early.
+data Day { has_detours: Bool, is_ragged: Bool }
+
 // No two times of 12 to 24 minutes add up to less than a third.
 fn travel_minutes(edit rng: Rng, has_detours: Bool) -> Int {
   if has_detours { 3 + rng.below(25) } else { 12 + rng.below(13) }
@@ -37,9 +40,22 @@ fn set_place(edit state: State, edit rng: Rng, number: Int, has_detours: Bool) {
   for id, place in harbor.places { state.places.put(id, place) }
 }
 
-fn set_van(edit state: State, edit rng: Rng, code: Str) {
+fn ragged_shift(edit rng: Rng) -> Shift {
+  from = at(6, rng.below(600))
+  Shift { from, until: from + 1m * (20 + rng.below(600)) }
+}
+
+fn set_van(edit state: State, edit rng: Rng, code: Str, day: Day) {
   seats = 4 + rng.below(6)
   if state.schedule().trips.any(trip => trip.van == code and trip.aboard > seats) { return }
+  if day.is_ragged {
+    count = 1 + rng.below(4)
+    return state.vans.put(code, Van {
+      seats,
+      shifts: List.filled_by(count, _ => ragged_shift(edit rng)),
+    })
+  }
+
   noon = at(12 + rng.below(3))
   shifts = [
     Shift { from: at(8), until: noon },
@@ -51,11 +67,12 @@ fn set_van(edit state: State, edit rng: Rng, code: Str) {
   })
 }
 
-fn set_driver(edit state: State, edit rng: Rng, name: Str) {
+fn set_driver(edit state: State, edit rng: Rng, name: Str, day: Day) {
   var passes = List<Pass>()
   for gate in gates {
     if rng.below(5) > 0 {
-      passes.push(Pass { gate, valid_until: at(12 + rng.below(60)) })
+      valid_until = if day.is_ragged { at(9, rng.below(900)) } else { at(12 + rng.below(60)) }
+      passes.push(Pass { gate, valid_until })
     }
   }
 
@@ -80,14 +97,14 @@ fn hurry_a_ship(edit state: State, edit rng: Rng, now: Moment) {
   set_ship(edit state, edit rng, ship, now + 1m * (60 + rng.below(50)))
 }
 
-fn ask(edit state: State, edit rng: Rng, id: Str, now: Moment) {
+fn ask(edit state: State, edit rng: Rng, id: Str, now: Moment, day: Day) {
   leave_at = now + 1m * rng.below(40)
   ride = Ride {
     requester: "cora",
     ship: "s{rng.below(4)}",
     contact: "A crew",
     people: 1 + rng.below(6),
-    destination: 4 + rng.below(2),
+    destination: if day.is_ragged and rng.below(3) == 0 { center } else { 4 + rng.below(2) },
     leave_at,
     back_by: leave_at + 1m * (60 + rng.below(300)),
     min_stay_minutes: 1 + rng.below(60),
@@ -107,12 +124,13 @@ fn ask(edit state: State, edit rng: Rng, id: Str, now: Moment) {
 }
 
 // Takes a trip's next step if it's due, as a driver would.
-fn drive(edit state: State, edit rng: Rng, now: Moment) {
+fn drive(edit state: State, edit rng: Rng, now: Moment, day: Day) {
+  early = if day.is_ragged { 15m * rng.below(3) } else { 0s }
   due = state.schedule().trips.filter(trip => {
     if trip.phase is :planned {
-      trip.departs_at <= now + 5m
+      trip.departs_at <= now + 5m + early
     } else {
-      trip.stops.first() is some(stop) and stop.at <= now + 2m
+      trip.stops.first() is some(stop) and stop.at <= now + 2m + early
     }
   })
 
@@ -126,16 +144,16 @@ fn drive(edit state: State, edit rng: Rng, now: Moment) {
   dispatch.report(edit state, trip.number, stop.ride, stop.kind, rng.below(15) == 0, now)
 }
 
-fn happen(edit state: State, edit rng: Rng, step: Int, now: Moment, has_detours: Bool) {
+fn happen(edit state: State, edit rng: Rng, step: Int, now: Moment, day: Day) {
   trip = rng.choice(state.schedule().trips)?.number else 0
   ride = rng.choice(state.world(now).parties.keys()) else ""
   match rng.below(200) {
-    0..=19 | 51..=70 => return ask(edit state, edit rng, step.zero_pad(4), now)
+    0..=19 | 51..=70 => return ask(edit state, edit rng, step.zero_pad(4), now, day)
     20..=25 => set_ship(edit state, edit rng, "s{rng.below(4)}", now + 1m * (40 + rng.below(400)))
     43..=50 => hurry_a_ship(edit state, edit rng, now)
-    26 => set_van(edit state, edit rng, "v{rng.below(2)}")
-    27 => set_driver(edit state, edit rng, "d{rng.below(4)}")
-    28 => set_place(edit state, edit rng, 1 + rng.below(5), has_detours)
+    26 => set_van(edit state, edit rng, "v{rng.below(2)}", day)
+    27 => set_driver(edit state, edit rng, "d{rng.below(4)}", day)
+    28 => set_place(edit state, edit rng, 1 + rng.below(5), day.has_detours)
     29 => return requests.cancel(edit state, ride, now)
     30 => return requests.end_without_van(edit state, ride, now)
     31 => return dispatch.release(edit state, trip, now)
@@ -143,7 +161,7 @@ fn happen(edit state: State, edit rng: Rng, step: Int, now: Moment, has_detours:
       return dispatch.break_down(edit state, trip, rng.below(6), now)
     }
     33..=42 => return dispatch.claim_trip(edit state, trip, "d{rng.below(4)}", now)
-    else => return drive(edit state, edit rng, now)
+    else => return drive(edit state, edit rng, now, day)
   }
 
   state.replan(now)
@@ -206,13 +224,13 @@ fn check_parties_ashore(state: State, now: Moment, has_detours: Bool) {
 }
 
 // Returns how many parties were brought back.
-fn play(seed: u64) -> Int {
-  has_detours = seed % 2 == 1
+fn play(seed: u64, is_ragged: Bool = false) -> Int {
+  day = Day { has_detours: seed % 2 == 1, is_ragged }
   var rng = random.new(seed), state = State {}, now = at(8)
-  for number in 1..=5 { set_place(edit state, edit rng, number, has_detours) }
-  for i in 0..2 { set_van(edit state, edit rng, "v{i}") }
+  for number in 1..=5 { set_place(edit state, edit rng, number, day.has_detours) }
+  for i in 0..2 { set_van(edit state, edit rng, "v{i}", day) }
   for i in 0..4 {
-    set_driver(edit state, edit rng, "d{i}")
+    set_driver(edit state, edit rng, "d{i}", day)
     set_ship(edit state, edit rng, "s{i}", at(13 + rng.below(8)))
   }
 
@@ -221,14 +239,14 @@ fn play(seed: u64) -> Int {
     var after = copy state, tx = saved_state.fake_tx("cora", now, coordinator_role)
 
     // A refusal is rolled back.
-    happen(edit after, edit rng, step, now, has_detours) catch _ { after = copy state }
+    happen(edit after, edit rng, step, now, day) catch _ { after = copy state }
     saved_state.run_rules(state, after, edit tx)
     expect tx.broken_rule is none
 
     state = after
     state.replan(now)
     expect sample.is_sound(state.world(now), state.schedule().trips)
-    check_parties_ashore(state, now, has_detours)
+    check_parties_ashore(state, now, day.has_detours)
   }
 
   state.rides.all().values().count(ride => ride.ending?.outcome == :back_aboard)
@@ -239,8 +257,14 @@ test "the rules hold all day" (seed: u64) {
   _ = play(seed)
 }
 
+test "the rules hold on a ragged day" (seed: u64) {
+  set_time_limit(5m)
+  _ = play(seed, is_ragged: true)
+}
+
 test "those days are busy ones" {
-  expect List.filled_by(10, seed => play(u64(seed))).sum() >= 50
+  is_ragged = each(false, true)
+  expect List.filled_by(10, seed => play(u64(seed), is_ragged)).sum() >= 50
 }
 
 test "a party gets an idle van even when another's rescue would make a third late" {
