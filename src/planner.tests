@@ -1,3 +1,4 @@
+import ./fleet { Driver, Pass }
 import ./sample {
   at, book, is_sound, mall, party, port, port_with_detour, south_quay, times_of, trip_with,
 }
@@ -110,4 +111,20 @@ test "a party on its ship gives way even where the rescue misses it" {
   expect rescue.in_trouble(world, with_ashore_served(world, schedule)) == ["a"]
   replan(world, edit schedule)
   expect rescue.in_trouble(world, schedule).is_empty()
+}
+
+// The quickest way for b would have the van at the north gate at 08:35.
+test "a party ashore joins a van in the order that its driver's passes allow" {
+  var world = port()
+  passes = [
+    Pass { gate: "north", valid_until: at(8, 30) },
+    Pass { gate: "south", valid_until: at(48) },
+  ]
+  world.drivers["dan"] = Driver { name: "dan", passes }
+  world.parties["a"] = Party { ..party(4, at(8), at(12)), progress: :ashore }
+  world.parties["b"] = Party { ..party(4, at(8), at(8, 35)), progress: :ashore, berth: south_quay }
+  trip = trip_with(world, at(8), [("a", :leave_shore, at(8, 10)), ("a", :reach_ship, at(8, 30))])
+  var schedule = Schedule { trips: [Trip { ..trip, driver: "dan" }], last_number: 1 }
+  replan(world, edit schedule)
+  expect times_of(schedule, "b") == [at(8, 10), at(8, 35)]
 }

@@ -105,3 +105,13 @@ test "a ride that nobody drove expires, and is forgotten after 30 days" {
     expect log_in("ann").get("/rides/{id}").status() == 404
   })
 }
+
+test "a ride is brought back before the drivers' passes run out, if that's before its deadline" {
+  with_mission(mission => {
+    day_pass = `{"passes":[{"gate":"north","valid_until":"2027-03-01T13:00:00Z"}]}`
+    _ = mission.cora.put("/drivers/dan", day_pass)
+    ride = ask(sign_up("ann"), mission.ship, 4, "10:00", "14:00")
+    expect ride.status() == 201
+    expect ride.text_at("return.arrives_at") == time("12:45")
+  })
+}
