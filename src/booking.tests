@@ -1,3 +1,4 @@
+import ./fleet { Driver, Pass, Shift, Van }
 import ./sample { at, book, driver, is_sound, party, port, south_quay, times_of, van }
 import ./world { Party }
 
@@ -85,6 +86,31 @@ test "a ride is never refused while a van is free to make it directly" (
     "last",
     party(people, at(8, 25 + ready), at(9, 35 + ready + slack)),
   )
+}
+
+// The quickest visit to the south quay gets there at 10:05, leaves at 10:35, and is back at 10:40.
+test "an idle van takes a ride exactly if its deadline, the shift and some driver's passes allow" (
+  passes: List<(Minutes, Minutes)>,
+  deadline: Minutes,
+  shift_end: Minutes,
+) {
+  var world = port(), schedule = Schedule {}
+  world.vans["blue"] = Van { seats: 8, shifts: [Shift { from: at(8), until: at(10, shift_end) }] }
+  world.drivers.clear()
+  for i, (north, south) in passes {
+    world.drivers["{i}"] = Driver {
+      name: "{i}",
+      passes: [
+        Pass { gate: "north", valid_until: at(10, north) },
+        Pass { gate: "south", valid_until: at(10, south) },
+      ],
+    }
+  }
+
+  visitors = Party { ..party(4, at(10), at(10, deadline)), destination: south_quay }
+  has_driver = passes.any(((north, south)) => north >= 40 and south >= 35)
+  expect book(edit world, edit schedule, "a", visitors)
+    == (deadline >= 40 and shift_end >= 55 and has_driver)
 }
 
 test "a party going back isn't kept in the van for another's sake, even with time to spare" {
