@@ -29,8 +29,9 @@ Planning
 - A new trip departs at least 10 minutes from now, fits within one shift, and has at most 30 stops
   to make. A party is never split between vans.
 - A party leaves as soon after `leave_at` as a van allows, which may be much later, and its return
-  aims to arrive 15 minutes before its deadline. It shares a van if that saves more of the van's
-  time than it costs the parties, or if there's no other way.
+  aims to arrive 15 minutes before its deadline. If no driver's passes last that long, it aims to
+  be 15 minutes before they end. It shares a van if that saves more of the van's time than it costs
+  the parties, or if there's no other way.
 - A new request never takes away another party's ride, or makes a pickup earlier. It may delay a
   stop to 20 minutes after the time that the stop was given.
 - A claimed trip may gain or lose stops, but never departs earlier. A return that moves to another

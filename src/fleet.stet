@@ -23,3 +23,8 @@ pub fn Driver.may_enter(self, gate: Str, time: Moment) -> Bool {
 
   @passes.any(pass => pass.gate == gate and time <= pass.valid_until)
 }
+
+// When the last of the driver's passes for this gate runs out.
+pub fn Driver.pass_end(self, gate: Str) -> Moment? {
+  @passes.filter_map(pass => if pass.gate == gate { pass.valid_until } else { none }).max()
+}

@@ -3,7 +3,7 @@ import ./harbor { Harbor, PlaceId, center }
 import ./schedule { Itineraries, Schedule, Slot, keeps, may_move }
 import ./timetable { Visit }
 import ./trip { Position, Stop, StopKind, Trip }
-import ./world { Party, World }
+import ./world { Party, PassEnds, World }
 
 // Pooling makes no stop later than this after the time that was promised, except in a rescue.
 pub const max_delay = 20m
@@ -27,6 +27,13 @@ pub data Call { place: PlaceId, visit: Visit }
 
 fn call(place: PlaceId, earliest: Moment, wanted: Moment, latest: Moment, waits: Bool) -> Call {
   Call { place, visit: Visit { travel: 0s, earliest, wanted, latest, waits } }
+}
+
+// Keeps the call within its driver's pass, and like a deadline, aims to be a little before that.
+fn Call.limited_by(self, passes: PassEnds) -> Call {
+  end = passes.get(@place) else return self
+  Visit { earliest, wanted, latest, waits, .. } = @visit
+  call(@place, earliest, min(wanted, end - margin), min(latest, end), waits)
 }
 
 // The leg's pickup and its drop-off.
@@ -131,7 +138,7 @@ fn Option.rank(self, leg: Leg) -> (Moment, Duration) {
   (if leg.purpose is :hurried_back { @arrives_at() } else { Moment.epoch() }, @cost)
 }
 
-// The best option in each slot that has one, with the best of those first.
+// The best option that someone could drive in each slot, with the best of those first.
 pub fn options(world: World, schedule: Schedule, leg: Leg) -> List<Option> {
   claim every option in result { option.is_harmless(world, schedule) }
 
@@ -149,16 +156,38 @@ fn trip_in(schedule: Schedule, slot: Slot) -> Trip {
   Trip { number: schedule.last_number + 1, van: slot.van, departs_at: at, ends_at: at, stops: [] }
 }
 
+// The best times usually suit some driver. If not, the search is made again within their passes.
 fn best_in(world: World, schedule: Schedule, plans: Itineraries, leg: Leg, slot: Slot) -> Option? {
   claim if result is some(option) { option.is_harmless(world, schedule) }
 
-  (pickup, drop_off) = leg.calls(world)
+  best = try best_within(world, schedule, plans, leg, slot, PassEnds())
+  if best.to_trip(world, schedule, leg) is not none { return best }
+
+  trip = trip_in(schedule, slot)
+  places = Set.of(trip.stops.map(stop => stop.place) + [leg.party.berth, leg.party.destination])
+  world.pass_ends(trip.driver, places.keys())
+    .filter_map(passes => best_within(world, schedule, plans, leg, slot, passes))
+    .min_by(option => option.rank(leg))
+}
+
+fn best_within(
+  world: World,
+  schedule: Schedule,
+  plans: Itineraries,
+  leg: Leg,
+  slot: Slot,
+  passes: PassEnds,
+) -> Option? {
+  claim if result is some(option) { option.is_harmless(world, schedule) }
+
+  wanted = leg.calls(world)
+  (pickup, drop_off) = (wanted.0.limited_by(passes), wanted.1.limited_by(passes))
   end_by = if leg.purpose is :hurried_back { slot.end_by } else { min(slot.end_by, slot.shift_end) }
   if end_by < pickup.visit.earliest or slot.start.at > drop_off.visit.latest { return none }
 
   trip = trip_in(schedule, slot)
   if trip.stops.size + 2 > max_stops { return none }
-  planned = trip.stops.map(stop => call_for(world, plans, stop, leg.purpose))
+  planned = trip.stops.map(stop => call_for(world, plans, stop, leg.purpose).limited_by(passes))
 
   room = world.van(slot.van).seats - leg.party.people
   search = Search { planned, loads: trip.loads(), room, start: slot.start, end_by }

@@ -50,6 +50,37 @@ pub fn World.has_driver_for(self, trip: Trip) -> Bool {
   @drivers.get(id) is some(driver) and trip.is_open_to(driver, @harbor)
 }
 
+// The last time that one driver can stop at each of some places that have gates.
+pub type PassEnds = Map<PlaceId, Moment>
+
+// One for each driver who has passes for these places, or just for the one who has claimed the
+// trip. A driver is left out if another's passes all last at least as long.
+pub fn World.pass_ends(self, claimed_by: Text?, places: [PlaceId]) -> List<PassEnds> {
+  var found = List<PassEnds>()
+  for id, driver in @drivers {
+    if claimed_by is some(only) and only != id { continue }
+    ends = pass_ends_of(driver, @harbor, places) else continue
+    if found.any(other => last_as_long(other, ends)) { continue }
+    found.retain(other => not last_as_long(ends, other))
+    found.push(ends)
+  }
+
+  found
+}
+
+fn pass_ends_of(driver: Driver, harbor: Harbor, places: [PlaceId]) -> PassEnds? {
+  var ends = PassEnds()
+  for place in places {
+    if harbor.places[place].gate is some(gate) { ends[place] = try driver.pass_end(gate) }
+  }
+
+  ends
+}
+
+fn last_as_long(ends: PassEnds, others: PassEnds) -> Bool {
+  others.all((place, other) => ends.get(place) is some(end) and end >= other)
+}
+
 pub fn World.serves_party_ashore(self, trip: Trip) -> Bool {
   trip.stops.any(stop => @party(stop.ride).has_left())
 }
