@@ -84,3 +84,25 @@ test "a missed pickup and a lost pass are listed" {
     expect reasons(mission) == `["no_gate_pass"]`
   })
 }
+
+test "a party whose van broke down is listed until it has confirmed its new pickup" {
+  with_mission(mission => {
+    (ann, cora) = (sign_up("ann"), mission.cora)
+    id = ask(ann, mission.ship, 4, "10:00", "18:00").text_at("id")
+    _ = cora.put("/vans/red", scenes.van(8))
+    skip_to("09:45")
+    set_off(mission.dan, 1)
+    _ = report_stop(mission.dan, 1, id, "leave_ship")
+    _ = cora.post("/trips/1/breakdown", `{"passengers_at":"mall"}`)
+
+    // It left its ship expecting a van at 17:25, which now comes five hours sooner.
+    trip = move_departure(mission, "14:00").int_at("at_risk.0.ride.return.trip")
+    _ = mission.dan.post("/trips/{trip}/claim", "")
+    expect cora.get("/at-risk").int_at("at_risk.size") == 1
+    expect reasons(mission) == `["van_broke_down"]`
+
+    confirmation = json.object().put("pickup_at", time("12:25")).finish()
+    expect ann.post("/rides/{id}/confirm", confirmation).status() == 200
+    expect cora.get("/at-risk").int_at("at_risk.size") == 0
+  })
+}
