@@ -28,6 +28,13 @@ pub fn assess(world: World, schedule: Schedule, rides: Map<Text, Ride>) -> Map<T
     }
   }
 
+  // So is every party that's still to be fetched, unless it will be there when its van comes.
+  claim every id, party in world.parties {
+    party.progress is :on_ship | :riding_back
+      or result.has(id)
+      or (rides.get(id) is some(ride) and awaits_its_van(schedule, id, ride))
+  }
+
   troubled = rescue.in_trouble(world, schedule)
   var at_risk = Map<Text, List<Reason>>()
   for id, _ in world.parties {
@@ -41,6 +48,15 @@ pub fn assess(world: World, schedule: Schedule, rides: Map<Text, Ride>) -> Map<T
   }
 
   at_risk
+}
+
+// Whether the party has been given a time for its return, and no van comes for it before then.
+pub spec fn awaits_its_van(schedule: Schedule, id: Str, ride: Ride) -> Bool {
+  ride.expected_pickup is some(expected) and every trip in schedule.trips {
+    every stop in trip.stops {
+      if stop.ride == id and stop.kind is :leave_shore { expected <= stop.at }
+    }
+  }
 }
 
 fn warnings(world: World, schedule: Schedule, id: Str, ride: Ride) -> List<Reason> {
