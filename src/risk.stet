@@ -10,6 +10,7 @@ pub type Reason =
   | no_return
   | late_return
   | missed_pickup
+  | van_broke_down   // It waits where it was left, and may not know when it will be fetched.
   | no_gate_pass     // The driver who has set off can't get through a gate any more.
   | pickup_moved_up  // The party may not know to be there earlier.
   | no_driver        // for its return
@@ -60,22 +61,25 @@ pub spec fn awaits_its_van(schedule: Schedule, id: Str, ride: Ride) -> Bool {
 }
 
 fn warnings(world: World, schedule: Schedule, id: Str, ride: Ride) -> List<Reason> {
+  claim world.party(id).progress is :on_ship | :riding_back
+    or not result.is_empty()
+    or awaits_its_van(schedule, id, ride)
+
   party = world.party(id)
   trips = schedule.trips.filter(trip => trip.stops.any(stop => stop.ride == id))
   stops = trips.flat_map(trip => trip.stops.filter(stop => stop.ride == id))
-  pickup = stops.first_where(stop => stop.kind is :leave_shore)?.at
   arrival = stops.first_where(stop => stop.kind is :reach_ship)?.at
   is_to_be_fetched = party.progress is :riding_out | :ashore
+  is_untold = is_to_be_fetched and ride.expected_pickup is none
 
   Reason.all.filter(reason => match reason {
     :no_return | :late_return => false  // `assess` adds these.
-    :missed_pickup =>
-      is_to_be_fetched and ride.missed_pickup_at is not none and ride.expected_pickup is none
+    :missed_pickup => is_untold and ride.missed_pickup_at is not none
+    :van_broke_down => is_untold and ride.missed_pickup_at is none
     :no_gate_pass => trips.any(trip => not world.has_driver_for(trip))
     :pickup_moved_up => is_to_be_fetched
-      and pickup is some(planned)
       and ride.expected_pickup is some(expected)
-      and planned < expected
+      and stops.any(stop => stop.kind is :leave_shore and stop.at < expected)
     :no_driver => party.has_left() and trips.any(trip => trip.driver is none)
     :running_late => stops.any(stop => stop.at > stop.promised + max_delay)
     :little_time_to_spare => party.has_left()

@@ -19,6 +19,15 @@ pub fn at_risk(state: State, now: Moment) -> List<AtRisk> {
     }
   }
 
+  // So is each that's still to be fetched, unless it will be there when its van comes.
+  claim every id: Text {
+    if state.rides.row(id) is some(ride)
+        and ride.ending is none
+        and ride.progress is :riding_out | :ashore {
+      risk.awaits_its_van(state.schedule(), id, ride) or any each in result { each.ride.id == id }
+    }
+  }
+
   (world, viewer) = (state.world(now), Viewer(state))
   rides = state.rides.all_by(it => it.open).to_map()
   assessed = risk.assess(world, state.schedule(), rides)
@@ -26,6 +35,16 @@ pub fn at_risk(state: State, now: Moment) -> List<AtRisk> {
     if state.rides.row(id) is some(ride) and ride.ending is none and ride.progress is not :on_ship {
       state.has_timely_return(id) or assessed.has(id)
     }
+  }
+
+  prove every id: Text {
+    if state.rides.row(id) is some(ride)
+        and ride.ending is none
+        and ride.progress is :riding_out | :ashore {
+      risk.awaits_its_van(state.schedule(), id, ride) or assessed.has(id)
+    }
+  } by {
+    prove if state.rides.row(id) is some(ride) and ride.ending is none { rides.get(id) == ride }
   }
 
   found = assessed.map((id, reasons) => {
