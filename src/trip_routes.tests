@@ -1,7 +1,8 @@
 import tasks
 import server/scenarios
 import ./scenes {
-  add_driver, ask, report_stop, set_off, sign_up, skip_to, take_ashore, time, van, with_mission,
+  add_driver, add_ship, ask, report_stop, set_off, sign_up, skip_to, take_ashore, time, van,
+  with_mission,
 }
 
 with scenarios
@@ -141,6 +142,53 @@ test "a van that's needed for a party ashore can't go for one that isn't" {
     _ = eve.post("/trips/{later}/claim", "")
     skip_to("14:30")
     expect eve.post("/trips/{later}/start", "").text_at("error") == "ashore_first"
+  })
+}
+
+test "a driver who has claimed a party's return can't first take another van for one on its ship" {
+  with_mission(mission => {
+    (ann, dan) = (sign_up("ann"), mission.dan)
+    _ = mission.cora.put("/vans/red", van(12))
+    _ = take_ashore(mission, ann, 12, "14:00")
+    later = ask(ann, mission.ship, 8, "14:45", "18:00").int_at("outward.trip")
+    for trip in [2, later] { expect dan.post("/trips/{trip}/claim", "").status() == 200 }
+    skip_to("14:20")
+    expect dan.post("/trips/{later}/start", "").status() == 409
+    expect dan.post("/trips/2/start", "").status() == 200
+  })
+}
+
+// Each return takes 11 minutes, and they have different gates. Trip 2 is due at 13:39, and trip 4
+// at 13:50.
+test "one party's return only goes ahead of another's once both are due" {
+  with_mission(mission => {
+    (ann, cora, dan) = (sign_up("ann"), mission.cora, mission.dan)
+    eve = add_driver(cora, "eve", "south")
+    _ = cora.put("/places/mall", `{"name":"Mall","minutes_to":{"center":1,"quay":5}}`)
+    _ = cora.put(
+      "/places/quay",
+      `{"name":"Quay","gate":"north","minutes_to":{"center":5,"mall":5}}`,
+    )
+    _ = cora.put(
+      "/places/dock",
+      `{"name":"Dock","gate":"south","minutes_to":{"center":5,"mall":5,"quay":5}}`,
+    )
+    _ = take_ashore(mission, ann, 8, "14:00")
+    second = ask(ann, add_ship(cora, "Gull", berth: "dock"), 8, "10:40", "14:11").text_at("id")
+    skip_to("10:35")
+    set_off(eve, 3)
+    for kind in ["leave_ship", "reach_shore"] { _ = report_stop(eve, 3, second, kind) }
+    for (driver, trip) in [(dan, 2), (eve, 4)] {
+      expect driver.post("/trips/{trip}/claim", "").status() == 200
+    }
+
+    skip_to("13:36")
+    expect eve.post("/trips/4/start", "").status() == 409
+    expect cora.get("/at-risk").int_at("at_risk.size") == 0
+
+    // Dan hasn't turned up, and that mustn't strand Eve's party too.
+    skip_to("13:50")
+    expect eve.post("/trips/4/start", "").status() == 200
   })
 }
 
