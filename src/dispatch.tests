@@ -1,0 +1,93 @@
+import ./harbor { Harbor, PlaceDetails }
+import ./requests
+import ./rescue
+import ./ride { Ride }
+import ./sample { at, driver, van }
+import ./ship { Ship }
+
+// Each quay has a gate, a ship and a driver of its own, so their parties can't share a trip.
+type Quay = north | south
+type Road = Int where 3 <= it <= 8
+type Minutes = Int where 0 <= it <= 20
+data Crew { quay: Quay, is_ashore: Bool, spare: Minutes }
+
+fn small_port(road: Road, has_second_van: Bool) -> State {
+  var state = State {}, harbor = Harbor([])
+  for quay in Quay.all {
+    var details = PlaceDetails { name: quay.name, gate: quay.name }
+    for place in harbor.places { details.minutes_to[place.code] = road }
+    harbor.put(quay.name, details)
+    berth = harbor.find(quay.name) else panic("it was just added")
+    state.ships.put(quay.name, Ship {
+      name: quay.name,
+      berth,
+      departs_at: at(20),
+      boarding_minutes: 0,
+    })
+
+    state.drivers.put(quay.name, driver([quay.name]))
+  }
+
+  for id, place in harbor.places { state.places.put(id, place) }
+  state.vans.put("blue", van(8))
+  if has_second_van { state.vans.put("red", van(8)) }
+  state
+}
+
+// The drivers claim whatever they can of the crew's trips.
+fn add_crew(edit state: State, id: Str, crew: Crew) {
+  ride = Ride {
+    requester: "ann",
+    ship: crew.quay.name,
+    contact: "Ann",
+    people: 8,
+    destination: center,
+    leave_at: at(8, 50 + crew.spare),
+    back_by: at(if crew.is_ashore { 9 } else { 12 }, crew.spare),
+    min_stay_minutes: 30,
+    progress: if crew.is_ashore { :ashore } else { :on_ship },
+  }
+
+  state.rides.put(id, ride)
+  state.replan(at(8))
+  for trip in state.schedule().trips {
+    claim_trip(edit state, trip.number, crew.quay.name, at(8)) catch _ {}
+  }
+}
+
+fn drivers_of_returns(state: State, now: Moment) -> Map<Text, Text?> {
+  var drivers = Map<Text, Text?>()
+  world = state.world(now)
+  for trip in state.schedule().trips {
+    for stop in trip.stops {
+      if world.party(stop.ride).has_left() { drivers[stop.ride] = trip.driver }
+    }
+  }
+
+  drivers
+}
+
+test "until a return is due, no start makes a party ashore late, or costs it its driver" (
+  road: Road,
+  has_second_van: Bool,
+  crews: [Crew; 3],
+) {
+  var state = small_port(road, has_second_van)
+  for i, crew in crews { add_crew(edit state, "{i}", crew) }
+  (world, schedule) = (state.world(at(8)), state.schedule())
+  if not rescue.in_trouble(world, schedule).is_empty() { return }
+
+  first = schedule.trips.first_where(trip => world.serves_party_ashore(trip)) else return
+  for minutes_before in [1, 5, 10] {
+    now = first.departs_at - 1m * minutes_before
+    var waiting = copy state
+    waiting.replan(now)
+    if waiting.schedule() != schedule { continue }
+    for trip in schedule.trips {
+      var started = copy state
+      start(edit started, trip.number, now) catch _ { continue }
+      expect rescue.in_trouble(started.world(now), started.schedule()).is_empty()
+      expect drivers_of_returns(started, now) == drivers_of_returns(state, now)
+    }
+  }
+}
