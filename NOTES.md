@@ -52,8 +52,9 @@ When plans stop working
 - Nobody is sent a message. Crews and drivers have to look, and the coordinator has each `contact`.
 
 Drivers
-- A trip can start up to 15 minutes early, during a shift, once its van and driver are back. It can't
-  go ahead of a trip for a party ashore on the same van, unless it has such a party too.
+- A trip can start up to 15 minutes before the time that it first had, during a shift, once its van
+  and driver are back. It can only go ahead of a trip with the same van or driver once both are due,
+  and if that one is for a party ashore, only if it has such a party too.
 - Stops are reported in order. At one place they may be in any order, except that a pickup can't go
   ahead of a drop-off. A stop may be reported early, but a no-show may not.
 - A no-show at a ship ends the ride. One ashore gets another pickup, at least 10 minutes later.

@@ -89,23 +89,41 @@ fn check_can_start(world: World, schedule: Schedule, trip: Trip) {
     fail error.conflict("Nobody has claimed this trip.", code: "unclaimed")
   }
 
-  // A trip that has been pushed back may still start at the time that it first had.
-  first = trip.stops[0]
-  due = min(trip.departs_at, first.promised - world.harbor.travel(center, first.place))
-  if world.now < due - max_early_start or world.van(trip.van).shift_at(world.now) is none {
+  if world.now < due_at(world, trip) - max_early_start
+      or world.van(trip.van).shift_at(world.now) is none {
     fail error.conflict("It isn't time for this trip.", code: "not_time")
   }
 
   for other in schedule.trips {
-    if other.phase is :running(_) and other.shares_van_or_driver(trip) {
+    if not other.shares_van_or_driver(trip) { continue }
+    if other.phase is :running(_) {
       fail error.conflict("The van or its driver is out on another trip.", code: "still_out")
     }
 
-    is_ahead = other.van == trip.van and other.departs_at < trip.departs_at
-    if is_ahead and world.serves_party_ashore(other) and not world.serves_party_ashore(trip) {
-      fail error.conflict("The van has to fetch a party that's ashore first.", code: "ashore_first")
-    }
+    if other.departs_at < trip.departs_at { check_may_overtake(world, trip, other) }
   }
+}
+
+// A trip that's overtaken is put off until after this one, and so are those that follow it. That's
+// only for when nobody has set off on it, which mustn't strand this trip's parties too.
+fn check_may_overtake(world: World, trip: Trip, ahead: Trip) {
+  if ahead.phase is not :planned { return }
+  if world.serves_party_ashore(ahead) and not world.serves_party_ashore(trip) {
+    fail error.conflict(
+      "The van or its driver has to fetch a party that's ashore first.",
+      code: "ashore_first",
+    )
+  }
+
+  if world.now < max(due_at(world, trip), due_at(world, ahead)) {
+    fail error.conflict("The van or its driver has another trip first.", code: "not_time")
+  }
+}
+
+// A trip that has been pushed back may still start at the time that it first had.
+fn due_at(world: World, trip: Trip) -> Moment {
+  first = trip.stops[0]
+  min(trip.departs_at, first.promised - world.harbor.travel(center, first.place))
 }
 
 // Records that a party has got in or out, or with `no_show`, that it wasn't there to be picked up.

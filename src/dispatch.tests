@@ -1,5 +1,4 @@
 import ./harbor { Harbor, PlaceDetails }
-import ./requests
 import ./rescue
 import ./ride { Ride }
 import ./sample { at, driver, van }
@@ -89,5 +88,18 @@ test "until a return is due, no start makes a party ashore late, or costs it its
       expect rescue.in_trouble(started.world(now), started.schedule()).is_empty()
       expect drivers_of_returns(started, now) == drivers_of_returns(state, now)
     }
+  }
+}
+
+test "a trip can't overtake one for a party on its ship, which would then hold up a return" {
+  var state = small_port(3, has_second_van: true)
+  add_crew(edit state, "0", Crew { quay: :north, is_ashore: false, spare: 0 })
+  add_crew(edit state, "1", Crew { quay: :south, is_ashore: true, spare: 11 })
+  add_crew(edit state, "2", Crew { quay: :north, is_ashore: false, spare: 10 })
+  later = state.schedule().trips.first_where(trip => trip.stop_of("2", :leave_ship) is not none)
+    else panic("it has a ride")
+  expect start(edit state, later.number, later.departs_at - 14m) fails error.Error {
+    status: 409,
+    ..,
   }
 }
