@@ -121,6 +121,26 @@ test "a no-show at the ship ends the ride" {
   })
 }
 
+test "a party whose pickup was put back isn't a no-show before its new time" {
+  with_mission(mission => {
+    (ann, dan) = (sign_up("ann"), mission.dan)
+    id = ask(ann, mission.ship, 4, "10:00", "14:00").text_at("id")
+    _ = mission.cora.put(
+      "/places/quay",
+      `{"name":"Quay","gate":"north","minutes_to":{"center":30,"mall":20}}`,
+    )
+    expect ann.get("/rides/{id}").text_at("outward.pickup_at") == time("10:15")
+
+    skip_to("09:30")
+    set_off(dan, 1)
+    skip_to("10:00")
+    expect report_stop(dan, 1, id, "leave_ship", no_show: true).status() == 409
+    skip_to("10:15")
+    _ = report_stop(dan, 1, id, "leave_ship", no_show: true)
+    expect ann.get("/rides/{id}").text_at("status") == "no_show"
+  })
+}
+
 test "a party that misses its return is given another" {
   with_mission(mission => {
     ann = sign_up("ann")
