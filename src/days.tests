@@ -141,7 +141,11 @@ fn drive(edit state: State, edit rng: Rng, now: Moment, day: Day) {
 
   if trip.phase is :planned { return dispatch.start(edit state, trip.number, now) }
   stop = trip.stops[if rng.below(8) == 0 { rng.below(trip.stops.size) } else { 0 }]
-  dispatch.report(edit state, trip.number, stop.ride, stop.kind, rng.below(15) == 0, now)
+  is_no_show = rng.below(15) == 0
+  dispatch.report(edit state, trip.number, stop.ride, stop.kind, is_no_show, now)
+
+  // Nobody is given up on before the time that they were shown.
+  if is_no_show { expect stop.at <= now }
 }
 
 fn happen(edit state: State, edit rng: Rng, step: Int, now: Moment, day: Day) {
