@@ -56,7 +56,8 @@ Drivers
   and driver are back. It can only go ahead of a trip with the same van or driver once both are due,
   and if that one is for a party ashore, only if it has such a party too.
 - Stops are reported in order. At one place they may be in any order, except that a pickup can't go
-  ahead of a drop-off. A stop may be reported early, but a no-show may not.
+  ahead of a drop-off. A stop may be reported early, but a no-show only from the time that the party
+  is now shown.
 - A no-show at a ship ends the ride. One ashore gets another pickup, at least 10 minutes later.
 - A driver who loses a pass, or is removed, loses their claims on the unstarted trips that need it.
 - A van's seats can't be set below the number who are in it.

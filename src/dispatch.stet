@@ -180,7 +180,7 @@ fn record_stop(edit state: State, stop: Stop, now: Moment) {
 // A party that isn't at its ship's gangway has lost its ride. One that's ashore is tried again.
 fn record_no_show(edit state: State, stop: Stop, now: Moment) {
   error.check(stop.kind.is_pickup, "Only a pickup can be a no-show.")
-  if now < stop.promised {
+  if now < stop.at {
     fail error.conflict("The party isn't due yet.", code: "not_time")
   }
 
