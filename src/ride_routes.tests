@@ -1,6 +1,9 @@
+import json
 import tasks
 import server/scenarios { day, kill, move_clock, start, wait }
-import ./scenes { ask, log_in, sign_up, take_ashore, time, with_mission }
+import ./scenes {
+  ask, log_in, report_stop, set_off, sign_up, skip_to, take_ashore, time, with_mission,
+}
 
 with scenarios
 
@@ -50,6 +53,31 @@ test "only its crew or a coordinator sees or cancels a ride, which frees its sea
     expect ann.post("/rides/{id}/cancel", "").text_at("status") == "canceled"
     expect ann.post("/rides/{id}/cancel", "").text_at("error") == "ride_ended"
     expect ask(bo, mission.ship, 8, "10:00", "11:10").status() == 201
+  })
+}
+
+test "a new request doesn't cut short the stay of a party that's riding out" {
+  with_mission(mission => {
+    (ann, cora) = (sign_up("ann"), mission.cora)
+    _ = cora.put("/vans/red", scenes.van(4))
+    _ = cora.put("/places/shop", `{"name":"Shop","minutes_to":{"center":10,"quay":15,"mall":15}}`)
+    id = ask(ann, mission.ship, 4, "10:00", "11:25").text_at("id")
+    skip_to("09:45")
+    set_off(mission.dan, 1)
+    skip_to("10:00")
+    _ = report_stop(mission.dan, 1, id, "leave_ship")
+
+    // Its van is still at the quay, and could go by way of the shop.
+    body = json.object()
+      .put("ship", mission.ship)
+      .put("contact", "Bo")
+      .put("people", 4)
+      .put("destination", "shop")
+      .put("back_by", time("11:15"))
+    _ = sign_up("bo").post("/rides", body.finish())
+    ride = ann.get("/rides/{id}")
+    expect ride.text_at("outward.arrives_at") == time("10:20")
+    expect ride.text_at("return.pickup_at") == time("10:50")
   })
 }
 
