@@ -10,6 +10,7 @@ import ./ride { Ride }
 import ./rescue_model
 import ./risk_routes
 import ./sample { at }
+import ./schedule { Itineraries }
 import ./ship { Ship }
 import ./state { State, coordinator_role }
 import ./trip { Trip }
@@ -115,12 +116,20 @@ fn ask(edit state: State, edit rng: Rng, id: Str, now: Moment, day: Day) {
   before = if_nobody_asked.schedule().itineraries()
   requests.request(edit state, id, ride, now)
 
-  // The new party has cost nobody their ride, and has made nobody late.
+  // The new party has cost nobody their ride or the stay that they asked for, and made nobody late.
   after = state.schedule().itineraries()
   for other, party in state.world(now).parties {
     was = before.at(other, :reach_ship) else continue
     expect after.at(other, :reach_ship) is some(back) and back <= max(was, party.deadline)
+
+    asked_for = 1m * (state.rides.get(other)?.min_stay_minutes else panic("it's an open ride"))
+    had = stay_of(before, other) else continue
+    expect stay_of(after, other) is some(has) and has >= min(had, asked_for)
   }
+}
+
+fn stay_of(plans: Itineraries, ride: Str) -> Duration? {
+  (try plans.at(ride, :leave_shore)) - (try plans.at(ride, :reach_shore))
 }
 
 // Takes a trip's next step if it's due, as a driver would.
