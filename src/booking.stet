@@ -32,7 +32,7 @@ pub fn add_return(world: World, edit schedule: Schedule, ride: Str, purpose: Pur
 
   party = world.party(ride)
   arrives_at = schedule.time_of(ride, :reach_shore)
-  ready_at = if arrives_at is some(time) { time + party.stay } else { party.ready_at }
+  ready_at = if arrives_at is some(time) { time + party.shortest_stay() } else { party.ready_at }
   leg = Leg { ride, party, purpose, ready_at }
   for option in pooling.options(world, schedule, leg) {
     schedule.put_in(option.slot, option.to_trip(world, schedule, leg) else continue)

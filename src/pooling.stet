@@ -55,7 +55,8 @@ fn Leg.calls(self, world: World) -> (Call, Call) {
 }
 
 // How far a planned stop may move to make room. A pickup never gets earlier, since its party
-// wouldn't be there. Only a hurried return may use up another party's margin.
+// wouldn't be there. Only a hurried return may use up another party's margin, or the stay of one
+// that has left its ship.
 pub fn call_for(world: World, plans: Itineraries, stop: Stop, purpose: Purpose) -> Call {
   claim if stop.kind.is_pickup { result.visit.earliest == stop.at }
 
@@ -67,7 +68,11 @@ pub fn call_for(world: World, plans: Itineraries, stop: Stop, purpose: Purpose) 
   latest = match stop.kind {
     :leave_ship | :leave_shore => stop.promised + max_delay
     :reach_shore => match plans.at(stop.ride, :leave_shore) {
-      some(leaves) => min(leaves - world.party(stop.ride).stay, stop.promised + max_delay)
+      some(leaves) => {
+        party = world.party(stop.ride)
+        stay = if purpose is :hurried_back { party.shortest_stay() } else { party.stay }
+        min(leaves - stay, stop.promised + max_delay)
+      }
       none => stop.at
     }
     :reach_ship => {

@@ -121,13 +121,13 @@ fn starts(world: World, others: [Trip], trip: Trip) -> List<Position> {
 }
 
 // Drives the trip. Returns none if that would move another party's pickup, delay its drop-off, or
-// leave this party late.
+// leave this party late. A minute's stay is enough for it.
 fn timed(world: World, take trip: Trip, start: Position, ride: Str, plan: [Trip]) -> Trip? {
   party = world.party(ride)
   arrival = plan
     .flat_map(each => each.stops)
     .first_where(stop => stop.ride == ride and stop.kind is :reach_shore)?.at
-  var ready_at = if arrival is some(time) { time + party.stay } else { party.ready_at }
+  var ready_at = if arrival is some(time) { time + 1m } else { party.ready_at }
   var van = start
   for edit stop in trip.stops {
     var at = van.at + world.harbor.travel(van.place, stop.place)
@@ -140,7 +140,7 @@ fn timed(world: World, take trip: Trip, start: Position, ride: Str, plan: [Trip]
       at = stop.at
     }
 
-    if stop.ride == ride and stop.kind is :reach_shore { ready_at = at + party.stay }
+    if stop.ride == ride and stop.kind is :reach_shore { ready_at = at + 1m }
     stop.at = at
     van = Position { place: stop.place, at }
   }

@@ -27,8 +27,6 @@ pub data Ride {
   ending: Ending? = none,
 }
 
-// Once a party has left its ship, getting it back matters more than the length of its stay. A
-// minute is still kept, so that its pickup is always after its drop-off.
 pub fn Ride.party(self, ship: Ship) -> Party {
   claim @is_planned_as(result, ship)
 
@@ -41,7 +39,7 @@ pub fn Ride.party(self, ship: Ship) -> Party {
     } else {
       (@missed_pickup_at else Moment.epoch()) + retry_after
     },
-    stay: if @progress is :on_ship { 1m * @min_stay_minutes } else { 1m },
+    stay: 1m * @min_stay_minutes,
     deadline: ship.deadline(@back_by),
     progress: @progress,
   }
@@ -55,7 +53,6 @@ pub spec fn Ride.is_planned_as(self, party: Party, ship: Ship) -> Bool {
     and party.berth == ship.berth
     and party.destination == @destination
     and party.progress == @progress
-    and if @progress is :on_ship {
-      party.ready_at == @leave_at and party.stay == 1m * @min_stay_minutes
-    }
+    and party.stay == 1m * @min_stay_minutes
+    and if @progress is :on_ship { party.ready_at == @leave_at }
 }

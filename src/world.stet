@@ -24,6 +24,12 @@ pub data Party {
 // A party counts as ashore from when it leaves its ship until it's back, even while it's in a van.
 pub fn Party.has_left(self) -> Bool { @progress is not :on_ship }
 
+// Once a party has left its ship, getting it back matters more than the length of its stay. A
+// minute is still kept, so that its pickup is always after its drop-off.
+pub fn Party.shortest_stay(self) -> Duration {
+  if @has_left() { 1m } else { @stay }
+}
+
 pub fn Party.place_of(self, kind: StopKind) -> PlaceId {
   if kind.is_at_ship { @berth } else { @destination }
 }
