@@ -1,4 +1,4 @@
-import ./fleet { Driver, Pass }
+import ./fleet { Driver, Pass, Shift, Van }
 import ./sample {
   at, book, is_sound, mall, party, port, port_with_detour, south_quay, times_of, trip_with,
 }
@@ -127,4 +127,15 @@ test "a party ashore joins a van in the order that its driver's passes allow" {
   var schedule = Schedule { trips: [Trip { ..trip, driver: "dan" }], last_number: 1 }
   replan(world, edit schedule)
   expect times_of(schedule, "b") == [at(8, 10), at(8, 35)]
+}
+
+test "a party on its ship isn't left on a trip that a rescue takes past its van's shift" {
+  var world = port(), schedule = Schedule {}
+  shifts = [Shift { from: at(8), until: at(9, 5) }, Shift { from: at(12), until: at(22) }]
+  world.vans["blue"] = Van { seats: 8, shifts }
+  expect book(edit world, edit schedule, "b", party(4, at(8, 30), at(16)))
+  world.parties["a"] = Party { ..party(4, at(8), at(8, 45)), progress: :ashore }
+  replan(world, edit schedule)
+  expect times_of(schedule, "a") == [at(8, 20), at(8, 40)]
+  expect times_of(schedule, "b")[0] == at(12, 15)
 }
