@@ -236,6 +236,19 @@ fn check_parties_ashore(state: State, now: Moment, has_detours: Bool) {
   }
 }
 
+// Every trip sets off in a shift, and only runs past it for parties ashore. One that hasn't set off
+// has someone who could drive it.
+fn check_trips(state: State, now: Moment) {
+  world = state.world(now)
+  for trip in state.schedule().trips {
+    shifts = world.van(trip.van).shifts.filter(shift => shift.from <= trip.departs_at < shift.until)
+    if trip.phase is :planned { expect not shifts.is_empty() and world.has_driver_for(trip) }
+    if trip.stops.any(stop => world.party(stop.ride).progress is :on_ship) {
+      expect shifts.any(shift => trip.ends_at <= shift.until)
+    }
+  }
+}
+
 // Returns how many parties were brought back.
 fn play(seed: u64, is_ragged: Bool = false) -> Int {
   day = Day { has_detours: seed % 2 == 1, is_ragged }
@@ -255,11 +268,13 @@ fn play(seed: u64, is_ragged: Bool = false) -> Int {
     happen(edit after, edit rng, step, now, day) catch _ { after = copy state }
     saved_state.run_rules(state, after, edit tx)
     expect tx.broken_rule is none
+    check_trips(after, now)
 
     state = after
     state.replan(now)
     expect sample.is_sound(state.world(now), state.schedule().trips)
     check_parties_ashore(state, now, day.has_detours)
+    check_trips(state, now)
   }
 
   state.rides.all().values().count(ride => ride.ending?.outcome == :back_aboard)
