@@ -65,8 +65,8 @@ pub fn in_trouble(world: World, schedule: Schedule) -> List<Text> {
   rides.sorted_by(ride => world.party(ride).deadline)
 }
 
-// Does the best it can for them without taking any party that's on its ship off the schedule. It
-// tries the mildest change first, and only keeps one that helps.
+// Does the best it can for them without making any party that's on its ship give way. It tries the
+// mildest change first, and only keeps one that helps.
 pub fn rescued(world: World, schedule: Schedule) -> Schedule {
   claim spares_others(world, schedule, result)
 
@@ -128,7 +128,8 @@ fn replanned(world: World, schedule: Schedule, troubled: [Text], effort: Effort)
     }
   }
 
-  result
+  // A trip that now runs past its shift can't keep its parties that are on their ships.
+  repair.without(world, result, Pickups())
 }
 
 // If the party is in a van, moves its drop-off as early in that trip as the other stops allow. Any
