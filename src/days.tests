@@ -310,3 +310,7 @@ test "on these days, taking every party on a ship off the schedule used to make 
 test "on these days, the model used to ask for more than the rules do" {
   _ = play(each(12207, 12889, 16247))
 }
+
+test "on this day, a party used to be late because two of a van's shifts overlapped" {
+  _ = play(1497, is_ragged: true)
+}
