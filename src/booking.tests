@@ -121,3 +121,25 @@ test "a party going back isn't kept in the van for another's sake, even with tim
   call = pooling.call_for(world, schedule.itineraries(), stop, :outward)
   expect stop.at == at(13, 45) and call.visit.latest == at(14, 5)
 }
+
+type Within2Hours = Int where 0 <= it <= 120
+
+test "giving a van one more shift never makes an urgent return later" (
+  other_deadline: Within2Hours,
+  ready: Within2Hours,
+  shift_start: Within2Hours,
+  shift_length: Minutes,
+) {
+  var world = port(), schedule = Schedule {}
+  world.vans["blue"] = Van { seats: 8, shifts: [Shift { from: at(8), until: at(12) }] }
+  world.parties["other"] = Party { ..party(4, at(8), at(9, other_deadline)), progress: :ashore }
+  world.parties["a"] = Party { ..party(4, at(8, ready), at(8)), progress: :ashore }
+  expect add_return(world, edit schedule, "other", :back)
+
+  var with_more = copy schedule
+  expect add_return(world, edit schedule, "a", :hurried_back)
+  extra = Shift { from: at(8, shift_start), until: at(10, shift_length + 1) }
+  world.vans["blue"] = Van { seats: 8, shifts: world.van("blue").shifts + [extra] }
+  expect add_return(world, edit with_more, "a", :hurried_back)
+  expect times_of(with_more, "a")[1] <= times_of(schedule, "a")[1]
+}
