@@ -10,8 +10,11 @@ pub data Shift is Json { from: Moment, until: Moment } where from < until
 // A van is only planned during its shifts, so one with none is off the road.
 pub data Van { seats: People, shifts: List<Shift> }
 
-pub fn Van.shift_at(self, time: Moment) -> Shift? {
-  @shifts.filter(shift => shift.from <= time < shift.until).max_by(shift => shift.until)
+// Shifts may overlap, so this is the one that goes on longest.
+pub fn Van.shift_at(self, time: Moment) -> Shift? { @shifts_at(time).max_by(shift => shift.until) }
+
+pub fn Van.shifts_at(self, time: Moment) -> List<Shift> {
+  @shifts.filter(shift => shift.from <= time < shift.until)
 }
 
 pub data Pass is Json { gate: Code, valid_until: Moment }

@@ -145,7 +145,8 @@ pub fn let_out_sooner(world: World, edit schedule: Schedule, ride: Str) {
   moved = trip.stops.filter(stop => stop.place == place and is_passenger(world, stop))
   rest = trip.stops.filter(stop => not moved.has(stop))
 
-  (slot, plans) = (schedule.slot_of(world, position), schedule.itineraries())
+  slot = schedule.slot_of(world, position, world.van(trip.van).shift_at(trip.departs_at))
+  plans = schedule.itineraries()
   for at in 0..(trip.stops.find(moved[0]) else panic("the trip has this stop")) + 1 {
     trip.stops = rest[..at] + moved + rest[at..]
     calls = trip.stops.map(stop => pooling.call_for(world, plans, stop, :hurried_back))

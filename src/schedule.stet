@@ -131,8 +131,14 @@ pub fn Schedule.slots(self, world: World, horizon: Moment) -> List<Slot> {
       if trip.van != code { continue }
       add_gaps(edit slots, code, van.shifts, free_at, trip.departs_at)
       free_at = max(free_at, trip.ends_at)
-      if trip.phase is not :heading_home and van.shift_at(trip.departs_at) is not none {
-        slots.push(@slot_of(world, position))
+      if trip.phase is :heading_home { continue }
+      longest = van.shift_at(trip.departs_at) else continue
+      slots.push(@slot_of(world, position, longest))
+
+      // If the trip is also in a shift that began sooner, it could leave sooner in that one.
+      if van.shifts_at(trip.departs_at).min_by(shift => shift.from) is some(first)
+          and first.from < longest.from {
+        slots.push(@slot_of(world, position, first))
       }
     }
 
@@ -155,10 +161,9 @@ fn add_gaps(edit slots: List<Slot>, van: Str, shifts: [Shift], from: Moment, unt
   }
 }
 
-// How far a trip can grow before it meets another that has its van or its driver.
-pub fn Schedule.slot_of(self, world: World, position: Size) -> Slot {
+// How far a trip can grow in this shift before it meets another that has its van or its driver.
+pub fn Schedule.slot_of(self, world: World, position: Size, shift: Shift?) -> Slot {
   trip = @trips[position]
-  shift = world.van(trip.van).shift_at(trip.departs_at)
   var start = trip.start()
 
   // A driver who has claimed a trip isn't asked to come any earlier.
