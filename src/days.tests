@@ -270,6 +270,12 @@ fn play(seed: u64, is_ragged: Bool = false) -> Int {
     expect tx.broken_rule is none
     check_trips(after, now)
 
+    // A change that replans puts the parties ashore first at once. Where there are detours, its
+    // last step can add a stop that shortens a trip, and only the next replan uses that time.
+    if not day.has_detours and after.schedule() != state.schedule() {
+      check_parties_ashore(after, now, false)
+    }
+
     state = after
     state.replan(now)
     expect sample.is_sound(state.world(now), state.schedule().trips)
