@@ -1,5 +1,5 @@
 // Puts a party on the schedule, without spoiling the plans of those who are on it.
-import ./pooling { Leg, Purpose }
+import ./pooling { Leg, Preference, Purpose }
 import ./schedule { Schedule }
 import ./world { World }
 
@@ -12,14 +12,11 @@ pub fn with_round_trip(world: World, schedule: Schedule, ride: Str) -> Schedule?
   options = pooling.options(world, schedule, leg)
 
   // The cheapest way out may be too late for any return, so then try the quickest.
-  for ordered in [options, options.sorted_by(option => option.arrives_at())] {
-    for option in ordered {
-      trip = option.to_trip(world, schedule, leg) else continue
-      var outward = copy schedule
-      outward.put_in(option.slot, trip)
-      if add_return(world, edit outward, ride, :back) { return outward }
-      break
-    }
+  for preference in Preference.all {
+    option = try pooling.choose(world, schedule, leg, options, preference)
+    var outward = copy schedule
+    outward.put_in(option.slot, option.to_trip(world, schedule, leg) else panic("it has a driver"))
+    if add_return(world, edit outward, ride, :back) { return outward }
   }
 
   none
@@ -34,10 +31,8 @@ pub fn add_return(world: World, edit schedule: Schedule, ride: Str, purpose: Pur
   arrives_at = schedule.time_of(ride, :reach_shore)
   ready_at = if arrives_at is some(time) { time + party.shortest_stay() } else { party.ready_at }
   leg = Leg { ride, party, purpose, ready_at }
-  for option in pooling.options(world, schedule, leg) {
-    schedule.put_in(option.slot, option.to_trip(world, schedule, leg) else continue)
-    return true
-  }
-
-  false
+  options = pooling.options(world, schedule, leg)
+  option = pooling.choose(world, schedule, leg, options, leg.preference()) else return false
+  schedule.put_in(option.slot, option.to_trip(world, schedule, leg) else panic("it has a driver"))
+  true
 }

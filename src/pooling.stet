@@ -138,20 +138,67 @@ spec fn Option.new_position(self, i: Int) -> Int {
   if i < @pickup { i } else if i + 1 < @drop_off { i + 1 } else { i + 2 }
 }
 
-// Lower is better.
-fn Option.rank(self, leg: Leg) -> (Moment, Duration) {
-  (if leg.purpose is :hurried_back { @arrives_at() } else { Moment.epoch() }, @cost)
+pub type Preference = cheapest | soonest
+
+pub fn Leg.preference(self) -> Preference {
+  if @purpose is :hurried_back { :soonest } else { :cheapest }
 }
 
-// The best option that someone could drive in each slot, with the best of those first.
+// Lower is better.
+fn Option.rank(self, preference: Preference) -> (Moment, Duration) {
+  (if preference is :soonest { @arrives_at() } else { Moment.epoch() }, @cost)
+}
+
+// The best option in each slot that has one, without regard to passes.
 pub fn options(world: World, schedule: Schedule, leg: Leg) -> List<Option> {
   claim every option in result { option.is_harmless(world, schedule) }
 
   plans = schedule.itineraries()
   slots = schedule.slots(world, max(leg.party.deadline, leg.ready_at))
-  var found = slots.filter_map(slot => best_in(world, schedule, plans, leg, slot))
-  found.sort_by(option => option.rank(leg))
-  found
+  slots.filter_map(slot => best_in(world, schedule, plans, leg, slot, PassEnds()))
+}
+
+// The best way to use one of these options' slots that someone could drive. Looking through every
+// driver's passes is slow, so this stops once the rest of the options are no better.
+pub fn choose(
+  world: World,
+  schedule: Schedule,
+  leg: Leg,
+  options: [Option],
+  preference: Preference,
+) -> Option? {
+  claim if result is some(chosen)
+      and (every option in options { option.is_harmless(world, schedule) }) {
+    chosen.is_harmless(world, schedule)
+  }
+
+  var best: Option? = none
+  for option in options.sorted_by(each => each.rank(preference)) {
+    if best is some(found) and found.rank(preference) <= option.rank(preference) { break }
+    drivable = within_passes(world, schedule, leg, option) else continue
+    if best is not some(found) or drivable.rank(preference) < found.rank(preference) {
+      best = drivable
+    }
+  }
+
+  best
+}
+
+// An option's times usually suit some driver. If not, its slot is searched again within their
+// passes.
+fn within_passes(world: World, schedule: Schedule, leg: Leg, option: Option) -> Option? {
+  claim if result is some(found) and option.is_harmless(world, schedule) {
+    found.is_harmless(world, schedule)
+  }
+
+  if option.to_trip(world, schedule, leg) is not none { return option }
+  trip = trip_in(schedule, option.slot)
+  places = Set.of([leg.party.berth, leg.party.destination] + trip.stops.map(stop => stop.place))
+  world.pass_ends(trip.driver, places.keys())
+    .filter_map(
+      passes => best_in(world, schedule, schedule.itineraries(), leg, option.slot, passes)
+    )
+    .min_by(found => found.rank(leg.preference()))
 }
 
 // The trip in a slot, which in a gap is a new one with no stops.
@@ -161,21 +208,7 @@ fn trip_in(schedule: Schedule, slot: Slot) -> Trip {
   Trip { number: schedule.last_number + 1, van: slot.van, departs_at: at, ends_at: at, stops: [] }
 }
 
-// The best times usually suit some driver. If not, the search is made again within their passes.
-fn best_in(world: World, schedule: Schedule, plans: Itineraries, leg: Leg, slot: Slot) -> Option? {
-  claim if result is some(option) { option.is_harmless(world, schedule) }
-
-  best = try best_within(world, schedule, plans, leg, slot, PassEnds())
-  if best.to_trip(world, schedule, leg) is not none { return best }
-
-  trip = trip_in(schedule, slot)
-  places = Set.of(trip.stops.map(stop => stop.place) + [leg.party.berth, leg.party.destination])
-  world.pass_ends(trip.driver, places.keys())
-    .filter_map(passes => best_within(world, schedule, plans, leg, slot, passes))
-    .min_by(option => option.rank(leg))
-}
-
-fn best_within(
+fn best_in(
   world: World,
   schedule: Schedule,
   plans: Itineraries,
@@ -215,7 +248,9 @@ fn best_within(
 
     var option = Option { slot, pickup: i, drop_off: j + 1, times, departs_at }
     option.cost = cost_of(option, trip, leg)
-    if best is not some(other) or option.rank(leg) < other.rank(leg) { best = option }
+    if best is not some(other) or option.rank(leg.preference()) < other.rank(leg.preference()) {
+      best = option
+    }
   }
 
   best
