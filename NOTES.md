@@ -3,12 +3,26 @@
 ## Open questions
 - **Is a return workable before a driver has claimed it?** Here it is, if a van is free for it and
   some registered driver holds its gate passes. So a party can leave its ship while its return is
-  still unclaimed, and the coordinator then sees it as at risk.
+  still unclaimed, and the coordinator then sees it as at risk. With two vans and one driver, two
+  returns at the same minute are both accepted. The alternative is to refuse the second.
 - **Does a party that's ashore take precedence for drivers, as well as for vans?** Here it takes
   vans and seats from parties that haven't left, but no volunteer is moved to a trip that they
   didn't claim.
 - **How long before sailing must a crew be aboard?** The spec doesn't say. It's an hour, unless the
   coordinator sets another time for that ship.
+- **Who goes first when one van can't have every party back in time?** Here it's the soonest
+  deadline. So a party that will be late anyway, even one whose ship has sailed, can have the van
+  ahead of one that could still be in time. The alternative is to save first those who can be.
+- **Should a van turn round?** Here it doesn't. A party that's riding out is taken on to its
+  destination even if only turning back would have it aboard in time, and a van that's heading home
+  goes to the center before it fetches anyone. The party is listed as late.
+- **Does a crew know its return time as it leaves its ship?** Here it's taken to. So if its return
+  moved up while it was still aboard, the coordinator isn't shown that. The alternative is to list
+  it until it confirms.
+- **Should a mistyped departure end a ship's rides?** Here a time that has passed expires them at
+  once, unless they've left, and correcting it doesn't bring them back. Nobody is listed.
+- **Does a gate at the center need a pass on every trip?** Here it only does on one that has a stop
+  there, though every trip starts and ends there.
 
 ## Rules that must always hold
 1. Nobody is scheduled to leave their ship without a planned return that meets their deadline.
