@@ -43,8 +43,6 @@ pub fn at_risk(state: State, now: Moment) -> List<AtRisk> {
         and ride.progress is :riding_out | :ashore {
       risk.awaits_its_van(state.schedule(), id, ride) or assessed.has(id)
     }
-  } by {
-    prove if state.rides.row(id) is some(ride) and ride.ending is none { rides.get(id) == ride }
   }
 
   found = assessed.map((id, reasons) => {
