@@ -46,8 +46,8 @@ Planning
   aims to arrive 15 minutes before its deadline. If no driver's passes last that long, it aims to
   be 15 minutes before they end. It shares a van if that saves more of the van's time than it costs
   the parties, or if there's no other way.
-- A new request never takes away another party's ride or its minimum stay, or makes a pickup earlier.
-  It may delay a stop to 20 minutes after the time that the stop was given.
+- A new request never takes away another party's ride or its minimum stay, or makes a pickup
+  earlier. It may delay a stop to 20 minutes after the time that the stop was given.
 - A claimed trip may gain or lose stops, but never departs earlier. A return that moves to another
   trip doesn't take its driver with it.
 - A trip departs as late as its first stop allows, unless its van would be off duty by then.
