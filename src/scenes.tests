@@ -28,9 +28,16 @@ pub fn van(seats: Int) -> Text {
 
 pub fn add_driver(cora: TestClient, name: Str, gate: Str) -> TestClient {
   driver = sign_up(name)
-  pass = json.object().put("gate", gate).put("valid_until", "2028-01-01T00:00:00Z").finish()
-  expect cora.put("/drivers/{name}", "\{\"passes\":[{pass}]}").status() == 204
+  set_passes(cora, name, [gate])
   driver
+}
+
+pub fn set_passes(cora: TestClient, name: Str, gates: [Str]) {
+  passes = gates.map(gate => {
+    json.object().put("gate", gate).put("valid_until", "2028-01-01T00:00:00Z").finish()
+  })
+
+  expect cora.put("/drivers/{name}", "\{\"passes\":[{passes.join(",")}]}").status() == 204
 }
 
 // Adds a ship that sails at 20:00, and returns its id.

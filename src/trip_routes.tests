@@ -228,3 +228,23 @@ test "after a breakdown, another van fetches the passengers from where they are"
     expect ride.text_at("return.van") == "red"
   })
 }
+
+test "a gate at the center needs a pass for every trip, both to plan it and to claim it" {
+  with_mission(mission => {
+    (ann, cora) = (sign_up("ann"), mission.cora)
+    center = `{"name":"Center","gate":"dock","minutes_to":{"mall":10,"quay":15}}`
+    expect cora.put("/places/center", center).status() == 204
+    skip_to("10:00")
+    refused = ask(ann, mission.ship, 4, "10:00", "16:00")
+    expect refused.status() == 409 and refused.text_at("error") == "no_workable_return"
+
+    eve = sign_up("eve")
+    scenes.set_passes(cora, "eve", ["north", "dock"])
+    expect ask(ann, mission.ship, 4, "10:00", "16:00").status() == 201
+    for trip in [1, 2] {
+      claimed = mission.dan.post("/trips/{trip}/claim", "")
+      expect claimed.status() == 409 and claimed.text_at("error") == "no_gate_pass"
+      expect eve.post("/trips/{trip}/claim", "").status() == 200
+    }
+  })
+}
