@@ -1,5 +1,7 @@
 import ./fleet { Driver, Pass, Shift, Van }
-import ./sample { at, book, driver, is_sound, party, port, south_quay, times_of, van }
+import ./sample {
+  at, book, driver, give_center_a_gate, is_sound, party, port, south_quay, times_of, van,
+}
 import ./world { Party }
 
 test "a party leaves when it's ready, and is back 15 minutes before its deadline" {
@@ -111,6 +113,18 @@ test "an idle van takes a ride exactly if its deadline, the shift and some drive
   has_driver = passes.any(((north, south)) => north >= 40 and south >= 35)
   expect book(edit world, edit schedule, "a", visitors)
     == (deadline >= 40 and shift_end >= 55 and has_driver)
+}
+
+// The quickest visit to the mall has the party back at 11:10, and the van at the center at 11:25.
+test "with a gate at the center, a ride is taken exactly if its pass lasts until the van is home" (
+  minutes: Minutes,
+) {
+  var world = port(), schedule = Schedule {}
+  give_center_a_gate(edit world, "dock")
+  passes = driver(["north"]).passes + [Pass { gate: "dock", valid_until: at(11, minutes) }]
+  world.drivers["eve"] = Driver { name: "eve", passes }
+  expect book(edit world, edit schedule, "a", party(4, at(10), at(16))) == (minutes >= 25)
+  expect schedule.trips.all(trip => trip.ends_at <= at(11, minutes))
 }
 
 test "a party going back isn't kept in the van for another's sake, even with time to spare" {

@@ -7,7 +7,7 @@ import ./fleet { Driver, Pass, Shift, Van }
 import ./harbor { Harbor, PlaceDetails, center }
 import ./requests
 import ./ride { Ride }
-import ./rescue_model
+import ./rescue_model { is_let_in }
 import ./risk_routes
 import ./sample { at }
 import ./schedule { Itineraries }
@@ -19,7 +19,7 @@ import ./world { Party, World }
 const gates: List<Text> = ["north", "south"]
 
 // A ragged day has short passes and shifts, rides to the center, and drivers who come early.
-data Day { has_detours: Bool, is_ragged: Bool }
+data Day { has_detours: Bool, is_ragged: Bool, center_gate: Text? }
 
 // No two times of 12 to 24 minutes add up to less than a third.
 fn travel_minutes(edit rng: Rng, has_detours: Bool) -> Int {
@@ -70,7 +70,7 @@ fn set_van(edit state: State, edit rng: Rng, code: Str, day: Day) {
 
 fn set_driver(edit state: State, edit rng: Rng, name: Str, day: Day) {
   var passes = List<Pass>()
-  for gate in gates {
+  for gate in if day.center_gate is some(own) { gates + [own] } else { gates } {
     if rng.below(5) > 0 {
       valid_until = if day.is_ragged { at(9, rng.below(900)) } else { at(12 + rng.below(60)) }
       passes.push(Pass { gate, valid_until })
@@ -190,10 +190,8 @@ fn could_be_fetched(world: World, fixed: [Trip], party: Party) -> Bool {
     arrives_at = pickup_at + harbor.travel(party.destination, party.berth)
     ends_at = arrives_at + harbor.travel(party.berth, center)
     has_driver = world.drivers.any((_, driver) => {
-      [party.destination, party.berth].all(place => {
-        harbor.places[place].gate is not some(gate)
-          or driver.passes.any(pass => pass.gate == gate and pass.valid_until >= arrives_at)
-      })
+      [party.destination, party.berth].all(place => is_let_in(world, driver, place, arrives_at))
+        and is_let_in(world, driver, center, ends_at)
     })
 
     has_van = world.vans.any((code, van) => {
@@ -242,7 +240,10 @@ fn check_trips(state: State, now: Moment) {
   world = state.world(now)
   for trip in state.schedule().trips {
     shifts = world.van(trip.van).shifts.filter(shift => shift.from <= trip.departs_at < shift.until)
-    if trip.phase is :planned { expect not shifts.is_empty() and world.has_driver_for(trip) }
+    if trip.phase is :planned {
+      expect not shifts.is_empty() and rescue_model.has_driver(world, trip)
+    }
+
     if trip.stops.any(stop => world.party(stop.ride).progress is :on_ship) {
       expect shifts.any(shift => trip.ends_at <= shift.until)
     }
@@ -250,10 +251,11 @@ fn check_trips(state: State, now: Moment) {
 }
 
 // Returns how many parties were brought back.
-fn play(seed: u64, is_ragged: Bool = false) -> Int {
-  day = Day { has_detours: seed % 2 == 1, is_ragged }
+fn play(seed: u64, is_ragged: Bool = false, center_gate: Text? = none) -> Int {
+  day = Day { has_detours: seed % 2 == 1, is_ragged, center_gate }
   var rng = random.new(seed), state = State {}, now = at(8)
   for number in 1..=5 { set_place(edit state, edit rng, number, day.has_detours) }
+  expect state.places.update(center, place => place.gate = center_gate)
   for i in 0..2 { set_van(edit state, edit rng, "v{i}", day) }
   for i in 0..4 {
     set_driver(edit state, edit rng, "d{i}", day)
@@ -294,6 +296,11 @@ test "the rules hold all day" (seed: u64) {
 test "the rules hold on a ragged day" (seed: u64) {
   set_time_limit(5m)
   _ = play(seed, is_ragged: true)
+}
+
+test "the rules hold on a ragged day with a gate at the center" (seed: u64) {
+  set_time_limit(5m)
+  _ = play(seed, is_ragged: true, center_gate: "dock")
 }
 
 test "those days are busy ones" {

@@ -67,16 +67,21 @@ spec fn State.passengers_now(self, trip: Trip) -> [Text] {
     .map(stop => stop.ride)
 }
 
-// The driver of a trip that hasn't set off has a pass for each gate, when the trip stops there.
+// The driver of a trip that hasn't set off has a pass for each gate, when the trip stops there, and
+// one for the center's until it ends.
 spec fn State.lets_drivers_in(self) -> Bool {
   every trip in @saved_trips() {
     if trip.phase is :planned and trip.driver is some(id) {
-      @drivers.row(id) is some(driver) and every stop in trip.stops {
-        if @saved_places().get(stop.place)?.gate is some(gate) {
-          any pass in driver.passes { pass.gate == gate and stop.at <= pass.valid_until }
-        }
-      }
+      @drivers.row(id) is some(driver)
+        and @lets_in(driver, center, trip.ends_at)
+        and every stop in trip.stops { @lets_in(driver, stop.place, stop.at) }
     }
+  }
+}
+
+spec fn State.lets_in(self, driver: Driver, place: Int, at: Moment) -> Bool {
+  if @saved_places().get(place)?.gate is some(gate) {
+    any pass in driver.passes { pass.gate == gate and at <= pass.valid_until }
   }
 }
 

@@ -2,7 +2,8 @@
 // tries every way to bring one late party back in time that costs the others ashore nothing. It
 // uses none of the planner's code.
 import ./audit
-import ./harbor { center }
+import ./fleet { Driver }
+import ./harbor { PlaceId, center }
 import ./sample { at, is_sound, mall, north_quay, party, port, trip_with, van }
 import ./trip { Position, Stop, StopKind, Trip }
 import ./world { Party, World }
@@ -155,13 +156,17 @@ fn timed(world: World, take trip: Trip, start: Position, ride: Str, plan: [Trip]
   trip
 }
 
-fn has_driver(world: World, trip: Trip) -> Bool {
+pub fn has_driver(world: World, trip: Trip) -> Bool {
   world.drivers.any((id, driver) => {
-    (trip.driver is none or trip.driver == id) and trip.stops.all(stop => {
-      world.harbor.places[stop.place].gate is not some(gate)
-        or driver.passes.any(pass => pass.gate == gate and stop.at <= pass.valid_until)
-    })
+    (trip.driver is none or trip.driver == id)
+      and is_let_in(world, driver, center, trip.ends_at)
+      and trip.stops.all(stop => is_let_in(world, driver, stop.place, stop.at))
   })
+}
+
+pub fn is_let_in(world: World, driver: Driver, place: PlaceId, time: Moment) -> Bool {
+  world.harbor.places[place].gate is not some(gate)
+    or driver.passes.any(pass => pass.gate == gate and time <= pass.valid_until)
 }
 
 test "the model takes a van from a party on its ship, and only spare seats from one ashore" {

@@ -58,6 +58,14 @@ pub fn port_with_detour() -> World {
   world
 }
 
+pub fn give_center_a_gate(edit world: World, gate: Text) {
+  world.harbor.put("center", PlaceDetails {
+    name: "Center",
+    gate,
+    minutes_to: Map.of_pairs([("mall", 10), ("north-quay", 15), ("south-quay", 15)]),
+  })
+}
+
 // A party at the north quay that wants at least half an hour at the mall.
 pub fn party(people: People, ready_at: Moment, deadline: Moment) -> Party {
   Party {

@@ -5,7 +5,7 @@ import server/saved_state { Tx }
 import server/store
 import ./audit
 import ./fleet { Driver, Van }
-import ./harbor { Harbor, Place }
+import ./harbor { Harbor, Place, center }
 import ./planner
 import ./precedence
 import ./ride { Ending, Outcome, Ride }
