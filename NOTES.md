@@ -21,15 +21,14 @@
   it until it confirms.
 - **Should a mistyped departure end a ship's rides?** Here a time that has passed expires them at
   once, unless they've left, and correcting it doesn't bring them back. Nobody is listed.
-- **Does a gate at the center need a pass on every trip?** Here it only does on one that has a stop
-  there, though every trip starts and ends there.
 
 ## Rules that must always hold
 1. Nobody is scheduled to leave their ship without a planned return that meets their deadline.
 2. A van never has more passengers aboard than seats, at any stop.
 3. A party that's ashore is never kept late for the sake of one that hasn't left its ship.
 4. If a party that's ashore has no return in time, the coordinator is shown it.
-5. A driver can only claim a trip if they hold a valid pass for each of its gates.
+5. A driver can only claim a trip if they hold a valid pass for each of its gates. A gate at the
+   center is on every trip, and its pass has to last until the trip ends.
 6. A trip allows the table's travel times, and no van or driver is on two trips at once.
 7. One crew can't see or change another's ride.
 8. A ride stays as it was asked for, except that a breakdown moves its destination. A party that has
@@ -74,6 +73,8 @@ Drivers
   is now shown.
 - A no-show at a ship ends the ride. One ashore gets another pickup, at least 10 minutes later.
 - A driver who loses a pass, or is removed, loses their claims on the unstarted trips that need it.
+- A van that's out still fetches the parties ashore that it has, even if its driver's pass for the
+  center will have ended when it gets back. They're listed with `no_gate_pass`.
 - A van's seats can't be set below the number who are in it.
 - Only a trip's own driver and the coordinators see its parties' contacts.
 

@@ -1,7 +1,7 @@
 // Checks a plan against the rules, without knowing how it was made. The store runs these on every
 // change, so a mistake in the planner can't be saved. They mustn't call the planner's helpers.
 import ./harbor { center }
-import ./trip { Position, Stop, StopKind, Trip }
+import ./trip { Position, Stop, StopKind, Trip, has_pass }
 import ./world { Party, World }
 
 // Nobody is scheduled to leave their ship without a return that meets their deadline.
@@ -130,11 +130,9 @@ fn is_slow_enough(world: World, trip: Trip) -> Bool {
 pub fn has_passes(world: World, trips: [Trip]) -> Bool {
   claim result == every trip in trips {
     if trip.phase is :planned and trip.driver is some(id) {
-      world.drivers.get(id) is some(driver) and every stop in trip.stops {
-        if world.harbor.places.get(stop.place)?.gate is some(gate) {
-          any pass in driver.passes { pass.gate == gate and stop.at <= pass.valid_until }
-        }
-      }
+      world.drivers.get(id) is some(driver)
+        and has_pass(driver, world.harbor, center, trip.ends_at)
+        and every stop in trip.stops { has_pass(driver, world.harbor, stop.place, stop.at) }
     }
   }
 

@@ -1,4 +1,5 @@
 // The planner never breaks these rules, so only these tests would notice if one were weakened.
+import ./fleet { Driver, Pass }
 import ./sample { at, driver, is_sound, mall, north_quay, party, port, south_quay, van }
 
 fn stop(kind: StopKind, time: Moment) -> Stop {
@@ -80,5 +81,14 @@ test "a driver can't hold a trip without its pass, or two at once" {
   expect not is_sound_after((world, trips) => {
     world.vans["red"] = van(8)
     trips[1] = Trip { ..trips[1], van: "red", driver: "dan", departs_at: at(10) }
+  })
+}
+
+test "a driver can't hold a trip unless their pass for the center lasts until it ends" {
+  valid_until = each(at(10, 29), at(10, 30))
+  expect (valid_until == at(10, 30)) == is_sound_after((world, _) => {
+    sample.give_center_a_gate(edit world, "dock")
+    passes = driver(["north"]).passes + [Pass { gate: "dock", valid_until }]
+    world.drivers["dan"] = Driver { name: "dan", passes }
   })
 }

@@ -1,6 +1,6 @@
 // The mission's vans, and its volunteer drivers with their gate passes.
 import json { Json }
-import ./harbor { Code }
+import ./harbor { Code, Harbor, PlaceId }
 
 // Passenger seats, or the people in a party.
 pub type People = Int where 1 <= it <= 60
@@ -25,6 +25,10 @@ pub fn Driver.may_enter(self, gate: Str, time: Moment) -> Bool {
   claim result == any pass in @passes { pass.gate == gate and time <= pass.valid_until }
 
   @passes.any(pass => pass.gate == gate and time <= pass.valid_until)
+}
+
+pub fn Driver.may_visit(self, harbor: Harbor, place: PlaceId, time: Moment) -> Bool {
+  harbor.places[place].gate is not some(gate) or @may_enter(gate, time)
 }
 
 // When the last of the driver's passes for this gate runs out.

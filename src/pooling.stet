@@ -90,7 +90,13 @@ pub fn call_for(world: World, plans: Itineraries, stop: Stop, purpose: Purpose) 
 }
 
 // Times the calls in this order. The last time is the van's arrival at the center.
-pub fn time_calls(world: World, slot: Slot, calls: [Call], end_by: Moment) -> List<Moment>? {
+pub fn time_calls(
+  world: World,
+  slot: Slot,
+  calls: [Call],
+  end_by: Moment,
+  passes: PassEnds = Map(),
+) -> List<Moment>? {
   claim if result is some(times) {
     times.size == calls.size + 1
       and every i, next in calls { next.visit.earliest <= times[i] <= next.visit.latest }
@@ -107,7 +113,7 @@ pub fn time_calls(world: World, slot: Slot, calls: [Call], end_by: Moment) -> Li
     place = next.place
   }
 
-  home = call(center, world.now, end_by, end_by, false)
+  home = call(center, world.now, end_by, end_by, false).limited_by(passes)
   visits.push(Visit { ..home.visit, travel: world.harbor.travel(place, center) })
   timetable.times_for(slot.start.at, visits)
 }
@@ -193,7 +199,8 @@ fn within_passes(world: World, schedule: Schedule, leg: Leg, option: Option) -> 
 
   if option.to_trip(world, schedule, leg) is not none { return option }
   trip = trip_in(schedule, option.slot)
-  places = Set.of([leg.party.berth, leg.party.destination] + trip.stops.map(stop => stop.place))
+  places =
+    Set.of([center, leg.party.berth, leg.party.destination] + trip.stops.map(stop => stop.place))
   world.pass_ends(trip.driver, places.keys())
     .filter_map(
       passes => best_in(world, schedule, schedule.itineraries(), leg, option.slot, passes)
@@ -236,7 +243,7 @@ fn best_in(
     var calls = copy planned
     calls.insert(j, drop_off)
     calls.insert(i, pickup)
-    times = time_calls(world, slot, calls, end_by) else continue
+    times = time_calls(world, slot, calls, end_by, passes) else continue
 
     departs_at = if trip.phase is :planned {
       times[0] - world.harbor.travel(center, calls[0].place)

@@ -99,12 +99,18 @@ fn unworkable_pickups(world: World, schedule: Schedule) -> Pickups {
 fn pickup_to_drop(world: World, trip: Trip) -> (Text, StopKind)? {
   van = world.van(trip.van)
   shift = van.shift_at(trip.departs_at)
-  is_impossible = (trip.phase is :planned and shift is none)
-    or trip.loads().any(load => load > van.seats)
-    or not world.has_driver_for(trip)
+  has_driver = world.has_driver_for(trip)
+  can_be_driven = if trip.phase is :planned {
+    shift is not none and has_driver
+  } else {
+    world.can_reach(trip, trip.stops)
+  }
 
-  // A van that runs past its shift still fetches those who are ashore.
-  is_overtime = shift is not some(hours) or trip.ends_at > hours.until
+  is_impossible = not can_be_driven or trip.loads().any(load => load > van.seats)
+
+  // A van that runs past its shift, or past its driver's pass for the center, still fetches those
+  // who are ashore.
+  is_overtime = shift is not some(hours) or trip.ends_at > hours.until or not has_driver
 
   droppable = trip.stops.filter(stop => {
     if not stop.kind.is_pickup { return false }

@@ -1,6 +1,7 @@
 import ./fleet { Shift, Van }
 import ./sample {
-  trip_with, at, book, driver, mall, north_quay, party, port, south_quay, times_of, van,
+  trip_with, at, book, driver, give_center_a_gate, mall, north_quay, party, port, south_quay,
+  times_of, van,
 }
 import ./world { Party }
 
@@ -96,4 +97,24 @@ test "a trip that loses its first stop isn't put off until its van is off duty" 
   _ = world.parties.swap_remove("a")
   after = repaired(world, Schedule { trips: [trip], last_number: 1 })
   expect times_of(after, "b") == [at(13, 15), at(13, 35)]
+}
+
+test "a van that's out still fetches a party ashore if its driver can't get back into the center" {
+  var world = port()
+  give_center_a_gate(edit world, "dock")
+  world.parties["a"] = Party { ..party(4, at(8), at(9)), progress: :ashore }
+  world.parties["b"] = party(4, at(8), at(16))
+  var trip = trip_with(world, at(8), [
+    ("a", :leave_shore, at(8, 10)),
+    ("a", :reach_ship, at(8, 30)),
+    ("b", :leave_ship, at(8, 30)),
+    ("b", :reach_shore, at(8, 50)),
+  ])
+
+  trip.driver = "dan"
+  expect repaired(world, Schedule { trips: [trip] }).trips.is_empty()
+
+  trip.phase = :running(Position { place: center, at: at(8) })
+  after = repaired(world, Schedule { trips: [trip] })
+  expect times_of(after, "a") == [at(8, 10), at(8, 30)] and times_of(after, "b").is_empty()
 }

@@ -151,7 +151,7 @@ pub fn let_out_sooner(world: World, edit schedule: Schedule, ride: Str) {
     trip.stops = rest[..at] + moved + rest[at..]
     calls = trip.stops.map(stop => pooling.call_for(world, plans, stop, :hurried_back))
     trip.set_times(pooling.time_calls(world, slot, calls, slot.end_by) else continue)
-    if world.has_driver_for(trip) { schedule.put(trip) }
+    if world.can_reach(trip, trip.stops) { schedule.put(trip) }
     return
   }
 }

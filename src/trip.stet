@@ -65,17 +65,21 @@ pub fn Trip.clashes_with(self, other: Trip) -> Bool {
   @departs_at < other.ends_at and other.departs_at < @ends_at and @shares_van_or_driver(other)
 }
 
-// Whether the driver has a pass for each gate, at the time that the trip stops there.
+// Whether the driver has a pass for each gate, at the time that the trip stops there. The van is
+// kept at the center, so a pass for that has to last until the trip ends.
 pub fn Trip.is_open_to(self, driver: Driver, harbor: Harbor) -> Bool {
-  claim result == every stop in @stops {
-    if harbor.places.get(stop.place)?.gate is some(gate) {
-      any pass in driver.passes { pass.gate == gate and stop.at <= pass.valid_until }
-    }
-  }
+  claim result
+    == (has_pass(driver, harbor, center, @ends_at)
+      and every stop in @stops { has_pass(driver, harbor, stop.place, stop.at) })
 
-  @stops.all(
-    stop => harbor.places[stop.place].gate is not some(gate) or driver.may_enter(gate, stop.at)
-  )
+  driver.may_visit(harbor, center, @ends_at)
+    and @stops.all(stop => driver.may_visit(harbor, stop.place, stop.at))
+}
+
+pub spec fn has_pass(driver: Driver, harbor: Harbor, place: PlaceId, at: Moment) -> Bool {
+  if harbor.places.get(place)?.gate is some(gate) {
+    any pass in driver.passes { pass.gate == gate and at <= pass.valid_until }
+  }
 }
 
 // `times` has one for each stop, and then one for the end of the trip.

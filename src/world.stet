@@ -1,7 +1,7 @@
 // All that the planner knows, as one plain value.
 import ./fleet { Driver, People, Van }
 import ./harbor { Harbor, PlaceId }
-import ./trip { StopKind, Trip }
+import ./trip { Stop, StopKind, Trip }
 
 pub table Progress | next_stop: StopKind {
   on_ship          | :leave_ship
@@ -54,6 +54,12 @@ pub fn World.van(self, code: Str) -> read Van {
 pub fn World.has_driver_for(self, trip: Trip) -> Bool {
   id = trip.driver else return @drivers.any((_, driver) => trip.is_open_to(driver, @harbor))
   @drivers.get(id) is some(driver) and trip.is_open_to(driver, @harbor)
+}
+
+// Whether the driver of a trip that has set off can still get to these stops.
+pub fn World.can_reach(self, trip: Trip, stops: [Stop]) -> Bool {
+  driver = @drivers.get(trip.driver else return false) else return false
+  stops.all(stop => driver.may_visit(@harbor, stop.place, stop.at))
 }
 
 // The last time that one driver can stop at each of some places that have gates.
