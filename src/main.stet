@@ -9,6 +9,7 @@ import server/config
 import server/http
 import server/jobs
 import server/members
+import server/rules
 import server/saved_state
 import ./accounts
 import ./fleet_routes
@@ -60,6 +61,12 @@ fn main() {
   // Check the settings first, since opening the data may upgrade it, and that can't be undone.
   http_config.validate(host)
   with saved_state.Store = database.open() {
+    // An older release's plan may break today's rules, and the store would then refuse any change
+    // that doesn't replan.
+    database.change(rules.no_caller(), (state, tx) => state.replan(tx.now)) catch e {
+      Log.line("couldn't replan at the start: {e}")
+    }
+
     members.add_admin_from_env("COORDINATOR_NAME", "COORDINATOR_PASSWORD", database)
     cores.each(config.core_count(port), _ => {
       http.serve(
