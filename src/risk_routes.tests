@@ -8,7 +8,7 @@ import ./scenes {
 with scenarios
 
 fn move_departure(mission: Mission, clock: Str) -> Reply {
-  mission.cora.patch("/ships/{mission.ship}", json.object().put("departs_at", time(clock)).finish())
+  scenes.set_departure(mission.cora, mission.ship, clock)
 }
 
 fn reasons(mission: Mission) -> Text { mission.cora.get("/at-risk").json_at("at_risk.0.reasons") }

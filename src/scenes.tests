@@ -46,6 +46,10 @@ pub fn add_ship(cora: TestClient, name: Str, berth: Str = "quay") -> Text {
   cora.post("/ships", ship.finish()).text_at("id")
 }
 
+pub fn set_departure(cora: TestClient, ship: Str, clock: Str) -> Reply {
+  cora.patch("/ships/{ship}", json.object().put("departs_at", time(clock)).finish())
+}
+
 pub data Mission { cora: TestClient, dan: TestClient, ship: Text }
 
 // Cora coordinates one van with 8 seats, and Dan can drive it to the quay.

@@ -1,5 +1,5 @@
-import server/scenarios
-import ./scenes { log_in, sign_up, with_server }
+import server/scenarios { kill, start, wait }
+import ./scenes { Mission, ask, log_in, set_departure, sign_up, skip_to, with_mission, with_server }
 
 with scenarios
 
@@ -15,5 +15,51 @@ test "only a coordinator lists ships and changes their departures" {
     expect ann.patch("/ships/{id}", earlier).status() == 403 and ann.get("/ships").status() == 403
     expect cora.patch("/ships/{id}", earlier).int_at("ship.boarding_minutes") == 60
     expect cora.get("/ships").text_at("ships.0.departs_at") == "2027-03-01T16:00:00.000Z"
+  })
+}
+
+// Four book at 10:00, and 08:00 is then typed for their ship's departure. Returns the ride's id.
+fn mistype(mission: Mission, back_by: Str = "16:00") -> Text {
+  skip_to("10:00")
+  id = ask(sign_up("ann"), mission.ship, 4, "10:00", back_by).text_at("id")
+  changed = set_departure(mission.cora, mission.ship, "08:00")
+  expect changed.int_at("at_risk.size") == 1 and changed.text_at("at_risk.0.ride.id") == id
+  expect changed.text_at("at_risk.0.ride.status") == "unscheduled"
+  id
+}
+
+fn restart_or_not() {
+  if each(false, true) {
+    kill()
+    start([])
+  }
+}
+
+// The ride's status once the replan of that minute has been made.
+fn status_at(mission: Mission, id: Str, clock: Str) -> Text {
+  skip_to(clock)
+  wait(59s)
+  mission.cora.get("/rides/{id}").text_at("status")
+}
+
+test "a ride is planned again if its ship's mistyped departure is corrected within an hour" {
+  with_mission(mission => {
+    id = mistype(mission)
+    restart_or_not()
+    skip_to(each("10:10", "10:59"))
+    _ = set_departure(mission.cora, mission.ship, "20:00")
+    expect mission.cora.get("/rides/{id}").text_at("status") == "scheduled"
+  })
+}
+
+test "a ride expires an hour after its ship's departure is mistyped" {
+  with_mission(mission => {
+    id = mistype(mission)
+    restart_or_not()
+    expect status_at(mission, id, "10:58") == "unscheduled"
+    skip_to("10:59")
+    expect mission.cora.get("/at-risk").text_at("at_risk.0.ride.status") == "unscheduled"
+    wait(2m)
+    expect mission.cora.get("/rides/{id}").text_at("status") == "expired"
   })
 }
