@@ -18,8 +18,9 @@ import ./world { Party, World }
 
 const gates: List<Text> = ["north", "south"]
 
-// A ragged day has short passes and shifts, rides to the center, and drivers who come early.
-data Day { has_detours: Bool, is_ragged: Bool, center_gate: Text? }
+// A ragged day has short passes and shifts, rides to the center, and drivers who come early. On a
+// hectic one, ships are often given a departure that has passed, or that leaves no time.
+data Day { has_detours: Bool, is_ragged: Bool, is_hectic: Bool, center_gate: Text? }
 
 // No two times of 12 to 24 minutes add up to less than a third.
 fn travel_minutes(edit rng: Rng, has_detours: Bool) -> Int {
@@ -167,6 +168,8 @@ fn happen(edit state: State, edit rng: Rng, step: Int, now: Moment, day: Day) {
     26 => set_van(edit state, edit rng, "v{rng.below(2)}", day)
     27 => set_driver(edit state, edit rng, "d{rng.below(4)}", day)
     28 => set_place(edit state, edit rng, 1 + rng.below(5), day.has_detours)
+    71..=80 if day.is_hectic =>
+      set_ship(edit state, edit rng, "s{rng.below(4)}", now + 1m * (rng.below(100) - 20))
     29 => return requests.cancel(edit state, ride, now)
     30 => return requests.end_without_van(edit state, ride, now)
     31 => return dispatch.release(edit state, trip, now)
@@ -251,8 +254,13 @@ fn check_trips(state: State, now: Moment) {
 }
 
 // Returns how many parties were brought back.
-fn play(seed: u64, is_ragged: Bool = false, center_gate: Text? = none) -> Int {
-  day = Day { has_detours: seed % 2 == 1, is_ragged, center_gate }
+fn play(
+  seed: u64,
+  is_ragged: Bool = false,
+  is_hectic: Bool = false,
+  center_gate: Text? = none,
+) -> Int {
+  day = Day { has_detours: seed % 2 == 1, is_ragged, is_hectic, center_gate }
   var rng = random.new(seed), state = State {}, now = at(8)
   for number in 1..=5 { set_place(edit state, edit rng, number, day.has_detours) }
   expect state.places.update(center, place => place.gate = center_gate)
@@ -301,6 +309,11 @@ test "the rules hold on a ragged day" (seed: u64) {
 test "the rules hold on a ragged day with a gate at the center" (seed: u64) {
   set_time_limit(5m)
   _ = play(seed, is_ragged: true, center_gate: "dock")
+}
+
+test "the rules hold on a hectic day" (seed: u64, is_ragged: Bool) {
+  set_time_limit(5m)
+  _ = play(seed, is_ragged, is_hectic: true)
 }
 
 test "those days are busy ones" {

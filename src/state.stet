@@ -211,6 +211,17 @@ pub State is saved_state.Stored {
     kept_own_crew = tx.keeps_rule("one crew can't change another's ride", is_by_own_crew)
     proved require kept_own_crew
 
+    // This goes by the ships as they were, so it's never a change to one that ends a ride.
+    is_ended_by_time = rides.all_changes(before.rides, (_, old_ride, new_ride) => {
+      was = old_ride else return true
+      if was.ending is not none or new_ride?.ending?.outcome != :expired { return true }
+      before.ships.get(was.ship) is some(ship) and ship.deadline(was.back_by) <= tx.now
+    })
+
+    kept_ended_by_time =
+      tx.keeps_rule("a ride only expires if its deadline had already passed", is_ended_by_time)
+    proved require kept_ended_by_time
+
     check_plan(before, after, edit tx)
   }
 }

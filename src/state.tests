@@ -95,6 +95,13 @@ test "a party that has left keeps its ride until it's back aboard" {
   expect broken_by("cora", state => state.rides.remove("b"), :ashore) == rule
 }
 
+test "a ride only expires if its deadline had already passed" {
+  expect broken_by("cora", state => {
+    move_departure(edit state, at(7))
+    state.end_ride("b", :expired, at(8))
+  }) == "a ride only expires if its deadline had already passed"
+}
+
 test "a change that spoils the plan can't be saved without replanning" {
   expect broken_by("cora", state => move_departure(edit state, at(14)))
     == "every ride out has a return in time"
