@@ -19,8 +19,6 @@
 - **Does a crew know its return time as it leaves its ship?** Here it's taken to. So if its return
   moved up while it was still aboard, the coordinator isn't shown that. The alternative is to list
   it until it confirms.
-- **Should a mistyped departure end a ship's rides?** Here a time that has passed expires them at
-  once, unless they've left, and correcting it doesn't bring them back. Nobody is listed.
 
 ## Rules that must always hold
 1. Nobody is scheduled to leave their ship without a planned return that meets their deadline.
@@ -34,6 +32,7 @@
 8. A ride stays as it was asked for, except that a breakdown moves its destination. A party that has
    left its ship keeps its ride until it's back aboard.
 9. Only a coordinator changes places, vans, drivers and ships.
+10. A change to a ship never ends a ride at once.
 
 ## Other rules
 Planning
@@ -62,6 +61,9 @@ When plans stop working
 - A party that's riding out is still taken to its destination, and is fetched from there.
 - A party that loses its ride is tried again at each replan, ahead of new requests, until its
   deadline. The ride then expires. The ride of a party ashore never expires.
+- If a change to a ship puts a waiting ride's deadline in the past, the ride stays `unscheduled` for
+  an hour from the minute of that change, or until its `back_by` if that's sooner. A change that
+  puts the deadline in the future ends that hold, and one that leaves it in the past doesn't renew it.
 - Nobody is sent a message. Crews and drivers have to look, and the coordinator has each `contact`.
 
 Drivers

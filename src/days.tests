@@ -81,22 +81,23 @@ fn set_driver(edit state: State, edit rng: Rng, name: Str, day: Day) {
   state.drivers.put(name, Driver { name, passes })
 }
 
-fn set_ship(edit state: State, edit rng: Rng, id: Str, departs_at: Moment) {
+fn set_ship(edit state: State, edit rng: Rng, id: Str, departs_at: Moment, now: Moment) {
   berth = if state.ships.get(id) is some(ship) and rng.below(6) > 0 {
     ship.berth
   } else {
     1 + rng.below(3)
   }
 
-  state.ships.put(id, Ship { name: id, berth, departs_at, boarding_minutes: 30 })
+  ship = Ship { name: id, berth, departs_at, boarding_minutes: 30 }
+  if state.ships.has(id) { state.change_ship(id, ship, now) } else { state.ships.put(id, ship) }
 }
 
 // Moves up the departure of a ship whose crew is ashore, to leave just about enough time.
 fn hurry_a_ship(edit state: State, edit rng: Rng, now: Moment) {
   ashore =
     state.rides.all().values().filter(ride => ride.ending is none and ride.progress is :ashore)
-  ship = rng.choice(ashore)?.ship else return
-  set_ship(edit state, edit rng, ship, now + 1m * (60 + rng.below(50)))
+  ship = rng.choice(ashore)?.ship else return state.replan(now)
+  set_ship(edit state, edit rng, ship, now + 1m * (60 + rng.below(50)), now)
 }
 
 fn ask(edit state: State, edit rng: Rng, id: Str, now: Moment, day: Day) {
@@ -163,13 +164,24 @@ fn happen(edit state: State, edit rng: Rng, step: Int, now: Moment, day: Day) {
   ride = rng.choice(state.world(now).parties.keys()) else ""
   match rng.below(200) {
     0..=19 | 51..=70 => return ask(edit state, edit rng, step.zero_pad(4), now, day)
-    20..=25 => set_ship(edit state, edit rng, "s{rng.below(4)}", now + 1m * (40 + rng.below(400)))
-    43..=50 => hurry_a_ship(edit state, edit rng, now)
+    20..=25 => return set_ship(
+      edit state,
+      edit rng,
+      "s{rng.below(4)}",
+      now + 1m * (40 + rng.below(400)),
+      now,
+    )
+    43..=50 => return hurry_a_ship(edit state, edit rng, now)
     26 => set_van(edit state, edit rng, "v{rng.below(2)}", day)
     27 => set_driver(edit state, edit rng, "d{rng.below(4)}", day)
     28 => set_place(edit state, edit rng, 1 + rng.below(5), day.has_detours)
-    71..=80 if day.is_hectic =>
-      set_ship(edit state, edit rng, "s{rng.below(4)}", now + 1m * (rng.below(100) - 20))
+    71..=80 if day.is_hectic => return set_ship(
+      edit state,
+      edit rng,
+      "s{rng.below(4)}",
+      now + 1m * (rng.below(100) - 20),
+      now,
+    )
     29 => return requests.cancel(edit state, ride, now)
     30 => return requests.end_without_van(edit state, ride, now)
     31 => return dispatch.release(edit state, trip, now)
@@ -267,7 +279,7 @@ fn play(
   for i in 0..2 { set_van(edit state, edit rng, "v{i}", day) }
   for i in 0..4 {
     set_driver(edit state, edit rng, "d{i}", day)
-    set_ship(edit state, edit rng, "s{i}", at(13 + rng.below(8)))
+    set_ship(edit state, edit rng, "s{i}", at(13 + rng.below(8)), now)
   }
 
   for step in 0..500 {

@@ -9,6 +9,9 @@ pub type StayMinutes = Int where 1 <= it <= 24 * 60
 // How long after a party has missed its return a van may try again.
 const retry_after = 10m
 
+// A departure that has passed may have been mistyped, so there's this long to correct it.
+const time_to_correct = 1h
+
 pub type Outcome = back_aboard | canceled | no_show | expired
 pub data Ending { outcome: Outcome, at: Moment }
 
@@ -24,7 +27,21 @@ pub data Ride {
   progress: Progress = :on_ship,
   expected_pickup: Moment? = none,  // when the party, once it has left, thinks it will be fetched
   missed_pickup_at: Moment? = none,
+  held_until: Moment? = none,  // if a change to its ship has put its deadline in the past
   ending: Ending? = none,
+}
+
+// Whether its party is still on its ship, and there's no point in waiting for a van any more.
+pub fn Ride.is_due_to_expire(self, ship: Ship, now: Moment) -> Bool {
+  @progress is :on_ship and ship.deadline(@back_by) <= now and (@held_until else now) <= now
+}
+
+// What `held_until` is after a change to its ship. One that leaves the deadline in the past doesn't
+// start the hour again.
+pub fn Ride.hold_after_change(self, was: Ship, ship: Ship, now: Moment) -> Moment? {
+  if ship.deadline(@back_by) > now { return none }
+  if was.deadline(@back_by) <= now { return @held_until }
+  min(now.round_down(1m) + time_to_correct, @back_by)
 }
 
 pub fn Ride.party(self, ship: Ship) -> Party {

@@ -74,8 +74,7 @@ fn change(caller: Staff<Text>, request: Request, id: Str, patch: http.Patch<Ship
     Ship { name, berth, departs_at, boarding_minutes } = error.found(state.ships.get(id))
     current = ShipBody { name, berth: harbor.places[berth].code, departs_at, boarding_minutes }
     ship = patch.applied_to(current).to_ship(harbor)
-    state.ships.put(id, ship)
-    state.replan(tx.now)
+    state.change_ship(id, ship, tx.now)
     at_risk = risk_routes.at_risk(state, tx.now)
     http.json_of(200, ChangedShip { ship: view(harbor, id, ship), at_risk })
   })

@@ -19,9 +19,9 @@ test "only a coordinator lists ships and changes their departures" {
 }
 
 // Four book at 10:00, and 08:00 is then typed for their ship's departure. Returns the ride's id.
-fn mistype(mission: Mission, back_by: Str = "16:00") -> Text {
+fn mistype(mission: Mission) -> Text {
   skip_to("10:00")
-  id = ask(sign_up("ann"), mission.ship, 4, "10:00", back_by).text_at("id")
+  id = ask(sign_up("ann"), mission.ship, 4, "10:00", "16:00").text_at("id")
   changed = set_departure(mission.cora, mission.ship, "08:00")
   expect changed.int_at("at_risk.size") == 1 and changed.text_at("at_risk.0.ride.id") == id
   expect changed.text_at("at_risk.0.ride.status") == "unscheduled"
@@ -61,5 +61,27 @@ test "a ride expires an hour after its ship's departure is mistyped" {
     expect mission.cora.get("/at-risk").text_at("at_risk.0.ride.status") == "unscheduled"
     wait(2m)
     expect mission.cora.get("/rides/{id}").text_at("status") == "expired"
+  })
+}
+
+test "a held ride expires at its own time to be back, if that's within the hour" {
+  with_mission(mission => {
+    id = ask(sign_up("ann"), mission.ship, 4, "09:00", "10:40").text_at("id")
+    skip_to("10:00")
+    _ = set_departure(mission.cora, mission.ship, "08:00")
+    expect status_at(mission, id, "10:38") == "unscheduled"
+    expect status_at(mission, id, "10:40") == "expired"
+  })
+}
+
+test "only a mistake that follows a correction starts the hour again" {
+  with_mission(mission => {
+    id = mistype(mission)
+    skip_to("10:30")
+    is_corrected = each(false, true)
+    if is_corrected { _ = set_departure(mission.cora, mission.ship, "20:00") }
+    _ = set_departure(mission.cora, mission.ship, "09:00")
+    expect status_at(mission, id, "11:00") == if is_corrected { "unscheduled" } else { "expired" }
+    expect status_at(mission, id, "11:30") == "expired"
   })
 }

@@ -125,19 +125,39 @@ pub fn State.forget_ride(edit self, id: Str) {
   @rides.remove(id)
 }
 
+// Replaces a ship, and holds on to the waiting rides whose deadlines this puts in the past.
+pub fn State.change_ship(edit self, id: Str, ship: Ship, now: Moment) {
+  was = @ships.get(id) else panic("the caller has found this ship")
+  for key, ride in @rides.all_by(it => it.open).to_map() {
+    if ride.ship != id or ride.progress is not :on_ship { continue }
+
+    // A correction is too late once the hold is over, even if no replan has noticed yet.
+    if ride.held_until is not none and ride.is_due_to_expire(was, now) {
+      @end_ride(key, :expired, now)
+    } else {
+      held_until = ride.hold_after_change(was, ship, now)
+      if held_until != ride.held_until { @edit_ride(key, each => each.held_until = held_until) }
+    }
+  }
+
+  @ships.put(id, ship)
+  @replan(now)
+}
+
 // Every change to something that the planner reads has to end with this.
 pub fn State.replan(edit self, now: Moment) {
   // The only change to a ride is that it may expire, while its party is on its ship.
   claim every id: Text {
     @rides.row(id) == (old @rides).row(id)
       or ((old @rides).row(id) is some(was)
-        and was.progress is :on_ship
         and was.ending is none
+        and @ships.row(was.ship) is some(ship)
+        and was.is_due_to_expire(ship, now)
         and @rides.row(id) == Ride { ..was, ending: Ending { outcome: :expired, at: now } })
   }
 
-  for ride, party in @world(now).parties {
-    if not party.has_left() and party.deadline <= now { @end_ride(ride, :expired, now) }
+  for id, ride in @rides.all_by(it => it.open).to_map() {
+    if ride.is_due_to_expire(@ship_of(ride), now) { @end_ride(id, :expired, now) }
   }
 
   @set_schedule(planner.replanned(@world(now), @schedule()))

@@ -129,3 +129,11 @@ test "a plan that's waiting to be mended doesn't stop a change that leaves it al
   saved_state.run_rules(before, copy before, edit tx)
   expect tx.broken_rule is none
 }
+
+test "a correction after the hour is too late, even before the next replan" {
+  var state = with_two_rides(:on_ship)
+  tern = state.ships.get("tern") else panic("it was added")
+  state.change_ship("tern", Ship { ..tern, departs_at: at(7) }, at(8))
+  state.change_ship("tern", tern, at(9))
+  expect state.rides.get("a")?.ending?.outcome == :expired
+}
