@@ -1,5 +1,5 @@
 import json
-import server/scenarios { Reply, wait }
+import server/scenarios { Reply, TestClient, wait }
 import ./scenes {
   Mission, add_driver, add_ship, ask, report_stop, set_off, sign_up, skip_to, take_ashore, time,
   with_mission,
@@ -104,5 +104,39 @@ test "a party whose van broke down is listed until it has confirmed its new pick
     confirmation = json.object().put("pickup_at", time("12:25")).finish()
     expect ann.post("/rides/{id}/confirm", confirmation).status() == 200
     expect cora.get("/at-risk").int_at("at_risk.size") == 0
+  })
+}
+
+fn confirm(crew: TestClient, id: Str, clock: Str) -> Reply {
+  crew.post("/rides/{id}/confirm", json.object().put("pickup_at", time(clock)).finish())
+}
+
+test "a party whose return moves up while it's aboard is listed until it confirms" {
+  with_mission(mission => {
+    (ann, confirms_aboard) = (sign_up("ann"), each(false, true))
+    skip_to("10:00")
+    booked = ask(ann, mission.ship, 4, "10:00", "16:00")
+    id = booked.text_at("id")
+    expect booked.text_at("return.pickup_at") == time("15:25")
+
+    moved = move_departure(mission, "14:00")
+    expect moved.int_at("at_risk.size") == 1
+    expect moved.json_at("at_risk.0.reasons") == `["pickup_moved_up"]`
+    expect moved.text_at("at_risk.0.ride.return.pickup_at") == time("12:25")
+    wrong = confirm(ann, id, "15:25")
+    expect wrong.status() == 409 and wrong.text_at("error") == "wrong_time"
+    if confirms_aboard {
+      expect confirm(ann, id, "12:25").status() == 200
+      expect mission.cora.get("/at-risk").int_at("at_risk.size") == 0
+    }
+
+    set_off(mission.dan, 1)
+    expect report_stop(mission.dan, 1, id, "leave_ship").status() == 200
+    if not confirms_aboard {
+      expect reasons(mission) == `["pickup_moved_up","no_driver"]`
+      expect confirm(ann, id, "12:25").status() == 200
+    }
+
+    expect reasons(mission) == `["no_driver"]`
   })
 }
