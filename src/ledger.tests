@@ -3,6 +3,7 @@
 // saves or shows the wrong thing.
 import json { Json }
 import random { Rng }
+import time
 import server/scenarios { Reply, TestClient, checkpoint, kill, move_clock, start }
 import ./scenes { add_driver, add_ship, report_stop, sign_up, van, with_mission }
 
@@ -19,9 +20,24 @@ data ShownTrip is Json {
 }
 
 data ShownTrips is Json { trips: List<ShownTrip> }
+data ShownRide is Json { id: Text }
+data ShownRisk is Json { reasons: List<Text>, ride: ShownRide }
+data ShownRisks is Json { at_risk: List<ShownRisk> }
+
+fn return_pickup(trips: [ShownTrip], id: Str) -> Moment? {
+  stops = trips.flat_map(trip => trip.stops)
+  stops.first_where(stop => stop.ride == id and stop.kind == "leave_shore")?.at
+}
 
 type Whereabouts = on_ship | in_van(Int) | ashore | back_aboard
-data Entry { ship: Text, people: Int, back_by: Moment, whereabouts: Whereabouts = :on_ship }
+
+data Entry {
+  ship: Text,
+  people: Int,
+  back_by: Moment,
+  told: Moment,  // when the party believes that it will be fetched
+  whereabouts: Whereabouts = :on_ship,
+}
 
 type Ledger {
   cora: TestClient,
@@ -53,15 +69,29 @@ fn Ledger.ride(self, id: Str) -> Entry { @rides.get(id) else panic("nobody asked
 
 fn Ledger.ask(edit self, edit rng: Rng, crew: TestClient) {
   ship = rng.choice(@departures.keys()) else panic("there are ships")
-  entry = Entry { ship, people: 1 + rng.below(5), back_by: now() + 1m * (80 + rng.below(120)) }
+  (people, back_by) = (1 + rng.below(5), now() + 1m * (80 + rng.below(120)))
   body = json.object()
     .put("ship", ship)
     .put("contact", "A crew")
-    .put("people", entry.people)
+    .put("people", people)
     .put("destination", "mall")
-    .put("back_by", "{entry.back_by}")
+    .put("back_by", "{back_by}")
   reply = crew.post("/rides", body.finish())
-  if is_done(reply) { @rides[reply.text_at("id")] = entry }
+  if not is_done(reply) { return }
+  told = time.parse(reply.text_at("return.pickup_at")) else panic("that isn't a time")
+  @rides[reply.text_at("id")] = Entry { ship, people, back_by, told }
+}
+
+// Any party that has a return to wait for can confirm its time, wherever it is.
+fn Ledger.confirm(edit self, edit rng: Rng, crew: TestClient) {
+  id = rng.choice(@rides.keys()) else return
+  told = return_pickup(@trips(), id) else return
+  reply = crew.post("/rides/{id}/confirm", json.object().put("pickup_at", "{told}").finish())
+  if is_done(reply) {
+    @rides[id] = Entry { ..@ride(id), told }
+  } else {
+    expect return_pickup(@trips(), id) != told
+  }
 }
 
 fn Ledger.move_departure(edit self, ship: Str, departs_at: Moment) {
@@ -152,6 +182,11 @@ fn Ledger.check(self) {
     if ride.whereabouts is :in_van(_) | :ashore {
       expect @is_back_in_time(trips, id) or at_risk.contains(id)
     }
+
+    if return_pickup(trips, id) is some(pickup) and pickup < ride.told {
+      expect json.decode<ShownRisks>(at_risk.body).at_risk
+        .any(each => { each.ride.id == id and each.reasons.has("pickup_moved_up") })
+    }
   }
 }
 
@@ -168,7 +203,7 @@ fn play(mission: scenes.Mission, seed: u64) -> Int {
   }
 
   for _ in 0..150 {
-    match rng.below(40) {
+    match rng.below(42) {
       0..=5 => ledger.ask(edit rng, crew)
       6..=7 => {
         ship = ledger.departures.keys()[rng.below(2)]
@@ -183,6 +218,7 @@ fn play(mission: scenes.Mission, seed: u64) -> Int {
         kill()
         start([])
       }
+      11..=12 => ledger.confirm(edit rng, crew)
       else => ledger.drive(edit rng)
     }
 

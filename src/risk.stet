@@ -3,7 +3,7 @@ import ./pooling { margin, max_delay }
 import ./rescue
 import ./ride { Ride }
 import ./schedule { Schedule }
-import ./world { World }
+import ./world { Progress, World }
 
 // The gravest comes first.
 pub type Reason =
@@ -29,11 +29,12 @@ pub fn assess(world: World, schedule: Schedule, rides: Map<Text, Ride>) -> Map<T
     }
   }
 
-  // So is every party that's still to be fetched, unless it will be there when its van comes.
+  // So is every party that counts on being fetched, unless it will be there when its van comes.
   claim every id, party in world.parties {
-    party.progress is :on_ship | :riding_back
-      or result.has(id)
-      or (rides.get(id) is some(ride) and awaits_its_van(schedule, id, ride))
+    rides.get(id) is some(ride)
+      and (not counts_on_a_van(party.progress, ride)
+        or result.has(id)
+        or awaits_its_van(schedule, id, ride))
   }
 
   troubled = rescue.in_trouble(world, schedule)
@@ -51,6 +52,12 @@ pub fn assess(world: World, schedule: Schedule, rides: Map<Text, Ride>) -> Map<T
   at_risk
 }
 
+// Whether the party has left its ship and is still to be fetched, or is aboard and has been given a
+// time for its return.
+pub spec fn counts_on_a_van(progress: Progress, ride: Ride) -> Bool {
+  progress is :riding_out | :ashore or (progress is :on_ship and ride.expected_pickup is not none)
+}
+
 // Whether the party has been given a time for its return, and no van comes for it before then.
 pub spec fn awaits_its_van(schedule: Schedule, id: Str, ride: Ride) -> Bool {
   ride.expected_pickup is some(expected) and every trip in schedule.trips {
@@ -61,7 +68,7 @@ pub spec fn awaits_its_van(schedule: Schedule, id: Str, ride: Ride) -> Bool {
 }
 
 fn warnings(world: World, schedule: Schedule, id: Str, ride: Ride) -> List<Reason> {
-  claim world.party(id).progress is :on_ship | :riding_back
+  claim not counts_on_a_van(world.party(id).progress, ride)
     or not result.is_empty()
     or awaits_its_van(schedule, id, ride)
 

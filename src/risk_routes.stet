@@ -19,11 +19,11 @@ pub fn at_risk(state: State, now: Moment) -> List<AtRisk> {
     }
   }
 
-  // So is each that's still to be fetched, unless it will be there when its van comes.
+  // So is each that counts on being fetched, unless it will be there when its van comes.
   claim every id: Text {
     if state.rides.row(id) is some(ride)
         and ride.ending is none
-        and ride.progress is :riding_out | :ashore {
+        and risk.counts_on_a_van(ride.progress, ride) {
       risk.awaits_its_van(state.schedule(), id, ride) or any each in result { each.ride.id == id }
     }
   }
@@ -40,7 +40,7 @@ pub fn at_risk(state: State, now: Moment) -> List<AtRisk> {
   prove every id: Text {
     if state.rides.row(id) is some(ride)
         and ride.ending is none
-        and ride.progress is :riding_out | :ashore {
+        and risk.counts_on_a_van(ride.progress, ride) {
       risk.awaits_its_van(state.schedule(), id, ride) or assessed.has(id)
     }
   }
