@@ -16,9 +16,6 @@
 - **Should a van turn round?** Here it doesn't. A party that's riding out is taken on to its
   destination even if only turning back would have it aboard in time, and a van that's heading home
   goes to the center before it fetches anyone. The party is listed as late.
-- **Does a crew know its return time as it leaves its ship?** Here it's taken to. So if its return
-  moved up while it was still aboard, the coordinator isn't shown that. The alternative is to list
-  it until it confirms.
 
 ## Rules that must always hold
 1. Nobody is scheduled to leave their ship without a planned return that meets their deadline.
@@ -33,6 +30,7 @@
    left its ship keeps its ride until it's back aboard.
 9. Only a coordinator changes places, vans, drivers and ships.
 10. A change to a ship never ends a ride at once.
+11. If a party's return is earlier than it was last told, the coordinator is shown it.
 
 ## Other rules
 Planning

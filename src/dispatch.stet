@@ -170,7 +170,12 @@ fn may_go_before(stop: Stop, other: Stop) -> Bool {
 fn record_stop(edit state: State, stop: Stop, now: Moment) {
   planned_return = state.schedule().time_of(stop.ride, :leave_shore)
   state.edit_ride(stop.ride, ride => match stop.kind {
-    :leave_ship => (ride.progress, ride.expected_pickup) = (:riding_out, planned_return)
+    :leave_ship => {
+      // It may have seen a later time as it left, but only a confirmation shows that it knows of an
+      // earlier one.
+      ride.expected_pickup = [ride.expected_pickup, planned_return].filter_map(time => time).max()
+      ride.progress = :riding_out
+    }
     :reach_shore => ride.progress = :ashore
     :leave_shore => ride.progress = :riding_back
     :reach_ship => ride.ending = Ending { outcome: :back_aboard, at: now }

@@ -195,7 +195,9 @@ fn play(mission: scenes.Mission, seed: u64) -> Int {
   drivers: Map<Text, TestClient> =
     Map.of_pairs([("dan", mission.dan), ("eve", add_driver(mission.cora, "eve", "north"))])
   var ledger = Ledger { cora: mission.cora, drivers, has_pass: Set.of(drivers.keys()) }
-  var rng = random.new(seed)
+
+  // Confirmations change no plan, so they're drawn apart from the day's events.
+  var rng = random.new(seed), whims = random.new(~seed)
   crew = sign_up("ann")
   for code in ["blue", "red"] { ledger.set_van(code, 6) }
   for ship in [mission.ship, add_ship(mission.cora, "Gull")] {
@@ -203,7 +205,7 @@ fn play(mission: scenes.Mission, seed: u64) -> Int {
   }
 
   for _ in 0..150 {
-    match rng.below(42) {
+    match rng.below(40) {
       0..=5 => ledger.ask(edit rng, crew)
       6..=7 => {
         ship = ledger.departures.keys()[rng.below(2)]
@@ -218,11 +220,11 @@ fn play(mission: scenes.Mission, seed: u64) -> Int {
         kill()
         start([])
       }
-      11..=12 => ledger.confirm(edit rng, crew)
       else => ledger.drive(edit rng)
     }
 
     ledger.check()
+    if whims.below(10) == 0 { ledger.confirm(edit whims, crew) }
   }
 
   ledger.rides.count((_, ride) => ride.whereabouts is :back_aboard)

@@ -20,6 +20,7 @@ pub fn request(edit state: State, id: Str, take ride: Ride, now: Moment) {
   world = state.world(now)
   if booking.with_round_trip(world, state.schedule(), id) is some(booked)
       and precedence.holds(world, booked.trips) {
+    state.edit_ride(id, each => each.expected_pickup = booked.time_of(id, :leave_shore))
     return state.set_schedule(booked)
   }
 
@@ -48,13 +49,14 @@ pub fn end_without_van(edit state: State, id: Str, now: Moment) {
   state.replan(now)
 }
 
-// Records that a party ashore has been told to expect its van at this time.
+// Records that a party has been told to expect its return at this time.
 pub fn confirm_pickup(edit state: State, id: Str, pickup_at: Moment) {
-  if open_ride(state, id).progress is not :riding_out | :ashore {
+  (progress, planned) = (open_ride(state, id).progress, state.schedule().time_of(id, :leave_shore))
+  if progress is :riding_back or (progress is :on_ship and planned is none) {
     fail error.conflict("This party isn't waiting to be fetched.", code: "not_ashore")
   }
 
-  if state.schedule().time_of(id, :leave_shore) != pickup_at {
+  if planned != pickup_at {
     fail error.conflict("That isn't the planned time. Look at the ride again.", code: "wrong_time")
   }
 

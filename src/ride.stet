@@ -25,7 +25,7 @@ pub data Ride {
   back_by: Moment,
   min_stay_minutes: StayMinutes,
   progress: Progress = :on_ship,
-  expected_pickup: Moment? = none,  // when the party, once it has left, thinks it will be fetched
+  expected_pickup: Moment? = none,  // when the party thinks that it will be fetched
   missed_pickup_at: Moment? = none,
   held_until: Moment? = none,  // if a change to its ship has put its deadline in the past
   ending: Ending? = none,

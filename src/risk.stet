@@ -76,16 +76,14 @@ fn warnings(world: World, schedule: Schedule, id: Str, ride: Ride) -> List<Reaso
   trips = schedule.trips.filter(trip => trip.stops.any(stop => stop.ride == id))
   stops = trips.flat_map(trip => trip.stops.filter(stop => stop.ride == id))
   arrival = stops.first_where(stop => stop.kind is :reach_ship)?.at
-  is_to_be_fetched = party.progress is :riding_out | :ashore
-  is_untold = is_to_be_fetched and ride.expected_pickup is none
+  is_untold = party.progress is :riding_out | :ashore and ride.expected_pickup is none
 
   Reason.all.filter(reason => match reason {
     :no_return | :late_return => false  // `assess` adds these.
     :missed_pickup => is_untold and ride.missed_pickup_at is not none
     :van_broke_down => is_untold and ride.missed_pickup_at is none
     :no_gate_pass => trips.any(trip => not world.has_driver_for(trip))
-    :pickup_moved_up => is_to_be_fetched
-      and ride.expected_pickup is some(expected)
+    :pickup_moved_up => ride.expected_pickup is some(expected)
       and stops.any(stop => stop.kind is :leave_shore and stop.at < expected)
     :no_driver => party.has_left() and trips.any(trip => trip.driver is none)
     :running_late => stops.any(stop => stop.at > stop.promised + max_delay)

@@ -140,3 +140,22 @@ test "a party whose return moves up while it's aboard is listed until it confirm
     expect reasons(mission) == `["no_driver"]`
   })
 }
+
+test "a return that was put back before its party left is listed if it moves up again" {
+  with_mission(mission => {
+    _ = move_departure(mission, "14:00")
+    ann = sign_up("ann")
+    id = ask(ann, mission.ship, 4, "10:00", "16:00").text_at("id")
+    _ = mission.cora.put("/vans/blue", `{"seats":8,"shifts":[]}`)
+    expect confirm(ann, id, "12:25").text_at("error") == "not_ashore"
+
+    _ = move_departure(mission, "20:00")
+    _ = mission.cora.put("/vans/blue", scenes.van(8))
+    ride = ann.get("/rides/{id}")
+    expect ride.text_at("return.pickup_at") == time("15:25")
+    skip_to("09:45")
+    set_off(mission.dan, ride.int_at("outward.trip"))
+    _ = report_stop(mission.dan, ride.int_at("outward.trip"), id, "leave_ship")
+    expect move_departure(mission, "14:00").text_at("at_risk.0.reasons.0") == "pickup_moved_up"
+  })
+}
