@@ -159,3 +159,66 @@ test "a return that was put back before its party left is listed if it moves up 
     expect move_departure(mission, "14:00").text_at("at_risk.0.reasons.0") == "pickup_moved_up"
   })
 }
+
+// Six from the Tern, at the quay, and six from the Gull, at the pier, are at the mall at 10:00. The
+// van is at the center.
+data TwoCrews { gull: Text, of_tern: Text, of_gull: Text }
+
+fn two_crews_ashore(mission: Mission) -> TwoCrews {
+  (ann, cora, dan) = (sign_up("ann"), mission.cora, mission.dan)
+  pier = `{"name":"Pier","gate":"south","minutes_to":{"center":20,"mall":25,"quay":10}}`
+  _ = cora.put("/places/pier", pier)
+  scenes.set_passes(cora, "dan", ["north", "south"])
+  gull = add_ship(cora, "Gull", berth: "pier")
+  ids = [mission.ship, gull].map(ship => {
+    ride = ask(ann, ship, 6, "09:00", "16:00")
+    (id, trip) = (ride.text_at("id"), ride.int_at("outward.trip"))
+    set_off(dan, trip)
+    for kind in ["leave_ship", "reach_shore"] {
+      expect report_stop(dan, trip, id, kind).status() == 200
+    }
+
+    id
+  })
+
+  skip_to("10:00")
+  wait(1s)
+  TwoCrews { gull, of_tern: ids[0], of_gull: ids[1] }
+}
+
+fn expect_return(mission: Mission, id: Str, pickup_at: Str, arrives_at: Str) {
+  ride = mission.cora.get("/rides/{id}")
+  expect ride.text_at("return.pickup_at") == time(pickup_at)
+  expect ride.text_at("return.arrives_at") == time(arrives_at)
+}
+
+fn late_rides(listing: Reply) -> List<Text> {
+  List
+    .filled_by(listing.int_at("at_risk.size"), i => i)
+    .filter(i => listing.text_at("at_risk.{i}.reasons.0") == "late_return")
+    .map(i => listing.text_at("at_risk.{i}.ride.id"))
+}
+
+test "a party that will be late anyway waits for one that can be in time" {
+  with_mission(mission => {
+    crews = two_crews_ashore(mission)
+    (departs_at, boarding) = each(("09:55", 60), ("13:20", 180))
+    change = json.object().put("departs_at", time(departs_at)).put("boarding_minutes", boarding)
+    _ = mission.cora.patch("/ships/{mission.ship}", change.finish())
+    moved = scenes.set_departure(mission.cora, crews.gull, "11:50")
+    expect_return(mission, crews.of_gull, "10:20", "10:45")
+    expect_return(mission, crews.of_tern, "11:10", "11:30")
+    expect late_rides(moved) == [crews.of_tern]
+  })
+}
+
+test "a party that will be late anyway doesn't wait if it would then miss its ship" {
+  with_mission(mission => {
+    crews = two_crews_ashore(mission)
+    _ = move_departure(mission, "11:20")
+    moved = scenes.set_departure(mission.cora, crews.gull, "11:50")
+    expect_return(mission, crews.of_tern, "10:20", "10:40")
+    expect_return(mission, crews.of_gull, "11:00", "11:25")
+    expect late_rides(moved) == [crews.of_tern, crews.of_gull]
+  })
+}
