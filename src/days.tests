@@ -225,6 +225,18 @@ fn could_be_fetched(world: World, fixed: [Trip], party: Party) -> Bool {
   false
 }
 
+// Takes off the returns of the waiting parties whose ships have sailed, which lose nothing if they
+// wait for this one.
+fn without_lost_causes(world: World, trips: [Trip], ride: Str) -> List<Trip> {
+  trips.map(trip => Trip {
+    ..trip,
+    stops: trip.stops.filter(stop => {
+      party = world.party(stop.ride)
+      stop.ride == ride or party.progress is not :ashore or world.now < party.sails_at
+    }),
+  })
+}
+
 fn check_parties_ashore(state: State, now: Moment, has_detours: Bool) {
   (world, trips) = (state.world(now), state.schedule().trips)
   for id, party in world.parties {
@@ -232,7 +244,10 @@ fn check_parties_ashore(state: State, now: Moment, has_detours: Bool) {
       trips.any(trip => trip.stop_of(id, :reach_ship) is some(stop) and stop.at <= party.deadline)
     if is_in_time { continue }
     expect risk_routes.at_risk(state, now).any(each => each.ride.id == id)
-    if party.has_left() { expect rescue_model.timely_plan(world, trips, id) is none }
+    if party.has_left() {
+      expect rescue_model.timely_plan(world, trips, id) is none
+      expect rescue_model.timely_plan(world, without_lost_causes(world, trips, id), id) is none
+    }
 
     // A simpler model tries a lone trip at every minute. Where there are detours, it can't tell if
     // dropping a stop would make another party late, so there it only asks that a party with no

@@ -58,6 +58,7 @@ pub fn Ride.party(self, ship: Ship) -> Party {
     },
     stay: 1m * @min_stay_minutes,
     deadline: ship.deadline(@back_by),
+    sails_at: ship.departs_at,
     progress: @progress,
   }
 }
@@ -66,6 +67,7 @@ pub fn Ride.party(self, ship: Ship) -> Party {
 pub spec fn Ride.is_planned_as(self, party: Party, ship: Ship) -> Bool {
   boarding_closes = ship.departs_at - 1m * ship.boarding_minutes
   party.deadline == min(@back_by, boarding_closes)
+    and party.sails_at == ship.departs_at
     and party.people == @people
     and party.berth == ship.berth
     and party.destination == @destination

@@ -66,7 +66,8 @@ pub fn give_center_a_gate(edit world: World, gate: Text) {
   })
 }
 
-// A party at the north quay that wants at least half an hour at the mall.
+// A party at the north quay that wants at least half an hour at the mall. Its ship sails an hour
+// after its deadline.
 pub fn party(people: People, ready_at: Moment, deadline: Moment) -> Party {
   Party {
     people,
@@ -75,6 +76,7 @@ pub fn party(people: People, ready_at: Moment, deadline: Moment) -> Party {
     ready_at,
     stay: 30m,
     deadline,
+    sails_at: deadline + 1h,
     progress: :on_ship,
   }
 }

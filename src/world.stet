@@ -18,6 +18,7 @@ pub data Party {
   ready_at: Moment,  // for its next pickup
   stay: Duration,    // the least time at the destination that's worth going for
   deadline: Moment,
+  sails_at: Moment,
   progress: Progress,
 }
 

@@ -1,0 +1,118 @@
+// Compares the planner with a plain model of one van, which tries the parties in every order.
+import ./harbor { PlaceId, center }
+import ./planner
+import ./sample { at, is_sound, north_quay, party, port, south_quay }
+import ./schedule { Schedule }
+import ./world { Party, World }
+
+// Minutes from 08:00, which is the time now.
+type Due = Int where -10 <= it <= 170
+type Boarding = Int where 0 <= it <= 120
+data Crew { is_north: Bool, due: Due, boarding: Boarding }
+
+// It fills the van, so no two share a ride.
+fn Crew.party(self) -> Party {
+  Party {
+    ..party(8, at(8), at(8, @due)),
+    berth: if @is_north { north_quay } else { south_quay },
+    sails_at: at(8, @due + @boarding),
+    progress: :ashore,
+  }
+}
+
+// The worst comes first.
+type Fate = misses_ship | late | in_time
+
+fn fate(rider: Party, arrives_at: Moment) -> Fate {
+  if arrives_at <= rider.deadline { return :in_time }
+  if arrives_at < rider.sails_at { :late } else { :misses_ship }
+}
+
+// When each party reaches its ship, if a van sets off at 08:10 and fetches them in this order.
+fn arrivals_in_order(world: World, order: [Text]) -> Map<Text, Moment> {
+  var arrivals = Map<Text, Moment>(), place: PlaceId = center, time = at(8, 10)
+  for ride in order {
+    Party { destination, berth, .. } = world.party(ride)
+    time += world.harbor.travel(place, destination) + world.harbor.travel(destination, berth)
+    (place, arrivals[ride]) = (berth, time)
+  }
+
+  arrivals
+}
+
+fn orders(rides: [Text]) -> List<List<Text>> {
+  if rides.is_empty() { return [[]] }
+  rides.flat_map(first => orders(rides.filter(ride => ride != first)).map(rest => [first] + rest))
+}
+
+fn arrivals_in(world: World, schedule: Schedule) -> Map<Text, Moment> {
+  expect is_sound(world, schedule.trips)
+  Map.of(world.parties.keys(), ride => {
+    (ride, schedule.time_of(ride, :reach_ship) else panic("the van can fetch them all"))
+  })
+}
+
+fn fates(world: World, arrivals: Map<Text, Moment>) -> List<Fate> {
+  world.parties.map((ride, rider) => fate(rider, arrivals.get(ride) else panic("it has a return")))
+}
+
+// The parties have returns for the evening, until their ships are changed, together or one by one.
+fn after_changes(parties: [Party], is_one_by_one: Bool) -> (World, Schedule) {
+  var world = port()
+  for i, rider in parties {
+    world.parties["{i}"] = Party { ..rider, deadline: at(20), sails_at: at(21) }
+  }
+
+  var schedule = planner.replanned(world, Schedule {})
+  for i, rider in parties {
+    world.parties["{i}"] = rider
+    if is_one_by_one { schedule = planner.replanned(world, schedule) }
+  }
+
+  (world, planner.replanned(world, schedule))
+}
+
+test "no other order would save a party from being late or missing its ship, at no such cost" (
+  crews: [Crew; 3],
+  is_one_by_one: Bool,
+) {
+  (world, schedule) = after_changes(crews.map(crew => crew.party()), is_one_by_one)
+  planned = fates(world, arrivals_in(world, schedule))
+  for order in orders(world.parties.keys()) {
+    other = fates(world, arrivals_in_order(world, order))
+    costs_nobody = List.filled_by(3, i => Int(other[i]) >= Int(planned[i])).all(is_so => is_so)
+    expect other == planned or not costs_nobody
+  }
+}
+
+// The second party is fetched from the center, so that it can be the quicker one to bring back.
+test "of two parties, the soonest deadline goes first, unless one is late anyway" (
+  one: Crew,
+  other: Crew,
+) {
+  if one.due == other.due { return }
+  (world, schedule) =
+    after_changes([one.party(), Party { ..other.party(), destination: center }], false)
+  (sooner, later): (Text, Text) = if one.due < other.due { ("0", "1") } else { ("1", "0") }
+  by_deadline = arrivals_in_order(world, [sooner, later])
+  swapped = arrivals_in_order(world, [later, sooner])
+  fate_in = [by_deadline, swapped].map(arrivals => {
+    Map.of([sooner, later], ride => (ride, fate(world.party(ride), arrivals.get(ride) else at(0))))
+  })
+
+  (sooner_first, later_second) = (fate_in[0].get(sooner), fate_in[0].get(later))
+  (later_first, sooner_second) = (fate_in[1].get(later), fate_in[1].get(sooner))
+  sooner_needs_it = sooner_first != :misses_ship and sooner_second == :misses_ship
+  is_swapped = not sooner_needs_it
+    and later_first != later_second
+    and (sooner_first != :in_time
+      or sooner_second == :in_time
+      or (later_first, later_second) == (:late, :misses_ship))
+
+  (planned, expected) =
+    (arrivals_in(world, schedule), if is_swapped { swapped } else { by_deadline })
+  expect fates(world, planned) == fates(world, expected)
+
+  // One that waits is then fetched as soon as it can be.
+  if is_swapped and sooner_second != :in_time { expect planned.get(sooner) == swapped.get(sooner) }
+}
