@@ -10,9 +10,10 @@
   didn't claim.
 - **How long before sailing must a crew be aboard?** The spec doesn't say. It's an hour, unless the
   coordinator sets another time for that ship.
-- **Who goes first when one van can't have every party back in time?** Here it's the soonest
-  deadline. So a party that will be late anyway, even one whose ship has sailed, can have the van
-  ahead of one that could still be in time. The alternative is to save first those who can be.
+- **Who goes first if either of two parties would miss its ship by waiting?** Here it's the soonest
+  deadline, even if the other is the one that's late anyway.
+- **Does a party that's late anyway wait if no van could fetch it afterwards?** Here it does, unless
+  that loses it a ship that it could have caught. It's then listed with `no_return`.
 - **Should a van turn round?** Here it doesn't. A party that's riding out is taken on to its
   destination even if only turning back would have it aboard in time, and a van that's heading home
   goes to the center before it fetches anyone. The party is listed as late.
@@ -31,6 +32,7 @@
 9. Only a coordinator changes places, vans, drivers and ships.
 10. A change to a ship never ends a ride at once.
 11. If a party's return is earlier than it was last told, the coordinator is shown it.
+12. No party ashore that's in time is made late to save another.
 
 ## Other rules
 Planning
@@ -52,8 +54,10 @@ Planning
 
 When plans stop working
 - Parties ashore are served by soonest deadline. They lose their minimum stay, their van may run
-  past its shift, and one that can't be on time is fetched as soon as it can be. None that's on time
-  is made late to rescue another.
+  past its shift, and one that's in time may be fetched sooner or later to make room.
+- A party that will be late anyway waits, ashore or in the van, for those who can still be in time,
+  and is then fetched as soon as it can be. It doesn't wait if that would lose it a ship that it
+  could reach before it sails, and for that it also goes ahead of others who are late anyway.
 - A van takes the direct road between its stops, even where the table has a quicker detour. So a
   party on its ship needn't give way if a trip would be slower without its stop.
 - A party that's riding out is still taken to its destination, and is fetched from there.

@@ -6,6 +6,7 @@ import ./booking
 import ./repair
 import ./rescue { helps, in_trouble, spares_others }
 import ./schedule { Pickups, Schedule }
+import ./triage
 import ./world { World }
 
 // One party's new return can make room for another's, so this goes on until nobody is helped.
@@ -63,7 +64,7 @@ fn with_timely_return(world: World, bare: Schedule, ride: Str, kept_trip: Int?) 
 
   // Letting a passenger out sooner can use up the time that its return needs, so that comes second.
   var sooner = copy schedule
-  rescue.let_out_sooner(world, edit sooner, ride)
+  triage.let_out_sooner(world, edit sooner, ride)
   if sooner == schedule { return if_in_time(world, schedule, ride) }
   if_in_time(world, schedule, ride) else if_in_time(world, sooner, ride)
 }

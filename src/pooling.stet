@@ -73,7 +73,7 @@ pub fn call_for(world: World, plans: Itineraries, stop: Stop, purpose: Purpose) 
         stay = if purpose is :hurried_back { party.shortest_stay() } else { party.stay }
         min(leaves - stay, stop.promised + max_delay)
       }
-      none => stop.at
+      none => if world.party(stop.ride).can_wait { world.now + forever } else { stop.at }
     }
     :reach_ship => {
       deadline = world.party(stop.ride).deadline

@@ -1,30 +1,33 @@
 // Finds better returns for the parties that are ashore and wouldn't be back in time.
-import ./booking
-import ./pooling
 import ./repair
-import ./schedule { Pickups, Schedule }
-import ./trip { Stop, StopKind, Trip }
+import ./schedule { Pickups, Schedule, notice }
+import ./triage { Queue }
+import ./trip { StopKind, Trip }
 import ./world { World }
 
 // How badly a schedule serves the parties that are ashore. Less is better, field by field.
 pub data Shortfall is Ordered {
+  // How long ago the deadline was of each that would miss its ship. The soonest comes first, so it
+  // counts for more than all the rest.
+  missing_ship: List<Duration> = [],
+  late: Size = 0,  // This counts those with no return too.
   without_return: Size = 0,
-  late: Size = 0,
   total_delay: Duration = 0s,
 }
 
 pub fn shortfall(world: World, schedule: Schedule) -> Shortfall {
   claim result >= Shortfall {}
-  claim result.without_return + result.late == in_trouble(world, schedule).size
+  claim result.late == in_trouble(world, schedule).size
 
   plans = schedule.itineraries()
   var total = Shortfall {}
   for ride in in_trouble(world, schedule) {
-    if plans.at(ride, :reach_ship) is some(back) {
-      total.late += 1
-      total.total_delay += max(back - world.party(ride).deadline, 0s)
-    } else {
-      total.without_return += 1
+    (party, arrival) = (world.party(ride), plans.at(ride, :reach_ship))
+    if not party.catches_ship(arrival) { total.missing_ship.push(world.now - party.deadline) }
+    total.late += 1
+    match arrival {
+      some(back) => total.total_delay += max(back - party.deadline, 0s)
+      none => total.without_return += 1
     }
   }
 
@@ -74,7 +77,10 @@ pub fn rescued(world: World, schedule: Schedule) -> Schedule {
   var best = copy schedule
   for effort in Effort.all {
     if in_trouble(world, best).is_empty() { break }
-    attempt = replanned(world, schedule, troubled, effort)
+    (queue, bare) = queued(world, schedule, troubled, effort)
+    plain = triage.by_deadline(world, bare, queue)
+    if helps(world, plain, troubled, best) { best = plain }
+    attempt = triage.by_need(world, with_trips_about_to_leave(world, schedule, bare), queue, plain)
     if helps(world, attempt, troubled, best) { best = attempt }
   }
 
@@ -85,7 +91,8 @@ pub fn rescued(world: World, schedule: Schedule) -> Schedule {
     party = world.party(ride)
     is_too_late = world.now + world.harbor.travel(party.destination, party.berth) > party.deadline
     if is_too_late and plans.at(ride, :reach_ship) is not none { continue }
-    attempt = replanned(world, best, [ride], :keeping_time_ashore)
+    (queue, bare) = queued(world, best, [ride], :keeping_time_ashore)
+    attempt = triage.by_deadline(world, bare, queue)
     if helps(world, attempt, in_trouble(world, best), best) { best = attempt }
   }
 
@@ -103,63 +110,44 @@ type Effort =
   | at_once              // Each is fetched as soon as it can be, which leaves room for the next.
   | moving_others        // They also go ahead of parties ashore that have time to spare.
 
-fn replanned(world: World, schedule: Schedule, troubled: [Text], effort: Effort) -> Schedule {
-  plans = schedule.itineraries()
-  var rides = copy troubled
+// The parties to serve, and the schedule without their returns.
+fn queued(world: World, schedule: Schedule, troubled: [Text], effort: Effort) -> (Queue, Schedule) {
+  var others = List<Text>()
   if effort is :moving_others {
+    plans = schedule.itineraries()
     horizon = troubled.map(ride => plans.at(ride, :reach_ship) else world.now + forever).max()
-    others: List<Text> = world.parties.filter_map((ride, party) => {
+    others = world.parties.filter_map((ride, party) => {
       is_in_the_way =
         plans.at(ride, :leave_shore) is some(leaves) and horizon is some(end) and leaves < end
       if party.has_left() and is_in_the_way and not troubled.has(ride) { ride } else { none }
     })
 
-    rides += others.sorted_by(ride => world.party(ride).deadline)
+    others.sort_by(ride => world.party(ride).deadline)
   }
 
-  to_fetch = rides.filter(ride => world.party(ride).progress is not :riding_back)
-  var result =
-    repair.without(world, schedule, Map.of(to_fetch, ride => (ride, StopKind.leave_shore)))
-  for ride in troubled { let_out_sooner(world, edit result, ride) }
-  for ride in to_fetch {
-    is_urgent = effort is not :keeping_time_ashore and troubled.has(ride)
-    if is_urgent or not booking.add_return(world, edit result, ride, :back) {
-      _ = booking.add_return(world, edit result, ride, :hurried_back)
+  to_fetch = (troubled + others).filter(ride => world.party(ride).progress is not :riding_back)
+  bare = repair.without(world, schedule, Map.of(to_fetch, ride => (ride, StopKind.leave_shore)))
+  (Queue { troubled, others, is_hurried: effort is not :keeping_time_ashore }, bare)
+}
+
+// Puts back, empty, each trip that's gone from `bare` but could set off as soon as a new one. It's
+// left out if its van or driver has stops to make first, since they can go on from there.
+fn with_trips_about_to_leave(world: World, schedule: Schedule, take bare: Schedule) -> Schedule {
+  for trip in schedule.trips {
+    if trip.departs_at > world.now + notice { break }
+    is_taken = bare.trips.any(other => {
+      other.number == trip.number
+        or (other.shares_van_or_driver(trip)
+          and other.departs_at <= trip.departs_at
+          and other.phase is not :heading_home)
+    })
+
+    if not is_taken {
+      bare.put(Trip { ..trip, stops: [], ends_at: trip.departs_at })
     }
   }
 
-  // A trip that now runs past its shift can't keep its parties that are on their ships.
-  repair.without(world, result, Pickups())
-}
-
-// If the party is in a van, moves its drop-off as early in that trip as the other stops allow. Any
-// other passengers for the same place get out with it.
-pub fn let_out_sooner(world: World, edit schedule: Schedule, ride: Str) {
-  position = schedule.trips.find_where(trip => {
-    trip.stops.any(stop => stop.ride == ride and is_passenger(world, stop))
-  }) else return
-
-  var trip = copy schedule.trips[position]
-  own = trip.stops.find_where(stop => stop.ride == ride) else panic("the trip has this stop")
-  place = trip.stops[own].place
-  moved = trip.stops.filter(stop => stop.place == place and is_passenger(world, stop))
-  rest = trip.stops.filter(stop => not moved.has(stop))
-
-  slot = schedule.slot_of(world, position, world.van(trip.van).shift_at(trip.departs_at))
-  plans = schedule.itineraries()
-  for at in 0..(trip.stops.find(moved[0]) else panic("the trip has this stop")) + 1 {
-    trip.stops = rest[..at] + moved + rest[at..]
-    calls = trip.stops.map(stop => pooling.call_for(world, plans, stop, :hurried_back))
-    trip.set_times(pooling.time_calls(world, slot, calls, slot.end_by) else continue)
-    if world.can_reach(trip, trip.stops) { schedule.put(trip) }
-    return
-  }
-}
-
-// Whether this stop lets out a party that's in the van now.
-fn is_passenger(world: World, stop: Stop) -> Bool {
-  (world.party(stop.ride).progress, stop.kind) is (:riding_out, :reach_shore)
-    | (:riding_back, :reach_ship)
+  bare
 }
 
 // Takes vans and seats from parties that haven't left their ships, if that helps those ashore.

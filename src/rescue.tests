@@ -1,6 +1,7 @@
 import ./sample { at, book, is_sound, mall, north_quay, party, port, south_quay, times_of }
-import ./trip { Phase, Position, Trip }
+import ./trip { Phase, Position, Stop, Trip }
 import ./world { Party }
+import ./booking
 
 fn ashore(people: Int, deadline: Moment) -> Party {
   Party { ..party(people, at(8), deadline), progress: :ashore, stay: 1m }

@@ -5,7 +5,7 @@ import ./trip { Position, Stop, StopKind, Trip }
 import ./world { World }
 
 // A trip is planned at least this long before it departs, so that a driver can claim it.
-const notice = 10m
+pub const notice = 10m
 
 // The trips are in the order that they depart.
 pub data Schedule { trips: List<Trip> = [], last_number: Int = 0 }

@@ -1,9 +1,10 @@
 // Compares the planner with a plain model of one van, which tries the parties in every order.
 import ./harbor { PlaceId, center }
 import ./planner
-import ./sample { at, is_sound, north_quay, party, port, south_quay }
+import ./sample { at, is_sound, mall, north_quay, party, port, south_quay, times_of, trip_with }
 import ./schedule { Schedule }
-import ./world { Party, World }
+import ./trip { Position, StopKind }
+import ./world { Party, Progress, World }
 
 // Minutes from 08:00, which is the time now.
 type Due = Int where -10 <= it <= 170
@@ -72,17 +73,33 @@ fn after_changes(parties: [Party], is_one_by_one: Bool) -> (World, Schedule) {
   (world, planner.replanned(world, schedule))
 }
 
-test "no other order would save a party from being late or missing its ship, at no such cost" (
-  crews: [Crew; 3],
-  is_one_by_one: Bool,
-) {
+fn expect_no_better_order(crews: [Crew], is_one_by_one: Bool) {
   (world, schedule) = after_changes(crews.map(crew => crew.party()), is_one_by_one)
   planned = fates(world, arrivals_in(world, schedule))
   for order in orders(world.parties.keys()) {
     other = fates(world, arrivals_in_order(world, order))
-    costs_nobody = List.filled_by(3, i => Int(other[i]) >= Int(planned[i])).all(is_so => is_so)
-    expect other == planned or not costs_nobody
+    costs = List.filled_by(crews.size, i => Int(other[i]) < Int(planned[i]))
+    expect other == planned or costs.has(true)
   }
+}
+
+test "no other order would save a party from being late or missing its ship, at no such cost" (
+  crews: [Crew; 3],
+  is_one_by_one: Bool,
+) {
+  expect_no_better_order(crews, is_one_by_one)
+}
+
+test "nor would it if a party can wait for one but not two, or one that's in time has to hurry" {
+  times = each(
+    [(74, 18), (91, 69), (20, 76)],
+    [(56, 0), (45, 36), (0, 0)],
+    [(34, 7), (0, 81), (43, 38)],
+    [(90, 28), (89, 54), (75, 23)],
+  )
+
+  crews = times.map(((due, boarding)) => Crew { is_north: true, due, boarding })
+  expect_no_better_order(crews, each(false, true))
 }
 
 // The second party is fetched from the center, so that it can be the quicker one to bring back.
@@ -115,4 +132,60 @@ test "of two parties, the soonest deadline goes first, unless one is late anyway
 
   // One that waits is then fetched as soon as it can be.
   if is_swapped and sooner_second != :in_time { expect planned.get(sooner) == swapped.get(sooner) }
+}
+
+fn sailed(people: Int, progress: Progress) -> Party {
+  Party { ..party(people, at(8), at(6)), progress }
+}
+
+test "a party whose ship has sailed stays in the van while another is let out in time" {
+  var world = port()
+  (progress, kind): (Progress, StopKind) =
+    each((:riding_back, :reach_ship), (:riding_out, :reach_shore))
+  world.parties["a"] = Party { ..sailed(4, progress), destination: north_quay }
+  world.parties["b"] = Party {
+    ..party(4, at(8), at(8, 20)),
+    berth: south_quay,
+    progress: :riding_back,
+  }
+
+  if progress is :riding_out {
+    world.parties["a"] = Party { ..world.party("a"), berth: mall }
+  }
+
+  var trip = trip_with(world, at(7, 50), [("a", kind, at(8, 20)), ("b", :reach_ship, at(8, 25))])
+  (trip.driver, trip.aboard) = ("dan", 8)
+  trip.phase = :running(Position { place: mall, at: at(8) })
+
+  schedule = planner.replanned(world, Schedule { trips: [trip], last_number: 1 })
+  expect is_sound(world, schedule.trips)
+  expect times_of(schedule, "b") == [at(8, 20)] and schedule.time_of("a", kind) == at(8, 25)
+}
+
+// A new trip couldn't leave until 08:18.
+test "a trip that's about to leave for a party whose ship has sailed first fetches one in time" {
+  var world = port()
+  world.parties["a"] = sailed(8, :ashore)
+  world.parties["b"] = Party { ..party(8, at(8), at(16)), progress: :ashore }
+  var schedule = planner.replanned(world, Schedule {})
+  schedule.trips[0].driver = "dan"
+
+  world.now = at(8, 8)
+  world.parties["b"] = Party { ..party(8, at(8), at(8, 45)), progress: :ashore }
+  schedule = planner.replanned(world, schedule)
+  expect times_of(schedule, "b") == [at(8, 20), at(8, 40)]
+  expect times_of(schedule, "a") == [at(9), at(9, 20)]
+  expect schedule.trips.map(trip => trip.driver) == ["dan"]
+}
+
+test "a party that's in time isn't made late, even so that another can catch its ship" {
+  (world, schedule) = after_changes(
+    [
+      Crew { is_north: true, due: 45, boarding: 60 },
+      Crew { is_north: true, due: 0, boarding: 60 },
+    ].map(crew => crew.party()),
+    true,
+  )
+
+  expect fates(world, arrivals_in(world, schedule)) == [:in_time, :misses_ship]
 }

@@ -20,6 +20,14 @@ pub data Party {
   deadline: Moment,
   sails_at: Moment,
   progress: Progress,
+  can_wait: Bool = false,  // while a rescue serves others first
+}
+
+// The last time at which it's in time, or is aboard before its ship sails.
+pub fn Party.last_chance(self) -> Moment { max(@deadline, @sails_at - 1us) }
+
+pub fn Party.catches_ship(self, arrival: Moment?) -> Bool {
+  arrival is some(time) and time <= @last_chance()
 }
 
 // A party counts as ashore from when it leaves its ship until it's back, even while it's in a van.

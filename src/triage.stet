@@ -1,0 +1,181 @@
+// Decides the order in which a rescue serves its parties. It's by soonest deadline, except that one
+// that will be late anyway waits for those who can be in time, unless it would then miss its ship.
+import ./booking
+import ./pooling
+import ./repair
+import ./schedule { Itineraries, Pickups, Schedule }
+import ./trip { Stop }
+import ./world { Party, World }
+
+// The parties that need returns, each list by soonest deadline. `others` were in time, and have
+// given up theirs to make room.
+pub data Queue { troubled: List<Text>, others: List<Text>, is_hurried: Bool }
+
+// `bare` has no pickup for any party in the queue.
+pub fn by_deadline(world: World, bare: Schedule, queue: Queue) -> Schedule {
+  served(world, bare, queue, [])
+}
+
+// Starts from the plan by deadline, and gives a turn ahead of the queue to each party that's late,
+// or misses its ship, only because it waits. That can hold up another, which then gets a turn too.
+// It ends, since a party has at most two turns, and one only moves up to pass a weaker one.
+pub fn by_need(world: World, bare: Schedule, queue: Queue, take plan: Schedule) -> Schedule {
+  var turns = Turns {}, possible = Map<Text, List<Turn>>()
+  (rides, patient) = (queue.troubled + queue.others, with_passengers_waiting(world, queue))
+  loop {
+    plans = plan.itineraries()
+    var is_settled = true
+    for ride in rides {
+      party = world.party(ride)
+      is_in_time = plans.at(ride, :reach_ship) is some(back) and back <= party.deadline
+      if is_in_time or party.last_chance() < world.now { continue }
+      own = possible.get_or_insert_by(ride, () => {
+        soonest = with_hurried_return(patient, bare, ride).time_of(ride, :reach_ship)
+        turns_for(ride, party, soonest, was_in_time: queue.others.has(ride))
+      })
+
+      for turn in own {
+        if turn.is_met(plans) or not turns.advance(turn, plans) { continue }
+        is_settled = false
+        break
+      }
+    }
+
+    if is_settled { return plan }
+    plan = served(world, bare, queue, turns.in_order)
+  }
+}
+
+// A place ahead of the queue, which the party only takes if that has it aboard `by` this time.
+type Turn { ride: Text, by: Moment, need: Need, deadline: Moment }
+
+// The strongest comes first.
+type Need = was_in_time | late_anyway | can_be_in_time
+
+fn Turn.is_met(self, plans: Itineraries) -> Bool {
+  plans.at(@ride, :reach_ship) is some(back) and back <= @by
+}
+
+fn Turn.is_stronger_than(self, other: Turn) -> Bool {
+  (Int(@need), @deadline) < (Int(other.need), other.deadline)
+}
+
+// The turns that could help a party, in the order to try them. `soonest` is when it would be aboard
+// if it went first. One that's late anyway only gets a turn for the sake of catching its ship.
+fn turns_for(ride: Str, party: Party, soonest: Moment?, was_in_time: Bool) -> List<Turn> {
+  if not party.catches_ship(soonest) { return [] }
+  turn = Turn { ride, by: party.deadline, need: :can_be_in_time, deadline: party.deadline }
+  if was_in_time { return [Turn { ..turn, need: :was_in_time }] }
+  if soonest is some(time) and time <= party.deadline {
+    return [turn, Turn { ..turn, by: party.last_chance() }]
+  }
+
+  [Turn { ..turn, by: party.last_chance(), need: :late_anyway }]
+}
+
+// `strides` has how many weaker turns each ride will pass next.
+type Turns { in_order: List<Turn> = [], strides: Map<Text, Int> = Map() }
+
+// Adds the turn by its time, or if that wasn't enough, moves it ahead of a weaker one that was met.
+// It passes twice as many each time, so that a long line takes few rounds. Returns false if it has
+// none left to pass.
+fn Turns.advance(edit self, turn: Turn, plans: Itineraries) -> Bool {
+  at = @in_order.find(turn) else {
+    last = @in_order.find_last_where(other => other.by <= turn.by)
+    @in_order.insert((last else -1) + 1, turn)
+    return true
+  }
+
+  weaker = @in_order[..at].filter(other => other.is_met(plans) and turn.is_stronger_than(other))
+  stride = min(@strides.get(turn.ride) else 1, weaker.size)
+  passed = weaker.last_items(stride).first() else return false
+  _ = @in_order.remove(at)
+  @in_order.insert(@in_order.find(passed) else panic("it's ahead of this one"), turn)
+  @strides[turn.ride] = 2 * stride
+  true
+}
+
+fn served(world: World, bare: Schedule, queue: Queue, turns: [Turn]) -> Schedule {
+  var schedule = copy bare, done = Set<Text>()
+  if not turns.is_empty() {
+    var patient = with_passengers_waiting(world, queue)
+    for Turn { ride, by, .. } in turns {
+      if done.has(ride) { continue }
+      waiting = replace(edit patient.parties[ride], world.party(ride))
+      attempt = with_hurried_return(patient, schedule, ride)
+      if attempt.time_of(ride, :reach_ship) is some(arrival) and arrival <= by {
+        schedule = attempt
+        done.add(ride)
+      } else {
+        patient.parties[ride] = waiting
+      }
+    }
+  }
+
+  troubled = queue.troubled.filter(ride => not done.has(ride))
+  for ride in troubled { let_out_sooner(world, edit schedule, ride) }
+  for ride in troubled { fetch(world, edit schedule, ride, queue.is_hurried) }
+  for ride in queue.others {
+    if not done.has(ride) { fetch(world, edit schedule, ride, false) }
+  }
+
+  // A trip that now runs past its shift can't keep its parties that are on their ships.
+  repair.without(world, schedule, Pickups())
+}
+
+// A party that's in a van can be kept there for another's turn, until it has had its own.
+fn with_passengers_waiting(world: World, queue: Queue) -> World {
+  var patient = copy world
+  for ride in queue.troubled {
+    party = world.party(ride)
+    if party.progress is :ashore { continue }
+    patient.parties[ride] = Party { ..party, deadline: world.now + forever, can_wait: true }
+  }
+
+  patient
+}
+
+fn with_hurried_return(world: World, before: Schedule, ride: Str) -> Schedule {
+  var schedule = copy before
+  let_out_sooner(world, edit schedule, ride)
+  fetch(world, edit schedule, ride, true)
+  schedule
+}
+
+// Gives the party a return, unless it's already on its way back, or none fits.
+fn fetch(world: World, edit schedule: Schedule, ride: Str, is_hurried: Bool) {
+  if world.party(ride).progress is :riding_back { return }
+  if is_hurried or not booking.add_return(world, edit schedule, ride, :back) {
+    _ = booking.add_return(world, edit schedule, ride, :hurried_back)
+  }
+}
+
+// If the party is in a van, moves its drop-off as early in that trip as the other stops allow. Any
+// other passengers for the same place get out with it.
+pub fn let_out_sooner(world: World, edit schedule: Schedule, ride: Str) {
+  position = schedule.trips.find_where(trip => {
+    trip.stops.any(stop => stop.ride == ride and is_passenger(world, stop))
+  }) else return
+
+  var trip = copy schedule.trips[position]
+  own = trip.stops.find_where(stop => stop.ride == ride) else panic("the trip has this stop")
+  place = trip.stops[own].place
+  moved = trip.stops.filter(stop => stop.place == place and is_passenger(world, stop))
+  rest = trip.stops.filter(stop => not moved.has(stop))
+
+  slot = schedule.slot_of(world, position, world.van(trip.van).shift_at(trip.departs_at))
+  plans = schedule.itineraries()
+  for at in 0..(trip.stops.find(moved[0]) else panic("the trip has this stop")) + 1 {
+    trip.stops = rest[..at] + moved + rest[at..]
+    calls = trip.stops.map(stop => pooling.call_for(world, plans, stop, :hurried_back))
+    trip.set_times(pooling.time_calls(world, slot, calls, slot.end_by) else continue)
+    if world.can_reach(trip, trip.stops) { schedule.put(trip) }
+    return
+  }
+}
+
+// Whether this stop lets out a party that's in the van now.
+fn is_passenger(world: World, stop: Stop) -> Bool {
+  (world.party(stop.ride).progress, stop.kind) is (:riding_out, :reach_shore)
+    | (:riding_back, :reach_ship)
+}
