@@ -1,5 +1,5 @@
 import json
-import server/scenarios { Reply, TestClient, wait }
+import server/scenarios { Reply, TestClient, kill, start, wait }
 import ./scenes {
   Mission, add_driver, add_ship, ask, report_stop, set_off, sign_up, skip_to, take_ashore, time,
   with_mission,
@@ -220,5 +220,53 @@ test "a party that will be late anyway doesn't wait if it would then miss its sh
     expect_return(mission, crews.of_tern, "10:20", "10:40")
     expect_return(mission, crews.of_gull, "11:00", "11:25")
     expect late_rides(moved) == [crews.of_tern, crews.of_gull]
+  })
+}
+
+// Four are picked up at the quay at 10:00, and at 10:05 their ship is given this departure.
+fn change_as_they_ride_out(mission: Mission, departure: Str) -> (Text, Reply) {
+  id = ask(sign_up("ann"), mission.ship, 4, "10:00", "16:00").text_at("id")
+  skip_to("09:45")
+  set_off(mission.dan, 1)
+  skip_to("10:00")
+  expect report_stop(mission.dan, 1, id, "leave_ship").status() == 200
+  skip_to("10:05")
+  (id, move_departure(mission, departure))
+}
+
+fn expect_only_stop(trip: Reply, kind: Str, clock: Str) {
+  expect trip.int_at("stops.size") == 1
+  expect trip.text_at("stops.0.kind") == kind and trip.text_at("stops.0.at") == time(clock)
+}
+
+test "a party that's riding out is turned back if it would be late, and is listed until it's aboard" {
+  with_mission(mission => {
+    (id, moved) = change_as_they_ride_out(mission, "11:30")
+    expect moved.text_at("at_risk.0.ride.return.arrives_at") == time("10:10")
+    expect moved.json_at("at_risk.0.reasons") == `["turned_back"]`
+    expect moved.text_at("at_risk.0.ride.status") == "riding_back"
+    expect mission.cora.get("/trips").int_at("trips.size") == 1
+    expect_only_stop(mission.dan.get("/trips/1"), "reach_ship", "10:10")
+
+    skip_to("10:07")
+    kill()
+    start([])
+    expect move_departure(mission, "20:00").json_at("at_risk.0.reasons") == `["turned_back"]`
+    expect_only_stop(mission.dan.get("/trips/1"), "reach_ship", "10:10")
+
+    expect report_stop(mission.dan, 1, id, "reach_ship").status() == 200
+    expect mission.cora.get("/rides/{id}").text_at("status") == "back_aboard"
+    expect mission.cora.get("/at-risk").int_at("at_risk.size") == 0
+  })
+}
+
+test "a party that's riding out goes on if it will be in time, or if its ship has sailed" {
+  with_mission(mission => {
+    departure = each("11:45", "09:55")
+    (id, moved) = change_as_they_ride_out(mission, departure)
+    expect moved.text_at("at_risk.0.ride.outward.arrives_at") == time("10:20")
+    expect_return(mission, id, "10:21", "10:41")
+    expect late_rides(moved).has(id) == (departure == "09:55")
+    expect not moved.contains("turned_back")
   })
 }
