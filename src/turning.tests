@@ -1,0 +1,100 @@
+// Compares whether a party is turned back with the rule, worked out by hand for one van.
+import ./dispatch
+import ./requests
+import ./ride { Ride }
+import ./sample { at, driver, is_sound, mall, north_quay, port, van }
+import ./ship { Ship }
+import ./state { State }
+
+// A party of two from each of these ships is picked up at the north quay at 10:00. A ride's id is
+// its position. If they go on to the mall, they can all be back at 10:41.
+fn riding_out(ships: [Str]) -> State {
+  var state = State {}
+  for id, place in port().harbor.places { state.places.put(id, place) }
+  state.vans.put("blue", van(8))
+  state.drivers.put("dan", driver(["north", "south"]))
+  for i, ship in ships {
+    state.ships.put(ship, Ship {
+      name: ship,
+      berth: north_quay,
+      departs_at: at(20),
+      boarding_minutes: 60,
+    })
+
+    ride = Ride {
+      requester: "ann",
+      ship,
+      contact: "Ann",
+      people: 2,
+      destination: mall,
+      leave_at: at(10),
+      back_by: at(16),
+      min_stay_minutes: 30,
+    }
+
+    requests.request(edit state, "{i}", ride, at(9))
+  }
+
+  dispatch.claim_trip(edit state, 1, "dan", at(9))
+  dispatch.start(edit state, 1, at(9, 45))
+  for i in 0..ships.size {
+    dispatch.report(edit state, 1, "{i}", :leave_ship, false, at(10))
+  }
+
+  state
+}
+
+fn set_times(edit state: State, id: Str, deadline: Moment, boarding: Int, now: Moment) {
+  ship = state.ships.get(id) else panic("the test added it")
+  state.change_ship(
+    id,
+    Ship { ..ship, departs_at: deadline + 1m * boarding, boarding_minutes: boarding },
+    now,
+  )
+  expect is_sound(state.world(now), state.schedule().trips)
+}
+
+fn arrival(state: State, ride: Str) -> Moment {
+  state.schedule().time_of(ride, :reach_ship) else panic("the van can bring it back")
+}
+
+fn is_turned(state: State, ride: Str) -> Bool {
+  state.schedule().time_of(ride, :reach_shore) is none
+}
+
+// These are minutes from 10:00.
+type Gone = Int where 0 <= it <= 30
+type Due = Int where -10 <= it <= 60
+type Boarding = Int where 1 <= it <= 60
+
+test "a ship's parties are turned back exactly if they'd be late, and that's sooner and in time to sail" (
+  gone: Gone,
+  due: Due,
+  boarding: Boarding,
+  has_shipmates: Bool,
+) {
+  var state = riding_out(if has_shipmates { ["tern", "tern"] } else { ["tern"] })
+  set_times(edit state, "tern", at(10, due), boarding, at(10, gone))
+  (going_on, turning_back) = (max(gone, 20) + 21, 2 * gone)
+  should_turn = going_on > due and turning_back < going_on and turning_back < due + boarding
+  for ride in state.rides.all().keys() {
+    expect is_turned(state, ride) == should_turn
+    if going_on > due {
+      expect arrival(state, ride) == at(10, if should_turn { turning_back } else { going_on })
+    }
+  }
+}
+
+type Early = Int where 0 <= it <= 20
+type Spare = Int where 0 <= it <= 50
+
+test "a party is turned back exactly if another in its van is still in time" (
+  gone: Early,
+  spare: Spare,
+) {
+  var state = riding_out(["tern", "gull"])
+  set_times(edit state, "gull", at(10, 41 + spare), 60, at(10))
+  set_times(edit state, "tern", at(10, 40), 60, at(10, gone))
+  expect arrival(state, "1") <= at(10, 41 + spare) and not is_turned(state, "1")
+  expect is_turned(state, "0") == (2 * gone <= spare)
+}
