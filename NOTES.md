@@ -14,9 +14,6 @@
   deadline, even if the other is the one that's late anyway.
 - **Does a party that's late anyway wait if no van could fetch it afterwards?** Here it does, unless
   that loses it a ship that it could have caught. It's then listed with `no_return`.
-- **Should a van turn round?** Here it doesn't. A party that's riding out is taken on to its
-  destination even if only turning back would have it aboard in time, and a van that's heading home
-  goes to the center before it fetches anyone. The party is listed as late.
 
 ## Rules that must always hold
 1. Nobody is scheduled to leave their ship without a planned return that meets their deadline.
@@ -27,8 +24,8 @@
    center is on every trip, and its pass has to last until the trip ends.
 6. A trip allows the table's travel times, and no van or driver is on two trips at once.
 7. One crew can't see or change another's ride.
-8. A ride stays as it was asked for, except that a breakdown moves its destination. A party that has
-   left its ship keeps its ride until it's back aboard.
+8. A ride stays as it was asked for, except that a breakdown moves its destination, and a party
+   may be turned back. A party that has left its ship keeps its ride until it's back aboard.
 9. Only a coordinator changes places, vans, drivers and ships.
 10. A change to a ship never ends a ride at once.
 11. If a party's return is earlier than it was last told, the coordinator is shown it.
@@ -60,7 +57,12 @@ When plans stop working
   could reach before it sails, and for that it also goes ahead of others who are late anyway.
 - A van takes the direct road between its stops, even where the table has a quicker detour. So a
   party on its ship needn't give way if a trip would be slower without its stop.
-- A party that's riding out is still taken to its destination, and is fetched from there.
+- A party that's riding out is turned back if going on would make it late, or leave it with no
+  return, and turning has it aboard sooner and before its ship sails. It isn't if another party
+  would then be late or miss its ship, or if its driver has no pass for its berth. Parties on ships
+  give way to it.
+- A party that's turned back is `riding_back`, and stays so even if its ship's departure slips again.
+- An empty van goes home before it fetches anyone.
 - A party that loses its ride is tried again at each replan, ahead of new requests, until its
   deadline. The ride then expires. The ride of a party ashore never expires.
 - If a change to a ship puts a waiting ride's deadline in the past, the ride stays `unscheduled` for

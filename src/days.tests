@@ -280,13 +280,13 @@ fn check_trips(state: State, now: Moment) {
   }
 }
 
-// Returns how many parties were brought back.
+// Returns the rides whose parties were brought back.
 fn play(
   seed: u64,
   is_ragged: Bool = false,
   is_hectic: Bool = false,
   center_gate: Text? = none,
-) -> Int {
+) -> List<Ride> {
   day = Day { has_detours: seed % 2 == 1, is_ragged, is_hectic, center_gate }
   var rng = random.new(seed), state = State {}, now = at(8)
   for number in 1..=5 { set_place(edit state, edit rng, number, day.has_detours) }
@@ -320,7 +320,7 @@ fn play(
     check_trips(state, now)
   }
 
-  state.rides.all().values().count(ride => ride.ending?.outcome == :back_aboard)
+  state.rides.all().values().filter(ride => ride.ending?.outcome == :back_aboard)
 }
 
 test "the rules hold all day" (seed: u64) {
@@ -345,7 +345,13 @@ test "the rules hold on a hectic day" (seed: u64, is_ragged: Bool) {
 
 test "those days are busy ones" {
   is_ragged = each(false, true)
-  expect List.filled_by(10, seed => play(u64(seed), is_ragged)).sum() >= 50
+  expect List.filled_by(10, seed => play(u64(seed), is_ragged).size).sum() >= 50
+}
+
+test "some parties are turned back on the hectic ones" {
+  set_time_limit(2m)
+  rides = List.filled_by(10, seed => play(u64(seed), is_hectic: true)).flat_map(day => day)
+  expect rides.count(ride => ride.is_turned_back) >= 3
 }
 
 test "a party gets an idle van even when another's rescue would make a third late" {

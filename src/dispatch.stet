@@ -155,7 +155,8 @@ pub fn report(
     fail error.conflict("An earlier stop hasn't been reported.", code: "out_of_order")
   }
 
-  trip.phase = :running(Position { place: stop.place, at: now.round_down(1m) })
+  here = Position { place: stop.place, at: now.round_down(1m) }
+  (trip.phase, trip.last_stop) = (:running(here), here)
   if not no_show { trip.aboard += stop.boarding() }
   state.put_trip(trip)
   if no_show { record_no_show(edit state, stop, now) } else { record_stop(edit state, stop, now) }

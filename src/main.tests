@@ -50,7 +50,7 @@ test "a pickup that races a departure change ends with the party aboard, or list
     )
 
     listed = mission.cora.get("/at-risk").text_at("at_risk.0.reasons.0")
-    expect (pickup.status(), listed[..]) is (200, "late_return") | (409, "unscheduled")
+    expect (pickup.status(), listed[..]) is (200, "turned_back") | (409, "unscheduled")
   })
 }
 

@@ -28,7 +28,13 @@ pub data Ride {
   expected_pickup: Moment? = none,  // when the party thinks that it will be fetched
   missed_pickup_at: Moment? = none,
   held_until: Moment? = none,  // if a change to its ship has put its deadline in the past
+  is_turned_back: Bool = false,
   ending: Ending? = none,
+}
+
+// The ride once its party, which was riding out, is taken straight back to its ship.
+pub fn Ride.turned_back(self) -> Ride {
+  Ride { ..self, progress: :riding_back, is_turned_back: true }
 }
 
 // Whether its party is still on its ship, and there's no point in waiting for a van any more.

@@ -6,12 +6,12 @@ import server/store
 import ./audit
 import ./fleet { Driver, Van }
 import ./harbor { Harbor, Place, center }
-import ./planner
 import ./precedence
 import ./ride { Ending, Outcome, Ride }
 import ./schedule { Schedule }
 import ./ship { Ship }
 import ./trip { Stop, Trip }
+import ./turning
 import ./world { Party, World }
 
 pub type State {
@@ -146,21 +146,33 @@ pub fn State.change_ship(edit self, id: Str, ship: Ship, now: Moment) {
 
 // Every change to something that the planner reads has to end with this.
 pub fn State.replan(edit self, now: Moment) {
-  // The only change to a ride is that it may expire, while its party is on its ship.
+  // The only changes to a ride are that it may expire while its party is on its ship, or be turned
+  // back while that's riding out.
   claim every id: Text {
     @rides.row(id) == (old @rides).row(id)
       or ((old @rides).row(id) is some(was)
         and was.ending is none
-        and @ships.row(was.ship) is some(ship)
-        and was.is_due_to_expire(ship, now)
-        and @rides.row(id) == Ride { ..was, ending: Ending { outcome: :expired, at: now } })
+        and if was.progress is :riding_out {
+          @rides.row(id) == was.turned_back()
+        } else {
+          @ships.row(was.ship) is some(ship)
+            and was.is_due_to_expire(ship, now)
+            and @rides.row(id) == Ride { ..was, ending: Ending { outcome: :expired, at: now } }
+        })
   }
 
   for id, ride in @rides.all_by(it => it.open).to_map() {
     if ride.is_due_to_expire(@ship_of(ride), now) { @end_ride(id, :expired, now) }
   }
 
-  @set_schedule(planner.replanned(@world(now), @schedule()))
+  plan = turning.replanned(@world(now), @schedule())
+  for id, ride in @rides.all_by(it => it.open).to_map() {
+    if ride.progress is :riding_out and plan.world.party(id).progress is :riding_back {
+      @rides.put(id, ride.turned_back())
+    }
+  }
+
+  @set_schedule(plan.schedule)
 }
 
 pub State is saved_state.Stored {
@@ -218,7 +230,7 @@ pub State is saved_state.Stored {
     kept_as_asked = tx.keeps_rule("a ride stays as it was asked for", is_as_asked)
     proved require kept_as_asked
 
-    // Anyone's change may replan, and so expire a ride.
+    // Anyone's change may replan, and so expire a ride or turn its party back.
     is_by_own_crew = rides.all_changes(before.rides, (_, old_ride, new_ride) => {
       was = old_ride else return true
       ride = new_ride else return true
@@ -226,6 +238,7 @@ pub State is saved_state.Stored {
         or is_coordinator
         or before.drivers.has(tx.user_id)
         or (ride.ending?.outcome == :expired and was == Ride { ..ride, ending: none })
+        or (was.progress is :riding_out and ride == was.turned_back())
     })
 
     kept_own_crew = tx.keeps_rule("one crew can't change another's ride", is_by_own_crew)

@@ -85,6 +85,8 @@ test "one crew can't change another's ride" {
   expect broken_by("bo", state => state.end_ride("b", :back_aboard, at(8)), :ashore) == rule
   expect broken_by("bo", state => state.edit_ride("b", ride => ride.expected_pickup = at(9)))
     == rule
+  expect broken_by("bo", state => state.edit_ride("b", ride => ride = ride.turned_back()), :ashore)
+    == rule
   expect broken_by("dan", state => state.end_ride("b", :no_show, at(8))) is none
 }
 

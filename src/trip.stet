@@ -39,6 +39,10 @@ pub data Trip {
   ends_at: Moment,
   aboard: Int = 0,    // the passengers who are in the van now
   stops: List<Stop>,  // those that haven't been reported yet
+
+  // The stop that was reported last. If the van has been turned since, this has when it's back
+  // there.
+  last_stop: Position? = none,
 }
 
 pub fn Trip.stop_of(self, ride: Str, kind: StopKind) -> read Stop? {

@@ -2,7 +2,7 @@
 import ./dispatch
 import ./requests
 import ./ride { Ride }
-import ./sample { at, driver, is_sound, mall, north_quay, port, van }
+import ./sample { at, driver, is_sound, mall, north_quay, port, south_quay, van }
 import ./ship { Ship }
 import ./state { State }
 
@@ -54,7 +54,7 @@ fn set_times(edit state: State, id: Str, deadline: Moment, boarding: Int, now: M
   expect is_sound(state.world(now), state.schedule().trips)
 }
 
-fn arrival(state: State, ride: Str) -> Moment {
+fn aboard_at(state: State, ride: Str) -> Moment {
   state.schedule().time_of(ride, :reach_ship) else panic("the van can bring it back")
 }
 
@@ -80,7 +80,7 @@ test "a ship's parties are turned back exactly if they'd be late, and that's soo
   for ride in state.rides.all().keys() {
     expect is_turned(state, ride) == should_turn
     if going_on > due {
-      expect arrival(state, ride) == at(10, if should_turn { turning_back } else { going_on })
+      expect aboard_at(state, ride) == at(10, if should_turn { turning_back } else { going_on })
     }
   }
 }
@@ -95,6 +95,41 @@ test "a party is turned back exactly if another in its van is still in time" (
   var state = riding_out(["tern", "gull"])
   set_times(edit state, "gull", at(10, 41 + spare), 60, at(10))
   set_times(edit state, "tern", at(10, 40), 60, at(10, gone))
-  expect arrival(state, "1") <= at(10, 41 + spare) and not is_turned(state, "1")
+  expect aboard_at(state, "1") <= at(10, 41 + spare) and not is_turned(state, "1")
   expect is_turned(state, "0") == (2 * gone <= spare)
+}
+
+test "a van that has been turned for one party is no further away when it's turned for another" {
+  var state = riding_out(["tern", "gull"])
+  set_times(edit state, "tern", at(10, 30), 60, at(10, 5))
+  set_times(edit state, "gull", at(10, 30), 60, at(10, 8))
+  expect aboard_at(state, "0") == at(10, 10) and aboard_at(state, "1") == at(10, 10)
+}
+
+test "a party isn't turned back to a gate that its driver can't pass" {
+  var state = riding_out(["tern"])
+  state.drivers.put("dan", driver(["north"]))
+  state.drivers.put("eve", driver(["south"]))
+  moved = Ship { name: "Tern", berth: south_quay, departs_at: at(11, 30), boarding_minutes: 60 }
+  state.change_ship("tern", moved, at(10, 5))
+  expect not is_turned(state, "0")
+}
+
+// The other party waits at the mall, and its ship is at the south quay. It's late already, and
+// would be aboard at 10:40 if the van went on, or else at 10:50.
+test "a party isn't turned back if another would then miss its ship" {
+  var state = riding_out(["tern"])
+  sails_at = each(at(10, 50), at(10, 51))
+  state.ships.put("gull", Ship {
+    name: "Gull",
+    berth: south_quay,
+    departs_at: sails_at,
+    boarding_minutes: 60,
+  })
+
+  ride = state.rides.get("0") else panic("it was booked")
+  state.rides.put("1", Ride { ..ride, ship: "gull", progress: :ashore })
+  set_times(edit state, "tern", at(10, 30), 60, at(10, 5))
+  expect is_turned(state, "0") == (sails_at == at(10, 51))
+  expect aboard_at(state, "1") < sails_at
 }
