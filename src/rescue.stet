@@ -77,11 +77,17 @@ pub fn rescued(world: World, schedule: Schedule) -> Schedule {
   var best = copy schedule
   for effort in Effort.all {
     if in_trouble(world, best).is_empty() { break }
-    (queue, bare) = queued(world, schedule, troubled, effort)
-    plain = triage.by_deadline(world, bare, queue)
-    if helps(world, plain, troubled, best) { best = plain }
-    attempt = triage.by_need(world, with_trips_about_to_leave(world, schedule, bare), queue, plain)
+    attempt = replanned(world, schedule, troubled, effort)
     if helps(world, attempt, troubled, best) { best = attempt }
+  }
+
+  // Leaving the order by deadline has to save someone from being late, or from missing their ship.
+  for moves_others in [false, true] {
+    attempt = reordered(world, schedule, best, moves_others) else continue
+    if helps(world, attempt, troubled, best)
+        and shortfall(world, attempt) < Shortfall { ..shortfall(world, best), total_delay: 0s } {
+      best = attempt
+    }
   }
 
   // One party can spoil an attempt for the whole group, so those who are left each get their own.
@@ -91,8 +97,7 @@ pub fn rescued(world: World, schedule: Schedule) -> Schedule {
     party = world.party(ride)
     is_too_late = world.now + world.harbor.travel(party.destination, party.berth) > party.deadline
     if is_too_late and plans.at(ride, :reach_ship) is not none { continue }
-    (queue, bare) = queued(world, best, [ride], :keeping_time_ashore)
-    attempt = triage.by_deadline(world, bare, queue)
+    attempt = replanned(world, best, [ride], :keeping_time_ashore)
     if helps(world, attempt, in_trouble(world, best), best) { best = attempt }
   }
 
@@ -110,24 +115,50 @@ type Effort =
   | at_once              // Each is fetched as soon as it can be, which leaves room for the next.
   | moving_others        // They also go ahead of parties ashore that have time to spare.
 
-// The parties to serve, and the schedule without their returns.
-fn queued(world: World, schedule: Schedule, troubled: [Text], effort: Effort) -> (Queue, Schedule) {
-  var others = List<Text>()
+fn replanned(world: World, schedule: Schedule, troubled: [Text], effort: Effort) -> Schedule {
+  var queue = Queue { troubled, is_hurried: effort is not :keeping_time_ashore }
   if effort is :moving_others {
     plans = schedule.itineraries()
     horizon = troubled.map(ride => plans.at(ride, :reach_ship) else world.now + forever).max()
-    others = world.parties.filter_map((ride, party) => {
-      is_in_the_way =
-        plans.at(ride, :leave_shore) is some(leaves) and horizon is some(end) and leaves < end
-      if party.has_left() and is_in_the_way and not troubled.has(ride) { ride } else { none }
-    })
-
-    others.sort_by(ride => world.party(ride).deadline)
+    queue.others = in_time_before(world, schedule, horizon else world.now)
   }
 
-  to_fetch = (troubled + others).filter(ride => world.party(ride).progress is not :riding_back)
-  bare = repair.without(world, schedule, Map.of(to_fetch, ride => (ride, StopKind.leave_shore)))
-  (Queue { troubled, others, is_hurried: effort is not :keeping_time_ashore }, bare)
+  triage.by_deadline(world, without_returns(world, schedule, queue), queue)
+}
+
+// Plans the rescue again, for the sake of the parties that its `best` plan leaves in trouble.
+// Returns none if another order could do nothing for them.
+fn reordered(world: World, schedule: Schedule, best: Schedule, moves_others: Bool) -> Schedule? {
+  plans = best.itineraries()
+  left = in_trouble(world, best).filter(ride => world.now <= world.party(ride).last_chance())
+  last =
+    try left.map(ride => plans.at(ride, :reach_ship) else world.party(ride).last_chance()).max()
+  var queue = Queue { troubled: in_trouble(world, schedule) }
+  if moves_others {
+    // Those that they displace may need the vans for as long again.
+    queue.others = in_time_before(world, schedule, last + (last - world.now))
+    if queue.others.is_empty() { return none }
+  }
+
+  bare = with_trips_about_to_leave(world, schedule, without_returns(world, schedule, queue))
+  triage.by_need(world, bare, queue, best)
+}
+
+// The parties ashore that are in time, and are to be fetched before `horizon`, by soonest deadline.
+fn in_time_before(world: World, schedule: Schedule, horizon: Moment) -> List<Text> {
+  (plans, troubled) = (schedule.itineraries(), in_trouble(world, schedule))
+  rides: List<Text> = world.parties.filter_map((ride, party) => {
+    is_in_the_way = plans.at(ride, :leave_shore) is some(leaves) and leaves < horizon
+    if party.has_left() and is_in_the_way and not troubled.has(ride) { ride } else { none }
+  })
+
+  rides.sorted_by(ride => world.party(ride).deadline)
+}
+
+fn without_returns(world: World, schedule: Schedule, queue: Queue) -> Schedule {
+  to_fetch =
+    (queue.troubled + queue.others).filter(ride => world.party(ride).progress is not :riding_back)
+  repair.without(world, schedule, Map.of(to_fetch, ride => (ride, StopKind.leave_shore)))
 }
 
 // Puts back, empty, each trip that's gone from `bare` but could set off as soon as a new one. It's

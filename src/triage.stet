@@ -7,22 +7,24 @@ import ./schedule { Itineraries, Pickups, Schedule }
 import ./trip { Stop }
 import ./world { Party, World }
 
+// Each round of `by_need` plans every party's return again, so a long queue gets fewer rounds.
+const max_returns_tried = 200
+
 // The parties that need returns, each list by soonest deadline. `others` were in time, and have
 // given up theirs to make room.
-pub data Queue { troubled: List<Text>, others: List<Text>, is_hurried: Bool }
+pub data Queue { troubled: List<Text>, others: List<Text> = [], is_hurried: Bool = false }
 
 // `bare` has no pickup for any party in the queue.
 pub fn by_deadline(world: World, bare: Schedule, queue: Queue) -> Schedule {
   served(world, bare, queue, [])
 }
 
-// Starts from the plan by deadline, and gives a turn ahead of the queue to each party that's late,
-// or misses its ship, only because it waits. That can hold up another, which then gets a turn too.
-// It ends, since a party has at most two turns, and one only moves up to pass a weaker one.
+// Gives a turn ahead of the queue to each party that `plan` leaves late, or lets miss its ship,
+// only because it waits. That can hold up another, which then gets a turn in the next round.
 pub fn by_need(world: World, bare: Schedule, queue: Queue, take plan: Schedule) -> Schedule {
-  var turns = Turns {}, possible = Map<Text, List<Turn>>()
+  var turns = List<Turn>(), possible = Map<Text, List<Turn>>()
   (rides, patient) = (queue.troubled + queue.others, with_passengers_waiting(world, queue))
-  loop {
+  for _ in 0..max(2, max_returns_tried / max(rides.size, 1)) {
     plans = plan.itineraries()
     var is_settled = true
     for ride in rides {
@@ -35,15 +37,17 @@ pub fn by_need(world: World, bare: Schedule, queue: Queue, take plan: Schedule) 
       })
 
       for turn in own {
-        if turn.is_met(plans) or not turns.advance(turn, plans) { continue }
+        if turn.is_met(plans) or not advance(edit turns, turn, plans) { continue }
         is_settled = false
         break
       }
     }
 
-    if is_settled { return plan }
-    plan = served(world, bare, queue, turns.in_order)
+    if is_settled { break }
+    plan = served(world, bare, queue, turns)
   }
+
+  plan
 }
 
 // A place ahead of the queue, which the party only takes if that has it aboard `by` this time.
@@ -73,25 +77,19 @@ fn turns_for(ride: Str, party: Party, soonest: Moment?, was_in_time: Bool) -> Li
   [Turn { ..turn, by: party.last_chance(), need: :late_anyway }]
 }
 
-// `strides` has how many weaker turns each ride will pass next.
-type Turns { in_order: List<Turn> = [], strides: Map<Text, Int> = Map() }
-
 // Adds the turn by its time, or if that wasn't enough, moves it ahead of a weaker one that was met.
-// It passes twice as many each time, so that a long line takes few rounds. Returns false if it has
-// none left to pass.
-fn Turns.advance(edit self, turn: Turn, plans: Itineraries) -> Bool {
-  at = @in_order.find(turn) else {
-    last = @in_order.find_last_where(other => other.by <= turn.by)
-    @in_order.insert((last else -1) + 1, turn)
+// Returns false if it has none left to pass.
+fn advance(edit turns: List<Turn>, turn: Turn, plans: Itineraries) -> Bool {
+  at = turns.find(turn) else {
+    last = turns.find_last_where(other => other.by <= turn.by)
+    turns.insert((last else -1) + 1, turn)
     return true
   }
 
-  weaker = @in_order[..at].filter(other => other.is_met(plans) and turn.is_stronger_than(other))
-  stride = min(@strides.get(turn.ride) else 1, weaker.size)
-  passed = weaker.last_items(stride).first() else return false
-  _ = @in_order.remove(at)
-  @in_order.insert(@in_order.find(passed) else panic("it's ahead of this one"), turn)
-  @strides[turn.ride] = 2 * stride
+  passed = turns[..at].find_last_where(
+    other => other.is_met(plans) and turn.is_stronger_than(other)
+  ) else return false
+  turns.insert(passed, turns.remove(at))
   true
 }
 
