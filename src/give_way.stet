@@ -24,7 +24,7 @@ pub fn to_each_in_trouble(world: World, take schedule: Schedule) -> Schedule {
 }
 
 // Returns none unless this has the party back in time, and makes nobody late.
-fn in_their_place(world: World, schedule: Schedule, ride: Str) -> Schedule? {
+pub fn in_their_place(world: World, schedule: Schedule, ride: Str) -> Schedule? {
   claim if result is some(better) { spares_others(world, schedule, better) }
 
   party = world.party(ride)

@@ -1,41 +1,77 @@
 // Takes a party that's riding out straight back to its ship, if going on would make it late.
+import ./give_way
 import ./planner
+import ./repair
 import ./rescue { in_trouble }
-import ./schedule { Schedule }
+import ./schedule { Pickups, Schedule }
 import ./trip { Position, Stop, StopKind, Trip }
 import ./world { Party, World }
 
 // A plan, and the world that it's for, in which the parties that it turns back are riding back.
 pub data Plan { world: World, schedule: Schedule }
 
-// Replans with everyone going on, and then again for each group that might do better to turn back.
-pub fn replanned(take world: World, take before: Schedule) -> Plan {
+// Replans with everyone going on, and then again if some parties would do better to turn back.
+pub fn replanned(take world: World, before: Schedule) -> Plan {
   // Nobody who'd be in time is made late by it.
   claim every ride in in_trouble(result.world, result.schedule) {
-    in_trouble(old world, planner.replanned(old world, old before)).has(ride)
+    in_trouble(old world, planner.replanned(old world, before)).has(ride)
   }
 
-  var plan = Plan { schedule: planner.replanned(world, before), world }
-  var tried = Set<List<Text>>()
-  for group in groups(plan) {
-    rides = group.filter(ride => might_gain(plan, ride))
-    if rides.is_empty() or tried.has(rides) { continue }
-    tried.add(rides)
-    draft = turned(plan.world, before, rides)
-    attempt = Plan { schedule: planner.replanned(draft.world, draft.schedule), world: draft.world }
-    if is_better(attempt, plan, rides) { (plan, before) = (attempt, draft.schedule) }
-  }
+  going_on = Plan { schedule: planner.replanned(world, before), world }
+  (rides, sketch) = chosen(going_on) else return going_on
 
-  plan
+  // The sketch keeps what others gave up for these parties to go on, so it's better to start
+  // afresh.
+  afresh = turned(going_on.world, before, rides).replanned()
+  if is_better(afresh, going_on, rides) { return afresh }
+  finished = sketch.replanned()
+  if makes_nobody_late(finished, going_on) { finished } else { going_on }
 }
 
-// Turning one party holds up the others in its van. So they're all tried together first, then those
-// who share a van and a berth, and then each alone.
-fn groups(plan: Plan) -> List<List<Text>> {
-  riding = in_trouble(plan.world, plan.schedule)
-    .filter(ride => plan.world.party(ride).progress is :riding_out)
-  sharing = riding.group_by(ride => (van_of(plan.schedule, ride), plan.world.party(ride).berth))
-  [riding] + sharing.values() + riding.map(ride => [ride])
+fn Plan.replanned(self) -> Plan {
+  Plan { ..self, schedule: planner.replanned(@world, @schedule) }
+}
+
+// The parties to turn back, if any, and a sketch of a plan that shows that they can be. A whole
+// replan for each van would take too long in a full port.
+fn chosen(going_on: Plan) -> (List<Text>, Plan)? {
+  hopeful = in_trouble(going_on.world, going_on.schedule).filter(ride => might_gain(going_on, ride))
+  if hopeful.is_empty() { return none }
+
+  // Turning one party holds up the others in its van. So they're tried together first, then those
+  // with one berth, and then each alone.
+  by_van = hopeful.group_by(ride => van_of(going_on.schedule, ride)).values()
+  by_berth =
+    by_van.flat_map(riders => riders.group_by(ride => going_on.world.party(ride).berth).values())
+
+  var rides = List<Text>(), sketch = copy going_on
+  for group in by_van + by_berth + hopeful.map(ride => [ride]) {
+    if group.any(ride => rides.has(ride)) { continue }
+    attempt = mended(turned(sketch.world, sketch.schedule, group), going_on)
+    more = group + rides[..]
+    if is_better(attempt, going_on, more) { (rides, sketch) = (more, attempt) }
+  }
+
+  if rides.is_empty() { none } else { (rides, sketch) }
+}
+
+// Passes on the delay, and looks for another return for each party that it would harm.
+fn mended(take draft: Plan, going_on: Plan) -> Plan {
+  draft.schedule = repair.without(draft.world, draft.schedule, Pickups())
+  for ride in in_trouble(draft.world, draft.schedule) {
+    (party, was) = (going_on.world.party(ride), arrival(going_on, ride))
+    limit = if was <= party.deadline { party.deadline } else { party.last_chance() }
+    if was > limit or arrival(draft, ride) <= limit { continue }
+
+    draft.world.parties[ride].deadline = limit
+    if give_way.in_their_place(draft.world, draft.schedule, ride) is some(better) {
+      draft.schedule = better
+    }
+
+    draft.world.parties[ride].deadline = party.deadline
+  }
+
+  draft
 }
 
 // The position of the trip that the party is riding out on.
@@ -44,12 +80,11 @@ fn van_of(schedule: Schedule, ride: Str) -> Size {
     else panic("a party that's riding out has this stop")
 }
 
-// Whether the party is late as planned, and its driver could have it aboard sooner, before it
-// sails.
+// Whether the party is riding out, and its driver could have it aboard sooner, before it sails.
 fn might_gain(plan: Plan, ride: Str) -> Bool {
   Plan { world, schedule } = plan
   (party, going_on) = (world.party(ride), arrival(plan, ride))
-  if party.progress is not :riding_out or going_on <= party.deadline { return false }
+  if party.progress is not :riding_out { return false }
   trip = schedule.trips[van_of(schedule, ride)]
   stop = stop_at_ship(world, ride, back_at_last_stop(trip, world.now) else return false)
   stop.at < going_on and party.catches_ship(stop.at) and world.can_reach(trip, [stop])
@@ -103,12 +138,17 @@ fn turned(world: World, before: Schedule, rides: [Text]) -> Plan {
 
 // Each party that's turned has to be aboard sooner, and before it sails. No other may become late,
 // or miss a ship that it would have caught.
-fn is_better(attempt: Plan, plan: Plan, rides: [Text]) -> Bool {
-  troubled = in_trouble(plan.world, plan.schedule)
-  rides.all(ride => arrival(attempt, ride) < arrival(plan, ride))
+fn is_better(attempt: Plan, going_on: Plan, rides: [Text]) -> Bool {
+  makes_nobody_late(attempt, going_on)
+    and rides.all(ride => arrival(attempt, ride) < arrival(going_on, ride))
     and in_trouble(attempt.world, attempt.schedule).all(ride => {
-      last_chance = plan.world.party(ride).last_chance()
-      is_lost_anyway = not rides.has(ride) and arrival(plan, ride) > last_chance
-      troubled.has(ride) and (is_lost_anyway or arrival(attempt, ride) <= last_chance)
+      party = going_on.world.party(ride)
+      is_lost_anyway = not rides.has(ride) and not party.catches_ship(arrival(going_on, ride))
+      is_lost_anyway or party.catches_ship(arrival(attempt, ride))
     })
+}
+
+fn makes_nobody_late(attempt: Plan, going_on: Plan) -> Bool {
+  troubled = in_trouble(going_on.world, going_on.schedule)
+  in_trouble(attempt.world, attempt.schedule).all(ride => troubled.has(ride))
 }

@@ -133,3 +133,25 @@ test "a party isn't turned back if another would then miss its ship" {
   expect is_turned(state, "0") == (sails_at == at(10, 51))
   expect aboard_at(state, "1") < sails_at
 }
+
+// If the van went on, it would be fetching the first party when the second's trip is to leave.
+test "a party on its ship keeps its trip and its driver if only going on would need them" {
+  var state = riding_out(["tern"])
+  state.ships.put("gull", Ship {
+    name: "Gull",
+    berth: south_quay,
+    departs_at: at(20),
+    boarding_minutes: 60,
+  })
+
+  first = state.rides.get("0") else panic("it was booked")
+  ride = Ride { ..first, ship: "gull", people: 8, leave_at: at(11, 5), progress: :on_ship }
+  requests.request(edit state, "1", ride, at(10))
+  number = state.schedule().trips[1].number
+  dispatch.claim_trip(edit state, number, "dan", at(10))
+  claimed = state.trip(number)
+
+  set_times(edit state, "tern", at(10, 30), 60, at(10, 5))
+  expect is_turned(state, "0") and claimed?.departs_at == at(10, 50)
+  expect state.trip(number) == claimed
+}

@@ -1,5 +1,5 @@
 // Runs the built server at its limits: 100 places, 20 vans and 200 open rides. Half of the parties
-// are taken ashore, and then their ship's departure moves up.
+// are taken ashore, and then their ship's departure moves up. One more is turned back.
 //
 // It's run in an empty folder, with the program's path in PROGRAM, a free port in PORT, and its
 // address in URL.
@@ -86,11 +86,11 @@ fn ask(api: web.Client, ship: Str, i: Int) -> json.Doc {
   send(api, "POST", "/rides", ride.finish())
 }
 
-fn take_ashore(api: web.Client, ride: json.Doc) {
+fn drive(api: web.Client, ride: json.Doc, stops: [Str]) {
   trip = ride.at("outward").at("trip").int()
   _ = send(api, "POST", "/trips/{trip}/claim")
   _ = send(api, "POST", "/trips/{trip}/start")
-  for kind in ["leave_ship", "reach_shore"] {
+  for kind in stops {
     report = json.object().put("ride", ride.at("id").text()).put("kind", kind)
     _ = send(api, "POST", "/trips/{trip}/stops", report.finish())
   }
@@ -113,8 +113,19 @@ fn main() {
   set_up(api)
 
   (leaving, staying) = (add_ship(api, "p1"), add_ship(api, "p2"))
-  for i in 0..100 { take_ashore(api, ask(api, leaving, i)) }
-  for i in 100..200 { _ = ask(api, staying, i) }
+  for i in 0..100 {
+    drive(api, ask(api, leaving, i), ["leave_ship", "reach_shore"])
+  }
+
+  hasty = add_ship(api, "p1")
+  drive(api, ask(api, hasty, 100), ["leave_ship"])
+  for i in 101..200 { _ = ask(api, staying, i) }
+
+  // Its van has only just left, and going on would take at least 7 minutes.
+  soon = json.object().put("departs_at", from_now(1h)).finish()
+  if count_at_risk(send(api, "PATCH", "/ships/{hasty}", soon), "turned_back") != 1 {
+    panic("the party wasn't turned back")
+  }
 
   // With 90 minutes to go everyone can be fetched. With none, they're late, but are still fetched.
   for (time_left, late) in [(90m, 0), (0m, 100)] {
