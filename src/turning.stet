@@ -7,6 +7,10 @@ import ./schedule { Pickups, Schedule }
 import ./trip { Position, Stop, StopKind, Trip }
 import ./world { Party, World }
 
+// A whole replan for each van would take too long in a full port. So one is only tried where a
+// quick mend fails, and the more parties there are, the fewer times.
+const max_parties_replanned = 200
+
 // A plan, and the world that it's for, in which the parties that it turns back are riding back.
 pub data Plan { world: World, schedule: Schedule }
 
@@ -32,8 +36,7 @@ fn Plan.replanned(self) -> Plan {
   Plan { ..self, schedule: planner.replanned(@world, @schedule) }
 }
 
-// The parties to turn back, if any, and a sketch of a plan that shows that they can be. A whole
-// replan for each van would take too long in a full port.
+// The parties to turn back, if any, and a sketch of a plan that shows that they can be.
 fn chosen(going_on: Plan) -> (List<Text>, Plan)? {
   hopeful = in_trouble(going_on.world, going_on.schedule).filter(ride => might_gain(going_on, ride))
   if hopeful.is_empty() { return none }
@@ -45,10 +48,15 @@ fn chosen(going_on: Plan) -> (List<Text>, Plan)? {
     by_van.flat_map(riders => riders.group_by(ride => going_on.world.party(ride).berth).values())
 
   var rides = List<Text>(), sketch = copy going_on
-  for group in by_van + by_berth + hopeful.map(ride => [ride]) {
+  var replans_left = max_parties_replanned / going_on.world.parties.size
+  for group in Set.of(by_van + by_berth + hopeful.map(ride => [ride])) {
     if group.any(ride => rides.has(ride)) { continue }
-    attempt = mended(turned(sketch.world, sketch.schedule, group), going_on)
-    more = group + rides[..]
+    (more, draft) = (group + rides[..], turned(sketch.world, sketch.schedule, group))
+    var attempt = mended(draft, going_on)
+    if replans_left > 0 and not is_better(attempt, going_on, more) {
+      (attempt, replans_left) = (draft.replanned(), replans_left - 1)
+    }
+
     if is_better(attempt, going_on, more) { (rides, sketch) = (more, attempt) }
   }
 
@@ -56,7 +64,8 @@ fn chosen(going_on: Plan) -> (List<Text>, Plan)? {
 }
 
 // Passes on the delay, and looks for another return for each party that it would harm.
-fn mended(take draft: Plan, going_on: Plan) -> Plan {
+fn mended(before: Plan, going_on: Plan) -> Plan {
+  var draft = copy before
   draft.schedule = repair.without(draft.world, draft.schedule, Pickups())
   for ride in in_trouble(draft.world, draft.schedule) {
     (party, was) = (going_on.world.party(ride), arrival(going_on, ride))
