@@ -211,6 +211,8 @@ pub fn break_down(edit state: State, number: Int, passengers_at: PlaceId, now: M
 
   var pickups = Pickups()
   for stop in trip.stops {
+    invariant state.rides_are_as_in(old state, now)
+
     if stop.kind.is_pickup {
       _ = pickups.get_or_insert(stop.ride, stop.kind)
     } else if not pickups.has(stop.ride) {

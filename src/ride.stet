@@ -45,6 +45,11 @@ pub fn Ride.is_due_to_expire(self, ship: Ship, now: Moment) -> Bool {
 // What `held_until` is after a change to its ship. One that leaves the deadline in the past doesn't
 // start the hour again.
 pub fn Ride.hold_after_change(self, was: Ship, ship: Ship, now: Moment) -> Moment? {
+  // A ride that still had time still has some.
+  claim was.deadline(@back_by) <= now
+    or now < ship.deadline(@back_by)
+    or (result is some(end) and now < end)
+
   if ship.deadline(@back_by) > now { return none }
   if was.deadline(@back_by) <= now { return @held_until }
   min(now.round_down(1m) + time_to_correct, @back_by)

@@ -125,10 +125,34 @@ pub fn State.forget_ride(edit self, id: Str) {
   @rides.remove(id)
 }
 
+// Whether each ride has the ship and the time to be back that it had, and has only ended if its
+// deadline had passed.
+pub spec fn State.rides_are_as_in(self, before: State, now: Moment) -> Bool {
+  every id: Text {
+    if @rides.row(id) is some(ride) {
+      before.rides.row(id) is some(was)
+        and (ride.ship, ride.back_by) == (was.ship, was.back_by)
+        and (ride.ending == was.ending
+          or (before.ships.row(was.ship) is some(ship) and ship.deadline(was.back_by) <= now))
+    }
+  }
+}
+
 // Replaces a ship, and holds on to the waiting rides whose deadlines this puts in the past.
 pub fn State.change_ship(edit self, id: Str, ship: Ship, now: Moment) {
   was = @ships.get(id) else panic("the caller has found this ship")
-  for key, ride in @rides.all_by(it => it.open).to_map() {
+  open = @rides.all_by(it => it.open).keys()
+  for done, key in open {
+    invariant @rides_are_as_in(old self, now)
+    invariant every other: Text {
+      if @rides.row(other) is some(row) and row.ship == id and row.ending is none {
+        open[done..].has(other)
+          or was.deadline(row.back_by) <= now
+          or not row.is_due_to_expire(ship, now)
+      }
+    }
+
+    ride = @rides.get(key) else panic("it's an open ride")
     if ride.ship != id or ride.progress is not :on_ship { continue }
 
     // A correction is too late once the hold is over, even if no replan has noticed yet.

@@ -1,6 +1,7 @@
 // Takes a party that's riding out straight back to its ship, if going on would make it late.
 import ./give_way
 import ./planner
+import ./precedence
 import ./repair
 import ./rescue { in_trouble }
 import ./schedule { Pickups, Schedule }
@@ -16,6 +17,8 @@ pub data Plan { world: World, schedule: Schedule }
 
 // Replans with everyone going on, and then again if some parties would do better to turn back.
 pub fn replanned(take world: World, before: Schedule) -> Plan {
+  claim precedence.holds(result.world, result.schedule.trips)
+
   // Nobody who'd be in time is made late by it.
   claim every ride in in_trouble(result.world, result.schedule) {
     in_trouble(old world, planner.replanned(old world, before)).has(ride)
