@@ -145,7 +145,11 @@ pub fn report(
 
   position = trip.stops.find_where(stop => stop.ride == ride and stop.kind == kind)
     else fail error.conflict(
-      "This stop isn't on the trip. Don't take this party.",
+      if kind.is_pickup {
+        "This stop isn't on the trip. Don't take this party."
+      } else {
+        "This stop isn't on the trip. Look at the trip again before you let this party out."
+      },
       code: "not_on_trip",
     )
 

@@ -254,6 +254,8 @@ test "a party that's riding out is turned back if it would be late, and is liste
     expect move_departure(mission, "20:00").json_at("at_risk.0.reasons") == `["turned_back"]`
     expect_only_stop(mission.dan.get("/trips/1"), "reach_ship", "10:10")
 
+    uncalled = report_stop(mission.dan, 1, id, "reach_shore")
+    expect uncalled.text_at("error") == "not_on_trip" and uncalled.contains("Look at the trip")
     expect report_stop(mission.dan, 1, id, "reach_ship").status() == 200
     expect mission.cora.get("/rides/{id}").text_at("status") == "back_aboard"
     expect mission.cora.get("/at-risk").int_at("at_risk.size") == 0
