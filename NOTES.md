@@ -1,15 +1,6 @@
 # Notes
 
 ## Open questions
-- **Is a return workable before a driver has claimed it?** Here it is, if a van is free for it and
-  some registered driver holds its gate passes. So a party can leave its ship while its return is
-  still unclaimed, and the coordinator then sees it as at risk. With two vans and one driver, two
-  returns at the same minute are both accepted. The alternative is to refuse the second.
-- **Does a party that's ashore take precedence for drivers, as well as for vans?** Here it takes
-  vans and seats from parties that haven't left, but no volunteer is moved to a trip that they
-  didn't claim.
-- **How long before sailing must a crew be aboard?** The spec doesn't say. It's an hour, unless the
-  coordinator sets another time for that ship.
 - **Who goes first if either of two parties would miss its ship by waiting?** Here it's the soonest
   deadline, even if the other is the one that's late anyway.
 - **Does a party that's late anyway wait if no van could fetch it afterwards?** Here it does, unless
@@ -34,6 +25,11 @@
 ## Other rules
 Planning
 - A party counts as ashore from when it's picked up at its ship until it's dropped there again.
+- Boarding closes an hour before a ship sails, unless the coordinator sets another time for it.
+- A return is workable before it's claimed, if a van is free and some driver has its passes. So with
+  two vans and one driver, two returns at the same minute are both accepted.
+- A party ashore takes vans and seats from those that haven't left, but no volunteer is moved to a
+  trip that they didn't claim.
 - Plans go by the minute. Travel times have to include the wait at a gate, and getting in and out.
 - A new trip departs at least 10 minutes from now, fits within one shift, and has at most 30 stops
   to make. A party is never split between vans.
@@ -45,6 +41,7 @@ Planning
   earlier. It may delay a stop to 20 minutes after the time that the stop was given.
 - A claimed trip may gain or lose stops, but never departs earlier. A return that moves to another
   trip doesn't take its driver with it.
+- An empty van goes home before it fetches anyone.
 - A trip departs as late as its first stop allows, unless its van would be off duty by then.
 - An overdue trip is assumed to go on from now. If it's unclaimed and 20 minutes behind, its parties
   that are still on their ships are planned afresh.
@@ -61,13 +58,13 @@ When plans stop working
   return, and turning has it aboard sooner and before its ship sails. It isn't if another party
   would then be late or miss its ship, or if its driver has no pass for its berth. Parties on ships
   give way to it.
-- A party that's turned back is `riding_back`, and stays so even if its ship's departure slips again.
-- An empty van goes home before it fetches anyone.
+- A party that's turned back is `riding_back`, even if its ship's departure slips again.
 - A party that loses its ride is tried again at each replan, ahead of new requests, until its
   deadline. The ride then expires. The ride of a party ashore never expires.
 - If a change to a ship puts a waiting ride's deadline in the past, the ride stays `unscheduled` for
   an hour from the minute of that change, or until its `back_by` if that's sooner. A change that
-  puts the deadline in the future ends that hold, and one that leaves it in the past doesn't renew it.
+  puts the deadline in the future ends the hold. One that leaves it in the past doesn't renew it.
+- A party that's `unscheduled` has no time to confirm, and gets 409 `not_ashore`.
 - Nobody is sent a message. Crews and drivers have to look, and the coordinator has each `contact`.
 
 Drivers
