@@ -1,10 +1,11 @@
 # Notes
 
 ## Open questions
-- **Who goes first if either of two parties would miss its ship by waiting?** Here it's the soonest
-  deadline, even if the other is the one that's late anyway.
-- **Does a party that's late anyway wait if no van could fetch it afterwards?** Here it does, unless
-  that loses it a ship that it could have caught. It's then listed with `no_return`.
+- **Is a driver who is out, but past their hours, somebody who can have a party back in time?** Here
+  they aren't. So a party that they're taking ashore keeps its later return, with `nobody_free`, and
+  isn't brought straight back. They're only kept out if the planner would have used their van anyway.
+- **Does a party ashore keep a return if no driver at all has its passes?** Here it doesn't, as
+  before. It's listed with `no_return`, and not with `nobody_free`.
 
 ## Rules that must always hold
 1. Nobody is scheduled to leave their ship without a planned return that meets their deadline.
@@ -17,26 +18,30 @@
 7. One crew can't see or change another's ride.
 8. A ride stays as it was asked for, except that a breakdown moves its destination, and a party
    may be turned back. A party that has left its ship keeps its ride until it's back aboard.
-9. Only a coordinator changes places, vans, drivers and ships.
+9. Only a coordinator changes places, vans, drivers and ships, except that a driver may change their
+   own hours. A driver changes nobody's passes.
 10. A change to a ship never ends a ride at once.
 11. If a party's return is earlier than it was last told, the coordinator is shown it.
 12. No party ashore that's in time is made late to save another.
+13. Nobody is scheduled to leave their ship unless both legs have a driver who can come, has the
+    passes and isn't needed for another trip then.
+14. If nobody is down to fetch a party ashore, the coordinator is shown it.
 
 ## Other rules
 Planning
 - A party counts as ashore from when it's picked up at its ship until it's dropped there again.
 - Boarding closes an hour before a ship sails, unless the coordinator sets another time for it.
-- A return is workable before it's claimed, if a van is free and some driver has its passes. So with
-  two vans and one driver, two returns at the same minute are both accepted.
-- A party ashore takes vans and seats from those that haven't left, but no volunteer is moved to a
-  trip that they didn't claim.
+- A trip's name is its driver's if it's claimed, or else that of one who's pencilled in. A name stays
+  unless something needs it to change, and a request never ends a claim.
+- A party ashore takes vans, seats and drivers from those that haven't left, even if that ends a
+  claim. But a volunteer is only pencilled for a trip that they didn't claim.
 - Plans go by the minute. Travel times have to include the wait at a gate, and getting in and out.
 - A new trip departs at least 10 minutes from now, fits within one shift, and has at most 30 stops
   to make. A party is never split between vans.
-- A party leaves as soon after `leave_at` as a van allows, which may be much later, and its return
-  aims to arrive 15 minutes before its deadline. If no driver's passes last that long, it aims to
-  be 15 minutes before they end. It shares a van if that saves more of the van's time than it costs
-  the parties, or if there's no other way.
+- A party leaves as soon after `leave_at` as a van and a driver allow, which may be much later, and
+  its return aims to arrive 15 minutes before its deadline. If no driver's passes last that long, it
+  aims to be 15 minutes before they end, but a trip may end just as its driver's hours do. It shares
+  a van if that saves more of the van's time than it costs the parties, or if there's no other way.
 - A new request never takes away another party's ride or its minimum stay, or makes a pickup
   earlier. It may delay a stop to 20 minutes after the time that the stop was given.
 - A claimed trip may gain or lose stops, but never departs earlier. A return that moves to another
@@ -48,16 +53,25 @@ Planning
 
 When plans stop working
 - Parties ashore are served by soonest deadline. They lose their minimum stay, their van may run
-  past its shift, and one that's in time may be fetched sooner or later to make room.
+  past its shift, and one that's in time may be fetched sooner or later to make room. If either of
+  two would miss its ship by waiting, the soonest deadline goes first, even if the other is the one
+  that's late anyway.
 - A party that will be late anyway waits, ashore or in the van, for those who can still be in time,
   and is then fetched as soon as it can be. It doesn't wait if that would lose it a ship that it
   could reach before it sails, and for that it also goes ahead of others who are late anyway.
+  Otherwise it waits even if no van could fetch it afterwards, and is then listed with `no_return`.
+- A party ashore whose return has no name gets a driver who's free, or else another time that's in
+  time, or else a time that other parties ashore make room for. Only then do parties on ships give
+  way, and those with pencilled drivers before those with claimed ones. If nobody can have it back
+  in time, its return is planned by the vans and passes alone, and may have no name.
+- A party on its ship that loses the driver of one leg keeps the other leg, and any claim on it, if
+  the lost one can be planned again to suit.
 - A van takes the direct road between its stops, even where the table has a quicker detour. So a
   party on its ship needn't give way if a trip would be slower without its stop.
 - A party that's riding out is turned back if going on would make it late, or leave it with no
   return, and turning has it aboard sooner and before its ship sails. It isn't if another party
-  would then be late or miss its ship, or if its driver has no pass for its berth. Parties on ships
-  give way to it.
+  would then be late, miss its ship or have nobody to fetch it, or if its driver has no pass for its
+  berth. Parties on ships give way to it.
 - A party that's turned back is `riding_back`, even if its ship's departure slips again.
 - A party that loses its ride is tried again at each replan, ahead of new requests, until its
   deadline. The ride then expires. The ride of a party ashore never expires.
@@ -68,9 +82,20 @@ When plans stop working
 - Nobody is sent a message. Crews and drivers have to look, and the coordinator has each `contact`.
 
 Drivers
+- Hours are shown as they were written, and aren't shown if they were never set. Periods that touch
+  or overlap count as one. A driver who's removed loses their hours.
+- A claim is refused with `outside_hours` if the driver's hours don't cover the trip, and then with
+  `needed_elsewhere` if another trip would be left with no name. A trip that's only for parties on
+  ships may be left so by a claim on one for a party ashore.
+- Shortening hours ends the claims on unstarted trips that they don't cover. A trip that has set off
+  keeps its driver, and so does a claimed one that's delayed or that takes on an urgent return. But
+  they only run past the driver's hours for parties ashore. Setting off up to 15 minutes before
+  one's hours begin is allowed.
 - A trip can start up to 15 minutes before the time that it first had, during a shift, once its van
   and driver are back. It can only go ahead of a trip with the same van or driver once both are due,
   and if that one is for a party ashore, only if it has such a party too.
+- A driver can't set off early for parties on ships if a party ashore that they're pencilled for
+  would then be late, or have nobody to fetch it. That gets `ashore_first`.
 - Stops are reported in order. At one place they may be in any order, except that a pickup can't go
   ahead of a drop-off. A stop may be reported early, but a no-show only from the time that the party
   is now shown.
@@ -83,6 +108,6 @@ Drivers
 
 Limits
 - There are at most 100 places, 20 vans with 60 seats and 100 shifts each, 500 drivers with 30
-  passes each, and 200 open rides. Places, vans and ships can't be removed.
+  passes and 100 periods each, and 200 open rides. Places, vans and ships can't be removed.
 - A member other than a coordinator has at most 10 open rides, and 200 in all.
 - A ride is deleted 30 days after it ends, and a trip as soon as it ends.
