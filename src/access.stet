@@ -2,6 +2,7 @@
 import error
 import server/http { SignedIn }
 import server/saved_state { Tx }
+import ./fleet { Driver }
 import ./ride { Ride }
 import ./state { State, coordinator_role }
 import ./trip { Trip }
@@ -40,6 +41,26 @@ pub fn check_quota(state: State, caller: Caller) {
 
 pub fn check_is_driver(state: State, caller: Caller) {
   if not state.drivers.has(caller.id) { fail error.forbidden(code: "not_a_driver") }
+}
+
+// The driver whose hours the caller asks about, with their id. `member` is none for an unknown
+// name, which only a coordinator is told.
+pub fn driver(state: State, caller: Caller, member: Text?) -> (Text, Driver) {
+  claim succeeds
+    == (member is some(id)
+      and state.drivers.row(id) is not none
+      and (id == caller.id or caller.role >= coordinator_role))
+  claim if succeeds {
+    member == result.0 and state.drivers.row(result.0) == result.1
+  }
+
+  if not is_coordinator(caller) {
+    check_is_driver(state, caller)
+    if member != caller.id { fail error.forbidden(code: "not_your_hours") }
+  }
+
+  id = error.found(member)
+  (id, error.found(state.drivers.get(id)))
 }
 
 pub fn check_sees_trips(state: State, caller: Caller) {

@@ -1,4 +1,4 @@
-// The mission's vans, and its volunteer drivers with their gate passes.
+// The mission's vans, and its volunteer drivers with their gate passes and hours.
 import json { Json }
 import ./harbor { Code, Harbor, PlaceId }
 
@@ -19,7 +19,34 @@ pub fn Van.shifts_at(self, time: Moment) -> List<Shift> {
 
 pub data Pass is Json { gate: Code, valid_until: Moment }
 
-pub data Driver { name: Text, passes: List<Pass> }
+// A driver whose `hours` were never set can come at any time.
+pub data Driver { name: Text, passes: List<Pass>, hours: List<Shift>? = none }
+
+// Periods that touch or overlap count as one.
+pub fn Driver.can_come(self, from: Moment, until: Moment) -> Bool {
+  claim result == every time: Moment {
+    if from <= time < until { @is_available_at(time) }
+  }
+
+  hours = @hours else return true
+  var reached = from
+  while reached < until {
+    invariant every time: Moment {
+      if from <= time < reached { @is_available_at(time) }
+    }
+
+    period = hours.first_where(each => each.from <= reached < each.until) else return false
+    reached = period.until
+  }
+
+  true
+}
+
+pub spec fn Driver.is_available_at(self, time: Moment) -> Bool {
+  if @hours is some(hours) {
+    any period in hours { period.from <= time < period.until }
+  }
+}
 
 pub fn Driver.may_enter(self, gate: Str, time: Moment) -> Bool {
   claim result == any pass in @passes { pass.gate == gate and time <= pass.valid_until }

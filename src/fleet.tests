@@ -13,3 +13,16 @@ test "a pass opens its own gate, until it expires" {
   expect driver.may_enter("north", hour(12))
   expect not driver.may_enter("north", hour(13)) and not driver.may_enter("south", hour(9))
 }
+
+test "periods that touch or overlap count as one, in any order" {
+  hours = [(13, 15), (9, 11), (12, 13), (8, 10)].map(((from, until)) => Shift {
+    from: hour(from),
+    until: hour(until),
+  })
+
+  driver = Driver { name: "dan", passes: [], hours }
+  expect driver.can_come(hour(8), hour(11)) and driver.can_come(hour(12), hour(15))
+  expect not driver.can_come(hour(10), hour(13)) and not driver.can_come(hour(14), hour(16))
+  expect not Driver { ..driver, hours: some([]) }.can_come(hour(9), hour(10))
+  expect Driver { ..driver, hours: none }.can_come(hour(0), hour(99))
+}

@@ -1,8 +1,9 @@
-// The routes by which a coordinator keeps the lists of vans and drivers.
+// The routes by which a coordinator keeps the lists of vans and drivers, and drivers their hours.
 import error
 import json { Json }
-import server/http { Request, Response, Staff }
+import server/http { Request, Response, SignedIn, Staff }
 import server/verbs { Verbs }
+import ./access
 import ./fleet { Driver, Pass, People, Shift, Van }
 import ./harbor { Code }
 import ./state { database }
@@ -16,6 +17,8 @@ pub fn add_routes(edit router: http.Router<Text>) {
   router.read("GET /drivers", list_drivers)
   router.write("PUT /drivers/:name", put_driver)
   router.write("DELETE /drivers/:name", remove_driver)
+  router.read("GET /drivers/:name/hours", show_hours)
+  router.write("PUT /drivers/:name/hours", put_hours)
 }
 
 data VanView is Json { code: Text, seats: Int, shifts: List<Shift> }
@@ -46,13 +49,19 @@ fn put_van(caller: Staff<Text>, request: Request, code: Code, body: VanBody) -> 
   })
 }
 
-data DriverView is Json { name: Text, passes: List<Pass> }
+data DriverView is Json { name: Text, passes: List<Pass>, hours: List<Shift>? }
 data DriverList is Json { drivers: List<DriverView> }
 
 fn list_drivers(_: Staff<Text>, request: Request) -> DriverList {
   database.read(request, state => {
     drivers = state.drivers.all().values().sorted_by(driver => driver.name[..])
-    DriverList { drivers: drivers.map(each => DriverView { name: each.name, passes: each.passes }) }
+    DriverList {
+      drivers: drivers.map(each => DriverView {
+        name: each.name,
+        passes: each.passes,
+        hours: each.hours,
+      }),
+    }
   })
 }
 
@@ -63,7 +72,8 @@ data DriverBody is Json { passes: Passes }
 fn put_driver(caller: Staff<Text>, request: Request, name: Str, body: DriverBody) -> Response {
   database.write(request, caller, (state, tx) => {
     member = error.found(tx.members.by_name(name))
-    state.drivers.put(member.id, Driver { name: member.name, passes: body.passes })
+    hours = state.drivers.get(member.id)?.hours
+    state.drivers.put(member.id, Driver { name: member.name, passes: body.passes, hours })
     if state.drivers.size() > max_drivers { fail error.conflict(code: "too_many_drivers") }
     state.replan(tx.now)
     http.empty(204)
@@ -75,6 +85,32 @@ fn remove_driver(caller: Staff<Text>, request: Request, name: Str) -> Response {
     member = error.found(tx.members.by_name(name))
     if not state.drivers.has(member.id) { fail error.not_found() }
     state.drivers.remove(member.id)
+    state.replan(tx.now)
+    http.empty(204)
+  })
+}
+
+data HoursView is Json { hours: List<Shift>? }
+
+fn show_hours(signed_in: SignedIn<Text>, request: Request, name: Str) -> HoursView {
+  member = database.members().by_name(name)?.id
+  database.read(request, state => {
+    (_, driver) = access.driver(state, access.reader(signed_in), member)
+    HoursView { hours: driver.hours }
+  })
+}
+
+data HoursBody is Json { hours: Shifts }
+
+fn put_hours(
+  signed_in: SignedIn<Text>,
+  request: Request,
+  name: Str,
+  body: http.Later<HoursBody>,
+) -> Response {
+  database.write(request, signed_in, (state, tx) => {
+    (id, driver) = access.driver(state, access.writer(tx), tx.members.by_name(name)?.id)
+    state.drivers.put(id, Driver { ..driver, hours: body.read().hours })
     state.replan(tx.now)
     http.empty(204)
   })

@@ -1,5 +1,7 @@
-import server/scenarios
-import ./scenes { log_in, sign_up, with_server }
+import server/scenarios { kill, start }
+import ./scenes {
+  add_driver, log_in, periods, try_hours, set_hours, set_passes, sign_up, with_mission, with_server,
+}
 
 with scenarios
 
@@ -30,5 +32,57 @@ test "only a coordinator makes a member a driver" {
 
     expect cora.delete("/drivers/dan").status() == 204
     expect cora.get("/drivers").int_at("drivers.size") == 0
+  })
+}
+
+test "only a driver and the coordinators set and read that driver's hours" {
+  with_mission(mission => {
+    (cora, dan, ann) = (mission.cora, mission.dan, sign_up("ann"))
+    expect dan.get("/drivers/dan/hours").body == "\{}"
+    for (caller, until) in [(dan, "14:00"), (cora, "15:00")] {
+      expect try_hours(caller, "dan", [("12:00", until)]).status() == 204
+      expect caller.get("/drivers/dan/hours").json_at("hours") == periods([("12:00", until)])
+    }
+
+    for outsider in [add_driver(cora, "eve", "north"), ann] {
+      for name in ["dan", "ann", "nobody"] {
+        expect try_hours(outsider, name, []).status() == 403
+        expect outsider.put("/drivers/{name}/hours", "\{}").status() == 403
+        expect outsider.get("/drivers/{name}/hours").status() == 403
+      }
+    }
+
+    for name in ["ann", "nobody"] {
+      expect try_hours(cora, name, []).status() == 404
+      expect cora.get("/drivers/{name}/hours").status() == 404
+    }
+
+    expect dan.put("/drivers/dan", `{"passes":[]}`).status() == 403
+  })
+}
+
+test "a driver has up to 100 periods, which end after they begin" {
+  with_mission(mission => {
+    dan = mission.dan
+    expect try_hours(dan, "dan", [("12:00", each("12:00", "11:00"))]).status() == 400
+    expect dan.put("/drivers/dan/hours", "\{}").status() == 400
+    for (count, status) in [(101, 400), (100, 204), (0, 204)] {
+      hours = List<(Str, Str)>.filled(count, ("12:00", "13:00"))
+      expect try_hours(dan, "dan", hours).status() == status
+    }
+
+    expect dan.get("/drivers/dan/hours").json_at("hours") == "[]"
+  })
+}
+
+test "a driver's hours are listed, and outlast new passes and a restart" {
+  with_mission(mission => {
+    hours: List<(Str, Str)> = [("13:00", "15:00"), ("12:00", "13:00")]
+    set_hours(mission.dan, hours)
+    set_passes(mission.cora, "dan", ["south"])
+    kill()
+    start([])
+    expect mission.dan.get("/drivers/dan/hours").json_at("hours") == periods(hours)
+    expect mission.cora.get("/drivers").json_at("drivers.0.hours") == periods(hours)
   })
 }

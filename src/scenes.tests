@@ -40,6 +40,23 @@ pub fn set_passes(cora: TestClient, name: Str, gates: [Str]) {
   expect cora.put("/drivers/{name}", "\{\"passes\":[{passes.join(",")}]}").status() == 204
 }
 
+// The periods as JSON, as the server writes them.
+pub fn periods(hours: [(Str, Str)]) -> Text {
+  items = hours.map(((from, until)) => {
+    json.object().put("from", time(from)).put("until", time(until)).finish()
+  })
+
+  "[{items.join(",")}]"
+}
+
+pub fn try_hours(caller: TestClient, name: Str, hours: [(Str, Str)]) -> Reply {
+  caller.put("/drivers/{name}/hours", "\{\"hours\":{periods(hours)}}")
+}
+
+pub fn set_hours(driver: TestClient, hours: [(Str, Str)]) {
+  expect try_hours(driver, driver.name, hours).status() == 204
+}
+
 // Adds a ship that sails at 20:00, and returns its id.
 pub fn add_ship(cora: TestClient, name: Str, berth: Str = "quay") -> Text {
   ship = json.object().put("name", name).put("berth", berth).put("departs_at", time("20:00"))

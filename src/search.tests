@@ -36,6 +36,8 @@ fn set_up_crew(name: Str) -> Customer {
   _ = crew.post("/rides/{ask_now(crew, ship, 4).0}/cancel", "")
   _ = cora.put("/drivers/{name}", `{"passes":[]}`)
   _ = cora.delete("/drivers/{name}")
+  scenes.set_hours(drivers[1], [("08:00", "21:00")])
+  _ = drivers[1].get("/drivers/second-{code}/hours")
 
   // Two parties are on a trip that's under way, and one is on a trip that's due to start.
   (first, running) = ask_now(crew, ship, 2)

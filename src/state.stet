@@ -207,10 +207,15 @@ pub State is saved_state.Stored {
     // A new table won't compile until it's listed here.
     State { places, vans, drivers, ships, rides, trips: _, last_trip_number: _ } = after
 
+    // A driver's own hours aren't part of the setup.
     is_coordinator = tx.role >= coordinator_role
     is_setup_unchanged = places.all_changes(before.places, (_, _, _) => false)
       and vans.all_changes(before.vans, (_, _, _) => false)
-      and drivers.all_changes(before.drivers, (_, _, _) => false)
+      and drivers.all_changes(before.drivers, (id, old_driver, new_driver) => {
+        was = old_driver else return false
+        driver = new_driver else return false
+        id == tx.user_id and driver == Driver { ..was, hours: driver.hours }
+      })
       and ships.all_changes(before.ships, (_, _, _) => false)
     kept_setup =
       tx.keeps_rule("only a coordinator changes the setup", is_setup_unchanged or is_coordinator)

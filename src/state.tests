@@ -139,3 +139,15 @@ test "a correction after the hour is too late, even before the next replan" {
   state.change_ship("tern", tern, at(9))
   expect state.rides.get("a")?.ending?.outcome == :expired
 }
+
+test "a driver can change only their own hours, and nobody's passes" {
+  rule = "only a coordinator changes the setup"
+  dan = Driver { ..driver(["north"]), hours: van(8).shifts }
+  expect broken_by(each("dan", "cora"), state => state.drivers.put("dan", dan)) is none
+  expect broken_by("eve", state => state.drivers.put("dan", dan)) == rule
+  expect broken_by("eve", state => state.drivers.put("eve", dan)) == rule
+  expect broken_by("dan", state => state.drivers.remove("dan")) == rule
+  expect broken_by("dan", state => {
+    state.drivers.put("dan", Driver { ..dan, passes: driver(["north", "south"]).passes })
+  }) == rule
+}
