@@ -1,6 +1,6 @@
 // The planner never breaks these rules, so only these tests would notice if one were weakened.
 import ./fleet { Driver, Pass }
-import ./sample { at, driver, is_sound, mall, north_quay, party, port, south_quay, van }
+import ./sample { at, driver, is_sound, mall, north_quay, party, port, set_driver, south_quay, van }
 
 fn stop(kind: StopKind, time: Moment) -> Stop {
   place = if kind.is_at_ship { north_quay } else { mall }
@@ -77,7 +77,7 @@ test "a van can't beat the table, or be in two places" {
 }
 
 test "a driver can't hold a trip without its pass, or two at once" {
-  expect not is_sound_after((world, _) => world.drivers["dan"] = driver(["south"]))
+  expect not is_sound_after((world, _) => set_driver(edit world, "dan", driver(["south"])))
   expect not is_sound_after((world, trips) => {
     world.vans["red"] = van(8)
     trips[1] = Trip { ..trips[1], van: "red", driver: "dan", departs_at: at(10) }
@@ -89,6 +89,6 @@ test "a driver can't hold a trip unless their pass for the center lasts until it
   expect (valid_until == at(10, 30)) == is_sound_after((world, _) => {
     sample.give_center_a_gate(edit world, "dock")
     passes = driver(["north"]).passes + [Pass { gate: "dock", valid_until }]
-    world.drivers["dan"] = Driver { name: "dan", passes }
+    set_driver(edit world, "dan", Driver { name: "dan", passes })
   })
 }

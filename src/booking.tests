@@ -1,6 +1,7 @@
 import ./fleet { Driver, Pass, Shift, Van }
 import ./sample {
-  at, book, driver, give_center_a_gate, is_sound, party, port, south_quay, times_of, van,
+  at, book, driver, give_center_a_gate, is_sound, party, port, set_driver, south_quay, times_of,
+  van,
 }
 import ./world { Party }
 
@@ -56,12 +57,12 @@ test "a seat is used again once its passenger is out" {
 test "gates are only pooled if one driver has both passes" {
   var world = port(), schedule = Schedule {}
   world.vans["red"] = van(8)
-  world.drivers = Map.of_pairs([("dan", driver(["north"]))])
+  set_driver(edit world, "dan", driver(["north"]))
   southern = Party { ..party(2, at(10), at(14)), berth: south_quay }
   expect book(edit world, edit schedule, "a", party(2, at(10), at(14)))
   expect not book(edit world, edit schedule, "b", southern)
 
-  world.drivers["eve"] = driver(["south"])
+  set_driver(edit world, "eve", driver(["south"]))
   expect book(edit world, edit schedule, "b", southern)
   expect schedule.trips.size == 4
 }
@@ -98,15 +99,15 @@ test "an idle van takes a ride exactly if its deadline, the shift and some drive
 ) {
   var world = port(), schedule = Schedule {}
   world.vans["blue"] = Van { seats: 8, shifts: [Shift { from: at(8), until: at(10, shift_end) }] }
-  world.drivers.clear()
+  set_driver(edit world, "dan", none)
   for i, (north, south) in passes {
-    world.drivers["{i}"] = Driver {
+    set_driver(edit world, "{i}", Driver {
       name: "{i}",
       passes: [
         Pass { gate: "north", valid_until: at(10, north) },
         Pass { gate: "south", valid_until: at(10, south) },
       ],
-    }
+    })
   }
 
   visitors = Party { ..party(4, at(10), at(10, deadline)), destination: south_quay }
@@ -122,7 +123,7 @@ test "with a gate at the center, a ride is taken exactly if its pass lasts until
   var world = port(), schedule = Schedule {}
   give_center_a_gate(edit world, "dock")
   passes = driver(["north"]).passes + [Pass { gate: "dock", valid_until: at(11, minutes) }]
-  world.drivers["eve"] = Driver { name: "eve", passes }
+  set_driver(edit world, "eve", Driver { name: "eve", passes })
   expect book(edit world, edit schedule, "a", party(4, at(10), at(16))) == (minutes >= 25)
   expect schedule.trips.all(trip => trip.ends_at <= at(11, minutes))
 }

@@ -57,8 +57,3 @@ pub fn Driver.may_enter(self, gate: Str, time: Moment) -> Bool {
 pub fn Driver.may_visit(self, harbor: Harbor, place: PlaceId, time: Moment) -> Bool {
   harbor.places[place].gate is not some(gate) or @may_enter(gate, time)
 }
-
-// When the last of the driver's passes for this gate runs out.
-pub fn Driver.pass_end(self, gate: Str) -> Moment? {
-  @passes.filter_map(pass => if pass.gate == gate { pass.valid_until } else { none }).max()
-}

@@ -1,6 +1,7 @@
 import ./fleet { Driver, Pass, Shift, Van }
 import ./sample {
-  at, book, is_sound, mall, party, port, port_with_detour, south_quay, times_of, trip_with,
+  at, book, is_sound, mall, party, port, set_driver, port_with_detour, south_quay, times_of,
+  trip_with,
 }
 import ./trip { Trip }
 import ./world { Party }
@@ -120,7 +121,7 @@ test "a party ashore joins a van in the order that its driver's passes allow" {
     Pass { gate: "north", valid_until: at(8, 30) },
     Pass { gate: "south", valid_until: at(48) },
   ]
-  world.drivers["dan"] = Driver { name: "dan", passes }
+  set_driver(edit world, "dan", Driver { name: "dan", passes })
   world.parties["a"] = Party { ..party(4, at(8), at(12)), progress: :ashore }
   world.parties["b"] = Party { ..party(4, at(8), at(8, 35)), progress: :ashore, berth: south_quay }
   trip = trip_with(world, at(8), [("a", :leave_shore, at(8, 10)), ("a", :reach_ship, at(8, 30))])

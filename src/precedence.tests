@@ -1,6 +1,8 @@
 // The planner never saves such plans, so only these tests would notice if the check were weakened.
 import ./fleet { Shift, Van }
-import ./sample { at, driver, mall, party, port, port_with_detour, south_quay, trip_with, van }
+import ./sample {
+  at, driver, mall, party, port, set_driver, port_with_detour, south_quay, trip_with, van,
+}
 
 // Party a is ashore with no return. The only van could have it back by 08:40, but is taking b.
 fn with_van_taken(change: fn(edit World, edit Trip)) -> List<Text> {
@@ -28,7 +30,7 @@ test "it may have the van if that wouldn't help" {
   expect with_van_taken((world, _) => edit_party(edit world, "a", a => a.ready_at = at(8, 21)))
     == []
   expect with_van_taken((world, _) => world.vans["blue"] = van(3)) == []
-  expect with_van_taken((world, _) => world.drivers["dan"] = driver(["south"])) == []
+  expect with_van_taken((world, _) => set_driver(edit world, "dan", driver(["south"]))) == []
   expect with_van_taken((_, trip) => trip.departs_at = at(8, 55)) == []
   expect with_van_taken((world, _) => {
     world.vans["blue"] = Van { seats: 8, shifts: [Shift { from: at(8, 11), until: at(22) }] }

@@ -1,7 +1,7 @@
 import ./fleet { Shift, Van }
 import ./sample {
-  trip_with, at, book, driver, give_center_a_gate, mall, north_quay, party, port, south_quay,
-  times_of, van,
+  trip_with, at, book, driver, give_center_a_gate, mall, north_quay, party, port, set_driver,
+  south_quay, times_of, van,
 }
 import ./world { Party }
 
@@ -65,7 +65,8 @@ test "a driver who loses a pass loses the claim" {
   (booked, schedule) = two_parties()
   var world = copy booked, claimed = copy schedule
   claimed.trips[0].driver = "dan"
-  world.drivers = Map.of_pairs([("dan", driver([])), ("eve", driver(["north"]))])
+  set_driver(edit world, "dan", driver([]))
+  set_driver(edit world, "eve", driver(["north"]))
   expect repaired(world, claimed) == schedule
 }
 

@@ -3,6 +3,7 @@ import ./audit
 import ./booking
 import ./fleet { Driver, Pass, People, Shift, Van }
 import ./harbor { Harbor, PlaceDetails, PlaceId, center }
+import ./roster { Roster }
 import ./schedule { Schedule }
 import ./trip { Stop, StopKind, Trip }
 import ./world { Party, World }
@@ -38,13 +39,16 @@ pub fn port() -> World {
     minutes_to: Map.of_pairs([("center", 15), ("mall", 20), ("north-quay", 5)]),
   })
 
-  World {
-    now: at(8),
-    harbor,
-    vans: Map.of_pairs([("blue", van(8))]),
-    drivers: Map.of_pairs([("dan", driver(["north", "south"]))]),
-    parties: Map(),
-  }
+  vans: Map<Text, Van> = Map.of_pairs([("blue", van(8))])
+  drivers: Map<Text, Driver> = Map.of_pairs([("dan", driver(["north", "south"]))])
+  roster = Frozen.of(Roster(drivers, harbor))
+  World { now: at(8), harbor, vans, drivers, parties: Map(), roster }
+}
+
+// Adds, replaces or removes a driver.
+pub fn set_driver(edit world: World, id: Str, driver: Driver?) {
+  if driver is some(new) { world.drivers[id] = new } else { _ = world.drivers.swap_remove(id) }
+  world.roster = Frozen.of(Roster(world.drivers, world.harbor))
 }
 
 // From the mall to the north quay takes 40 minutes, but only 15 by way of the south quay.
@@ -64,6 +68,8 @@ pub fn give_center_a_gate(edit world: World, gate: Text) {
     gate,
     minutes_to: Map.of_pairs([("mall", 10), ("north-quay", 15), ("south-quay", 15)]),
   })
+
+  world.roster = Frozen.of(Roster(world.drivers, world.harbor))
 }
 
 // A party at the north quay that wants at least half an hour at the mall. Its ship sails an hour

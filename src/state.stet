@@ -8,6 +8,7 @@ import ./fleet { Driver, Van }
 import ./harbor { Harbor, Place, center }
 import ./precedence
 import ./ride { Ending, Outcome, Ride }
+import ./roster { Roster }
 import ./schedule { Schedule }
 import ./ship { Ship }
 import ./trip { Stop, Trip }
@@ -77,13 +78,9 @@ pub fn State.world(self, now: Moment) -> World {
     parties[id] = ride.party(@ship_of(ride))
   }
 
-  World {
-    now: now.round_down(1m),
-    harbor: @harbor(),
-    vans: @vans.all().to_map(),
-    drivers: @drivers.all().to_map(),
-    parties,
-  }
+  (harbor, drivers) = (@harbor(), @drivers.all().to_map())
+  roster = Frozen.of(Roster(drivers, harbor))
+  World { now: now.round_down(1m), harbor, vans: @vans.all().to_map(), drivers, parties, roster }
 }
 
 pub fn State.schedule(self) -> Schedule {

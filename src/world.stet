@@ -1,6 +1,7 @@
 // All that the planner knows, as one plain value.
 import ./fleet { Driver, People, Van }
 import ./harbor { Harbor, PlaceId }
+import ./roster { Roster }
 import ./trip { Stop, StopKind, Trip }
 
 pub table Progress | next_stop: StopKind {
@@ -49,6 +50,7 @@ pub data World {
   vans: Map<Text, Van>,        // by code
   drivers: Map<Text, Driver>,  // by member id
   parties: Map<Text, Party>,   // by ride id, in the order that they asked
+  roster: Frozen<Roster>,      // of these drivers, in this harbor
 }
 
 pub fn World.party(self, ride: Str) -> read Party {
@@ -61,7 +63,7 @@ pub fn World.van(self, code: Str) -> read Van {
 
 // Whether the trip's driver has its passes, or if it's unclaimed, whether any driver does.
 pub fn World.has_driver_for(self, trip: Trip) -> Bool {
-  id = trip.driver else return @drivers.any((_, driver) => trip.is_open_to(driver, @harbor))
+  id = trip.driver else return @roster.has_holder(@roster.gates_of(trip))
   @drivers.get(id) is some(driver) and trip.is_open_to(driver, @harbor)
 }
 
@@ -78,9 +80,9 @@ pub type PassEnds = Map<PlaceId, Moment>
 // trip. A driver is left out if another's passes all last at least as long.
 pub fn World.pass_ends(self, claimed_by: Text?, places: [PlaceId]) -> List<PassEnds> {
   var found = List<PassEnds>()
-  for id, driver in @drivers {
+  for driver, id in @roster.ids {
     if claimed_by is some(only) and only != id { continue }
-    ends = pass_ends_of(driver, @harbor, places) else continue
+    ends = @pass_ends_of(driver, places) else continue
     if found.any(other => last_as_long(other, ends)) { continue }
     found.retain(other => not last_as_long(ends, other))
     found.push(ends)
@@ -89,13 +91,18 @@ pub fn World.pass_ends(self, claimed_by: Text?, places: [PlaceId]) -> List<PassE
   found
 }
 
-fn pass_ends_of(driver: Driver, harbor: Harbor, places: [PlaceId]) -> PassEnds? {
+fn World.pass_ends_of(self, driver: Size, places: [PlaceId]) -> PassEnds? {
+  if not @has_passes_now(driver, places) { return none }
   var ends = PassEnds()
   for place in places {
-    if harbor.places[place].gate is some(gate) { ends[place] = try driver.pass_end(gate) }
+    if @roster.pass_end(driver, place) is some(end) { ends[place] = end }
   }
 
   ends
+}
+
+fn World.has_passes_now(self, driver: Size, places: [PlaceId]) -> Bool {
+  places.all(place => @roster.pass_end(driver, place) is not some(end) or @now <= end)
 }
 
 fn last_as_long(ends: PassEnds, others: PassEnds) -> Bool {

@@ -1,0 +1,43 @@
+import ./fleet { Pass }
+import ./sample { at, party, port, trip_with }
+
+type Hour = Int where 0 <= it <= 24
+type Length = Int where 1 <= it <= 6
+
+test "the roster gives the same hours as the driver's own list" (
+  periods: List<(Hour, Length)>?,
+  from: Hour,
+  length: Length,
+) {
+  hours = periods.map(list => list.map(((hour, hours)) => {
+    Shift { from: at(hour), until: at(hour + hours) }
+  }))
+
+  dan = Driver { name: "dan", passes: [], hours }
+  roster = Roster(Map.of_pairs([("dan", dan)]), port().harbor)
+  expect roster.can_come(0, at(from), at(from + length))
+    == dan.can_come(at(from), at(from + length))
+}
+
+type Gate = north | south | dock
+
+test "the roster gives the same passes as the drivers' own lists" (
+  held: List<List<(Gate, Hour)>>,
+  has_dock: Bool,
+) {
+  var world = port(), drivers = Map<Text, Driver>()
+  if has_dock { sample.give_center_a_gate(edit world, "dock") }
+  for i, list in held {
+    passes = list.map(((gate, hour)) => Pass { gate: gate.name, valid_until: at(hour) })
+    drivers["{i}"] = Driver { name: "{i}", passes }
+  }
+
+  world.parties["a"] = party(4, at(10), at(14))
+  trip = trip_with(world, at(9, 45), [("a", :leave_ship, at(10)), ("a", :reach_shore, at(10, 50))])
+  roster = Roster(drivers, world.harbor)
+  for id, driver in drivers {
+    position = roster.find(id) else panic("it was added")
+    expect roster.has_passes(position, roster.gates_of(trip))
+      == trip.is_open_to(driver, world.harbor)
+  }
+}
