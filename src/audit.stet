@@ -1,5 +1,6 @@
 // Checks a plan against the rules, without knowing how it was made. The store runs these on every
 // change, so a mistake in the planner can't be saved. They mustn't call the planner's helpers.
+import ./fleet { Driver }
 import ./harbor { center }
 import ./trip { Position, Stop, StopKind, Trip, has_pass }
 import ./world { Party, World }
@@ -141,6 +142,50 @@ pub fn has_passes(world: World, trips: [Trip]) -> Bool {
     id = trip.driver else return true
     world.drivers.get(id) is some(driver) and trip.is_open_to(driver, world.harbor)
   })
+}
+
+// A driver is only pencilled for a trip that's unclaimed, and that they have the passes, the hours
+// and the time for.
+pub fn has_sound_pencils(world: World, trips: [Trip]) -> Bool {
+  claim result == every i, trip in trips {
+    if trip.pencilled is some(id) {
+      trip.driver is none
+        and world.drivers.get(id) is some(driver)
+        and trip.is_open_to(driver, world.harbor)
+        and is_available(driver, trip.departs_at, trip.ends_at)
+        and has_to_itself(trips, i, id)
+    }
+  }
+
+  for i, trip in trips {
+    id = trip.pencilled else continue
+    driver = world.drivers.get(id) else return false
+    is_able =
+      trip.is_open_to(driver, world.harbor) and driver.can_come(trip.departs_at, trip.ends_at)
+    if trip.driver is not none or not is_able { return false }
+    for j, other in trips {
+      if i != j and other.overlaps(trip) and (other.driver == id or other.pencilled == id) {
+        return false
+      }
+    }
+  }
+
+  true
+}
+
+pub spec fn is_available(driver: Driver, from: Moment, until: Moment) -> Bool {
+  every time: Moment {
+    if from <= time < until { driver.is_available_at(time) }
+  }
+}
+
+// Whether the driver is down for no other trip during the one at this position.
+pub spec fn has_to_itself(trips: [Trip], position: Int, id: Str) -> Bool {
+  trips.get(position) is some(trip) and every j, other in trips {
+    if j != position and (other.driver == id or other.pencilled == id) {
+      trip.ends_at <= other.departs_at or other.ends_at <= trip.departs_at
+    }
+  }
 }
 
 // The stops are those that the parties still need, in order, and each van's count of passengers is

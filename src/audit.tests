@@ -1,5 +1,5 @@
 // The planner never breaks these rules, so only these tests would notice if one were weakened.
-import ./fleet { Driver, Pass }
+import ./fleet { Pass, Shift }
 import ./sample { at, driver, is_sound, mall, north_quay, party, port, set_driver, south_quay, van }
 
 fn stop(kind: StopKind, time: Moment) -> Stop {
@@ -90,5 +90,28 @@ test "a driver can't hold a trip unless their pass for the center lasts until it
     sample.give_center_a_gate(edit world, "dock")
     passes = driver(["north"]).passes + [Pass { gate: "dock", valid_until }]
     set_driver(edit world, "dan", Driver { name: "dan", passes })
+  })
+}
+
+test "a driver is only pencilled with the passes and the hours for an unclaimed trip" {
+  expect is_sound_after((_, trips) => trips[1].pencilled = "dan")
+  expect not is_sound_after((_, trips) => trips[0].pencilled = "dan")
+  expect not is_sound_after((_, trips) => trips[1].pencilled = "eve")
+
+  (gate, from, until) = (each("north", "south"), each(30, 31), each(14, 15))
+  expect ((gate, from, until) == ("north", 30, 15)) == is_sound_after((world, trips) => {
+    hours = [Shift { from: at(13, from), until: at(14, until) }]
+    set_driver(edit world, "eve", Driver { ..driver([gate]), hours })
+    trips[1].pencilled = "eve"
+  })
+}
+
+test "a driver isn't pencilled for a trip during another, claimed or pencilled" {
+  is_claimed = each(false, true)
+  departs_at = each(at(10, 29), at(10, 30))
+  expect (departs_at == at(10, 30)) == is_sound_after((world, trips) => {
+    world.vans["red"] = van(8)
+    trips[1] = Trip { ..trips[1], van: "red", pencilled: "dan", departs_at }
+    if not is_claimed { (trips[0].driver, trips[0].pencilled) = (none, "dan") }
   })
 }

@@ -51,7 +51,7 @@ pub fn claim_trip(edit state: State, number: Int, driver: Str, now: Moment) {
     }
   }
 
-  state.put_trip(Trip { ..trip, driver })
+  state.put_trip(Trip { ..trip, driver, pencilled: none })
   state.replan(now)
 }
 

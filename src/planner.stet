@@ -4,6 +4,7 @@ import ./give_way
 import ./precedence
 import ./repair
 import ./rescue
+import ./rota
 import ./schedule { Pickups, Schedule }
 import ./world { World }
 
@@ -31,6 +32,8 @@ pub fn replanned(world: World, before: Schedule) -> Schedule {
     if precedence.holds(world, tidied(world, booked).trips) { schedule = booked }
   }
 
+  rota.rub_out_stale_names(world, edit schedule)
+  rota.fill_in_names(world, edit schedule)
   tidied(world, schedule)
 }
 

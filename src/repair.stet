@@ -2,6 +2,7 @@
 // nothing, so it may leave a party without a return, for the planner to deal with.
 import ./harbor { center }
 import ./pooling { max_delay }
+import ./rota
 import ./schedule { Pickups, Schedule }
 import ./trip { Position, StopKind, Trip }
 import ./world { World }
@@ -28,8 +29,11 @@ pub fn without(world: World, take schedule: Schedule, take pickups: Pickups) -> 
     }
 
     pickups = unworkable_pickups(world, schedule)
-    if pickups.is_empty() { return schedule }
+    if pickups.is_empty() { break }
   }
+
+  rota.rub_out_stale_names(world, edit schedule)
+  schedule
 }
 
 // We don't know where a van is between stops, so it's taken to finish the drive that it's on. If

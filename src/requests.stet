@@ -3,6 +3,7 @@ import error
 import ./booking
 import ./precedence
 import ./ride { Ride }
+import ./rota
 import ./state { State }
 
 // Each change replans all of the open rides, so this bounds its work.
@@ -21,7 +22,10 @@ pub fn request(edit state: State, id: Str, take ride: Ride, now: Moment) {
   if booking.with_round_trip(world, state.schedule(), id) is some(booked)
       and precedence.holds(world, booked.trips) {
     state.edit_ride(id, each => each.expected_pickup = booked.time_of(id, :leave_shore))
-    return state.set_schedule(booked)
+    var named = copy booked
+    rota.rub_out_stale_names(world, edit named)
+    rota.fill_in_names(world, edit named)
+    return state.set_schedule(named)
   }
 
   fail error.conflict(

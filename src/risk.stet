@@ -10,6 +10,7 @@ pub type Reason =
   | no_return
   | late_return
   | turned_back  // Somebody has to call its driver.
+  | nobody_free  // Its return has no name, claimed or pencilled.
   | missed_pickup
   | van_broke_down   // It waits where it was left, and may not know when it will be fetched.
   | no_gate_pass     // The driver who has set off can't get through a gate any more.
@@ -82,6 +83,7 @@ fn warnings(world: World, schedule: Schedule, id: Str, ride: Ride) -> List<Reaso
   Reason.all.filter(reason => match reason {
     :no_return | :late_return => false  // `assess` adds these.
     :turned_back => ride.is_turned_back
+    :nobody_free => party.has_left() and trips.any(trip => trip.name() is none)
     :missed_pickup => is_untold and ride.missed_pickup_at is not none
     :van_broke_down => is_untold and ride.missed_pickup_at is none
     :no_gate_pass => trips.any(trip => not world.has_driver_for(trip))

@@ -1,8 +1,8 @@
 import json
 import server/scenarios { Reply, TestClient, kill, start, wait }
 import ./scenes {
-  Mission, add_driver, add_ship, ask, report_stop, set_off, sign_up, skip_to, take_ashore, time,
-  with_mission,
+  Mission, add_driver, add_ship, ask, report_stop, set_hours, set_off, sign_up, skip_to,
+  take_ashore, time, trip_for, with_mission,
 }
 
 with scenarios
@@ -270,5 +270,24 @@ test "a party that's riding out goes on if it will be in time, or if its ship ha
     expect_return(mission, id, "10:21", "10:41")
     expect late_rides(moved).has(id) == (departure == "09:55")
     expect not moved.contains("turned_back")
+  })
+}
+
+test "a party ashore that nobody is free to fetch keeps its return, and is listed" {
+  with_mission(mission => {
+    (cora, id) = (mission.cora, take_ashore(mission, sign_up("ann"), 4, "16:00"))
+    _ = cora.put("/vans/red", scenes.van(8))
+    skip_to("10:30")
+    set_hours(mission.dan, [])
+    expect_return(mission, id, "15:25", "15:45")
+    expect not trip_for(mission, id, "return").contains("pencilled")
+    expect reasons(mission) == `["nobody_free","no_driver"]`
+
+    eve = add_driver(cora, "eve", "north")
+    set_hours(eve, [("15:00", "17:00")])
+    trip = trip_for(mission, id, "return")
+    expect trip.text_at("pencilled") == "eve" and reasons(mission) == `["no_driver"]`
+    expect eve.post("/trips/{trip.int_at("number")}/claim", "").status() == 200
+    expect cora.get("/at-risk").int_at("at_risk.size") == 0
   })
 }

@@ -4,7 +4,11 @@ import ./fleet { Driver, Shift }
 import ./harbor { Harbor, PlaceId, center }
 import ./trip { Position, Trip }
 
-const always = Shift { from: Moment.epoch() - forever, until: Moment.epoch() + forever }
+// This is all the time that a Moment can hold. `forever` is only 31 years.
+const always = Shift {
+  from: Moment.from_seconds(-576_460_752_303),
+  until: Moment.from_seconds(576_460_752_303),
+}
 
 pub type Roster {
   pub readonly ids: List<Text>,
@@ -81,6 +85,11 @@ pub fn Roster.gates_of(self, trip: Trip) -> List<Position> {
 
 pub fn Roster.has_passes(self, driver: Size, gates: [Position]) -> Bool {
   gates.all(gate => @pass_end(driver, gate.place) is not some(end) or gate.at <= end)
+}
+
+// `gates` are the trip's.
+pub fn Roster.can_drive(self, driver: Size, trip: Trip, gates: [Position]) -> Bool {
+  @has_passes(driver, gates) and @can_come(driver, trip.departs_at, trip.ends_at)
 }
 
 pub fn Roster.has_holder(self, gates: [Position]) -> Bool {

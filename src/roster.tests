@@ -19,6 +19,11 @@ test "the roster gives the same hours as the driver's own list" (
     == dan.can_come(at(from), at(from + length))
 }
 
+test "a driver whose hours were never set can come in any year" {
+  from = at(24 * 365 * each(-1970, 57, 8000))
+  expect port().roster.can_come(0, from, from + 1h)
+}
+
 type Gate = north | south | dock
 
 test "the roster gives the same passes as the drivers' own lists" (

@@ -104,6 +104,7 @@ pub fn is_sound(world: World, trips: [Trip]) -> Bool {
     and audit.has_enough_seats(world, trips)
     and audit.can_be_driven(world, trips)
     and audit.has_passes(world, trips)
+    and audit.has_sound_pencils(world, trips)
     and audit.matches_parties(world, trips)
 }
 

@@ -83,6 +83,11 @@ pub fn with_mission(scene: fn(Mission)) {
   })
 }
 
+// The trip for a ride's "outward" or "return" leg, as the coordinator sees it.
+pub fn trip_for(mission: Mission, id: Str, leg: Str) -> Reply {
+  mission.cora.get("/trips/{mission.cora.get("/rides/{id}").int_at("{leg}.trip")}")
+}
+
 // Asks for a ride to the mall.
 pub fn ask(
   crew: TestClient,

@@ -31,6 +31,16 @@ fn Schedule.insert(edit self, take trip: Trip) {
   @trips.insert(at, trip)
 }
 
+// Whom to pencil in for some trips, by trip number.
+pub type Names = Map<Int, Text?>
+
+// A trip that's claimed is left as it is.
+pub fn Schedule.pencil(edit self, names: Names) {
+  for edit trip in @trips {
+    if trip.driver is none and names.get(trip.number) is some(name) { trip.pencilled = name }
+  }
+}
+
 // The pickups to give up, by ride. Each takes the ride's later stops with it.
 pub type Pickups = Map<Text, StopKind>
 

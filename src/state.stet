@@ -96,6 +96,8 @@ pub fn State.put_trip(edit self, take trip: Trip) { @trips.put(trip.number, trip
 
 pub fn State.driver_name(self, trip: Trip) -> Text? { @drivers.get(try trip.driver)?.name }
 
+pub fn State.pencilled_name(self, trip: Trip) -> Text? { @drivers.get(try trip.pencilled)?.name }
+
 pub fn State.set_schedule(edit self, schedule: Schedule) {
   numbers = Set.of(schedule.trips.map(trip => trip.number))
   for number in @trips.all().keys() {
@@ -297,6 +299,7 @@ fn check_plan(before: State, after: State, edit tx: Tx) {
   tx.guard_rule("no van is overfilled", audit.has_enough_seats(world, trips))
   tx.guard_rule("the trips can be driven", audit.can_be_driven(world, trips))
   tx.guard_rule("drivers hold their trips' passes", audit.has_passes(world, trips))
+  tx.guard_rule("pencilled drivers could take their trips", audit.has_sound_pencils(world, trips))
 
   // Time alone can spoil this one, and that's for the next replan to mend. It mustn't stop
   // someone from logging in meanwhile.

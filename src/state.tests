@@ -114,6 +114,8 @@ test "a change that spoils the plan can't be saved without replanning" {
     == "the trips can be driven"
   expect broken_by("eve", state => edit_trip(edit state, 1, trip => trip.driver = "eve"))
     == "drivers hold their trips' passes"
+  expect broken_by("eve", state => edit_trip(edit state, 1, trip => trip.pencilled = "eve"))
+    == "pencilled drivers could take their trips"
 }
 
 test "a party ashore can't be left late while its van is kept for one on its ship" {

@@ -43,6 +43,19 @@ pub data Trip {
   // The stop that was reported last. If the van has been turned since, this has when it's back
   // there.
   last_stop: Position? = none,
+
+  // The member who could drive it, while nobody has claimed it.
+  pencilled: Text? = none,
+}
+
+// Whoever is down to drive it.
+pub fn Trip.name(self) -> read Text? {
+  if @driver is some(id) { return id }
+  try @pencilled
+}
+
+pub fn Trip.overlaps(self, other: Trip) -> Bool {
+  @departs_at < other.ends_at and other.departs_at < @ends_at
 }
 
 pub fn Trip.stop_of(self, ride: Str, kind: StopKind) -> read Stop? {
@@ -66,7 +79,7 @@ pub fn Trip.shares_van_or_driver(self, other: Trip) -> Bool {
 }
 
 pub fn Trip.clashes_with(self, other: Trip) -> Bool {
-  @departs_at < other.ends_at and other.departs_at < @ends_at and @shares_van_or_driver(other)
+  @overlaps(other) and @shares_van_or_driver(other)
 }
 
 // Whether the driver has a pass for each gate, at the time that the trip stops there. The van is

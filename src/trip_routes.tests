@@ -1,8 +1,8 @@
 import tasks
 import server/scenarios
 import ./scenes {
-  add_driver, add_ship, ask, report_stop, set_off, sign_up, skip_to, take_ashore, time, van,
-  with_mission,
+  add_driver, add_ship, ask, report_stop, set_hours, set_off, sign_up, skip_to, take_ashore, time,
+  van, with_mission,
 }
 
 with scenarios
@@ -246,5 +246,26 @@ test "a gate at the center needs a pass for every trip, both to plan it and to c
       expect claimed.status() == 409 and claimed.text_at("error") == "no_gate_pass"
       expect eve.post("/trips/{trip}/claim", "").status() == 200
     }
+  })
+}
+
+test "a pencilled name isn't a claim, and stays until its driver can't come" {
+  with_mission(mission => {
+    (ann, dan) = (sign_up("ann"), mission.dan)
+    set_hours(dan, [])
+    eve = add_driver(mission.cora, "eve", "north")
+    id = ask(ann, mission.ship, 4, "10:00", "14:00").text_at("id")
+    set_hours(dan, [("09:00", "18:00")])
+    skip_to("09:45")
+    trip = eve.get("/trips/1")
+    expect trip.text_at("pencilled") == "eve" and not trip.contains("555-0100")
+    expect not trip.contains(`"driver"`) and not ann.get("/rides/{id}").contains("eve")
+    expect eve.post("/trips/1/start", "").status() == 403
+    expect mission.cora.post("/trips/1/start", "").text_at("error") == "unclaimed"
+
+    expect not dan.post("/trips/1/claim", "").contains("pencilled")
+    set_hours(eve, [("09:00", "13:59")])
+    expect eve.get("/trips/2").text_at("pencilled") == "dan"
+    expect dan.post("/trips/1/release", "").text_at("pencilled") == "dan"
   })
 }

@@ -23,6 +23,7 @@ pub data TripView is Json {
   status: Text,
   van: Text,
   driver: Text?,
+  pencilled: Text?,
   can_claim: Bool,
   fetches_party_ashore: Bool,
   departs_at: Moment,
@@ -56,6 +57,7 @@ pub fn of(state: State, world: World, schedule: Schedule, caller: Caller, trip: 
     },
     van: trip.van,
     driver: state.driver_name(trip),
+    pencilled: state.pencilled_name(trip),
     can_claim: dispatch.claim_refusal(world, schedule, trip, caller.id) is none,
     fetches_party_ashore: world.serves_party_ashore(trip),
     departs_at: trip.departs_at,

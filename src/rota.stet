@@ -1,0 +1,181 @@
+// Who is down for which trip, and how one more trip can be given a name.
+import ./schedule { Names, Schedule }
+import ./trip { Trip }
+import ./world { World }
+
+// How far a search goes, by the most hand-overs that may follow from each other.
+pub table Reach | depth: Int {
+  free_only     | 0
+  one_hand_over | 1
+  chain         | 6
+}
+
+// One hand-over is always searched in full. Longer chains give up after looking at this many trips.
+const max_chain_steps = 60
+
+// A trip that a driver is down for, with its position in the schedule.
+data Duty { position: Size, number: Int, from: Moment, until: Moment, is_claimed: Bool }
+
+fn duty_of(position: Size, trip: Trip) -> Duty {
+  is_claimed = trip.driver is not none
+  Duty { position, number: trip.number, from: trip.departs_at, until: trip.ends_at, is_claimed }
+}
+
+fn Duty.overlaps(self, trip: Trip) -> Bool { @from < trip.ends_at and trip.departs_at < @until }
+
+// Each driver's duties, by the driver's position in the roster.
+pub type Rota { duties: List<List<Duty>> }
+
+pub fn Rota.new(world: World, trips: [Trip]) -> Rota {
+  var duties = List.filled(world.roster.size(), List<Duty>())
+  for position, trip in trips {
+    driver = world.roster.find(trip.name() else continue) else continue
+    duties[driver].push(duty_of(position, trip))
+  }
+
+  Rota { duties }
+}
+
+// The names that a search has given so far, which it doesn't change again, and the numbers of the
+// trips that it has taken from their drivers.
+type Draft { given: List<(Size, Duty)> = [], lifted: List<Int> = [], steps_left: Int = 0 }
+
+// The names to pencil in so that this trip has a driver and every other keeps one, with as short a
+// chain of hand-overs as will do. The trip is new, or replaces the one in `trips` with its number.
+// If it's claimed, it keeps that driver, whose passes and hours are for the caller to check.
+pub fn Rota.names_for(self, world: World, trips: [Trip], trip: Trip, reach: Reach) -> Names? {
+  var draft = Draft { lifted: [trip.number] }
+  for depth in min(reach.depth, 1)..=reach.depth {
+    if depth <= 2 {
+      draft.steps_left = if depth == 2 { max_chain_steps } else { Int.max_value() }
+    }
+
+    if @place(world, trips, trip, depth, edit draft) {
+      return Map.of(draft.given, ((driver, duty)) => (duty.number, some(world.roster.ids[driver])))
+    }
+  }
+
+  none
+}
+
+// Gives the trip to a driver who is free, or else to one whose trips then can be handed over.
+// Returns false, and leaves the draft's names as they were, if there's none.
+fn Rota.place(
+  self,
+  world: World,
+  trips: [Trip],
+  trip: Trip,
+  depth: Int,
+  edit draft: Draft,
+) -> Bool {
+  if draft.steps_left == 0 { return false }
+  draft.steps_left -= 1
+
+  var busy = List<Size>()
+  if first_able(world, trip, driver => {
+    is_free = @is_free(driver, trip, draft)
+    if not is_free { busy.push(driver) }
+    is_free
+  }) is some(driver) {
+    draft.given.push((driver, duty_of(0, trip)))
+    return true
+  }
+
+  if depth == 0 { return false }
+  (given, lifted) = (draft.given.size, draft.lifted.size)
+  for driver in busy {
+    in_the_way = @duties[driver].filter(duty => draft.keeps(duty) and duty.overlaps(trip))
+    if in_the_way.any(duty => duty.is_claimed) or draft.has_taken(driver, trip) { continue }
+    draft.given.push((driver, duty_of(0, trip)))
+    for duty in in_the_way { draft.lifted.push(duty.number) }
+    if in_the_way.all(duty => @place(world, trips, trips[duty.position], depth - 1, edit draft)) {
+      return true
+    }
+
+    draft.given.truncate(given)
+    draft.lifted.truncate(lifted)
+  }
+
+  false
+}
+
+fn Draft.keeps(self, duty: Duty) -> Bool { not @lifted.has(duty.number) }
+
+fn Draft.has_taken(self, driver: Size, trip: Trip) -> Bool {
+  @given.any(((other, duty)) => other == driver and duty.overlaps(trip))
+}
+
+fn Rota.is_free(self, driver: Size, trip: Trip, draft: Draft = Draft {}) -> Bool {
+  not @duties[driver].any(duty => duty.overlaps(trip) and draft.keeps(duty))
+    and not draft.has_taken(driver, trip)
+}
+
+// The first driver with the trip's passes and hours who will do. The one that it has is asked
+// first, and alone if they've claimed it.
+fn first_able(world: World, trip: Trip, will_do: fn(Size) -> Bool) -> Size? {
+  (roster, own) = (world.roster, if trip.name() is some(id) { world.roster.find(id) } else { none })
+  if trip.driver is not none {
+    return if will_do(try own) { own } else { none }
+  }
+
+  gates = roster.gates_of(trip)
+  if own is some(driver) and roster.can_drive(driver, trip, gates) and will_do(driver) {
+    return own
+  }
+
+  for driver in 0..roster.size() {
+    if roster.can_drive(driver, trip, gates) and own != driver and will_do(driver) { return driver }
+  }
+
+  none
+}
+
+// Rubs out each pencilled name whose driver can't take the trip any more. Of two trips that clash,
+// one that's claimed keeps the driver, or else one for a party ashore, or else the first.
+pub fn rub_out_stale_names(world: World, edit schedule: Schedule) {
+  var rota = Rota { duties: List.filled(world.roster.size(), List<Duty>()) }
+  order = List.filled_by(schedule.trips.size, position => position).sorted_by(position => {
+    trip = schedule.trips[position]
+    (trip.driver is none, trip.driver is none and not world.serves_party_ashore(trip))
+  })
+
+  for position in order {
+    edit trip = schedule.trips[position]
+    if world.roster.find(trip.name() else continue) is some(driver)
+        and (trip.driver is not none or rota.can_take(world, driver, trip)) {
+      rota.duties[driver].push(duty_of(position, trip))
+    } else {
+      trip.pencilled = none
+    }
+  }
+}
+
+fn Rota.can_take(self, world: World, driver: Size, trip: Trip) -> Bool {
+  @is_free(driver, trip) and world.roster.can_drive(driver, trip, world.roster.gates_of(trip))
+}
+
+// Pencils in a name for each trip that lacks one and can have one. Those for parties ashore go
+// first, by soonest deadline, and then the oldest.
+pub fn fill_in_names(world: World, edit schedule: Schedule) {
+  nameless = List
+    .filled_by(schedule.trips.size, position => position)
+    .filter(position => schedule.trips[position].name() is none)
+    .sorted_by(position => urgency(world, schedule.trips[position]))
+  if nameless.is_empty() { return }
+
+  var rota = Rota(world, schedule.trips)
+  for position in nameless {
+    names = rota.names_for(world, schedule.trips, schedule.trips[position], :chain) else continue
+    schedule.pencil(names)
+    rota = Rota(world, schedule.trips)
+  }
+}
+
+fn urgency(world: World, trip: Trip) -> (Moment, Int) {
+  deadlines = trip.stops.filter_map(stop => {
+    party = world.party(stop.ride)
+    if party.has_left() { party.deadline } else { none }
+  })
+
+  (deadlines.min() else world.now + forever, trip.number)
+}
