@@ -1,5 +1,5 @@
 // Puts a party on the schedule, without spoiling the plans of those who are on it.
-import ./pooling { Leg, Preference, Purpose }
+import ./pooling { Leg, Option, Preference, Purpose }
 import ./schedule { Schedule }
 import ./world { World }
 
@@ -8,31 +8,87 @@ pub fn with_round_trip(world: World, schedule: Schedule, ride: Str) -> Schedule?
   claim if result is some(booked) { booked.keeps_plans_of(schedule, world) }
 
   party = world.party(ride)
-  leg = Leg { ride, party, purpose: :outward, ready_at: party.ready_at }
+  leg = Leg { ride, party, purpose: :outward, ready_at: party.ready_at, needs_name: true }
   options = pooling.options(world, schedule, leg)
+  cheapest = try pooling.choose(world, schedule, leg, options, :cheapest)
+  if with_both_legs(world, schedule, leg, cheapest) is some(booked) { return booked }
 
   // The cheapest way out may be too late for any return, so then try the quickest.
-  for preference in Preference.all {
-    option = try pooling.choose(world, schedule, leg, options, preference)
-    var outward = copy schedule
-    outward.put_in(option.slot, option.to_trip(world, schedule, leg) else panic("it has a driver"))
-    if add_return(world, edit outward, ride, :back) { return outward }
+  soonest = try pooling.choose(world, schedule, leg, options, :soonest)
+  if soonest != cheapest and with_both_legs(world, schedule, leg, soonest) is some(booked) {
+    return booked
+  }
+
+  // And that may use up the only van, or the only driver, who could bring the party back.
+  if not is_short_of_drivers(world, schedule, leg, options, soonest) { return none }
+  for option in pooling.by_other_drivers(world, schedule, leg, options) {
+    if with_both_legs(world, schedule, leg, option) is some(booked) { return booked }
   }
 
   none
 }
 
-// Gives a return to a party that has none. Returns false, and changes nothing, if none fits.
-pub fn add_return(world: World, edit schedule: Schedule, ride: Str, purpose: Purpose) -> Bool {
+fn with_both_legs(world: World, schedule: Schedule, leg: Leg, outward: Option) -> Schedule? {
+  claim if result is some(booked) and outward.is_harmless(world, schedule) {
+    booked.keeps_plans_of(schedule, world)
+  }
+
+  var booked = copy schedule
+  put(world, edit booked, leg, outward)
+  if add_return(world, edit booked, leg.ride, :back) { booked } else { none }
+}
+
+// Whether the party could be fetched but for this way out, the soonest of `options`, and it's for
+// want of drivers that it isn't.
+fn is_short_of_drivers(
+  world: World,
+  schedule: Schedule,
+  leg: Leg,
+  options: [Option],
+  outward: Option,
+) -> Bool {
+  back = Leg { ..leg, purpose: :back, ready_at: outward.arrives_at() + leg.party.stay }
+  if best_option(world, schedule, back) is none { return false }
+
+  unhindered = pooling.choose(world, schedule, Leg { ..leg, needs_name: false }, options, :soonest)
+  if unhindered?.times != outward.times { return true }
+
+  var nameless = copy schedule
+  put(world, edit nameless, leg, outward)
+  for edit trip in nameless.trips { trip.pencilled = none }
+  best_option(world, nameless, Leg { ..back, needs_name: false }) is not none
+}
+
+// Gives a return to a party that has none. Returns false, and changes nothing, if none fits. If the
+// party has left its ship, the return may have no name, unless it `needs_name`.
+pub fn add_return(
+  world: World,
+  edit schedule: Schedule,
+  ride: Str,
+  purpose: Purpose,
+  needs_name: Bool = false,
+) -> Bool {
   claim schedule.keeps_plans_of(old schedule, world)
   claim result or schedule == old schedule
 
   party = world.party(ride)
   arrives_at = schedule.time_of(ride, :reach_shore)
   ready_at = if arrives_at is some(time) { time + party.shortest_stay() } else { party.ready_at }
-  leg = Leg { ride, party, purpose, ready_at }
-  options = pooling.options(world, schedule, leg)
-  option = pooling.choose(world, schedule, leg, options, leg.preference()) else return false
-  schedule.put_in(option.slot, option.to_trip(world, schedule, leg) else panic("it has a driver"))
+  leg = Leg { ride, party, purpose, ready_at, needs_name: needs_name or not party.has_left() }
+  option = best_option(world, schedule, leg) else return false
+  put(world, edit schedule, leg, option)
   true
+}
+
+fn best_option(world: World, schedule: Schedule, leg: Leg) -> Option? {
+  claim if result is some(option) { option.is_harmless(world, schedule) }
+
+  pooling.choose(world, schedule, leg, pooling.options(world, schedule, leg), leg.preference())
+}
+
+fn put(world: World, edit schedule: Schedule, leg: Leg, option: Option) {
+  claim if option.is_harmless(world, old schedule) { schedule.keeps_plans_of(old schedule, world) }
+
+  schedule.put_in(option.slot, option.to_trip(world, schedule, leg) else panic("it has a driver"))
+  schedule.pencil(option.names)
 }

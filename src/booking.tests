@@ -70,8 +70,8 @@ test "gates are only pooled if one driver has both passes" {
 type Minutes = Int where 0 <= it <= 600
 type Size8 = Int where 1 <= it <= 8
 
-// The other van may get any amount of work, but "spare" is only put on the road for the last party.
-test "a ride is never refused while a van is free to make it directly" (
+// The other van may get any amount of work, but "spare" and Eve only come for the last party.
+test "a ride is never refused while a van and a driver are free to make it directly" (
   others: List<(Size8, Minutes, Minutes)>,
   people: Size8,
   ready: Minutes,
@@ -83,6 +83,7 @@ test "a ride is never refused while a van is free to make it directly" (
   }
 
   world.vans["spare"] = van(8)
+  set_driver(edit world, "eve", driver(["north"]))
   expect book(
     edit world,
     edit schedule,

@@ -5,10 +5,7 @@ import ./ride { Ending }
 import ./schedule { Pickups, Schedule }
 import ./state { State }
 import ./trip { Position, Stop, StopKind, Trip }
-import ./world { World }
-
-// How long before its time a driver may set off.
-const max_early_start = 15m
+import ./world { World, max_early_start }
 
 pub type ClaimRefusal = already_claimed | no_gate_pass | driver_busy
 
@@ -33,7 +30,7 @@ pub fn claim_refusal(world: World, schedule: Schedule, trip: Trip, driver: Str) 
   }
 
   if trip.driver is not none { return :already_claimed }
-  claimed = Trip { ..trip, driver }
+  claimed = trip.claimed_by(driver)
   if not world.has_driver_for(claimed) { return :no_gate_pass }
   is_busy = schedule.trips.any(other => other.number != trip.number and other.clashes_with(claimed))
   if is_busy { :driver_busy } else { none }
@@ -51,7 +48,7 @@ pub fn claim_trip(edit state: State, number: Int, driver: Str, now: Moment) {
     }
   }
 
-  state.put_trip(Trip { ..trip, driver, pencilled: none })
+  state.put_trip(trip.claimed_by(driver))
   state.replan(now)
 }
 

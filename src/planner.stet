@@ -32,8 +32,6 @@ pub fn replanned(world: World, before: Schedule) -> Schedule {
     if precedence.holds(world, tidied(world, booked).trips) { schedule = booked }
   }
 
-  rota.rub_out_stale_names(world, edit schedule)
-  rota.fill_in_names(world, edit schedule)
   tidied(world, schedule)
 }
 
@@ -55,7 +53,9 @@ fn settled(world: World, take schedule: Schedule) -> Schedule {
   claim precedence.holds(world, tidied(world, result).trips)
 
   loop {
+    rota.fill_in_names(world, edit schedule)
     var served = with_ashore_served(world, schedule)
+    rota.fill_in_names(world, edit served)
     var stuck = complete_round_trips(world, edit served)
 
     // The rescue is a heuristic, and the store would refuse a plan that it has got wrong.

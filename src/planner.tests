@@ -14,7 +14,7 @@ fn replan(world: World, edit schedule: Schedule) {
 test "a party on its ship keeps its ride out, and its driver, if an earlier return fits" {
   var world = port(), schedule = Schedule {}
   expect book(edit world, edit schedule, "a", party(4, at(10), at(18)))
-  schedule.trips[0].driver = "dan"
+  schedule.trips[0] = schedule.trips[0].claimed_by("dan")
   world.parties["a"] = party(4, at(10), at(13))
   replan(world, edit schedule)
   expect times_of(schedule, "a") == [at(10), at(10, 20), at(12, 25), at(12, 45)]

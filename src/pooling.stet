@@ -1,6 +1,8 @@
 // Finds the ways to fit one leg of a ride into the schedule, on a trip of its own or a shared one.
+import ./free_time { FreeTime, Stint }
 import ./harbor { Harbor, PlaceId, center }
-import ./schedule { Itineraries, Schedule, Slot, keeps, may_move }
+import ./rota { Reach, Rota }
+import ./schedule { Itineraries, Names, Schedule, Slot, keeps, may_move }
 import ./timetable { Visit }
 import ./trip { Position, Stop, StopKind, Trip }
 import ./world { Party, PassEnds, World }
@@ -17,10 +19,31 @@ const max_stops = 30
 // Starting a trip needs a volunteer, so it counts as this much more driving.
 const new_trip_cost = 10m
 
+// Only this many of a leg's best options are worth a chain of hand-overs.
+const max_chains = 3
+
+// The most ways out that `by_other_drivers` returns.
+const max_other_ways = 20
+
 // A hurried return arrives as soon as it can, even if that's late, or after the van's shift.
 pub type Purpose = outward | back | hurried_back
 
-pub data Leg { ride: Text, party: Party, purpose: Purpose, ready_at: Moment }
+// A leg that doesn't need a name is timed by the vans and passes alone, and gets one if it can.
+pub data Leg { ride: Text, party: Party, purpose: Purpose, ready_at: Moment, needs_name: Bool }
+
+fn Leg.end_by(self, slot: Slot) -> Moment {
+  if @purpose is :hurried_back { slot.end_by } else { min(slot.end_by, slot.shift_end) }
+}
+
+// Wherever the trip would go with this leg on it.
+fn Leg.places_with(self, trip: Trip) -> List<PlaceId> {
+  Set.of([center, @party.berth, @party.destination] + trip.stops.map(stop => stop.place)).keys()
+}
+
+fn Leg.free_time(self, world: World, schedule: Schedule, rota: Rota) -> FreeTime {
+  (pickup, drop_off) = @calls(world)
+  FreeTime(world, schedule.trips, rota, pickup.place, drop_off.place, @party.deadline)
+}
 
 // A stop as the search sees it. Its visit's travel time is filled in once the order is known.
 pub data Call { place: PlaceId, visit: Visit }
@@ -126,6 +149,7 @@ pub data Option {
   times: List<Moment>,
   departs_at: Moment,
   cost: Duration = 0s,
+  names: Names = Map(),  // for its trip, and any that are handed over
 }
 
 pub fn Option.arrives_at(self) -> Moment { @times[@drop_off] }
@@ -155,7 +179,7 @@ fn Option.rank(self, preference: Preference) -> (Moment, Duration) {
   (if preference is :soonest { @arrives_at() } else { Moment.epoch() }, @cost)
 }
 
-// The best option in each slot that has one, without regard to passes.
+// The best option in each slot that has one, without regard to drivers.
 pub fn options(world: World, schedule: Schedule, leg: Leg) -> List<Option> {
   claim every option in result { option.is_harmless(world, schedule) }
 
@@ -165,7 +189,7 @@ pub fn options(world: World, schedule: Schedule, leg: Leg) -> List<Option> {
 }
 
 // The best way to use one of these options' slots that someone could drive. Looking through every
-// driver's passes is slow, so this stops once the rest of the options are no better.
+// driver is slow, so this stops once the rest of the options are no better.
 pub fn choose(
   world: World,
   schedule: Schedule,
@@ -178,10 +202,20 @@ pub fn choose(
     chosen.is_harmless(world, schedule)
   }
 
-  var best: Option? = none
-  for option in options.sorted_by(each => each.rank(preference)) {
+  var best: Option? = none, free: FreeTime? = none
+  rota = Rota(world, schedule.trips)
+  for i, option in options.sorted_by(each => each.rank(preference)) {
     if best is some(found) and found.rank(preference) <= option.rank(preference) { break }
-    drivable = within_passes(world, schedule, leg, option) else continue
+    drivable = if not leg.needs_name {
+      named_if_possible(world, schedule, rota, leg, option) else continue
+    } else if i < max_chains and named(world, schedule, rota, leg, option, :chain) is some(easy) {
+      easy
+    } else {
+      if free is none { free = leg.free_time(world, schedule, rota) }
+      times = free else panic("it was just found")
+      within_free_time(world, schedule, rota, times, leg, option) else continue
+    }
+
     if best is not some(found) or drivable.rank(preference) < found.rank(preference) {
       best = drivable
     }
@@ -190,8 +224,132 @@ pub fn choose(
   best
 }
 
-// An option's times usually suit some driver. If not, its slot is searched again within their
-// passes.
+// The option as it's timed, with the names that it needs, or none if it can't have one.
+fn named(
+  world: World,
+  schedule: Schedule,
+  rota: Rota,
+  leg: Leg,
+  option: Option,
+  reach: Reach,
+) -> Option? {
+  claim if result is some(found) { found == Option { ..option, names: found.names } }
+
+  trip = try option.to_trip(world, schedule, leg)
+  if trip.driver is not none and not world.is_within_hours(trip) { return none }
+  Option { ..option, names: try rota.names_for(world, schedule.trips, trip, reach) }
+}
+
+// Searches the option's slot again for each time that a driver has free, unless its own will do.
+fn within_free_time(
+  world: World,
+  schedule: Schedule,
+  rota: Rota,
+  free: FreeTime,
+  leg: Leg,
+  option: Option,
+) -> Option? {
+  claim if result is some(found) and option.is_harmless(world, schedule) {
+    found.is_harmless(world, schedule)
+  }
+
+  (slot, trip) = (option.slot, trip_in(schedule, option.slot))
+  stints = free.in_slot(world, slot, trip, leg.end_by(slot))
+  if stints.is_empty() { return none }
+
+  (departs_at, ends_at) =
+    (max(option.departs_at, slot.start.at), option.times[option.times.size - 1])
+  if stints.any(stint => stint.from <= departs_at and ends_at <= stint.until)
+      and named(world, schedule, rota, leg, option, :one_hand_over) is some(easy) {
+    return easy
+  }
+
+  plans = schedule.itineraries()
+  retimed = free_time.widest(world, stints, leg.places_with(trip)).filter_map(window => {
+    best_in(world, schedule, plans, leg, window.stint.narrow(slot, trip), window.passes)
+  })
+
+  for each in retimed.sorted_by(each => each.rank(leg.preference())) {
+    if named(world, schedule, rota, leg, each, :one_hand_over) is some(found) { return found }
+  }
+
+  none
+}
+
+// A way out for each driver's stints in each of these options' slots. Those that have time for the
+// whole ride come first, and then the soonest.
+pub fn by_other_drivers(
+  world: World,
+  schedule: Schedule,
+  leg: Leg,
+  options: [Option],
+) -> List<Option> {
+  claim every option in result { option.is_harmless(world, schedule) }
+
+  (rota, plans) = (Rota(world, schedule.trips), schedule.itineraries())
+  free = leg.free_time(world, schedule, rota)
+  Party { berth, destination, stay, .. } = leg.party
+  way_back = world.harbor.travel(destination, berth) + world.harbor.travel(berth, center)
+
+  var choices = List<((Bool, Moment), Size, Stint)>()
+  for i, option in options {
+    trip = trip_in(schedule, option.slot)
+    for stint in free.in_slot(world, option.slot, trip, leg.end_by(option.slot)) {
+      arrives_at = option.arrives_at() + max(stint.from - option.departs_at, 0s)
+      choices.push(((stint.until < arrives_at + stay + way_back, arrives_at), i, stint))
+    }
+  }
+
+  var found = List<Option>()
+  for (_, i, stint) in choices.sorted_by(choice => choice.0) {
+    if found.size == max_other_ways { break }
+    (slot, was) = (options[i].slot, trip_in(schedule, options[i].slot))
+    window = stint.window(world, leg.places_with(was)) else continue
+    option =
+      best_in(world, schedule, plans, leg, stint.narrow(slot, was), window.passes) else continue
+
+    // The search keeps a driver who has claimed a trip, so this one is made out to have.
+    trip = (option.to_trip(world, schedule, leg) else continue).claimed_by(
+      world.roster.ids[stint.driver]
+    )
+    if not world.has_driver_for(trip) or not world.is_within_hours(trip) { continue }
+    names = rota.names_for(world, schedule.trips, trip, :one_hand_over) else continue
+    found.push(Option { ..option, names })
+  }
+
+  found
+}
+
+// Only a trip that had no name, or no stops, may be left without one. A claimed trip may run past
+// its driver's hours if it has set off, or if the return is hurried.
+fn named_if_possible(
+  world: World,
+  schedule: Schedule,
+  rota: Rota,
+  leg: Leg,
+  option: Option,
+) -> Option? {
+  claim if result is some(found) and option.is_harmless(world, schedule) {
+    found.is_harmless(world, schedule)
+  }
+
+  timed = try within_passes(world, schedule, leg, option)
+  (was, trip) = (trip_in(schedule, timed.slot), try timed.to_trip(world, schedule, leg))
+  if was.driver is none and (was.pencilled is none or was.stops.is_empty()) {
+    names = rota.names_for(world, schedule.trips, trip, :free_only)
+    return Option { ..timed, names: names else Names.of_pairs([(trip.number, none)]) }
+  }
+
+  may_run_over = trip.phase is not :planned or leg.purpose is :hurried_back
+  if trip.driver is not none and not may_run_over and not world.is_within_hours(trip) {
+    return none
+  }
+
+  Option { ..timed, names: try rota.names_for(world, schedule.trips, trip, :one_hand_over) }
+}
+
+// An option's times usually suit some driver's passes. If not, its slot is searched again within
+// them.
 fn within_passes(world: World, schedule: Schedule, leg: Leg, option: Option) -> Option? {
   claim if result is some(found) and option.is_harmless(world, schedule) {
     found.is_harmless(world, schedule)
@@ -199,12 +357,12 @@ fn within_passes(world: World, schedule: Schedule, leg: Leg, option: Option) -> 
 
   if option.to_trip(world, schedule, leg) is not none { return option }
   trip = trip_in(schedule, option.slot)
-  places =
-    Set.of([center, leg.party.berth, leg.party.destination] + trip.stops.map(stop => stop.place))
-  world.pass_ends(trip.driver, places.keys())
-    .filter_map(
-      passes => best_in(world, schedule, schedule.itineraries(), leg, option.slot, passes)
-    )
+  ends = world.pass_ends(trip.driver, leg.places_with(trip))
+  if ends.is_empty() { return none }
+
+  plans = schedule.itineraries()
+  ends
+    .filter_map(passes => best_in(world, schedule, plans, leg, option.slot, passes))
     .min_by(found => found.rank(leg.preference()))
 }
 
@@ -227,7 +385,7 @@ fn best_in(
 
   wanted = leg.calls(world)
   (pickup, drop_off) = (wanted.0.limited_by(passes), wanted.1.limited_by(passes))
-  end_by = if leg.purpose is :hurried_back { slot.end_by } else { min(slot.end_by, slot.shift_end) }
+  end_by = leg.end_by(slot)
   if end_by < pickup.visit.earliest or slot.start.at > drop_off.visit.latest { return none }
 
   trip = trip_in(schedule, slot)

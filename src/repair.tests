@@ -31,7 +31,7 @@ test "a trip that hasn't set off slips with the clock, and is given up after 20 
 test "a van that's overdue at a stop goes on from there, now" {
   (world, booked) = two_parties()
   var schedule = copy booked
-  schedule.trips[0].driver = "dan"
+  schedule.trips[0] = schedule.trips[0].claimed_by("dan")
   schedule.trips[0].phase = :running(Position { place: center, at: at(9, 45) })
   late = repaired(World { ..world, now: at(10, 30) }, schedule)
   expect late.trips[0].start() == Position { place: north_quay, at: at(10, 30) }
@@ -64,10 +64,11 @@ test "a smaller van keeps the party that asked first, unless the other is ashore
 test "a driver who loses a pass loses the claim" {
   (booked, schedule) = two_parties()
   var world = copy booked, claimed = copy schedule
-  claimed.trips[0].driver = "dan"
+  claimed.trips[0] = claimed.trips[0].claimed_by("dan")
   set_driver(edit world, "dan", driver([]))
   set_driver(edit world, "eve", driver(["north"]))
-  expect repaired(world, claimed) == schedule
+  expect repaired(world, claimed).trips
+    == schedule.trips.map(trip => Trip { ..trip, pencilled: none })
 }
 
 test "stops follow a ship to its new berth" {

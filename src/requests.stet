@@ -3,13 +3,12 @@ import error
 import ./booking
 import ./precedence
 import ./ride { Ride }
-import ./rota
 import ./state { State }
 
 // Each change replans all of the open rides, so this bounds its work.
 pub const max_open_rides = 200
 
-// Accepts the ride only if both of its legs can be planned.
+// Accepts the ride only if both of its legs can be planned, each with a name.
 pub fn request(edit state: State, id: Str, take ride: Ride, now: Moment) {
   // Those who asked earlier get any room that has come free.
   state.replan(now)
@@ -22,14 +21,11 @@ pub fn request(edit state: State, id: Str, take ride: Ride, now: Moment) {
   if booking.with_round_trip(world, state.schedule(), id) is some(booked)
       and precedence.holds(world, booked.trips) {
     state.edit_ride(id, each => each.expected_pickup = booked.time_of(id, :leave_shore))
-    var named = copy booked
-    rota.rub_out_stale_names(world, edit named)
-    rota.fill_in_names(world, edit named)
-    return state.set_schedule(named)
+    return state.set_schedule(booked)
   }
 
   fail error.conflict(
-    "No van can take this party and have it back in time.",
+    "No van and driver can take this party and have it back in time.",
     code: "no_workable_return",
   )
 }

@@ -2,7 +2,8 @@ import json
 import tasks
 import server/scenarios { day, kill, move_clock, start, wait }
 import ./scenes {
-  ask, log_in, report_stop, set_off, sign_up, skip_to, take_ashore, time, with_mission,
+  add_driver, ask, log_in, report_stop, set_hours, set_off, sign_up, skip_to, take_ashore, time,
+  trip_for, with_mission, with_two_vans,
 }
 
 with scenarios
@@ -141,5 +142,82 @@ test "a ride is brought back before the drivers' passes run out, if that's befor
     ride = ask(sign_up("ann"), mission.ship, 4, "10:00", "14:00")
     expect ride.status() == 201
     expect ride.text_at("return.arrives_at") == time("12:45")
+  })
+}
+
+test "with two vans and one driver, two parties are taken one after the other" {
+  with_two_vans((mission, gull) => {
+    (ann, dan) = (sign_up("ann"), mission.dan)
+    expect ask(ann, mission.ship, 6, "10:00", "16:00").text_at("outward.pickup_at") == time("10:25")
+    expect ask(ann, gull, 6, "10:00", "16:00").text_at("outward.pickup_at") >= time("11:10")
+
+    trips = dan.get("/trips")
+    for i in 0..trips.int_at("trips.size") {
+      expect trips.text_at("trips.{i}.pencilled") == "dan"
+      if i > 0 {
+        expect trips.text_at("trips.{i - 1}.ends_at") <= trips.text_at("trips.{i}.departs_at")
+      }
+
+      expect dan.post("/trips/{trips.int_at("trips.{i}.number")}/claim", "").status() == 200
+    }
+  })
+}
+
+test "a ride is refused until another driver can take over a pencilled trip" {
+  with_two_vans((mission, gull) => {
+    ann = sign_up("ann")
+    first = ask(ann, mission.ship, 6, "10:00", "11:35").text_at("id")
+    refused = ask(ann, gull, 6, "10:00", "11:50")
+    expect refused.status() == 409 and refused.text_at("error") == "no_workable_return"
+
+    eve = add_driver(mission.cora, "eve", "north")
+    second = ask(ann, gull, 6, "10:00", "11:50").text_at("id")
+    for leg in ["outward", "return"] {
+      expect trip_for(mission, first, leg).text_at("pencilled") == "eve"
+      expect trip_for(mission, second, leg).text_at("pencilled") == "dan"
+    }
+
+    for driver in [mission.dan, eve] { expect not driver.get("/trips").contains("555-0100") }
+  })
+}
+
+test "a request doesn't end a claim" {
+  with_two_vans((mission, gull) => {
+    ann = sign_up("ann")
+    _ = ask(ann, mission.ship, 6, "10:00", "11:35")
+    _ = add_driver(mission.cora, "eve", "north")
+    expect mission.dan.post("/trips/1/claim", "").status() == 200
+    expect ask(ann, gull, 6, "10:00", "11:50").text_at("error") == "no_workable_return"
+  })
+}
+
+test "a ride's times are fitted to its driver's hours" {
+  with_two_vans((mission, _) => {
+    set_hours(mission.dan, [("12:00", "13:00"), ("13:00", "15:00")])
+    ride = ask(sign_up("ann"), mission.ship, 4, "10:00", "16:00")
+    expect ride.text_at("outward.pickup_at") == time("12:15")
+    expect ride.text_at("return.pickup_at") == time("14:25")
+    expect trip_for(mission, ride.text_at("id"), "return").text_at("ends_at") == time("15:00")
+  })
+}
+
+test "a ride is accepted if its driver's hours are just long enough, and not a minute less" {
+  with_two_vans((mission, _) => {
+    until = each("13:40", "13:39", "")
+    set_hours(mission.dan, if until == "" { [] } else { [("12:00", until)] })
+    reply = ask(sign_up("ann"), mission.ship, 4, "10:00", "16:00")
+    expect reply.status() == if until == "13:40" { 201 } else { 409 }
+    if until != "13:40" { expect reply.text_at("error") == "no_workable_return" }
+  })
+}
+
+test "of two parties that ask at once for the only driver, one gets them" {
+  with_two_vans((mission, _) => {
+    crews = ["ann", "bo"].map(name => sign_up(name))
+    statuses = simulate(only: [], () => {
+      tasks.map_index(2, i => ask(crews[i], mission.ship, 6, "10:00", "11:35").status())
+    })
+
+    expect statuses.sorted() == [201, 409]
   })
 }

@@ -14,7 +14,7 @@ pub table Reach | depth: Int {
 const max_chain_steps = 60
 
 // A trip that a driver is down for, with its position in the schedule.
-data Duty { position: Size, number: Int, from: Moment, until: Moment, is_claimed: Bool }
+pub data Duty { position: Size, number: Int, from: Moment, until: Moment, is_claimed: Bool }
 
 fn duty_of(position: Size, trip: Trip) -> Duty {
   is_claimed = trip.driver is not none
@@ -34,6 +34,22 @@ pub fn Rota.new(world: World, trips: [Trip]) -> Rota {
   }
 
   Rota { duties }
+}
+
+// In the order that they depart.
+pub fn Rota.duties_of(self, driver: Size) -> [Duty] { @duties[driver] }
+
+// The rota less those trips of these drivers that somebody else is free to take.
+pub fn Rota.after_hand_overs(self, world: World, trips: [Trip], drivers: [Size]) -> Rota {
+  var tied = copy self
+  for driver in drivers {
+    tied.duties[driver].retain(duty => {
+      trip = trips[duty.position]
+      first_able(world, trip, other => @is_free(other, trip)) is none
+    })
+  }
+
+  tied
 }
 
 // The names that a search has given so far, which it doesn't change again, and the numbers of the
@@ -68,6 +84,8 @@ fn Rota.place(
   depth: Int,
   edit draft: Draft,
 ) -> Bool {
+  claim terminates
+
   if draft.steps_left == 0 { return false }
   draft.steps_left -= 1
 
@@ -81,7 +99,7 @@ fn Rota.place(
     return true
   }
 
-  if depth == 0 { return false }
+  if depth <= 0 { return false }
   (given, lifted) = (draft.given.size, draft.lifted.size)
   for driver in busy {
     in_the_way = @duties[driver].filter(duty => draft.keeps(duty) and duty.overlaps(trip))

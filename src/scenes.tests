@@ -83,6 +83,19 @@ pub fn with_mission(scene: fn(Mission)) {
   })
 }
 
+// It's 10:00, there are two vans, and Dan has both passes. The mission's ship is at the quay, and
+// the scene is also given the id of one at the pier.
+pub fn with_two_vans(scene: fn(Mission, Text)) {
+  with_mission(mission => {
+    pier = `{"name":"Pier","gate":"south","minutes_to":{"center":20,"mall":25,"quay":10}}`
+    _ = mission.cora.put("/places/pier", pier)
+    _ = mission.cora.put("/vans/red", van(8))
+    set_passes(mission.cora, "dan", ["north", "south"])
+    skip_to("10:00")
+    scene(mission, add_ship(mission.cora, "Gull", berth: "pier"))
+  })
+}
+
 // The trip for a ride's "outward" or "return" leg, as the coordinator sees it.
 pub fn trip_for(mission: Mission, id: Str, leg: Str) -> Reply {
   mission.cora.get("/trips/{mission.cora.get("/rides/{id}").int_at("{leg}.trip")}")

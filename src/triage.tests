@@ -168,7 +168,7 @@ test "a trip that's about to leave for a party whose ship has sailed first fetch
   world.parties["a"] = sailed(8, :ashore)
   world.parties["b"] = Party { ..party(8, at(8), at(16)), progress: :ashore }
   var schedule = planner.replanned(world, Schedule {})
-  schedule.trips[0].driver = "dan"
+  schedule.trips[0] = schedule.trips[0].claimed_by("dan")
 
   world.now = at(8, 8)
   world.parties["b"] = Party { ..party(8, at(8), at(8, 45)), progress: :ashore }

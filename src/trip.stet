@@ -54,6 +54,8 @@ pub fn Trip.name(self) -> read Text? {
   try @pencilled
 }
 
+pub fn Trip.claimed_by(self, driver: Str) -> Trip { Trip { ..self, driver, pencilled: none } }
+
 pub fn Trip.overlaps(self, other: Trip) -> Bool {
   @departs_at < other.ends_at and other.departs_at < @ends_at
 }

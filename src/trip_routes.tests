@@ -39,6 +39,7 @@ test "of two drivers who claim a trip at once, one gets it" {
 test "a driver can't claim two trips at the same time" {
   with_mission(mission => {
     _ = mission.cora.put("/vans/red", van(8))
+    _ = add_driver(mission.cora, "eve", "north")
     ann = sign_up("ann")
     for _ in 0..2 {
       expect ask(ann, mission.ship, 8, "10:00", "11:10").status() == 201

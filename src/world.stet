@@ -67,6 +67,17 @@ pub fn World.has_driver_for(self, trip: Trip) -> Bool {
   @drivers.get(id) is some(driver) and trip.is_open_to(driver, @harbor)
 }
 
+// A driver may set off this long before their trip's time, and so before their hours.
+pub const max_early_start = 15m
+
+// Whether a claimed trip is within its driver's hours. Once it has set off, only the rest counts.
+pub fn World.is_within_hours(self, trip: Trip) -> Bool {
+  driver = @drivers.get(trip.driver else return false) else return false
+  if trip.phase is :planned { return driver.can_come(trip.departs_at, trip.ends_at) }
+  from = min(max(@now, trip.departs_at + max_early_start), trip.ends_at - 1m)
+  driver.can_come(from, trip.ends_at)
+}
+
 // Whether the driver of a trip that has set off can still get to these stops.
 pub fn World.can_reach(self, trip: Trip, stops: [Stop]) -> Bool {
   driver = @drivers.get(trip.driver else return false) else return false
@@ -91,7 +102,7 @@ pub fn World.pass_ends(self, claimed_by: Text?, places: [PlaceId]) -> List<PassE
   found
 }
 
-fn World.pass_ends_of(self, driver: Size, places: [PlaceId]) -> PassEnds? {
+pub fn World.pass_ends_of(self, driver: Size, places: [PlaceId]) -> PassEnds? {
   if not @has_passes_now(driver, places) { return none }
   var ends = PassEnds()
   for place in places {
@@ -101,7 +112,7 @@ fn World.pass_ends_of(self, driver: Size, places: [PlaceId]) -> PassEnds? {
   ends
 }
 
-fn World.has_passes_now(self, driver: Size, places: [PlaceId]) -> Bool {
+pub fn World.has_passes_now(self, driver: Size, places: [PlaceId]) -> Bool {
   places.all(place => @roster.pass_end(driver, place) is not some(end) or @now <= end)
 }
 
