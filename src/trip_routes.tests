@@ -1,8 +1,8 @@
 import tasks
-import server/scenarios
+import server/scenarios { TestClient }
 import ./scenes {
   add_driver, add_ship, ask, report_stop, set_hours, set_off, sign_up, skip_to, take_ashore, time,
-  van, with_mission,
+  van, trip_for, with_mission, with_two_vans,
 }
 
 with scenarios
@@ -268,5 +268,66 @@ test "a pencilled name isn't a claim, and stays until its driver can't come" {
     set_hours(eve, [("09:00", "13:59")])
     expect eve.get("/trips/2").text_at("pencilled") == "dan"
     expect dan.post("/trips/1/release", "").text_at("pencilled") == "dan"
+  })
+}
+
+fn expect_refusal(driver: TestClient, trip: Int, code: Str) {
+  expect driver.get("/trips/{trip}").json_at("can_claim") == "false"
+  refused = driver.post("/trips/{trip}/claim", "")
+  expect refused.status() == 409 and refused.text_at("error") == code
+}
+
+fn expect_claim(driver: TestClient, trip: Int) {
+  expect driver.get("/trips/{trip}").json_at("can_claim") == "true"
+  expect driver.post("/trips/{trip}/claim", "").status() == 200
+}
+
+test "a driver can't claim a trip that their hours don't cover" {
+  with_two_vans((mission, _) => {
+    set_hours(mission.dan, [("12:00", "13:00"), ("13:00", "15:00")])
+    _ = ask(sign_up("ann"), mission.ship, 4, "10:00", "16:00")
+    eve = add_driver(mission.cora, "eve", "south")
+    set_hours(eve, [("16:00", "18:00")])
+    expect_refusal(eve, 1, "no_gate_pass")
+
+    scenes.set_passes(mission.cora, "eve", ["north", "south"])
+    for trip in [1, 2] {
+      expect_refusal(eve, trip, "outside_hours")
+      expect_claim(mission.dan, trip)
+    }
+  })
+}
+
+test "a driver can't claim a trip if nobody could take the one that they're pencilled for" {
+  with_two_vans((mission, gull) => {
+    (ann, dan, eve) = (sign_up("ann"), mission.dan, add_driver(mission.cora, "eve", "north"))
+    _ = ask(ann, mission.ship, 6, "10:00", "11:35")
+    second = ask(ann, gull, 6, "10:00", "11:50").text_at("id")
+    expect_refusal(dan, 1, "needed_elsewhere")
+    if each(false, true) { return expect_claim(eve, 1) }
+
+    // With both passes, Eve can swap with him.
+    scenes.set_passes(mission.cora, "eve", ["north", "south"])
+    expect_claim(dan, 1)
+    expect trip_for(mission, second, "outward").text_at("pencilled") == "eve"
+  })
+}
+
+// Only Dan and Eve have the pass for the third trip.
+test "of two drivers who claim at once, one is refused if a third trip would lose its name" {
+  with_two_vans((mission, gull) => {
+    (ann, cora) = (sign_up("ann"), mission.cora)
+    _ = cora.put("/vans/green", van(8))
+    (eve, fay) = (add_driver(cora, "eve", "north"), add_driver(cora, "fay", "north"))
+    scenes.set_passes(cora, "eve", ["north", "south"])
+    for _ in 0..2 { _ = ask(ann, mission.ship, 6, "10:00", "11:35") }
+    third = ask(ann, gull, 6, "10:00", "11:50").text_at("id")
+    drivers = [mission.dan, eve]
+    statuses = simulate(only: [], () => {
+      tasks.map_index(2, i => drivers[i].post("/trips/{i + 1}/claim", "").status())
+    })
+
+    expect statuses.sorted() == [200, 409]
+    expect trip_for(mission, third, "outward").text_at("pencilled") != fay.name
   })
 }
