@@ -162,11 +162,54 @@ pub fn has_sound_pencils(world: World, trips: [Trip]) -> Bool {
     driver = world.drivers.get(id) else return false
     is_able =
       trip.is_open_to(driver, world.harbor) and driver.can_come(trip.departs_at, trip.ends_at)
-    if trip.driver is not none or not is_able { return false }
-    for j, other in trips {
-      if i != j and other.overlaps(trip) and (other.driver == id or other.pencilled == id) {
-        return false
-      }
+    if trip.driver is not none or not is_able or not is_only_trip(trips, i, id) { return false }
+  }
+
+  true
+}
+
+// Each leg of a party that's on its ship has a driver who can come, has the passes, and is down for
+// no other trip then.
+pub fn has_drivers_for_ships(world: World, trips: [Trip]) -> Bool {
+  claim result == every i, trip in trips {
+    if trip.stops.any(stop => is_for_ship(world, stop)) {
+      trip.name() is some(id)
+        and world.drivers.get(id) is some(driver)
+        and trip.is_open_to(driver, world.harbor)
+        and is_available(driver, needed_from(trip, world.now), trip.ends_at)
+        and has_to_itself(trips, i, id)
+    }
+  }
+
+  for i, trip in trips {
+    if not trip.stops.any(stop => is_for_ship(world, stop)) { continue }
+    id = trip.name() else return false
+    driver = world.drivers.get(id) else return false
+    is_able = trip.is_open_to(driver, world.harbor)
+      and driver.can_come(needed_from(trip, world.now), trip.ends_at)
+    if not is_able or not is_only_trip(trips, i, id) { return false }
+  }
+
+  true
+}
+
+fn is_for_ship(world: World, stop: Stop) -> Bool {
+  world.parties.get(stop.ride)?.progress == :on_ship
+}
+
+// A driver who has set off was there to do so, which may be 15 minutes before their hours.
+pub fn needed_from(trip: Trip, now: Moment) -> Moment {
+  if trip.phase is :planned { return trip.departs_at }
+  min(max(now, trip.departs_at + 15m), trip.ends_at - 1m)
+}
+
+fn is_only_trip(trips: [Trip], position: Size, id: Str) -> Bool {
+  claim result == has_to_itself(trips, position, id)
+
+  trip = trips[position]
+  for j, other in trips {
+    if j != position and other.overlaps(trip) and (other.driver == id or other.pencilled == id) {
+      return false
     }
   }
 

@@ -22,7 +22,14 @@ fn is_sound_after(change: fn(edit World, edit List<Trip>)) -> Bool {
       ends_at: at(10, 30),
       stops: out,
     },
-    Trip { number: 2, van: "blue", departs_at: at(13, 30), ends_at: at(14, 15), stops: back },
+    Trip {
+      number: 2,
+      van: "blue",
+      pencilled: "dan",
+      departs_at: at(13, 30),
+      ends_at: at(14, 15),
+      stops: back,
+    },
   ]
 
   change(edit world, edit trips)
@@ -80,21 +87,22 @@ test "a driver can't hold a trip without its pass, or two at once" {
   expect not is_sound_after((world, _) => set_driver(edit world, "dan", driver(["south"])))
   expect not is_sound_after((world, trips) => {
     world.vans["red"] = van(8)
-    trips[1] = Trip { ..trips[1], van: "red", driver: "dan", departs_at: at(10) }
+    trips[1] = Trip { ..trips[1].claimed_by("dan"), van: "red", departs_at: at(10) }
   })
 }
 
 test "a driver can't hold a trip unless their pass for the center lasts until it ends" {
   valid_until = each(at(10, 29), at(10, 30))
-  expect (valid_until == at(10, 30)) == is_sound_after((world, _) => {
+  expect (valid_until == at(10, 30)) == is_sound_after((world, trips) => {
     sample.give_center_a_gate(edit world, "dock")
     passes = driver(["north"]).passes + [Pass { gate: "dock", valid_until }]
     set_driver(edit world, "dan", Driver { name: "dan", passes })
+    set_driver(edit world, "eve", driver(["north", "dock"]))
+    trips[1].pencilled = "eve"
   })
 }
 
 test "a driver is only pencilled with the passes and the hours for an unclaimed trip" {
-  expect is_sound_after((_, trips) => trips[1].pencilled = "dan")
   expect not is_sound_after((_, trips) => trips[0].pencilled = "dan")
   expect not is_sound_after((_, trips) => trips[1].pencilled = "eve")
 
@@ -111,7 +119,30 @@ test "a driver isn't pencilled for a trip during another, claimed or pencilled" 
   departs_at = each(at(10, 29), at(10, 30))
   expect (departs_at == at(10, 30)) == is_sound_after((world, trips) => {
     world.vans["red"] = van(8)
-    trips[1] = Trip { ..trips[1], van: "red", pencilled: "dan", departs_at }
+    trips[1] = Trip { ..trips[1], van: "red", departs_at }
     if not is_claimed { (trips[0].driver, trips[0].pencilled) = (none, "dan") }
+  })
+}
+
+test "a party on its ship needs a name on both legs, and one ashore doesn't" {
+  expect not is_sound_after((_, trips) => trips[0].driver = none)
+  expect not is_sound_after((_, trips) => trips[1].pencilled = none)
+  expect is_sound_after((world, trips) => {
+    world.parties["a"] = Party { ..world.party("a"), progress: :ashore }
+    trips = [Trip { ..trips[1], pencilled: none }]
+  })
+}
+
+test "a claimed trip for a party on its ship ends within its driver's hours, even once it's out" {
+  (from, until, has_set_off) = (each(45, 46), each(29, 30), each(false, true))
+  expect (until == 30 and (from == 45 or has_set_off)) == is_sound_after((world, trips) => {
+    hours = [
+      Shift { from: at(9, from), until: at(10, until) },
+      Shift { from: at(13), until: at(15) },
+    ]
+    set_driver(edit world, "dan", Driver { ..driver(["north"]), hours })
+    if has_set_off {
+      trips[0].phase = :running(Position { place: center, at: at(9, 45) })
+    }
   })
 }

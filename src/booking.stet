@@ -1,7 +1,7 @@
 // Puts a party on the schedule, without spoiling the plans of those who are on it.
 import ./pooling { Leg, Option, Preference, Purpose }
 import ./schedule { Schedule }
-import ./world { World }
+import ./world { Party, World }
 
 // Returns the schedule with both legs of a ride, or none if it can't have both.
 pub fn with_round_trip(world: World, schedule: Schedule, ride: Str) -> Schedule? {
@@ -57,6 +57,23 @@ fn is_short_of_drivers(
   put(world, edit nameless, leg, outward)
   for edit trip in nameless.trips { trip.pencilled = none }
   best_option(world, nameless, Leg { ..back, needs_name: false }) is not none
+}
+
+// Gives a way out to a party that has only its return, for which it's picked up at `fetched_at`.
+// Returns false if none fits.
+pub fn add_way_out(world: World, edit schedule: Schedule, ride: Str, fetched_at: Moment) -> Bool {
+  claim schedule.keeps_plans_of(old schedule, world)
+
+  asked = world.party(ride)
+  party = Party {
+    ..asked,
+    deadline: fetched_at + world.harbor.travel(asked.destination, asked.berth),
+  }
+
+  leg = Leg { ride, party, purpose: :outward, ready_at: party.ready_at, needs_name: true }
+  option = best_option(world, schedule, leg) else return false
+  put(world, edit schedule, leg, option)
+  true
 }
 
 // Gives a return to a party that has none. Returns false, and changes nothing, if none fits. If the

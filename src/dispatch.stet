@@ -1,6 +1,7 @@
-// What a driver can do with a trip. The routes have already checked whose trip it is.
+// What a driver can do with a trip, or their hours. The routes have already checked whose it is.
 import error
 import ./audit
+import ./fleet { Driver, Shift }
 import ./harbor { PlaceId, center }
 import ./ride { Ending }
 import ./rota { Rota }
@@ -98,6 +99,24 @@ pub fn claim_trip(edit state: State, number: Int, driver: Str, now: Moment) {
 
 pub fn release(edit state: State, number: Int, now: Moment) {
   state.put_trip(Trip { ..planned_trip(state, number), driver: none })
+  state.replan(now)
+}
+
+// Ends the claims on the unstarted trips that the new hours don't cover. But a trip that had
+// already been delayed past them is only given up if they're shortened.
+pub fn set_hours(edit state: State, id: Str, take hours: List<Shift>, now: Moment) {
+  was = state.drivers.get(id) else panic("the caller has found this driver")
+  driver = Driver { ..was, hours }
+  for trip in state.schedule().trips {
+    if trip.driver == id
+        and trip.phase is :planned
+        and not driver.can_come(trip.departs_at, trip.ends_at)
+        and not driver.keeps_hours_of(was, trip.ends_at) {
+      state.put_trip(Trip { ..trip, driver: none })
+    }
+  }
+
+  state.drivers.put(id, driver)
   state.replan(now)
 }
 

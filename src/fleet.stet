@@ -42,6 +42,12 @@ pub fn Driver.can_come(self, from: Moment, until: Moment) -> Bool {
   true
 }
 
+// Whether this driver can come at every time before `until` that they could when they were `was`.
+pub fn Driver.keeps_hours_of(self, was: Driver, until: Moment) -> Bool {
+  periods = was.hours else return @hours is none
+  periods.all(period => @can_come(period.from, min(period.until, until)))
+}
+
 pub spec fn Driver.is_available_at(self, time: Moment) -> Bool {
   if @hours is some(hours) {
     any period in hours { period.from <= time < period.until }

@@ -4,6 +4,7 @@ import json { Json }
 import server/http { Request, Response, SignedIn, Staff }
 import server/verbs { Verbs }
 import ./access
+import ./dispatch
 import ./fleet { Driver, Pass, People, Shift, Van }
 import ./harbor { Code }
 import ./state { database }
@@ -109,9 +110,8 @@ fn put_hours(
   body: http.Later<HoursBody>,
 ) -> Response {
   database.write(request, signed_in, (state, tx) => {
-    (id, driver) = access.driver(state, access.writer(tx), tx.members.by_name(name)?.id)
-    state.drivers.put(id, Driver { ..driver, hours: body.read().hours })
-    state.replan(tx.now)
+    (id, _) = access.driver(state, access.writer(tx), tx.members.by_name(name)?.id)
+    dispatch.set_hours(edit state, id, body.read().hours, tx.now)
     http.empty(204)
   })
 }

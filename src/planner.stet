@@ -6,6 +6,7 @@ import ./repair
 import ./rescue
 import ./rota
 import ./schedule { Pickups, Schedule }
+import ./staffing
 import ./world { World }
 
 // Keeps what still works, serves the parties that are ashore, and then fits in the rest.
@@ -54,8 +55,7 @@ fn settled(world: World, take schedule: Schedule) -> Schedule {
 
   loop {
     rota.fill_in_names(world, edit schedule)
-    var served = with_ashore_served(world, schedule)
-    rota.fill_in_names(world, edit served)
+    var served = staffing.without_nameless_legs(world, with_ashore_served(world, schedule))
     var stuck = complete_round_trips(world, edit served)
 
     // The rescue is a heuristic, and the store would refuse a plan that it has got wrong.
@@ -78,16 +78,22 @@ fn with_ashore_served(world: World, schedule: Schedule) -> Schedule {
   if served == kept { served } else { give_way.to_each_in_trouble(world, served) }
 }
 
-// A party on its ship that has lost its return gets another. Returns those for whom none fits,
-// which have to lose their rides out too.
+// A party on its ship that has lost one leg gets another. Returns those for whom none fits, which
+// have to lose the other too.
 fn complete_round_trips(world: World, edit schedule: Schedule) -> Pickups {
   claim schedule.keeps_plans_of(old schedule, world)
 
   plans = schedule.itineraries()
   var stuck = Pickups()
-  for ride, _ in world.parties {
-    if plans.at(ride, :leave_ship) is none or plans.at(ride, :leave_shore) is not none { continue }
-    if not booking.add_return(world, edit schedule, ride, :back) { stuck[ride] = :leave_ship }
+  for ride, party in world.parties {
+    if party.has_left() { continue }
+    is_whole = match (plans.at(ride, :leave_ship), plans.at(ride, :leave_shore)) {
+      (some(_), none) => booking.add_return(world, edit schedule, ride, :back)
+      (none, some(pickup)) => booking.add_way_out(world, edit schedule, ride, pickup)
+      _ => true
+    }
+
+    if not is_whole { stuck[ride] = :leave_ship }
   }
 
   stuck

@@ -112,9 +112,12 @@ fn pickup_to_drop(world: World, trip: Trip) -> (Text, StopKind)? {
 
   is_impossible = not can_be_driven or trip.loads().any(load => load > van.seats)
 
-  // A van that runs past its shift, or past its driver's pass for the center, still fetches those
-  // who are ashore.
-  is_overtime = shift is not some(hours) or trip.ends_at > hours.until or not has_driver
+  // A van that runs past its shift, or past its driver's hours or pass for the center, still
+  // fetches those who are ashore.
+  is_overtime = shift is not some(hours)
+    or trip.ends_at > hours.until
+    or not has_driver
+    or (trip.driver is not none and not world.is_within_hours(trip))
 
   droppable = trip.stops.filter(stop => {
     if not stop.kind.is_pickup { return false }

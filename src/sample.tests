@@ -105,6 +105,7 @@ pub fn is_sound(world: World, trips: [Trip]) -> Bool {
     and audit.can_be_driven(world, trips)
     and audit.has_passes(world, trips)
     and audit.has_sound_pencils(world, trips)
+    and audit.has_drivers_for_ships(world, trips)
     and audit.matches_parties(world, trips)
 }
 

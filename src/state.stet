@@ -300,6 +300,7 @@ fn check_plan(before: State, after: State, edit tx: Tx) {
   tx.guard_rule("the trips can be driven", audit.can_be_driven(world, trips))
   tx.guard_rule("drivers hold their trips' passes", audit.has_passes(world, trips))
   tx.guard_rule("pencilled drivers could take their trips", audit.has_sound_pencils(world, trips))
+  tx.guard_rule("both legs of a ride out have drivers", audit.has_drivers_for_ships(world, trips))
 
   // Time alone can spoil this one, and that's for the next replan to mend. It mustn't stop
   // someone from logging in meanwhile.

@@ -116,6 +116,8 @@ test "a change that spoils the plan can't be saved without replanning" {
     == "drivers hold their trips' passes"
   expect broken_by("eve", state => edit_trip(edit state, 1, trip => trip.pencilled = "eve"))
     == "pencilled drivers could take their trips"
+  expect broken_by("dan", state => edit_trip(edit state, each(1, 2), trip => trip.pencilled = none))
+    == "both legs of a ride out have drivers"
 }
 
 test "a party ashore can't be left late while its van is kept for one on its ship" {

@@ -123,3 +123,7 @@ fn last_as_long(ends: PassEnds, others: PassEnds) -> Bool {
 pub fn World.serves_party_ashore(self, trip: Trip) -> Bool {
   trip.stops.any(stop => @party(stop.ride).has_left())
 }
+
+pub fn World.serves_party_on_ship(self, trip: Trip) -> Bool {
+  trip.stops.any(stop => not @party(stop.ride).has_left())
+}
