@@ -41,7 +41,7 @@ pub fn in_their_place(world: World, schedule: Schedule, ride: Str) -> Schedule? 
   if is_to_be_fetched { modest.withdraw(Map.of_pairs([(ride, :leave_shore)])) }
 
   // The party's own trip may be left empty. But it can set off sooner than a new one could.
-  own = schedule.trips.first_where(trip => trip.stop_of(ride, :reach_ship) is not none)?.number
+  own = schedule.return_trip(ride)?.number
   bare = cleared(world, modest)
   alone = with_timely_return(world, bare, ride, kept_trip: own)
     else try with_timely_return(world, bare, ride, kept_trip: none)

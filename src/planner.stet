@@ -2,6 +2,7 @@
 import ./booking
 import ./give_way
 import ./precedence
+import ./relief
 import ./repair
 import ./rescue
 import ./rota
@@ -54,8 +55,7 @@ fn settled(world: World, take schedule: Schedule) -> Schedule {
   claim precedence.holds(world, tidied(world, result).trips)
 
   loop {
-    rota.fill_in_names(world, edit schedule)
-    var served = staffing.without_nameless_legs(world, with_ashore_served(world, schedule))
+    var served = with_vans_and_drivers(world, schedule)
     var stuck = complete_round_trips(world, edit served)
 
     // The rescue is a heuristic, and the store would refuse a plan that it has got wrong.
@@ -66,6 +66,21 @@ fn settled(world: World, take schedule: Schedule) -> Schedule {
     if stuck.is_empty() { return served }
     schedule = repair.without(world, served, stuck)
   }
+}
+
+// Finds vans for the parties ashore, and then drivers. What's moved for the sake of a driver can
+// make room for a party that's late, so that gets one more round.
+fn with_vans_and_drivers(world: World, take schedule: Schedule) -> Schedule {
+  rota.fill_in_names(world, edit schedule)
+  for _ in 0..2 {
+    var served = with_ashore_served(world, schedule)
+    rota.fill_in_names(world, edit served)
+    relieved = relief.relieved(world, staffing.without_nameless_legs(world, served))
+    schedule = staffing.without_nameless_legs(world, relieved)
+    if schedule == served or rescue.in_trouble(world, schedule).is_empty() { break }
+  }
+
+  schedule
 }
 
 // The mildest steps come first. The last can make room for a party that was left out before.

@@ -83,16 +83,21 @@ pub fn with_mission(scene: fn(Mission)) {
   })
 }
 
-// It's 10:00, there are two vans, and Dan has both passes. The mission's ship is at the quay, and
-// the scene is also given the id of one at the pier.
+// Adds a second van, and gives Dan both passes. Returns the id of a ship at the pier.
+pub fn add_van_and_pier(mission: Mission) -> Text {
+  pier = `{"name":"Pier","gate":"south","minutes_to":{"center":20,"mall":25,"quay":10}}`
+  _ = mission.cora.put("/places/pier", pier)
+  _ = mission.cora.put("/vans/red", van(8))
+  set_passes(mission.cora, "dan", ["north", "south"])
+  add_ship(mission.cora, "Gull", berth: "pier")
+}
+
+// The scene starts at 10:00, and is also given the id of the ship at the pier.
 pub fn with_two_vans(scene: fn(Mission, Text)) {
   with_mission(mission => {
-    pier = `{"name":"Pier","gate":"south","minutes_to":{"center":20,"mall":25,"quay":10}}`
-    _ = mission.cora.put("/places/pier", pier)
-    _ = mission.cora.put("/vans/red", van(8))
-    set_passes(mission.cora, "dan", ["north", "south"])
+    gull = add_van_and_pier(mission)
     skip_to("10:00")
-    scene(mission, add_ship(mission.cora, "Gull", berth: "pier"))
+    scene(mission, gull)
   })
 }
 

@@ -60,6 +60,13 @@ pub fn Schedule.time_of(self, ride: Str, kind: StopKind) -> Moment? {
   none
 }
 
+// The trip that takes a party back to its ship.
+pub fn Schedule.return_trip(self, ride: Str) -> read Trip? {
+  @trips.first_where(trip => trip.stop_of(ride, :reach_ship) is not none)
+}
+
+pub fn Schedule.has_trip(self, number: Int) -> Bool { @trips.any(trip => trip.number == number) }
+
 // Whether this schedule still has every stop of the one before, with no pickup earlier, and no
 // party late at its ship, or later than it already was.
 pub spec fn Schedule.keeps_plans_of(self, before: Schedule, world: World) -> Bool {

@@ -2,7 +2,6 @@
 import ./repair
 import ./rota
 import ./schedule { Pickups, Schedule }
-import ./trip { Trip }
 import ./world { World }
 
 // Names the trips that can be named, and takes the parties on ships off the rest. A party may be
@@ -15,13 +14,9 @@ pub fn without_nameless_legs(world: World, take schedule: Schedule) -> Schedule 
     }
 
     for edit trip in schedule.trips {
-      if trip.name() is none { drop_parties_on_ships(world, edit trip) }
+      if trip.name() is none { world.drop_parties_on_ships(edit trip) }
     }
 
     schedule = repair.without(world, schedule, Pickups())
   }
-}
-
-fn drop_parties_on_ships(world: World, edit trip: Trip) {
-  trip.stops.retain(stop => world.party(stop.ride).has_left())
 }

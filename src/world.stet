@@ -127,3 +127,7 @@ pub fn World.serves_party_ashore(self, trip: Trip) -> Bool {
 pub fn World.serves_party_on_ship(self, trip: Trip) -> Bool {
   trip.stops.any(stop => not @party(stop.ride).has_left())
 }
+
+pub fn World.drop_parties_on_ships(self, edit trip: Trip) {
+  trip.stops.retain(stop => @party(stop.ride).has_left())
+}

@@ -1,0 +1,220 @@
+// Finds drivers for the parties ashore whose returns have no name. It tries the mildest change
+// first: a driver who's free, another time, moving others ashore, and then the same with parties on
+// ships giving way.
+import ./booking
+import ./harbor { center }
+import ./repair
+import ./rota { Rota }
+import ./schedule { Pickups, Schedule }
+import ./trip { StopKind, Trip }
+import ./world { World }
+
+// Moving others plans their returns again, and each takes longer in a fuller port. So this, divided
+// by the number of parties, is how many are tried.
+const max_work = 20_000
+
+// Whose trips are taken from the parties on ships.
+type GivingWay = nobody | unclaimed | everyone
+
+// One party's new return can free a driver for another's, so this goes on until nobody is helped.
+pub fn relieved(world: World, take schedule: Schedule) -> Schedule {
+  var moves_left = max_work / max(world.parties.size, 1)
+  loop {
+    waiting = without_names(world, schedule)
+    for ride in waiting {
+      if with_driver(world, schedule, ride, edit moves_left) is some(better) { schedule = better }
+    }
+
+    if without_names(world, schedule).size >= waiting.size { return schedule }
+  }
+}
+
+// The parties ashore whose returns have no name, with the soonest deadline first.
+fn without_names(world: World, schedule: Schedule) -> List<Text> {
+  schedule.trips
+    .filter(trip => trip.name() is none)
+    .flat_map(trip => waiting_for(world, trip))
+    .sorted_by(ride => world.party(ride).deadline)
+}
+
+// The parties ashore that the trip is still to fetch.
+fn waiting_for(world: World, trip: Trip) -> List<Text> {
+  trip.stops.filter_map(stop => {
+    if stop.kind is :leave_shore and world.party(stop.ride).has_left() { stop.ride } else { none }
+  })
+}
+
+fn with_driver(world: World, schedule: Schedule, ride: Str, edit moves_left: Int) -> Schedule? {
+  own = try schedule.return_trip(ride)
+  if own.name() is not none or not might_anyone_come(world, ride, own) { return none }
+
+  for giving_way in GivingWay.all {
+    bare = cleared(world, schedule, giving_way) else continue
+    found = named_as_it_is(world, bare, ride)
+      else (refitted(world, bare, ride, edit moves_left) else continue)
+    attempt = if giving_way is :nobody { found } else { merged(world, schedule, bare, found) }
+    if helps(world, attempt, schedule, ride) { return attempt }
+  }
+
+  none
+}
+
+// Whether any driver with the party's passes has hours before its deadline, or its present return.
+fn might_anyone_come(world: World, ride: Str, own: Trip) -> Bool {
+  party = world.party(ride)
+  for driver in 0..world.roster.size() {
+    if world.has_passes_now(driver, [center, party.destination, party.berth])
+        and world.roster.hours_after(driver, world.now).first() is some(period)
+        and period.from <= max(party.deadline, own.departs_at) {
+      return true
+    }
+  }
+
+  false
+}
+
+// Returns none if nobody would give way who hasn't already.
+fn cleared(world: World, schedule: Schedule, giving_way: GivingWay) -> Schedule? {
+  if giving_way is :nobody { return schedule }
+  takes_claims = giving_way is :everyone
+  if not schedule.trips.any(trip => {
+    world.serves_party_on_ship(trip) and (trip.driver is not none) == takes_claims
+  }) {
+    return none
+  }
+
+  var bare = copy schedule
+  for edit trip in bare.trips {
+    if takes_claims or trip.driver is none { world.drop_parties_on_ships(edit trip) }
+  }
+
+  repair.without(world, bare, Pickups())
+}
+
+fn named_as_it_is(world: World, schedule: Schedule, ride: Str) -> Schedule? {
+  trip = try schedule.return_trip(ride)
+  names = try Rota(world, schedule.trips).names_for(world, schedule.trips, trip, :one_hand_over)
+  var named = copy schedule
+  named.pencil(names)
+  named
+}
+
+// Gives a party that's in time another return, which has a name and is in time too.
+fn refitted(world: World, schedule: Schedule, ride: Str, edit moves_left: Int) -> Schedule? {
+  if not is_in_time(world, schedule, ride) { return none }
+  if in_this_order(world, schedule, ride, [ride]) is some(better) { return better }
+  if moves_left <= 0 { return none }
+
+  for others in groups_in_the_way(world, schedule, ride) {
+    for order in [[ride] + others, others + [ride]] {
+      if moves_left <= 0 { return none }
+      moves_left -= order.size
+      if in_this_order(world, schedule, ride, order) is some(better) { return better }
+    }
+  }
+
+  none
+}
+
+// The other parties ashore that could be moved to make room: those of one trip, with the claimed
+// trips last, and then those of one driver.
+fn groups_in_the_way(world: World, schedule: Schedule, ride: Str) -> List<List<Text>> {
+  trips = schedule.trips
+    .filter(trip => trip.departs_at < world.party(ride).deadline)
+    .sorted_by(trip => trip.driver is not none)
+  by_driver = trips.group_by(trip => copy (trip.name() else "")).values()
+  alone: List<List<Trip>> = trips.map(trip => [trip])
+  groups = (alone + by_driver).map(group => {
+    group
+      .flat_map(trip => waiting_for(world, trip))
+      .filter(other => other != ride)
+      .sorted_by(other => world.party(other).deadline)
+  })
+
+  Set.of(groups.filter(group => not group.is_empty())).keys()
+}
+
+// Plans these parties' returns again. Each that needs a name is hurried to leave room for the next.
+// Those that were late or had no name come last, and may still have none.
+fn in_this_order(world: World, before: Schedule, ride: Str, order: [Text]) -> Schedule? {
+  var schedule = repair.without(world, before, Map.of(order, each => (each, StopKind.leave_shore)))
+  in_need = order.filter(each => each == ride or is_covered(world, before, each))
+  for i, each in in_need {
+    is_leisurely = i == in_need.size - 1
+      and booking.add_return(world, edit schedule, each, :back, needs_name: true)
+    if not is_leisurely {
+      _ = booking.add_return(world, edit schedule, each, :hurried_back, needs_name: true)
+    }
+
+    if not is_in_time(world, schedule, each) { return none }
+  }
+
+  for each in order {
+    if not in_need.has(each) and not booking.add_return(world, edit schedule, each, :back) {
+      _ = booking.add_return(world, edit schedule, each, :hurried_back)
+    }
+  }
+
+  attempt = repair.without(world, schedule, Pickups())
+  if helps(world, attempt, before, ride) { attempt } else { none }
+}
+
+// Makes the changes that turned `bare` into `found`, and only moves those parties on ships that are
+// in their way. A trip that only loses its driver keeps its times, in case another is free.
+fn merged(world: World, take schedule: Schedule, bare: Schedule, found: Schedule) -> Schedule {
+  needed = found.trips.filter(trip => not bare.trips.has(trip))
+  for edit trip in schedule.trips {
+    if bare.has_trip(trip.number) and not found.has_trip(trip.number) {
+      trip.stops.retain(stop => not world.party(stop.ride).has_left())
+    }
+
+    meanwhile = needed.filter(other => other.number != trip.number and other.overlaps(trip))
+    loses_van = meanwhile.any(other => other.van == trip.van)
+    loses_driver = trip.name() is some(id) and meanwhile.any(other => other.name() == id)
+    if loses_driver
+        and not loses_van
+        and trip.phase is :planned
+        and not world.serves_party_ashore(trip) {
+      (trip.driver, trip.pencilled) = (none, none)
+    } else if loses_van or loses_driver {
+      world.drop_parties_on_ships(edit trip)
+    }
+  }
+
+  for trip in needed { schedule.put(trip) }
+  repair.without(world, schedule, Pickups())
+}
+
+fn is_in_time(world: World, schedule: Schedule, ride: Str) -> Bool {
+  schedule.time_of(ride, :reach_ship) is some(back) and back <= world.party(ride).deadline
+}
+
+// Whether somebody is down to have the party back in time.
+pub fn is_covered(world: World, schedule: Schedule, ride: Str) -> Bool {
+  is_in_time(world, schedule, ride) and schedule.return_trip(ride)?.name() is not none
+}
+
+// The party has to get a name. No party ashore may become late, miss its ship or lose its return.
+// One that's late anyway may lose its driver, if it could wait for them and lose no ship by that.
+fn helps(world: World, attempt: Schedule, before: Schedule, ride: Str) -> Bool {
+  own = attempt.return_trip(ride) else return false
+  if own.name() is none { return false }
+
+  (had, has, nameless) = (before.itineraries(), attempt.itineraries(), without_names(world, before))
+  spares_times = world.parties.all((each, party) => {
+    was = had.at(each, :reach_ship) else return true
+    if not party.has_left() { return true }
+    back = has.at(each, :reach_ship) else return false
+    (back <= party.deadline or was > party.deadline)
+      and (party.catches_ship(back) or not party.catches_ship(was))
+  })
+
+  spares_times and without_names(world, attempt).all(each => {
+    if nameless.has(each) { return true }
+    (party, was) = (world.party(each), had.at(each, :reach_ship) else return true)
+    trip = attempt.return_trip(each) else panic("it has a return with no name")
+    back = has.at(each, :reach_ship) else panic("it has a return with no name")
+    after_waiting = back + max(own.ends_at - trip.departs_at, 0s)
+    was > party.deadline and (party.catches_ship(after_waiting) or not party.catches_ship(was))
+  })
+}
