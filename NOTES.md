@@ -94,8 +94,6 @@ Drivers
 - A trip can start up to 15 minutes before the time that it first had, during a shift, once its van
   and driver are back. It can only go ahead of a trip with the same van or driver once both are due,
   and if that one is for a party ashore, only if it has such a party too.
-- A driver can't set off early for parties on ships if a party ashore that they're pencilled for
-  would then be late, or have nobody to fetch it. That gets `ashore_first`.
 - Stops are reported in order. At one place they may be in any order, except that a pickup can't go
   ahead of a drop-off. A stop may be reported early, but a no-show only from the time that the party
   is now shown.

@@ -1,4 +1,6 @@
+import ./fleet { Van }
 import ./harbor { Harbor, PlaceDetails }
+import ./relief
 import ./rescue
 import ./ride { Ride }
 import ./sample { at, driver, van }
@@ -102,4 +104,41 @@ test "a trip can't overtake one for a party on its ship, which would then hold u
     status: 409,
     ..,
   }
+}
+
+// The blue van's return takes from 08:54 to 09:00, and the red van's trip out is due at 09:02.
+test "a driver who sets off early for a party on its ship is still kept for one ashore" {
+  var state = small_port(3, has_second_van: true)
+  has_spare_driver = each(false, true)
+  state.vans.put("blue", Van { seats: 8, shifts: [Shift { from: at(8), until: at(9) }] })
+  state.vans.put("red", van(4))
+  ride = Ride {
+    requester: "ann",
+    ship: "north",
+    contact: "Ann",
+    people: 4,
+    destination: center,
+    leave_at: at(9, 5),
+    back_by: at(12),
+    min_stay_minutes: 30,
+  }
+
+  state.rides.put("0", Ride {
+    ..ride,
+    people: 8,
+    back_by: at(8, 57),
+    progress: :ashore,
+    missed_pickup_at: at(8, 44),
+  })
+
+  state.rides.put("1", ride)
+  state.replan(at(8))
+  out = state.schedule().trips[1]
+  claim_trip(edit state, out.number, "north", at(8))
+  if has_spare_driver { state.drivers.put("spare", driver(["north"])) }
+
+  expect out.van == "red" and out.departs_at == at(9, 2)
+  start(edit state, out.number, at(8, 50))
+  expect relief.is_covered(state.world(at(8, 50)), state.schedule(), "0")
+  expect (state.trip(out.number) is not none) == has_spare_driver
 }

@@ -175,3 +175,14 @@ test "a party ashore doesn't lose its driver to another that's no better off" {
   expect name_for(schedule, "a") == "dan" and name_for(schedule, "b") is none
   expect times_of(schedule, "b") == [at(9, 25), at(9, 45)]
 }
+
+// With one van, b could only be in time if a were fetched after Dan has gone.
+test "a party that's in time isn't put off until it has no driver, to save another" {
+  var world = port(), schedule = Schedule {}
+  come(edit world, "dan", at(8), at(9))
+  world.parties["a"] = ashore(at(12))
+  replan(world, edit schedule)
+  world.parties["b"] = ashore(at(8, 45))
+  replan(world, edit schedule)
+  expect is_covered(world, schedule, "a")
+}

@@ -120,7 +120,7 @@ fn replanned(world: World, schedule: Schedule, troubled: [Text], effort: Effort)
   if effort is :moving_others {
     plans = schedule.itineraries()
     horizon = troubled.map(ride => plans.at(ride, :reach_ship) else world.now + forever).max()
-    queue.others = in_time_before(world, schedule, horizon else world.now)
+    add_others(world, schedule, horizon else world.now, edit queue)
   }
 
   triage.by_deadline(world, without_returns(world, schedule, queue), queue)
@@ -136,7 +136,7 @@ fn reordered(world: World, schedule: Schedule, best: Schedule, moves_others: Boo
   var queue = Queue { troubled: in_trouble(world, schedule) }
   if moves_others {
     // Those that they displace may need the vans for as long again.
-    queue.others = in_time_before(world, schedule, last + (last - world.now))
+    add_others(world, schedule, last + (last - world.now), edit queue)
     if queue.others.is_empty() { return none }
   }
 
@@ -144,15 +144,16 @@ fn reordered(world: World, schedule: Schedule, best: Schedule, moves_others: Boo
   triage.by_need(world, bare, queue, best)
 }
 
-// The parties ashore that are in time, and are to be fetched before `horizon`, by soonest deadline.
-fn in_time_before(world: World, schedule: Schedule, horizon: Moment) -> List<Text> {
+// Adds the parties ashore that are in time, and are to be fetched before `horizon`.
+fn add_others(world: World, schedule: Schedule, horizon: Moment, edit queue: Queue) {
   (plans, troubled) = (schedule.itineraries(), in_trouble(world, schedule))
   rides: List<Text> = world.parties.filter_map((ride, party) => {
     is_in_the_way = plans.at(ride, :leave_shore) is some(leaves) and leaves < horizon
     if party.has_left() and is_in_the_way and not troubled.has(ride) { ride } else { none }
   })
 
-  rides.sorted_by(ride => world.party(ride).deadline)
+  queue.others = rides.sorted_by(ride => world.party(ride).deadline)
+  queue.named = rides.filter(ride => schedule.return_trip(ride)?.name() is not none)
 }
 
 fn without_returns(world: World, schedule: Schedule, queue: Queue) -> Schedule {

@@ -11,8 +11,13 @@ import ./world { Party, World }
 const max_returns_tried = 200
 
 // The parties that need returns, each list by soonest deadline. `others` were in time, and have
-// given up theirs to make room.
-pub data Queue { troubled: List<Text>, others: List<Text> = [], is_hurried: Bool = false }
+// given up theirs to make room. Those of them that were `named` need a driver again too.
+pub data Queue {
+  troubled: List<Text>,
+  others: List<Text> = [],
+  named: List<Text> = [],
+  is_hurried: Bool = false,
+}
 
 // `bare` has no pickup for any party in the queue.
 pub fn by_deadline(world: World, bare: Schedule, queue: Queue) -> Schedule {
@@ -32,7 +37,7 @@ pub fn by_need(world: World, bare: Schedule, queue: Queue, take plan: Schedule) 
       is_in_time = plans.at(ride, :reach_ship) is some(back) and back <= party.deadline
       if is_in_time or party.last_chance() < world.now { continue }
       own = possible.get_or_insert_by(ride, () => {
-        soonest = with_hurried_return(patient, bare, ride).time_of(ride, :reach_ship)
+        soonest = with_hurried_return(patient, bare, queue, ride).time_of(ride, :reach_ship)
         turns_for(ride, party, soonest, was_in_time: queue.others.has(ride))
       })
 
@@ -100,7 +105,7 @@ fn served(world: World, bare: Schedule, queue: Queue, turns: [Turn]) -> Schedule
     for Turn { ride, by, .. } in turns {
       if done.has(ride) { continue }
       waiting = replace(edit patient.parties[ride], world.party(ride))
-      attempt = with_hurried_return(patient, schedule, ride)
+      attempt = with_hurried_return(patient, schedule, queue, ride)
       if attempt.time_of(ride, :reach_ship) is some(arrival) and arrival <= by {
         schedule = attempt
         done.add(ride)
@@ -112,9 +117,9 @@ fn served(world: World, bare: Schedule, queue: Queue, turns: [Turn]) -> Schedule
 
   troubled = queue.troubled.filter(ride => not done.has(ride))
   for ride in troubled { let_out_sooner(world, edit schedule, ride) }
-  for ride in troubled { fetch(world, edit schedule, ride, queue.is_hurried) }
+  for ride in troubled { fetch(world, edit schedule, queue, ride, queue.is_hurried) }
   for ride in queue.others {
-    if not done.has(ride) { fetch(world, edit schedule, ride, false) }
+    if not done.has(ride) { fetch(world, edit schedule, queue, ride, false) }
   }
 
   // A trip that now runs past its shift can't keep its parties that are on their ships.
@@ -133,18 +138,19 @@ fn with_passengers_waiting(world: World, queue: Queue) -> World {
   patient
 }
 
-fn with_hurried_return(world: World, before: Schedule, ride: Str) -> Schedule {
+fn with_hurried_return(world: World, before: Schedule, queue: Queue, ride: Str) -> Schedule {
   var schedule = copy before
   let_out_sooner(world, edit schedule, ride)
-  fetch(world, edit schedule, ride, true)
+  fetch(world, edit schedule, queue, ride, true)
   schedule
 }
 
 // Gives the party a return, unless it's already on its way back, or none fits.
-fn fetch(world: World, edit schedule: Schedule, ride: Str, is_hurried: Bool) {
+fn fetch(world: World, edit schedule: Schedule, queue: Queue, ride: Str, is_hurried: Bool) {
   if world.party(ride).progress is :riding_back { return }
-  if is_hurried or not booking.add_return(world, edit schedule, ride, :back) {
-    _ = booking.add_return(world, edit schedule, ride, :hurried_back)
+  needs_name = queue.named.has(ride)
+  if is_hurried or not booking.add_return(world, edit schedule, ride, :back, needs_name) {
+    _ = booking.add_return(world, edit schedule, ride, :hurried_back, needs_name)
   }
 }
 

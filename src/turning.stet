@@ -2,6 +2,7 @@
 import ./give_way
 import ./planner
 import ./precedence
+import ./relief
 import ./repair
 import ./rescue { in_trouble }
 import ./schedule { Pickups, Schedule }
@@ -30,9 +31,13 @@ pub fn replanned(take world: World, before: Schedule) -> Plan {
   // The sketch keeps what others gave up for these parties to go on, so it's better to start
   // afresh.
   afresh = turned(going_on.world, before, rides).replanned()
-  if is_better(afresh, going_on, rides) { return afresh }
+  if is_better(afresh, going_on, rides) and keeps_drivers(afresh, going_on) { return afresh }
   finished = sketch.replanned()
-  if makes_nobody_late(finished, going_on) { finished } else { going_on }
+  if makes_nobody_late(finished, going_on) and keeps_drivers(finished, going_on) {
+    finished
+  } else {
+    going_on
+  }
 }
 
 fn Plan.replanned(self) -> Plan {
@@ -163,4 +168,10 @@ fn is_better(attempt: Plan, going_on: Plan, rides: [Text]) -> Bool {
 fn makes_nobody_late(attempt: Plan, going_on: Plan) -> Bool {
   troubled = in_trouble(going_on.world, going_on.schedule)
   in_trouble(attempt.world, attempt.schedule).all(ride => troubled.has(ride))
+}
+
+// Whether each party ashore that somebody would have back in time still has somebody.
+fn keeps_drivers(attempt: Plan, going_on: Plan) -> Bool {
+  relief.without_names(attempt.world, attempt.schedule)
+    .all(ride => not relief.is_covered(going_on.world, going_on.schedule, ride))
 }

@@ -1,5 +1,6 @@
 // Compares whether a party is turned back with the rule, worked out by hand for one van.
 import ./dispatch
+import ./fleet { Driver, Shift }
 import ./requests
 import ./ride { Ride }
 import ./sample { at, driver, is_sound, mall, north_quay, port, south_quay, van }
@@ -154,4 +155,30 @@ test "a party on its ship keeps its trip and its driver if only going on would n
   set_times(edit state, "tern", at(10, 30), 60, at(10, 5))
   expect is_turned(state, "0") and claimed?.departs_at == at(10, 50)
   expect state.trip(number) == claimed
+}
+
+// Only the red van holds the other party, and that trip takes 45 minutes. Dan is home at 10:30 if
+// he goes on, or else at 10:39.
+test "a party isn't turned back if another would then have nobody to fetch it" {
+  var state = riding_out(["tern"])
+  until = each(at(11, 23), at(11, 24))
+  state.vans.put("red", van(12))
+  state.ships.put("gull", Ship {
+    name: "Gull",
+    berth: south_quay,
+    departs_at: at(20),
+    boarding_minutes: 60,
+  })
+
+  ride = state.rides.get("0") else panic("it was booked")
+  state.rides.put("1", Ride { ..ride, ship: "gull", people: 12, progress: :ashore })
+  state.drivers.put("eve", Driver {
+    ..driver(["north"]),
+    hours: [Shift { from: at(15), until: at(16) }],
+  })
+
+  dispatch.set_hours(edit state, "dan", [Shift { from: at(8), until }], at(10))
+  set_times(edit state, "tern", at(10, 30), 60, at(10, 12))
+  expect is_turned(state, "0") == (until == at(11, 24))
+  expect state.schedule().return_trip("1")?.name() is not none
 }
