@@ -1,6 +1,6 @@
 // Checks that no party ashore is kept late for the sake of one that hasn't left its ship. Like
-// audit.stet, it runs on every change, and mustn't call the planner's helpers. It looks for the two
-// plainest ways that this can happen, and rescue_model.tests looks for more.
+// audit.stet, it runs on every change, and mustn't call the planner's helpers. It looks for the
+// three plainest ways that this can happen, and rescue_model.tests looks for more.
 import ./audit
 import ./harbor { center }
 import ./trip { Position, Stop, Trip }
@@ -12,7 +12,8 @@ const notice = 10m
 pub fn holds(world: World, trips: [Trip]) -> Bool { rides_in_the_way(world, trips).is_empty() }
 
 // Returns some rides whose parties are on their ships, and without which a party ashore that's
-// late, or has no return, could be back in time. It's empty if it finds none.
+// late, or has no return, could be back in time, or one that nobody is down to fetch could have a
+// driver. It's empty if it finds none.
 pub fn rides_in_the_way(world: World, trips: [Trip]) -> List<Text> {
   claim every ride in result { world.parties.get(ride)?.progress == :on_ship }
 
@@ -29,12 +30,24 @@ pub fn rides_in_the_way(world: World, trips: [Trip]) -> List<Text> {
     if party.progress is :on_ship or in_time.has(ride) or party.deadline < world.now { continue }
     groups = [delaying_its_van(world, trips, ride)] + holding_a_van(world, trips, yielding, party)
     for stops in groups {
-      rides = Set.of(stops.map(stop => stop.ride)).keys().filter(id => is_on_ship(world, id))
+      rides = on_ships(world, stops)
       if not rides.is_empty() and can_do_without(world, trips, rides, ride) { return rides }
     }
   }
 
+  for trip in trips {
+    if trip.name() is not none or is_only_for_ships(world, trip) { continue }
+    for stops in holding_a_driver(world, trips, yielding, trip) {
+      rides = on_ships(world, stops)
+      if not rides.is_empty() and can_do_without(world, trips, rides, none) { return rides }
+    }
+  }
+
   []
+}
+
+fn on_ships(world: World, stops: [Stop]) -> List<Text> {
+  Set.of(stops.map(stop => stop.ride)).keys().filter(id => is_on_ship(world, id))
 }
 
 fn is_on_ship(world: World, ride: Str) -> Bool { world.parties.get(ride)?.progress == :on_ship }
@@ -91,6 +104,32 @@ fn holding_a_van(world: World, trips: [Trip], yielding: [Trip], party: Party) ->
   groups
 }
 
+// For each driver who could take the nameless trip but for some `yielding` ones, the stops of
+// those.
+fn holding_a_driver(
+  world: World,
+  trips: [Trip],
+  yielding: [Trip],
+  nameless: Trip,
+) -> List<List<Stop>> {
+  var groups = List<List<Stop>>()
+  for held in yielding {
+    if not held.overlaps(nameless) { continue }
+    id = held.name() else continue
+    driver = world.drivers.get(id) else continue
+    is_able = driver.can_come(nameless.departs_at, nameless.ends_at)
+      and nameless.is_open_to(driver, world.harbor)
+    if not is_able { continue }
+
+    duties = trips.filter(trip => trip.overlaps(nameless) and trip.name() == id)
+    if duties.all(trip => is_only_for_ships(world, trip)) {
+      groups.push(duties.flat_map(trip => trip.stops))
+    }
+  }
+
+  groups
+}
+
 fn lone_trip(world: World, party: Party, van: Str, free_at: Moment) -> Trip {
   Party { people, berth, destination, ready_at, .. } = party
   way_there = world.harbor.travel(center, destination)
@@ -104,10 +143,10 @@ fn lone_trip(world: World, party: Party, van: Str, free_at: Moment) -> Trip {
 
 // Whether the other stops could keep their times without these rides, and without the late party's
 // present return. They can't if those are on a detour that beats the direct road.
-fn can_do_without(world: World, trips: [Trip], rides: [Text], late: Str) -> Bool {
+fn can_do_without(world: World, trips: [Trip], rides: [Text], late: Str?) -> Bool {
   trips.all(trip => {
     stops = trip.stops.filter(stop => {
-      is_old_return = stop.ride == late and stop.kind is :leave_shore | :reach_ship
+      is_old_return = late == stop.ride and stop.kind is :leave_shore | :reach_ship
       not is_old_return and not rides.has(stop.ride)
     })
 

@@ -1,5 +1,5 @@
 // The planner never saves such plans, so only these tests would notice if the check were weakened.
-import ./fleet { Shift, Van }
+import ./fleet { Driver, Shift, Van }
 import ./sample {
   at, driver, mall, party, port, set_driver, port_with_detour, south_quay, trip_with, van,
 }
@@ -79,4 +79,32 @@ test "a party on its ship isn't in the way if the road would be slower without i
   ])
 
   expect rides_in_the_way(world, [out]).has("b") and holds(world, [out, back])
+}
+
+// Party a's return is in time, but has no name. Dan is down for b's trip, which is at the same
+// time.
+fn with_driver_taken(change: fn(edit World, edit Trip)) -> List<Text> {
+  var world = port()
+  world.parties["a"] = Party { ..party(4, at(8), at(9)), progress: :ashore }
+  world.parties["b"] = party(8, at(8), at(16))
+  back =
+    trip_with(world, at(8, 10), [("a", :leave_shore, at(8, 20)), ("a", :reach_ship, at(8, 40))])
+  var out =
+    trip_with(world, at(8, 30), [("b", :leave_ship, at(8, 45)), ("b", :reach_shore, at(9, 5))])
+  (out.number, out.van, out.pencilled) = (2, "red", "dan")
+  change(edit world, edit out)
+  rides_in_the_way(world, [back, out])
+}
+
+test "a party on its ship can't have the driver who could fetch one that has nobody" {
+  expect with_driver_taken((_, _) => {}) == ["b"]
+  expect with_driver_taken((_, trip) => trip = trip.claimed_by("dan")) == ["b"]
+}
+
+test "it may have a driver who couldn't fetch that party anyway" {
+  late_comer = Driver { ..driver(["north"]), hours: [Shift { from: at(8, 11), until: at(22) }] }
+  expect with_driver_taken((world, _) => set_driver(edit world, "dan", late_comer)) == []
+  expect with_driver_taken((world, _) => set_driver(edit world, "dan", driver(["south"]))) == []
+  expect with_driver_taken((world, _) => edit_party(edit world, "b", b => b.progress = :ashore))
+    == []
 }
