@@ -1,5 +1,6 @@
 // Puts a party on the schedule, without spoiling the plans of those who are on it.
 import ./pooling { Leg, Option, Preference, Purpose }
+import ./rota
 import ./schedule { Schedule }
 import ./world { Party, World }
 
@@ -35,7 +36,9 @@ fn with_both_legs(world: World, schedule: Schedule, leg: Leg, outward: Option) -
 
   var booked = copy schedule
   put(world, edit booked, leg, outward)
-  if add_return(world, edit booked, leg.ride, :back) { booked } else { none }
+  if not add_return(world, edit booked, leg.ride, :back) { return none }
+  rota.restore_names(world, schedule, edit booked)
+  booked
 }
 
 // Whether the party could be fetched but for this way out, the soonest of `options`, and it's for

@@ -34,6 +34,13 @@ pub fn replanned(world: World, before: Schedule) -> Schedule {
     if precedence.holds(world, tidied(world, booked).trips) { schedule = booked }
   }
 
+  // A hand-over may have been for the sake of a trip that has gone since.
+  var steady = copy schedule
+  rota.restore_names(world, before, edit steady)
+  if steady != schedule and precedence.holds(world, tidied(world, steady).trips) {
+    schedule = steady
+  }
+
   tidied(world, schedule)
 }
 

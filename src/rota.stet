@@ -197,3 +197,23 @@ fn urgency(world: World, trip: Trip) -> (Moment, Int) {
 
   (deadlines.min() else world.now + forever, trip.number)
 }
+
+// Gives each trip back the name that it had `before`, where that driver is free for it after all.
+// One that's given back can free another driver, so this goes on until none is.
+pub fn restore_names(world: World, before: Schedule, edit schedule: Schedule) {
+  claim schedule.keeps_plans_of(old schedule, world)
+
+  had = Map.of(before.trips, trip => (trip.number, trip.pencilled))
+  loop {
+    rota = Rota(world, schedule.trips)
+    number = schedule.trips.first_where(trip => {
+      id = (had.get(trip.number) else return false) else return false
+      trip.driver is none
+        and trip.pencilled != id
+        and world.roster.find(id) is some(driver)
+        and rota.can_take(world, driver, trip)
+    })?.number else return
+
+    schedule.pencil(Names.of_pairs([(number, had.get(number) else panic("it was just found"))]))
+  }
+}

@@ -1,11 +1,13 @@
 // What happens to a party on its ship, and to a driver's claims, when the driver is lost.
 import server/scenarios { wait }
+import ./fleet { Driver, Shift }
 import ./planner
-import ./sample { at, book, driver, is_sound, party, port, set_driver, times_of, van }
+import ./sample { at, book, driver, is_sound, party, port, set_driver, south_quay, times_of, van }
 import ./scenes {
   Mission, add_driver, ask, report_stop, set_hours, set_off, sign_up, skip_to, take_ashore, time,
   trip_for, with_mission, with_two_vans,
 }
+import ./world { Party }
 
 // Four book until 16:00, and Dan claims both trips. Returns the ride's id.
 fn book_and_claim(mission: Mission) -> Text {
@@ -128,4 +130,23 @@ test "a plan that was saved with more trips at once than drivers is mended by a 
   after = planner.replanned(world, schedule)
   expect is_sound(world, after.trips) and times_of(after, "a") == times_of(schedule, "a")
   expect times_of(after, "b").size == 4 and planner.replanned(world, after) == after
+}
+
+// Only Dan could take over b's trip out, and nobody its return.
+test "a name isn't changed for the sake of a ride that's then unscheduled" {
+  var world = port(), schedule = Schedule {}
+  world.vans["red"] = van(8)
+  expect book(edit world, edit schedule, "a", party(8, at(10), at(11, 10)))
+  set_driver(edit world, "fay", driver(["south"]))
+  expect book(edit world, edit schedule, "b", Party {
+    ..party(8, at(10), at(16)),
+    berth: south_quay,
+    stay: 5h,
+  })
+
+  set_driver(edit world, "eve", driver(["north"]))
+  set_driver(edit world, "fay", none)
+  hours = [Shift { from: at(8), until: at(12) }]
+  set_driver(edit world, "dan", Driver { ..driver(["north", "south"]), hours })
+  expect planner.replanned(world, schedule).trips.map(trip => trip.pencilled) == ["dan"]
 }
