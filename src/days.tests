@@ -6,6 +6,7 @@ import ./dispatch
 import ./fleet { Driver, Pass, Shift, Van }
 import ./harbor { Harbor, PlaceDetails, center }
 import ./requests
+import ./rescue
 import ./ride { Ride }
 import ./rescue_model { is_let_in }
 import ./risk_routes
@@ -20,7 +21,14 @@ const gates: List<Text> = ["north", "south"]
 
 // A ragged day has short passes and shifts, rides to the center, and drivers who come early. On a
 // hectic one, ships are often given a departure that has passed, or that leaves no time.
-data Day { has_detours: Bool, is_ragged: Bool, is_hectic: Bool, center_gate: Text? }
+// With `has_hours`, there's a third van, and drivers keep changing their hours or are removed.
+data Day {
+  has_detours: Bool,
+  is_ragged: Bool,
+  is_hectic: Bool,
+  center_gate: Text?,
+  has_hours: Bool,
+}
 
 // No two times of 12 to 24 minutes add up to less than a third.
 fn travel_minutes(edit rng: Rng, has_detours: Bool) -> Int {
@@ -78,7 +86,54 @@ fn set_driver(edit state: State, edit rng: Rng, name: Str, day: Day) {
     }
   }
 
-  state.drivers.put(name, Driver { name, passes })
+  state.drivers.put(name, Driver { name, passes, hours: state.drivers.get(name)?.hours })
+}
+
+fn set_hours(edit state: State, edit rng: Rng, name: Str, now: Moment) {
+  if not state.drivers.has(name) { return state.replan(now) }
+  hours = List.filled_by(rng.below(4), _ => {
+    from = now.round_down(1m) + 1m * (rng.below(240) - 90)
+    Shift { from, until: from + 1m * (20 + rng.below(300)) }
+  })
+
+  before = state.schedule().trips
+  dispatch.set_hours(edit state, name, hours, now)
+  check_names_stay(before, state, now)
+
+  // A trip that has set off keeps its driver.
+  for was in before {
+    if was.phase is not :planned and state.trip(was.number) is some(trip) {
+      expect trip.driver == was.driver
+    }
+  }
+}
+
+// A claim that's allowed is within the driver's hours, and leaves the other trips their names,
+// unless it's for a party ashore and they aren't.
+fn claim_trip(edit state: State, number: Int, name: Str, now: Moment) {
+  var calm = copy state
+  calm.replan(now)
+  (world, before) = (state.world(now), state.schedule())
+  dispatch.claim_trip(edit state, number, name, now)
+  if calm.schedule() != before
+      or before.trips.any(trip => trip.number == number and trip.driver == name) {
+    return
+  }
+
+  // Any replan may move trips for the sake of a party that's in need.
+  if before.trips.any(trip => trip.name() is none)
+      or not rescue.in_trouble(world, before).is_empty() {
+    return
+  }
+
+  claimed = state.trip(number) else panic("it was just claimed")
+  expect claimed.driver == name
+  expect world.drivers.get(name) is some(driver)
+    and driver.can_come(claimed.departs_at, claimed.ends_at)
+  for was in before.trips {
+    may_lose = world.serves_party_ashore(claimed) and not world.serves_party_ashore(was)
+    if not may_lose { expect state.trip(was.number)?.name() is not none }
+  }
 }
 
 fn set_ship(edit state: State, edit rng: Rng, id: Str, departs_at: Moment, now: Moment) {
@@ -118,6 +173,13 @@ fn ask(edit state: State, edit rng: Rng, id: Str, now: Moment, day: Day) {
   before = if_nobody_asked.schedule().itineraries()
   requests.request(edit state, id, ride, now)
 
+  // It has ended no claim, and cost no trip its name.
+  check_names_stay(if_nobody_asked.schedule().trips, state, now)
+  for was in if_nobody_asked.schedule().trips {
+    trip = state.trip(was.number) else panic("a request takes away no trip")
+    expect trip.driver == was.driver and (trip.name() is not none or was.name() is none)
+  }
+
   // The new party has cost nobody their ride or the stay that they asked for, and made nobody late.
   after = state.schedule().itineraries()
   for other, party in state.world(now).parties {
@@ -147,7 +209,7 @@ fn drive(edit state: State, edit rng: Rng, now: Moment, day: Day) {
 
   trip = rng.choice(due) else return
   if trip.driver is none {
-    return dispatch.claim_trip(edit state, trip.number, "d{rng.below(4)}", now)
+    return claim_trip(edit state, trip.number, "d{rng.below(4)}", now)
   }
 
   if trip.phase is :planned { return dispatch.start(edit state, trip.number, now) }
@@ -182,13 +244,16 @@ fn happen(edit state: State, edit rng: Rng, step: Int, now: Moment, day: Day) {
       now + 1m * (rng.below(100) - 20),
       now,
     )
+    81..=88 if day.has_hours => return set_hours(edit state, edit rng, "d{rng.below(4)}", now)
+    89 if day.has_hours => state.drivers.remove("d{rng.below(4)}")
+    90 if day.has_hours => set_driver(edit state, edit rng, "d{rng.below(4)}", day)
     29 => return requests.cancel(edit state, ride, now)
     30 => return requests.end_without_van(edit state, ride, now)
     31 => return dispatch.release(edit state, trip, now)
     32 => if rng.below(3) == 0 {
       return dispatch.break_down(edit state, trip, rng.below(6), now)
     }
-    33..=42 => return dispatch.claim_trip(edit state, trip, "d{rng.below(4)}", now)
+    33..=42 => return claim_trip(edit state, trip, "d{rng.below(4)}", now)
     else => return drive(edit state, edit rng, now, day)
   }
 
@@ -196,25 +261,30 @@ fn happen(edit state: State, edit rng: Rng, step: Int, now: Moment, day: Day) {
 }
 
 // Whether a van could fetch this party in time, on a trip of its own, if only the `fixed` trips
-// were kept. It tries every minute.
-fn could_be_fetched(world: World, fixed: [Trip], party: Party) -> Bool {
+// were kept. It tries every minute. Unless the trip `needs_name`, any driver with its passes will
+// do.
+fn could_be_fetched(world: World, fixed: [Trip], party: Party, needs_name: Bool = false) -> Bool {
   harbor = world.harbor
   for minute in 10..(party.deadline - world.now) / 1m {
     departs_at = world.now + 1m * minute
     pickup_at = departs_at + harbor.travel(center, party.destination)
     arrives_at = pickup_at + harbor.travel(party.destination, party.berth)
     ends_at = arrives_at + harbor.travel(party.berth, center)
-    has_driver = world.drivers.any((_, driver) => {
-      [party.destination, party.berth].all(place => is_let_in(world, driver, place, arrives_at))
+    meanwhile = fixed.filter(trip => trip.departs_at < ends_at and departs_at < trip.ends_at)
+    has_driver = world.drivers.any((id, driver) => {
+      is_free =
+        driver.can_come(departs_at, ends_at) and not meanwhile.any(trip => trip.name() == id)
+      (is_free or not needs_name)
+        and [party.destination, party.berth].all(
+          place => is_let_in(world, driver, place, arrives_at)
+        )
         and is_let_in(world, driver, center, ends_at)
     })
 
     has_van = world.vans.any((code, van) => {
       van.seats >= party.people
         and van.shifts.any(shift => shift.from <= departs_at and ends_at <= shift.until)
-        and not fixed.any(
-          trip => trip.van == code and trip.departs_at < ends_at and departs_at < trip.ends_at
-        )
+        and not meanwhile.any(trip => trip.van == code)
     })
 
     if has_driver and has_van and party.ready_at <= pickup_at and arrives_at <= party.deadline {
@@ -264,6 +334,51 @@ fn check_parties_ashore(state: State, now: Moment, has_detours: Bool) {
   }
 }
 
+fn could_take(world: World, trips: [Trip], id: Str, trip: Trip) -> Bool {
+  world.drivers.get(id) is some(driver)
+    and rescue_model.has_driver(world, trip.claimed_by(id))
+    and driver.can_come(trip.departs_at, trip.ends_at)
+    and not trips.any(other => other.name() == id and other.overlaps(trip))
+}
+
+// A party's return only lacks a name if nobody could drive it, or fetch the party in time on a trip
+// of its own, even with the parties on ships giving way. It's listed exactly then.
+fn check_nameless_returns(state: State, now: Moment, has_detours: Bool) {
+  (world, trips) = (state.world(now), state.schedule().trips)
+  var nameless = List<Text>()
+  for trip in trips.filter(each => each.name() is none) {
+    rides = Set.of(trip.stops.map(stop => stop.ride)).keys()
+    fixed = trips.filter(other => {
+      (other != trip or rides.size > 1)
+        and (has_detours or other.phase is not :planned or world.serves_party_ashore(other))
+    })
+
+    expect not world.drivers.any((id, _) => could_take(world, fixed, id, trip))
+    for ride in rides {
+      party = world.party(ride)
+      if party.progress is :ashore and not has_detours {
+        expect not could_be_fetched(world, fixed, party, needs_name: true)
+      }
+    }
+
+    nameless.append(rides)
+  }
+
+  listed = risk_routes.at_risk(state, now).filter(each => each.reasons.has(:nobody_free))
+  expect Set.of(listed.map(each => each.ride.id)) == Set.of(nameless)
+}
+
+// A pencilled name only changes if that driver can't take the trip any more.
+fn check_names_stay(before: [Trip], after: State, now: Moment) {
+  (world, trips) = (after.world(now), after.schedule().trips)
+  for trip in trips {
+    id = before.first_where(was => was.number == trip.number)?.pencilled else continue
+    if trip.driver is none and trip.pencilled != id {
+      expect not could_take(world, trips, id, trip)
+    }
+  }
+}
+
 // Every trip sets off in a shift, and only runs past it for parties ashore. One that hasn't set off
 // has someone who could drive it.
 fn check_trips(state: State, now: Moment) {
@@ -286,12 +401,13 @@ fn play(
   is_ragged: Bool = false,
   is_hectic: Bool = false,
   center_gate: Text? = none,
+  has_hours: Bool = false,
 ) -> List<Ride> {
-  day = Day { has_detours: seed % 2 == 1, is_ragged, is_hectic, center_gate }
+  day = Day { has_detours: seed % 2 == 1, is_ragged, is_hectic, center_gate, has_hours }
   var rng = random.new(seed), state = State {}, now = at(8)
   for number in 1..=5 { set_place(edit state, edit rng, number, day.has_detours) }
   expect state.places.update(center, place => place.gate = center_gate)
-  for i in 0..2 { set_van(edit state, edit rng, "v{i}", day) }
+  for i in 0..if has_hours { 3 } else { 2 } { set_van(edit state, edit rng, "v{i}", day) }
   for i in 0..4 {
     set_driver(edit state, edit rng, "d{i}", day)
     set_ship(edit state, edit rng, "s{i}", at(13 + rng.below(8)), now)
@@ -311,10 +427,13 @@ fn play(
     // last step can add a stop that shortens a trip, and only the next replan uses that time.
     if not day.has_detours and after.schedule() != state.schedule() {
       check_parties_ashore(after, now, false)
+      check_nameless_returns(after, now, false)
     }
 
-    state = after
+    state = copy after
     state.replan(now)
+    check_names_stay(after.schedule().trips, state, now)
+    check_nameless_returns(state, now, day.has_detours)
     expect sample.is_sound(state.world(now), state.schedule().trips)
     check_parties_ashore(state, now, day.has_detours)
     check_trips(state, now)
@@ -341,6 +460,20 @@ test "the rules hold on a ragged day with a gate at the center" (seed: u64) {
 test "the rules hold on a hectic day" (seed: u64, is_ragged: Bool) {
   set_time_limit(5m)
   _ = play(seed, is_ragged, is_hectic: true)
+}
+
+test "the rules hold on a day when drivers keep changing their hours" (
+  seed: u64,
+  is_ragged: Bool,
+  is_hectic: Bool,
+) {
+  set_time_limit(5m)
+  _ = play(seed, is_ragged, is_hectic, has_hours: true)
+}
+
+test "parties are still brought back on those days" {
+  set_time_limit(2m)
+  expect List.filled_by(10, seed => play(u64(seed), has_hours: true).size).sum() >= 30
 }
 
 test "those days are busy ones" {

@@ -14,7 +14,9 @@ data ShownTrip is Json {
   status: Text,
   van: Text,
   driver: Text?,
+  pencilled: Text?,
   departs_at: Moment,
+  ends_at: Moment,
   aboard: Int,
   stops: List<ShownStop>,
 }
@@ -43,6 +45,7 @@ type Ledger {
   cora: TestClient,
   drivers: Map<Text, TestClient>,
   has_pass: Set<Text>,
+  hours: Map<Text, (Moment, Moment)> = Map(),  // by driver, once they're set
   seats: Map<Text, Int> = Map(),
   departures: Map<Text, Moment> = Map(),  // by ship
   rides: Map<Text, Entry> = Map(),
@@ -113,6 +116,34 @@ fn Ledger.toggle_pass(edit self) {
   expect is_done(@cora.put("/drivers/eve", "\{\"passes\":[{pass}]}"))
 }
 
+// Eve comes and goes, and now and then Dan does too.
+fn Ledger.set_hours(edit self, edit rng: Rng) {
+  name = if rng.below(4) == 0 { "dan" } else { "eve" }
+  from = now().round_down(1m) + 1m * (rng.below(90) - 60)
+  until = from + 1m * (60 + rng.below(600))
+  period = json.object().put("from", "{from}").put("until", "{until}").finish()
+  driver = @drivers.get(name) else panic("it's one of ours")
+  expect driver.put("/drivers/{name}/hours", "\{\"hours\":[{period}]}").status() == 204
+  @hours[name] = (from, until)
+}
+
+fn ShownTrip.name(self) -> Text? { copy @driver else copy @pencilled }
+
+// Whoever is pencilled for a trip, or is down for one with a party on its ship, can drive it.
+fn Ledger.check_name(self, trips: [ShownTrip], trip: ShownTrip) {
+  is_for_ship = trip.stops.any(stop => @ride(stop.ride).whereabouts is :on_ship)
+  if not is_for_ship and trip.pencilled is none { return }
+  name = trip.name() else panic("a party on its ship has a driver for each leg")
+  expect @has_pass.has(name) or trip.stops.all(stop => stop.gate is none)
+  if @hours.get(name) is some((from, until)) {
+    expect trip.ends_at <= until and (from <= trip.departs_at or trip.status != "planned")
+  }
+
+  expect trips.count(other => {
+    other.name() == name and other.departs_at < trip.ends_at and trip.departs_at < other.ends_at
+  }) == 1
+}
+
 fn ShownTrip.next_due(self) -> Moment {
   if @status == "planned" { @departs_at } else { @stops[0].at }
 }
@@ -159,6 +190,7 @@ fn Ledger.is_back_in_time(self, trips: [ShownTrip], id: Str) -> Bool {
 fn Ledger.check(self) {
   trips = @trips()
   for trip in trips {
+    @check_name(trips, trip)
     seats = @seats.get(trip.van) else panic("it's our van")
     var aboard = @rides.values()
       .filter(ride => ride.whereabouts == :in_van(trip.number))
@@ -183,15 +215,19 @@ fn Ledger.check(self) {
       expect @is_back_in_time(trips, id) or at_risk.contains(id)
     }
 
+    reasons = json.decode<ShownRisks>(at_risk.body).at_risk
+      .filter(each => each.ride.id == id)
+      .flat_map(each => each.reasons)
+    expect reasons.has("nobody_free")
+      == trips.any(trip => trip.name() is none and trip.stops.any(stop => stop.ride == id))
     if return_pickup(trips, id) is some(pickup) and pickup < ride.told {
-      expect json.decode<ShownRisks>(at_risk.body).at_risk
-        .any(each => { each.ride.id == id and each.reasons.has("pickup_moved_up") })
+      expect reasons.has("pickup_moved_up")
     }
   }
 }
 
 // Returns how many parties were brought back.
-fn play(mission: scenes.Mission, seed: u64) -> Int {
+fn play(mission: scenes.Mission, seed: u64, has_hours: Bool = false) -> Int {
   drivers: Map<Text, TestClient> =
     Map.of_pairs([("dan", mission.dan), ("eve", add_driver(mission.cora, "eve", "north"))])
   var ledger = Ledger { cora: mission.cora, drivers, has_pass: Set.of(drivers.keys()) }
@@ -220,6 +256,7 @@ fn play(mission: scenes.Mission, seed: u64) -> Int {
         kill()
         start([])
       }
+      11..=12 if has_hours => ledger.set_hours(edit rng)
       else => ledger.drive(edit rng)
     }
 
@@ -230,9 +267,10 @@ fn play(mission: scenes.Mission, seed: u64) -> Int {
   ledger.rides.count((_, ride) => ride.whereabouts is :back_aboard)
 }
 
-test "what the routes show agrees with the ledger all day" (seed: u64) with scenarios {
+test "what the routes show agrees with the ledger all day" (seed: u64, has_hours: Bool)
+    with scenarios {
   set_time_limit(2m)
-  with_mission(mission => { _ = play(mission, seed) })
+  with_mission(mission => { _ = play(mission, seed, has_hours) })
 }
 
 test "those days bring parties back" with scenarios {
