@@ -10,11 +10,19 @@ const always = Shift {
   until: Moment.from_seconds(576_460_752_303),
 }
 
+// One of a driver's periods, once those that touch or overlap have been joined.
+data Period { driver: Size, from: Moment, until: Moment }
+
+// A search skips a whole block if its periods all end too soon.
+data Block { periods: List<Period>, last_end: Moment }
+const block_size = 16
+
 pub type Roster {
   pub readonly ids: List<Text>,
   positions: Map<Text, Size>,
   hours: List<List<Shift>>,        // in order, with a gap after each period
   pass_ends: List<List<Moment>?>,  // by place, if it has a gate, and then by driver
+  blocks: List<Block>,             // of everyone's periods, in the order that they begin
 }
 
 pub fn Roster.new(drivers: Map<Text, Driver>, harbor: Harbor) -> Roster {
@@ -34,7 +42,20 @@ pub fn Roster.new(drivers: Map<Text, Driver>, harbor: Harbor) -> Roster {
   }
 
   pass_ends: List<List<Moment>?> = harbor.places.map(place => copy try gates.get(try place.gate))
-  Roster { ids: drivers.keys(), positions, hours, pass_ends }
+  Roster { ids: drivers.keys(), positions, blocks: blocks_of(hours), hours, pass_ends }
+}
+
+fn blocks_of(hours: [List<Shift>]) -> List<Block> {
+  var all = List<Period>()
+  for driver, periods in hours {
+    for Shift { from, until } in periods { all.push(Period { driver, from, until }) }
+  }
+
+  all.sort_by_int(period => period.from.micros())
+  all.chunks(block_size).map(periods => {
+    last_end = periods.max_by(period => period.until)?.until else panic("no chunk is empty")
+    Block { periods, last_end }
+  })
 }
 
 fn merged(periods: [Shift]) -> List<Shift> {
@@ -63,6 +84,21 @@ pub fn Roster.can_come(self, driver: Size, from: Moment, until: Moment) -> Bool 
   @hours_after(driver, from).first() is some(period)
     and period.from <= from
     and until <= period.until
+}
+
+// The first driver who can come for all of this time, and who will do.
+pub fn Roster.first_to_come(self, from: Moment, until: Moment, will_do: fn(Size) -> Bool) -> Size? {
+  for block in @blocks {
+    if block.periods[0].from > from { break }
+    if block.last_end < until { continue }
+    for period in block.periods {
+      if period.from <= from and until <= period.until and will_do(period.driver) {
+        return period.driver
+      }
+    }
+  }
+
+  none
 }
 
 // The last time that the driver can stop there, or none if the place has no gate.

@@ -19,6 +19,27 @@ test "the roster gives the same hours as the driver's own list" (
     == dan.can_come(at(from), at(from + length))
 }
 
+test "a search of the roster meets each driver who can come, once" (
+  all_hours: List<List<(Hour, Length)>>,
+  from: Hour,
+  length: Length,
+) {
+  var drivers = Map<Text, Driver>(), met = List<Text>()
+  for i, periods in all_hours {
+    hours = periods.map(((hour, hours)) => Shift { from: at(hour), until: at(hour + hours) })
+    drivers["{i}"] = Driver { name: "{i}", passes: [], hours }
+  }
+
+  roster = Roster(drivers, port().harbor)
+  _ = roster.first_to_come(at(from), at(from + length), driver => {
+    met.push(roster.ids[driver])
+    false
+  })
+
+  able = drivers.values().filter(driver => driver.can_come(at(from), at(from + length)))
+  expect met.sorted() == able.map(driver => driver.name).sorted()
+}
+
 test "a driver whose hours were never set can come in any year" {
   from = at(24 * 365 * each(-1970, 57, 8000))
   expect port().roster.can_come(0, from, from + 1h)

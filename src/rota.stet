@@ -106,6 +106,8 @@ fn Rota.place(
     if in_the_way.any(duty => duty.is_claimed) or draft.has_taken(driver, trip) { continue }
     draft.given.push((driver, duty_of(0, trip)))
     for duty in in_the_way { draft.lifted.push(duty.number) }
+
+    // allow(deep-input): `depth` goes down by one each time, from at most 6.
     if in_the_way.all(duty => @place(world, trips, trips[duty.position], depth - 1, edit draft)) {
       return true
     }
@@ -141,11 +143,9 @@ fn first_able(world: World, trip: Trip, will_do: fn(Size) -> Bool) -> Size? {
     return own
   }
 
-  for driver in 0..roster.size() {
-    if roster.can_drive(driver, trip, gates) and own != driver and will_do(driver) { return driver }
-  }
-
-  none
+  roster.first_to_come(trip.departs_at, trip.ends_at, driver => {
+    own != driver and roster.has_passes(driver, gates) and will_do(driver)
+  })
 }
 
 // Rubs out each pencilled name whose driver can't take the trip any more. Of two trips that clash,
