@@ -24,9 +24,9 @@ import ./trip_routes
 fn add_routes(edit router: http.Router<Text>) {
   accounts.add_routes(edit router)
 
-  // Replanning a full port in a crisis can take half a second, and mustn't be cut off on a slow
-  // machine, since the change that caused it would be lost too.
-  router.with(http.Options { cpu: 10s }, group => {
+  // Replanning a full port in a crisis can take several seconds if it's short of drivers, and
+  // mustn't be cut off on a slow machine, since the change that caused it would be lost too.
+  router.with(http.Options { cpu: 60s }, group => {
     place_routes.add_routes(edit group)
     fleet_routes.add_routes(edit group)
     ship_routes.add_routes(edit group)

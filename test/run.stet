@@ -1,5 +1,7 @@
 // Runs the built server at its limits: 100 places, 20 vans and 200 open rides. Half of the parties
-// are taken ashore, and then their ship's departure moves up. One more is turned back.
+// are taken ashore, and then their ship's departure moves up. One more is turned back, and then
+// most of the drivers leave. There are 60 volunteers, and slow/limits.sh has as many as there may
+// be.
 //
 // It's run in an empty folder, with the program's path in PROGRAM, a free port in PORT, and its
 // address in URL.
@@ -71,6 +73,34 @@ fn set_up(api: web.Client) {
   )
 }
 
+// The last `regulars` volunteers can come all day. The others' periods are too short for most
+// trips.
+const regulars = 20
+
+fn add_volunteers(api: web.Client, volunteers: Int) {
+  passes = List.filled_by(30, i => {
+    gate = if i == 29 { "main" } else { "gate-{i}" }
+    json.object().put("gate", gate).put("valid_until", "2200-01-01T00:00:00Z").finish()
+  })
+
+  for i in 0..volunteers {
+    account = json.object().put("name", "driver-{i}").put("password", "a long password")
+    _ = send(api, "POST", "/join", account.finish())
+    _ = send(api, "PUT", "/drivers/driver-{i}", "\{\"passes\":[{passes.join(",")}]}")
+    periods = List.filled_by(100, nth => {
+      from = if i < volunteers - regulars { 1m * (30 * nth + i % 30) } else { 24h * nth - 1h }
+      until = from + if i < volunteers - regulars { 1m * (4 + (i + nth) % 7) } else { 23h }
+      json.object().put("from", from_now(from)).put("until", from_now(until)).finish()
+    })
+
+    set_hours(api, "driver-{i}", periods)
+  }
+}
+
+fn set_hours(api: web.Client, name: Str, periods: [Text]) {
+  _ = send(api, "PUT", "/drivers/{name}/hours", "\{\"hours\":[{periods.join(",")}]}")
+}
+
 fn add_ship(api: web.Client, berth: Str) -> Text {
   ship = json.object().put("name", "Tern").put("berth", berth).put("departs_at", from_now(12h))
   send(api, "POST", "/ships", ship.finish()).at("id").text()
@@ -111,6 +141,8 @@ fn main() {
   login = send(api, "POST", "/login", `{"name":"cora","password":"a long password"}`)
   api.auth = web.bearer_from_secret(login.at("token").text(), url)
   set_up(api)
+  volunteers = settings.int("VOLUNTEERS", regulars, 499) else 60
+  add_volunteers(api, volunteers)
 
   (leaving, staying) = (add_ship(api, "p1"), add_ship(api, "p2"))
   for i in 0..100 {
@@ -136,6 +168,16 @@ fn main() {
     if count_at_risk(moved, "no_return") > 0 { panic("a party has no return") }
     if count_at_risk(moved, "late_return") != late { panic("the wrong number are late") }
   }
+
+  // With an hour to go and one regular left, some parties have nobody to fetch them.
+  _ = send(api, "PATCH", "/ships/{leaving}", json.object().put("departs_at", from_now(2h)).finish())
+  began = Clock.monotonic()
+  set_hours(api, "cora", [])
+  for i in volunteers - regulars + 1..volunteers { set_hours(api, "driver-{i}", []) }
+  Console.print("lost {regulars} drivers in {Clock.monotonic() - began}")
+  stranded = count_at_risk(get(api, "/at-risk"), "nobody_free")
+  if stranded == 0 or stranded == 100 { panic("{stranded} parties have nobody to fetch them") }
+  _ = send(api, "PATCH", "/ships/{leaving}", json.object().put("departs_at", from_now(1h)).finish())
 
   // The plan is really on the disk.
   _ = exec.stop(server, :kill, 0s)
