@@ -79,6 +79,25 @@ spec fn State.lets_drivers_in(self) -> Bool {
   }
 }
 
+// Each trip with a stop for a party that's on its ship has a name. That driver has its passes, can
+// come for it, and is down for no other trip then. `now` only matters once it has set off.
+spec fn State.staffs_rides_out(self, now: Moment) -> Bool {
+  every trip in @saved_trips() {
+    if trip.stops.any(stop => @rides.row(stop.ride)?.progress == :on_ship) {
+      trip.name() is some(id)
+        and @drivers.row(id) is some(driver)
+        and @lets_in(driver, center, trip.ends_at)
+        and (every stop in trip.stops { @lets_in(driver, stop.place, stop.at) })
+        and audit.is_available(driver, audit.needed_from(trip, now), trip.ends_at)
+        and every other in @saved_trips() {
+          if other != trip and (other.driver == id or other.pencilled == id) {
+            trip.ends_at <= other.departs_at or other.ends_at <= trip.departs_at
+          }
+        }
+    }
+  }
+}
+
 spec fn State.lets_in(self, driver: Driver, place: Int, at: Moment) -> Bool {
   if @saved_places().get(place)?.gate is some(gate) {
     any pass in driver.passes { pass.gate == gate and at <= pass.valid_until }
@@ -118,6 +137,12 @@ proof fn returns_are_as_saved(state: State, world: World, trips: [Trip]) {
       }
     }
   }
+}
+
+proof fn drivers_are_as_saved(state: State, world: World, trips: [Trip]) {
+  require state.is_seen_as(world), is_permutation(trips, state.saved_trips())
+  require audit.matches_parties(world, trips), audit.has_drivers_for_ships(world, trips)
+  claim state.staffs_rides_out(world.now)
 }
 
 proof fn seats_are_as_saved(state: State, world: World, trips: [Trip]) {

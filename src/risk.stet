@@ -39,6 +39,13 @@ pub fn assess(world: World, schedule: Schedule, rides: Map<Text, Ride>) -> Map<T
         or awaits_its_van(schedule, id, ride))
   }
 
+  // And each that's ashore is marked if nobody is down for its return.
+  claim every id, party in world.parties {
+    if party.progress is not :on_ship and has_nameless_return(schedule, id) {
+      result.get(id) is some(reasons) and reasons.has(:nobody_free)
+    }
+  }
+
   troubled = rescue.in_trouble(world, schedule)
   var at_risk = Map<Text, List<Reason>>()
   for id, _ in world.parties {
@@ -60,6 +67,12 @@ pub spec fn counts_on_a_van(progress: Progress, ride: Ride) -> Bool {
   progress is :riding_out | :ashore or (progress is :on_ship and ride.expected_pickup is not none)
 }
 
+pub spec fn has_nameless_return(schedule: Schedule, id: Str) -> Bool {
+  any trip in schedule.trips {
+    trip.driver is none and trip.pencilled is none and any stop in trip.stops { stop.ride == id }
+  }
+}
+
 // Whether the party has been given a time for its return, and no van comes for it before then.
 pub spec fn awaits_its_van(schedule: Schedule, id: Str, ride: Ride) -> Bool {
   ride.expected_pickup is some(expected) and every trip in schedule.trips {
@@ -73,6 +86,8 @@ fn warnings(world: World, schedule: Schedule, id: Str, ride: Ride) -> List<Reaso
   claim not counts_on_a_van(world.party(id).progress, ride)
     or not result.is_empty()
     or awaits_its_van(schedule, id, ride)
+  claim result.has(:nobody_free)
+    == (world.party(id).has_left() and has_nameless_return(schedule, id))
 
   party = world.party(id)
   trips = schedule.trips.filter(trip => trip.stops.any(stop => stop.ride == id))

@@ -28,6 +28,16 @@ pub fn at_risk(state: State, now: Moment) -> List<AtRisk> {
     }
   }
 
+  // And so is each that has left its ship, if nobody is down for its return.
+  claim every id: Text {
+    if state.rides.row(id) is some(ride)
+        and ride.ending is none
+        and ride.progress is not :on_ship
+        and risk.has_nameless_return(state.schedule(), id) {
+      any each in result { each.ride.id == id and each.reasons.has(:nobody_free) }
+    }
+  }
+
   (world, viewer) = (state.world(now), Viewer(state))
   rides = state.rides.all_by(it => it.open).to_map()
   assessed = risk.assess(world, state.schedule(), rides)
@@ -45,12 +55,21 @@ pub fn at_risk(state: State, now: Moment) -> List<AtRisk> {
     }
   }
 
+  prove every id: Text {
+    if state.rides.row(id) is some(ride)
+        and ride.ending is none
+        and ride.progress is not :on_ship
+        and risk.has_nameless_return(state.schedule(), id) {
+      assessed.get(id) is some(reasons) and reasons.has(:nobody_free)
+    }
+  }
+
   found = assessed.map((id, reasons) => {
     AtRisk { reasons, ride: viewer.view(state, id, rides.get(id) else panic("it's an open ride")) }
   })
 
-  prove every id, _ in assessed {
-    any each in found { each.ride.id == id }
+  prove every id, reasons in assessed {
+    any each in found { each.ride.id == id and each.reasons == reasons }
   }
 
   found.sorted_by(

@@ -55,7 +55,7 @@ pub fn State.ship_of(self, ride: Ride) -> Ship {
 
 // Plans are made by the minute, so a driver who is some seconds behind doesn't delay anyone.
 pub fn State.world(self, now: Moment) -> World {
-  claim @is_seen_as(result)
+  claim @is_seen_as(result) and result.now == now.round_down(1m)
 
   open = @rides.all_by(it => it.open).to_list()
   prove every row in open { @rides.row(row.0) == row.1 and row.1.ending is none }
@@ -293,6 +293,8 @@ fn check_plan(before: State, after: State, edit tx: Tx) {
     after.brings_everyone_back() and after.seats_everyone() and after.lets_drivers_in()
   }
 
+  claim if tx.broken_rule is none { after.staffs_rides_out(tx.now.round_down(1m)) }
+
   (world, trips) = (after.world(tx.now), after.schedule().trips)
   tx.guard_rule("the stops match the parties", audit.matches_parties(world, trips))
   tx.guard_rule("every ride out has a return in time", audit.has_timely_returns(world, trips))
@@ -311,5 +313,6 @@ fn check_plan(before: State, after: State, edit tx: Tx) {
   proof if tx.broken_rule is none {
     returns_are_as_saved(after, world, trips)
     seats_are_as_saved(after, world, trips)
+    drivers_are_as_saved(after, world, trips)
   }
 }
