@@ -89,8 +89,9 @@ Drivers
   ships may be left so by a claim on one for a party ashore.
 - Shortening hours ends the claims on unstarted trips that they don't cover. A trip that has set off
   keeps its driver, and so does a claimed one that's delayed or that takes on an urgent return. But
-  they only run past the driver's hours for parties ashore. Setting off up to 15 minutes before
-  one's hours begin is allowed.
+  they only run past the driver's hours for parties ashore, and take on no such return if a free
+  driver could have its party back in time. Setting off up to 15 minutes before one's hours begin is
+  allowed.
 - A trip can start up to 15 minutes before the time that it first had, during a shift, once its van
   and driver are back. It can only go ahead of a trip with the same van or driver once both are due,
   and if that one is for a party ashore, only if it has such a party too.

@@ -103,7 +103,23 @@ pub fn add_return(
 fn best_option(world: World, schedule: Schedule, leg: Leg) -> Option? {
   claim if result is some(option) { option.is_harmless(world, schedule) }
 
-  pooling.choose(world, schedule, leg, pooling.options(world, schedule, leg), leg.preference())
+  options = pooling.options(world, schedule, leg)
+  best = try pooling.choose(world, schedule, leg, options, leg.preference())
+
+  // A driver isn't kept past their hours if somebody can have the party back in time within theirs.
+  if best.runs_over
+      and pooling.choose(
+        world,
+        schedule,
+        Leg { ..leg, needs_name: true },
+        options,
+        leg.preference(),
+      ) is some(named)
+      and named.arrives_at() <= leg.party.deadline {
+    return named
+  }
+
+  best
 }
 
 fn put(world: World, edit schedule: Schedule, leg: Leg, option: Option) {

@@ -149,7 +149,8 @@ pub data Option {
   times: List<Moment>,
   departs_at: Moment,
   cost: Duration = 0s,
-  names: Names = Map(),  // for its trip, and any that are handed over
+  names: Names = Map(),     // for its trip, and any that are handed over
+  runs_over: Bool = false,  // past the hours of the driver who has claimed its trip
 }
 
 pub fn Option.arrives_at(self) -> Moment { @times[@drop_off] }
@@ -340,12 +341,13 @@ fn named_if_possible(
     return Option { ..timed, names: names else Names.of_pairs([(trip.number, none)]) }
   }
 
-  may_run_over = trip.phase is not :planned or leg.purpose is :hurried_back
-  if trip.driver is not none and not may_run_over and not world.is_within_hours(trip) {
-    return none
+  runs_over = trip.driver is not none and not world.is_within_hours(trip)
+  if runs_over and trip.phase is :planned and leg.purpose is not :hurried_back { return none }
+  Option {
+    ..timed,
+    runs_over,
+    names: try rota.names_for(world, schedule.trips, trip, :one_hand_over),
   }
-
-  Option { ..timed, names: try rota.names_for(world, schedule.trips, trip, :one_hand_over) }
 }
 
 // An option's times usually suit some driver's passes. If not, its slot is searched again within

@@ -186,3 +186,26 @@ test "a party that's in time isn't put off until it has no driver, to save anoth
   replan(world, edit schedule)
   expect is_covered(world, schedule, "a")
 }
+
+// Dan is due at the mall at 10:45, and home at 10:55. The party then has to be aboard by 11:30.
+test "a driver who's out is kept past their hours only if nobody else can fetch the party"
+    with scenarios {
+  scenes.with_two_vans((mission, _) => {
+    id = ask(sign_up("ann"), mission.ship, 4, "10:00", "16:00").text_at("id")
+    skip_to("10:10")
+    set_off(mission.dan, 1)
+    skip_to("10:25")
+    _ = report_stop(mission.dan, 1, id, "leave_ship")
+    set_hours(mission.dan, [("10:00", "11:00")])
+    has_eve = each(false, true)
+    if has_eve { _ = add_driver(mission.cora, "eve", "north") }
+
+    expect not set_departure(mission.cora, mission.ship, "12:30").contains("nobody_free")
+    back = trip_for(mission, id, "return")
+    expect if has_eve {
+      back.text_at("pencilled") == "eve"
+    } else {
+      back.text_at("driver") == "dan"
+    }
+  })
+}
