@@ -3,7 +3,8 @@
 ## Open questions
 - **Is a driver who is out, but past their hours, somebody who can have a party back in time?** Here
   they aren't. So a party that they're taking ashore keeps its later return, with `nobody_free`, and
-  isn't brought straight back. They're only kept out if the planner would have used their van anyway.
+  isn't brought straight back. They're only kept out when a return has to be planned again, nobody
+  is free for it, and their van is the best one.
 - **Does a party ashore keep a return if no driver at all has its passes?** Here it doesn't, as
   before. It's listed with `no_return`, and not with `nobody_free`.
 
@@ -31,8 +32,8 @@
 Planning
 - A party counts as ashore from when it's picked up at its ship until it's dropped there again.
 - Boarding closes an hour before a ship sails, unless the coordinator sets another time for it.
-- A trip's name is its driver's if it's claimed, or else that of one who's pencilled in. A name stays
-  unless something needs it to change, and a request never ends a claim.
+- A trip's name is its driver's if it's claimed, or else that of one who's pencilled in. A name
+  stays unless something needs it to change, and a request never ends a claim.
 - A party ashore takes vans, seats and drivers from those that haven't left, even if that ends a
   claim. But a volunteer is only pencilled for a trip that they didn't claim.
 - Plans go by the minute. Travel times have to include the wait at a gate, and getting in and out.
@@ -64,8 +65,11 @@ When plans stop working
   time, or else a time that other parties ashore make room for. Only then do parties on ships give
   way, and those with pencilled drivers before those with claimed ones. If nobody can have it back
   in time, its return is planned by the vans and passes alone, and may have no name.
-- A party on its ship that loses the driver of one leg keeps the other leg, and any claim on it, if
-  the lost one can be planned again to suit.
+- If one leg of a party on its ship is left with no name, it keeps the other, and any claim on that,
+  if the first can be planned again to suit.
+- A party that's late anyway gives its driver to one that can be in time, unless waiting for that
+  driver would lose it its ship. A party that's in time, and has a driver, isn't left without one to
+  save another.
 - A van takes the direct road between its stops, even where the table has a quicker detour. So a
   party on its ship needn't give way if a trip would be slower without its stop.
 - A party that's riding out is turned back if going on would make it late, or leave it with no
