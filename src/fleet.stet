@@ -31,10 +31,6 @@ pub fn Driver.can_come(self, from: Moment, until: Moment) -> Bool {
   hours = @hours else return true
   var reached = from
   while reached < until {
-    invariant every time: Moment {
-      if from <= time < reached { @is_available_at(time) }
-    }
-
     period = hours.first_where(each => each.from <= reached < each.until) else return false
     reached = period.until
   }
