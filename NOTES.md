@@ -1,12 +1,11 @@
 # Notes
 
 ## Open questions
-- **Is a driver who is out, but past their hours, somebody who can have a party back in time?** Here
-  they aren't. So a party that they're taking ashore keeps its later return, with `nobody_free`, and
-  isn't brought straight back. They're only kept out when a return has to be planned again, nobody
-  is free for it, and their van is the best one.
-- **Does a party ashore keep a return if no driver at all has its passes?** Here it doesn't, as
-  before. It's listed with `no_return`, and not with `nobody_free`.
+- **What if more come down the gangway than can be carried?** The ticket doesn't say, so rules 1, 2,
+  3 and 13 decide. The report gets 409, and the party stays aboard as it was booked, with its van
+  still there. The driver can then report fewer.
+- **Do the extra people take seats from a party that's still on its ship?** Here they do, as any
+  party that has left does, even if the other then loses its ride and is listed as `unscheduled`.
 
 ## Rules that must always hold
 1. Nobody is scheduled to leave their ship without a planned return that meets their deadline.
@@ -17,8 +16,9 @@
    center is on every trip, and its pass has to last until the trip ends.
 6. A trip allows the table's travel times, and no van or driver is on two trips at once.
 7. One crew can't see or change another's ride.
-8. A ride stays as it was asked for, except that a breakdown moves its destination, and a party
-   may be turned back. A party that has left its ship keeps its ride until it's back aboard.
+8. A ride stays as it was asked for, except that its party is counted as it leaves its ship, a
+   breakdown moves its destination, and a party may be turned back. A party that has left its ship
+   keeps its ride until it's back aboard.
 9. Only a coordinator changes places, vans, drivers and ships, except that a driver may change their
    own hours. A driver changes nobody's passes.
 10. A change to a ship never ends a ride at once.
@@ -27,6 +27,10 @@
 13. Nobody is scheduled to leave their ship unless both legs have a driver who can come, has the
     passes and isn't needed for another trip then.
 14. If nobody is down to fetch a party ashore, the coordinator is shown it.
+15. Once a party has left its ship, its size is the same everywhere it's shown, and never changes
+    again.
+16. Only the report that takes a party off its ship changes its size, and the number booked is never
+    lost.
 
 ## Other rules
 Planning
@@ -64,7 +68,10 @@ When plans stop working
 - A party ashore whose return has no name gets a driver who's free, or else another time that's in
   time, or else a time that other parties ashore make room for. Only then do parties on ships give
   way, and those with pencilled drivers before those with claimed ones. If nobody can have it back
-  in time, its return is planned by the vans and passes alone, and may have no name.
+  in time, its return is planned by the vans and passes alone, and may have no name. If no driver at
+  all has its passes, it has no return, and is listed with `no_return` and not `nobody_free`.
+- A driver who's out, but past their hours, doesn't count as able to have a party back in time. So a
+  party that they're taking ashore keeps its later return, with `nobody_free`.
 - If one leg of a party on its ship is left with no name, it keeps the other, and any claim on that,
   if the first can be planned again to suit.
 - A party that's late anyway gives its driver to one that can be in time, unless waiting for that
@@ -84,6 +91,18 @@ When plans stop working
   puts the deadline in the future ends the hold. One that leaves it in the past doesn't renew it.
 - A party that's `unscheduled` has no time to confirm, and gets 409 `not_ashore`.
 - Nobody is sent a message. Crews and drivers have to look, and the coordinator has each `contact`.
+
+Counting heads
+- A count that fits the seats on both legs moves no stop, ends no claim and lists nobody.
+- If it doesn't fit, parties on ships that are in the van at the same time give up that leg, the
+  last to ask first, and are planned again. If that wouldn't be enough on the way back, it's the
+  counted party that gets another return, and those who were already ashore keep theirs.
+- That return has to be as good as a booking's: in time, after the minimum stay, within a shift and
+  with a driver who can come. Parties on ships give way to it if they have to.
+- A party ashore that was to be fetched on the counted party's way out may be fetched later, or by
+  another van, if it's still in time and has a driver. None is fetched earlier to make room.
+- A count is refused with `not_enough_seats` if the van hasn't that many free now, and with
+  `no_workable_return` if room can't be made in those ways.
 
 Drivers
 - Hours are shown as they were written, and aren't shown if they were never set. Periods that touch
