@@ -8,6 +8,7 @@
 import exec
 import json
 import settings
+import tasks
 import web
 
 // Starts the server, and waits until it says that it's ready.
@@ -116,23 +117,45 @@ fn ask(api: web.Client, ship: Str, i: Int) -> json.Doc {
   send(api, "POST", "/rides", ride.finish())
 }
 
-fn drive(api: web.Client, ride: json.Doc, stops: [Str]) {
-  trip = ride.at("outward").at("trip").int()
+// Returns the ride's id.
+fn drive(api: web.Client, ride: json.Doc, stops: [Str]) -> Text {
+  (id, trip) = (ride.at("id").text(), ride.at("outward").at("trip").int())
   _ = send(api, "POST", "/trips/{trip}/claim")
   _ = send(api, "POST", "/trips/{trip}/start")
   for kind in stops {
-    report = json.object().put("ride", ride.at("id").text()).put("kind", kind)
+    report = json.object().put("ride", id).put("kind", kind)
     _ = send(api, "POST", "/trips/{trip}/stops", report.finish())
   }
+
+  id
 }
 
-fn count_at_risk(listing: json.Doc, reason: Str) -> Int {
-  var count = 0
+// The rides that are listed for this reason, by id.
+fn at_risk(listing: json.Doc, reason: Str) -> Set<Text> {
+  var rides = Set<Text>()
   for entry in listing.at("at_risk").items() {
-    if entry.at("reasons").item(0).text() == reason { count += 1 }
+    for each in entry.at("reasons").items() {
+      if each.text() == reason { rides.add(entry.at("ride").at("id").text()) }
+    }
   }
 
-  count
+  rides
+}
+
+// Whether just these rides are listed as late, apart from the one that was `turned` back. Nobody
+// reports its arrival, so it becomes late when the minute turns, and has to be listed so from then.
+fn has_just_these_late(listing: json.Doc, take late: Set<Text>, turned: Str) -> Bool {
+  if at_risk(listing, "turned_back").keys() != [turned] { return false }
+  for entry in listing.at("at_risk").items() {
+    ride = entry.at("ride")
+    if ride.at("id").text() == turned
+        and ride.at("return").at("arrives_at").decode<Moment>()
+          > ride.at("deadline").decode<Moment>() {
+      late.add(turned)
+    }
+  }
+
+  at_risk(listing, "late_return") == late
 }
 
 fn main() {
@@ -145,28 +168,29 @@ fn main() {
   add_volunteers(api, volunteers)
 
   (leaving, staying) = (add_ship(api, "p1"), add_ship(api, "p2"))
+  var ashore = Set<Text>()
   for i in 0..100 {
-    drive(api, ask(api, leaving, i), ["leave_ship", "reach_shore"])
+    ashore.add(drive(api, ask(api, leaving, i), ["leave_ship", "reach_shore"]))
   }
 
   hasty = add_ship(api, "p1")
-  drive(api, ask(api, hasty, 100), ["leave_ship"])
+  turned = drive(api, ask(api, hasty, 100), ["leave_ship"])
   for i in 101..200 { _ = ask(api, staying, i) }
 
   // Its van has only just left, and going on would take at least 7 minutes.
   soon = json.object().put("departs_at", from_now(1h)).finish()
-  if count_at_risk(send(api, "PATCH", "/ships/{hasty}", soon), "turned_back") != 1 {
+  if at_risk(send(api, "PATCH", "/ships/{hasty}", soon), "turned_back").keys() != [turned] {
     panic("the party wasn't turned back")
   }
 
   // With 90 minutes to go everyone can be fetched. With none, they're late, but are still fetched.
-  for (time_left, late) in [(90m, 0), (0m, 100)] {
+  for (time_left, late) in [(90m, Set<Text>()), (0m, ashore)] {
     began = Clock.monotonic()
     departure = json.object().put("departs_at", from_now(1h + time_left)).finish()
     moved = send(api, "PATCH", "/ships/{leaving}", departure)
     Console.print("replanned in {Clock.monotonic() - began}")
-    if count_at_risk(moved, "no_return") > 0 { panic("a party has no return") }
-    if count_at_risk(moved, "late_return") != late { panic("the wrong number are late") }
+    if not at_risk(moved, "no_return").is_empty() { panic("a party has no return") }
+    if not has_just_these_late(moved, copy late, turned) { panic("the wrong parties are late") }
   }
 
   // With an hour to go and one regular left, some parties have nobody to fetch them.
@@ -175,14 +199,19 @@ fn main() {
   set_hours(api, "cora", [])
   for i in volunteers - regulars + 1..volunteers { set_hours(api, "driver-{i}", []) }
   Console.print("lost {regulars} drivers in {Clock.monotonic() - began}")
-  stranded = count_at_risk(get(api, "/at-risk"), "nobody_free")
+  stranded = at_risk(get(api, "/at-risk"), "nobody_free").size
   if stranded == 0 or stranded == 100 { panic("{stranded} parties have nobody to fetch them") }
   _ = send(api, "PATCH", "/ships/{leaving}", json.object().put("departs_at", from_now(1h)).finish())
 
   // The plan is really on the disk.
   _ = exec.stop(server, :kill, 0s)
+  if settings.bool("RESTARTS_NEXT_MINUTE") else false {
+    now = Clock.now()
+    _ = tasks.sleep(now.round_down(1m) + 1m - now)
+  }
+
   server = start()
-  if count_at_risk(get(api, "/at-risk"), "late_return") != 100 { panic("the plan is lost") }
+  if not has_just_these_late(get(api, "/at-risk"), ashore, turned) { panic("the plan is lost") }
   for path in ["places", "vans", "drivers", "ships", "trips"] { _ = get(api, "/{path}") }
   _ = get(api, "/rides?limit=200")
   if exec.stop(server, :term, 10s) is not :exited(0) { panic("the server didn't stop cleanly") }
