@@ -1,7 +1,7 @@
 // What a driver can do with a trip, or their hours. The routes have already checked whose it is.
 import error
 import ./audit
-import ./fleet { Driver, Shift }
+import ./fleet { Driver, People, Shift }
 import ./harbor { PlaceId, center }
 import ./ride { Ending }
 import ./rota { Rota }
@@ -187,6 +187,7 @@ fn due_at(world: World, trip: Trip) -> Moment {
 }
 
 // Records that a party has got in or out, or with `no_show`, that it wasn't there to be picked up.
+// `people` is how many have left the ship, if they were counted.
 pub fn report(
   edit state: State,
   number: Int,
@@ -194,7 +195,10 @@ pub fn report(
   kind: StopKind,
   no_show: Bool,
   now: Moment,
+  people: People? = none,
 ) {
+  require people is none or (kind is :leave_ship and not no_show)
+
   // This is the last chance to keep a party on its ship, so its return is worked out again first.
   if kind is :leave_ship { state.replan(now) }
 
@@ -224,7 +228,23 @@ pub fn report(
   if not no_show { trip.aboard += stop.boarding() }
   state.put_trip(trip)
   if no_show { record_no_show(edit state, stop, now) } else { record_stop(edit state, stop, now) }
+  if people is some(count) and count != stop.people { recount(edit state, ride, count, now) }
   state.replan(now)
+}
+
+// Changes the size of a party that has just got in at its ship.
+fn recount(edit state: State, id: Str, people: People, now: Moment) {
+  state.edit_ride(id, ride => ride = ride.counted_as(people))
+  var schedule = state.schedule()
+  schedule.resize(id, people)
+  if not audit.has_enough_seats(state.world(now), schedule.trips) {
+    fail error.conflict(
+      "The van hasn't seats for that many. Take fewer, or leave this party aboard.",
+      code: "not_enough_seats",
+    )
+  }
+
+  state.set_schedule(schedule)
 }
 
 // Parties at one place may come in any order, but nobody gets in before the seats are free.

@@ -30,6 +30,14 @@ pub data Ride {
   held_until: Moment? = none,  // if a change to its ship has put its deadline in the past
   is_turned_back: Bool = false,
   ending: Ending? = none,
+  booked_people: People? = none,  // if `people` is a different count, from the gangway
+}
+
+pub fn Ride.booked(self) -> People { @booked_people else @people }
+
+// The ride once this many have come down the gangway.
+pub fn Ride.counted_as(self, people: People) -> Ride {
+  Ride { ..self, people, booked_people: if people == @booked() { none } else { @booked() } }
 }
 
 // The ride once its party, which was riding out, is taken straight back to its ship.

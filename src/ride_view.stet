@@ -22,6 +22,7 @@ pub data RideView {
   ship: Text,
   contact: Text,
   people: Int,
+  booked_people: Int?,
   destination: Text,
   deadline: Moment,
   outward: LegView?,
@@ -82,6 +83,7 @@ pub fn Viewer.view(self, state: State, id: Str, ride: Ride) -> RideView {
     ship: ship.name,
     contact: ride.contact,
     people: ride.people,
+    booked_people: ride.booked_people,
     destination: @harbor.places[ride.destination].code,
     deadline: ship.deadline(ride.back_by),
     outward,

@@ -141,6 +141,12 @@ pub fn report_stop(
   driver.post("/trips/{trip}/stops", body.finish())
 }
 
+// Reports that this many of a party have left their ship.
+pub fn report_count(driver: TestClient, trip: Int, ride: Str, people: Int) -> Reply {
+  body = json.object().put("ride", ride).put("kind", "leave_ship").put("people", people)
+  driver.post("/trips/{trip}/stops", body.finish())
+}
+
 pub fn set_off(driver: TestClient, trip: Int) {
   expect driver.post("/trips/{trip}/claim", "").status() == 200
   expect driver.post("/trips/{trip}/start", "").status() == 200

@@ -1,5 +1,5 @@
 // Every trip that hasn't ended, and the slots in which a van could take on more.
-import ./fleet { Shift }
+import ./fleet { People, Shift }
 import ./harbor { center }
 import ./trip { Position, Stop, StopKind, Trip }
 import ./world { World }
@@ -49,6 +49,16 @@ pub fn Schedule.withdraw(edit self, pickups: Pickups) {
     trip.stops.retain(
       stop => pickups.get(stop.ride) is not some(first) or Int(stop.kind) < Int(first)
     )
+  }
+}
+
+// Changes the size of a party that's riding out.
+pub fn Schedule.resize(edit self, ride: Str, people: People) {
+  for edit trip in @trips {
+    if trip.stop_of(ride, :reach_shore)?.people is some(was) { trip.aboard += people - was }
+    for edit stop in trip.stops {
+      if stop.ride == ride { stop.people = people }
+    }
   }
 }
 

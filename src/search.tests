@@ -4,7 +4,8 @@ import server/access_test { Customer }
 import server/request_search
 import server/scenarios { TestClient }
 import ./scenes {
-  add_driver, add_ship, ask, log_in, report_stop, set_off, sign_up, time, with_mission,
+  add_driver, add_ship, ask, log_in, report_count, report_stop, set_off, sign_up, time,
+  with_mission,
 }
 
 // This fails if a request breaks a rule in state.stet, causes a panic or gets a 500.
@@ -43,7 +44,7 @@ fn set_up_crew(name: Str) -> Customer {
   (first, running) = ask_now(crew, ship, 2)
   _ = ask_now(crew, ship, 2)
   set_off(drivers[0], running)
-  _ = report_stop(drivers[0], running, first, "leave_ship")
+  _ = report_count(drivers[0], running, first, 1)
   (_, due) = ask_now(crew, ship, 4)
   _ = drivers[1].post("/trips/{due}/start", "")
   for action in ["claim", "release"] { _ = drivers[1].post("/trips/{due}/{action}", "") }

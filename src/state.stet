@@ -249,7 +249,7 @@ pub State is saved_state.Stored {
     is_as_asked = rides.all_changes(before.rides, (_, old_ride, new_ride) => {
       was = old_ride else return true
       ride = new_ride else return was.ending is not none
-      (ride.ship, ride.contact, ride.people) == (was.ship, was.contact, was.people)
+      (ride.ship, ride.contact, ride.booked()) == (was.ship, was.contact, was.booked())
         and (ride.leave_at, ride.back_by) == (was.leave_at, was.back_by)
         and ride.min_stay_minutes == was.min_stay_minutes
         and (ride.destination == was.destination or is_coordinator)
@@ -257,6 +257,22 @@ pub State is saved_state.Stored {
 
     kept_as_asked = tx.keeps_rule("a ride stays as it was asked for", is_as_asked)
     proved require kept_as_asked
+
+    // A party never goes back to not having left, so it's counted at most once.
+    is_counted_on_leaving = rides.all_changes(before.rides, (_, old_ride, new_ride) => {
+      ride = new_ride else return true
+      was = old_ride else return ride.booked_people is none
+      is_same_size = (ride.people, ride.booked_people) == (was.people, was.booked_people)
+      if was.progress is not :on_ship { return is_same_size and ride.progress is not :on_ship }
+      is_same_size
+        or (ride.progress is :riding_out | :riding_back
+          and ride.booked_people != ride.people
+          and (is_coordinator or before.drivers.has(tx.user_id)))
+    })
+
+    kept_size =
+      tx.keeps_rule("a party's size only changes as it leaves its ship", is_counted_on_leaving)
+    proved require kept_size
 
     // Anyone's change may replan, and so expire a ride or turn its party back.
     is_by_own_crew = rides.all_changes(before.rides, (_, old_ride, new_ride) => {

@@ -80,6 +80,22 @@ test "a ride stays as it was asked for" {
   expect broken_by("cora", state => state.edit_ride("b", ride => ride.destination = 0)) is none
 }
 
+fn count_heads(edit state: State, progress: Progress) {
+  state.edit_ride("b", ride => ride = Ride { ..ride.counted_as(3), progress })
+}
+
+test "a party's size only changes as it leaves its ship, and the number booked is kept" {
+  rule = "a party's size only changes as it leaves its ship"
+  expect broken_by("dan", state => count_heads(edit state, :on_ship)) == rule
+  expect broken_by("ann", state => count_heads(edit state, :riding_out)) == rule
+  expect broken_by("cora", state => count_heads(edit state, :ashore), :ashore) == rule
+  expect broken_by("ann", state => state.rides.put("c", anns_ride().counted_as(3))) == rule
+
+  expect broken_by(each("dan", "cora"), state => {
+    state.edit_ride("b", ride => (ride.people, ride.progress) = (3, :riding_out))
+  }) == "a ride stays as it was asked for"
+}
+
 test "one crew can't change another's ride" {
   rule = "one crew can't change another's ride"
   expect broken_by("bo", state => state.end_ride("b", :back_aboard, at(8)), :ashore) == rule

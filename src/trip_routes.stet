@@ -5,6 +5,7 @@ import server/http { Request, Response, SignedIn, Staff }
 import server/verbs { Verbs }
 import ./access { Caller }
 import ./dispatch
+import ./fleet { People }
 import ./harbor { Code }
 import ./state { State, database }
 import ./trip { StopKind }
@@ -79,13 +80,15 @@ fn start(signed_in: SignedIn<Text>, request: Request, number: Int) -> Response {
 
 // A stop is named by its ride and kind, since its position may have changed since the driver
 // looked.
-data Report is Json { ride: Text, kind: StopKind, no_show: Bool = false }
+data Report is Json { ride: Text, kind: StopKind, no_show: Bool = false, people: People? = none }
+  where people is none or (kind is :leave_ship and not no_show),
+    "can only have `people` for a party that leaves its ship"
 
 fn report(signed_in: SignedIn<Text>, request: Request, number: Int, body: Report) -> Response {
   database.write(request, signed_in, (state, tx) => {
     caller = access.writer(tx)
     access.check_runs_trip(state, caller, number)
-    dispatch.report(edit state, number, body.ride, body.kind, body.no_show, tx.now)
+    dispatch.report(edit state, number, body.ride, body.kind, body.no_show, tx.now, body.people)
     respond(state, caller, number, tx.now)
   })
 }
