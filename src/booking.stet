@@ -87,13 +87,15 @@ pub fn add_return(
   ride: Str,
   purpose: Purpose,
   needs_name: Bool = false,
+  not_before: Moment = Moment.epoch(),
 ) -> Bool {
   claim schedule.keeps_plans_of(old schedule, world)
   claim result or schedule == old schedule
 
   party = world.party(ride)
   arrives_at = schedule.time_of(ride, :reach_shore)
-  ready_at = if arrives_at is some(time) { time + party.shortest_stay() } else { party.ready_at }
+  soonest = if arrives_at is some(time) { time + party.shortest_stay() } else { party.ready_at }
+  ready_at = max(soonest, not_before)
   leg = Leg { ride, party, purpose, ready_at, needs_name: needs_name or not party.has_left() }
   option = best_option(world, schedule, leg) else return false
   put(world, edit schedule, leg, option)

@@ -3,6 +3,7 @@ import error
 import ./audit
 import ./fleet { Driver, People, Shift }
 import ./harbor { PlaceId, center }
+import ./head_count
 import ./ride { Ending }
 import ./rota { Rota }
 import ./schedule { Names, Pickups, Schedule }
@@ -228,23 +229,42 @@ pub fn report(
   if not no_show { trip.aboard += stop.boarding() }
   state.put_trip(trip)
   if no_show { record_no_show(edit state, stop, now) } else { record_stop(edit state, stop, now) }
-  if people is some(count) and count != stop.people { recount(edit state, ride, count, now) }
+  if people is some(count) and count != stop.people { return recount(edit state, ride, count, now) }
+
   state.replan(now)
 }
 
-// Changes the size of a party that has just got in at its ship.
+// Changes the size of a party that has just got in at its ship, and replans.
 fn recount(edit state: State, id: Str, people: People, now: Moment) {
   state.edit_ride(id, ride => ride = ride.counted_as(people))
-  var schedule = state.schedule()
-  schedule.resize(id, people)
-  if not audit.has_enough_seats(state.world(now), schedule.trips) {
+  var counted = state.schedule()
+  counted.resize(id, people)
+  world = state.world(now)
+  if audit.has_enough_seats(world, counted.trips) {
+    state.set_schedule(counted)
+    return state.replan(now)
+  }
+
+  if counted.trips.any(trip => trip.aboard > world.van(trip.van).seats) {
     fail error.conflict(
       "The van hasn't seats for that many. Take fewer, or leave this party aboard.",
       code: "not_enough_seats",
     )
   }
 
-  state.set_schedule(schedule)
+  if head_count.with_room(world, counted, id) is some(roomy) {
+    state.set_schedule(roomy)
+    expect_planned_pickup(edit state, id)
+
+    // Planning the parties on ships again can slow a trip, so it's the final plan that's judged.
+    state.replan(now)
+    if head_count.worse_off(world, counted, state.schedule()).is_empty() { return }
+  }
+
+  fail error.conflict(
+    "With that many, not everyone could be back in time. Take fewer, or leave this party aboard.",
+    code: "no_workable_return",
+  )
 }
 
 // Parties at one place may come in any order, but nobody gets in before the seats are free.
@@ -252,15 +272,19 @@ fn may_go_before(stop: Stop, other: Stop) -> Bool {
   other.place == stop.place and (other.kind.is_pickup or not stop.kind.is_pickup)
 }
 
+// A party may have seen a later time as it left, but only a confirmation shows that it knows of an
+// earlier one.
+fn expect_planned_pickup(edit state: State, id: Str) {
+  planned = state.schedule().time_of(id, :leave_shore)
+  state.edit_ride(id, ride => {
+    ride.expected_pickup = [ride.expected_pickup, planned].filter_map(time => time).max()
+  })
+}
+
 fn record_stop(edit state: State, stop: Stop, now: Moment) {
-  planned_return = state.schedule().time_of(stop.ride, :leave_shore)
+  if stop.kind is :leave_ship { expect_planned_pickup(edit state, stop.ride) }
   state.edit_ride(stop.ride, ride => match stop.kind {
-    :leave_ship => {
-      // It may have seen a later time as it left, but only a confirmation shows that it knows of an
-      // earlier one.
-      ride.expected_pickup = [ride.expected_pickup, planned_return].filter_map(time => time).max()
-      ride.progress = :riding_out
-    }
+    :leave_ship => ride.progress = :riding_out
     :reach_shore => ride.progress = :ashore
     :leave_shore => ride.progress = :riding_back
     :reach_ship => ride.ending = Ending { outcome: :back_aboard, at: now }

@@ -14,7 +14,7 @@ import ./world { World }
 const max_work = 20_000
 
 // Whose trips are taken from the parties on ships.
-type GivingWay = nobody | unclaimed | everyone
+pub type GivingWay = nobody | unclaimed | everyone
 
 // One party's new return can free a driver for another's, so this goes on until nobody is helped.
 pub fn relieved(world: World, take schedule: Schedule) -> Schedule {
@@ -74,7 +74,7 @@ fn might_anyone_come(world: World, ride: Str, own: Trip) -> Bool {
 }
 
 // Returns none if nobody would give way who hasn't already.
-fn cleared(world: World, schedule: Schedule, giving_way: GivingWay) -> Schedule? {
+pub fn cleared(world: World, schedule: Schedule, giving_way: GivingWay) -> Schedule? {
   if giving_way is :nobody { return schedule }
   takes_claims = giving_way is :everyone
   if not schedule.trips.any(trip => {
@@ -161,7 +161,7 @@ fn in_this_order(world: World, before: Schedule, ride: Str, order: [Text]) -> Sc
 
 // Makes the changes that turned `bare` into `found`, and only moves those parties on ships that are
 // in their way. A trip that only loses its driver keeps its times, in case another is free.
-fn merged(world: World, take schedule: Schedule, bare: Schedule, found: Schedule) -> Schedule {
+pub fn merged(world: World, take schedule: Schedule, bare: Schedule, found: Schedule) -> Schedule {
   needed = found.trips.filter(trip => not bare.trips.has(trip))
   for edit trip in schedule.trips {
     if bare.has_trip(trip.number) and not found.has_trip(trip.number) {

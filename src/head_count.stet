@@ -1,0 +1,99 @@
+// Makes room for a party that has come down the gangway with more people than its trips have seats
+// for. Parties on ships give way to it, but those that were already ashore come before it.
+import ./booking
+import ./relief { GivingWay }
+import ./repair
+import ./schedule { Pickups, Schedule }
+import ./trip { Stop, Trip }
+import ./world { World }
+
+// The party is in its van, and `counted` has its new size. Returns none if it, or a party ashore
+// that it displaces, can't be given another return. A party on its ship may be left with one leg,
+// for the planner to complete.
+pub fn with_room(world: World, counted: Schedule, ride: Str) -> Schedule? {
+  var schedule = copy counted
+  for edit trip in schedule.trips { thin_out(world, edit trip, ride) }
+  schedule = repair.without(world, schedule, Pickups())
+
+  displaced = worse_off(world, counted, schedule)
+  for each in displaced.sorted_by(each => (each == ride, world.party(each).deadline)) {
+    // It's at the gangway, and can be told of an earlier pickup. The others may not hear of one.
+    not_before = if each == ride {
+      (try schedule.time_of(ride, :reach_shore)) + world.party(ride).stay
+    } else {
+      try counted.time_of(each, :leave_shore)
+    }
+
+    schedule = try with_new_return(world, schedule, each, not_before)
+  }
+
+  schedule
+}
+
+// Takes legs off the trip until everyone has a seat. The parties that have left are looked at
+// first, so that none on a ship gives way for a return that has to move anyway.
+fn thin_out(world: World, edit trip: Trip, ride: Str) {
+  loop {
+    var ashore = copy trip
+    world.drop_parties_on_ships(edit ashore)
+    pickup = crowded_out(world, ashore, ride) else (crowded_out(world, trip, ride) else return)
+    trip.stops.retain(stop => {
+      stop.ride != pickup.ride or Int(stop.kind) - Int(pickup.kind) is not 0 | 1
+    })
+  }
+}
+
+// The pickup to give up, of those whose parties are in the van when it's first too full: one for a
+// party on its ship, or else the counted party's own. The last to ask goes first.
+fn crowded_out(world: World, trip: Trip, ride: Str) -> Stop? {
+  made = trip.stops[..try trip.loads().find_where(load => load > world.van(trip.van).seats)]
+  last_stops = Map.of(made, stop => (stop.ride, stop)).values()
+  last_stops
+    .filter(stop => stop.kind.is_pickup)
+    .max_by(stop => (not world.party(stop.ride).has_left(), stop.ride == ride, stop.ride[..]))
+}
+
+// Parties on ships only give way to it if they have to.
+fn with_new_return(
+  world: World,
+  take before: Schedule,
+  ride: Str,
+  not_before: Moment,
+) -> Schedule? {
+  schedule = repair.without(world, before, Map.of_pairs([(ride, :leave_shore)]))
+  for giving_way in GivingWay.all {
+    bare = relief.cleared(world, schedule, giving_way) else continue
+    var found = copy bare
+    if booking.add_return(
+      world,
+      edit found,
+      ride,
+      :back,
+      needs_name: true,
+      not_before: not_before,
+    ) {
+      return if giving_way is :nobody { found } else { relief.merged(world, schedule, bare, found) }
+    }
+  }
+
+  none
+}
+
+// The parties that have left their ships, and have lost their returns, or their drivers, or are
+// late or later than they were.
+pub fn worse_off(world: World, before: Schedule, after: Schedule) -> List<Text> {
+  world.parties.filter_map((ride, party) => {
+    if not party.has_left() { return none }
+    was = try before.time_of(ride, :reach_ship)
+    is_as_good = after.time_of(ride, :reach_ship) is some(back)
+      and back <= max(was, party.deadline)
+      and (has_driver(world, after, ride) or not has_driver(world, before, ride))
+    if is_as_good { none } else { ride }
+  })
+}
+
+// Whether somebody who can come is down for the party's return.
+fn has_driver(world: World, schedule: Schedule, ride: Str) -> Bool {
+  schedule.return_trip(ride) is some(trip)
+    and (trip.pencilled is not none or world.is_within_hours(trip))
+}
