@@ -3,15 +3,16 @@
 import random { Rng }
 import server/saved_state
 import ./dispatch
-import ./fleet { Driver, Pass, Shift, Van }
+import ./fleet { Driver, Pass, People, Shift, Van }
 import ./harbor { Harbor, PlaceDetails, center }
+import ./relief
 import ./requests
 import ./rescue
 import ./ride { Ride }
 import ./rescue_model { is_let_in }
 import ./risk_routes
 import ./sample { at }
-import ./schedule { Itineraries }
+import ./schedule { Itineraries, Schedule }
 import ./ship { Ship }
 import ./state { State, coordinator_role }
 import ./trip { Trip }
@@ -21,13 +22,15 @@ const gates: List<Text> = ["north", "south"]
 
 // A ragged day has short passes and shifts, rides to the center, and drivers who come early. On a
 // hectic one, ships are often given a departure that has passed, or that leaves no time.
-// With `has_hours`, there's a third van, and drivers keep changing their hours or are removed.
+// With `has_hours`, there's a third van, and drivers keep changing their hours or are removed. With
+// `counts_heads`, half of the parties come down the gangway with a number of their own.
 data Day {
   has_detours: Bool,
   is_ragged: Bool,
   is_hectic: Bool,
   center_gate: Text?,
   has_hours: Bool,
+  counts_heads: Bool,
 }
 
 // No two times of 12 to 24 minutes add up to less than a third.
@@ -214,11 +217,93 @@ fn drive(edit state: State, edit rng: Rng, now: Moment, day: Day) {
 
   if trip.phase is :planned { return dispatch.start(edit state, trip.number, now) }
   stop = trip.stops[if rng.below(8) == 0 { rng.below(trip.stops.size) } else { 0 }]
+  if day.counts_heads and stop.kind is :leave_ship and rng.below(2) == 0 {
+    return count_heads(edit state, trip.number, stop.ride, 1 + rng.below(8), now, day)
+  }
+
   is_no_show = rng.below(15) == 0
   dispatch.report(edit state, trip.number, stop.ride, stop.kind, is_no_show, now)
 
   // Nobody is given up on before the time that they were shown.
   if is_no_show { expect stop.at <= now }
+}
+
+// Compares a report that has a count with the same report without one.
+fn count_heads(edit state: State, number: Int, id: Str, people: People, now: Moment, day: Day) {
+  var plain = copy state
+  dispatch.report(edit plain, number, id, :leave_ship, false, now)
+  (world, before) = (plain.world(now), plain.schedule())
+  booked = world.party(id).people
+  dispatch.report(edit state, number, id, :leave_ship, false, now, people) catch refusal {
+    expect people > booked and not has_room(world, before.trips, id, people)
+    if not day.has_detours {
+      expect not could_go_anyway(world, before, number, id, people)
+    }
+
+    fail refusal
+  }
+
+  (ride, after) = (state.rides.get(id) else panic("it has just left"), state.schedule())
+  expect ride.people == people and ride.booked() == booked and ride.progress is :riding_out
+  expect relief.is_covered(state.world(now), after, id)
+  if people == booked {
+    expect after == before
+    return
+  }
+
+  expect ride.expected_pickup is some(told)
+    and after.time_of(id, :leave_shore) is some(pickup)
+    and told >= pickup
+
+  // Any replan may move trips for the sake of a party that's in need.
+  if world.parties.any((each, _) => not relief.is_covered(world, before, each)) { return }
+  for each, party in world.parties {
+    if not party.has_left() or each == id { continue }
+    expect relief.is_covered(world, after, each)
+    was = before.time_of(each, :leave_shore) else continue
+    expect after.time_of(each, :leave_shore) is some(pickup) and pickup >= was
+  }
+
+  // Where there are detours, its way out may be slower without another's stop.
+  had = stay_of(before.itineraries(), id) else panic("it's covered")
+  keeps_return = after.return_trip(id)?.number == before.return_trip(id)?.number
+  expect stay_of(after.itineraries(), id) is some(stay)
+    and (stay >= min(had, 1m * ride.min_stay_minutes) or (day.has_detours and keeps_return))
+
+  if has_room(world, before.trips, id, people) {
+    expect after.itineraries() == before.itineraries()
+    expect after.trips.map(trip => (trip.number, trip.driver, trip.pencilled))
+      == before.trips.map(trip => (trip.number, trip.driver, trip.pencilled))
+  }
+}
+
+// Whether there are seats for this many whenever the party, which is riding out, is in a van.
+fn has_room(world: World, trips: [Trip], id: Str, people: Int) -> Bool {
+  trips.all(trip => {
+    room = world.van(trip.van).seats - (people - world.party(id).people)
+    var is_in = trip.stop_of(id, :reach_shore) is not none, aboard = trip.aboard
+    for stop in trip.stops {
+      if is_in and aboard > room { return false }
+      if stop.ride == id { is_in = stop.kind.is_pickup }
+      aboard += stop.boarding()
+    }
+
+    true
+  })
+}
+
+// Whether this many would have seats if the parties on ships gave way, either on both of their
+// legs, or on the way out and on a new trip back.
+fn could_go_anyway(world: World, schedule: Schedule, number: Int, id: Str, people: People) -> Bool {
+  var ashore = copy schedule.trips
+  for edit trip in ashore { world.drop_parties_on_ships(edit trip) }
+  if has_room(world, ashore, id, people) { return true }
+
+  party = world.party(id)
+  ready_at = (schedule.time_of(id, :reach_shore) else panic("it's riding out")) + party.stay
+  fixed = ashore.filter(trip => trip.is_needed())
+  has_room(world, ashore.filter(trip => trip.number == number), id, people)
+    and could_be_fetched(world, fixed, Party { ..party, people, ready_at }, needs_name: true)
 }
 
 fn happen(edit state: State, edit rng: Rng, step: Int, now: Moment, day: Day) {
@@ -402,8 +487,17 @@ fn play(
   is_hectic: Bool = false,
   center_gate: Text? = none,
   has_hours: Bool = false,
+  counts_heads: Bool = false,
 ) -> List<Ride> {
-  day = Day { has_detours: seed % 2 == 1, is_ragged, is_hectic, center_gate, has_hours }
+  day = Day {
+    has_detours: seed % 2 == 1,
+    is_ragged,
+    is_hectic,
+    center_gate,
+    has_hours,
+    counts_heads,
+  }
+
   var rng = random.new(seed), state = State {}, now = at(8)
   for number in 1..=5 { set_place(edit state, edit rng, number, day.has_detours) }
   expect state.places.update(center, place => place.gate = center_gate)
@@ -485,6 +579,35 @@ test "some parties are turned back on the hectic ones" {
   set_time_limit(2m)
   rides = List.filled_by(10, seed => play(u64(seed), is_hectic: true)).flat_map(day => day)
   expect rides.count(ride => ride.is_turned_back) >= 3
+}
+
+test "the rules hold on a day when heads are counted" (
+  seed: u64,
+  is_ragged: Bool,
+  is_hectic: Bool,
+  has_hours: Bool,
+) {
+  set_time_limit(5m)
+  _ = play(seed, is_ragged, is_hectic, has_hours: has_hours, counts_heads: true)
+}
+
+test "parties that have grown are brought back on those days" {
+  set_time_limit(2m)
+  rides = List.filled_by(10, seed => play(u64(seed), counts_heads: true)).flat_map(day => day)
+  expect rides.count(ride => ride.people > ride.booked()) >= 10
+}
+
+test "on this day, a counted party used not to expect the pickup that it was shown as it left" {
+  _ = play(88, counts_heads: true)
+}
+
+test "on this day, extra heads used to take the seats that an early report freed for a late party" {
+  _ = play(884, is_ragged: true, counts_heads: true)
+}
+
+test "on these days, a counted party's stay is cut short by a detour, or by a rescue" {
+  _ = play(689, counts_heads: true)
+  _ = play(2410, is_ragged: true, is_hectic: true, has_hours: true, counts_heads: true)
 }
 
 test "a party gets an idle van even when another's rescue would make a third late" {

@@ -229,9 +229,13 @@ pub fn report(
   if not no_show { trip.aboard += stop.boarding() }
   state.put_trip(trip)
   if no_show { record_no_show(edit state, stop, now) } else { record_stop(edit state, stop, now) }
-  if people is some(count) and count != stop.people { return recount(edit state, ride, count, now) }
-
   state.replan(now)
+
+  // An early report may free time for a party ashore, which comes before any extra heads.
+  if people is some(count) and count != stop.people {
+    recount(edit state, ride, count, now)
+    expect_planned_pickup(edit state, ride)
+  }
 }
 
 // Changes the size of a party that has just got in at its ship, and replans.
@@ -254,7 +258,6 @@ fn recount(edit state: State, id: Str, people: People, now: Moment) {
 
   if head_count.with_room(world, counted, id) is some(roomy) {
     state.set_schedule(roomy)
-    expect_planned_pickup(edit state, id)
 
     // Planning the parties on ships again can slow a trip, so it's the final plan that's judged.
     state.replan(now)

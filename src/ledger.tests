@@ -5,9 +5,9 @@ import json { Json }
 import random { Rng }
 import time
 import server/scenarios { Reply, TestClient, checkpoint, kill, move_clock, start }
-import ./scenes { add_driver, add_ship, report_stop, sign_up, van, with_mission }
+import ./scenes { add_driver, add_ship, report_count, report_stop, sign_up, van, with_mission }
 
-data ShownStop is Json { ride: Text, kind: Text, gate: Text?, at: Moment }
+data ShownStop is Json { ride: Text, kind: Text, gate: Text?, at: Moment, people: Int }
 
 data ShownTrip is Json {
   number: Int,
@@ -22,7 +22,8 @@ data ShownTrip is Json {
 }
 
 data ShownTrips is Json { trips: List<ShownTrip> }
-data ShownRide is Json { id: Text }
+data ShownRide is Json { id: Text, people: Int, booked_people: Int? }
+data ShownRides is Json { rides: List<ShownRide> }
 data ShownRisk is Json { reasons: List<Text>, ride: ShownRide }
 data ShownRisks is Json { at_risk: List<ShownRisk> }
 
@@ -36,6 +37,7 @@ type Whereabouts = on_ship | in_van(Int) | ashore | back_aboard
 data Entry {
   ship: Text,
   people: Int,
+  booked: Int,
   back_by: Moment,
   told: Moment,  // when the party believes that it will be fetched
   whereabouts: Whereabouts = :on_ship,
@@ -82,7 +84,7 @@ fn Ledger.ask(edit self, edit rng: Rng, crew: TestClient) {
   reply = crew.post("/rides", body.finish())
   if not is_done(reply) { return }
   told = time.parse(reply.text_at("return.pickup_at")) else panic("that isn't a time")
-  @rides[reply.text_at("id")] = Entry { ship, people, back_by, told }
+  @rides[reply.text_at("id")] = Entry { ship, people, booked: people, back_by, told }
 }
 
 // Any party that has a return to wait for can confirm its time, wherever it is.
@@ -149,7 +151,7 @@ fn ShownTrip.next_due(self) -> Moment {
 }
 
 // Takes the next step that's due on any trip, on time or a little late.
-fn Ledger.drive(edit self, edit rng: Rng) {
+fn Ledger.drive(edit self, edit rng: Rng, counts_heads: Bool) {
   trip =
     @trips().filter(each => not each.stops.is_empty()).min_by(each => each.next_due()) else return
   name = trip.driver else (rng.choice(@drivers.keys()) else panic("there are drivers"))
@@ -166,14 +168,22 @@ fn Ledger.drive(edit self, edit rng: Rng) {
   }
 
   stop = trip.stops[0]
-  if not @is_done_on(trip, report_stop(driver, trip.number, stop.ride, stop.kind)) { return }
+  var people = @ride(stop.ride).people
+  reply = if counts_heads and stop.kind == "leave_ship" {
+    people = 1 + rng.below(7)
+    report_count(driver, trip.number, stop.ride, people)
+  } else {
+    report_stop(driver, trip.number, stop.ride, stop.kind)
+  }
+
+  if not @is_done_on(trip, reply) { return }
   whereabouts: Whereabouts = match stop.kind {
     "reach_shore" => :ashore
     "reach_ship" => :back_aboard
     else => :in_van(trip.number)
   }
 
-  @rides[stop.ride] = Entry { ..@ride(stop.ride), whereabouts }
+  @rides[stop.ride] = Entry { ..@ride(stop.ride), people, whereabouts }
   if stop.kind == "leave_ship" { expect @is_back_in_time(@trips(), stop.ride) }
 }
 
@@ -198,6 +208,7 @@ fn Ledger.check(self) {
     expect trip.aboard == aboard and aboard <= seats
     for stop in trip.stops {
       people = @ride(stop.ride).people
+      expect stop.people == people
       aboard += if stop.kind.starts_with("leave") { people } else { -people }
       expect aboard <= seats
       if stop.kind == "leave_ship" { expect @is_back_in_time(trips, stop.ride) }
@@ -210,6 +221,13 @@ fn Ledger.check(self) {
   // If a replan has come between the two reads, they have to be made again.
   at_risk = @cora.get("/at-risk")
   if @trips() != trips { return @check() }
+  listed = json.decode<ShownRisks>(at_risk.body).at_risk.map(each => each.ride)
+  for shown in listed + json.decode<ShownRides>(@cora.get("/rides?limit=200").body).rides {
+    Entry { people, booked, .. } = @ride(shown.id)
+    expect shown.people == people
+    expect shown.booked_people == if booked == people { none } else { some(booked) }
+  }
+
   for id, ride in @rides {
     if ride.whereabouts is :in_van(_) | :ashore {
       expect @is_back_in_time(trips, id) or at_risk.contains(id)
@@ -227,7 +245,12 @@ fn Ledger.check(self) {
 }
 
 // Returns how many parties were brought back.
-fn play(mission: scenes.Mission, seed: u64, has_hours: Bool = false) -> Int {
+fn play(
+  mission: scenes.Mission,
+  seed: u64,
+  has_hours: Bool = false,
+  counts_heads: Bool = false,
+) -> Int {
   drivers: Map<Text, TestClient> =
     Map.of_pairs([("dan", mission.dan), ("eve", add_driver(mission.cora, "eve", "north"))])
   var ledger = Ledger { cora: mission.cora, drivers, has_pass: Set.of(drivers.keys()) }
@@ -257,7 +280,7 @@ fn play(mission: scenes.Mission, seed: u64, has_hours: Bool = false) -> Int {
         start([])
       }
       11..=12 if has_hours => ledger.set_hours(edit rng)
-      else => ledger.drive(edit rng)
+      else => ledger.drive(edit rng, counts_heads)
     }
 
     ledger.check()
@@ -267,10 +290,13 @@ fn play(mission: scenes.Mission, seed: u64, has_hours: Bool = false) -> Int {
   ledger.rides.count((_, ride) => ride.whereabouts is :back_aboard)
 }
 
-test "what the routes show agrees with the ledger all day" (seed: u64, has_hours: Bool)
-    with scenarios {
+test "what the routes show agrees with the ledger all day" (
+  seed: u64,
+  has_hours: Bool,
+  counts_heads: Bool,
+) with scenarios {
   set_time_limit(2m)
-  with_mission(mission => { _ = play(mission, seed, has_hours) })
+  with_mission(mission => { _ = play(mission, seed, has_hours, counts_heads) })
 }
 
 test "those days bring parties back" with scenarios {

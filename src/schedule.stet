@@ -52,10 +52,13 @@ pub fn Schedule.withdraw(edit self, pickups: Pickups) {
   }
 }
 
-// Changes the size of a party that's riding out.
+// Changes the size of a party, at each of its stops and in the van that it's in.
 pub fn Schedule.resize(edit self, ride: Str, people: People) {
   for edit trip in @trips {
-    if trip.stop_of(ride, :reach_shore)?.people is some(was) { trip.aboard += people - was }
+    if trip.stops.first_where(stop => stop.ride == ride) is some(next) and not next.kind.is_pickup {
+      trip.aboard += people - next.people
+    }
+
     for edit stop in trip.stops {
       if stop.ride == ride { stop.people = people }
     }
