@@ -57,6 +57,14 @@ spec fn State.seats_everyone(self) -> Bool {
   }
 }
 
+// Each stop has its ride's size, and each trip has as many aboard as the rides that are in its van.
+spec fn State.agrees_on_sizes(self) -> Bool {
+  every trip in @saved_trips() {
+    trip.aboard == @passengers_now(trip).sum(id => @rides.row(id)?.people else 0)
+      and every stop in trip.stops { @rides.row(stop.ride)?.people == stop.people }
+  }
+}
+
 // The rides whose parties are in the van now.
 spec fn State.passengers_now(self, trip: Trip) -> [Text] {
   trip.stops
@@ -161,5 +169,22 @@ proof fn seats_are_as_saved(state: State, world: World, trips: [Trip]) {
     }
   } by {
     prove every id in audit.in_van(state.passengers_now(trip), trip, made) { world.parties.has(id) }
+  }
+}
+
+proof fn sizes_are_as_saved(state: State, world: World, trips: [Trip]) {
+  require state.is_seen_as(world), is_permutation(trips, state.saved_trips())
+  require audit.matches_parties(world, trips)
+  claim state.agrees_on_sizes()
+
+  prove every trip in trips {
+    state.passengers_now(trip) == audit.passengers_now(world, trip)
+  }
+
+  prove every trip in trips {
+    trip.aboard == state.passengers_now(trip).sum(id => state.rides.row(id)?.people else 0)
+  } by {
+    prove audit.head_count(world, audit.in_van(state.passengers_now(trip), trip, 0)) == trip.aboard
+    prove every id in state.passengers_now(trip) { world.parties.has(id) }
   }
 }

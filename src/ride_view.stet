@@ -68,6 +68,7 @@ pub fn Viewer.new(state: State) -> Viewer {
 
 pub fn Viewer.view(self, state: State, id: Str, ride: Ride) -> RideView {
   claim result.id == id and result.contact == ride.contact
+  claim result.people == ride.people and result.booked_people == ride.booked_people
 
   ship = state.ship_of(ride)
   outward = @leg(state, id, :leave_ship, :reach_shore)

@@ -310,6 +310,7 @@ fn check_plan(before: State, after: State, edit tx: Tx) {
   }
 
   claim if tx.broken_rule is none { after.staffs_rides_out(tx.now.round_down(1m)) }
+  claim if tx.broken_rule is none { after.agrees_on_sizes() }
 
   (world, trips) = (after.world(tx.now), after.schedule().trips)
   tx.guard_rule("the stops match the parties", audit.matches_parties(world, trips))
@@ -330,5 +331,6 @@ fn check_plan(before: State, after: State, edit tx: Tx) {
     returns_are_as_saved(after, world, trips)
     seats_are_as_saved(after, world, trips)
     drivers_are_as_saved(after, world, trips)
+    sizes_are_as_saved(after, world, trips)
   }
 }
