@@ -1,7 +1,7 @@
 // Runs the built server at its limits: 100 places, 20 vans and 200 open rides. Half of the parties
-// are taken ashore, and then their ship's departure moves up. One more is turned back, and then
-// most of the drivers leave. There are 60 volunteers, and slow/limits.sh has as many as there may
-// be.
+// are taken ashore, with more or fewer than they booked, and then their ship's departure moves up.
+// One more is turned back, and then most of the drivers leave. There are 60 volunteers, and
+// slow/limits.sh has as many as there may be.
 //
 // It's run in an empty folder, with the program's path in PROGRAM, a free port in PORT, and its
 // address in URL.
@@ -117,13 +117,17 @@ fn ask(api: web.Client, ship: Str, i: Int) -> json.Doc {
   send(api, "POST", "/rides", ride.finish())
 }
 
-// Returns the ride's id.
+// Returns the ride's id. A party of five turns out to be one, and any other has one more.
 fn drive(api: web.Client, ride: json.Doc, stops: [Str]) -> Text {
   (id, trip) = (ride.at("id").text(), ride.at("outward").at("trip").int())
   _ = send(api, "POST", "/trips/{trip}/claim")
   _ = send(api, "POST", "/trips/{trip}/start")
   for kind in stops {
-    report = json.object().put("ride", id).put("kind", kind)
+    var report = json.object().put("ride", id).put("kind", kind)
+    if kind == "leave_ship" {
+      report = report.put("people", 1 + ride.at("people").int() % 5)
+    }
+
     _ = send(api, "POST", "/trips/{trip}/stops", report.finish())
   }
 
