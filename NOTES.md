@@ -3,7 +3,8 @@
 ## Open questions
 - **What if more come down the gangway than can be carried?** The ticket doesn't say, so rules 1, 2,
   3 and 13 decide. The report gets 409, and the party stays aboard as it was booked, with its van
-  still there. The driver can then report fewer.
+  still there. The driver can then report fewer. It's also refused if its only return would cut its
+  minimum stay, run past a shift, or have a party ashore fetched earlier, as a booking would be.
 - **Do the extra people take seats from a party that's still on its ship?** Here they do, as any
   party that has left does, even if the other then loses its ride and is listed as `unscheduled`.
 
