@@ -1,5 +1,6 @@
 // Plays random days at a busy port, and checks the rules after every event. Travel times are random
 // too, and on half of the days a detour can be quicker than the direct road.
+import error
 import random { Rng }
 import server/saved_state
 import ./dispatch
@@ -15,7 +16,7 @@ import ./sample { at }
 import ./schedule { Itineraries, Schedule }
 import ./ship { Ship }
 import ./state { State, coordinator_role }
-import ./trip { Trip }
+import ./trip { Stop, StopKind, Trip }
 import ./world { Party, World }
 
 const gates: List<Text> = ["north", "south"]
@@ -226,6 +227,30 @@ fn drive(edit state: State, edit rng: Rng, now: Moment, day: Day) {
 
   // Nobody is given up on before the time that they were shown.
   if is_no_show { expect stop.at <= now }
+  check_stray_pickups(state, trip.number, stop, is_no_show, now)
+}
+
+// Reports each of the party's pickups that isn't on the trip, just after its `last` stop. The
+// driver is told if that has been done, and is otherwise warned off the party unless it's in their
+// van.
+fn check_stray_pickups(state: State, number: Int, last: Stop, was_no_show: Bool, now: Moment) {
+  trip = state.trip(number) else return
+  is_turned_back = state.rides.get(last.ride)?.is_turned_back == true
+  for kind in [StopKind.leave_ship, :leave_shore] {
+    if trip.stop_of(last.ride, kind) is not none { continue }
+    is_repeat = (Int(kind) < Int(last.kind) or (kind == last.kind and not was_no_show))
+      and not (kind is :leave_shore and is_turned_back)
+    is_in_van = last.kind.is_pickup and not was_no_show
+
+    var after = copy state
+    dispatch.report(edit after, number, last.ride, kind, false, now) catch error.Error(refusal) {
+      expect refusal.reason.contains("already been reported") == is_repeat
+      expect refusal.reason.contains("Don't take this party") == (not is_repeat and not is_in_van)
+      continue
+    }
+
+    panic("a stop that isn't on the trip was accepted")
+  }
 }
 
 // Compares a report that has a count with the same report without one.
