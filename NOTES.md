@@ -122,6 +122,9 @@ Drivers
 - Stops are reported in order. At one place they may be in any order, except that a pickup can't go
   ahead of a drop-off. A stop may be reported early, but a no-show only from the time that the party
   is now shown.
+- A stop that isn't on the trip gets 409 `not_on_trip`. If it's a pickup that has been made, the
+  driver is told that it has already been reported. They're told not to take a party that's in
+  another van or is still to be picked up, but never one that's in their own.
 - A no-show at a ship ends the ride. One ashore gets another pickup, at least 10 minutes later.
 - A driver who loses a pass, or is removed, loses their claims on the unstarted trips that need it.
 - A van that's out still fetches the parties ashore that it has, even if its driver's pass for the

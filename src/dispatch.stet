@@ -209,14 +209,7 @@ pub fn report(
   }
 
   position = trip.stops.find_where(stop => stop.ride == ride and stop.kind == kind)
-    else fail error.conflict(
-      if kind.is_pickup {
-        "This stop isn't on the trip. Don't take this party."
-      } else {
-        "This stop isn't on the trip. Look at the trip again before you let this party out."
-      },
-      code: "not_on_trip",
-    )
+    else fail error.conflict(advice_on_stray_stop(state, trip, ride, kind), code: "not_on_trip")
 
   stop = trip.stops.remove(position)
   is_due = state.rides.get(ride)?.progress.next_stop == kind
@@ -236,6 +229,20 @@ pub fn report(
     recount(edit state, ride, count, now)
     expect_planned_pickup(edit state, ride)
   }
+}
+
+// What to tell a driver who reports a stop that the trip doesn't have.
+fn advice_on_stray_stop(state: State, trip: Trip, id: Str, kind: StopKind) -> error.Sentence {
+  look_again: error.Sentence =
+    "This stop isn't on the trip. Look at the trip again before you let this party out."
+  warning: error.Sentence = "This stop isn't on the trip. Don't take this party."
+  if not kind.is_pickup { return look_again }
+
+  ride = state.rides.get(id) else return warning
+  is_in_a_van = ride.ending is none and ride.progress is :riding_out | :riding_back
+  if is_in_a_van and trip.stop_of(id, ride.progress.next_stop) is none { return warning }
+  if ride.was_picked_up(kind) { return "This stop has already been reported." }
+  if is_in_a_van { look_again } else { warning }
 }
 
 // Changes the size of a party that has just got in at its ship, and replans.

@@ -2,6 +2,7 @@
 import ./fleet { People }
 import ./harbor { Name, PlaceId }
 import ./ship { Ship }
+import ./trip { StopKind }
 import ./world { Party, Progress }
 
 pub type StayMinutes = Int where 1 <= it <= 24 * 60
@@ -43,6 +44,12 @@ pub fn Ride.counted_as(self, people: People) -> Ride {
 // The ride once its party, which was riding out, is taken straight back to its ship.
 pub fn Ride.turned_back(self) -> Ride {
   Ride { ..self, progress: :riding_back, is_turned_back: true }
+}
+
+// Whether this pickup has been made. A party that's turned back never has its second.
+pub fn Ride.was_picked_up(self, pickup: StopKind) -> Bool {
+  if pickup is :leave_ship { return @progress is not :on_ship }
+  @progress is :riding_back and not @is_turned_back
 }
 
 // Whether its party is still on its ship, and there's no point in waiting for a van any more.
