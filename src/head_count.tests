@@ -1,3 +1,4 @@
+import json
 import tasks
 import server/scenarios { Reply, TestClient, kill, start }
 import ./harbor { center }
@@ -5,8 +6,8 @@ import ./sample { at, is_sound, north_quay, party, port, times_of, trip_with }
 import ./trip { Phase, Position }
 import ./world { Party }
 import ./scenes {
-  Mission, add_driver, ask, report_count, report_stop, set_hours, set_off, sign_up, skip_to, time,
-  trip_for, van, with_mission,
+  Mission, add_driver, add_pier, ask, drive_until, report_count, report_stop, set_departure,
+  set_hours, set_off, sign_up, skip_to, time, trip_for, van, with_mission,
 }
 
 // It's 10:25, and Dan is at the quay on trip 1 for Ann's party, whose return is trip 2.
@@ -235,6 +236,57 @@ test "a party on its ship gives up its seats on the way back, even if it loses i
     expect listed.int_at("at_risk.size") == 1 and listed.text_at("at_risk.0.ride.id") == second
     expect listed.text_at("at_risk.0.reasons.0")
       == if leave_at == "12:00" { "pickup_moved_up" } else { "unscheduled" }
+  })
+}
+
+test "a count fits if its party gets out where another gets in" with scenarios {
+  with_mission(mission => {
+    (dan, gull) = (mission.dan, add_pier(mission))
+    bo = ask(sign_up("bo"), gull, 4, "09:00", "18:00").text_at("id")
+    drive_until(dan, "10:00")
+    ann = ask(sign_up("ann"), mission.ship, 4, "10:00", "16:00").text_at("id")
+    drive_until(dan, "10:25")
+    _ = set_departure(mission.cora, gull, "12:00")
+
+    trip = report_count(dan, trip_for(mission, ann, "outward").int_at("number"), ann, 5)
+    expect trip.status() == 200
+    for i, (ride, clock) in [(ann, "10:45"), (bo, "10:45"), (bo, "11:10")] {
+      expect trip.text_at("stops.{i}.ride") == ride and trip.text_at("stops.{i}.at") == time(clock)
+    }
+
+    expect pickup_of(mission, ann) == time("15:25")
+  })
+}
+
+// Each stop's ride, kind and time, with its trip's number and driver.
+fn all_stops(mission: Mission) -> Set<List<Text>> {
+  var stops = Set<List<Text>>()
+  for trip in json.parse(mission.cora.get("/trips").body).at("trips").items() {
+    for stop in trip.at("stops").items() {
+      own: List<Text> = ["ride", "kind", "at"].map(field => stop.at(field).text())
+      stops.add(own + ["{trip.at("number").int()} {trip.at("driver").opt_text() else ""}"])
+    }
+  }
+
+  stops
+}
+
+test "a count that only meets another party at the gangway costs a third nothing" with scenarios {
+  with_mission(mission => {
+    (dan, gull) = (mission.dan, add_pier(mission))
+    skip_to("10:00")
+    ann = ask(sign_up("ann"), mission.ship, 4, "10:00", "16:00").text_at("id")
+    _ = ask(sign_up("bo"), mission.ship, 3, "15:45", "19:00")
+    cy = ask(sign_up("cy"), gull, 1, "14:30", "16:10").text_at("id")
+    expect dan.post("/trips/2/claim", "").status() == 200
+    drive_until(dan, "10:25")
+
+    before = all_stops(mission)
+    expect report_count(dan, 1, ann, 5).status() == 200
+    expect mission.cora.get("/rides/{cy}").text_at("status") == "scheduled"
+    after = all_stops(mission)
+    expect before.has_all(after) and after.size == before.size - 1
+    expect mission.cora.get("/at-risk").int_at("at_risk.size") == 0
   })
 }
 

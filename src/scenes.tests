@@ -1,7 +1,7 @@
 // Helpers for the tests that run the real server on a simulated network, disk and clock.
 import json
 import time as times
-import server/scenarios { Reply, TestClient, anonymous, as_user, checkpoint, move_clock }
+import server/scenarios { Reply, TestClient, anonymous, as_user, checkpoint, move_clock, wait }
 import ./main
 
 pub fn with_server(scene: fn()) {
@@ -83,11 +83,16 @@ pub fn with_mission(scene: fn(Mission)) {
   })
 }
 
-// Adds a second van, and gives Dan both passes. Returns the id of a ship at the pier.
+// Adds a second van too.
 pub fn add_van_and_pier(mission: Mission) -> Text {
+  _ = mission.cora.put("/vans/red", van(8))
+  add_pier(mission)
+}
+
+// Gives Dan both passes. Returns the id of a ship at the pier.
+pub fn add_pier(mission: Mission) -> Text {
   pier = `{"name":"Pier","gate":"south","minutes_to":{"center":20,"mall":25,"quay":10}}`
   _ = mission.cora.put("/places/pier", pier)
-  _ = mission.cora.put("/vans/red", van(8))
   set_passes(mission.cora, "dan", ["north", "south"])
   add_ship(mission.cora, "Gull", berth: "pier")
 }
@@ -125,9 +130,49 @@ pub fn ask(
   crew.post("/rides", body.finish())
 }
 
-pub fn skip_to(clock: Str) {
-  moment = times.parse(time(clock)) else panic("that isn't a time")
-  move_clock(moment - Moment.from_ms(checkpoint().at))
+fn moment(text: Str) -> Moment { times.parse(text) else panic("that isn't a time") }
+
+fn now() -> Moment { Moment.from_ms(checkpoint().at) }
+
+pub fn skip_to(clock: Str) { move_clock(moment(time(clock)) - now()) }
+
+// Lets the minutes pass, each with its replan, while the driver does as the plan says. What's due
+// at `clock` itself is left to do.
+pub fn drive_until(driver: TestClient, clock: Str) {
+  while now() < moment(time(clock)) {
+    while take_due_step(driver) {}
+    move_clock(now().round_down(1m) + 1m - now())
+    wait(3s)
+  }
+}
+
+// The same, but the driver also does what's due at `clock`.
+pub fn drive_through(driver: TestClient, clock: Str) {
+  drive_until(driver, clock)
+  while take_due_step(driver) {}
+}
+
+// Starts a trip that has the driver's name, or reports a stop. Returns false if neither is due.
+fn take_due_step(driver: TestClient) -> Bool {
+  for trip in json.parse(driver.get("/trips").body).at("trips").items() {
+    if (trip.at("driver").opt_text() else trip.at("pencilled").opt_text()) != driver.name {
+      continue
+    }
+
+    (number, status, stop) = (trip.at("number").int(), trip.at("status").text(), trip.at("stops").item(0))
+    if status == "planned" and moment(trip.at("departs_at").text()) <= now() {
+      set_off(driver, number)
+      return true
+    }
+
+    if status == "running" and moment(stop.at("at").text()) <= now() {
+      reply = report_stop(driver, number, stop.at("ride").text(), stop.at("kind").text())
+      expect reply.status() is 200 | 204
+      return true
+    }
+  }
+
+  false
 }
 
 pub fn report_stop(
