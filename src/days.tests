@@ -219,7 +219,7 @@ fn drive(edit state: State, edit rng: Rng, now: Moment, day: Day) {
   if trip.phase is :planned { return dispatch.start(edit state, trip.number, now) }
   stop = trip.stops[if rng.below(8) == 0 { rng.below(trip.stops.size) } else { 0 }]
   if day.counts_heads and stop.kind is :leave_ship and rng.below(2) == 0 {
-    return count_heads(edit state, trip.number, stop.ride, 1 + rng.below(8), now, day)
+    return count_heads(edit state, trip.number, stop.ride, 1 + rng.below(8), now, day.has_detours)
   }
 
   is_no_show = rng.below(15) == 0
@@ -254,14 +254,21 @@ fn check_stray_pickups(state: State, number: Int, last: Stop, was_no_show: Bool,
 }
 
 // Compares a report that has a count with the same report without one.
-fn count_heads(edit state: State, number: Int, id: Str, people: People, now: Moment, day: Day) {
+fn count_heads(
+  edit state: State,
+  number: Int,
+  id: Str,
+  people: People,
+  now: Moment,
+  has_detours: Bool,
+) {
   var plain = copy state
   dispatch.report(edit plain, number, id, :leave_ship, false, now)
   (world, before) = (plain.world(now), plain.schedule())
   booked = world.party(id).people
   dispatch.report(edit state, number, id, :leave_ship, false, now, people) catch refusal {
     expect people > booked and not has_room(world, before.trips, id, people)
-    if not day.has_detours {
+    if not has_detours {
       expect not could_go_anyway(world, before, number, id, people)
     }
 
@@ -293,7 +300,7 @@ fn count_heads(edit state: State, number: Int, id: Str, people: People, now: Mom
   had = stay_of(before.itineraries(), id) else panic("it's covered")
   keeps_return = after.return_trip(id)?.number == before.return_trip(id)?.number
   expect stay_of(after.itineraries(), id) is some(stay)
-    and (stay >= min(had, 1m * ride.min_stay_minutes) or (day.has_detours and keeps_return))
+    and (stay >= min(had, 1m * ride.min_stay_minutes) or (has_detours and keeps_return))
 
   if has_room(world, before.trips, id, people) {
     expect after.itineraries() == before.itineraries()
@@ -302,19 +309,24 @@ fn count_heads(edit state: State, number: Int, id: Str, people: People, now: Mom
   }
 }
 
-// Whether there are seats for this many whenever the party, which is riding out, is in a van.
+// Whether there are seats for this many whenever the party, which is riding out, is in a van. It
+// goes by the clock, and not by the order of the stops.
 fn has_room(world: World, trips: [Trip], id: Str, people: Int) -> Bool {
   trips.all(trip => {
     room = world.van(trip.van).seats - (people - world.party(id).people)
-    var is_in = trip.stop_of(id, :reach_shore) is not none, aboard = trip.aboard
-    for stop in trip.stops {
-      if is_in and aboard > room { return false }
-      if stop.ride == id { is_in = stop.kind.is_pickup }
-      aboard += stop.boarding()
-    }
-
-    true
+    if trip.stop_of(id, :reach_shore) is not none and trip.aboard > room { return false }
+    trip.stops.filter(stop => stop.kind.is_pickup).all(pickup => {
+      riders = trip.stops.filter(stop => is_riding_to(trip, stop, pickup.at))
+      not riders.any(stop => stop.ride == id) or riders.sum(stop => stop.people) <= room
+    })
   })
+}
+
+// Whether this is the drop-off of a party that's in the van at this time, or gets in then.
+fn is_riding_to(trip: Trip, stop: Stop, time: Moment) -> Bool {
+  if stop.kind.is_pickup { return false }
+  pickup = trip.stop_of(stop.ride, StopKind.all[Int(stop.kind) - 1]) else return time < stop.at
+  pickup.at == time or pickup.at < time < stop.at
 }
 
 // Whether this many would have seats if the parties on ships gave way, either on both of their
@@ -614,6 +626,48 @@ test "the rules hold on a day when heads are counted" (
 ) {
   set_time_limit(5m)
   _ = play(seed, is_ragged, is_hectic, has_hours: has_hours, counts_heads: true)
+}
+
+// Dan is about to pick up party 0. The times are such that parties often get in where and when
+// others get out.
+fn with_seats_handed_over(edit rng: Rng) -> State {
+  var state = State {}
+  for id, place in sample.port().harbor.places { state.places.put(id, place) }
+  state.vans.put("blue", sample.van(8))
+  state.drivers.put("dan", sample.driver(gates))
+  for i in 0..6 {
+    berth = if i > 0 and rng.below(3) == 0 { sample.south_quay } else { sample.north_quay }
+    state.ships.put("{i}", Ship { name: "Tern", berth, departs_at: at(20), boarding_minutes: 60 })
+    ride = Ride {
+      requester: "cora",
+      ship: "{i}",
+      contact: "A crew",
+      people: 1 + rng.below(4),
+      destination: sample.mall,
+      leave_at: if i == 0 { at(10) } else { at(10, 40 * rng.below(4)) },
+      back_by: at(11, 35 + 40 * rng.below(4)),
+      min_stay_minutes: 30,
+    }
+
+    var asked = copy state
+    requests.request(edit asked, "{i}", ride, at(9)) catch _ { continue }
+    state = asked
+  }
+
+  dispatch.claim_trip(edit state, 1, "dan", at(9))
+  dispatch.start(edit state, 1, at(9, 45))
+  state
+}
+
+test "the rules for a count hold where parties hand over their seats" (seed: u64) {
+  var rng = random.new(seed)
+  for _ in 0..10 {
+    state = with_seats_handed_over(edit rng)
+    for people in 1..=8 {
+      var counted = copy state
+      count_heads(edit counted, 1, "0", people, at(10), has_detours: false) catch _ {}
+    }
+  }
 }
 
 test "parties that have grown are brought back on those days" {
