@@ -32,6 +32,8 @@
     again.
 16. Only the report that takes a party off its ship changes its size, and the number booked is never
     lost.
+17. A count that fits the seats on both legs is accepted, and costs nobody their ride. It moves no
+    stop, ends no claim and lists nobody.
 
 ## Other rules
 Planning
@@ -94,7 +96,11 @@ When plans stop working
 - Nobody is sent a message. Crews and drivers have to look, and the coordinator has each `contact`.
 
 Counting heads
-- A count that fits the seats on both legs moves no stop, ends no claim and lists nobody.
+- A party that gets out where and when another gets in is never in the van with it. The trip shows
+  the drop-off first where the seats need it, after a count or a change to the van. If that was only
+  waiting for the pickup's time, it's then shown when the van gets there.
+- A count is judged after its report has been replanned. So a stop that's reported early may give a
+  late party ashore the seats that the count would have had.
 - If it doesn't fit, parties on ships that are in the van at the same time give up that leg, the
   last to ask first, and are planned again. If that wouldn't be enough on the way back, it's the
   counted party that gets another return, and those who were already ashore keep theirs.
@@ -103,7 +109,8 @@ Counting heads
 - A party ashore that was to be fetched on the counted party's way out may be fetched later, or by
   another van, if it's still in time and has a driver. None is fetched earlier to make room.
 - A count is refused with `not_enough_seats` if the van hasn't that many free now, and with
-  `no_workable_return` if room can't be made in those ways.
+  `no_workable_return` if room can't be made in those ways. A party that gets out at that gangway
+  has its seats until its stop is reported, and the refusal says to report that first.
 
 Drivers
 - Hours are shown as they were written, and aren't shown if they were never set. Periods that touch

@@ -248,17 +248,27 @@ fn advice_on_stray_stop(state: State, trip: Trip, id: Str, kind: StopKind) -> er
 // Changes the size of a party that has just got in at its ship, and replans.
 fn recount(edit state: State, id: Str, people: People, now: Moment) {
   state.edit_ride(id, ride => ride = ride.counted_as(people))
+  world = state.world(now)
   var counted = state.schedule()
   counted.resize(id, people)
-  world = state.world(now)
+  counted.let_out_first(world)
   if audit.has_enough_seats(world, counted.trips) {
     state.set_schedule(counted)
     return state.replan(now)
   }
 
-  if counted.trips.any(trip => trip.aboard > world.van(trip.van).seats) {
+  if counted.trips.first_where(trip => trip.aboard > world.van(trip.van).seats) is some(full) {
+    berth = world.party(id).berth
+    is_leaving_here = full.stops.chunks_by(stop => stop.place)[0].any(stop => {
+      stop.place == berth and stop.ride != id and not stop.kind.is_pickup
+    })
+
     fail error.conflict(
-      "The van hasn't seats for that many. Take fewer, or leave this party aboard.",
+      if is_leaving_here {
+        "The van hasn't seats for that many yet. Report those who get out here, and count again."
+      } else {
+        "The van hasn't seats for that many. Take fewer, or leave this party aboard."
+      },
       code: "not_enough_seats",
     )
   }

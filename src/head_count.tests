@@ -290,6 +290,33 @@ test "a count that only meets another party at the gangway costs a third nothing
   })
 }
 
+test "nor does a smaller van that still fits cost anyone their ride" with scenarios {
+  with_mission(mission => {
+    gull = add_pier(mission)
+    skip_to("10:00")
+    _ = ask(sign_up("ann"), mission.ship, 4, "10:00", "16:00")
+    _ = ask(sign_up("bo"), mission.ship, 3, "15:45", "19:00")
+    _ = ask(sign_up("cy"), gull, 1, "14:30", "16:10")
+    before = all_stops(mission)
+    expect mission.cora.put("/vans/blue", van(5)).status() == 204
+    expect all_stops(mission) == before
+  })
+}
+
+test "a driver whose seats are still taken by a party that gets out here is told to report it first"
+    with scenarios {
+  with_mission(mission => {
+    dan = mission.dan
+    ann = ask(sign_up("ann"), mission.ship, 4, "10:00", "12:00").text_at("id")
+    bo = ask(sign_up("bo"), mission.ship, 4, "11:45", "19:00").text_at("id")
+    drive_until(dan, "11:45")
+    early = report_count(dan, 2, bo, 5)
+    expect early.text_at("error") == "not_enough_seats" and early.contains("those who get out here")
+    expect report_stop(dan, 2, ann, "reach_ship").status() == 200
+    expect report_count(dan, 2, bo, 5).status() == 200
+  })
+}
+
 // Bo's four are at the mall, and share their return at 15:25 with Ann's four, for whom Dan is at
 // the quay. The scene is given the number of that trip, and then Ann's ride and Bo's.
 fn sharing_a_return(set_off_at: Str, leave_at: Str, scene: fn(Mission, Int, Text, Text)) {

@@ -14,6 +14,7 @@ pub fn repaired(world: World, take schedule: Schedule) -> Schedule {
     for edit stop in trip.stops { stop.place = world.party(stop.ride).place_of(stop.kind) }
   }
 
+  schedule.let_out_first(world)
   without(world, schedule, Map())
 }
 

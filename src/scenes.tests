@@ -159,7 +159,8 @@ fn take_due_step(driver: TestClient) -> Bool {
       continue
     }
 
-    (number, status, stop) = (trip.at("number").int(), trip.at("status").text(), trip.at("stops").item(0))
+    (number, status, stop) =
+      (trip.at("number").int(), trip.at("status").text(), trip.at("stops").item(0))
     if status == "planned" and moment(trip.at("departs_at").text()) <= now() {
       set_off(driver, number)
       return true

@@ -65,6 +65,11 @@ pub fn Schedule.resize(edit self, ride: Str, people: People) {
   }
 }
 
+// Puts drop-offs ahead of the pickups that they meet, wherever the seats need it.
+pub fn Schedule.let_out_first(edit self, world: World) {
+  for edit trip in @trips { trip.let_out_first(world.van(trip.van).seats) }
+}
+
 pub fn Schedule.time_of(self, ride: Str, kind: StopKind) -> Moment? {
   for trip in @trips {
     if trip.stop_of(ride, kind) is some(stop) { return stop.at }

@@ -117,3 +117,19 @@ pub fn Trip.loads(self) -> List<Int> {
   for i, stop in @stops { loads.push(loads[i] + stop.boarding()) }
   loads
 }
+
+// Where the van would be too full, lets parties out before others get in at that place and time.
+pub fn Trip.let_out_first(edit self, seats: Int) {
+  loads = @loads()
+  if loads.all(load => load <= seats) { return }
+
+  var stops = List<Stop>()
+  for together in @stops.chunks_by(stop => (stop.place, stop.at)) {
+    is_too_full = loads[stops.size..][..together.size + 1].any(load => load > seats)
+    stops.append(together.sorted_by(stop => {
+      is_too_full and together.any(other => other.ride == stop.ride and other.kind.is_pickup)
+    }))
+  }
+
+  @stops = stops
+}
