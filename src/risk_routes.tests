@@ -1,8 +1,8 @@
 import json
 import server/scenarios { Reply, TestClient, kill, start, wait }
 import ./scenes {
-  Mission, add_driver, add_ship, ask, report_stop, set_hours, set_off, sign_up, skip_to,
-  take_ashore, time, trip_for, with_mission,
+  Mission, add_driver, add_ship, ask, drive_until, report_stop, set_hours, set_off, sign_up,
+  skip_to, take_ashore, time, trip_for, with_mission,
 }
 
 with scenarios
@@ -288,6 +288,35 @@ test "a party ashore that nobody is free to fetch keeps its return, and is liste
     trip = trip_for(mission, id, "return")
     expect trip.text_at("pencilled") == "eve" and reasons(mission) == `["no_driver"]`
     expect eve.post("/trips/{trip.int_at("number")}/claim", "").status() == 200
+    expect cora.get("/at-risk").int_at("at_risk.size") == 0
+  })
+}
+
+// Adds this many minutes to each of the quay's usual times.
+fn set_queue(mission: Mission, minutes: Int) {
+  times =
+    json.object().put("center", 15 + minutes).put("mall", 20 + minutes).put("pier", 10 + minutes)
+  quay = "\{\"name\":\"Quay\",\"gate\":\"north\",\"minutes_to\":{times.finish()}}"
+  expect mission.cora.put("/places/quay", quay).status() == 204
+}
+
+test "a party in a van is listed as soon as a queue at the gate makes it late" {
+  scenes.with_two_vans((mission, _) => {
+    (cora, id) =
+      (mission.cora, ask(sign_up("ann"), mission.ship, 4, "10:00", "16:00").text_at("id"))
+    drive_until(mission.dan, "15:30")
+    set_queue(mission, 40)
+    if each(false, true) {
+      kill()
+      start([])
+    }
+
+    expect cora.get("/rides/{id}").text_at("return.arrives_at") == time("16:25")
+    expect late_rides(cora.get("/at-risk")) == [id]
+
+    drive_until(mission.dan, "15:35")
+    set_queue(mission, 0)
+    expect cora.get("/rides/{id}").text_at("return.arrives_at") == time("15:45")
     expect cora.get("/at-risk").int_at("at_risk.size") == 0
   })
 }
