@@ -1,0 +1,113 @@
+// Changes the table at random while a van is on each of a ride's drives, and compares the plan with
+// when that drive began.
+import ./dispatch
+import ./harbor { PlaceDetails, TravelMinutes }
+import ./requests
+import ./ride { Ride }
+import ./risk_routes
+import ./sample { at, driver, is_sound, mall, north_quay, port, van }
+import ./ship { Ship }
+import ./state { State }
+import ./trip { StopKind }
+
+// Dan takes a party out on trip 1 and back on trip 2, and has made this many of its stops.
+fn after_stops(count: Int) -> State {
+  var state = State {}
+  for id, place in port().harbor.places { state.places.put(id, place) }
+  state.vans.put("blue", van(8))
+  state.drivers.put("dan", driver(["north"]))
+  ship = Ship { name: "Tern", berth: north_quay, departs_at: at(20), boarding_minutes: 60 }
+  state.ships.put("tern", ship)
+  ride = Ride {
+    requester: "ann",
+    ship: "tern",
+    contact: "Ann",
+    people: 4,
+    destination: mall,
+    leave_at: at(10),
+    back_by: at(16),
+    min_stay_minutes: 30,
+  }
+
+  requests.request(edit state, "a", ride, at(9))
+  for number in [1, 2] { dispatch.claim_trip(edit state, number, "dan", at(9)) }
+  dispatch.start(edit state, 1, at(9, 45))
+  for i, time in [at(10), at(10, 20), at(15, 25), at(15, 45)][..count] {
+    if i == 2 { dispatch.start(edit state, 2, at(15, 15)) }
+    dispatch.report(edit state, 1 + i / 2, "a", StopKind.all[i], false, time)
+  }
+
+  state
+}
+
+// After `wait` minutes, every drive to or from the north quay is set to take `minutes`.
+type Wait = Int where 0 <= it <= 15
+type Minutes = Int where 1 <= it <= 60
+data Change { wait: Wait, minutes: Minutes }
+type Changes = List<Change> where it.size <= 6
+
+// There's a replan each minute, as in use.
+fn Change.make(self, edit state: State, edit now: Moment) {
+  for _ in 0..@wait {
+    now += 1m
+    state.replan(now)
+  }
+
+  var harbor = state.harbor()
+  minutes_to: Map<Text, TravelMinutes> =
+    Map.of(["center", "mall", "south-quay"], code => (code, @minutes))
+  harbor.put("north-quay", PlaceDetails { name: "North Quay", gate: "north", minutes_to })
+  for id, place in harbor.places { state.places.put(id, place) }
+  state.replan(now)
+  expect is_sound(state.world(now), state.schedule().trips)
+}
+
+test "a drive takes the table's present time from when it began, and ends no sooner than now" (
+  changes: Changes,
+  is_riding_back: Bool,
+) {
+  (made, began) = if is_riding_back { (3, at(15, 25)) } else { (1, at(10)) }
+  var state = after_stops(made), now = began
+  for change in changes {
+    change.make(edit state, edit now)
+    arrives_at = max(began + 1m * change.minutes, now)
+    expect state.schedule().time_of("a", StopKind.all[made]) == arrives_at
+    is_listed = risk_routes.at_risk(state, now).any(each => each.reasons.has(:late_return))
+    expect is_listed == (arrives_at > at(16))
+  }
+}
+
+test "a pickup is put off by a longer drive to it, and isn't brought forward again" (
+  changes: Changes,
+) {
+  var state = after_stops(0), now = at(9, 45), pickup_at = at(10)
+  for change in changes {
+    arrives_at = at(9, 45) + 1m * change.minutes
+    change.make(edit state, edit now)
+    pickup_at = max(pickup_at, max(arrives_at, now))
+    expect state.schedule().time_of("a", :leave_ship) == pickup_at
+    expect state.trip(1)?.stop_of("a", :reach_shore)?.at == pickup_at + 1m * change.minutes
+  }
+}
+
+test "an empty van's drive home follows the table too, until it's there" (changes: Changes) {
+  var state = after_stops(4), now = at(15, 45), ends_at = at(16)
+  for change in changes {
+    change.make(edit state, edit now)
+    if now < ends_at { ends_at = at(15, 45) + 1m * change.minutes }
+    expect state.trip(2)?.ends_at == if now < ends_at { some(ends_at) } else { none }
+  }
+}
+
+test "a van whose stop is called off finishes its drive, and then begins the next" (
+  changes: Changes,
+) {
+  var state = after_stops(0), now = at(9, 50), turns_at = at(10), ends_at = at(10, 15)
+  requests.cancel(edit state, "a", now)
+  for change in changes {
+    change.make(edit state, edit now)
+    if now <= turns_at { turns_at = max(at(9, 45) + 1m * change.minutes, now) }
+    if now < ends_at { ends_at = turns_at + 1m * change.minutes }
+    expect state.trip(1)?.ends_at == if now < ends_at { some(ends_at) } else { none }
+  }
+}
