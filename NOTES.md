@@ -34,6 +34,7 @@
     lost.
 17. A count that fits the seats on both legs is accepted, and costs nobody their ride. It moves no
     stop, ends no claim and lists nobody.
+18. A party that the table's present times make late is on the at-risk list.
 
 ## Other rules
 Planning
@@ -56,6 +57,9 @@ Planning
   trip doesn't take its driver with it.
 - An empty van goes home before it fetches anyone.
 - A trip departs as late as its first stop allows, unless its van would be off duty by then.
+- The drive that a van is on, even its last one home, takes the table's present time from when it
+  began, and never ends before now. A shorter time brings drop-offs forward, but a pickup only for a
+  party ashore that's late.
 - An overdue trip is assumed to go on from now. If it's unclaimed and 20 minutes behind, its parties
   that are still on their ships are planned afresh.
 

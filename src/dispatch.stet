@@ -217,8 +217,7 @@ pub fn report(
     fail error.conflict("An earlier stop hasn't been reported.", code: "out_of_order")
   }
 
-  here = Position { place: stop.place, at: now.round_down(1m) }
-  (trip.phase, trip.last_stop) = (:running(here), here)
+  trip.go_on_from(Position { place: stop.place, at: now.round_down(1m) })
   if not no_show { trip.aboard += stop.boarding() }
   state.put_trip(trip)
   if no_show { record_no_show(edit state, stop, now) } else { record_stop(edit state, stop, now) }

@@ -111,3 +111,12 @@ test "a van whose stop is called off finishes its drive, and then begins the nex
     expect state.trip(1)?.ends_at == if now < ends_at { some(ends_at) } else { none }
   }
 }
+
+test "a van that an earlier release saved on the road follows the table too" {
+  var state = after_stops(3), now = at(15, 30)
+  state.replan(now)
+  expect state.trips.update(2, trip => trip.drive = none)
+  minutes = each(20, 60)
+  Change { wait: 0, minutes }.make(edit state, edit now)
+  expect state.schedule().time_of("a", :reach_ship) == at(15, 25 + minutes)
+}

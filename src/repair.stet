@@ -4,7 +4,7 @@ import ./harbor { center }
 import ./pooling { max_delay }
 import ./rota
 import ./schedule { Pickups, Schedule }
-import ./trip { Position, StopKind, Trip }
+import ./trip { Drive, Position, StopKind, Trip }
 import ./world { World }
 
 pub fn repaired(world: World, take schedule: Schedule) -> Schedule {
@@ -37,14 +37,38 @@ pub fn without(world: World, take schedule: Schedule, take pickups: Pickups) -> 
   schedule
 }
 
-// We don't know where a van is between stops, so it's taken to finish the drive that it's on. If
-// it's overdue there, it can't go on before now.
+// We don't know where a van is between stops, so it's taken to finish the drive that it's on, in
+// the table's present time. If it's overdue there, it can't go on before now.
 fn advance(world: World, edit trip: Trip) {
-  :running(position) = trip.phase else return
-  if position.at >= world.now { return }
-  place = trip.stops.first()?.place else center
-  at = max(position.at + world.harbor.travel(position.place, place), world.now)
-  trip.phase = :running(Position { place, at })
+  if trip.phase is :planned or (trip.phase is :heading_home and trip.ends_at <= world.now) {
+    return
+  }
+
+  Drive { from, to } = (trip.drive else first_drive(world, trip))
+  next = trip.stops.first()?.place else center
+  (began, place) = if to.at < world.now and to.place != next {
+    (to, next)
+  } else {
+    (from, to.place)
+  }
+
+  end = Position { place, at: max(began.at + world.harbor.travel(began.place, place), world.now) }
+  trip.drive = Drive { from: began, to: end }
+  if trip.phase is :heading_home {
+    trip.ends_at = end.at + world.harbor.travel(place, center)
+  } else {
+    trip.phase = :running(end)
+  }
+}
+
+// The van is usually still at its last stop. But an earlier release may have saved it further on,
+// with no drive, and it then mustn't be taken to get there any sooner.
+fn first_drive(world: World, trip: Trip) -> Drive {
+  (last, to) = (trip.last_stop else Position { place: center, at: trip.departs_at }, trip.start())
+  Drive {
+    from: Position { ..last, at: max(last.at, to.at - world.harbor.travel(last.place, to.place)) },
+    to,
+  }
 }
 
 // Passes each delay on to the later stops and trips. No pickup gets earlier.

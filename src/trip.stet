@@ -27,6 +27,9 @@ pub fn Stop.boarding(self) -> Int {
 
 pub data Position { place: PlaceId, at: Moment }
 
+// Where and when a van began a drive, and where and when it was last worked out to end.
+pub data Drive { from: Position, to: Position }
+
 // A running trip has the next place and time from which its van can be sent somewhere.
 pub type Phase = planned | running(Position) | heading_home
 
@@ -46,6 +49,14 @@ pub data Trip {
 
   // The member who could drive it, while nobody has claimed it.
   pencilled: Text? = none,
+
+  // The drive that its van is on, once a replan has seen it since its `last_stop`.
+  drive: Drive? = none,
+}
+
+// Records that the van is at this stop, or is on its way back to it.
+pub fn Trip.go_on_from(edit self, stop: Position) {
+  (@phase, @last_stop, @drive) = (:running(stop), stop, none)
 }
 
 // Whoever is down to drive it.

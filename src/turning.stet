@@ -134,7 +134,7 @@ fn turned(world: World, before: Schedule, rides: [Text]) -> Plan {
     riders = rides.filter(ride => van_of(before, ride) == i)
     if riders.is_empty() { continue }
     start = back_at_last_stop(trip, world.now) else panic("only such a van is turned")
-    (trip.phase, trip.last_stop) = (:running(start), start)
+    trip.go_on_from(start)
 
     // Letting a party out where the van already is holds up nobody.
     var van = start
