@@ -111,7 +111,6 @@ pub fn trip_for(mission: Mission, id: Str, leg: Str) -> Reply {
   mission.cora.get("/trips/{mission.cora.get("/rides/{id}").int_at("{leg}.trip")}")
 }
 
-// Asks for a ride to the mall.
 pub fn ask(
   crew: TestClient,
   ship: Str,
@@ -119,12 +118,13 @@ pub fn ask(
   leave_at: Str,
   back_by: Str,
   contact: Str? = none,
+  destination: Str = "mall",
 ) -> Reply {
   body = json.object()
     .put("ship", ship)
     .put("contact", contact else "{crew.name} on 555-0100")
     .put("people", people)
-    .put("destination", "mall")
+    .put("destination", destination)
     .put("leave_at", time(leave_at))
     .put("back_by", time(back_by))
   crew.post("/rides", body.finish())

@@ -1,0 +1,116 @@
+// Whole days through the routes, with two vans and only Dan to drive them.
+import json
+import server/scenarios
+import ./scenes {
+  Mission, add_driver, add_van_and_pier, ask, drive_through, drive_until, set_departure, set_hours,
+  sign_up, time, trip_for, with_mission,
+}
+
+with scenarios
+
+fn with_spare_van(scene: fn(Mission, Text)) {
+  with_mission(mission => scene(mission, add_van_and_pier(mission)))
+}
+
+// The ride leaves at once, and is to be back by 16:00.
+fn book(crew: Str, ship: Str, people: Int, destination: Str = "mall") -> Text {
+  ask(sign_up(crew), ship, people, "09:00", "16:00", destination: destination).text_at("id")
+}
+
+fn reasons(mission: Mission, id: Str) -> List<Text> {
+  var found = List<Text>()
+  for entry in json.parse(mission.cora.get("/at-risk").body).at("at_risk").items() {
+    if entry.at("ride").at("id").text() == id { found = entry.at("reasons").decode<List<Text>>() }
+  }
+
+  found
+}
+
+fn expect_return(mission: Mission, id: Str, name: Str, arrives_at: Str) {
+  trip = json.parse(trip_for(mission, id, "return").body)
+  expect (trip.at("driver").opt_text() else trip.at("pencilled").opt_text()) == name
+  expect mission.cora.get("/rides/{id}").text_at("return.arrives_at") == time(arrives_at)
+  expect not reasons(mission, id).has("nobody_free")
+}
+
+fn expect_aboard_at(mission: Mission, id: Str, clock: Str) {
+  drive_until(mission.dan, clock)
+  expect mission.cora.get("/rides/{id}").text_at("status") == "riding_back"
+  drive_through(mission.dan, clock)
+  expect mission.cora.get("/rides/{id}").text_at("status") == "back_aboard"
+}
+
+test "a late party ashore is fetched before a new one is taken off its ship" {
+  with_spare_van((mission, gull) => {
+    bo = book("bo", gull, 6, "center")
+    drive_until(mission.dan, "10:00")
+    _ = book("ann", mission.ship, 6)
+    drive_until(mission.dan, "10:26")
+    _ = set_departure(mission.cora, gull, "11:40")
+    expect_return(mission, bo, "dan", "11:15")
+    expect reasons(mission, bo).has("late_return")
+
+    cy = book("cy", mission.ship, 6)
+    expect mission.cora.get("/rides/{cy}").text_at("outward.pickup_at") >= time("11:25")
+    expect_aboard_at(mission, bo, "11:15")
+  })
+}
+
+test "a party that can still catch its ship is fetched before one whose ship has sailed" {
+  with_spare_van((mission, gull) => {
+    (ann, bo) = (book("ann", mission.ship, 6), book("bo", gull, 6))
+    drive_until(mission.dan, "11:00")
+    _ = set_departure(mission.cora, mission.ship, "10:55")
+    _ = set_departure(mission.cora, gull, "12:20")
+    expect_return(mission, bo, "dan", "11:45")
+    number = trip_for(mission, bo, "return").int_at("number")
+    expect mission.dan.post("/trips/{number}/claim", "").status() == 200
+
+    // The other party is still ahead of one on its ship.
+    if each(false, true) { _ = book("cy", mission.ship, 6) }
+    expect_aboard_at(mission, bo, "11:45")
+    expect_aboard_at(mission, ann, "12:30")
+  })
+}
+
+// Ann's party is at the mall at 11:00, when Dan finds that he can only come from this time.
+fn with_driver_from(clock: Str, scene: fn(Mission, Text)) {
+  scenes.with_two_vans((mission, _) => {
+    ann = book("ann", mission.ship, 4)
+    drive_until(mission.dan, "11:00")
+    set_hours(mission.dan, [(clock, "22:00")])
+    scene(mission, ann)
+  })
+}
+
+test "a return that can only be late has its driver's soonest time, until another can do better" {
+  (from, pickup_at, arrives_at) = each(("15:31", "15:41", "16:01"), ("19:29", "19:39", "19:59"))
+  with_driver_from(from, (mission, ann) => {
+    expect_return(mission, ann, "dan", arrives_at)
+    ride = mission.cora.get("/rides/{ann}")
+    expect ride.text_at("return.pickup_at") == time(pickup_at)
+    expect reasons(mission, ann).has("late_return")
+
+    // It keeps its trip and its claim through the replans.
+    number = ride.int_at("return.trip")
+    is_claimed = each(false, true)
+    if is_claimed {
+      expect mission.dan.post("/trips/{number}/claim", "").status() == 200
+    }
+
+    before = mission.cora.get("/trips").body
+    drive_until(mission.dan, "11:03")
+    expect mission.cora.get("/trips").body == before
+
+    _ = add_driver(mission.cora, "eve", "north")
+    expect_return(mission, ann, "eve", "15:45")
+  })
+}
+
+test "a return has no name if its driver would only have the party there after the ship has sailed" {
+  with_driver_from(each("19:30", "19:45"), (mission, ann) => {
+    expect mission.cora.get("/rides/{ann}").text_at("return.pickup_at") == time("15:25")
+    expect not trip_for(mission, ann, "return").contains("pencilled")
+    expect reasons(mission, ann) == ["nobody_free", "no_driver"]
+  })
+}
