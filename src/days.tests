@@ -429,31 +429,43 @@ fn without_lost_causes(world: World, trips: [Trip], ride: Str) -> List<Trip> {
   })
 }
 
+fn is_aboard_by(trips: [Trip], ride: Str, time: Moment) -> Bool {
+  trips.any(trip => trip.stop_of(ride, :reach_ship) is some(stop) and stop.at <= time)
+}
+
+// A party is only late, or misses its ship, if no driver could do better for it with the parties on
+// ships giving way. A return with no name is no way back, and holds no van.
 fn check_parties_ashore(state: State, now: Moment, has_detours: Bool) {
-  (world, trips) = (state.world(now), state.schedule().trips)
+  (world, all_trips) = (state.world(now), state.schedule().trips)
+  trips = all_trips.filter(trip => trip.name() is not none)
   for id, party in world.parties {
-    is_in_time =
-      trips.any(trip => trip.stop_of(id, :reach_ship) is some(stop) and stop.at <= party.deadline)
-    if is_in_time { continue }
+    if is_aboard_by(trips, id, party.deadline) { continue }
     expect risk_routes.at_risk(state, now).any(each => each.ride.id == id)
-    if party.has_left() {
-      expect rescue_model.timely_plan(world, trips, id) is none
-      expect rescue_model.timely_plan(world, without_lost_causes(world, trips, id), id) is none
+    if not party.has_left() { continue }
+    for limit in [party.deadline, party.sails_at - 1us] {
+      if is_aboard_by(trips, id, limit) { continue }
+      var lenient = copy world
+      lenient.parties[id].deadline = limit
+      check_no_way_back(lenient, trips, id, has_detours)
     }
 
-    // A simpler model tries a lone trip at every minute. Where there are detours, it can't tell if
-    // dropping a stop would make another party late, so there it only asks that a party with no
-    // return at all gets a van that's idle.
-    has_return = trips.any(trip => trip.stop_of(id, :reach_ship) is not none)
-    if has_detours and has_return { continue }
-    fixed = trips.filter(trip => {
-      has_detours
-        or trip.phase is not :planned
-        or trip.stops.any(stop => world.party(stop.ride).progress is not :on_ship)
-    })
-
-    if party.progress is :ashore { expect not could_be_fetched(world, fixed, party) }
+    // A party with no return at all gets a van that's idle, even if nobody is free to drive it.
+    if party.progress is :ashore and state.schedule().return_trip(id) is none {
+      expect not could_be_fetched(world, all_trips, party)
+    }
   }
+}
+
+fn check_no_way_back(world: World, trips: [Trip], id: Str, has_detours: Bool) {
+  expect rescue_model.timely_plan(world, trips, id) is none
+  expect rescue_model.timely_plan(world, without_lost_causes(world, trips, id), id) is none
+
+  // A simpler model tries a lone trip at every minute. Where there are detours, it can't tell if
+  // dropping a stop would make another party late.
+  party = world.party(id)
+  if has_detours or party.progress is not :ashore { return }
+  fixed = trips.filter(trip => trip.phase is not :planned or world.serves_party_ashore(trip))
+  expect not could_be_fetched(world, fixed, party, needs_name: true)
 }
 
 fn could_take(world: World, trips: [Trip], id: Str, trip: Trip) -> Bool {
@@ -695,6 +707,10 @@ test "a party gets an idle van even when another's rescue would make a third lat
 
 test "on these days, a party used to be late when the model could have had it back in time" {
   _ = play(each(537, 763, 909, 1301, 1999, 3181, 3709, 5110, 12065, 20825, 31453, 41151))
+}
+
+test "on this day, a late party used to miss its ship for the sake of two that were on theirs" {
+  _ = play(6059190673739837134)
 }
 
 test "on these days, taking every party on a ship off the schedule used to make one ashore late" {

@@ -8,7 +8,7 @@ import ./sample { at, is_sound, mall, north_quay, party, port, trip_with, van }
 import ./trip { Position, Stop, StopKind, Trip }
 import ./world { Party, World }
 
-// Returns a sound plan that has this party back by its deadline, if it finds one.
+// Returns a sound plan in which a driver has this party back by its deadline, if it finds one.
 pub fn timely_plan(world: World, trips: [Trip], ride: Str) -> List<Trip>? {
   bare = try without_waiting_parties(world, trips, ride)
   emptied = trips
@@ -30,9 +30,23 @@ pub fn timely_plan(world: World, trips: [Trip], ride: Str) -> List<Trip>? {
     for stops in orders(world, trip, ride) {
       for start in starts(world, others, trip) {
         candidate = timed(world, Trip { ..trip, stops }, start, ride, bare) else continue
-        plan = others + [candidate]
-        if has_driver(world, candidate) and is_sound(world, plan) { return plan }
+        plan = others + [with_name(world, others, candidate) else continue]
+        if is_sound(world, plan) { return plan }
       }
+    }
+  }
+
+  none
+}
+
+// The trip with a driver who has its passes and hours, and is down for no other then.
+fn with_name(world: World, others: [Trip], trip: Trip) -> Trip? {
+  for id, driver in world.drivers {
+    if (trip.driver is none or trip.driver == id)
+        and has_driver(world, trip.claimed_by(id))
+        and driver.can_come(audit.needed_from(trip, world.now), trip.ends_at)
+        and not others.any(other => other.name() == id and other.overlaps(trip)) {
+      return if trip.driver is none { Trip { ..trip, pencilled: id } } else { trip }
     }
   }
 
@@ -106,14 +120,17 @@ fn new_stop(world: World, ride: Str, kind: StopKind) -> Stop {
 }
 
 // The times at which the trip could set off. One that nobody has claimed can go as soon as a driver
-// has had notice, its shift has begun and its van is back.
+// has had notice, its shift or that driver's hours have begun, and its van and driver are back.
 fn starts(world: World, others: [Trip], trip: Trip) -> List<Position> {
   if trip.phase is not :planned or trip.driver is not none { return [trip.start()] }
   is_new = trip.departs_at == world.now + forever
   shifts = world.van(trip.van).shifts
     .filter(shift => is_new or shift.from <= trip.departs_at < shift.until)
   times = shifts.map(shift => shift.from)
-    + others.filter(other => other.van == trip.van).map(other => other.ends_at)
+    + others.map(other => other.ends_at)
+    + world.drivers.values()
+      .flat_map(driver => copy driver.hours else [])
+      .map(period => period.from)
     + [world.now + 10m, trip.departs_at]
   times
     .filter(at => min(world.now + 10m, trip.departs_at) <= at <= trip.departs_at)

@@ -1,7 +1,10 @@
 // Compares the planner with a plain model of one van, which tries the parties in every order.
+// There's only one driver, so a spare van changes nothing.
 import ./harbor { PlaceId, center }
 import ./planner
-import ./sample { at, is_sound, mall, north_quay, party, port, south_quay, times_of, trip_with }
+import ./sample {
+  at, is_sound, mall, north_quay, party, port, south_quay, times_of, trip_with, van,
+}
 import ./schedule { Schedule }
 import ./trip { Position, StopKind }
 import ./world { Party, Progress, World }
@@ -46,10 +49,16 @@ fn orders(rides: [Text]) -> List<List<Text>> {
   rides.flat_map(first => orders(rides.filter(ride => ride != first)).map(rest => [first] + rest))
 }
 
+const next_day = at(24)
+
+// A party whose return has no name doesn't get there today.
 fn arrivals_in(world: World, schedule: Schedule) -> Map<Text, Moment> {
   expect is_sound(world, schedule.trips)
   Map.of(world.parties.keys(), ride => {
-    (ride, schedule.time_of(ride, :reach_ship) else panic("the van can fetch them all"))
+    arrives_at = schedule.time_of(ride, :reach_ship) else panic("the van can fetch them all")
+    has_name = schedule.return_trip(ride)?.name() is not none
+    expect has_name or world.vans.size > 1
+    (ride, if has_name { arrives_at } else { next_day })
   })
 }
 
@@ -58,8 +67,13 @@ fn fates(world: World, arrivals: Map<Text, Moment>) -> List<Fate> {
 }
 
 // The parties have returns for the evening, until their ships are changed, together or one by one.
-fn after_changes(parties: [Party], is_one_by_one: Bool) -> (World, Schedule) {
+fn after_changes(
+  parties: [Party],
+  is_one_by_one: Bool,
+  has_spare_van: Bool = false,
+) -> (World, Schedule) {
   var world = port()
+  if has_spare_van { world.vans["red"] = van(8) }
   for i, rider in parties {
     world.parties["{i}"] = Party { ..rider, deadline: at(20), sails_at: at(21) }
   }
@@ -73,8 +87,8 @@ fn after_changes(parties: [Party], is_one_by_one: Bool) -> (World, Schedule) {
   (world, planner.replanned(world, schedule))
 }
 
-fn expect_no_better_order(crews: [Crew], is_one_by_one: Bool) {
-  (world, schedule) = after_changes(crews.map(crew => crew.party()), is_one_by_one)
+fn expect_no_better_order(crews: [Crew], is_one_by_one: Bool, has_spare_van: Bool) {
+  (world, schedule) = after_changes(crews.map(crew => crew.party()), is_one_by_one, has_spare_van)
   planned = fates(world, arrivals_in(world, schedule))
   for order in orders(world.parties.keys()) {
     other = fates(world, arrivals_in_order(world, order))
@@ -86,8 +100,9 @@ fn expect_no_better_order(crews: [Crew], is_one_by_one: Bool) {
 test "no other order would save a party from being late or missing its ship, at no such cost" (
   crews: [Crew; 3],
   is_one_by_one: Bool,
+  has_spare_van: Bool,
 ) {
-  expect_no_better_order(crews, is_one_by_one)
+  expect_no_better_order(crews, is_one_by_one, has_spare_van)
 }
 
 test "nor would it if a party can wait for one but not two, or one that's in time has to hurry" {
@@ -99,17 +114,21 @@ test "nor would it if a party can wait for one but not two, or one that's in tim
   )
 
   crews = times.map(((due, boarding)) => Crew { is_north: true, due, boarding })
-  expect_no_better_order(crews, each(false, true))
+  expect_no_better_order(crews, each(false, true), each(false, true))
 }
 
 // The second party is fetched from the center, so that it can be the quicker one to bring back.
 test "of two parties, the soonest deadline goes first, unless one is late anyway" (
   one: Crew,
   other: Crew,
+  has_spare_van: Bool,
 ) {
   if one.due == other.due { return }
-  (world, schedule) =
-    after_changes([one.party(), Party { ..other.party(), destination: center }], false)
+  (world, schedule) = after_changes(
+    [one.party(), Party { ..other.party(), destination: center }],
+    false,
+    has_spare_van,
+  )
   (sooner, later): (Text, Text) = if one.due < other.due { ("0", "1") } else { ("1", "0") }
   by_deadline = arrivals_in_order(world, [sooner, later])
   swapped = arrivals_in_order(world, [later, sooner])
@@ -130,8 +149,12 @@ test "of two parties, the soonest deadline goes first, unless one is late anyway
     (arrivals_in(world, schedule), if is_swapped { swapped } else { by_deadline })
   expect fates(world, planned) == fates(world, expected)
 
-  // One that waits is then fetched as soon as it can be.
-  if is_swapped and sooner_second != :in_time { expect planned.get(sooner) == swapped.get(sooner) }
+  // One that waits is then fetched as soon as it can be, but needn't have a name if it misses its
+  // ship.
+  may_lack_name = sooner_second == :misses_ship and planned.get(sooner) == next_day
+  if is_swapped and sooner_second != :in_time and not may_lack_name {
+    expect planned.get(sooner) == swapped.get(sooner)
+  }
 }
 
 fn sailed(people: Int, progress: Progress) -> Party {
