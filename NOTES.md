@@ -35,6 +35,8 @@
 17. A count that fits the seats on both legs is accepted, and costs nobody their ride. It moves no
     stop, ends no claim and lists nobody.
 18. A party that the table's present times make late is on the at-risk list.
+19. A party ashore is never kept late, or made to miss its ship, because its driver is given to one
+    that hasn't left its ship.
 
 ## Other rules
 Planning
@@ -52,7 +54,8 @@ Planning
   aims to be 15 minutes before they end, but a trip may end just as its driver's hours do. It shares
   a van if that saves more of the van's time than it costs the parties, or if there's no other way.
 - A new request never takes away another party's ride or its minimum stay, or makes a pickup
-  earlier. It may delay a stop to 20 minutes after the time that the stop was given.
+  earlier, except that a party that's late anyway may then be fetched earlier. It may delay a stop
+  to 20 minutes after the time that the stop was given.
 - A claimed trip may gain or lose stops, but never departs earlier. A return that moves to another
   trip doesn't take its driver with it.
 - An empty van goes home before it fetches anyone.
@@ -74,9 +77,14 @@ When plans stop working
   Otherwise it waits even if no van could fetch it afterwards, and is then listed with `no_return`.
 - A party ashore whose return has no name gets a driver who's free, or else another time that's in
   time, or else a time that other parties ashore make room for. Only then do parties on ships give
-  way, and those with pencilled drivers before those with claimed ones. If nobody can have it back
-  in time, its return is planned by the vans and passes alone, and may have no name. If no driver at
-  all has its passes, it has no return, and is listed with `no_return` and not `nobody_free`.
+  way, and those with pencilled drivers before those with claimed ones. If no driver at all has its
+  passes, it has no return, and is listed with `no_return` and not `nobody_free`.
+- A return with no name isn't a way back in deciding who goes first or gives way. It holds up no
+  trip that has a name, and parties on ships don't give way to it.
+- If a driver can have a party aboard before its ship sails, its return has a name, and the soonest
+  time that can really be kept if that's late. Otherwise it's planned by the vans and passes alone,
+  and may have no name. But once even one more driver would be too late for its ship, it waits its
+  turn for those who are on duty now, ahead of the parties on ships.
 - A driver who's out, but past their hours, doesn't count as able to have a party back in time. So a
   party that they're taking ashore keeps its later return, with `nobody_free`.
 - If one leg of a party on its ship is left with no name, it keeps the other, and any claim on that,

@@ -80,7 +80,8 @@ pub fn add_way_out(world: World, edit schedule: Schedule, ride: Str, fetched_at:
 }
 
 // Gives a return to a party that has none. Returns false, and changes nothing, if none fits. If the
-// party has left its ship, the return may have no name, unless it `needs_name`.
+// party has left its ship, the return may have no name, unless it `needs_name` or is to be
+// `named_by` some time.
 pub fn add_return(
   world: World,
   edit schedule: Schedule,
@@ -96,8 +97,10 @@ pub fn add_return(
   arrives_at = schedule.time_of(ride, :reach_shore)
   soonest = if arrives_at is some(time) { time + party.shortest_stay() } else { party.ready_at }
   ready_at = max(soonest, not_before)
-  leg = Leg { ride, party, purpose, ready_at, needs_name: needs_name or not party.has_left() }
+  insists = needs_name or not party.has_left() or party.named_by is not none
+  leg = Leg { ride, party, purpose, ready_at, needs_name: insists }
   option = best_option(world, schedule, leg) else return false
+  if party.named_by is some(last) and option.arrives_at() > last { return false }
   put(world, edit schedule, leg, option)
   true
 }

@@ -100,6 +100,11 @@ pub fn claim_trip(edit state: State, number: Int, driver: Str, now: Moment) {
 
 pub fn release(edit state: State, number: Int, now: Moment) {
   state.put_trip(Trip { ..planned_trip(state, number), driver: none })
+
+  // Its parties had a driver, and mustn't be replanned as if they'd been waiting for one.
+  var schedule = state.schedule()
+  rota.fill_in_names(state.world(now), edit schedule)
+  state.set_schedule(schedule)
   state.replan(now)
 }
 

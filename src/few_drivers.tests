@@ -2,8 +2,8 @@
 import json
 import server/scenarios
 import ./scenes {
-  Mission, add_driver, add_van_and_pier, ask, drive_through, drive_until, set_departure, set_hours,
-  sign_up, time, trip_for, with_mission,
+  Mission, add_driver, add_ship, add_van_and_pier, ask, drive_through, drive_until, set_departure,
+  set_hours, sign_up, time, trip_for, with_mission,
 }
 
 with scenarios
@@ -67,7 +67,7 @@ test "a party that can still catch its ship is fetched before one whose ship has
     expect mission.dan.post("/trips/{number}/claim", "").status() == 200
 
     // The other party is still ahead of one on its ship.
-    if each(false, true) { _ = book("cy", mission.ship, 6) }
+    if each(false, true) { _ = book("cy", add_ship(mission.cora, "Skua"), 6) }
     expect_aboard_at(mission, bo, "11:45")
     expect_aboard_at(mission, ann, "12:30")
   })

@@ -16,15 +16,21 @@ pub fn to_each_in_trouble(world: World, take schedule: Schedule) -> Schedule {
   loop {
     troubled = in_trouble(world, schedule)
     for ride in troubled {
-      if in_their_place(world, schedule, ride) is some(better) { schedule = better }
+      party = world.party(ride)
+      if in_their_place(world, schedule, ride, by: party.deadline) is some(better) {
+        schedule = better
+      } else if not party.catches_ship(schedule.time_of(ride, :reach_ship))
+          and in_their_place(world, schedule, ride, by: party.last_chance()) is some(better) {
+        schedule = better
+      }
     }
 
     if in_trouble(world, schedule).size >= troubled.size { return schedule }
   }
 }
 
-// Returns none unless this has the party back in time, and makes nobody late.
-pub fn in_their_place(world: World, schedule: Schedule, ride: Str) -> Schedule? {
+// Returns none unless this has the party aboard `by` that time, and makes nobody late.
+pub fn in_their_place(world: World, schedule: Schedule, ride: Str, by: Moment) -> Schedule? {
   claim if result is some(better) { spares_others(world, schedule, better) }
 
   party = world.party(ride)
@@ -35,7 +41,7 @@ pub fn in_their_place(world: World, schedule: Schedule, ride: Str) -> Schedule? 
     0s
   }
 
-  if world.now + drive > party.deadline { return none }
+  if world.now + drive > by { return none }
 
   var modest = copy schedule
   if is_to_be_fetched { modest.withdraw(Map.of_pairs([(ride, :leave_shore)])) }
@@ -43,8 +49,8 @@ pub fn in_their_place(world: World, schedule: Schedule, ride: Str) -> Schedule? 
   // The party's own trip may be left empty. But it can set off sooner than a new one could.
   own = schedule.return_trip(ride)?.number
   bare = cleared(world, modest)
-  alone = with_timely_return(world, bare, ride, kept_trip: own)
-    else try with_timely_return(world, bare, ride, kept_trip: none)
+  alone = with_timely_return(world, bare, ride, by, kept_trip: own)
+    else try with_timely_return(world, bare, ride, by, kept_trip: none)
 
   // It's usually enough to move those who are in the way of its own trips.
   needed = alone.trips.filter(trip => trip.stops.any(stop => stop.ride == ride))
@@ -58,26 +64,32 @@ pub fn in_their_place(world: World, schedule: Schedule, ride: Str) -> Schedule? 
   none
 }
 
-fn with_timely_return(world: World, bare: Schedule, ride: Str, kept_trip: Int?) -> Schedule? {
+fn with_timely_return(
+  world: World,
+  bare: Schedule,
+  ride: Str,
+  by: Moment,
+  kept_trip: Int?,
+) -> Schedule? {
   var schedule = copy bare
   schedule.trips.retain(trip => trip.is_needed() or trip.number == kept_trip)
 
   // Letting a passenger out sooner can use up the time that its return needs, so that comes second.
   var sooner = copy schedule
   triage.let_out_sooner(world, edit sooner, ride)
-  if sooner == schedule { return if_in_time(world, schedule, ride) }
-  if_in_time(world, schedule, ride) else if_in_time(world, sooner, ride)
+  if sooner == schedule { return if_aboard_by(world, schedule, ride, by) }
+  if_aboard_by(world, schedule, ride, by) else if_aboard_by(world, sooner, ride, by)
 }
 
 // Gives the party a return, unless it's already on its way back.
-fn if_in_time(world: World, take schedule: Schedule, ride: Str) -> Schedule? {
+fn if_aboard_by(world: World, take schedule: Schedule, ride: Str, by: Moment) -> Schedule? {
   party = world.party(ride)
   if party.progress is not :riding_back
       and not booking.add_return(world, edit schedule, ride, :back) {
     _ = booking.add_return(world, edit schedule, ride, :hurried_back)
   }
 
-  if (try schedule.time_of(ride, :reach_ship)) <= party.deadline { schedule } else { none }
+  if (try schedule.time_of(ride, :reach_ship)) <= by { schedule } else { none }
 }
 
 // Takes off the parties that are on their ships, and leaves every other stop at its time. Those on

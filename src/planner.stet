@@ -7,6 +7,7 @@ import ./repair
 import ./rescue
 import ./rota
 import ./schedule { Pickups, Schedule }
+import ./short_handed
 import ./staffing
 import ./world { World }
 
@@ -15,9 +16,9 @@ pub fn replanned(world: World, before: Schedule) -> Schedule {
   claim precedence.holds(world, result.trips)
 
   // Fitting in the rest undoes nothing that was done for the parties ashore.
-  claim result.keeps_plans_of(settled(world, repair.repaired(world, before)), world)
+  claim result.keeps_plans_of(settled(world, before), world)
 
-  var schedule = settled(world, repair.repaired(world, before))
+  var schedule = settled(world, before)
   spec served = schedule
 
   // A party that has just lost its place goes ahead of one that had none.
@@ -58,11 +59,20 @@ fn tidied(world: World, take schedule: Schedule) -> Schedule {
 
 // Taking a party off the schedule can free a van, or slow a trip, so the parties ashore are then
 // served again. This ends, since each round takes one off and none is put on.
-fn settled(world: World, take schedule: Schedule) -> Schedule {
+fn settled(world: World, before: Schedule) -> Schedule {
   claim precedence.holds(world, tidied(world, result).trips)
+
+  var schedule = repair.repaired(world, before)
+  unnamed: List<Text> = world.parties.filter_map((ride, party) => {
+    if party.has_left() and before.return_trip(ride)?.name() is none { ride } else { none }
+  })
 
   loop {
     var served = with_vans_and_drivers(world, schedule)
+    if served.trips.any(trip => trip.name() is none) {
+      served = short_handed.served(world, schedule, served, unnamed)
+    }
+
     var stuck = complete_round_trips(world, edit served)
 
     // The rescue is a heuristic, and the store would refuse a plan that it has got wrong.

@@ -35,6 +35,11 @@ fn Leg.end_by(self, slot: Slot) -> Moment {
   if @purpose is :hurried_back { slot.end_by } else { min(slot.end_by, slot.shift_end) }
 }
 
+// How far ahead to look for vans and drivers.
+fn Leg.horizon(self) -> Moment {
+  if @purpose is :hurried_back and @party.named_by is some(last) { last } else { @party.deadline }
+}
+
 // Wherever the trip would go with this leg on it.
 fn Leg.places_with(self, trip: Trip) -> List<PlaceId> {
   Set.of([center, @party.berth, @party.destination] + trip.stops.map(stop => stop.place)).keys()
@@ -42,7 +47,7 @@ fn Leg.places_with(self, trip: Trip) -> List<PlaceId> {
 
 fn Leg.free_time(self, world: World, schedule: Schedule, rota: Rota) -> FreeTime {
   (pickup, drop_off) = @calls(world)
-  FreeTime(world, schedule.trips, rota, pickup.place, drop_off.place, @party.deadline)
+  FreeTime(world, schedule.trips, rota, pickup.place, drop_off.place, @horizon())
 }
 
 // A stop as the search sees it. Its visit's travel time is filled in once the order is known.
@@ -185,7 +190,7 @@ pub fn options(world: World, schedule: Schedule, leg: Leg) -> List<Option> {
   claim every option in result { option.is_harmless(world, schedule) }
 
   plans = schedule.itineraries()
-  slots = schedule.slots(world, max(leg.party.deadline, leg.ready_at))
+  slots = schedule.slots(world, max(leg.horizon(), leg.ready_at))
   slots.filter_map(slot => best_in(world, schedule, plans, leg, slot, PassEnds()))
 }
 

@@ -19,6 +19,7 @@ pub fn rides_in_the_way(world: World, trips: [Trip]) -> List<Text> {
 
   var in_time = Set<Text>()
   for trip in trips {
+    if trip.name() is none { continue }
     for stop in trip.stops {
       deadline = world.parties.get(stop.ride)?.deadline else continue
       if stop.kind is :reach_ship and stop.at <= deadline { in_time.add(stop.ride) }
@@ -26,9 +27,11 @@ pub fn rides_in_the_way(world: World, trips: [Trip]) -> List<Text> {
   }
 
   yielding = trips.filter(trip => is_only_for_ships(world, trip))
+  fixed = trips.filter(trip => trip.name() is not none and not is_only_for_ships(world, trip))
   for ride, party in world.parties {
     if party.progress is :on_ship or in_time.has(ride) or party.deadline < world.now { continue }
-    groups = [delaying_its_van(world, trips, ride)] + holding_a_van(world, trips, yielding, party)
+    groups =
+      [delaying_its_van(world, trips, ride)] + holding_a_lone_trip(world, fixed, yielding, party)
     for stops in groups {
       rides = on_ships(world, stops)
       if not rides.is_empty() and can_do_without(world, trips, rides, ride) { return rides }
@@ -79,29 +82,49 @@ fn delaying_its_van(world: World, trips: [Trip], ride: Str) -> List<Stop> {
   []
 }
 
-// For each trip of its own that could fetch a waiting party in time, the stops of the `yielding`
-// trips that have its van then.
-fn holding_a_van(world: World, trips: [Trip], yielding: [Trip], party: Party) -> List<List<Stop>> {
+// For each trip of its own on which a driver could fetch a waiting party in time, the stops of the
+// `yielding` trips that have that van or driver then.
+fn holding_a_lone_trip(
+  world: World,
+  fixed: [Trip],
+  yielding: [Trip],
+  party: Party,
+) -> List<List<Stop>> {
   var groups = List<List<Stop>>()
-  if party.progress is not :ashore { return groups }
-  for code, van in world.vans {
-    is_held = yielding.any(trip => trip.van == code and trip.departs_at < party.deadline)
-    if not is_held or van.seats < party.people { continue }
+  if party.progress is not :ashore or not yielding.any(trip => trip.departs_at < party.deadline) {
+    return groups
+  }
 
-    fixed = trips.filter(trip => trip.van == code and not is_only_for_ships(world, trip))
-    for free_at in van.shifts.map(shift => shift.from) + fixed.map(trip => trip.ends_at) {
+  for code, van in world.vans {
+    if van.seats < party.people { continue }
+    ends = fixed.filter_map(trip => if trip.van == code { trip.ends_at } else { none })
+    for free_at in van.shifts.map(shift => shift.from) + ends {
+      if free_at > party.deadline { continue }
       lone = lone_trip(world, party, code, max(free_at, world.now + notice))
       is_possible = lone.stops[1].at <= party.deadline
         and van.shifts.any(shift => shift.from <= lone.departs_at and lone.ends_at <= shift.until)
         and not fixed.any(trip => trip.clashes_with(lone))
-        and world.has_driver_for(lone)
-      if is_possible {
-        groups.push(yielding.filter(trip => trip.clashes_with(lone)).flat_map(trip => trip.stops))
-      }
+      if not is_possible { continue }
+
+      id = free_driver(world, fixed, lone) else continue
+      held =
+        yielding.filter(trip => trip.overlaps(lone) and (trip.van == code or trip.name() == id))
+      groups.push(held.flat_map(trip => trip.stops))
     }
   }
 
   groups
+}
+
+// A driver who has the trip's passes and hours, and is down for none of the `fixed` trips then.
+fn free_driver(world: World, fixed: [Trip], trip: Trip) -> Text? {
+  (roster, gates) = (world.roster, world.roster.gates_of(trip))
+  driver = try roster.first_to_come(trip.departs_at, trip.ends_at, each => {
+    roster.has_passes(each, gates)
+      and not fixed.any(other => other.overlaps(trip) and other.name() == roster.ids[each])
+  })
+
+  roster.ids[driver]
 }
 
 // For each driver who could take the nameless trip but for some `yielding` ones, the stops of

@@ -24,6 +24,17 @@ test "a party on its ship can't have the van that would fetch one ashore in time
   expect with_van_taken((_, _) => {}) == ["b"]
 }
 
+fn late_comer() -> Driver {
+  Driver { ..driver(["north"]), hours: [Shift { from: at(8, 11), until: at(22) }] }
+}
+
+test "nor can it have the driver who would, in another van" {
+  expect with_van_taken((world, trip) => {
+    (world.vans["red"], world.vans["blue"]) = (van(3), van(8))
+    (trip.van, trip.pencilled) = ("red", "dan")
+  }) == ["b"]
+}
+
 test "it may have the van if that wouldn't help" {
   expect with_van_taken((world, _) => edit_party(edit world, "a", a => a.deadline = at(8, 39)))
     == []
@@ -32,6 +43,7 @@ test "it may have the van if that wouldn't help" {
   expect with_van_taken((world, _) => world.vans["blue"] = van(3)) == []
   expect with_van_taken((world, _) => set_driver(edit world, "dan", driver(["south"]))) == []
   expect with_van_taken((_, trip) => trip.departs_at = at(8, 55)) == []
+  expect with_van_taken((world, _) => set_driver(edit world, "dan", late_comer())) == []
   expect with_van_taken((world, _) => {
     world.vans["blue"] = Van { seats: 8, shifts: [Shift { from: at(8, 11), until: at(22) }] }
   }) == []
@@ -52,7 +64,7 @@ fn with_call_on_the_way(deadline: Moment, change: fn(edit World)) -> List<Text> 
     ("b", :reach_shore, at(8, 45)),
   ])
 
-  trip.phase = :running(Position { place: mall, at: at(8) })
+  (trip.driver, trip.phase) = ("dan", :running(Position { place: mall, at: at(8) }))
   change(edit world)
   rides_in_the_way(world, [trip])
 }
@@ -78,7 +90,7 @@ test "a party on its ship isn't in the way if the road would be slower without i
     ("c", :reach_ship, at(11, 45)),
   ])
 
-  expect rides_in_the_way(world, [out]).has("b") and holds(world, [out, back])
+  expect rides_in_the_way(world, [out]).has("b") and holds(world, [out, back.claimed_by("dan")])
 }
 
 // Party a's return is in time, but has no name. Dan is down for b's trip, which is at the same
@@ -102,8 +114,7 @@ test "a party on its ship can't have the driver who could fetch one that has nob
 }
 
 test "it may have a driver who couldn't fetch that party anyway" {
-  late_comer = Driver { ..driver(["north"]), hours: [Shift { from: at(8, 11), until: at(22) }] }
-  expect with_driver_taken((world, _) => set_driver(edit world, "dan", late_comer)) == []
+  expect with_driver_taken((world, _) => set_driver(edit world, "dan", late_comer())) == []
   expect with_driver_taken((world, _) => set_driver(edit world, "dan", driver(["south"]))) == []
   expect with_driver_taken((world, _) => edit_party(edit world, "b", b => b.progress = :ashore))
     == []

@@ -194,8 +194,8 @@ pub fn is_covered(world: World, schedule: Schedule, ride: Str) -> Bool {
   is_in_time(world, schedule, ride) and schedule.return_trip(ride)?.name() is not none
 }
 
-// The party has to get a name. No party ashore may become late, miss its ship or lose its return.
-// One that's late anyway may lose its driver, if it could wait for them and lose no ship by that.
+// The party has to get a name. No party ashore may become late, miss its ship, or lose its return
+// or its driver.
 fn helps(world: World, attempt: Schedule, before: Schedule, ride: Str) -> Bool {
   own = attempt.return_trip(ride) else return false
   if own.name() is none { return false }
@@ -209,12 +209,7 @@ fn helps(world: World, attempt: Schedule, before: Schedule, ride: Str) -> Bool {
       and (party.catches_ship(back) or not party.catches_ship(was))
   })
 
-  spares_times and without_names(world, attempt).all(each => {
-    if nameless.has(each) { return true }
-    (party, was) = (world.party(each), had.at(each, :reach_ship) else return true)
-    trip = attempt.return_trip(each) else panic("it has a return with no name")
-    back = has.at(each, :reach_ship) else panic("it has a return with no name")
-    after_waiting = back + max(own.ends_at - trip.departs_at, 0s)
-    was > party.deadline and (party.catches_ship(after_waiting) or not party.catches_ship(was))
-  })
+  spares_times
+    and without_names(world, attempt)
+      .all(each => nameless.has(each) or had.at(each, :reach_ship) is none)
 }

@@ -34,14 +34,16 @@ test "a party ashore is fetched sooner if its driver has to leave" with scenario
   })
 }
 
-test "a party ashore is fetched later if its driver comes later, so long as it's in time"
+test "a party ashore is fetched later if its driver comes later, and is listed if that's late"
     with scenarios {
   with_party_ashore(4, (mission, id, _) => {
     from = each("15:30", "15:31")
     set_hours(mission.dan, [(from, "18:00")])
     back = trip_for(mission, id, "return")
-    expect back.text_at("stops.0.at") == time(if from == "15:30" { "15:40" } else { "15:25" })
-    expect mission.cora.get("/at-risk").contains("nobody_free") == (from == "15:31")
+    expect back.text_at("stops.0.at") == time(if from == "15:30" { "15:40" } else { "15:41" })
+    listed = mission.cora.get("/at-risk")
+    expect listed.contains("late_return") == (from == "15:31")
+      and not listed.contains("nobody_free")
   })
 }
 
@@ -162,7 +164,9 @@ test "a party that's late anyway gives its driver to one that can be in time, un
   world.parties["b"] = ashore(at(8, 45))
   replan(world, edit schedule)
   expect is_covered(world, schedule, "b") == (sails_at == at(9, 30))
-  expect (name_for(schedule, "late") is none) == (sails_at == at(9, 30))
+  (first, second) = if sails_at == at(9, 30) { ("b", "late") } else { ("late", "b") }
+  expect name_for(schedule, first) == "dan" and times_of(schedule, first) == [at(8, 20), at(8, 40)]
+  expect name_for(schedule, second) == "dan" and times_of(schedule, second) == [at(9), at(9, 20)]
 }
 
 test "a party ashore doesn't lose its driver to another that's no better off" {

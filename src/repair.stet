@@ -15,7 +15,23 @@ pub fn repaired(world: World, take schedule: Schedule) -> Schedule {
   }
 
   schedule.let_out_first(world)
+  make_way_for_names(world, edit schedule)
   without(world, schedule, Map())
+}
+
+// A trip that nobody is down for slips with the clock, and mustn't hold up one that somebody is.
+fn make_way_for_names(world: World, edit schedule: Schedule) {
+  schedule.trips.retain(trip => trip.is_needed())
+  if schedule.trips.all(trip => trip.name() is not none) { return }
+
+  var all = copy schedule, named = schedule.named()
+  retime(world, edit all)
+  retime(world, edit named)
+  held_up = named.trips.filter(trip => not all.trips.has(trip))
+  schedule.trips.retain(trip => {
+    trip.name() is not none
+      or not held_up.any(other => other.van == trip.van and trip.departs_at < other.departs_at)
+  })
 }
 
 // Leaving out a stop can make a trip longer, if the table has a slow direct road. So this goes on

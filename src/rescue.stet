@@ -1,6 +1,7 @@
 // Finds better returns for the parties that are ashore and wouldn't be back in time.
+import ./harbor { center }
 import ./repair
-import ./schedule { Pickups, Schedule, notice }
+import ./schedule { Itineraries, Pickups, Schedule, notice }
 import ./triage { Queue }
 import ./trip { StopKind, Trip }
 import ./world { World }
@@ -119,11 +120,11 @@ fn replanned(world: World, schedule: Schedule, troubled: [Text], effort: Effort)
   var queue = Queue { troubled, is_hurried: effort is not :keeping_time_ashore }
   if effort is :moving_others {
     plans = schedule.itineraries()
-    horizon = troubled.map(ride => plans.at(ride, :reach_ship) else world.now + forever).max()
+    horizon = troubled.map(ride => late_arrival(world, plans, ride) else world.now + forever).max()
     add_others(world, schedule, horizon else world.now, edit queue)
   }
 
-  triage.by_deadline(world, without_returns(world, schedule, queue), queue)
+  triage.by_deadline(world, without_returns(world, schedule, queue.rides()), queue)
 }
 
 // Plans the rescue again, for the sake of the parties that its `best` plan leaves in trouble.
@@ -131,8 +132,9 @@ fn replanned(world: World, schedule: Schedule, troubled: [Text], effort: Effort)
 fn reordered(world: World, schedule: Schedule, best: Schedule, moves_others: Bool) -> Schedule? {
   plans = best.itineraries()
   left = in_trouble(world, best).filter(ride => world.now <= world.party(ride).last_chance())
-  last =
-    try left.map(ride => plans.at(ride, :reach_ship) else world.party(ride).last_chance()).max()
+  last = try left
+    .map(ride => late_arrival(world, plans, ride) else world.party(ride).last_chance())
+    .max()
   var queue = Queue { troubled: in_trouble(world, schedule) }
   if moves_others {
     // Those that they displace may need the vans for as long again.
@@ -140,8 +142,19 @@ fn reordered(world: World, schedule: Schedule, best: Schedule, moves_others: Boo
     if queue.others.is_empty() { return none }
   }
 
-  bare = with_trips_about_to_leave(world, schedule, without_returns(world, schedule, queue))
+  bare = with_trips_about_to_leave(world, schedule, without_returns(world, schedule, queue.rides()))
   triage.by_need(world, bare, queue, best)
+}
+
+// When a party in trouble is to be aboard. One that would only be given a return that catches its
+// ship is taken to be a trip too late for that.
+fn late_arrival(world: World, plans: Itineraries, ride: Str) -> Moment? {
+  if plans.at(ride, :reach_ship) is some(time) { return time }
+  party = world.party(ride)
+  if party.named_by is none { return none }
+  max(party.last_chance(), world.now)
+    + world.time_to_fetch(party)
+    + world.harbor.travel(party.berth, center)
 }
 
 // Adds the parties ashore that are in time, and are to be fetched before `horizon`.
@@ -156,9 +169,9 @@ fn add_others(world: World, schedule: Schedule, horizon: Moment, edit queue: Que
   queue.named = rides.filter(ride => schedule.return_trip(ride)?.name() is not none)
 }
 
-fn without_returns(world: World, schedule: Schedule, queue: Queue) -> Schedule {
-  to_fetch =
-    (queue.troubled + queue.others).filter(ride => world.party(ride).progress is not :riding_back)
+// Takes off the returns of those of these parties that are still to be fetched.
+pub fn without_returns(world: World, schedule: Schedule, rides: [Text]) -> Schedule {
+  to_fetch = rides.filter(ride => world.party(ride).progress is not :riding_back)
   repair.without(world, schedule, Map.of(to_fetch, ride => (ride, StopKind.leave_shore)))
 }
 

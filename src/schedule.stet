@@ -83,6 +83,11 @@ pub fn Schedule.return_trip(self, ride: Str) -> read Trip? {
   @trips.first_where(trip => trip.stop_of(ride, :reach_ship) is not none)
 }
 
+// Just the trips that somebody is down for.
+pub fn Schedule.named(self) -> Schedule {
+  Schedule { ..self, trips: @trips.filter(trip => trip.name() is not none) }
+}
+
 pub fn Schedule.has_trip(self, number: Int) -> Bool { @trips.any(trip => trip.number == number) }
 
 // Whether this schedule still has every stop of the one before, with no pickup earlier, and no

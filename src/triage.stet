@@ -19,6 +19,8 @@ pub data Queue {
   is_hurried: Bool = false,
 }
 
+pub fn Queue.rides(self) -> List<Text> { @troubled + @others }
+
 // `bare` has no pickup for any party in the queue.
 pub fn by_deadline(world: World, bare: Schedule, queue: Queue) -> Schedule {
   served(world, bare, queue, [])
@@ -28,7 +30,7 @@ pub fn by_deadline(world: World, bare: Schedule, queue: Queue) -> Schedule {
 // only because it waits. That can hold up another, which then gets a turn in the next round.
 pub fn by_need(world: World, bare: Schedule, queue: Queue, take plan: Schedule) -> Schedule {
   var turns = List<Turn>(), possible = Map<Text, List<Turn>>()
-  (rides, patient) = (queue.troubled + queue.others, with_passengers_waiting(world, queue))
+  (rides, patient) = (queue.rides(), with_passengers_waiting(world, queue))
   for _ in 0..max(2, max_returns_tried / max(rides.size, 1)) {
     plans = plan.itineraries()
     var is_settled = true

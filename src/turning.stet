@@ -80,12 +80,9 @@ fn mended(before: Plan, going_on: Plan) -> Plan {
     limit = if was <= party.deadline { party.deadline } else { party.last_chance() }
     if was > limit or arrival(draft, ride) <= limit { continue }
 
-    draft.world.parties[ride].deadline = limit
-    if give_way.in_their_place(draft.world, draft.schedule, ride) is some(better) {
+    if give_way.in_their_place(draft.world, draft.schedule, ride, by: limit) is some(better) {
       draft.schedule = better
     }
-
-    draft.world.parties[ride].deadline = party.deadline
   }
 
   draft

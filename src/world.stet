@@ -1,6 +1,6 @@
 // All that the planner knows, as one plain value.
 import ./fleet { Driver, People, Van }
-import ./harbor { Harbor, PlaceId }
+import ./harbor { Harbor, PlaceId, center }
 import ./roster { Roster }
 import ./trip { Stop, StopKind, Trip }
 
@@ -22,6 +22,9 @@ pub data Party {
   sails_at: Moment,
   progress: Progress,
   can_wait: Bool = false,  // while a rescue serves others first
+
+  // While only a return with a name will do, the last time that it may arrive.
+  named_by: Moment? = none,
 }
 
 // The last time at which it's in time, or is aboard before its ship sails.
@@ -59,6 +62,11 @@ pub fn World.party(self, ride: Str) -> read Party {
 
 pub fn World.van(self, code: Str) -> read Van {
   @vans.get(code) else panic("vans are never removed")
+}
+
+// How long a van from the center takes to have a party ashore at its ship.
+pub fn World.time_to_fetch(self, party: Party) -> Duration {
+  @harbor.travel(center, party.destination) + @harbor.travel(party.destination, party.berth)
 }
 
 // Whether the trip's driver has its passes, or if it's unclaimed, whether any driver does.
