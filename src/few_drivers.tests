@@ -73,6 +73,46 @@ test "a party that can still catch its ship is fetched before one whose ship has
   })
 }
 
+// Ann's party is at the mall, and Bo's has been in the van for a minute. The scene gets their ids.
+fn with_party_just_picked_up(scene: fn(Mission, Text, Text)) {
+  scenes.with_two_vans((mission, _) => {
+    (ann, bo) = (book("ann", mission.ship, 6), book("bo", mission.ship, 4))
+    drive_until(mission.dan, "11:06")
+    scene(mission, ann, bo)
+  })
+}
+
+// Dan could only have it aboard at 12:30. That's late, or else after the ship has sailed.
+test "a party is turned back if only a van with no driver could have it back in time" {
+  with_party_just_picked_up((mission, ann, bo) => {
+    (departs_at, boarding) = each(("13:00", 60), ("12:10", 10))
+    change = json.object().put("departs_at", time(departs_at)).put("boarding_minutes", boarding)
+    _ = mission.cora.patch("/ships/{mission.ship}", change.finish())
+    expect reasons(mission, bo).has("turned_back")
+    expect_aboard_at(mission, bo, "11:07")
+    expect_aboard_at(mission, ann, "11:47")
+  })
+}
+
+test "it goes on if there's a second driver for that van" {
+  with_party_just_picked_up((mission, _, bo) => {
+    _ = add_driver(mission.cora, "eve", "north")
+    _ = set_departure(mission.cora, mission.ship, "13:00")
+    expect not reasons(mission, bo).has("turned_back")
+    expect_return(mission, bo, "eve", "11:46")
+  })
+}
+
+test "a party isn't turned back just because its driver can't come for it later" {
+  scenes.with_two_vans((mission, _) => {
+    ann = book("ann", mission.ship, 4)
+    drive_until(mission.dan, "10:27")
+    set_hours(mission.dan, [("10:00", "10:55")])
+    expect mission.cora.get("/rides/{ann}").text_at("status") == "riding_out"
+    expect reasons(mission, ann).has("nobody_free")
+  })
+}
+
 // Ann's party is at the mall at 11:00, when Dan finds that he can only come from this time.
 fn with_driver_from(clock: Str, scene: fn(Mission, Text)) {
   scenes.with_two_vans((mission, _) => {
