@@ -73,6 +73,21 @@ test "a party that can still catch its ship is fetched before one whose ship has
   })
 }
 
+test "a party that only a second driver could get to its ship is listed as having nobody" {
+  with_spare_van((mission, gull) => {
+    (ann, bo) = (book("ann", mission.ship, 6), book("bo", gull, 6))
+    drive_until(mission.dan, "11:00")
+    _ = set_departure(mission.cora, mission.ship, "12:00")
+    _ = set_departure(mission.cora, gull, "12:10")
+    expect_return(mission, ann, "dan", "11:40")
+    expect mission.cora.get("/rides/{bo}").text_at("return.arrives_at") == time("11:45")
+    expect reasons(mission, bo).has("nobody_free")
+
+    _ = add_driver(mission.cora, "eve", "south")
+    expect_return(mission, bo, "eve", "11:45")
+  })
+}
+
 // Ann's party is at the mall, and Bo's has been in the van for a minute. The scene gets their ids.
 fn with_party_just_picked_up(scene: fn(Mission, Text, Text)) {
   scenes.with_two_vans((mission, _) => {

@@ -117,6 +117,13 @@ test "nor would it if a party can wait for one but not two, or one that's in tim
   expect_no_better_order(crews, each(false, true), each(false, true))
 }
 
+test "a third party that will miss its ship is fetched straight after two that have changed places" {
+  times: List<(Due, Boarding)> = [(0, 0), (1, 40), (0, 0)]
+  parties = times.map(((due, boarding)) => Crew { is_north: false, due, boarding }.party())
+  (_, schedule) = after_changes(parties, is_one_by_one: true)
+  expect schedule.time_of("2", :reach_ship) == at(10)
+}
+
 // The second party is fetched from the center, so that it can be the quicker one to bring back.
 test "of two parties, the soonest deadline goes first, unless one is late anyway" (
   one: Crew,
