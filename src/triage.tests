@@ -58,6 +58,9 @@ fn arrivals_in(world: World, schedule: Schedule) -> Map<Text, Moment> {
     arrives_at = schedule.time_of(ride, :reach_ship) else panic("the van can fetch them all")
     has_name = schedule.return_trip(ride)?.name() is not none
     expect has_name or world.vans.size > 1
+
+    // Whatever its fate, it isn't left for the evening. Every deadline is before 11:00.
+    expect arrives_at < at(13)
     (ride, if has_name { arrives_at } else { next_day })
   })
 }
