@@ -6,6 +6,9 @@ import ./triage { Queue }
 import ./trip { StopKind, Trip }
 import ./world { World }
 
+// With more parties in trouble than this, one that's late anyway gets no attempt of its own.
+const max_hurried_alone = 20
+
 // How badly a schedule serves the parties that are ashore. Less is better, field by field.
 pub data Shortfall is Ordered {
   // How long ago the deadline was of each that would miss its ship. The soonest comes first, so it
@@ -97,7 +100,8 @@ pub fn rescued(world: World, schedule: Schedule) -> Schedule {
   for ride in left {
     party = world.party(ride)
     is_too_late = world.now + world.harbor.travel(party.destination, party.berth) > party.deadline
-    if is_too_late and plans.at(ride, :reach_ship) is not none { continue }
+    has_return = plans.at(ride, :reach_ship) is not none
+    if is_too_late and has_return and left.size > max_hurried_alone { continue }
     attempt = replanned(world, best, [ride], :keeping_time_ashore)
     if helps(world, attempt, in_trouble(world, best), best) { best = attempt }
   }

@@ -17,7 +17,9 @@ const max_parties_reordered = 40
 // `by_vans` is the rescue of `before` that went by the vans, and has left some returns with no
 // name. The parties that were `unnamed` had none before this replan either.
 pub fn served(world: World, before: Schedule, by_vans: Schedule, unnamed: [Text]) -> Schedule {
-  (strict, start) = (insisting_on_names(world), with_names(world, before))
+  strict = insisting_on_names(world)
+  relieved = relief.relieved(world, staffing.without_nameless_legs(world, before))
+  start = worth_keeping(strict, relieved)
   var best = rescued(strict, start)
 
   // Those weren't really in time, so a driver who has come free goes to them by precedence.
@@ -28,13 +30,19 @@ pub fn served(world: World, before: Schedule, by_vans: Schedule, unnamed: [Text]
     if helps(world, attempt, troubled, best) { best = attempt }
   }
 
-  driven = by_vans.named()
+  driven = worth_keeping(strict, by_vans)
   if driven.trips == best.trips or helps(world, driven, troubled, best) { return by_vans }
   with_nameless_returns(world, best, before)
 }
 
-fn with_names(world: World, schedule: Schedule) -> Schedule {
-  named_only(world, relief.relieved(world, staffing.without_nameless_legs(world, schedule)))
+// Leaves out the returns that have no name, or that are too late for their name to count.
+fn worth_keeping(strict: World, schedule: Schedule) -> Schedule {
+  plans = schedule.itineraries()
+  too_late: List<Text> = strict.parties.filter_map((ride, party) => {
+    if (try plans.at(ride, :reach_ship)) > (try party.named_by) { ride } else { none }
+  })
+
+  named_only(strict, rescue.without_returns(strict, schedule, too_late))
 }
 
 pub fn named_only(world: World, schedule: Schedule) -> Schedule {
@@ -114,7 +122,7 @@ fn planned_again(strict: World, schedule: Schedule) -> Schedule {
 fn with_nameless_returns(world: World, named: Schedule, before: Schedule) -> Schedule {
   var kept = copy named
   for trip in before.trips {
-    if trip.name() is none and still_fits(world, kept, trip) { kept.put(trip) }
+    if still_fits(world, kept, trip) { kept.put(trip) }
   }
 
   (as_before, afresh) = (with_any_returns(world, kept), with_any_returns(world, named))
@@ -125,12 +133,16 @@ fn with_nameless_returns(world: World, named: Schedule, before: Schedule) -> Sch
 }
 
 fn still_fits(world: World, schedule: Schedule, trip: Trip) -> Bool {
-  not schedule.trips.any(other => other.number == trip.number or other.clashes_with(trip))
-    and trip.stops.all(stop => {
-      world.party(stop.ride).has_left()
-        and schedule.return_trip(stop.ride) is none
-        and (schedule.time_of(stop.ride, :reach_shore) is not some(arrives) or arrives < stop.at)
-    })
+  is_taken = schedule.trips.any(other => {
+    shares_name = trip.name() is not none and other.name() == trip.name()
+    other.number == trip.number or (other.overlaps(trip) and (other.van == trip.van or shares_name))
+  })
+
+  not is_taken and trip.stops.all(stop => {
+    world.party(stop.ride).has_left()
+      and schedule.return_trip(stop.ride) is none
+      and (schedule.time_of(stop.ride, :reach_shore) is not some(arrives) or arrives < stop.at)
+  })
 }
 
 fn with_any_returns(world: World, take schedule: Schedule) -> Schedule {
