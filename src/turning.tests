@@ -100,6 +100,45 @@ test "a party is turned back exactly if another in its van is still in time" (
   expect is_turned(state, "0") == (2 * gone <= spare)
 }
 
+type Later = Int where 40 <= it <= 85
+type Brief = Int where 1 <= it <= 30
+type Vanload = Int where 6 <= it <= 8
+
+// Another party waits at the mall, and may need Dan first. Says whether the one that's riding out
+// is turned back, and whether he has each of them aboard in time, and before its ship sails.
+fn outcome(
+  take state: State,
+  gone: Early,
+  times: [(Later, Brief); 2],
+  people: Vanload,
+) -> List<Bool> {
+  ride = state.rides.get("0") else panic("it was booked")
+  state.ships.put("gull", state.ships.get("tern") else panic("the test added it"))
+  state.rides.put("1", Ride { ..ride, ship: "gull", people, progress: :ashore })
+  set_times(edit state, "gull", at(10, times[1].0), times[1].1, at(10))
+  set_times(edit state, "tern", at(10, times[0].0), times[0].1, at(10, gone))
+
+  var facts: List<Bool> = [is_turned(state, "0")]
+  for id, party in state.world(at(10, gone)).parties {
+    has_name = state.schedule().return_trip(id)?.name() is not none
+    facts.push(has_name and aboard_at(state, id) <= party.deadline)
+    facts.push(has_name and aboard_at(state, id) < party.sails_at)
+  }
+
+  facts
+}
+
+test "a van that nobody is there to drive doesn't change who's turned back, or who gets aboard" (
+  gone: Early,
+  times: [(Later, Brief); 2],
+  people: Vanload,
+) {
+  state = riding_out(["tern"])
+  var with_spare = copy state
+  with_spare.vans.put("red", van(8))
+  expect outcome(with_spare, gone, times, people) == outcome(state, gone, times, people)
+}
+
 test "a van that has been turned for one party is no further away when it's turned for another" {
   var state = riding_out(["tern", "gull"])
   set_times(edit state, "tern", at(10, 30), 60, at(10, 5))
