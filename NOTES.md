@@ -86,7 +86,8 @@ When plans stop working
   and may have no name. But once even one more driver would be too late for its ship, it waits its
   turn for those who are on duty now, ahead of the parties on ships.
 - A driver who's out, but past their hours, doesn't count as able to have a party back in time. So a
-  party that they're taking ashore keeps its later return, with `nobody_free`.
+  party that they're taking ashore keeps its later return, with `nobody_free` if nobody else can
+  come.
 - If one leg of a party on its ship is left with no name, it keeps the other, and any claim on that,
   if the first can be planned again to suit.
 - A party that's late anyway gives its driver to one that can be in time, unless waiting for that
@@ -98,6 +99,9 @@ When plans stop working
   return, and turning has it aboard sooner and before its ship sails. It isn't if another party
   would then be late, miss its ship or have nobody to fetch it, or if its driver has no pass for its
   berth. Parties on ships give way to it.
+- For that too, a return with no name is no return. But if a van could have the party back in time,
+  and no driver's hours and passes allow a trip for it before its ship sails, it goes on, with
+  `nobody_free`.
 - A party that's turned back is `riding_back`, even if its ship's departure slips again.
 - A party that loses its ride is tried again at each replan, ahead of new requests, until its
   deadline. The ride then expires. The ride of a party ashore never expires.

@@ -30,7 +30,7 @@ pub fn relieved(world: World, take schedule: Schedule) -> Schedule {
 }
 
 // The parties ashore whose returns have no name, with the soonest deadline first.
-pub fn without_names(world: World, schedule: Schedule) -> List<Text> {
+fn without_names(world: World, schedule: Schedule) -> List<Text> {
   schedule.trips
     .filter(trip => trip.name() is none)
     .flat_map(trip => waiting_for(world, trip))

@@ -1,11 +1,13 @@
-// Takes a party that's riding out straight back to its ship, if going on would make it late.
+// Takes a party that's riding out straight back to its ship, if going on would make it late. A
+// return with no name isn't a way back.
 import ./give_way
+import ./harbor { center }
 import ./planner
 import ./precedence
-import ./relief
 import ./repair
 import ./rescue { in_trouble }
-import ./schedule { Pickups, Schedule }
+import ./schedule { Pickups, Schedule, notice }
+import ./short_handed
 import ./trip { Position, Stop, StopKind, Trip }
 import ./world { Party, World }
 
@@ -20,9 +22,9 @@ pub data Plan { world: World, schedule: Schedule }
 pub fn replanned(take world: World, before: Schedule) -> Plan {
   claim precedence.holds(result.world, result.schedule.trips)
 
-  // Nobody who'd be in time is made late by it.
-  claim every ride in in_trouble(result.world, result.schedule) {
-    in_trouble(old world, planner.replanned(old world, before)).has(ride)
+  // Nobody whom a driver would have back in time is made late by it, or left with no driver.
+  claim every ride in in_trouble(result.world, result.schedule.named()) {
+    in_trouble(old world, planner.replanned(old world, before).named()).has(ride)
   }
 
   going_on = Plan { schedule: planner.replanned(world, before), world }
@@ -31,14 +33,13 @@ pub fn replanned(take world: World, before: Schedule) -> Plan {
   // The sketch keeps what others gave up for these parties to go on, so it's better to start
   // afresh.
   afresh = turned(going_on.world, before, rides).replanned()
-  if is_better(afresh, going_on, rides) and keeps_drivers(afresh, going_on) { return afresh }
+  if is_better(afresh, going_on, rides) { return afresh }
   finished = sketch.replanned()
-  if makes_nobody_late(finished, going_on) and keeps_drivers(finished, going_on) {
-    finished
-  } else {
-    going_on
-  }
+  if is_better(finished, going_on, rides) { finished } else { going_on }
 }
+
+// The parties ashore that nobody is down to have back in time.
+fn Plan.troubled(self) -> List<Text> { in_trouble(@world, @schedule.named()) }
 
 fn Plan.replanned(self) -> Plan {
   Plan { ..self, schedule: planner.replanned(@world, @schedule) }
@@ -46,7 +47,8 @@ fn Plan.replanned(self) -> Plan {
 
 // The parties to turn back, if any, and a sketch of a plan that shows that they can be.
 fn chosen(going_on: Plan) -> (List<Text>, Plan)? {
-  hopeful = in_trouble(going_on.world, going_on.schedule).filter(ride => might_gain(going_on, ride))
+  hopeful = going_on.troubled()
+    .filter(ride => might_gain(going_on, ride) and not only_needs_volunteer(going_on, ride))
   if hopeful.is_empty() { return none }
 
   // Turning one party holds up the others in its van. So they're tried together first, then those
@@ -73,14 +75,15 @@ fn chosen(going_on: Plan) -> (List<Text>, Plan)? {
 
 // Passes on the delay, and looks for another return for each party that it would harm.
 fn mended(before: Plan, going_on: Plan) -> Plan {
-  var draft = copy before
-  draft.schedule = repair.without(draft.world, draft.schedule, Pickups())
-  for ride in in_trouble(draft.world, draft.schedule) {
+  strict = short_handed.insisting_on_names(copy before.world)
+  delayed = repair.without(strict, copy before.schedule, Pickups())
+  var draft = Plan { ..before, schedule: short_handed.named_only(strict, delayed) }
+  for ride in draft.troubled() {
     (party, was) = (going_on.world.party(ride), arrival(going_on, ride))
     limit = if was <= party.deadline { party.deadline } else { party.last_chance() }
     if was > limit or arrival(draft, ride) <= limit { continue }
 
-    if give_way.in_their_place(draft.world, draft.schedule, ride, by: limit) is some(better) {
+    if give_way.in_their_place(strict, draft.schedule, ride, by: limit) is some(better) {
       draft.schedule = better
     }
   }
@@ -104,8 +107,34 @@ fn might_gain(plan: Plan, ride: Str) -> Bool {
   stop.at < going_on and party.catches_ship(stop.at) and world.can_reach(trip, [stop])
 }
 
+// Whether a van could have the party back in time, and the drivers aren't just busy: none of them
+// can come at all before its ship sails. It then goes on, and the coordinator is to find one.
+fn only_needs_volunteer(plan: Plan, ride: Str) -> Bool {
+  (world, party) = (plan.world, plan.world.party(ride))
+  if plan.schedule.time_of(ride, :reach_ship) is not some(back) or back > party.deadline {
+    return false
+  }
+
+  for driver in 0..world.roster.size() {
+    if not world.has_passes_now(driver, [center, party.destination, party.berth]) { continue }
+    for period in world.roster.hours_after(driver, world.now) {
+      arrives_at = max(period.from, world.now + notice) + world.time_to_fetch(party)
+      ends_at = arrives_at + world.harbor.travel(party.berth, center)
+      if party.catches_ship(arrives_at) and ends_at <= period.until { return false }
+    }
+  }
+
+  true
+}
+
+// When a driver is to have the party aboard.
 fn arrival(plan: Plan, ride: Str) -> Moment {
-  plan.schedule.time_of(ride, :reach_ship) else plan.world.now + forever
+  has_name = plan.schedule.return_trip(ride)?.name() is not none
+  if has_name and plan.schedule.time_of(ride, :reach_ship) is some(time) {
+    time
+  } else {
+    plan.world.now + forever
+  }
 }
 
 // We don't know where the van is, so it's taken to need as long to get back as it has been gone.
@@ -151,24 +180,14 @@ fn turned(world: World, before: Schedule, rides: [Text]) -> Plan {
 }
 
 // Each party that's turned has to be aboard sooner, and before it sails. No other may become late,
-// or miss a ship that it would have caught.
+// lose its driver, or miss a ship that it would have caught.
 fn is_better(attempt: Plan, going_on: Plan, rides: [Text]) -> Bool {
-  makes_nobody_late(attempt, going_on)
+  (troubled, anyway) = (attempt.troubled(), going_on.troubled())
+  troubled.all(ride => anyway.has(ride))
     and rides.all(ride => arrival(attempt, ride) < arrival(going_on, ride))
-    and in_trouble(attempt.world, attempt.schedule).all(ride => {
+    and troubled.all(ride => {
       party = going_on.world.party(ride)
       is_lost_anyway = not rides.has(ride) and not party.catches_ship(arrival(going_on, ride))
       is_lost_anyway or party.catches_ship(arrival(attempt, ride))
     })
-}
-
-fn makes_nobody_late(attempt: Plan, going_on: Plan) -> Bool {
-  troubled = in_trouble(going_on.world, going_on.schedule)
-  in_trouble(attempt.world, attempt.schedule).all(ride => troubled.has(ride))
-}
-
-// Whether each party ashore that somebody would have back in time still has somebody.
-fn keeps_drivers(attempt: Plan, going_on: Plan) -> Bool {
-  relief.without_names(attempt.world, attempt.schedule)
-    .all(ride => not relief.is_covered(going_on.world, going_on.schedule, ride))
 }
