@@ -713,6 +713,10 @@ test "on this day, a late party used to miss its ship for the sake of two that w
   _ = play(6059190673739837134)
 }
 
+test "on this day, a party on its ship used to stay on a trip that ran past its driver's hours" {
+  _ = play(999999, is_ragged: true, has_hours: true, counts_heads: true)
+}
+
 test "on these days, taking every party on a ship off the schedule used to make one ashore late" {
   _ = play(each(1877, 4871))
 }

@@ -4,8 +4,9 @@ import ./booking
 import ./give_way
 import ./harbor { center }
 import ./relief { GivingWay }
+import ./repair
 import ./rescue { helps, in_trouble, shortfall }
-import ./schedule { Schedule, notice }
+import ./schedule { Pickups, Schedule, notice }
 import ./staffing
 import ./triage { Queue }
 import ./trip { Trip }
@@ -153,5 +154,6 @@ fn with_any_returns(world: World, take schedule: Schedule) -> Schedule {
     }
   }
 
-  schedule
+  // A trip that now runs past its driver's hours can't keep its parties that are on their ships.
+  repair.without(world, schedule, Pickups())
 }
