@@ -717,6 +717,10 @@ test "on this day, a party on its ship used to stay on a trip that ran past its 
   _ = play(999999, is_ragged: true, has_hours: true, counts_heads: true)
 }
 
+test "on this day, a party used to have nobody though its ship's other parties had a driver" {
+  _ = play(100, has_hours: true, counts_heads: true)
+}
+
 test "on these days, taking every party on a ship off the schedule used to make one ashore late" {
   _ = play(each(1877, 4871))
 }

@@ -31,9 +31,10 @@ pub fn served(world: World, before: Schedule, by_vans: Schedule, unnamed: [Text]
     if helps(world, attempt, troubled, best) { best = attempt }
   }
 
+  // The rescue by vans may have made a better start.
   driven = worth_keeping(strict, by_vans)
-  if driven.trips == best.trips or helps(world, driven, troubled, best) { return by_vans }
-  with_nameless_returns(world, best, before)
+  if helps(world, driven, troubled, best) { best = rescued(strict, driven) }
+  if driven.trips == best.trips { by_vans } else { with_nameless_returns(world, best, before) }
 }
 
 // Leaves out the returns that have no name, or that are too late for their name to count.
