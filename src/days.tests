@@ -721,6 +721,10 @@ test "on this day, a party used to have nobody though its ship's other parties h
   _ = play(100, has_hours: true, counts_heads: true)
 }
 
+test "on this day, two parties used to have nobody since their trip ran on too late for a third" {
+  _ = play(11218592953337819559, is_ragged: true)
+}
+
 test "on these days, taking every party on a ship off the schedule used to make one ashore late" {
   _ = play(each(1877, 4871))
 }

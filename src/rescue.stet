@@ -176,7 +176,7 @@ fn add_others(world: World, schedule: Schedule, horizon: Moment, edit queue: Que
 // Takes off the returns of those of these parties that are still to be fetched.
 pub fn without_returns(world: World, schedule: Schedule, rides: [Text]) -> Schedule {
   to_fetch = rides.filter(ride => world.party(ride).progress is not :riding_back)
-  repair.without(world, schedule, Map.of(to_fetch, ride => (ride, StopKind.leave_shore)))
+  repair.without(world, copy schedule, Map.of(to_fetch, ride => (ride, StopKind.leave_shore)))
 }
 
 // Puts back, empty, each trip that's gone from `bare` but could set off as soon as a new one. It's

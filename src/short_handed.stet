@@ -34,7 +34,8 @@ pub fn served(world: World, before: Schedule, by_vans: Schedule, unnamed: [Text]
   // The rescue by vans may have made a better start.
   driven = worth_keeping(strict, by_vans)
   if helps(world, driven, troubled, best) { best = rescued(strict, driven) }
-  if driven.trips == best.trips { by_vans } else { with_nameless_returns(world, best, before) }
+  if by_vans.named().trips == best.trips { return by_vans }
+  with_nameless_returns(world, best, before)
 }
 
 // Leaves out the returns that have no name, or that are too late for their name to count.
