@@ -2,35 +2,15 @@
 import json
 import server/scenarios
 import ./scenes {
-  Mission, add_driver, add_ship, add_van_and_pier, ask, drive_through, drive_until, set_departure,
-  set_hours, sign_up, time, trip_for, with_mission,
+  Mission, add_driver, add_ship, ask, drive_through, drive_until, expect_return, reasons,
+  set_departure, set_hours, sign_up, time, trip_for, with_two_vans,
 }
 
 with scenarios
 
-fn with_spare_van(scene: fn(Mission, Text)) {
-  with_mission(mission => scene(mission, add_van_and_pier(mission)))
-}
-
 // The ride leaves at once, and is to be back by 16:00.
 fn book(crew: Str, ship: Str, people: Int, destination: Str = "mall") -> Text {
   ask(sign_up(crew), ship, people, "09:00", "16:00", destination: destination).text_at("id")
-}
-
-fn reasons(mission: Mission, id: Str) -> List<Text> {
-  var found = List<Text>()
-  for entry in json.parse(mission.cora.get("/at-risk").body).at("at_risk").items() {
-    if entry.at("ride").at("id").text() == id { found = entry.at("reasons").decode<List<Text>>() }
-  }
-
-  found
-}
-
-fn expect_return(mission: Mission, id: Str, name: Str, arrives_at: Str) {
-  trip = json.parse(trip_for(mission, id, "return").body)
-  expect (trip.at("driver").opt_text() else trip.at("pencilled").opt_text()) == name
-  expect mission.cora.get("/rides/{id}").text_at("return.arrives_at") == time(arrives_at)
-  expect not reasons(mission, id).has("nobody_free")
 }
 
 fn expect_aboard_at(mission: Mission, id: Str, clock: Str) {
@@ -41,13 +21,13 @@ fn expect_aboard_at(mission: Mission, id: Str, clock: Str) {
 }
 
 test "a late party ashore is fetched before a new one is taken off its ship" {
-  with_spare_van((mission, gull) => {
+  with_two_vans(starts_at: "09:00", (mission, gull) => {
     bo = book("bo", gull, 6, "center")
     drive_until(mission.dan, "10:00")
     _ = book("ann", mission.ship, 6)
     drive_until(mission.dan, "10:26")
     _ = set_departure(mission.cora, gull, "11:40")
-    expect_return(mission, bo, "dan", "11:15")
+    expect_return(mission, bo, "10:55", "11:15", "dan")
     expect reasons(mission, bo).has("late_return")
 
     cy = book("cy", mission.ship, 6)
@@ -57,12 +37,12 @@ test "a late party ashore is fetched before a new one is taken off its ship" {
 }
 
 test "a party that can still catch its ship is fetched before one whose ship has sailed" {
-  with_spare_van((mission, gull) => {
+  with_two_vans(starts_at: "09:00", (mission, gull) => {
     (ann, bo) = (book("ann", mission.ship, 6), book("bo", gull, 6))
     drive_until(mission.dan, "11:00")
     _ = set_departure(mission.cora, mission.ship, "10:55")
     _ = set_departure(mission.cora, gull, "12:20")
-    expect_return(mission, bo, "dan", "11:45")
+    expect_return(mission, bo, "11:20", "11:45", "dan")
     number = trip_for(mission, bo, "return").int_at("number")
     expect mission.dan.post("/trips/{number}/claim", "").status() == 200
 
@@ -74,23 +54,23 @@ test "a party that can still catch its ship is fetched before one whose ship has
 }
 
 test "a party that only a second driver could get to its ship is listed as having nobody" {
-  with_spare_van((mission, gull) => {
+  with_two_vans(starts_at: "09:00", (mission, gull) => {
     (ann, bo) = (book("ann", mission.ship, 6), book("bo", gull, 6))
     drive_until(mission.dan, "11:00")
     _ = set_departure(mission.cora, mission.ship, "12:00")
     _ = set_departure(mission.cora, gull, "12:10")
-    expect_return(mission, ann, "dan", "11:40")
+    expect_return(mission, ann, "11:20", "11:40", "dan")
     expect mission.cora.get("/rides/{bo}").text_at("return.arrives_at") == time("11:45")
     expect reasons(mission, bo).has("nobody_free")
 
     _ = add_driver(mission.cora, "eve", "south")
-    expect_return(mission, bo, "eve", "11:45")
+    expect_return(mission, bo, "11:20", "11:45", "eve")
   })
 }
 
 // Ann's party is at the mall, and Bo's has been in the van for a minute. The scene gets their ids.
 fn with_party_just_picked_up(scene: fn(Mission, Text, Text)) {
-  scenes.with_two_vans((mission, _) => {
+  with_two_vans((mission, _) => {
     (ann, bo) = (book("ann", mission.ship, 6), book("bo", mission.ship, 4))
     drive_until(mission.dan, "11:06")
     scene(mission, ann, bo)
@@ -114,12 +94,12 @@ test "it goes on if there's a second driver for that van" {
     _ = add_driver(mission.cora, "eve", "north")
     _ = set_departure(mission.cora, mission.ship, "13:00")
     expect not reasons(mission, bo).has("turned_back")
-    expect_return(mission, bo, "eve", "11:46")
+    expect_return(mission, bo, "11:26", "11:46", "eve")
   })
 }
 
 test "a party isn't turned back just because its driver can't come for it later" {
-  scenes.with_two_vans((mission, _) => {
+  with_two_vans((mission, _) => {
     ann = book("ann", mission.ship, 4)
     drive_until(mission.dan, "10:27")
     set_hours(mission.dan, [("10:00", "10:55")])
@@ -130,7 +110,7 @@ test "a party isn't turned back just because its driver can't come for it later"
 
 // Ann's party is at the mall at 11:00, when Dan finds that he can only come from this time.
 fn with_driver_from(clock: Str, scene: fn(Mission, Text)) {
-  scenes.with_two_vans((mission, _) => {
+  with_two_vans((mission, _) => {
     ann = book("ann", mission.ship, 4)
     drive_until(mission.dan, "11:00")
     set_hours(mission.dan, [(clock, "22:00")])
@@ -141,13 +121,11 @@ fn with_driver_from(clock: Str, scene: fn(Mission, Text)) {
 test "a return that can only be late has its driver's soonest time, until another can do better" {
   (from, pickup_at, arrives_at) = each(("15:31", "15:41", "16:01"), ("19:29", "19:39", "19:59"))
   with_driver_from(from, (mission, ann) => {
-    expect_return(mission, ann, "dan", arrives_at)
-    ride = mission.cora.get("/rides/{ann}")
-    expect ride.text_at("return.pickup_at") == time(pickup_at)
+    expect_return(mission, ann, pickup_at, arrives_at, "dan")
     expect reasons(mission, ann).has("late_return")
 
     // It keeps its trip and its claim through the replans.
-    number = ride.int_at("return.trip")
+    number = trip_for(mission, ann, "return").int_at("number")
     is_claimed = each(false, true)
     if is_claimed {
       expect mission.dan.post("/trips/{number}/claim", "").status() == 200
@@ -158,7 +136,7 @@ test "a return that can only be late has its driver's soonest time, until anothe
     expect mission.cora.get("/trips").body == before
 
     _ = add_driver(mission.cora, "eve", "north")
-    expect_return(mission, ann, "eve", "15:45")
+    expect_return(mission, ann, "15:25", "15:45", "eve")
   })
 }
 

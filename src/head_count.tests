@@ -7,7 +7,7 @@ import ./trip { Phase, Position }
 import ./world { Party }
 import ./scenes {
   Mission, add_driver, add_pier, ask, drive_until, report_count, report_stop, set_departure,
-  set_hours, set_off, sign_up, skip_to, time, trip_for, van, with_mission,
+  set_hours, set_off, sign_up, skip_to, take_ashore_at_once, time, trip_for, van, with_mission,
 }
 
 // It's 10:25, and Dan is at the quay on trip 1 for Ann's party, whose return is trip 2.
@@ -176,7 +176,7 @@ test "a later booking can have the seats that a count has freed" with scenarios 
 }
 
 // The count is refused, and nothing has changed.
-fn expect_refusal(mission: Mission, trip: Int, id: Str, people: Int, code: Str) {
+fn expect_count_refused(mission: Mission, trip: Int, id: Str, people: Int, code: Str) {
   paths = ["rides", "trips", "at-risk"]
   before = paths.map(path => copy mission.cora.get("/{path}").body)
   refused = report_count(mission.cora, trip, id, people)
@@ -186,7 +186,7 @@ fn expect_refusal(mission: Mission, trip: Int, id: Str, people: Int, code: Str) 
 
 test "more than the van seats are refused, and the driver can then take fewer" with scenarios {
   at_gangway(4, (mission, ann, id) => {
-    expect_refusal(mission, 1, id, each(9, 60), "not_enough_seats")
+    expect_count_refused(mission, 1, id, each(9, 60), "not_enough_seats")
     expect report_count(mission.dan, 1, id, 8).int_at("aboard") == 8
     expect_ride(ann.get("/rides/{id}"), "riding_out", 8, booked: 4)
   })
@@ -216,7 +216,7 @@ test "those who are already in the van keep their seats" with scenarios {
   at_gangway(4, (mission, _, id) => {
     second = ask(sign_up("bo"), mission.ship, 4, "10:00", "18:00").text_at("id")
     expect report_stop(mission.dan, 1, second, "leave_ship").status() == 200
-    expect_refusal(mission, 1, id, 5, "not_enough_seats")
+    expect_count_refused(mission, 1, id, 5, "not_enough_seats")
   })
 }
 
@@ -324,12 +324,7 @@ fn sharing_a_return(set_off_at: Str, leave_at: Str, scene: fn(Mission, Int, Text
     // Ann asks first, so it isn't for asking last that her party is the one to move.
     ride = ask(sign_up("ann"), mission.ship, 4, leave_at, "16:00")
     other = ask(sign_up("bo"), mission.ship, 4, "09:00", "16:00")
-    (id, ashore) = (ride.text_at("id"), other.text_at("id"))
-    set_off(mission.dan, other.int_at("outward.trip"))
-    for kind in ["leave_ship", "reach_shore"] {
-      expect report_stop(mission.dan, other.int_at("outward.trip"), ashore, kind).status() == 200
-    }
-
+    (id, ashore) = (ride.text_at("id"), take_ashore_at_once(mission.dan, other))
     skip_to(set_off_at)
     set_off(mission.dan, ride.int_at("outward.trip"))
     skip_to(leave_at)
@@ -351,7 +346,7 @@ test "a party ashore keeps its return, and the larger party gets another" with s
 // The van could fetch it at 14:45, after 25 minutes at the mall, or fetch Bo's party early.
 test "a count is refused if the only other return would cut the party's stay short" with scenarios {
   sharing_a_return("13:45", "14:00", (mission, trip, id, _) => {
-    expect_refusal(mission, trip, id, 5, "no_workable_return")
+    expect_count_refused(mission, trip, id, 5, "no_workable_return")
     expect report_count(mission.dan, trip, id, 4).status() == 200
   })
 }
@@ -359,7 +354,7 @@ test "a count is refused if the only other return would cut the party's stay sho
 test "a count is refused if its return would have a van, but no driver" with scenarios {
   sharing_a_return("13:45", "14:00", (mission, trip, id, ashore) => {
     _ = mission.cora.put("/vans/red", van(8))
-    expect_refusal(mission, trip, id, 5, "no_workable_return")
+    expect_count_refused(mission, trip, id, 5, "no_workable_return")
 
     _ = add_driver(mission.cora, "eve", "north")
     expect report_count(mission.dan, trip, id, 5).status() == 200
@@ -377,7 +372,7 @@ test "a party that's too large for its return's van takes another from a party o
     _ = cora.put("/vans/red", van(4))
     _ = cora.put("/vans/blue", "\{\"seats\":8,\"shifts\":{scenes.periods([("08:00", "11:00")])}}")
     expect trip_for(mission, id, "return").text_at("van") == "red"
-    expect_refusal(mission, 1, id, 5, "no_workable_return")
+    expect_count_refused(mission, 1, id, 5, "no_workable_return")
 
     shifts = scenes.periods([("08:00", "11:00"), ("13:00", "13:45"), ("18:00", "22:00")])
     _ = cora.put("/vans/blue", "\{\"seats\":8,\"shifts\":{shifts}}")

@@ -91,8 +91,7 @@ fn Ledger.ask(edit self, edit rng: Rng, crew: TestClient) {
 fn Ledger.confirm(edit self, edit rng: Rng, crew: TestClient) {
   id = rng.choice(@rides.keys()) else return
   told = return_pickup(@trips(), id) else return
-  reply = crew.post("/rides/{id}/confirm", json.object().put("pickup_at", "{told}").finish())
-  if is_done(reply) {
+  if is_done(scenes.confirm(crew, id, "{told}")) {
     @rides[id] = Entry { ..@ride(id), told }
   } else {
     expect return_pickup(@trips(), id) != told

@@ -5,8 +5,8 @@ import server/access_test { Customer }
 import server/scenarios { Reply, TestClient, anonymous }
 import server/two_worlds
 import ./scenes {
-  add_driver, add_ship, ask, log_in, report_stop, set_off, sign_up, skip_to, take_ashore, time,
-  with_mission,
+  add_driver, add_ship, ask, confirm, log_in, report_stop, set_off, sign_up, skip_to,
+  take_ashore_at_once, time, with_mission, with_port,
 }
 
 fn ask_once(crew: TestClient, ship: Str, i: Int) -> Reply {
@@ -54,8 +54,6 @@ test "a pickup that races a departure change ends with the party aboard, or list
   })
 }
 
-fn with_server(scene: fn()) { with_mission(_ => scene()) }
-
 // A crew with one ride that's waiting, and one that has gone ashore.
 fn set_up_crew(name: Str) -> Customer {
   (cora, crew, spare) = (log_in("cora"), sign_up(name), log_in(name))
@@ -65,13 +63,7 @@ fn set_up_crew(name: Str) -> Customer {
   _ = cora.put("/vans/van-{name[..1]}", scenes.van(8))
   ship = add_ship(cora, "Tern")
   ride = ask(crew, ship, 8, "09:00", "14:00")
-  (id, trip) = (ride.text_at("id"), ride.int_at("outward.trip"))
-  set_off(driver, trip)
-  for kind in ["leave_ship", "reach_shore"] { _ = report_stop(driver, trip, id, kind) }
-  _ = crew.post(
-    "/rides/{id}/confirm",
-    json.object().put("pickup_at", ride.text_at("return.pickup_at")).finish(),
-  )
+  _ = confirm(crew, take_ashore_at_once(driver, ride), ride.text_at("return.pickup_at"))
   _ = ask(crew, ship, 2, "15:00", "18:00")
 
   Customer {
@@ -86,7 +78,7 @@ test "each route keeps crews apart" with scenarios {
   set_time_limit(5m)
 
   // A ship's id is meant to work for whoever has been given it, and pooled crews share trips.
-  access_test.run(with_server, set_up_crew, [
+  access_test.run(with_port, set_up_crew, [
     :shared_input("POST /rides", "ship"),
     :shared_table("trips"),
   ])
@@ -96,7 +88,7 @@ test "each route keeps crews apart" with scenarios {
 test "a contact is hidden from other crews, and from drivers who don't have its trip"
     with scenarios {
   set_time_limit(5m)
-  two_worlds.run(with_server, worlds => {
+  two_worlds.run(with_port, worlds => {
     (cora, ann, bo) = (log_in("cora"), sign_up("ann"), sign_up("bo"))
     eve = add_driver(cora, "eve", "south")
     ship = add_ship(cora, "Gull")
@@ -111,10 +103,7 @@ test "a contact is hidden from other crews, and from drivers who don't have its 
     id = ride.text_at("id")
     for outsider in [bo, eve] {
       for action in ["cancel", "back-aboard"] { _ = outsider.post("/rides/{id}/{action}", "") }
-      _ = outsider.post(
-        "/rides/{id}/confirm",
-        json.object().put("pickup_at", time("13:25")).finish(),
-      )
+      _ = confirm(outsider, id, time("13:25"))
       _ = outsider.post("/trips/1/claim", "")
     }
 

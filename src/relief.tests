@@ -3,22 +3,17 @@ import ./fleet { Driver, Shift }
 import ./planner
 import ./sample { at, book, driver, is_sound, party, port, set_driver, south_quay, times_of, van }
 import ./scenes {
-  Mission, add_driver, add_van_and_pier, ask, report_stop, set_departure, set_hours, set_off,
-  sign_up, skip_to, time, trip_for, with_mission,
+  Mission, add_driver, ask, report_stop, set_departure, set_hours, set_off, sign_up, skip_to,
+  take_ashore_at_once, time, trip_for, with_two_vans,
 }
 import ./world { Party }
 
 // It's 10:00, a party is at the mall, and Dan and both vans are at the center. The scene is also
 // given that ride's id, and the id of the ship at the pier.
 fn with_party_ashore(people: Int, scene: fn(Mission, Text, Text)) {
-  with_mission(mission => {
-    gull = add_van_and_pier(mission)
-    id = ask(sign_up("ann"), mission.ship, people, "09:00", "16:00").text_at("id")
-    set_off(mission.dan, 1)
-    for kind in ["leave_ship", "reach_shore"] {
-      expect report_stop(mission.dan, 1, id, kind).status() == 200
-    }
-
+  with_two_vans(starts_at: "09:00", (mission, gull) => {
+    booked = ask(sign_up("ann"), mission.ship, people, "09:00", "16:00")
+    id = take_ashore_at_once(mission.dan, booked)
     skip_to("10:00")
     scene(mission, id, gull)
   })
@@ -194,7 +189,7 @@ test "a party that's in time isn't put off until it has no driver, to save anoth
 // Dan is due at the mall at 10:45, and home at 10:55. The party then has to be aboard by 11:30.
 test "a driver who's out is kept past their hours only if nobody else can fetch the party"
     with scenarios {
-  scenes.with_two_vans((mission, _) => {
+  with_two_vans((mission, _) => {
     id = ask(sign_up("ann"), mission.ship, 4, "10:00", "16:00").text_at("id")
     skip_to("10:10")
     set_off(mission.dan, 1)

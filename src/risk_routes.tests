@@ -1,8 +1,9 @@
 import json
 import server/scenarios { Reply, TestClient, kill, start, wait }
 import ./scenes {
-  Mission, add_driver, add_ship, ask, drive_until, report_stop, set_hours, set_off, sign_up,
-  skip_to, take_ashore, time, trip_for, with_mission,
+  Mission, add_driver, add_pier, add_ship, ask, confirm, drive_until, expect_return, reasons,
+  report_stop, set_hours, set_off, sign_up, skip_to, take_ashore, take_ashore_at_once, time,
+  trip_for, with_mission,
 }
 
 with scenarios
@@ -10,8 +11,6 @@ with scenarios
 fn move_departure(mission: Mission, clock: Str) -> Reply {
   scenes.set_departure(mission.cora, mission.ship, clock)
 }
-
-fn reasons(mission: Mission) -> Text { mission.cora.get("/at-risk").json_at("at_risk.0.reasons") }
 
 test "when a departure moves up, a party ashore is listed until it has a driver and has been told" {
   with_mission(mission => {
@@ -26,9 +25,8 @@ test "when a departure moves up, a party ashore is listed until it has a driver 
     expect moved.text_at("at_risk.0.ride.return.pickup_at") == time("12:25")
 
     _ = mission.dan.post("/trips/{moved.int_at("at_risk.0.ride.return.trip")}/claim", "")
-    confirmation = json.object().put("pickup_at", time("12:25")).finish()
-    expect sign_up("bo").post("/rides/{id}/confirm", confirmation).status() == 404
-    expect ann.post("/rides/{id}/confirm", confirmation).status() == 200
+    expect confirm(sign_up("bo"), id, time("12:25")).status() == 404
+    expect confirm(ann, id, time("12:25")).status() == 200
     expect mission.cora.get("/at-risk").int_at("at_risk.size") == 0
   })
 }
@@ -47,26 +45,26 @@ test "a party ashore takes the van from one that hasn't left, and both are liste
 
 test "a party that can't be back in time is listed, and still fetched" {
   with_mission(mission => {
-    _ = take_ashore(mission, sign_up("ann"), 4, "18:00")
+    id = take_ashore(mission, sign_up("ann"), 4, "18:00")
     moved = move_departure(mission, "11:30")
     expect moved.text_at("at_risk.0.reasons.0") == "late_return"
     expect moved.text_at("at_risk.0.ride.return.arrives_at") == time("11:00")
 
     _ = mission.cora.put("/vans/blue", `{"seats":8,"shifts":[]}`)
-    expect reasons(mission) == `["no_return"]`
+    expect reasons(mission, id) == ["no_return"]
   })
 }
 
 test "a driver who doesn't turn up is noticed without anyone's asking" {
   with_mission(mission => {
-    _ = take_ashore(mission, sign_up("ann"), 4, "14:00")
+    id = take_ashore(mission, sign_up("ann"), 4, "14:00")
     _ = mission.dan.post("/trips/2/claim", "")
     skip_to("13:19")
     wait(90s)
-    expect reasons(mission) == `["little_time_to_spare"]`
+    expect reasons(mission, id) == ["little_time_to_spare"]
     skip_to("13:40")
     wait(90s)
-    expect reasons(mission) == `["late_return","running_late"]`
+    expect reasons(mission, id) == ["late_return", "running_late"]
   })
 }
 
@@ -77,11 +75,11 @@ test "a missed pickup and a lost pass are listed" {
     set_off(mission.dan, 2)
     skip_to("13:25")
     _ = report_stop(mission.dan, 2, id, "leave_shore", no_show: true)
-    expect reasons(mission) == `["missed_pickup","little_time_to_spare"]`
+    expect reasons(mission, id) == ["missed_pickup", "little_time_to_spare"]
 
     _ = report_stop(mission.dan, 2, id, "leave_shore")
     _ = mission.cora.put("/drivers/dan", `{"passes":[]}`)
-    expect reasons(mission) == `["no_gate_pass"]`
+    expect reasons(mission, id) == ["no_gate_pass"]
   })
 }
 
@@ -99,16 +97,11 @@ test "a party whose van broke down is listed until it has confirmed its new pick
     trip = move_departure(mission, "14:00").int_at("at_risk.0.ride.return.trip")
     _ = mission.dan.post("/trips/{trip}/claim", "")
     expect cora.get("/at-risk").int_at("at_risk.size") == 1
-    expect reasons(mission) == `["van_broke_down"]`
+    expect reasons(mission, id) == ["van_broke_down"]
 
-    confirmation = json.object().put("pickup_at", time("12:25")).finish()
-    expect ann.post("/rides/{id}/confirm", confirmation).status() == 200
+    expect confirm(ann, id, time("12:25")).status() == 200
     expect cora.get("/at-risk").int_at("at_risk.size") == 0
   })
-}
-
-fn confirm(crew: TestClient, id: Str, clock: Str) -> Reply {
-  crew.post("/rides/{id}/confirm", json.object().put("pickup_at", time(clock)).finish())
 }
 
 test "a party whose return moves up while it's aboard is listed until it confirms" {
@@ -123,21 +116,21 @@ test "a party whose return moves up while it's aboard is listed until it confirm
     expect moved.int_at("at_risk.size") == 1
     expect moved.json_at("at_risk.0.reasons") == `["pickup_moved_up"]`
     expect moved.text_at("at_risk.0.ride.return.pickup_at") == time("12:25")
-    wrong = confirm(ann, id, "15:25")
+    wrong = confirm(ann, id, time("15:25"))
     expect wrong.status() == 409 and wrong.text_at("error") == "wrong_time"
     if confirms_aboard {
-      expect confirm(ann, id, "12:25").status() == 200
+      expect confirm(ann, id, time("12:25")).status() == 200
       expect mission.cora.get("/at-risk").int_at("at_risk.size") == 0
     }
 
     set_off(mission.dan, 1)
     expect report_stop(mission.dan, 1, id, "leave_ship").status() == 200
     if not confirms_aboard {
-      expect reasons(mission) == `["pickup_moved_up","no_driver"]`
-      expect confirm(ann, id, "12:25").status() == 200
+      expect reasons(mission, id) == ["pickup_moved_up", "no_driver"]
+      expect confirm(ann, id, time("12:25")).status() == 200
     }
 
-    expect reasons(mission) == `["no_driver"]`
+    expect reasons(mission, id) == ["no_driver"]
   })
 }
 
@@ -147,7 +140,7 @@ test "a return that was put back before its party left is listed if it moves up 
     ann = sign_up("ann")
     id = ask(ann, mission.ship, 4, "10:00", "16:00").text_at("id")
     _ = mission.cora.put("/vans/blue", `{"seats":8,"shifts":[]}`)
-    expect confirm(ann, id, "12:25").text_at("error") == "not_ashore"
+    expect confirm(ann, id, time("12:25")).text_at("error") == "not_ashore"
 
     _ = move_departure(mission, "20:00")
     _ = mission.cora.put("/vans/blue", scenes.van(8))
@@ -165,31 +158,14 @@ test "a return that was put back before its party left is listed if it moves up 
 data TwoCrews { gull: Text, of_tern: Text, of_gull: Text }
 
 fn two_crews_ashore(mission: Mission) -> TwoCrews {
-  (ann, cora, dan) = (sign_up("ann"), mission.cora, mission.dan)
-  pier = `{"name":"Pier","gate":"south","minutes_to":{"center":20,"mall":25,"quay":10}}`
-  _ = cora.put("/places/pier", pier)
-  scenes.set_passes(cora, "dan", ["north", "south"])
-  gull = add_ship(cora, "Gull", berth: "pier")
+  (ann, gull) = (sign_up("ann"), add_pier(mission))
   ids = [mission.ship, gull].map(ship => {
-    ride = ask(ann, ship, 6, "09:00", "16:00")
-    (id, trip) = (ride.text_at("id"), ride.int_at("outward.trip"))
-    set_off(dan, trip)
-    for kind in ["leave_ship", "reach_shore"] {
-      expect report_stop(dan, trip, id, kind).status() == 200
-    }
-
-    id
+    take_ashore_at_once(mission.dan, ask(ann, ship, 6, "09:00", "16:00"))
   })
 
   skip_to("10:00")
   wait(1s)
   TwoCrews { gull, of_tern: ids[0], of_gull: ids[1] }
-}
-
-fn expect_return(mission: Mission, id: Str, pickup_at: Str, arrives_at: Str) {
-  ride = mission.cora.get("/rides/{id}")
-  expect ride.text_at("return.pickup_at") == time(pickup_at)
-  expect ride.text_at("return.arrives_at") == time(arrives_at)
 }
 
 fn late_rides(listing: Reply) -> List<Text> {
@@ -281,12 +257,12 @@ test "a party ashore that nobody is free to fetch keeps its return, and is liste
     set_hours(mission.dan, [])
     expect_return(mission, id, "15:25", "15:45")
     expect not trip_for(mission, id, "return").contains("pencilled")
-    expect reasons(mission) == `["nobody_free","no_driver"]`
+    expect reasons(mission, id) == ["nobody_free", "no_driver"]
 
     eve = add_driver(cora, "eve", "north")
     set_hours(eve, [("15:00", "17:00")])
     trip = trip_for(mission, id, "return")
-    expect trip.text_at("pencilled") == "eve" and reasons(mission) == `["no_driver"]`
+    expect trip.text_at("pencilled") == "eve" and reasons(mission, id) == ["no_driver"]
     expect eve.post("/trips/{trip.int_at("number")}/claim", "").status() == 200
     expect cora.get("/at-risk").int_at("at_risk.size") == 0
   })

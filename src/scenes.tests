@@ -83,11 +83,8 @@ pub fn with_mission(scene: fn(Mission)) {
   })
 }
 
-// Adds a second van too.
-pub fn add_van_and_pier(mission: Mission) -> Text {
-  _ = mission.cora.put("/vans/red", van(8))
-  add_pier(mission)
-}
+// The same, for a scene that signs in by itself.
+pub fn with_port(scene: fn()) { with_mission(_ => scene()) }
 
 // Gives Dan both passes. Returns the id of a ship at the pier.
 pub fn add_pier(mission: Mission) -> Text {
@@ -97,11 +94,12 @@ pub fn add_pier(mission: Mission) -> Text {
   add_ship(mission.cora, "Gull", berth: "pier")
 }
 
-// The scene starts at 10:00, and is also given the id of the ship at the pier.
-pub fn with_two_vans(scene: fn(Mission, Text)) {
+// There's a second van, and the scene is also given the id of the ship at the pier.
+pub fn with_two_vans(starts_at: Str = "10:00", scene: fn(Mission, Text)) {
   with_mission(mission => {
-    gull = add_van_and_pier(mission)
-    skip_to("10:00")
+    _ = mission.cora.put("/vans/red", van(8))
+    gull = add_pier(mission)
+    if now() < moment(time(starts_at)) { skip_to(starts_at) }
     scene(mission, gull)
   })
 }
@@ -109,6 +107,34 @@ pub fn with_two_vans(scene: fn(Mission, Text)) {
 // The trip for a ride's "outward" or "return" leg, as the coordinator sees it.
 pub fn trip_for(mission: Mission, id: Str, leg: Str) -> Reply {
   mission.cora.get("/trips/{mission.cora.get("/rides/{id}").int_at("{leg}.trip")}")
+}
+
+// Why a party is on the at-risk list. It's empty if the party isn't there.
+pub fn reasons(mission: Mission, id: Str) -> List<Text> {
+  var found = List<Text>()
+  for entry in json.parse(mission.cora.get("/at-risk").body).at("at_risk").items() {
+    if entry.at("ride").at("id").text() == id { found = entry.at("reasons").decode<List<Text>>() }
+  }
+
+  found
+}
+
+// Checks the times of a party's return, and if there's a `name`, that this driver is down for it.
+pub fn expect_return(
+  mission: Mission,
+  id: Str,
+  pickup_at: Str,
+  arrives_at: Str,
+  name: Str? = none,
+) {
+  ride = mission.cora.get("/rides/{id}")
+  expect ride.text_at("return.pickup_at") == time(pickup_at)
+  expect ride.text_at("return.arrives_at") == time(arrives_at)
+  if name is some(driver) {
+    trip = json.parse(trip_for(mission, id, "return").body)
+    expect (trip.at("driver").opt_text() else trip.at("pencilled").opt_text()) == driver
+    expect not reasons(mission, id).has("nobody_free")
+  }
 }
 
 pub fn ask(
@@ -128,6 +154,11 @@ pub fn ask(
     .put("leave_at", time(leave_at))
     .put("back_by", time(back_by))
   crew.post("/rides", body.finish())
+}
+
+// `pickup_at` is a whole time, as the server writes it.
+pub fn confirm(crew: TestClient, id: Str, pickup_at: Str) -> Reply {
+  crew.post("/rides/{id}/confirm", json.object().put("pickup_at", pickup_at).finish())
 }
 
 fn moment(text: Str) -> Moment { times.parse(text) else panic("that isn't a time") }
@@ -207,5 +238,17 @@ pub fn take_ashore(mission: Mission, crew: TestClient, people: Int, back_by: Str
   expect report_stop(mission.dan, 1, id, "leave_ship").status() == 200
   skip_to("10:20")
   expect report_stop(mission.dan, 1, id, "reach_shore").status() == 200
+  id
+}
+
+// Has the driver take a party that has just `booked` ashore, with no time passing. Returns the
+// ride's id.
+pub fn take_ashore_at_once(driver: TestClient, booked: Reply) -> Text {
+  (id, trip) = (booked.text_at("id"), booked.int_at("outward.trip"))
+  set_off(driver, trip)
+  for kind in ["leave_ship", "reach_shore"] {
+    expect report_stop(driver, trip, id, kind).status() == 200
+  }
+
   id
 }

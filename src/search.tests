@@ -4,17 +4,15 @@ import server/access_test { Customer }
 import server/request_search
 import server/scenarios { TestClient }
 import ./scenes {
-  add_driver, add_ship, ask, log_in, report_count, report_stop, set_off, sign_up, time,
-  with_mission,
+  add_driver, add_ship, ask, confirm, log_in, report_count, report_stop, set_off, sign_up, time,
+  with_port,
 }
 
 // This fails if a request breaks a rule in state.stet, causes a panic or gets a 500.
 test "no sequence of requests breaks a rule" (seed: request_search.Seed) with scenarios {
   set_time_limit(5m)
-  request_search.run(with_server, seed, set_up_crew)
+  request_search.run(with_port, seed, set_up_crew)
 }
-
-fn with_server(scene: fn()) { with_mission(_ => scene()) }
 
 // The search spends most of its time looking for a request that works, unless the set-up has sent
 // one to each route. And only `people` send its requests, so here the staff are among them.
@@ -32,7 +30,7 @@ fn set_up_crew(name: Str) -> Customer {
   _ = report_stop(drivers[1], trip, id, "leave_ship")
   _ = cora.post("/trips/{trip}/breakdown", `{"passengers_at":"mall"}`)
   pickup_at = crew.get("/rides/{id}").text_at("return.pickup_at")
-  _ = crew.post("/rides/{id}/confirm", json.object().put("pickup_at", pickup_at).finish())
+  _ = confirm(crew, id, pickup_at)
   _ = crew.post("/rides/{id}/back-aboard", "")
   _ = crew.post("/rides/{ask_now(crew, ship, 4).0}/cancel", "")
   _ = cora.put("/drivers/{name}", `{"passes":[]}`)

@@ -271,7 +271,7 @@ test "a pencilled name isn't a claim, and stays until its driver can't come" {
   })
 }
 
-fn expect_refusal(driver: TestClient, trip: Int, code: Str) {
+fn expect_claim_refused(driver: TestClient, trip: Int, code: Str) {
   expect driver.get("/trips/{trip}").json_at("can_claim") == "false"
   refused = driver.post("/trips/{trip}/claim", "")
   expect refused.status() == 409 and refused.text_at("error") == code
@@ -288,11 +288,11 @@ test "a driver can't claim a trip that their hours don't cover" {
     _ = ask(sign_up("ann"), mission.ship, 4, "10:00", "16:00")
     eve = add_driver(mission.cora, "eve", "south")
     set_hours(eve, [("16:00", "18:00")])
-    expect_refusal(eve, 1, "no_gate_pass")
+    expect_claim_refused(eve, 1, "no_gate_pass")
 
     scenes.set_passes(mission.cora, "eve", ["north", "south"])
     for trip in [1, 2] {
-      expect_refusal(eve, trip, "outside_hours")
+      expect_claim_refused(eve, trip, "outside_hours")
       expect_claim(mission.dan, trip)
     }
   })
@@ -303,7 +303,7 @@ test "a driver can't claim a trip if nobody could take the one that they're penc
     (ann, dan, eve) = (sign_up("ann"), mission.dan, add_driver(mission.cora, "eve", "north"))
     _ = ask(ann, mission.ship, 6, "10:00", "11:35")
     second = ask(ann, gull, 6, "10:00", "11:50").text_at("id")
-    expect_refusal(dan, 1, "needed_elsewhere")
+    expect_claim_refused(dan, 1, "needed_elsewhere")
     if each(false, true) { return expect_claim(eve, 1) }
 
     // With both passes, Eve can swap with him.
