@@ -2,16 +2,11 @@
 import json
 import server/scenarios
 import ./scenes {
-  Mission, add_driver, add_ship, ask, drive_through, drive_until, expect_return, reasons,
-  set_departure, set_hours, sign_up, time, trip_for, with_two_vans,
+  Mission, add_driver, add_ship, book, drive_through, drive_until, expect_return, reasons,
+  set_departure, set_hours, time, trip_for, with_two_vans,
 }
 
 with scenarios
-
-// The ride leaves at once, and is to be back by 16:00.
-fn book(crew: Str, ship: Str, people: Int, destination: Str = "mall") -> Text {
-  ask(sign_up(crew), ship, people, "09:00", "16:00", destination: destination).text_at("id")
-}
 
 fn expect_aboard_at(mission: Mission, id: Str, clock: Str) {
   drive_until(mission.dan, clock)
@@ -22,7 +17,7 @@ fn expect_aboard_at(mission: Mission, id: Str, clock: Str) {
 
 test "a late party ashore is fetched before a new one is taken off its ship" {
   with_two_vans(starts_at: "09:00", (mission, gull) => {
-    bo = book("bo", gull, 6, "center")
+    bo = book("bo", gull, 6, destination: "center")
     drive_until(mission.dan, "10:00")
     _ = book("ann", mission.ship, 6)
     drive_until(mission.dan, "10:26")

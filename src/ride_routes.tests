@@ -2,8 +2,8 @@ import json
 import tasks
 import server/scenarios { day, kill, move_clock, start, wait }
 import ./scenes {
-  add_driver, ask, log_in, report_stop, set_hours, set_off, sign_up, skip_to, take_ashore, time,
-  trip_for, with_mission, with_two_vans,
+  add_driver, ask, book, drive_through, expect_pages_of_two, log_in, report_stop, set_hours,
+  set_off, sign_up, skip_to, take_ashore, time, trip_for, with_mission, with_two_vans,
 }
 
 with scenarios
@@ -93,6 +93,38 @@ test "a member has at most ten open rides" {
   })
 }
 
+test "the mission has at most 200 open rides" {
+  set_time_limit(2m)
+  with_two_vans((mission, _) => {
+    (cora, ship) = (mission.cora, mission.ship)
+    for i in 0..14 {
+      _ = cora.put("/vans/van-{i}", scenes.van(15))
+      _ = add_driver(cora, "driver-{i}", "north")
+    }
+
+    ids = List.filled_by(200, _ => ask(cora, ship, 1, "10:00", "16:00").text_at("id"))
+    refused = ask(cora, ship, 1, "10:00", "16:00")
+    expect refused.status() == 409 and refused.text_at("error") == "too_many_rides"
+
+    expect cora.post("/rides/{ids[0]}/cancel", "").status() == 200
+    expect ask(cora, ship, 1, "10:00", "16:00").status() == 201
+  })
+}
+
+test "rides are listed a page at a time, with the newest first" {
+  with_two_vans((mission, _) => {
+    ids = ["ann", "bo", "cy"].map(crew => book(crew, mission.ship, 2))
+    expect_pages_of_two(mission.cora, "rides", ids)
+  })
+}
+
+test "a ride can't go to its ship's own berth" {
+  with_two_vans((mission, _) => {
+    refused = ask(sign_up("ann"), mission.ship, 4, "10:00", "16:00", destination: "quay")
+    expect refused.status() == 400
+  })
+}
+
 test "a change to a ship, a van, a driver or a road replans" {
   with_mission(mission => {
     (ann, cora) = (sign_up("ann"), mission.cora)
@@ -120,6 +152,18 @@ test "a party that makes its own way back frees its van" {
     expect sign_up("bo").post("/rides/{id}/back-aboard", "").status() == 404
     expect ann.post("/rides/{id}/back-aboard", "").text_at("status") == "back_aboard"
     expect mission.dan.get("/trips/2").status() == 404
+  })
+}
+
+test "a party on its ship or in a van can't say that it has made its own way back" {
+  with_two_vans((mission, _) => {
+    id = book("ann", mission.ship)
+    for (clock, status) in [("10:24", "scheduled"), ("10:25", "riding_out")] {
+      drive_through(mission.dan, clock)
+      refused = log_in("ann").post("/rides/{id}/back-aboard", "")
+      expect refused.status() == 409 and refused.text_at("error") == "not_ashore"
+      expect mission.cora.get("/rides/{id}").text_at("status") == status
+    }
   })
 }
 

@@ -1,9 +1,9 @@
 import json
 import server/scenarios { Reply, TestClient, kill, start, wait }
 import ./scenes {
-  Mission, add_driver, add_pier, add_ship, ask, confirm, drive_until, expect_return, reasons,
+  Mission, add_driver, add_pier, add_ship, ask, book, confirm, drive_until, expect_return, reasons,
   report_stop, set_hours, set_off, sign_up, skip_to, take_ashore, take_ashore_at_once, time,
-  trip_for, with_mission,
+  trip_for, with_mission, with_two_vans,
 }
 
 with scenarios
@@ -40,6 +40,36 @@ test "a party ashore takes the van from one that hasn't left, and both are liste
     expect moved.text_at("at_risk.0.ride.return.arrives_at") == time("11:00")
     expect moved.text_at("at_risk.1.ride.id") == waiting
     expect moved.json_at("at_risk.1.reasons") == `["unscheduled"]`
+  })
+}
+
+fn expect_list(listing: Reply, entries: [(Str, Str)]) {
+  expect listing.int_at("at_risk.size") == entries.size
+  for i, (id, why) in entries {
+    expect listing.text_at("at_risk.{i}.ride.id") == id
+    expect listing.json_at("at_risk.{i}.reasons") == why
+  }
+}
+
+test "the list has the parties ashore first, by their gravest reason and then their deadline" {
+  with_two_vans((mission, gull) => {
+    (ann, bo) = (book("ann", mission.ship), book("bo", mission.ship, back_by: "13:00"))
+    cy = ask(sign_up("cy"), gull, 4, "17:00", "19:00").text_at("id")
+    drive_until(mission.dan, "11:00")
+    _ = scenes.set_departure(mission.cora, gull, "13:00")
+    expect_list(mission.cora.get("/at-risk"), [
+      (bo, `["no_driver"]`),
+      (ann, `["no_driver"]`),
+      (cy, `["unscheduled"]`),
+    ])
+
+    _ = move_departure(mission, "16:00")
+    expect_return(mission, ann, "14:25", "14:45")
+    expect_list(mission.cora.get("/at-risk"), [
+      (ann, `["pickup_moved_up","no_driver"]`),
+      (bo, `["no_driver"]`),
+      (cy, `["unscheduled"]`),
+    ])
   })
 }
 
@@ -277,7 +307,7 @@ fn set_queue(mission: Mission, minutes: Int) {
 }
 
 test "a party in a van is listed as soon as a queue at the gate makes it late" {
-  scenes.with_two_vans((mission, _) => {
+  with_two_vans((mission, _) => {
     (cora, id) =
       (mission.cora, ask(sign_up("ann"), mission.ship, 4, "10:00", "16:00").text_at("id"))
     drive_until(mission.dan, "15:30")

@@ -156,6 +156,17 @@ pub fn ask(
   crew.post("/rides", body.finish())
 }
 
+// A new member books a ride that leaves at once. Returns the ride's id.
+pub fn book(
+  crew: Str,
+  ship: Str,
+  people: Int = 4,
+  back_by: Str = "16:00",
+  destination: Str = "mall",
+) -> Text {
+  ask(sign_up(crew), ship, people, "09:00", back_by, destination: destination).text_at("id")
+}
+
 // `pickup_at` is a whole time, as the server writes it.
 pub fn confirm(crew: TestClient, id: Str, pickup_at: Str) -> Reply {
   crew.post("/rides/{id}/confirm", json.object().put("pickup_at", pickup_at).finish())
@@ -251,4 +262,16 @@ pub fn take_ashore_at_once(driver: TestClient, booked: Reply) -> Text {
   }
 
   id
+}
+
+// Checks the list of "rides" or "ships", which has these three, in the order that they were added.
+pub fn expect_pages_of_two(cora: TestClient, list: Str, ids: [Text]) {
+  first = cora.get("/{list}?limit=2")
+  expect first.int_at("{list}.size") == 2
+  expect first.text_at("{list}.0.id") == ids[2] and first.text_at("{list}.1.id") == ids[1]
+
+  last = cora.get("/{list}?limit=2&from={first.text_at("next")}")
+  expect last.int_at("{list}.size") == 1 and last.text_at("{list}.0.id") == ids[0]
+  expect not last.contains(`"next"`)
+  for limit in [0, 201] { expect cora.get("/{list}?limit={limit}").status() == 400 }
 }

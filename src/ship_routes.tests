@@ -1,5 +1,8 @@
 import server/scenarios { kill, start, wait }
-import ./scenes { Mission, ask, log_in, set_departure, sign_up, skip_to, with_mission, with_server }
+import ./scenes {
+  Mission, add_ship, ask, book, drive_until, expect_pages_of_two, expect_return, log_in, reasons,
+  set_departure, sign_up, skip_to, time, with_mission, with_server, with_two_vans,
+}
 
 with scenarios
 
@@ -15,6 +18,12 @@ test "only a coordinator lists ships and changes their departures" {
     expect ann.patch("/ships/{id}", earlier).status() == 403 and ann.get("/ships").status() == 403
     expect cora.patch("/ships/{id}", earlier).int_at("ship.boarding_minutes") == 60
     expect cora.get("/ships").text_at("ships.0.departs_at") == "2027-03-01T16:00:00.000Z"
+  })
+}
+
+test "ships are listed a page at a time, with the newest first" {
+  with_two_vans((mission, gull) => {
+    expect_pages_of_two(mission.cora, "ships", [mission.ship, gull, add_ship(mission.cora, "Skua")])
   })
 }
 
@@ -83,5 +92,16 @@ test "only a mistake that follows a correction starts the hour again" {
     _ = set_departure(mission.cora, mission.ship, "09:00")
     expect status_at(mission, id, "11:00") == if is_corrected { "unscheduled" } else { "expired" }
     expect status_at(mission, id, "11:30") == "expired"
+  })
+}
+
+test "correcting a departure doesn't give a party that's riding out its stay back" {
+  with_two_vans((mission, _) => {
+    id = book("ann", mission.ship)
+    drive_until(mission.dan, "10:40")
+    for clock in ["08:00", "20:00"] { _ = set_departure(mission.cora, mission.ship, clock) }
+    expect mission.cora.get("/rides/{id}").text_at("outward.arrives_at") == time("10:45")
+    expect_return(mission, id, "10:46", "11:06")
+    expect reasons(mission, id) == ["pickup_moved_up"]
   })
 }

@@ -1,8 +1,8 @@
 import tasks
-import server/scenarios { TestClient }
+import server/scenarios { Reply, TestClient }
 import ./scenes {
-  add_driver, add_ship, ask, report_stop, set_hours, set_off, sign_up, skip_to, take_ashore, time,
-  van, trip_for, with_mission, with_two_vans,
+  add_driver, add_ship, ask, book, drive_until, expect_return, reasons, report_stop, set_hours,
+  set_off, sign_up, skip_to, take_ashore, time, trip_for, van, with_mission, with_two_vans,
 }
 
 with scenarios
@@ -33,6 +33,35 @@ test "of two drivers who claim a trip at once, one gets it" {
     })
 
     expect statuses.sorted() == [200, 409]
+  })
+}
+
+fn expect_conflict(reply: Reply, code: Str) {
+  expect reply.status() == 409 and reply.text_at("error") == code
+}
+
+test "a driver may claim their own trip again, but can't start it again or release it once it's out" {
+  with_two_vans((mission, _) => {
+    (dan, _) = (mission.dan, book("ann", mission.ship))
+    eve = add_driver(mission.cora, "eve", "north")
+    for _ in 0..2 { expect dan.post("/trips/1/claim", "").status() == 200 }
+    expect_conflict(eve.post("/trips/1/claim", ""), "already_claimed")
+
+    skip_to("10:10")
+    expect dan.post("/trips/1/start", "").status() == 200
+    for action in ["start", "release"] {
+      expect_conflict(dan.post("/trips/1/{action}", ""), "already_started")
+    }
+  })
+}
+
+test "a return is marked as fetching a party ashore from when that leaves its ship" {
+  with_two_vans((mission, _) => {
+    (dan, id) = (mission.dan, book("ann", mission.ship))
+    drive_until(dan, "10:25")
+    expect dan.get("/trips/2").json_at("fetches_party_ashore") == "false"
+    expect report_stop(dan, 1, id, "leave_ship").status() == 200
+    expect dan.get("/trips/2").json_at("fetches_party_ashore") == "true"
   })
 }
 
@@ -119,6 +148,16 @@ test "a no-show at the ship ends the ride" {
     skip_to("10:05")
     expect report_stop(dan, 1, id, "leave_ship", no_show: true).int_at("stops.size") == 0
     expect ann.get("/rides/{id}").text_at("status") == "no_show"
+  })
+}
+
+test "a drop-off can't be a no-show" {
+  with_two_vans((mission, _) => {
+    (dan, id) = (mission.dan, book("ann", mission.ship))
+    drive_until(dan, "10:45")
+    expect report_stop(dan, 1, id, "reach_shore", no_show: true).status() == 400
+    expect mission.cora.get("/rides/{id}").text_at("status") == "riding_out"
+    expect dan.get("/trips/1").text_at("stops.0.kind") == "reach_shore"
   })
 }
 
@@ -230,6 +269,26 @@ test "after a breakdown, another van fetches the passengers from where they are"
   })
 }
 
+test "a van that breaks down is off the road, and its party waits for its usual return" {
+  with_two_vans((mission, _) => {
+    (cora, id) = (mission.cora, book("ann", mission.ship))
+    breakdown = `{"passengers_at":"center"}`
+    expect_conflict(cora.post("/trips/1/breakdown", breakdown), "not_started")
+
+    drive_until(mission.dan, "10:35")
+    expect cora.get("/trips/1").text_at("van") == "blue"
+    expect cora.post("/trips/1/breakdown", breakdown).status() == 204
+    vans = cora.get("/vans")
+    expect vans.text_at("vans.0.code") == "blue" and vans.json_at("vans.0.shifts") == "[]"
+
+    expect cora.get("/rides/{id}").text_at("status") == "ashore"
+    expect reasons(mission, id) == ["van_broke_down", "no_driver"]
+    expect_return(mission, id, "15:30", "15:45")
+    back = trip_for(mission, id, "return")
+    expect back.text_at("van") == "red" and back.text_at("pencilled") == "dan"
+  })
+}
+
 test "a gate at the center needs a pass for every trip, both to plan it and to claim it" {
   with_mission(mission => {
     (ann, cora) = (sign_up("ann"), mission.cora)
@@ -273,8 +332,7 @@ test "a pencilled name isn't a claim, and stays until its driver can't come" {
 
 fn expect_claim_refused(driver: TestClient, trip: Int, code: Str) {
   expect driver.get("/trips/{trip}").json_at("can_claim") == "false"
-  refused = driver.post("/trips/{trip}/claim", "")
-  expect refused.status() == 409 and refused.text_at("error") == code
+  expect_conflict(driver.post("/trips/{trip}/claim", ""), code)
 }
 
 fn expect_claim(driver: TestClient, trip: Int) {
