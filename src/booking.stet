@@ -105,6 +105,22 @@ pub fn add_return(
   true
 }
 
+// Gives a party that has left its ship the return that lets it stay longest. If none is in time, or
+// if it `is_hurried`, it gets the soonest, which may be late. Nothing changes if none fits, or if
+// it's already on its way back.
+pub fn fetch(
+  world: World,
+  edit schedule: Schedule,
+  ride: Str,
+  needs_name: Bool = false,
+  is_hurried: Bool = false,
+) {
+  if world.party(ride).progress is :riding_back { return }
+  if is_hurried or not add_return(world, edit schedule, ride, :back, needs_name) {
+    _ = add_return(world, edit schedule, ride, :hurried_back, needs_name)
+  }
+}
+
 fn best_option(world: World, schedule: Schedule, leg: Leg) -> Option? {
   claim if result is some(option) { option.is_harmless(world, schedule) }
 

@@ -5,7 +5,7 @@ import ./audit
 import ./booking
 import ./repair
 import ./rescue { helps, in_trouble, spares_others }
-import ./schedule { Pickups, Schedule }
+import ./schedule { Schedule }
 import ./triage
 import ./world { World }
 
@@ -57,7 +57,7 @@ pub fn in_their_place(world: World, schedule: Schedule, ride: Str, by: Moment) -
   modest.withdraw(rescue.pickups_in_the_way(world, modest, needed))
   for trip in needed { modest.put(trip) }
   for draft in [modest, alone] {
-    attempt = repair.without(world, draft, Pickups())
+    attempt = repair.retimed(world, draft)
     if helps(world, attempt, in_trouble(world, schedule), schedule) { return attempt }
   }
 
@@ -81,14 +81,8 @@ fn with_timely_return(
   if_aboard_by(world, schedule, ride, by) else if_aboard_by(world, sooner, ride, by)
 }
 
-// Gives the party a return, unless it's already on its way back.
 fn if_aboard_by(world: World, take schedule: Schedule, ride: Str, by: Moment) -> Schedule? {
-  party = world.party(ride)
-  if party.progress is not :riding_back
-      and not booking.add_return(world, edit schedule, ride, :back) {
-    _ = booking.add_return(world, edit schedule, ride, :hurried_back)
-  }
-
+  booking.fetch(world, edit schedule, ride)
   if (try schedule.time_of(ride, :reach_ship)) <= by { schedule } else { none }
 }
 

@@ -3,7 +3,7 @@
 import ./booking
 import ./relief { GivingWay }
 import ./repair
-import ./schedule { Pickups, Schedule }
+import ./schedule { Schedule }
 import ./trip { Stop, Trip }
 import ./world { World }
 
@@ -13,7 +13,7 @@ import ./world { World }
 pub fn with_room(world: World, counted: Schedule, ride: Str) -> Schedule? {
   var schedule = copy counted
   for edit trip in schedule.trips { thin_out(world, edit trip, ride) }
-  schedule = repair.without(world, schedule, Pickups())
+  schedule = repair.retimed(world, schedule)
 
   displaced = worse_off(world, counted, schedule)
   for each in displaced.sorted_by(each => (each == ride, world.party(each).deadline)) {

@@ -5,7 +5,7 @@ import ./booking
 import ./harbor { center }
 import ./repair
 import ./rota { Rota }
-import ./schedule { Pickups, Schedule }
+import ./schedule { Schedule }
 import ./trip { StopKind, Trip }
 import ./world { World }
 
@@ -88,7 +88,7 @@ pub fn cleared(world: World, schedule: Schedule, giving_way: GivingWay) -> Sched
     if takes_claims or trip.driver is none { world.drop_parties_on_ships(edit trip) }
   }
 
-  repair.without(world, bare, Pickups())
+  repair.retimed(world, bare)
 }
 
 fn named_as_it_is(world: World, schedule: Schedule, ride: Str) -> Schedule? {
@@ -140,22 +140,15 @@ fn in_this_order(world: World, before: Schedule, ride: Str, order: [Text]) -> Sc
   var schedule = repair.without(world, before, Map.of(order, each => (each, StopKind.leave_shore)))
   in_need = order.filter(each => each == ride or is_covered(world, before, each))
   for i, each in in_need {
-    is_leisurely = i == in_need.size - 1
-      and booking.add_return(world, edit schedule, each, :back, needs_name: true)
-    if not is_leisurely {
-      _ = booking.add_return(world, edit schedule, each, :hurried_back, needs_name: true)
-    }
-
+    booking.fetch(world, edit schedule, each, needs_name: true, is_hurried: i < in_need.size - 1)
     if not is_in_time(world, schedule, each) { return none }
   }
 
   for each in order {
-    if not in_need.has(each) and not booking.add_return(world, edit schedule, each, :back) {
-      _ = booking.add_return(world, edit schedule, each, :hurried_back)
-    }
+    if not in_need.has(each) { booking.fetch(world, edit schedule, each) }
   }
 
-  attempt = repair.without(world, schedule, Pickups())
+  attempt = repair.retimed(world, schedule)
   if helps(world, attempt, before, ride) { attempt } else { none }
 }
 
@@ -182,7 +175,7 @@ pub fn merged(world: World, take schedule: Schedule, bare: Schedule, found: Sche
   }
 
   for trip in needed { schedule.put(trip) }
-  repair.without(world, schedule, Pickups())
+  repair.retimed(world, schedule)
 }
 
 fn is_in_time(world: World, schedule: Schedule, ride: Str) -> Bool {

@@ -16,7 +16,7 @@ pub fn repaired(world: World, take schedule: Schedule) -> Schedule {
 
   schedule.let_out_first(world)
   make_way_for_names(world, edit schedule)
-  without(world, schedule, Map())
+  retimed(world, schedule)
 }
 
 // A trip that nobody is down for slips with the clock, and mustn't hold up one that somebody is.
@@ -25,8 +25,8 @@ fn make_way_for_names(world: World, edit schedule: Schedule) {
   if schedule.trips.all(trip => trip.name() is not none) { return }
 
   var all = copy schedule, named = schedule.named()
-  retime(world, edit all)
-  retime(world, edit named)
+  pass_on_delays(world, edit all)
+  pass_on_delays(world, edit named)
   held_up = named.trips.filter(trip => not all.trips.has(trip))
   schedule.trips.retain(trip => {
     trip.name() is not none
@@ -34,19 +34,27 @@ fn make_way_for_names(world: World, edit schedule: Schedule) {
   })
 }
 
-// Leaving out a stop can make a trip longer, if the table has a slow direct road. So this goes on
-// until nothing else has to go. It ends, since each round removes a stop.
-pub fn without(world: World, take schedule: Schedule, take pickups: Pickups) -> Schedule {
+// Gives up these pickups, and retimes what's left.
+pub fn without(world: World, take schedule: Schedule, pickups: Pickups) -> Schedule {
+  schedule.withdraw(pickups)
+  retimed(world, schedule)
+}
+
+// Times a schedule again after its stops or its world have changed, and takes off the pickups and
+// the names that then don't work. Leaving out a stop can make a trip longer, if the table has a
+// slow direct road. So this goes on until nothing else has to go. It ends, since each round removes
+// a stop.
+pub fn retimed(world: World, take schedule: Schedule) -> Schedule {
   loop {
-    schedule.withdraw(pickups)
     schedule.trips.retain(trip => trip.is_needed())
-    retime(world, edit schedule)
+    pass_on_delays(world, edit schedule)
     for edit trip in schedule.trips {
       if trip.phase is :planned and not world.has_driver_for(trip) { trip.driver = none }
     }
 
     pickups = unworkable_pickups(world, schedule)
     if pickups.is_empty() { break }
+    schedule.withdraw(pickups)
   }
 
   rota.rub_out_stale_names(world, edit schedule)
@@ -88,7 +96,7 @@ fn first_drive(world: World, trip: Trip) -> Drive {
 }
 
 // Passes each delay on to the later stops and trips. No pickup gets earlier.
-fn retime(world: World, edit schedule: Schedule) {
+fn pass_on_delays(world: World, edit schedule: Schedule) {
   schedule.trips.sort_by(trip => (trip.phase is :planned, trip.departs_at))
   var van_free_at = Map<Text, Moment>(), driver_free_at = Map<Text, Moment>()
   for edit trip in schedule.trips {

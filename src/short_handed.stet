@@ -6,7 +6,7 @@ import ./harbor { center }
 import ./relief { GivingWay }
 import ./repair
 import ./rescue { helps, in_trouble, shortfall }
-import ./schedule { Pickups, Schedule, notice }
+import ./schedule { Schedule, notice }
 import ./staffing
 import ./triage { Queue }
 import ./trip { Trip }
@@ -150,12 +150,9 @@ fn still_fits(world: World, schedule: Schedule, trip: Trip) -> Bool {
 
 fn with_any_returns(world: World, take schedule: Schedule) -> Schedule {
   for ride in in_trouble(world, schedule) {
-    if schedule.return_trip(ride) is none
-        and not booking.add_return(world, edit schedule, ride, :back) {
-      _ = booking.add_return(world, edit schedule, ride, :hurried_back)
-    }
+    if schedule.return_trip(ride) is none { booking.fetch(world, edit schedule, ride) }
   }
 
   // A trip that now runs past its driver's hours can't keep its parties that are on their ships.
-  repair.without(world, schedule, Pickups())
+  repair.retimed(world, schedule)
 }

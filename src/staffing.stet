@@ -1,7 +1,7 @@
 // Takes parties that are on their ships off the trips that nobody can drive.
 import ./repair
 import ./rota
-import ./schedule { Pickups, Schedule }
+import ./schedule { Schedule }
 import ./world { World }
 
 // Names the trips that can be named, and takes the parties on ships off the rest. A party may be
@@ -17,6 +17,6 @@ pub fn without_nameless_legs(world: World, take schedule: Schedule) -> Schedule 
       if trip.name() is none { world.drop_parties_on_ships(edit trip) }
     }
 
-    schedule = repair.without(world, schedule, Pickups())
+    schedule = repair.retimed(world, schedule)
   }
 }

@@ -3,7 +3,7 @@
 import ./booking
 import ./pooling
 import ./repair
-import ./schedule { Itineraries, Pickups, Schedule }
+import ./schedule { Itineraries, Schedule }
 import ./trip { Stop }
 import ./world { Party, World }
 
@@ -119,13 +119,18 @@ fn served(world: World, bare: Schedule, queue: Queue, turns: [Turn]) -> Schedule
 
   troubled = queue.troubled.filter(ride => not done.has(ride))
   for ride in troubled { let_out_sooner(world, edit schedule, ride) }
-  for ride in troubled { fetch(world, edit schedule, queue, ride, queue.is_hurried) }
+  for ride in troubled {
+    booking.fetch(world, edit schedule, ride, is_hurried: queue.is_hurried)
+  }
+
   for ride in queue.others {
-    if not done.has(ride) { fetch(world, edit schedule, queue, ride, false) }
+    if not done.has(ride) {
+      booking.fetch(world, edit schedule, ride, queue.named.has(ride))
+    }
   }
 
   // A trip that now runs past its shift can't keep its parties that are on their ships.
-  repair.without(world, schedule, Pickups())
+  repair.retimed(world, schedule)
 }
 
 // A party that's in a van can be kept there for another's turn, until it has had its own.
@@ -143,17 +148,8 @@ fn with_passengers_waiting(world: World, queue: Queue) -> World {
 fn with_hurried_return(world: World, before: Schedule, queue: Queue, ride: Str) -> Schedule {
   var schedule = copy before
   let_out_sooner(world, edit schedule, ride)
-  fetch(world, edit schedule, queue, ride, true)
+  booking.fetch(world, edit schedule, ride, queue.named.has(ride), is_hurried: true)
   schedule
-}
-
-// Gives the party a return, unless it's already on its way back, or none fits.
-fn fetch(world: World, edit schedule: Schedule, queue: Queue, ride: Str, is_hurried: Bool) {
-  if world.party(ride).progress is :riding_back { return }
-  needs_name = queue.named.has(ride)
-  if is_hurried or not booking.add_return(world, edit schedule, ride, :back, needs_name) {
-    _ = booking.add_return(world, edit schedule, ride, :hurried_back, needs_name)
-  }
 }
 
 // If the party is in a van, moves its drop-off as early in that trip as the other stops allow. Any

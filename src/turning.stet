@@ -6,7 +6,7 @@ import ./planner
 import ./precedence
 import ./repair
 import ./rescue { in_trouble }
-import ./schedule { Pickups, Schedule, notice }
+import ./schedule { Schedule, notice }
 import ./short_handed
 import ./trip { Position, Stop, StopKind, Trip }
 import ./world { Party, World }
@@ -76,7 +76,7 @@ fn chosen(going_on: Plan) -> (List<Text>, Plan)? {
 // Passes on the delay, and looks for another return for each party that it would harm.
 fn mended(before: Plan, going_on: Plan) -> Plan {
   strict = short_handed.insisting_on_names(copy before.world)
-  delayed = repair.without(strict, copy before.schedule, Pickups())
+  delayed = repair.retimed(strict, copy before.schedule)
   var draft = Plan { ..before, schedule: short_handed.named_only(strict, delayed) }
   for ride in draft.troubled() {
     (party, was) = (going_on.world.party(ride), arrival(going_on, ride))
