@@ -6,7 +6,6 @@ import server/saved_state
 import ./dispatch
 import ./fleet { Driver, Pass, People, Shift, Van }
 import ./harbor { Harbor, PlaceDetails, center }
-import ./relief
 import ./requests
 import ./rescue
 import ./ride { Ride }
@@ -277,7 +276,7 @@ fn count_heads(
 
   (ride, after) = (state.rides.get(id) else panic("it has just left"), state.schedule())
   expect ride.people == people and ride.booked() == booked and ride.progress is :riding_out
-  expect relief.is_covered(state.world(now), after, id)
+  expect after.covers(state.world(now), id)
   if people == booked {
     expect after == before
     return
@@ -288,10 +287,10 @@ fn count_heads(
     and told >= pickup
 
   // Any replan may move trips for the sake of a party that's in need.
-  if world.parties.any((each, _) => not relief.is_covered(world, before, each)) { return }
+  if world.parties.any((each, _) => not before.covers(world, each)) { return }
   for each, party in world.parties {
     if not party.has_left() or each == id { continue }
-    expect relief.is_covered(world, after, each)
+    expect after.covers(world, each)
     was = before.time_of(each, :leave_shore) else continue
     expect after.time_of(each, :leave_shore) is some(pickup) and pickup >= was
   }

@@ -1,6 +1,5 @@
 import ./fleet { Van }
 import ./harbor { Harbor, PlaceDetails }
-import ./relief
 import ./rescue
 import ./ride { Ride }
 import ./sample { at, driver, van }
@@ -139,6 +138,6 @@ test "a driver who sets off early for a party on its ship is still kept for one 
 
   expect out.van == "red" and out.departs_at == at(9, 2)
   start(edit state, out.number, at(8, 50))
-  expect relief.is_covered(state.world(at(8, 50)), state.schedule(), "0")
+  expect state.schedule().covers(state.world(at(8, 50)), "0")
   expect (state.trip(out.number) is not none) == has_spare_driver
 }

@@ -19,7 +19,7 @@ pub fn to_each_in_trouble(world: World, take schedule: Schedule) -> Schedule {
       party = world.party(ride)
       if in_their_place(world, schedule, ride, by: party.deadline) is some(better) {
         schedule = better
-      } else if not party.catches_ship(schedule.time_of(ride, :reach_ship))
+      } else if not party.catches_ship(schedule.arrival(ride))
           and in_their_place(world, schedule, ride, by: party.last_chance()) is some(better) {
         schedule = better
       }
@@ -83,7 +83,7 @@ fn with_timely_return(
 
 fn if_aboard_by(world: World, take schedule: Schedule, ride: Str, by: Moment) -> Schedule? {
   booking.fetch(world, edit schedule, ride)
-  if (try schedule.time_of(ride, :reach_ship)) <= by { schedule } else { none }
+  if (try schedule.arrival(ride)) <= by { schedule } else { none }
 }
 
 // Takes off the parties that are on their ships, and leaves every other stop at its time. Those on

@@ -84,8 +84,8 @@ fn with_new_return(
 pub fn worse_off(world: World, before: Schedule, after: Schedule) -> List<Text> {
   world.parties.filter_map((ride, party) => {
     if not party.has_left() { return none }
-    was = try before.time_of(ride, :reach_ship)
-    is_as_good = after.time_of(ride, :reach_ship) is some(back)
+    was = try before.arrival(ride)
+    is_as_good = after.arrival(ride) is some(back)
       and back <= max(was, party.deadline)
       and (has_driver(world, after, ride) or not has_driver(world, before, ride))
     if is_as_good { none } else { ride }

@@ -64,7 +64,7 @@ fn settled(world: World, before: Schedule) -> Schedule {
 
   var schedule = repair.repaired(world, before)
   unnamed: List<Text> = world.parties.filter_map((ride, party) => {
-    if party.has_left() and before.return_trip(ride)?.name() is none { ride } else { none }
+    if party.has_left() and not before.has_named_return(ride) { ride } else { none }
   })
 
   loop {

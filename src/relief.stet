@@ -2,7 +2,6 @@
 // first: a driver who's free, another time, moving others ashore, and then the same with parties on
 // ships giving way.
 import ./booking
-import ./harbor { center }
 import ./repair
 import ./rota { Rota }
 import ./schedule { Schedule }
@@ -62,15 +61,7 @@ fn with_driver(world: World, schedule: Schedule, ride: Str, edit moves_left: Int
 // Whether any driver with the party's passes has hours before its deadline, or its present return.
 fn might_anyone_come(world: World, ride: Str, own: Trip) -> Bool {
   party = world.party(ride)
-  for driver in 0..world.roster.size() {
-    if world.has_passes_now(driver, [center, party.destination, party.berth])
-        and world.roster.hours_after(driver, world.now).first() is some(period)
-        and period.from <= max(party.deadline, own.departs_at) {
-      return true
-    }
-  }
-
-  false
+  world.periods_to_fetch(party, world.now, max(party.deadline, own.departs_at)).first() is not none
 }
 
 // Returns none if nobody would give way who hasn't already.
@@ -101,7 +92,7 @@ fn named_as_it_is(world: World, schedule: Schedule, ride: Str) -> Schedule? {
 
 // Gives a party that's in time another return, which has a name and is in time too.
 fn refitted(world: World, schedule: Schedule, ride: Str, edit moves_left: Int) -> Schedule? {
-  if not is_in_time(world, schedule, ride) { return none }
+  if not world.party(ride).is_in_time(schedule.arrival(ride)) { return none }
   if in_this_order(world, schedule, ride, [ride]) is some(better) { return better }
   if moves_left <= 0 { return none }
 
@@ -138,10 +129,10 @@ fn groups_in_the_way(world: World, schedule: Schedule, ride: Str) -> List<List<T
 // Those that were late or had no name come last, and may still have none.
 fn in_this_order(world: World, before: Schedule, ride: Str, order: [Text]) -> Schedule? {
   var schedule = repair.without(world, before, Map.of(order, each => (each, StopKind.leave_shore)))
-  in_need = order.filter(each => each == ride or is_covered(world, before, each))
+  in_need = order.filter(each => each == ride or before.covers(world, each))
   for i, each in in_need {
     booking.fetch(world, edit schedule, each, needs_name: true, is_hurried: i < in_need.size - 1)
-    if not is_in_time(world, schedule, each) { return none }
+    if not world.party(each).is_in_time(schedule.arrival(each)) { return none }
   }
 
   for each in order {
@@ -178,31 +169,20 @@ pub fn merged(world: World, take schedule: Schedule, bare: Schedule, found: Sche
   repair.retimed(world, schedule)
 }
 
-fn is_in_time(world: World, schedule: Schedule, ride: Str) -> Bool {
-  schedule.time_of(ride, :reach_ship) is some(back) and back <= world.party(ride).deadline
-}
-
-// Whether somebody is down to have the party back in time.
-pub fn is_covered(world: World, schedule: Schedule, ride: Str) -> Bool {
-  is_in_time(world, schedule, ride) and schedule.return_trip(ride)?.name() is not none
-}
-
 // The party has to get a name. No party ashore may become late, miss its ship, or lose its return
 // or its driver.
 fn helps(world: World, attempt: Schedule, before: Schedule, ride: Str) -> Bool {
-  own = attempt.return_trip(ride) else return false
-  if own.name() is none { return false }
+  if not attempt.has_named_return(ride) { return false }
 
   (had, has, nameless) = (before.itineraries(), attempt.itineraries(), without_names(world, before))
   spares_times = world.parties.all((each, party) => {
-    was = had.at(each, :reach_ship) else return true
+    was = had.arrival(each) else return true
     if not party.has_left() { return true }
-    back = has.at(each, :reach_ship) else return false
-    (back <= party.deadline or was > party.deadline)
+    back = has.arrival(each) else return false
+    (party.is_in_time(back) or not party.is_in_time(was))
       and (party.catches_ship(back) or not party.catches_ship(was))
   })
 
   spares_times
-    and without_names(world, attempt)
-      .all(each => nameless.has(each) or had.at(each, :reach_ship) is none)
+    and without_names(world, attempt).all(each => nameless.has(each) or had.arrival(each) is none)
 }

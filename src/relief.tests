@@ -100,7 +100,7 @@ test "one party ashore is hurried so that the only driver can fetch another too"
   world.parties["a"] = ashore(at(9, 15))
   world.parties["b"] = ashore(at(9, 20))
   replan(world, edit schedule)
-  expect is_covered(world, schedule, "a") and is_covered(world, schedule, "b")
+  expect schedule.covers(world, "a") and schedule.covers(world, "b")
 }
 
 test "a party on its ship keeps its claimed driver if the one ashore can be fetched at another time" {
@@ -110,7 +110,7 @@ test "a party on its ship keeps its claimed driver if the one ashore can be fetc
   claimed = copy schedule.trips[0]
   world.parties["a"] = ashore(at(13))
   replan(world, edit schedule)
-  expect is_covered(world, schedule, "a") and schedule.trips.has(claimed)
+  expect schedule.covers(world, "a") and schedule.trips.has(claimed)
 }
 
 test "a pencilled driver is taken before one who has claimed a trip, and only that trip gives way" {
@@ -158,7 +158,7 @@ test "a party that's late anyway gives its driver to one that can be in time, un
   world.parties["late"] = Party { ..ashore(at(8, 30)), sails_at }
   world.parties["b"] = ashore(at(8, 45))
   replan(world, edit schedule)
-  expect is_covered(world, schedule, "b") == (sails_at == at(9, 30))
+  expect schedule.covers(world, "b") == (sails_at == at(9, 30))
   (first, second) = if sails_at == at(9, 30) { ("b", "late") } else { ("late", "b") }
   expect name_for(schedule, first) == "dan" and times_of(schedule, first) == [at(8, 20), at(8, 40)]
   expect name_for(schedule, second) == "dan" and times_of(schedule, second) == [at(9), at(9, 20)]
@@ -183,7 +183,7 @@ test "a party that's in time isn't put off until it has no driver, to save anoth
   replan(world, edit schedule)
   world.parties["b"] = ashore(at(8, 45))
   replan(world, edit schedule)
-  expect is_covered(world, schedule, "a")
+  expect schedule.covers(world, "a")
 }
 
 // Dan is due at the mall at 10:45, and home at 10:55. The party then has to be aboard by 11:30.

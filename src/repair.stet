@@ -135,7 +135,7 @@ fn unworkable_pickups(world: World, schedule: Schedule) -> Pickups {
     leaves = plans.at(ride, :leave_shore) else continue
     is_too_soon =
       plans.at(ride, :reach_shore) is some(arrives) and leaves < arrives + party.shortest_stay()
-    is_late = plans.at(ride, :reach_ship) is some(back) and back > party.deadline
+    is_late = plans.arrival(ride) is some(back) and back > party.deadline
     if is_too_soon or (is_late and not party.has_left()) { pickups[ride] = :leave_shore }
   }
 

@@ -26,7 +26,7 @@ pub fn shortfall(world: World, schedule: Schedule) -> Shortfall {
   plans = schedule.itineraries()
   var total = Shortfall {}
   for ride in in_trouble(world, schedule) {
-    (party, arrival) = (world.party(ride), plans.at(ride, :reach_ship))
+    (party, arrival) = (world.party(ride), plans.arrival(ride))
     if not party.catches_ship(arrival) { total.missing_ship.push(world.now - party.deadline) }
     total.late += 1
     match arrival {
@@ -65,8 +65,7 @@ pub fn in_trouble(world: World, schedule: Schedule) -> List<Text> {
 
   plans = schedule.itineraries()
   rides: List<Text> = world.parties.filter_map((ride, party) => {
-    is_in_time = plans.at(ride, :reach_ship) is some(back) and back <= party.deadline
-    if party.has_left() and not is_in_time { ride } else { none }
+    if party.has_left() and not party.is_in_time(plans.arrival(ride)) { ride } else { none }
   })
 
   rides.sorted_by(ride => world.party(ride).deadline)
@@ -100,7 +99,7 @@ pub fn rescued(world: World, schedule: Schedule) -> Schedule {
   for ride in left {
     party = world.party(ride)
     is_too_late = world.now + world.harbor.travel(party.destination, party.berth) > party.deadline
-    has_return = plans.at(ride, :reach_ship) is not none
+    has_return = plans.arrival(ride) is not none
     if is_too_late and has_return and left.size > max_hurried_alone { continue }
     attempt = replanned(world, best, [ride], :keeping_time_ashore)
     if helps(world, attempt, in_trouble(world, best), best) { best = attempt }
@@ -153,7 +152,7 @@ fn reordered(world: World, schedule: Schedule, best: Schedule, moves_others: Boo
 // When a party in trouble is to be aboard. One that would only be given a return that catches its
 // ship is taken to be a trip too late for that.
 fn late_arrival(world: World, plans: Itineraries, ride: Str) -> Moment? {
-  if plans.at(ride, :reach_ship) is some(time) { return time }
+  if plans.arrival(ride) is some(time) { return time }
   party = world.party(ride)
   if party.named_by is none { return none }
   max(party.last_chance(), world.now)
@@ -170,7 +169,7 @@ fn add_others(world: World, schedule: Schedule, horizon: Moment, edit queue: Que
   })
 
   queue.others = rides.sorted_by(ride => world.party(ride).deadline)
-  queue.named = rides.filter(ride => schedule.return_trip(ride)?.name() is not none)
+  queue.named = rides.filter(ride => schedule.has_named_return(ride))
 }
 
 // Takes off the returns of those of these parties that are still to be fetched.

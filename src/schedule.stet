@@ -83,6 +83,22 @@ pub fn Schedule.return_trip(self, ride: Str) -> read Trip? {
   @trips.first_where(trip => trip.stop_of(ride, :reach_ship) is not none)
 }
 
+// When a party is to be aboard again, whether or not anyone is down to drive it.
+pub fn Schedule.arrival(self, ride: Str) -> Moment? { @time_of(ride, :reach_ship) }
+
+// The same, but only if its return has a name.
+pub fn Schedule.named_arrival(self, ride: Str) -> Moment? {
+  trip = try @return_trip(ride)
+  if trip.name() is none { none } else { trip.stop_of(ride, :reach_ship)?.at }
+}
+
+pub fn Schedule.has_named_return(self, ride: Str) -> Bool { @named_arrival(ride) is not none }
+
+// Whether somebody is down to have the party back in time.
+pub fn Schedule.covers(self, world: World, ride: Str) -> Bool {
+  world.party(ride).is_in_time(@named_arrival(ride))
+}
+
 // Just the trips that somebody is down for.
 pub fn Schedule.named(self) -> Schedule {
   Schedule { ..self, trips: @trips.filter(trip => trip.name() is not none) }
@@ -130,6 +146,8 @@ pub data Itineraries { by_ride: Map<Text, Itinerary> }
 pub fn Itineraries.at(self, ride: Str, kind: StopKind) -> Moment? {
   (try @by_ride.get(ride)).at(kind)
 }
+
+pub fn Itineraries.arrival(self, ride: Str) -> Moment? { @at(ride, :reach_ship) }
 
 pub fn Schedule.itineraries(self) -> Itineraries {
   claim every ride, itinerary in result.by_ride {

@@ -2,7 +2,6 @@
 // a return with a name counts here. The parties that are left get theirs last, with what's spare.
 import ./booking
 import ./give_way
-import ./harbor { center }
 import ./relief { GivingWay }
 import ./repair
 import ./rescue { helps, in_trouble, shortfall }
@@ -42,7 +41,7 @@ pub fn served(world: World, before: Schedule, by_vans: Schedule, unnamed: [Text]
 fn worth_keeping(strict: World, schedule: Schedule) -> Schedule {
   plans = schedule.itineraries()
   too_late: List<Text> = strict.parties.filter_map((ride, party) => {
-    if (try plans.at(ride, :reach_ship)) > (try party.named_by) { ride } else { none }
+    if (try plans.arrival(ride)) > (try party.named_by) { ride } else { none }
   })
 
   named_only(strict, rescue.without_returns(strict, schedule, too_late))
@@ -67,16 +66,12 @@ pub fn insisting_on_names(take world: World) -> World {
 // While one more driver could get a party to its ship, it's better listed as having nobody than
 // promised a return that's too late. After that, it waits for those who are on duty now.
 fn last_named_arrival(world: World, party: Party) -> Moment {
-  departs_at = world.now + notice
   var last = party.last_chance()
   if could_catch_ship(world, party) { return last }
 
-  for driver in 0..world.roster.size() {
-    if world.has_passes_now(driver, [center, party.destination, party.berth])
-        and world.roster.hours_after(driver, departs_at).first() is some(period)
-        and period.from <= departs_at {
-      last = max(last, min(period.until, world.now + forever))
-    }
+  departs_at = world.now + notice
+  for period in world.periods_to_fetch(party, departs_at, departs_at) {
+    last = max(last, min(period.until, world.now + forever))
   }
 
   last

@@ -36,10 +36,9 @@ pub fn by_need(world: World, bare: Schedule, queue: Queue, take plan: Schedule) 
     var is_settled = true
     for ride in rides {
       party = world.party(ride)
-      is_in_time = plans.at(ride, :reach_ship) is some(back) and back <= party.deadline
-      if is_in_time or party.last_chance() < world.now { continue }
+      if party.is_in_time(plans.arrival(ride)) or party.last_chance() < world.now { continue }
       own = possible.get_or_insert_by(ride, () => {
-        soonest = with_hurried_return(patient, bare, queue, ride).time_of(ride, :reach_ship)
+        soonest = with_hurried_return(patient, bare, queue, ride).arrival(ride)
         turns_for(ride, party, soonest, was_in_time: queue.others.has(ride))
       })
 
@@ -77,10 +76,7 @@ fn turns_for(ride: Str, party: Party, soonest: Moment?, was_in_time: Bool) -> Li
   if not party.catches_ship(soonest) { return [] }
   turn = Turn { ride, by: party.deadline, need: :can_be_in_time, deadline: party.deadline }
   if was_in_time { return [Turn { ..turn, need: :was_in_time }] }
-  if soonest is some(time) and time <= party.deadline {
-    return [turn, Turn { ..turn, by: party.last_chance() }]
-  }
-
+  if party.is_in_time(soonest) { return [turn, Turn { ..turn, by: party.last_chance() }] }
   [Turn { ..turn, by: party.last_chance(), need: :late_anyway }]
 }
 
@@ -108,7 +104,7 @@ fn served(world: World, bare: Schedule, queue: Queue, turns: [Turn]) -> Schedule
       if done.has(ride) { continue }
       waiting = replace(edit patient.parties[ride], world.party(ride))
       attempt = with_hurried_return(patient, schedule, queue, ride)
-      if attempt.time_of(ride, :reach_ship) is some(arrival) and arrival <= by {
+      if attempt.arrival(ride) is some(arrival) and arrival <= by {
         schedule = attempt
         done.add(ride)
       } else {

@@ -79,9 +79,9 @@ fn mended(before: Plan, going_on: Plan) -> Plan {
   delayed = repair.retimed(strict, copy before.schedule)
   var draft = Plan { ..before, schedule: short_handed.named_only(strict, delayed) }
   for ride in draft.troubled() {
-    (party, was) = (going_on.world.party(ride), arrival(going_on, ride))
-    limit = if was <= party.deadline { party.deadline } else { party.last_chance() }
-    if was > limit or arrival(draft, ride) <= limit { continue }
+    (party, was) = (going_on.world.party(ride), going_on.arrival(ride))
+    limit = if party.is_in_time(was) { party.deadline } else { party.last_chance() }
+    if was > limit or draft.arrival(ride) <= limit { continue }
 
     if give_way.in_their_place(strict, draft.schedule, ride, by: limit) is some(better) {
       draft.schedule = better
@@ -100,7 +100,7 @@ fn van_of(schedule: Schedule, ride: Str) -> Size {
 // Whether the party is riding out, and its driver could have it aboard sooner, before it sails.
 fn might_gain(plan: Plan, ride: Str) -> Bool {
   Plan { world, schedule } = plan
-  (party, going_on) = (world.party(ride), arrival(plan, ride))
+  (party, going_on) = (world.party(ride), plan.arrival(ride))
   if party.progress is not :riding_out { return false }
   trip = schedule.trips[van_of(schedule, ride)]
   stop = stop_at_ship(world, ride, back_at_last_stop(trip, world.now) else return false)
@@ -111,30 +111,18 @@ fn might_gain(plan: Plan, ride: Str) -> Bool {
 // can come at all before its ship sails. It then goes on, and the coordinator is to find one.
 fn only_needs_volunteer(plan: Plan, ride: Str) -> Bool {
   (world, party) = (plan.world, plan.world.party(ride))
-  if plan.schedule.time_of(ride, :reach_ship) is not some(back) or back > party.deadline {
-    return false
-  }
+  if not party.is_in_time(plan.schedule.arrival(ride)) { return false }
 
-  for driver in 0..world.roster.size() {
-    if not world.has_passes_now(driver, [center, party.destination, party.berth]) { continue }
-    for period in world.roster.hours_after(driver, world.now) {
-      arrives_at = max(period.from, world.now + notice) + world.time_to_fetch(party)
-      ends_at = arrives_at + world.harbor.travel(party.berth, center)
-      if party.catches_ship(arrives_at) and ends_at <= period.until { return false }
-    }
-  }
-
-  true
+  not world.periods_to_fetch(party, world.now, party.last_chance()).any(period => {
+    arrives_at = max(period.from, world.now + notice) + world.time_to_fetch(party)
+    ends_at = arrives_at + world.harbor.travel(party.berth, center)
+    party.catches_ship(arrives_at) and ends_at <= period.until
+  })
 }
 
-// When a driver is to have the party aboard.
-fn arrival(plan: Plan, ride: Str) -> Moment {
-  has_name = plan.schedule.return_trip(ride)?.name() is not none
-  if has_name and plan.schedule.time_of(ride, :reach_ship) is some(time) {
-    time
-  } else {
-    plan.world.now + forever
-  }
+// When a driver is to have the party aboard. So that plans can be compared, never is a late time.
+fn Plan.arrival(self, ride: Str) -> Moment {
+  @schedule.named_arrival(ride) else @world.now + forever
 }
 
 // We don't know where the van is, so it's taken to need as long to get back as it has been gone.
@@ -184,10 +172,10 @@ fn turned(world: World, before: Schedule, rides: [Text]) -> Plan {
 fn is_better(attempt: Plan, going_on: Plan, rides: [Text]) -> Bool {
   (troubled, anyway) = (attempt.troubled(), going_on.troubled())
   troubled.all(ride => anyway.has(ride))
-    and rides.all(ride => arrival(attempt, ride) < arrival(going_on, ride))
+    and rides.all(ride => attempt.arrival(ride) < going_on.arrival(ride))
     and troubled.all(ride => {
       party = going_on.world.party(ride)
-      is_lost_anyway = not rides.has(ride) and not party.catches_ship(arrival(going_on, ride))
-      is_lost_anyway or party.catches_ship(arrival(attempt, ride))
+      is_lost_anyway = not rides.has(ride) and not party.catches_ship(going_on.arrival(ride))
+      is_lost_anyway or party.catches_ship(attempt.arrival(ride))
     })
 }

@@ -1,5 +1,5 @@
 // All that the planner knows, as one plain value.
-import ./fleet { Driver, People, Van }
+import ./fleet { Driver, People, Shift, Van }
 import ./harbor { Harbor, PlaceId, center }
 import ./roster { Roster }
 import ./trip { Stop, StopKind, Trip }
@@ -29,6 +29,11 @@ pub data Party {
 
 // The last time at which it's in time, or is aboard before its ship sails.
 pub fn Party.last_chance(self) -> Moment { max(@deadline, @sails_at - 1us) }
+
+// `arrival` is when it's to be aboard, or none if it has no return.
+pub fn Party.is_in_time(self, arrival: Moment?) -> Bool {
+  arrival is some(time) and time <= @deadline
+}
 
 pub fn Party.catches_ship(self, arrival: Moment?) -> Bool {
   arrival is some(time) and time <= @last_chance()
@@ -122,6 +127,38 @@ pub fn World.pass_ends_of(self, driver: Size, places: [PlaceId]) -> PassEnds? {
 
 pub fn World.has_passes_now(self, driver: Size, places: [PlaceId]) -> Bool {
   places.all(place => @roster.pass_end(driver, place) is not some(end) or @now <= end)
+}
+
+// The periods in which somebody with the passes to fetch this party can come, of those that end
+// after `from` and begin by `until`.
+pub fn World.periods_to_fetch(self, party: Party, from: Moment, until: Moment) -> Periods {
+  Periods { world: self, places: [center, party.destination, party.berth], from, until }
+}
+
+// There can be 50,000, and a caller often needs just the first, so they're found one at a time.
+pub type Periods {
+  world: read World,
+  places: [PlaceId; 3],
+  from: Moment,
+  until: Moment,
+  next_driver: Size = 0,
+  rest: [Shift] = [],  // of the driver before that one
+}
+
+pub Periods is Iterator {
+  fn next(edit self) -> Shift? {
+    loop {
+      if @rest.first() is some(period) and period.from <= @until {
+        @rest = @rest[1..]
+        return period
+      }
+
+      driver = @next_driver
+      if driver == @world.roster.size() { return none }
+      @next_driver += 1
+      if @world.has_passes_now(driver, @places) { @rest = @world.roster.hours_after(driver, @from) }
+    }
+  }
 }
 
 fn last_as_long(ends: PassEnds, others: PassEnds) -> Bool {
