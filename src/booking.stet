@@ -1,15 +1,15 @@
 // Puts a party on the schedule, without spoiling the plans of those who are on it.
 import ./pooling { Leg, Option, Preference, Purpose }
 import ./rota
-import ./schedule { Schedule }
+import ./schedule { Schedule, Waiting, nobody }
+import ./terms { Naming }
 import ./world { Party, World }
 
 // Returns the schedule with both legs of a ride, or none if it can't have both.
 pub fn with_round_trip(world: World, schedule: Schedule, ride: Str) -> Schedule? {
-  claim if result is some(booked) { booked.keeps_plans_of(schedule, world) }
+  claim if result is some(booked) { booked.keeps_plans_of(schedule, world, nobody) }
 
-  party = world.party(ride)
-  leg = Leg { ride, party, purpose: :outward, ready_at: party.ready_at, needs_name: true }
+  leg = way_out(world, ride, world.party(ride).deadline)
   options = pooling.options(world, schedule, leg)
   cheapest = try pooling.choose(world, schedule, leg, options, :cheapest)
   if with_both_legs(world, schedule, leg, cheapest) is some(booked) { return booked }
@@ -29,9 +29,17 @@ pub fn with_round_trip(world: World, schedule: Schedule, ride: Str) -> Schedule?
   none
 }
 
+fn way_out(world: World, ride: Str, deadline: Moment) -> Leg {
+  party = world.party(ride)
+  ready_at = party.ready_at
+  Leg { ride, party, purpose: :outward, ready_at, deadline, naming: :required, waiting: nobody }
+}
+
 fn with_both_legs(world: World, schedule: Schedule, leg: Leg, outward: Option) -> Schedule? {
-  claim if result is some(booked) and outward.is_harmless(world, schedule) {
-    booked.keeps_plans_of(schedule, world)
+  claim if result is some(booked)
+      and leg.waiting.is_empty()
+      and outward.is_harmless(world, schedule, leg) {
+    booked.keeps_plans_of(schedule, world, nobody)
   }
 
   var booked = copy schedule
@@ -53,54 +61,57 @@ fn is_short_of_drivers(
   back = Leg { ..leg, purpose: :back, ready_at: outward.arrives_at() + leg.party.stay }
   if best_option(world, schedule, back) is none { return false }
 
-  unhindered = pooling.choose(world, schedule, Leg { ..leg, needs_name: false }, options, :soonest)
+  unhindered =
+    pooling.choose(world, schedule, Leg { ..leg, naming: :if_possible }, options, :soonest)
   if unhindered?.times != outward.times { return true }
 
   var nameless = copy schedule
   put(world, edit nameless, leg, outward)
   for edit trip in nameless.trips { trip.pencilled = none }
-  best_option(world, nameless, Leg { ..back, needs_name: false }) is not none
+  best_option(world, nameless, Leg { ..back, naming: :if_possible }) is not none
 }
 
 // Gives a way out to a party that has only its return, for which it's picked up at `fetched_at`.
 // Returns false if none fits.
 pub fn add_way_out(world: World, edit schedule: Schedule, ride: Str, fetched_at: Moment) -> Bool {
-  claim schedule.keeps_plans_of(old schedule, world)
+  claim schedule.keeps_plans_of(old schedule, world, nobody)
 
-  asked = world.party(ride)
-  party = Party {
-    ..asked,
-    deadline: fetched_at + world.harbor.travel(asked.destination, asked.berth),
-  }
-
-  leg = Leg { ride, party, purpose: :outward, ready_at: party.ready_at, needs_name: true }
+  Party { destination, berth, .. } = world.party(ride)
+  leg = way_out(world, ride, deadline: fetched_at + world.harbor.travel(destination, berth))
   option = best_option(world, schedule, leg) else return false
   put(world, edit schedule, leg, option)
   true
 }
 
-// Gives a return to a party that has none. Returns false, and changes nothing, if none fits. If the
-// party has left its ship, the return may have no name, unless it `needs_name` or is to be
-// `named_by` some time.
+// Gives a return to a party that has none. Returns false, and changes nothing, if none fits. A
+// party on its ship needs a name, whatever `naming` says.
 pub fn add_return(
   world: World,
   edit schedule: Schedule,
   ride: Str,
   purpose: Purpose,
-  needs_name: Bool = false,
+  naming: Naming = :if_possible,
+  waiting: Waiting = nobody,
   not_before: Moment = Moment.epoch(),
 ) -> Bool {
-  claim schedule.keeps_plans_of(old schedule, world)
+  claim schedule.keeps_plans_of(old schedule, world, waiting)
   claim result or schedule == old schedule
 
   party = world.party(ride)
   arrives_at = schedule.time_of(ride, :reach_shore)
   soonest = if arrives_at is some(time) { time + party.shortest_stay() } else { party.ready_at }
-  ready_at = max(soonest, not_before)
-  insists = needs_name or not party.has_left() or party.named_by is not none
-  leg = Leg { ride, party, purpose, ready_at, needs_name: insists }
+  leg = Leg {
+    ride,
+    party,
+    purpose,
+    ready_at: max(soonest, not_before),
+    deadline: pooling.deadline_for(world, waiting, ride),
+    naming: if party.has_left() { naming } else { :required },
+    waiting,
+  }
+
   option = best_option(world, schedule, leg) else return false
-  if party.named_by is some(last) and option.arrives_at() > last { return false }
+  if naming is :required_by(last) and option.arrives_at() > last { return false }
   put(world, edit schedule, leg, option)
   true
 }
@@ -112,17 +123,18 @@ pub fn fetch(
   world: World,
   edit schedule: Schedule,
   ride: Str,
-  needs_name: Bool = false,
+  naming: Naming,
   is_hurried: Bool = false,
+  waiting: Waiting = nobody,
 ) {
   if world.party(ride).progress is :riding_back { return }
-  if is_hurried or not add_return(world, edit schedule, ride, :back, needs_name) {
-    _ = add_return(world, edit schedule, ride, :hurried_back, needs_name)
+  if is_hurried or not add_return(world, edit schedule, ride, :back, naming, waiting) {
+    _ = add_return(world, edit schedule, ride, :hurried_back, naming, waiting)
   }
 }
 
 fn best_option(world: World, schedule: Schedule, leg: Leg) -> Option? {
-  claim if result is some(option) { option.is_harmless(world, schedule) }
+  claim if result is some(option) { option.is_harmless(world, schedule, leg) }
 
   options = pooling.options(world, schedule, leg)
   best = try pooling.choose(world, schedule, leg, options, leg.preference())
@@ -132,11 +144,11 @@ fn best_option(world: World, schedule: Schedule, leg: Leg) -> Option? {
       and pooling.choose(
         world,
         schedule,
-        Leg { ..leg, needs_name: true },
+        Leg { ..leg, naming: :required },
         options,
         leg.preference(),
       ) is some(named)
-      and named.arrives_at() <= leg.party.deadline {
+      and named.arrives_at() <= leg.deadline {
     return named
   }
 
@@ -144,7 +156,9 @@ fn best_option(world: World, schedule: Schedule, leg: Leg) -> Option? {
 }
 
 fn put(world: World, edit schedule: Schedule, leg: Leg, option: Option) {
-  claim if option.is_harmless(world, old schedule) { schedule.keeps_plans_of(old schedule, world) }
+  claim if option.is_harmless(world, old schedule, leg) {
+    schedule.keeps_plans_of(old schedule, world, leg.waiting)
+  }
 
   schedule.put_in(option.slot, option.to_trip(world, schedule, leg) else panic("it has a driver"))
   schedule.pencil(option.names)

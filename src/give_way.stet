@@ -6,21 +6,23 @@ import ./booking
 import ./repair
 import ./rescue { helps, in_trouble, spares_others }
 import ./schedule { Schedule }
+import ./terms { Naming, Terms }
 import ./triage
 import ./world { World }
 
 // One party's new return can make room for another's, so this goes on until nobody is helped.
-pub fn to_each_in_trouble(world: World, take schedule: Schedule) -> Schedule {
+pub fn to_each_in_trouble(world: World, terms: Terms, take schedule: Schedule) -> Schedule {
   claim spares_others(world, old schedule, result)
 
   loop {
     troubled = in_trouble(world, schedule)
     for ride in troubled {
       party = world.party(ride)
-      if in_their_place(world, schedule, ride, by: party.deadline) is some(better) {
+      if in_their_place(world, terms, schedule, ride, by: party.deadline) is some(better) {
         schedule = better
       } else if not party.catches_ship(schedule.arrival(ride))
-          and in_their_place(world, schedule, ride, by: party.last_chance()) is some(better) {
+          and in_their_place(world, terms, schedule, ride, by: party.last_chance())
+            is some(better) {
         schedule = better
       }
     }
@@ -30,7 +32,13 @@ pub fn to_each_in_trouble(world: World, take schedule: Schedule) -> Schedule {
 }
 
 // Returns none unless this has the party aboard `by` that time, and makes nobody late.
-pub fn in_their_place(world: World, schedule: Schedule, ride: Str, by: Moment) -> Schedule? {
+pub fn in_their_place(
+  world: World,
+  terms: Terms,
+  schedule: Schedule,
+  ride: Str,
+  by: Moment,
+) -> Schedule? {
   claim if result is some(better) { spares_others(world, schedule, better) }
 
   party = world.party(ride)
@@ -48,9 +56,9 @@ pub fn in_their_place(world: World, schedule: Schedule, ride: Str, by: Moment) -
 
   // The party's own trip may be left empty. But it can set off sooner than a new one could.
   own = schedule.return_trip(ride)?.number
-  bare = cleared(world, modest)
-  alone = with_timely_return(world, bare, ride, by, kept_trip: own)
-    else try with_timely_return(world, bare, ride, by, kept_trip: none)
+  (bare, naming) = (cleared(world, modest), terms.naming(ride))
+  alone = with_timely_return(world, naming, bare, ride, by, kept_trip: own)
+    else try with_timely_return(world, naming, bare, ride, by, kept_trip: none)
 
   // It's usually enough to move those who are in the way of its own trips.
   needed = alone.trips.filter(trip => trip.stops.any(stop => stop.ride == ride))
@@ -66,6 +74,7 @@ pub fn in_their_place(world: World, schedule: Schedule, ride: Str, by: Moment) -
 
 fn with_timely_return(
   world: World,
+  naming: Naming,
   bare: Schedule,
   ride: Str,
   by: Moment,
@@ -77,12 +86,18 @@ fn with_timely_return(
   // Letting a passenger out sooner can use up the time that its return needs, so that comes second.
   var sooner = copy schedule
   triage.let_out_sooner(world, edit sooner, ride)
-  if sooner == schedule { return if_aboard_by(world, schedule, ride, by) }
-  if_aboard_by(world, schedule, ride, by) else if_aboard_by(world, sooner, ride, by)
+  if sooner == schedule { return if_aboard_by(world, naming, schedule, ride, by) }
+  if_aboard_by(world, naming, schedule, ride, by) else if_aboard_by(world, naming, sooner, ride, by)
 }
 
-fn if_aboard_by(world: World, take schedule: Schedule, ride: Str, by: Moment) -> Schedule? {
-  booking.fetch(world, edit schedule, ride)
+fn if_aboard_by(
+  world: World,
+  naming: Naming,
+  take schedule: Schedule,
+  ride: Str,
+  by: Moment,
+) -> Schedule? {
+  booking.fetch(world, edit schedule, ride, naming)
   if (try schedule.arrival(ride)) <= by { schedule } else { none }
 }
 

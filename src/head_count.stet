@@ -69,7 +69,7 @@ fn with_new_return(
       edit found,
       ride,
       :back,
-      needs_name: true,
+      naming: :required,
       not_before: not_before,
     ) {
       return if giving_way is :nobody { found } else { relief.merged(world, schedule, bare, found) }

@@ -6,9 +6,10 @@ import ./relief
 import ./repair
 import ./rescue
 import ./rota
-import ./schedule { Pickups, Schedule }
+import ./schedule { Pickups, Schedule, nobody }
 import ./short_handed
 import ./staffing
+import ./terms { Terms }
 import ./world { World }
 
 // Keeps what still works, serves the parties that are ashore, and then fits in the rest.
@@ -16,7 +17,7 @@ pub fn replanned(world: World, before: Schedule) -> Schedule {
   claim precedence.holds(world, result.trips)
 
   // Fitting in the rest undoes nothing that was done for the parties ashore.
-  claim result.keeps_plans_of(settled(world, before), world)
+  claim result.keeps_plans_of(settled(world, before), world, nobody)
 
   var schedule = settled(world, before)
   spec served = schedule
@@ -28,7 +29,7 @@ pub fn replanned(world: World, before: Schedule) -> Schedule {
   })
 
   for ride in unplanned.sorted_by(ride => had.at(ride, :leave_ship) is none) {
-    invariant schedule.keeps_plans_of(served, world)
+    invariant schedule.keeps_plans_of(served, world, nobody)
     invariant precedence.holds(world, tidied(world, schedule).trips)
 
     booked = booking.with_round_trip(world, schedule, ride) else continue
@@ -47,7 +48,7 @@ pub fn replanned(world: World, before: Schedule) -> Schedule {
 
 // Sends home each van that has nothing left to do, and forgets its trip once it's there.
 fn tidied(world: World, take schedule: Schedule) -> Schedule {
-  claim result.keeps_plans_of(old schedule, world)
+  claim result.keeps_plans_of(old schedule, world, nobody)
 
   for edit trip in schedule.trips {
     if trip.stops.is_empty() { trip.phase = :heading_home }
@@ -105,15 +106,16 @@ fn with_ashore_served(world: World, schedule: Schedule) -> Schedule {
   // None that's in time is made late to rescue another.
   claim rescue.spares_others(world, schedule, result)
 
-  kept = give_way.to_each_in_trouble(world, rescue.rescued(world, schedule))
-  served = rescue.with_ashore_first(world, kept)
-  if served == kept { served } else { give_way.to_each_in_trouble(world, served) }
+  terms = Terms.by_vans()
+  kept = give_way.to_each_in_trouble(world, terms, rescue.rescued(world, terms, schedule))
+  served = rescue.with_ashore_first(world, terms, kept)
+  if served == kept { served } else { give_way.to_each_in_trouble(world, terms, served) }
 }
 
 // A party on its ship that has lost one leg gets another. Returns those for whom none fits, which
 // have to lose the other too.
 fn complete_round_trips(world: World, edit schedule: Schedule) -> Pickups {
-  claim schedule.keeps_plans_of(old schedule, world)
+  claim schedule.keeps_plans_of(old schedule, world, nobody)
 
   plans = schedule.itineraries()
   var stuck = Pickups()

@@ -2,7 +2,8 @@
 import ./free_time { FreeTime, Stint }
 import ./harbor { Harbor, PlaceId, center }
 import ./rota { Reach, Rota }
-import ./schedule { Itineraries, Names, Schedule, Slot, keeps, may_move }
+import ./schedule { Itineraries, Names, Schedule, Slot, Waiting, keeps, may_move }
+import ./terms { Naming }
 import ./timetable { Visit }
 import ./trip { Position, Stop, StopKind, Trip }
 import ./world { Party, PassEnds, World }
@@ -28,8 +29,21 @@ const max_other_ways = 20
 // A hurried return arrives as soon as it can, even if that's late, or after the van's shift.
 pub type Purpose = outward | back | hurried_back
 
-// A leg that doesn't need a name is timed by the vans and passes alone, and gets one if it can.
-pub data Leg { ride: Text, party: Party, purpose: Purpose, ready_at: Moment, needs_name: Bool }
+// Half of a ride, and what the search for it has to meet.
+pub data Leg {
+  ride: Text,
+  party: Party,
+  purpose: Purpose,
+  ready_at: Moment,
+  deadline: Moment,  // for the party to be aboard again, as far as this search goes
+  naming: Naming,
+  waiting: read Waiting,
+}
+
+// When a search has to have a party aboard by. One that's waiting has no such time.
+pub fn deadline_for(world: World, waiting: Waiting, ride: Str) -> Moment {
+  if waiting.has(ride) { world.now + forever } else { world.party(ride).deadline }
+}
 
 fn Leg.end_by(self, slot: Slot) -> Moment {
   if @purpose is :hurried_back { slot.end_by } else { min(slot.end_by, slot.shift_end) }
@@ -37,7 +51,7 @@ fn Leg.end_by(self, slot: Slot) -> Moment {
 
 // How far ahead to look for vans and drivers.
 fn Leg.horizon(self) -> Moment {
-  if @purpose is :hurried_back and @party.named_by is some(last) { last } else { @party.deadline }
+  if @purpose is :hurried_back and @naming is :required_by(last) { last } else { @deadline }
 }
 
 // Wherever the trip would go with this leg on it.
@@ -66,8 +80,8 @@ fn Call.limited_by(self, passes: PassEnds) -> Call {
 
 // The leg's pickup and its drop-off.
 fn Leg.calls(self, world: World) -> (Call, Call) {
-  Party { berth, destination, stay, deadline, .. } = @party
-  (ready, end) = (@ready_at, world.now + forever)
+  Party { berth, destination, stay, .. } = @party
+  (ready, deadline, end) = (@ready_at, @deadline, world.now + forever)
   match @purpose {
     :outward => {
       latest = deadline - world.harbor.travel(destination, berth) - stay
@@ -85,11 +99,17 @@ fn Leg.calls(self, world: World) -> (Call, Call) {
 // How far a planned stop may move to make room. A pickup never gets earlier, since its party
 // wouldn't be there. Only a hurried return may use up another party's margin, or the stay of one
 // that has left its ship.
-pub fn call_for(world: World, plans: Itineraries, stop: Stop, purpose: Purpose) -> Call {
+pub fn call_for(
+  world: World,
+  plans: Itineraries,
+  stop: Stop,
+  purpose: Purpose,
+  waiting: Waiting,
+) -> Call {
   claim if stop.kind.is_pickup { result.visit.earliest == stop.at }
 
   // Making room for someone else can't make a party late, or later if it already is.
-  claim if stop.kind is :reach_ship {
+  claim if stop.kind is :reach_ship and not waiting.has(stop.ride) {
     result.visit.latest <= max(stop.at, world.party(stop.ride).deadline)
   }
 
@@ -101,10 +121,10 @@ pub fn call_for(world: World, plans: Itineraries, stop: Stop, purpose: Purpose) 
         stay = if purpose is :hurried_back { party.shortest_stay() } else { party.stay }
         min(leaves - stay, stop.promised + max_delay)
       }
-      none => if world.party(stop.ride).can_wait { world.now + forever } else { stop.at }
+      none => if waiting.has(stop.ride) { world.now + forever } else { stop.at }
     }
     :reach_ship => {
-      deadline = world.party(stop.ride).deadline
+      deadline = deadline_for(world, waiting, stop.ride)
       if purpose is :hurried_back {
         deadline
       } else {
@@ -161,11 +181,11 @@ pub data Option {
 pub fn Option.arrives_at(self) -> Moment { @times[@drop_off] }
 
 // Whether the stops that the slot's trip already has are given times that they may move to.
-pub spec fn Option.is_harmless(self, world: World, schedule: Schedule) -> Bool {
+pub spec fn Option.is_harmless(self, world: World, schedule: Schedule, leg: Leg) -> Bool {
   @pickup < @drop_off
     and if @slot.position is some(position) {
       schedule.trips.get(position) is some(trip) and every i, stop in trip.stops {
-        @times.get(@new_position(i)) is some(time) and may_move(world, stop, time)
+        @times.get(@new_position(i)) is some(time) and may_move(world, leg.waiting, stop, time)
       }
     }
 }
@@ -187,7 +207,7 @@ fn Option.rank(self, preference: Preference) -> (Moment, Duration) {
 
 // The best option in each slot that has one, without regard to drivers.
 pub fn options(world: World, schedule: Schedule, leg: Leg) -> List<Option> {
-  claim every option in result { option.is_harmless(world, schedule) }
+  claim every option in result { option.is_harmless(world, schedule, leg) }
 
   plans = schedule.itineraries()
   slots = schedule.slots(world, max(leg.horizon(), leg.ready_at))
@@ -204,15 +224,15 @@ pub fn choose(
   preference: Preference,
 ) -> Option? {
   claim if result is some(chosen)
-      and (every option in options { option.is_harmless(world, schedule) }) {
-    chosen.is_harmless(world, schedule)
+      and (every option in options { option.is_harmless(world, schedule, leg) }) {
+    chosen.is_harmless(world, schedule, leg)
   }
 
   var best: Option? = none, free: FreeTime? = none
   rota = Rota(world, schedule.trips)
   for i, option in options.sorted_by(each => each.rank(preference)) {
     if best is some(found) and found.rank(preference) <= option.rank(preference) { break }
-    drivable = if not leg.needs_name {
+    drivable = if leg.naming is :if_possible {
       named_if_possible(world, schedule, rota, leg, option) else continue
     } else if i < max_chains and named(world, schedule, rota, leg, option, :chain) is some(easy) {
       easy
@@ -255,8 +275,8 @@ fn within_free_time(
   leg: Leg,
   option: Option,
 ) -> Option? {
-  claim if result is some(found) and option.is_harmless(world, schedule) {
-    found.is_harmless(world, schedule)
+  claim if result is some(found) and option.is_harmless(world, schedule, leg) {
+    found.is_harmless(world, schedule, leg)
   }
 
   (slot, trip) = (option.slot, trip_in(schedule, option.slot))
@@ -290,7 +310,7 @@ pub fn by_other_drivers(
   leg: Leg,
   options: [Option],
 ) -> List<Option> {
-  claim every option in result { option.is_harmless(world, schedule) }
+  claim every option in result { option.is_harmless(world, schedule, leg) }
 
   (rota, plans) = (Rota(world, schedule.trips), schedule.itineraries())
   free = leg.free_time(world, schedule, rota)
@@ -335,8 +355,8 @@ fn named_if_possible(
   leg: Leg,
   option: Option,
 ) -> Option? {
-  claim if result is some(found) and option.is_harmless(world, schedule) {
-    found.is_harmless(world, schedule)
+  claim if result is some(found) and option.is_harmless(world, schedule, leg) {
+    found.is_harmless(world, schedule, leg)
   }
 
   timed = try within_passes(world, schedule, leg, option)
@@ -358,8 +378,8 @@ fn named_if_possible(
 // An option's times usually suit some driver's passes. If not, its slot is searched again within
 // them.
 fn within_passes(world: World, schedule: Schedule, leg: Leg, option: Option) -> Option? {
-  claim if result is some(found) and option.is_harmless(world, schedule) {
-    found.is_harmless(world, schedule)
+  claim if result is some(found) and option.is_harmless(world, schedule, leg) {
+    found.is_harmless(world, schedule, leg)
   }
 
   if option.to_trip(world, schedule, leg) is not none { return option }
@@ -388,7 +408,7 @@ fn best_in(
   slot: Slot,
   passes: PassEnds,
 ) -> Option? {
-  claim if result is some(option) { option.is_harmless(world, schedule) }
+  claim if result is some(option) { option.is_harmless(world, schedule, leg) }
 
   wanted = leg.calls(world)
   (pickup, drop_off) = (wanted.0.limited_by(passes), wanted.1.limited_by(passes))
@@ -397,13 +417,15 @@ fn best_in(
 
   trip = trip_in(schedule, slot)
   if trip.stops.size + 2 > max_stops { return none }
-  planned = trip.stops.map(stop => call_for(world, plans, stop, leg.purpose).limited_by(passes))
+  planned = trip.stops.map(
+    stop => call_for(world, plans, stop, leg.purpose, leg.waiting).limited_by(passes)
+  )
 
   room = world.van(slot.van).seats - leg.party.people
   search = Search { planned, loads: trip.loads(), room, start: slot.start, end_by }
   var best: Option? = none
   for (i, j) in search.openings(world.harbor, pickup, drop_off) {
-    invariant if best is some(option) { option.is_harmless(world, schedule) }
+    invariant if best is some(option) { option.is_harmless(world, schedule, leg) }
 
     var calls = copy planned
     calls.insert(j, drop_off)
@@ -484,16 +506,16 @@ fn cost_of(option: Option, trip: Trip, leg: Leg) -> Duration {
   }
 
   if leg.purpose is :outward { return cost + (option.arrives_at() - leg.ready_at) }
-  margin_used = max(option.arrives_at() - (leg.party.deadline - margin), 0s)
-  cost + (leg.party.deadline - times[option.pickup]) + margin_used * 4
+  margin_used = max(option.arrives_at() - (leg.deadline - margin), 0s)
+  cost + (leg.deadline - times[option.pickup]) + margin_used * 4
 }
 
 // The slot's trip with the leg on it, or none if no driver could drive that.
 pub fn Option.to_trip(self, world: World, schedule: Schedule, leg: Leg) -> Trip? {
   claim if result is some(trip)
-      and @is_harmless(world, schedule)
+      and @is_harmless(world, schedule, leg)
       and @slot.position is some(position) {
-    every stop in schedule.trips[position].stops { keeps(world, trip, stop) }
+    every stop in schedule.trips[position].stops { keeps(world, leg.waiting, trip, stop) }
   }
 
   var trip = trip_in(schedule, @slot)

@@ -131,12 +131,12 @@ fn in_this_order(world: World, before: Schedule, ride: Str, order: [Text]) -> Sc
   var schedule = repair.without(world, before, Map.of(order, each => (each, StopKind.leave_shore)))
   in_need = order.filter(each => each == ride or before.covers(world, each))
   for i, each in in_need {
-    booking.fetch(world, edit schedule, each, needs_name: true, is_hurried: i < in_need.size - 1)
+    booking.fetch(world, edit schedule, each, :required, is_hurried: i < in_need.size - 1)
     if not world.party(each).is_in_time(schedule.arrival(each)) { return none }
   }
 
   for each in order {
-    if not in_need.has(each) { booking.fetch(world, edit schedule, each) }
+    if not in_need.has(each) { booking.fetch(world, edit schedule, each, :if_possible) }
   }
 
   attempt = repair.retimed(world, schedule)

@@ -2,6 +2,7 @@
 import ./harbor { center }
 import ./repair
 import ./schedule { Itineraries, Pickups, Schedule, notice }
+import ./terms { Terms }
 import ./triage { Queue }
 import ./trip { StopKind, Trip }
 import ./world { World }
@@ -73,20 +74,20 @@ pub fn in_trouble(world: World, schedule: Schedule) -> List<Text> {
 
 // Does the best it can for them without making any party that's on its ship give way. It tries the
 // mildest change first, and only keeps one that helps.
-pub fn rescued(world: World, schedule: Schedule) -> Schedule {
+pub fn rescued(world: World, terms: Terms, schedule: Schedule) -> Schedule {
   claim spares_others(world, schedule, result)
 
   troubled = in_trouble(world, schedule)
   var best = copy schedule
   for effort in Effort.all {
     if in_trouble(world, best).is_empty() { break }
-    attempt = replanned(world, schedule, troubled, effort)
+    attempt = replanned(world, terms, schedule, troubled, effort)
     if helps(world, attempt, troubled, best) { best = attempt }
   }
 
   // Leaving the order by deadline has to save someone from being late, or from missing their ship.
   for moves_others in [false, true] {
-    attempt = reordered(world, schedule, best, moves_others) else continue
+    attempt = reordered(world, terms, schedule, best, moves_others) else continue
     if helps(world, attempt, troubled, best)
         and shortfall(world, attempt) < Shortfall { ..shortfall(world, best), total_delay: 0s } {
       best = attempt
@@ -101,7 +102,7 @@ pub fn rescued(world: World, schedule: Schedule) -> Schedule {
     is_too_late = world.now + world.harbor.travel(party.destination, party.berth) > party.deadline
     has_return = plans.arrival(ride) is not none
     if is_too_late and has_return and left.size > max_hurried_alone { continue }
-    attempt = replanned(world, best, [ride], :keeping_time_ashore)
+    attempt = replanned(world, terms, best, [ride], :keeping_time_ashore)
     if helps(world, attempt, in_trouble(world, best), best) { best = attempt }
   }
 
@@ -119,11 +120,18 @@ type Effort =
   | at_once              // Each is fetched as soon as it can be, which leaves room for the next.
   | moving_others        // They also go ahead of parties ashore that have time to spare.
 
-fn replanned(world: World, schedule: Schedule, troubled: [Text], effort: Effort) -> Schedule {
-  var queue = Queue { troubled, is_hurried: effort is not :keeping_time_ashore }
+fn replanned(
+  world: World,
+  terms: Terms,
+  schedule: Schedule,
+  troubled: [Text],
+  effort: Effort,
+) -> Schedule {
+  var queue = Queue { terms, troubled, is_hurried: effort is not :keeping_time_ashore }
   if effort is :moving_others {
     plans = schedule.itineraries()
-    horizon = troubled.map(ride => late_arrival(world, plans, ride) else world.now + forever).max()
+    horizon =
+      troubled.map(ride => late_arrival(world, terms, plans, ride) else world.now + forever).max()
     add_others(world, schedule, horizon else world.now, edit queue)
   }
 
@@ -132,13 +140,19 @@ fn replanned(world: World, schedule: Schedule, troubled: [Text], effort: Effort)
 
 // Plans the rescue again, for the sake of the parties that its `best` plan leaves in trouble.
 // Returns none if another order could do nothing for them.
-fn reordered(world: World, schedule: Schedule, best: Schedule, moves_others: Bool) -> Schedule? {
+fn reordered(
+  world: World,
+  terms: Terms,
+  schedule: Schedule,
+  best: Schedule,
+  moves_others: Bool,
+) -> Schedule? {
   plans = best.itineraries()
   left = in_trouble(world, best).filter(ride => world.now <= world.party(ride).last_chance())
   last = try left
-    .map(ride => late_arrival(world, plans, ride) else world.party(ride).last_chance())
+    .map(ride => late_arrival(world, terms, plans, ride) else world.party(ride).last_chance())
     .max()
-  var queue = Queue { troubled: in_trouble(world, schedule) }
+  var queue = Queue { terms, troubled: in_trouble(world, schedule) }
   if moves_others {
     // Those that they displace may need the vans for as long again.
     add_others(world, schedule, last + (last - world.now), edit queue)
@@ -151,16 +165,17 @@ fn reordered(world: World, schedule: Schedule, best: Schedule, moves_others: Boo
 
 // When a party in trouble is to be aboard. One that would only be given a return that catches its
 // ship is taken to be a trip too late for that.
-fn late_arrival(world: World, plans: Itineraries, ride: Str) -> Moment? {
+fn late_arrival(world: World, terms: Terms, plans: Itineraries, ride: Str) -> Moment? {
   if plans.arrival(ride) is some(time) { return time }
   party = world.party(ride)
-  if party.named_by is none { return none }
+  if terms.naming(ride) is not :required_by(_) { return none }
   max(party.last_chance(), world.now)
     + world.time_to_fetch(party)
     + world.harbor.travel(party.berth, center)
 }
 
-// Adds the parties ashore that are in time, and are to be fetched before `horizon`.
+// Adds the parties ashore that are in time, and are to be fetched before `horizon`. One that
+// has a driver needs one again.
 fn add_others(world: World, schedule: Schedule, horizon: Moment, edit queue: Queue) {
   (plans, troubled) = (schedule.itineraries(), in_trouble(world, schedule))
   rides: List<Text> = world.parties.filter_map((ride, party) => {
@@ -169,7 +184,9 @@ fn add_others(world: World, schedule: Schedule, horizon: Moment, edit queue: Que
   })
 
   queue.others = rides.sorted_by(ride => world.party(ride).deadline)
-  queue.named = rides.filter(ride => schedule.has_named_return(ride))
+  for ride in rides {
+    if schedule.has_named_return(ride) { queue.terms.require_name(ride) }
+  }
 }
 
 // Takes off the returns of those of these parties that are still to be fetched.
@@ -199,10 +216,11 @@ fn with_trips_about_to_leave(world: World, schedule: Schedule, take bare: Schedu
 }
 
 // Takes vans and seats from parties that haven't left their ships, if that helps those ashore.
-pub fn with_ashore_first(world: World, kept: Schedule) -> Schedule {
+pub fn with_ashore_first(world: World, terms: Terms, kept: Schedule) -> Schedule {
   // Those ashore do as well as they would if everyone still on a ship were taken off the schedule,
   // unless that would make one of them late.
-  claim if rescued_alone(world, kept) returns alone and shortfall(world, alone) returns if_alone {
+  claim if rescued_alone(world, terms, kept) returns alone
+      and shortfall(world, alone) returns if_alone {
     shortfall(world, result) <= if_alone or not spares_others(world, kept, alone)
   }
 
@@ -211,12 +229,13 @@ pub fn with_ashore_first(world: World, kept: Schedule) -> Schedule {
   claim spares_others(world, kept, result)
 
   if shortfall(world, kept) == Shortfall {} { return kept }
-  (alone, troubled) = (rescued_alone(world, kept), in_trouble(world, kept))
+  (alone, troubled) = (rescued_alone(world, terms, kept), in_trouble(world, kept))
   if not helps(world, alone, troubled, kept) { return kept }
 
   // It's usually enough to move those who are in the way of the trips that this found.
   needed = alone.trips.filter(trip => trip.stops.any(stop => troubled.has(stop.ride)))
-  modest = rescued(world, repair.without(world, kept, pickups_in_the_way(world, kept, needed)))
+  modest =
+    rescued(world, terms, repair.without(world, kept, pickups_in_the_way(world, kept, needed)))
   is_enough =
     helps(world, modest, troubled, kept) and shortfall(world, modest) <= shortfall(world, alone)
   if is_enough { modest } else { alone }
@@ -227,8 +246,8 @@ pub spec fn spares_others(world: World, before: Schedule, after: Schedule) -> Bo
   every ride in in_trouble(world, after) { in_trouble(world, before).has(ride) }
 }
 
-fn rescued_alone(world: World, schedule: Schedule) -> Schedule {
-  rescued(world, repair.without(world, schedule, pickups_at_ships(world)))
+fn rescued_alone(world: World, terms: Terms, schedule: Schedule) -> Schedule {
+  rescued(world, terms, repair.without(world, schedule, pickups_at_ships(world)))
 }
 
 pub fn pickups_at_ships(world: World) -> Pickups {

@@ -1,5 +1,5 @@
 // Who is down for which trip, and how one more trip can be given a name.
-import ./schedule { Names, Schedule }
+import ./schedule { Names, Schedule, nobody }
 import ./trip { Trip }
 import ./world { World }
 
@@ -201,7 +201,7 @@ fn urgency(world: World, trip: Trip) -> (Moment, Int) {
 // Gives each trip back the name that it had `before`, where that driver is free for it after all.
 // One that's given back can free another driver, so this goes on until none is.
 pub fn restore_names(world: World, before: Schedule, edit schedule: Schedule) {
-  claim schedule.keeps_plans_of(old schedule, world)
+  claim schedule.keeps_plans_of(old schedule, world, nobody)
 
   had = Map.of(before.trips, trip => (trip.number, trip.pencilled))
   loop {

@@ -106,34 +106,51 @@ pub fn Schedule.named(self) -> Schedule {
 
 pub fn Schedule.has_trip(self, number: Int) -> Bool { @trips.any(trip => trip.number == number) }
 
+// The parties in vans that may be kept there, however late that makes them, while a rescue serves
+// another first. At any other time there are none.
+pub type Waiting = Set<Text>
+pub const nobody: Waiting = Set()
+
 // Whether this schedule still has every stop of the one before, with no pickup earlier, and no
-// party late at its ship, or later than it already was.
-pub spec fn Schedule.keeps_plans_of(self, before: Schedule, world: World) -> Bool {
+// party late at its ship, or later than it already was, unless it's `waiting`.
+pub spec fn Schedule.keeps_plans_of(
+  self,
+  before: Schedule,
+  world: World,
+  waiting: Waiting,
+) -> Bool {
   every trip in before.trips {
     every stop in trip.stops {
-      any other in @trips { keeps(world, other, stop) }
+      any other in @trips { keeps(world, waiting, other, stop) }
     }
   }
 }
 
-pub spec fn keeps(world: World, trip: Trip, was: Stop) -> Bool {
+pub spec fn keeps(world: World, waiting: Waiting, trip: Trip, was: Stop) -> Bool {
   any stop in trip.stops {
-    stop.ride == was.ride and stop.kind == was.kind and may_move(world, was, stop.at)
+    stop.ride == was.ride and stop.kind == was.kind and may_move(world, waiting, was, stop.at)
   }
 }
 
-pub spec fn may_move(world: World, stop: Stop, to: Moment) -> Bool {
+pub spec fn may_move(world: World, waiting: Waiting, stop: Stop, to: Moment) -> Bool {
   match stop.kind {
     :leave_ship | :leave_shore => to >= stop.at
     :reach_shore => true
-    :reach_ship =>
-      to <= stop.at or (world.parties.get(stop.ride) is some(party) and to <= party.deadline)
+    :reach_ship => to <= stop.at
+      or waiting.has(stop.ride)
+      or (world.parties.get(stop.ride) is some(party) and to <= party.deadline)
   }
 }
 
-pub proof fn keeping_adds_up(world: World, first: Schedule, second: Schedule, third: Schedule) {
-  require second.keeps_plans_of(first, world), third.keeps_plans_of(second, world)
-  claim third.keeps_plans_of(first, world)
+pub proof fn keeping_adds_up(
+  world: World,
+  waiting: Waiting,
+  first: Schedule,
+  second: Schedule,
+  third: Schedule,
+) {
+  require second.keeps_plans_of(first, world, waiting), third.keeps_plans_of(second, world, waiting)
+  claim third.keeps_plans_of(first, world, waiting)
 }
 
 // When each of a ride's stops is planned.

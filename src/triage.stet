@@ -3,7 +3,8 @@
 import ./booking
 import ./pooling
 import ./repair
-import ./schedule { Itineraries, Schedule }
+import ./schedule { Itineraries, Schedule, Waiting, nobody }
+import ./terms { Terms }
 import ./trip { Stop }
 import ./world { Party, World }
 
@@ -11,15 +12,21 @@ import ./world { Party, World }
 const max_returns_tried = 200
 
 // The parties that need returns, each list by soonest deadline. `others` were in time, and have
-// given up theirs to make room. Those of them that were `named` need a driver again too.
+// given up theirs to make room.
 pub data Queue {
+  terms: Terms,
   troubled: List<Text>,
   others: List<Text> = [],
-  named: List<Text> = [],
   is_hurried: Bool = false,
 }
 
 pub fn Queue.rides(self) -> List<Text> { @troubled + @others }
+
+// A party in trouble that's in a van can be kept there for another's turn, until it has had its
+// own.
+fn Queue.passengers(self, world: World) -> Waiting {
+  Set.of(@troubled.filter(ride => world.party(ride).progress is not :ashore))
+}
 
 // `bare` has no pickup for any party in the queue.
 pub fn by_deadline(world: World, bare: Schedule, queue: Queue) -> Schedule {
@@ -30,7 +37,7 @@ pub fn by_deadline(world: World, bare: Schedule, queue: Queue) -> Schedule {
 // only because it waits. That can hold up another, which then gets a turn in the next round.
 pub fn by_need(world: World, bare: Schedule, queue: Queue, take plan: Schedule) -> Schedule {
   var turns = List<Turn>(), possible = Map<Text, List<Turn>>()
-  (rides, patient) = (queue.rides(), with_passengers_waiting(world, queue))
+  (rides, waiting) = (queue.rides(), queue.passengers(world))
   for _ in 0..max(2, max_returns_tried / max(rides.size, 1)) {
     plans = plan.itineraries()
     var is_settled = true
@@ -38,7 +45,7 @@ pub fn by_need(world: World, bare: Schedule, queue: Queue, take plan: Schedule) 
       party = world.party(ride)
       if party.is_in_time(plans.arrival(ride)) or party.last_chance() < world.now { continue }
       own = possible.get_or_insert_by(ride, () => {
-        soonest = with_hurried_return(patient, bare, queue, ride).arrival(ride)
+        soonest = with_hurried_return(world, bare, queue, ride, waiting).arrival(ride)
         turns_for(ride, party, soonest, was_in_time: queue.others.has(ride))
       })
 
@@ -97,31 +104,28 @@ fn advance(edit turns: List<Turn>, turn: Turn, plans: Itineraries) -> Bool {
 }
 
 fn served(world: World, bare: Schedule, queue: Queue, turns: [Turn]) -> Schedule {
-  var schedule = copy bare, done = Set<Text>()
-  if not turns.is_empty() {
-    var patient = with_passengers_waiting(world, queue)
-    for Turn { ride, by, .. } in turns {
-      if done.has(ride) { continue }
-      waiting = replace(edit patient.parties[ride], world.party(ride))
-      attempt = with_hurried_return(patient, schedule, queue, ride)
-      if attempt.arrival(ride) is some(arrival) and arrival <= by {
-        schedule = attempt
-        done.add(ride)
-      } else {
-        patient.parties[ride] = waiting
-      }
+  var schedule = copy bare, done = Set<Text>(), waiting = queue.passengers(world)
+  for Turn { ride, by, .. } in turns {
+    if done.has(ride) { continue }
+    was_waiting = waiting.swap_remove(ride)
+    attempt = with_hurried_return(world, schedule, queue, ride, waiting)
+    if attempt.arrival(ride) is some(arrival) and arrival <= by {
+      schedule = attempt
+      done.add(ride)
+    } else if was_waiting {
+      waiting.add(ride)
     }
   }
 
   troubled = queue.troubled.filter(ride => not done.has(ride))
   for ride in troubled { let_out_sooner(world, edit schedule, ride) }
   for ride in troubled {
-    booking.fetch(world, edit schedule, ride, is_hurried: queue.is_hurried)
+    booking.fetch(world, edit schedule, ride, queue.terms.naming(ride), queue.is_hurried)
   }
 
   for ride in queue.others {
     if not done.has(ride) {
-      booking.fetch(world, edit schedule, ride, queue.named.has(ride))
+      booking.fetch(world, edit schedule, ride, queue.terms.naming(ride))
     }
   }
 
@@ -129,28 +133,22 @@ fn served(world: World, bare: Schedule, queue: Queue, turns: [Turn]) -> Schedule
   repair.retimed(world, schedule)
 }
 
-// A party that's in a van can be kept there for another's turn, until it has had its own.
-fn with_passengers_waiting(world: World, queue: Queue) -> World {
-  var patient = copy world
-  for ride in queue.troubled {
-    party = world.party(ride)
-    if party.progress is :ashore { continue }
-    patient.parties[ride] = Party { ..party, deadline: world.now + forever, can_wait: true }
-  }
-
-  patient
-}
-
-fn with_hurried_return(world: World, before: Schedule, queue: Queue, ride: Str) -> Schedule {
+fn with_hurried_return(
+  world: World,
+  before: Schedule,
+  queue: Queue,
+  ride: Str,
+  waiting: Waiting,
+) -> Schedule {
   var schedule = copy before
-  let_out_sooner(world, edit schedule, ride)
-  booking.fetch(world, edit schedule, ride, queue.named.has(ride), is_hurried: true)
+  let_out_sooner(world, edit schedule, ride, waiting)
+  booking.fetch(world, edit schedule, ride, queue.terms.naming(ride), is_hurried: true, waiting)
   schedule
 }
 
 // If the party is in a van, moves its drop-off as early in that trip as the other stops allow. Any
 // other passengers for the same place get out with it.
-pub fn let_out_sooner(world: World, edit schedule: Schedule, ride: Str) {
+pub fn let_out_sooner(world: World, edit schedule: Schedule, ride: Str, waiting: Waiting = nobody) {
   position = schedule.trips.find_where(trip => {
     trip.stops.any(stop => stop.ride == ride and is_passenger(world, stop))
   }) else return
@@ -165,7 +163,7 @@ pub fn let_out_sooner(world: World, edit schedule: Schedule, ride: Str) {
   plans = schedule.itineraries()
   for at in 0..(trip.stops.find(moved[0]) else panic("the trip has this stop")) + 1 {
     trip.stops = rest[..at] + moved + rest[at..]
-    calls = trip.stops.map(stop => pooling.call_for(world, plans, stop, :hurried_back))
+    calls = trip.stops.map(stop => pooling.call_for(world, plans, stop, :hurried_back, waiting))
     trip.set_times(pooling.time_calls(world, slot, calls, slot.end_by) else continue)
     if world.can_reach(trip, trip.stops) { schedule.put(trip) }
     return

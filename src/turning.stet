@@ -8,6 +8,7 @@ import ./repair
 import ./rescue { in_trouble }
 import ./schedule { Schedule, notice }
 import ./short_handed
+import ./terms { Terms }
 import ./trip { Position, Stop, StopKind, Trip }
 import ./world { Party, World }
 
@@ -75,15 +76,15 @@ fn chosen(going_on: Plan) -> (List<Text>, Plan)? {
 
 // Passes on the delay, and looks for another return for each party that it would harm.
 fn mended(before: Plan, going_on: Plan) -> Plan {
-  strict = short_handed.insisting_on_names(copy before.world)
-  delayed = repair.retimed(strict, copy before.schedule)
-  var draft = Plan { ..before, schedule: short_handed.named_only(strict, delayed) }
+  (world, terms) = (before.world, Terms.by_drivers(before.world))
+  delayed = repair.retimed(world, copy before.schedule)
+  var draft = Plan { ..before, schedule: short_handed.named_only(world, delayed) }
   for ride in draft.troubled() {
     (party, was) = (going_on.world.party(ride), going_on.arrival(ride))
     limit = if party.is_in_time(was) { party.deadline } else { party.last_chance() }
     if was > limit or draft.arrival(ride) <= limit { continue }
 
-    if give_way.in_their_place(strict, draft.schedule, ride, by: limit) is some(better) {
+    if give_way.in_their_place(world, terms, draft.schedule, ride, by: limit) is some(better) {
       draft.schedule = better
     }
   }

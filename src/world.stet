@@ -21,10 +21,6 @@ pub data Party {
   deadline: Moment,
   sails_at: Moment,
   progress: Progress,
-  can_wait: Bool = false,  // while a rescue serves others first
-
-  // While only a return with a name will do, the last time that it may arrive.
-  named_by: Moment? = none,
 }
 
 // The last time at which it's in time, or is aboard before its ship sails.
