@@ -1,119 +1,71 @@
-// Gives one party ashore the seats and the time of the parties on ships that are in its way. It
-// takes the trips as they stand, since timing them again without those parties would put off their
-// departures for good.
-import ./audit
-import ./booking
+// Has the parties on ships give way to a search for parties ashore, but no more of them than it
+// needs.
 import ./repair
-import ./rescue { helps, in_trouble, spares_others }
 import ./schedule { Schedule }
-import ./terms { Naming, Terms }
-import ./triage
 import ./world { World }
 
-// One party's new return can make room for another's, so this goes on until nobody is helped.
-pub fn to_each_in_trouble(world: World, terms: Terms, take schedule: Schedule) -> Schedule {
-  claim spares_others(world, old schedule, result)
+// Whose trips are taken from the parties on ships. A driver's claim is the last thing to go.
+type GivingWay = unclaimed | everyone
 
-  loop {
-    troubled = in_trouble(world, schedule)
-    for ride in troubled {
-      party = world.party(ride)
-      if in_their_place(world, terms, schedule, ride, by: party.deadline) is some(better) {
-        schedule = better
-      } else if not party.catches_ship(schedule.arrival(ride))
-          and in_their_place(world, terms, schedule, ride, by: party.last_chance())
-            is some(better) {
-        schedule = better
-      }
-    }
-
-    if in_trouble(world, schedule).size >= troubled.size { return schedule }
-  }
-}
-
-// Returns none unless this has the party aboard `by` that time, and makes nobody late.
-pub fn in_their_place(
+// Runs the search on the schedule as it is, then without the parties on ships that are on unclaimed
+// trips, and then without any. Those who turn out not to be in its way are put back. Returns the
+// first plan that `is_enough`.
+pub fn as_needed(
   world: World,
-  terms: Terms,
   schedule: Schedule,
-  ride: Str,
-  by: Moment,
+  search: fn(Schedule) -> Schedule?,
+  is_enough: fn(Schedule) -> Bool,
 ) -> Schedule? {
-  claim if result is some(better) { spares_others(world, schedule, better) }
+  if search(schedule) is some(found) and is_enough(found) { return found }
 
-  party = world.party(ride)
-  is_to_be_fetched = party.progress is not :riding_back
-  drive = if is_to_be_fetched {
-    world.harbor.least_travel(party.destination, party.berth)
-  } else {
-    0s
-  }
-
-  if world.now + drive > by { return none }
-
-  var modest = copy schedule
-  if is_to_be_fetched { modest.withdraw(Map.of_pairs([(ride, :leave_shore)])) }
-
-  // The party's own trip may be left empty. But it can set off sooner than a new one could.
-  own = schedule.return_trip(ride)?.number
-  (bare, naming) = (cleared(world, modest), terms.naming(ride))
-  alone = with_timely_return(world, naming, bare, ride, by, kept_trip: own)
-    else try with_timely_return(world, naming, bare, ride, by, kept_trip: none)
-
-  // It's usually enough to move those who are in the way of its own trips.
-  needed = alone.trips.filter(trip => trip.stops.any(stop => stop.ride == ride))
-  modest.withdraw(rescue.pickups_in_the_way(world, modest, needed))
-  for trip in needed { modest.put(trip) }
-  for draft in [modest, alone] {
-    attempt = repair.retimed(world, draft)
-    if helps(world, attempt, in_trouble(world, schedule), schedule) { return attempt }
+  for giving_way in GivingWay.all {
+    bare = cleared(world, schedule, giving_way) else continue
+    attempt = merged(world, copy schedule, bare, search(bare) else continue)
+    if is_enough(attempt) { return attempt }
   }
 
   none
 }
 
-fn with_timely_return(
-  world: World,
-  naming: Naming,
-  bare: Schedule,
-  ride: Str,
-  by: Moment,
-  kept_trip: Int?,
-) -> Schedule? {
-  var schedule = copy bare
-  schedule.trips.retain(trip => trip.is_needed() or trip.number == kept_trip)
+// Returns none if nobody would give way who hasn't already.
+fn cleared(world: World, schedule: Schedule, giving_way: GivingWay) -> Schedule? {
+  takes_claims = giving_way is :everyone
+  if not schedule.trips.any(trip => {
+    world.serves_party_on_ship(trip) and (trip.driver is not none) == takes_claims
+  }) {
+    return none
+  }
 
-  // Letting a passenger out sooner can use up the time that its return needs, so that comes second.
-  var sooner = copy schedule
-  triage.let_out_sooner(world, edit sooner, ride)
-  if sooner == schedule { return if_aboard_by(world, naming, schedule, ride, by) }
-  if_aboard_by(world, naming, schedule, ride, by) else if_aboard_by(world, naming, sooner, ride, by)
+  var bare = copy schedule
+  for edit trip in bare.trips {
+    if takes_claims or trip.driver is none { world.drop_parties_on_ships(edit trip) }
+  }
+
+  repair.retimed(world, bare)
 }
 
-fn if_aboard_by(
-  world: World,
-  naming: Naming,
-  take schedule: Schedule,
-  ride: Str,
-  by: Moment,
-) -> Schedule? {
-  booking.fetch(world, edit schedule, ride, naming)
-  if (try schedule.arrival(ride)) <= by { schedule } else { none }
-}
-
-// Takes off the parties that are on their ships, and leaves every other stop at its time. Those on
-// a trip that would be slower without them stay, since they're on a detour that beats the road.
-fn cleared(world: World, schedule: Schedule) -> Schedule {
-  var pickups = rescue.pickups_at_ships(world)
-  loop {
-    var rest = copy schedule
-    rest.withdraw(pickups)
-    count = pickups.size
-    for i, trip in rest.trips {
-      if not trip.is_needed() or audit.can_be_driven(world, [trip]) { continue }
-      for stop in schedule.trips[i].stops { _ = pickups.swap_remove(stop.ride) }
+// Makes the changes that turned `bare` into `found`, and only moves those parties on ships that are
+// in their way. A trip that only loses its driver keeps its times, in case another is free.
+fn merged(world: World, take schedule: Schedule, bare: Schedule, found: Schedule) -> Schedule {
+  needed = found.trips.filter(trip => not bare.trips.has(trip))
+  for edit trip in schedule.trips {
+    if bare.has_trip(trip.number) and not found.has_trip(trip.number) {
+      trip.stops.retain(stop => not world.party(stop.ride).has_left())
     }
 
-    if pickups.size == count { return rest }
+    meanwhile = needed.filter(other => other.number != trip.number and other.overlaps(trip))
+    loses_van = meanwhile.any(other => other.van == trip.van)
+    loses_driver = trip.name() is some(id) and meanwhile.any(other => other.name() == id)
+    if loses_driver
+        and not loses_van
+        and trip.phase is :planned
+        and not world.serves_party_ashore(trip) {
+      (trip.driver, trip.pencilled) = (none, none)
+    } else if loses_van or loses_driver {
+      world.drop_parties_on_ships(edit trip)
+    }
   }
+
+  for trip in needed { schedule.put(trip) }
+  repair.retimed(world, schedule)
 }

@@ -1,7 +1,7 @@
 // Makes room for a party that has come down the gangway with more people than its trips have seats
 // for. Parties on ships give way to it, but those that were already ashore come before it.
 import ./booking
-import ./relief { GivingWay }
+import ./give_way
 import ./repair
 import ./schedule { Schedule }
 import ./trip { Stop, Trip }
@@ -61,22 +61,16 @@ fn with_new_return(
   not_before: Moment,
 ) -> Schedule? {
   schedule = repair.without(world, before, Map.of_pairs([(ride, :leave_shore)]))
-  for giving_way in GivingWay.all {
-    bare = relief.cleared(world, schedule, giving_way) else continue
-    var found = copy bare
-    if booking.add_return(
-      world,
-      edit found,
-      ride,
-      :back,
-      naming: :required,
-      not_before: not_before,
-    ) {
-      return if giving_way is :nobody { found } else { relief.merged(world, schedule, bare, found) }
-    }
-  }
-
-  none
+  give_way.as_needed(
+    world,
+    schedule,
+    search: bare => {
+      var found = copy bare
+      fits = booking.add_return(world, edit found, ride, :back, :required, not_before: not_before)
+      if fits { found } else { none }
+    },
+    is_enough: _ => true,
+  )
 }
 
 // The parties that have left their ships, and have lost their returns, or their drivers, or are

@@ -1,6 +1,6 @@
 // Replans after any change: to a ship, a van, a driver, a ride or the time.
+import ./ashore_first
 import ./booking
-import ./give_way
 import ./precedence
 import ./relief
 import ./repair
@@ -107,9 +107,9 @@ fn with_ashore_served(world: World, schedule: Schedule) -> Schedule {
   claim rescue.spares_others(world, schedule, result)
 
   terms = Terms.by_vans()
-  kept = give_way.to_each_in_trouble(world, terms, rescue.rescued(world, terms, schedule))
-  served = rescue.with_ashore_first(world, terms, kept)
-  if served == kept { served } else { give_way.to_each_in_trouble(world, terms, served) }
+  kept = ashore_first.one_at_a_time(world, terms, rescue.rescued(world, terms, schedule))
+  served = ashore_first.for_all_at_once(world, terms, kept)
+  if served == kept { served } else { ashore_first.one_at_a_time(world, terms, served) }
 }
 
 // A party on its ship that has lost one leg gets another. Returns those for whom none fits, which

@@ -2,6 +2,7 @@
 // first: a driver who's free, another time, moving others ashore, and then the same with parties on
 // ships giving way.
 import ./booking
+import ./give_way
 import ./repair
 import ./rota { Rota }
 import ./schedule { Schedule }
@@ -11,9 +12,6 @@ import ./world { World }
 // Moving others plans their returns again, and each takes longer in a fuller port. So this, divided
 // by the number of parties, is how many are tried.
 const max_work = 20_000
-
-// Whose trips are taken from the parties on ships.
-pub type GivingWay = nobody | unclaimed | everyone
 
 // One party's new return can free a driver for another's, so this goes on until nobody is helped.
 pub fn relieved(world: World, take schedule: Schedule) -> Schedule {
@@ -47,39 +45,19 @@ fn with_driver(world: World, schedule: Schedule, ride: Str, edit moves_left: Int
   own = try schedule.return_trip(ride)
   if own.name() is not none or not might_anyone_come(world, ride, own) { return none }
 
-  for giving_way in GivingWay.all {
-    bare = cleared(world, schedule, giving_way) else continue
-    found = named_as_it_is(world, bare, ride)
-      else (refitted(world, bare, ride, edit moves_left) else continue)
-    attempt = if giving_way is :nobody { found } else { merged(world, schedule, bare, found) }
-    if helps(world, attempt, schedule, ride) { return attempt }
-  }
-
-  none
+  give_way.as_needed(
+    world,
+    schedule,
+    search: bare => named_as_it_is(world, bare, ride)
+      else refitted(world, bare, ride, edit moves_left),
+    is_enough: attempt => helps(world, attempt, schedule, ride),
+  )
 }
 
 // Whether any driver with the party's passes has hours before its deadline, or its present return.
 fn might_anyone_come(world: World, ride: Str, own: Trip) -> Bool {
   party = world.party(ride)
   world.periods_to_fetch(party, world.now, max(party.deadline, own.departs_at)).first() is not none
-}
-
-// Returns none if nobody would give way who hasn't already.
-pub fn cleared(world: World, schedule: Schedule, giving_way: GivingWay) -> Schedule? {
-  if giving_way is :nobody { return schedule }
-  takes_claims = giving_way is :everyone
-  if not schedule.trips.any(trip => {
-    world.serves_party_on_ship(trip) and (trip.driver is not none) == takes_claims
-  }) {
-    return none
-  }
-
-  var bare = copy schedule
-  for edit trip in bare.trips {
-    if takes_claims or trip.driver is none { world.drop_parties_on_ships(edit trip) }
-  }
-
-  repair.retimed(world, bare)
 }
 
 fn named_as_it_is(world: World, schedule: Schedule, ride: Str) -> Schedule? {
@@ -141,32 +119,6 @@ fn in_this_order(world: World, before: Schedule, ride: Str, order: [Text]) -> Sc
 
   attempt = repair.retimed(world, schedule)
   if helps(world, attempt, before, ride) { attempt } else { none }
-}
-
-// Makes the changes that turned `bare` into `found`, and only moves those parties on ships that are
-// in their way. A trip that only loses its driver keeps its times, in case another is free.
-pub fn merged(world: World, take schedule: Schedule, bare: Schedule, found: Schedule) -> Schedule {
-  needed = found.trips.filter(trip => not bare.trips.has(trip))
-  for edit trip in schedule.trips {
-    if bare.has_trip(trip.number) and not found.has_trip(trip.number) {
-      trip.stops.retain(stop => not world.party(stop.ride).has_left())
-    }
-
-    meanwhile = needed.filter(other => other.number != trip.number and other.overlaps(trip))
-    loses_van = meanwhile.any(other => other.van == trip.van)
-    loses_driver = trip.name() is some(id) and meanwhile.any(other => other.name() == id)
-    if loses_driver
-        and not loses_van
-        and trip.phase is :planned
-        and not world.serves_party_ashore(trip) {
-      (trip.driver, trip.pencilled) = (none, none)
-    } else if loses_van or loses_driver {
-      world.drop_parties_on_ships(edit trip)
-    }
-  }
-
-  for trip in needed { schedule.put(trip) }
-  repair.retimed(world, schedule)
 }
 
 // The party has to get a name. No party ashore may become late, miss its ship, or lose its return

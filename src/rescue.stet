@@ -1,7 +1,7 @@
 // Finds better returns for the parties that are ashore and wouldn't be back in time.
 import ./harbor { center }
 import ./repair
-import ./schedule { Itineraries, Pickups, Schedule, notice }
+import ./schedule { Itineraries, Schedule, notice }
 import ./terms { Terms }
 import ./triage { Queue }
 import ./trip { StopKind, Trip }
@@ -215,60 +215,7 @@ fn with_trips_about_to_leave(world: World, schedule: Schedule, take bare: Schedu
   bare
 }
 
-// Takes vans and seats from parties that haven't left their ships, if that helps those ashore.
-pub fn with_ashore_first(world: World, terms: Terms, kept: Schedule) -> Schedule {
-  // Those ashore do as well as they would if everyone still on a ship were taken off the schedule,
-  // unless that would make one of them late.
-  claim if rescued_alone(world, terms, kept) returns alone
-      and shortfall(world, alone) returns if_alone {
-    shortfall(world, result) <= if_alone or not spares_others(world, kept, alone)
-  }
-
-  // Nobody gives way for nothing, and nobody who's in time is made late.
-  claim result == kept or shortfall(world, result) < shortfall(world, kept)
-  claim spares_others(world, kept, result)
-
-  if shortfall(world, kept) == Shortfall {} { return kept }
-  (alone, troubled) = (rescued_alone(world, terms, kept), in_trouble(world, kept))
-  if not helps(world, alone, troubled, kept) { return kept }
-
-  // It's usually enough to move those who are in the way of the trips that this found.
-  needed = alone.trips.filter(trip => trip.stops.any(stop => troubled.has(stop.ride)))
-  modest =
-    rescued(world, terms, repair.without(world, kept, pickups_in_the_way(world, kept, needed)))
-  is_enough =
-    helps(world, modest, troubled, kept) and shortfall(world, modest) <= shortfall(world, alone)
-  if is_enough { modest } else { alone }
-}
-
 // Whether each party ashore that was in time still is.
 pub spec fn spares_others(world: World, before: Schedule, after: Schedule) -> Bool {
   every ride in in_trouble(world, after) { in_trouble(world, before).has(ride) }
-}
-
-fn rescued_alone(world: World, terms: Terms, schedule: Schedule) -> Schedule {
-  rescued(world, terms, repair.without(world, schedule, pickups_at_ships(world)))
-}
-
-pub fn pickups_at_ships(world: World) -> Pickups {
-  var pickups = Pickups()
-  for ride, party in world.parties {
-    if not party.has_left() { pickups[ride] = :leave_ship }
-  }
-
-  pickups
-}
-
-pub fn pickups_in_the_way(world: World, kept: Schedule, needed: [Trip]) -> Pickups {
-  var pickups = Pickups()
-  for trip in kept.trips {
-    if not needed.any(other => other.number == trip.number or other.clashes_with(trip)) { continue }
-    for stop in trip.stops {
-      if stop.kind.is_pickup and not world.party(stop.ride).has_left() {
-        if pickups.get(stop.ride) != :leave_ship { pickups[stop.ride] = stop.kind }
-      }
-    }
-  }
-
-  pickups
 }

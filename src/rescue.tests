@@ -1,3 +1,4 @@
+import ./ashore_first
 import ./sample { at, book, is_sound, mall, north_quay, party, port, south_quay, times_of }
 import ./trip { Phase, Position, Stop, Trip }
 import ./world { Party }
@@ -87,7 +88,8 @@ test "only the party that's in the way gives up its van" {
   expect book(edit world, edit schedule, "near", party(8, at(8, 30), at(9, 40)))
   expect book(edit world, edit schedule, "far", party(8, at(14), at(17)))
   world.parties["a"] = ashore(8, at(8, 45))
-  after = with_ashore_first(world, Terms.by_vans(), rescued(world, Terms.by_vans(), schedule))
+  after =
+    ashore_first.for_all_at_once(world, Terms.by_vans(), rescued(world, Terms.by_vans(), schedule))
   expect in_trouble(world, after).is_empty() and times_of(after, "near").is_empty()
   expect times_of(after, "far") == times_of(schedule, "far")
 }

@@ -1,8 +1,9 @@
 // Serves the parties ashore when the vans could make more returns than there are drivers for. Only
 // a return with a name counts here. The parties that are left get theirs last, with what's spare.
+import ./ashore_first
 import ./booking
 import ./give_way
-import ./relief { GivingWay }
+import ./relief
 import ./repair
 import ./rescue { helps, in_trouble, shortfall }
 import ./schedule { Schedule }
@@ -56,23 +57,27 @@ pub fn named_only(world: World, schedule: Schedule) -> Schedule {
   staffing.without_nameless_legs(world, schedule).named()
 }
 
-// Parties on ships only give way if that helps, and those with pencilled drivers first.
+// Parties on ships only give way if that helps, and no more of them once nobody is in trouble.
 fn rescued(world: World, terms: Terms, schedule: Schedule) -> Schedule {
   troubled = in_trouble(world, schedule)
-  var best = copy schedule
-  for giving_way in GivingWay.all {
-    if in_trouble(world, best).is_empty() { break }
-    bare = relief.cleared(world, schedule, giving_way) else continue
-    found = planned_again(world, terms, bare)
-    if found == bare { continue }
-    attempt = named_only(
-      world,
-      if giving_way is :nobody { found } else { relief.merged(world, copy schedule, bare, found) },
-    )
-    if helps(world, attempt, troubled, best) { best = attempt }
-  }
+  if troubled.is_empty() { return schedule }
 
-  attempt = named_only(world, give_way.to_each_in_trouble(world, terms, best))
+  var best = copy schedule
+  _ = give_way.as_needed(
+    world,
+    schedule,
+    search: bare => {
+      found = planned_again(world, terms, bare)
+      if found == bare { none } else { found }
+    },
+    is_enough: found => {
+      attempt = named_only(world, found)
+      if helps(world, attempt, troubled, best) { best = attempt }
+      in_trouble(world, best).is_empty()
+    },
+  )
+
+  attempt = named_only(world, ashore_first.one_at_a_time(world, terms, best))
   if helps(world, attempt, in_trouble(world, best), best) { attempt } else { best }
 }
 

@@ -1,6 +1,6 @@
 // Takes a party that's riding out straight back to its ship, if going on would make it late. A
 // return with no name isn't a way back.
-import ./give_way
+import ./ashore_first
 import ./harbor { center }
 import ./planner
 import ./precedence
@@ -84,7 +84,7 @@ fn mended(before: Plan, going_on: Plan) -> Plan {
     limit = if party.is_in_time(was) { party.deadline } else { party.last_chance() }
     if was > limit or draft.arrival(ride) <= limit { continue }
 
-    if give_way.in_their_place(world, terms, draft.schedule, ride, by: limit) is some(better) {
+    if ashore_first.in_their_place(world, terms, draft.schedule, ride, by: limit) is some(better) {
       draft.schedule = better
     }
   }
