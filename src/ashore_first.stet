@@ -1,12 +1,13 @@
 // Gives late parties ashore the vans and the seats of the parties on ships that are in their way.
 import ./audit
 import ./booking
+import ./rebooking { rebooked }
 import ./repair
-import ./rescue { Shortfall, helps, in_trouble, rescued, shortfall, spares_others }
 import ./schedule { Pickups, Schedule }
 import ./terms { Naming, Terms }
 import ./triage
 import ./trip { Trip }
+import ./trouble { Shortfall, in_trouble, is_improvement, shortfall, spares_others }
 import ./world { World }
 
 // Takes the trips as they stand, since timing them again without the parties on ships would put off
@@ -67,7 +68,7 @@ pub fn in_their_place(
   for trip in needed { modest.put(trip) }
   for draft in [modest, alone] {
     attempt = repair.retimed(world, draft)
-    if helps(world, attempt, in_trouble(world, schedule), schedule) { return attempt }
+    if is_improvement(world, attempt, in_trouble(world, schedule), schedule) { return attempt }
   }
 
   none
@@ -124,7 +125,7 @@ fn without_parties_on_ships(world: World, schedule: Schedule) -> Schedule {
 pub fn for_all_at_once(world: World, terms: Terms, kept: Schedule) -> Schedule {
   // Those ashore do as well as they would if everyone still on a ship were taken off the schedule,
   // unless that would make one of them late.
-  claim if rescued_alone(world, terms, kept) returns alone
+  claim if rebooked_alone(world, terms, kept) returns alone
       and shortfall(world, alone) returns if_alone {
     shortfall(world, result) <= if_alone or not spares_others(world, kept, alone)
   }
@@ -134,20 +135,20 @@ pub fn for_all_at_once(world: World, terms: Terms, kept: Schedule) -> Schedule {
   claim spares_others(world, kept, result)
 
   if shortfall(world, kept) == Shortfall {} { return kept }
-  (alone, troubled) = (rescued_alone(world, terms, kept), in_trouble(world, kept))
-  if not helps(world, alone, troubled, kept) { return kept }
+  (alone, troubled) = (rebooked_alone(world, terms, kept), in_trouble(world, kept))
+  if not is_improvement(world, alone, troubled, kept) { return kept }
 
   // It's usually enough to move those who are in the way of the trips that this found.
   needed = alone.trips.filter(trip => trip.stops.any(stop => troubled.has(stop.ride)))
   modest =
-    rescued(world, terms, repair.without(world, kept, pickups_in_the_way(world, kept, needed)))
-  is_enough =
-    helps(world, modest, troubled, kept) and shortfall(world, modest) <= shortfall(world, alone)
+    rebooked(world, terms, repair.without(world, kept, pickups_in_the_way(world, kept, needed)))
+  is_enough = is_improvement(world, modest, troubled, kept)
+    and shortfall(world, modest) <= shortfall(world, alone)
   if is_enough { modest } else { alone }
 }
 
-fn rescued_alone(world: World, terms: Terms, schedule: Schedule) -> Schedule {
-  rescued(world, terms, repair.without(world, schedule, pickups_at_ships(world)))
+fn rebooked_alone(world: World, terms: Terms, schedule: Schedule) -> Schedule {
+  rebooked(world, terms, repair.without(world, schedule, pickups_at_ships(world)))
 }
 
 fn pickups_at_ships(world: World) -> Pickups {

@@ -7,7 +7,6 @@ import ./dispatch
 import ./fleet { Driver, Pass, People, Shift, Van }
 import ./harbor { Harbor, PlaceDetails, center }
 import ./requests
-import ./rescue
 import ./ride { Ride }
 import ./rescue_model { is_let_in }
 import ./risk_routes
@@ -16,6 +15,7 @@ import ./schedule { Itineraries, Schedule }
 import ./ship { Ship }
 import ./state { State, coordinator_role }
 import ./trip { Stop, StopKind, Trip }
+import ./trouble
 import ./world { Party, World }
 
 const gates: List<Text> = ["north", "south"]
@@ -125,7 +125,7 @@ fn claim_trip(edit state: State, number: Int, name: Str, now: Moment) {
 
   // Any replan may move trips for the sake of a party that's in need.
   if before.trips.any(trip => trip.name() is none)
-      or not rescue.in_trouble(world, before).is_empty() {
+      or not trouble.in_trouble(world, before).is_empty() {
     return
   }
 

@@ -1,9 +1,9 @@
 import ./fleet { Van }
 import ./harbor { Harbor, PlaceDetails }
-import ./rescue
 import ./ride { Ride }
 import ./sample { at, driver, van }
 import ./ship { Ship }
+import ./trouble
 
 // Each quay has a gate, a ship and a driver of its own, so their parties can't share a trip.
 type Quay = north | south
@@ -75,7 +75,7 @@ test "until a return is due, no start makes a party ashore late, or costs it its
   var state = small_port(road, has_second_van)
   for i, crew in crews { add_crew(edit state, "{i}", crew) }
   (world, schedule) = (state.world(at(8)), state.schedule())
-  if not rescue.in_trouble(world, schedule).is_empty() { return }
+  if not trouble.in_trouble(world, schedule).is_empty() { return }
 
   first = schedule.trips.first_where(trip => world.serves_party_ashore(trip)) else return
   for minutes_before in [1, 5, 10] {
@@ -86,7 +86,7 @@ test "until a return is due, no start makes a party ashore late, or costs it its
     for trip in schedule.trips {
       var started = copy state
       start(edit started, trip.number, now) catch _ { continue }
-      expect rescue.in_trouble(started.world(now), started.schedule()).is_empty()
+      expect trouble.in_trouble(started.world(now), started.schedule()).is_empty()
       expect drivers_of_returns(started, now) == drivers_of_returns(state, now)
     }
   }

@@ -1,18 +1,20 @@
 // Replans after any change: to a ship, a van, a driver, a ride or the time.
-import ./ashore_first
+//
+// 1. repair.stet brings the schedule up to date, and takes off what no longer works.
+// 2. rescue.stet serves the parties ashore, which may cost those on ships their trips.
+// 3. A party on its ship that has lost one leg gets another. If none fits, or it's still in the way
+//    of a party ashore, it loses its ride, and the rescue is run again.
+// 4. The parties on ships that have no ride are booked into the room that's left.
+//
+// turning.stet calls this once with everyone going on, and again if a van might better turn back.
 import ./booking
 import ./precedence
-import ./relief
 import ./repair
 import ./rescue
 import ./rota
 import ./schedule { Pickups, Schedule, nobody }
-import ./short_handed
-import ./staffing
-import ./terms { Terms }
 import ./world { World }
 
-// Keeps what still works, serves the parties that are ashore, and then fits in the rest.
 pub fn replanned(world: World, before: Schedule) -> Schedule {
   claim precedence.holds(world, result.trips)
 
@@ -58,8 +60,8 @@ fn tidied(world: World, take schedule: Schedule) -> Schedule {
   schedule
 }
 
-// Taking a party off the schedule can free a van, or slow a trip, so the parties ashore are then
-// served again. This ends, since each round takes one off and none is put on.
+// Steps 1 to 3. Taking a party off the schedule can free a van, or slow a trip, so the parties
+// ashore are then served again. This ends, since each round takes one off and none is put on.
 fn settled(world: World, before: Schedule) -> Schedule {
   claim precedence.holds(world, tidied(world, result).trips)
 
@@ -69,11 +71,7 @@ fn settled(world: World, before: Schedule) -> Schedule {
   })
 
   loop {
-    var served = with_vans_and_drivers(world, schedule)
-    if served.trips.any(trip => trip.name() is none) {
-      served = short_handed.served(world, schedule, served, unnamed)
-    }
-
+    var served = rescue.rescued(world, schedule, unnamed)
     var stuck = complete_round_trips(world, edit served)
 
     // The rescue is a heuristic, and the store would refuse a plan that it has got wrong.
@@ -84,32 +82,6 @@ fn settled(world: World, before: Schedule) -> Schedule {
     if stuck.is_empty() { return served }
     schedule = repair.without(world, served, stuck)
   }
-}
-
-// Finds vans for the parties ashore, and then drivers. What's moved for the sake of a driver can
-// make room for a party that's late, so that gets one more round.
-fn with_vans_and_drivers(world: World, take schedule: Schedule) -> Schedule {
-  rota.fill_in_names(world, edit schedule)
-  for _ in 0..2 {
-    var served = with_ashore_served(world, schedule)
-    rota.fill_in_names(world, edit served)
-    relieved = relief.relieved(world, staffing.without_nameless_legs(world, served))
-    schedule = staffing.without_nameless_legs(world, relieved)
-    if schedule == served or rescue.in_trouble(world, schedule).is_empty() { break }
-  }
-
-  schedule
-}
-
-// The mildest steps come first. The last can make room for a party that was left out before.
-fn with_ashore_served(world: World, schedule: Schedule) -> Schedule {
-  // None that's in time is made late to rescue another.
-  claim rescue.spares_others(world, schedule, result)
-
-  terms = Terms.by_vans()
-  kept = ashore_first.one_at_a_time(world, terms, rescue.rescued(world, terms, schedule))
-  served = ashore_first.for_all_at_once(world, terms, kept)
-  if served == kept { served } else { ashore_first.one_at_a_time(world, terms, served) }
 }
 
 // A party on its ship that has lost one leg gets another. Returns those for whom none fits, which

@@ -4,6 +4,7 @@ import ./sample {
   trip_with,
 }
 import ./trip { Trip }
+import ./trouble
 import ./world { Party }
 
 fn replan(world: World, edit schedule: Schedule) {
@@ -109,9 +110,9 @@ test "a party on its ship gives way even where the rescue misses it" {
     last_number: 3,
   }
 
-  expect rescue.in_trouble(world, with_ashore_served(world, schedule)) == ["a"]
+  expect trouble.in_trouble(world, rescue.with_vans(world, schedule)) == ["a"]
   replan(world, edit schedule)
-  expect rescue.in_trouble(world, schedule).is_empty()
+  expect trouble.in_trouble(world, schedule).is_empty()
 }
 
 // The quickest way for b would have the van at the north gate at 08:35.

@@ -14,12 +14,14 @@ import ./world { World }
 const max_work = 20_000
 
 // One party's new return can free a driver for another's, so this goes on until nobody is helped.
-pub fn relieved(world: World, take schedule: Schedule) -> Schedule {
+pub fn with_drivers(world: World, take schedule: Schedule) -> Schedule {
   var moves_left = max_work / max(world.parties.size, 1)
   loop {
     waiting = without_names(world, schedule)
     for ride in waiting {
-      if with_driver(world, schedule, ride, edit moves_left) is some(better) { schedule = better }
+      if with_driver_for(world, schedule, ride, edit moves_left) is some(better) {
+        schedule = better
+      }
     }
 
     if without_names(world, schedule).size >= waiting.size { return schedule }
@@ -41,7 +43,7 @@ fn waiting_for(world: World, trip: Trip) -> List<Text> {
   })
 }
 
-fn with_driver(world: World, schedule: Schedule, ride: Str, edit moves_left: Int) -> Schedule? {
+fn with_driver_for(world: World, schedule: Schedule, ride: Str, edit moves_left: Int) -> Schedule? {
   own = try schedule.return_trip(ride)
   if own.name() is not none or not might_anyone_come(world, ride, own) { return none }
 
@@ -50,7 +52,7 @@ fn with_driver(world: World, schedule: Schedule, ride: Str, edit moves_left: Int
     schedule,
     search: bare => named_as_it_is(world, bare, ride)
       else refitted(world, bare, ride, edit moves_left),
-    is_enough: attempt => helps(world, attempt, schedule, ride),
+    is_enough: attempt => is_relief(world, attempt, schedule, ride),
   )
 }
 
@@ -118,12 +120,12 @@ fn in_this_order(world: World, before: Schedule, ride: Str, order: [Text]) -> Sc
   }
 
   attempt = repair.retimed(world, schedule)
-  if helps(world, attempt, before, ride) { attempt } else { none }
+  if is_relief(world, attempt, before, ride) { attempt } else { none }
 }
 
 // The party has to get a name. No party ashore may become late, miss its ship, or lose its return
 // or its driver.
-fn helps(world: World, attempt: Schedule, before: Schedule, ride: Str) -> Bool {
+fn is_relief(world: World, attempt: Schedule, before: Schedule, ride: Str) -> Bool {
   if not attempt.has_named_return(ride) { return false }
 
   (had, has, nameless) = (before.itineraries(), attempt.itineraries(), without_names(world, before))

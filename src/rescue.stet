@@ -1,221 +1,62 @@
-// Finds better returns for the parties that are ashore and wouldn't be back in time.
-import ./harbor { center }
-import ./repair
-import ./schedule { Itineraries, Schedule, notice }
+// The passes that serve the parties ashore, in their order. Each is only for those that the ones
+// before have left in need, and the mildest comes first.
+//
+// First come vans, without regard to who is free to drive them. That search is the quickest, and it
+// gives a party that nobody can come for a return that a volunteer could still take.
+// 1. `rebooking.rebooked` books new returns for the parties in trouble. It may move others ashore,
+//    but leaves those on ships their trips.
+// 2. `ashore_first.one_at_a_time` gives each that's left the place of the parties on ships in its
+//    way.
+// 3. `ashore_first.for_all_at_once` books them together, as if no party on a ship had a ride. That
+//    finds what takes more than one move. It can make room for another, so pass 2 then runs again.
+//
+// Then come drivers.
+// 4. `relief.with_drivers` finds one for each return that has no name. Parties on ships are taken
+//    off the trips that have none, before and after, since they may only leave with a driver.
+// 5. `short_handed.by_drivers` is for when a return still has no name. The passes above have then
+//    put the parties in an order that nobody can drive. So it starts again, with passes 4, 1 and 2,
+//    on terms by which only a return with a name counts.
+import ./ashore_first
+import ./rebooking
+import ./relief
+import ./rota
+import ./schedule { Schedule }
+import ./short_handed
+import ./staffing
 import ./terms { Terms }
-import ./triage { Queue }
-import ./trip { StopKind, Trip }
+import ./trouble { in_trouble, spares_others }
 import ./world { World }
 
-// With more parties in trouble than this, one that's late anyway gets no attempt of its own.
-const max_hurried_alone = 20
-
-// How badly a schedule serves the parties that are ashore. Less is better, field by field.
-pub data Shortfall is Ordered {
-  // How long ago the deadline was of each that would miss its ship. The soonest comes first, so it
-  // counts for more than all the rest.
-  missing_ship: List<Duration> = [],
-  late: Size = 0,  // This counts those with no return too.
-  without_return: Size = 0,
-  total_delay: Duration = 0s,
+// `unnamed` has the parties ashore that had no return with a name before this replan. A party on
+// its ship may be left with one leg, for the planner to complete.
+pub fn rescued(world: World, schedule: Schedule, unnamed: [Text]) -> Schedule {
+  by_vans = with_vans_and_drivers(world, schedule)
+  if by_vans.trips.all(trip => trip.name() is not none) { return by_vans }
+  short_handed.by_drivers(world, schedule, by_vans, unnamed)
 }
 
-pub fn shortfall(world: World, schedule: Schedule) -> Shortfall {
-  claim result >= Shortfall {}
-  claim result.late == in_trouble(world, schedule).size
-
-  plans = schedule.itineraries()
-  var total = Shortfall {}
-  for ride in in_trouble(world, schedule) {
-    (party, arrival) = (world.party(ride), plans.arrival(ride))
-    if not party.catches_ship(arrival) { total.missing_ship.push(world.now - party.deadline) }
-    total.late += 1
-    match arrival {
-      some(back) => total.total_delay += max(back - party.deadline, 0s)
-      none => total.without_return += 1
-    }
+// Passes 1 to 4. What's moved for the sake of a driver can make room for a party that's late, so
+// that gets one more round.
+fn with_vans_and_drivers(world: World, take schedule: Schedule) -> Schedule {
+  rota.fill_in_names(world, edit schedule)
+  for _ in 0..2 {
+    var by_vans = with_vans(world, schedule)
+    rota.fill_in_names(world, edit by_vans)
+    staffed = relief.with_drivers(world, staffing.without_nameless_legs(world, by_vans))
+    schedule = staffing.without_nameless_legs(world, staffed)
+    if schedule == by_vans or in_trouble(world, schedule).is_empty() { break }
   }
 
-  total
+  schedule
 }
 
-// The parties that are ashore with no return in time, with the soonest deadline first.
-pub fn in_trouble(world: World, schedule: Schedule) -> List<Text> {
-  // None is left out.
-  claim every ride, party in world.parties {
-    party.progress is :on_ship or result.has(ride) or any trip in schedule.trips {
-      any stop in trip.stops {
-        stop.ride == ride and stop.kind is :reach_ship and stop.at <= party.deadline
-      }
-    }
-  }
-
-  // And each one has left its ship, and has a return that's late, or none.
-  claim every ride in result {
-    world.parties.get(ride) is some(party)
-      and party.progress is not :on_ship
-      and ((any trip in schedule.trips {
-        any stop in trip.stops {
-          stop.ride == ride and stop.kind is :reach_ship and stop.at > party.deadline
-        }
-      })
-        or every trip in schedule.trips {
-          every stop in trip.stops { stop.ride != ride or stop.kind is not :reach_ship }
-        })
-  }
-
-  plans = schedule.itineraries()
-  rides: List<Text> = world.parties.filter_map((ride, party) => {
-    if party.has_left() and not party.is_in_time(plans.arrival(ride)) { ride } else { none }
-  })
-
-  rides.sorted_by(ride => world.party(ride).deadline)
-}
-
-// Does the best it can for them without making any party that's on its ship give way. It tries the
-// mildest change first, and only keeps one that helps.
-pub fn rescued(world: World, terms: Terms, schedule: Schedule) -> Schedule {
+// Passes 1 to 3.
+pub fn with_vans(world: World, schedule: Schedule) -> Schedule {
+  // None that's in time is made late to rescue another.
   claim spares_others(world, schedule, result)
 
-  troubled = in_trouble(world, schedule)
-  var best = copy schedule
-  for effort in Effort.all {
-    if in_trouble(world, best).is_empty() { break }
-    attempt = replanned(world, terms, schedule, troubled, effort)
-    if helps(world, attempt, troubled, best) { best = attempt }
-  }
-
-  // Leaving the order by deadline has to save someone from being late, or from missing their ship.
-  for moves_others in [false, true] {
-    attempt = reordered(world, terms, schedule, best, moves_others) else continue
-    if helps(world, attempt, troubled, best)
-        and shortfall(world, attempt) < Shortfall { ..shortfall(world, best), total_delay: 0s } {
-      best = attempt
-    }
-  }
-
-  // One party can spoil an attempt for the whole group, so those who are left each get their own.
-  left = in_trouble(world, best)
-  plans = best.itineraries()
-  for ride in left {
-    party = world.party(ride)
-    is_too_late = world.now + world.harbor.travel(party.destination, party.berth) > party.deadline
-    has_return = plans.arrival(ride) is not none
-    if is_too_late and has_return and left.size > max_hurried_alone { continue }
-    attempt = replanned(world, terms, best, [ride], :keeping_time_ashore)
-    if helps(world, attempt, in_trouble(world, best), best) { best = attempt }
-  }
-
-  best
-}
-
-// An attempt has to beat the best so far, and make nobody late who wasn't in trouble before it.
-pub fn helps(world: World, attempt: Schedule, troubled: [Text], best: Schedule) -> Bool {
-  in_trouble(world, attempt).all(ride => troubled.has(ride))
-    and shortfall(world, attempt) < shortfall(world, best)
-}
-
-type Effort =
-  | keeping_time_ashore  // Each stays as long as its deadline allows.
-  | at_once              // Each is fetched as soon as it can be, which leaves room for the next.
-  | moving_others        // They also go ahead of parties ashore that have time to spare.
-
-fn replanned(
-  world: World,
-  terms: Terms,
-  schedule: Schedule,
-  troubled: [Text],
-  effort: Effort,
-) -> Schedule {
-  var queue = Queue { terms, troubled, is_hurried: effort is not :keeping_time_ashore }
-  if effort is :moving_others {
-    plans = schedule.itineraries()
-    horizon =
-      troubled.map(ride => late_arrival(world, terms, plans, ride) else world.now + forever).max()
-    add_others(world, schedule, horizon else world.now, edit queue)
-  }
-
-  triage.by_deadline(world, without_returns(world, schedule, queue.rides()), queue)
-}
-
-// Plans the rescue again, for the sake of the parties that its `best` plan leaves in trouble.
-// Returns none if another order could do nothing for them.
-fn reordered(
-  world: World,
-  terms: Terms,
-  schedule: Schedule,
-  best: Schedule,
-  moves_others: Bool,
-) -> Schedule? {
-  plans = best.itineraries()
-  left = in_trouble(world, best).filter(ride => world.now <= world.party(ride).last_chance())
-  last = try left
-    .map(ride => late_arrival(world, terms, plans, ride) else world.party(ride).last_chance())
-    .max()
-  var queue = Queue { terms, troubled: in_trouble(world, schedule) }
-  if moves_others {
-    // Those that they displace may need the vans for as long again.
-    add_others(world, schedule, last + (last - world.now), edit queue)
-    if queue.others.is_empty() { return none }
-  }
-
-  bare = with_trips_about_to_leave(world, schedule, without_returns(world, schedule, queue.rides()))
-  triage.by_need(world, bare, queue, best)
-}
-
-// When a party in trouble is to be aboard. One that would only be given a return that catches its
-// ship is taken to be a trip too late for that.
-fn late_arrival(world: World, terms: Terms, plans: Itineraries, ride: Str) -> Moment? {
-  if plans.arrival(ride) is some(time) { return time }
-  party = world.party(ride)
-  if terms.naming(ride) is not :required_by(_) { return none }
-  max(party.last_chance(), world.now)
-    + world.time_to_fetch(party)
-    + world.harbor.travel(party.berth, center)
-}
-
-// Adds the parties ashore that are in time, and are to be fetched before `horizon`. One that
-// has a driver needs one again.
-fn add_others(world: World, schedule: Schedule, horizon: Moment, edit queue: Queue) {
-  (plans, troubled) = (schedule.itineraries(), in_trouble(world, schedule))
-  rides: List<Text> = world.parties.filter_map((ride, party) => {
-    is_in_the_way = plans.at(ride, :leave_shore) is some(leaves) and leaves < horizon
-    if party.has_left() and is_in_the_way and not troubled.has(ride) { ride } else { none }
-  })
-
-  queue.others = rides.sorted_by(ride => world.party(ride).deadline)
-  for ride in rides {
-    if schedule.has_named_return(ride) { queue.terms.require_name(ride) }
-  }
-}
-
-// Takes off the returns of those of these parties that are still to be fetched.
-pub fn without_returns(world: World, schedule: Schedule, rides: [Text]) -> Schedule {
-  to_fetch = rides.filter(ride => world.party(ride).progress is not :riding_back)
-  repair.without(world, copy schedule, Map.of(to_fetch, ride => (ride, StopKind.leave_shore)))
-}
-
-// Puts back, empty, each trip that's gone from `bare` but could set off as soon as a new one. It's
-// left out if its van or driver has stops to make first, since they can go on from there.
-fn with_trips_about_to_leave(world: World, schedule: Schedule, take bare: Schedule) -> Schedule {
-  for trip in schedule.trips {
-    if trip.departs_at > world.now + notice { break }
-    is_taken = bare.trips.any(other => {
-      other.number == trip.number
-        or (other.shares_van_or_driver(trip)
-          and other.departs_at <= trip.departs_at
-          and other.phase is not :heading_home)
-    })
-
-    if not is_taken {
-      bare.put(Trip { ..trip, stops: [], ends_at: trip.departs_at })
-    }
-  }
-
-  bare
-}
-
-// Whether each party ashore that was in time still is.
-pub spec fn spares_others(world: World, before: Schedule, after: Schedule) -> Bool {
-  every ride in in_trouble(world, after) { in_trouble(world, before).has(ride) }
+  terms = Terms.by_vans()
+  singly = ashore_first.one_at_a_time(world, terms, rebooking.rebooked(world, terms, schedule))
+  together = ashore_first.for_all_at_once(world, terms, singly)
+  if together == singly { together } else { ashore_first.one_at_a_time(world, terms, together) }
 }

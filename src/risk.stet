@@ -1,8 +1,8 @@
 // Works out which parties a coordinator should look at, and why.
 import ./pooling { margin, max_delay }
-import ./rescue
 import ./ride { Ride }
 import ./schedule { Schedule }
+import ./trouble
 import ./world { Progress, World }
 
 // The gravest comes first.
@@ -46,7 +46,7 @@ pub fn assess(world: World, schedule: Schedule, rides: Map<Text, Ride>) -> Map<T
     }
   }
 
-  troubled = rescue.in_trouble(world, schedule)
+  troubled = trouble.in_trouble(world, schedule)
   var at_risk = Map<Text, List<Reason>>()
   for id, _ in world.parties {
     var reasons = warnings(world, schedule, id, rides.get(id) else panic("it's an open ride"))

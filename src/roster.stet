@@ -38,7 +38,7 @@ pub fn Roster.new(drivers: Map<Text, Driver>, harbor: Harbor) -> Roster {
     }
 
     positions[id] = hours.size
-    hours.push(if driver.hours is some(periods) { merged(periods) } else { [always] })
+    hours.push(if driver.hours is some(periods) { without_overlaps(periods) } else { [always] })
   }
 
   pass_ends: List<List<Moment>?> = harbor.places.map(place => copy try gates.get(try place.gate))
@@ -58,7 +58,7 @@ fn blocks_of(hours: [List<Shift>]) -> List<Block> {
   })
 }
 
-fn merged(periods: [Shift]) -> List<Shift> {
+fn without_overlaps(periods: [Shift]) -> List<Shift> {
   var joined = List<Shift>()
   for period in periods.sorted_by(each => each.from) {
     if joined.last() is some(last) and period.from <= last.until {

@@ -3,14 +3,15 @@
 import ./ashore_first
 import ./booking
 import ./give_way
+import ./rebooking { rebooked, without_returns }
 import ./relief
 import ./repair
-import ./rescue { helps, in_trouble, shortfall }
 import ./schedule { Schedule }
 import ./staffing
 import ./terms { Terms, could_catch_ship }
 import ./triage { Queue }
 import ./trip { Trip }
+import ./trouble { in_trouble, is_improvement, shortfall }
 import ./world { World }
 
 // With more parties ashore than this, trying other orders for them would take too long.
@@ -18,23 +19,26 @@ const max_parties_reordered = 40
 
 // `by_vans` is the rescue of `before` that went by the vans, and has left some returns with no
 // name. The parties that were `unnamed` had none before this replan either.
-pub fn served(world: World, before: Schedule, by_vans: Schedule, unnamed: [Text]) -> Schedule {
+pub fn by_drivers(world: World, before: Schedule, by_vans: Schedule, unnamed: [Text]) -> Schedule {
   terms = Terms.by_drivers(world)
-  relieved = relief.relieved(world, staffing.without_nameless_legs(world, before))
-  start = worth_keeping(world, terms, relieved)
-  var best = rescued(world, terms, start)
+  staffed = relief.with_drivers(world, staffing.without_nameless_legs(world, before))
+  start = worth_keeping(world, terms, staffed)
+  var best = with_named_returns(world, terms, start)
 
   // Those weren't really in time, so a driver who has come free goes to them by precedence.
   troubled = in_trouble(world, start) + unnamed
   if unnamed.any(ride => start.return_trip(ride) is not none)
       and not shortfall(world, best).missing_ship.is_empty() {
-    attempt = rescued(world, terms, rescue.without_returns(world, start, unnamed))
-    if helps(world, attempt, troubled, best) { best = attempt }
+    attempt = with_named_returns(world, terms, without_returns(world, start, unnamed))
+    if is_improvement(world, attempt, troubled, best) { best = attempt }
   }
 
   // The rescue by vans may have made a better start.
   driven = worth_keeping(world, terms, by_vans)
-  if helps(world, driven, troubled, best) { best = rescued(world, terms, driven) }
+  if is_improvement(world, driven, troubled, best) {
+    best = with_named_returns(world, terms, driven)
+  }
+
   if by_vans.named().trips == best.trips { return by_vans }
   with_nameless_returns(world, best, before)
 }
@@ -50,15 +54,11 @@ fn worth_keeping(world: World, terms: Terms, schedule: Schedule) -> Schedule {
     }
   })
 
-  named_only(world, rescue.without_returns(world, schedule, too_late))
-}
-
-pub fn named_only(world: World, schedule: Schedule) -> Schedule {
-  staffing.without_nameless_legs(world, schedule).named()
+  staffing.named_only(world, without_returns(world, schedule, too_late))
 }
 
 // Parties on ships only give way if that helps, and no more of them once nobody is in trouble.
-fn rescued(world: World, terms: Terms, schedule: Schedule) -> Schedule {
+fn with_named_returns(world: World, terms: Terms, schedule: Schedule) -> Schedule {
   troubled = in_trouble(world, schedule)
   if troubled.is_empty() { return schedule }
 
@@ -67,31 +67,31 @@ fn rescued(world: World, terms: Terms, schedule: Schedule) -> Schedule {
     world,
     schedule,
     search: bare => {
-      found = planned_again(world, terms, bare)
+      found = rebooked_within_limit(world, terms, bare)
       if found == bare { none } else { found }
     },
     is_enough: found => {
-      attempt = named_only(world, found)
-      if helps(world, attempt, troubled, best) { best = attempt }
+      attempt = staffing.named_only(world, found)
+      if is_improvement(world, attempt, troubled, best) { best = attempt }
       in_trouble(world, best).is_empty()
     },
   )
 
-  attempt = named_only(world, ashore_first.one_at_a_time(world, terms, best))
-  if helps(world, attempt, in_trouble(world, best), best) { attempt } else { best }
+  attempt = staffing.named_only(world, ashore_first.one_at_a_time(world, terms, best))
+  if is_improvement(world, attempt, in_trouble(world, best), best) { attempt } else { best }
 }
 
-fn planned_again(world: World, terms: Terms, schedule: Schedule) -> Schedule {
+fn rebooked_within_limit(world: World, terms: Terms, schedule: Schedule) -> Schedule {
   if world.parties.values().count(party => party.has_left()) > max_parties_reordered {
     troubled =
       in_trouble(world, schedule).sorted_by(ride => not could_catch_ship(world, world.party(ride)))
-    bare = rescue.without_returns(world, schedule, troubled)
+    bare = without_returns(world, schedule, troubled)
     return triage.by_deadline(world, bare, Queue { terms, troubled, is_hurried: true })
   }
 
-  // Once a rescue has some parties in time, another can do more for the rest.
-  first = rescue.rescued(world, terms, schedule)
-  if first == schedule { first } else { rescue.rescued(world, terms, first) }
+  // Once some parties are in time, a second try can do more for the rest.
+  first = rebooked(world, terms, schedule)
+  if first == schedule { first } else { rebooked(world, terms, first) }
 }
 
 // Gives a return by the vans alone to each party that has none. They keep those that they had

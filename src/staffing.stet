@@ -20,3 +20,8 @@ pub fn without_nameless_legs(world: World, take schedule: Schedule) -> Schedule 
     schedule = repair.retimed(world, schedule)
   }
 }
+
+// The same, less the trips that still have no name.
+pub fn named_only(world: World, schedule: Schedule) -> Schedule {
+  without_nameless_legs(world, schedule).named()
+}

@@ -188,7 +188,7 @@ pub fn State.replan(edit self, now: Moment) {
     if ride.is_due_to_expire(@ship_of(ride), now) { @end_ride(id, :expired, now) }
   }
 
-  plan = turning.replanned(@world(now), @schedule())
+  plan = turning.best_plan(@world(now), @schedule())
   for id, ride in @rides.all_by(it => it.open).to_map() {
     if ride.progress is :riding_out and plan.world.party(id).progress is :riding_back {
       @rides.put(id, ride.turned_back())

@@ -1,5 +1,6 @@
-// Decides the order in which a rescue serves its parties. It's by soonest deadline, except that one
-// that will be late anyway waits for those who can be in time, unless it would then miss its ship.
+// Decides the order in which parties ashore are given new returns. It's by soonest deadline, except
+// that one that will be late anyway waits for those who can be in time, unless it would then miss
+// its ship.
 import ./booking
 import ./pooling
 import ./repair
@@ -30,7 +31,7 @@ fn Queue.passengers(self, world: World) -> Waiting {
 
 // `bare` has no pickup for any party in the queue.
 pub fn by_deadline(world: World, bare: Schedule, queue: Queue) -> Schedule {
-  served(world, bare, queue, [])
+  in_turn(world, bare, queue, [])
 }
 
 // Gives a turn ahead of the queue to each party that `plan` leaves late, or lets miss its ship,
@@ -50,14 +51,14 @@ pub fn by_need(world: World, bare: Schedule, queue: Queue, take plan: Schedule) 
       })
 
       for turn in own {
-        if turn.is_met(plans) or not advance(edit turns, turn, plans) { continue }
+        if turn.is_met(plans) or not move_ahead(edit turns, turn, plans) { continue }
         is_settled = false
         break
       }
     }
 
     if is_settled { break }
-    plan = served(world, bare, queue, turns)
+    plan = in_turn(world, bare, queue, turns)
   }
 
   plan
@@ -89,7 +90,7 @@ fn turns_for(ride: Str, party: Party, soonest: Moment?, was_in_time: Bool) -> Li
 
 // Adds the turn by its time, or if that wasn't enough, moves it ahead of a weaker one that was met.
 // Returns false if it has none left to pass.
-fn advance(edit turns: List<Turn>, turn: Turn, plans: Itineraries) -> Bool {
+fn move_ahead(edit turns: List<Turn>, turn: Turn, plans: Itineraries) -> Bool {
   at = turns.find(turn) else {
     last = turns.find_last_where(other => other.by <= turn.by)
     turns.insert((last else -1) + 1, turn)
@@ -103,7 +104,8 @@ fn advance(edit turns: List<Turn>, turn: Turn, plans: Itineraries) -> Bool {
   true
 }
 
-fn served(world: World, bare: Schedule, queue: Queue, turns: [Turn]) -> Schedule {
+// Books the returns of those who have turns, and then the rest of the queue.
+fn in_turn(world: World, bare: Schedule, queue: Queue, turns: [Turn]) -> Schedule {
   var schedule = copy bare, done = Set<Text>(), waiting = queue.passengers(world)
   for Turn { ride, by, .. } in turns {
     if done.has(ride) { continue }

@@ -5,11 +5,11 @@ import ./harbor { center }
 import ./planner
 import ./precedence
 import ./repair
-import ./rescue { in_trouble }
 import ./schedule { Schedule, notice }
-import ./short_handed
+import ./staffing
 import ./terms { Terms }
 import ./trip { Position, Stop, StopKind, Trip }
+import ./trouble { in_trouble }
 import ./world { Party, World }
 
 // A whole replan for each van would take too long in a full port. So one is only tried where a
@@ -20,7 +20,7 @@ const max_parties_replanned = 200
 pub data Plan { world: World, schedule: Schedule }
 
 // Replans with everyone going on, and then again if some parties would do better to turn back.
-pub fn replanned(take world: World, before: Schedule) -> Plan {
+pub fn best_plan(take world: World, before: Schedule) -> Plan {
   claim precedence.holds(result.world, result.schedule.trips)
 
   // Nobody whom a driver would have back in time is made late by it, or left with no driver.
@@ -33,16 +33,17 @@ pub fn replanned(take world: World, before: Schedule) -> Plan {
 
   // The sketch keeps what others gave up for these parties to go on, so it's better to start
   // afresh.
-  afresh = turned(going_on.world, before, rides).replanned()
+  afresh = turned(going_on.world, before, rides).finished()
   if is_better(afresh, going_on, rides) { return afresh }
-  finished = sketch.replanned()
-  if is_better(finished, going_on, rides) { finished } else { going_on }
+  fallback = sketch.finished()
+  if is_better(fallback, going_on, rides) { fallback } else { going_on }
 }
 
 // The parties ashore that nobody is down to have back in time.
 fn Plan.troubled(self) -> List<Text> { in_trouble(@world, @schedule.named()) }
 
-fn Plan.replanned(self) -> Plan {
+// The draft after a whole replan.
+fn Plan.finished(self) -> Plan {
   Plan { ..self, schedule: planner.replanned(@world, @schedule) }
 }
 
@@ -65,7 +66,7 @@ fn chosen(going_on: Plan) -> (List<Text>, Plan)? {
     (more, draft) = (group + rides[..], turned(sketch.world, sketch.schedule, group))
     var attempt = mended(draft, going_on)
     if replans_left > 0 and not is_better(attempt, going_on, more) {
-      (attempt, replans_left) = (draft.replanned(), replans_left - 1)
+      (attempt, replans_left) = (draft.finished(), replans_left - 1)
     }
 
     if is_better(attempt, going_on, more) { (rides, sketch) = (more, attempt) }
@@ -78,7 +79,7 @@ fn chosen(going_on: Plan) -> (List<Text>, Plan)? {
 fn mended(before: Plan, going_on: Plan) -> Plan {
   (world, terms) = (before.world, Terms.by_drivers(before.world))
   delayed = repair.retimed(world, copy before.schedule)
-  var draft = Plan { ..before, schedule: short_handed.named_only(world, delayed) }
+  var draft = Plan { ..before, schedule: staffing.named_only(world, delayed) }
   for ride in draft.troubled() {
     (party, was) = (going_on.world.party(ride), going_on.arrival(ride))
     limit = if party.is_in_time(was) { party.deadline } else { party.last_chance() }

@@ -17,17 +17,17 @@ test "a party whose deadline moves up still stays as long as it can" {
   var world = port(), schedule = Schedule {}
   add_ashore(edit world, edit schedule, "a", ashore(4, at(18)))
   world.parties["a"] = ashore(4, at(12))
-  expect times_of(rescued(world, Terms.by_vans(), schedule), "a") == [at(11, 25), at(11, 45)]
+  expect times_of(rebooked(world, Terms.by_vans(), schedule), "a") == [at(11, 25), at(11, 45)]
 }
 
 test "a party that can't be back in time is fetched as soon as it can be" {
   var world = port(), schedule = Schedule {}
   add_ashore(edit world, edit schedule, "a", ashore(4, at(18)))
   world.parties["a"] = ashore(4, at(8, 30))
-  after = rescued(world, Terms.by_vans(), schedule)
+  after = rebooked(world, Terms.by_vans(), schedule)
   expect times_of(after, "a") == [at(8, 20), at(8, 40)]
   expect shortfall(world, after) == Shortfall { late: 1, total_delay: 10m }
-  expect rescued(world, Terms.by_vans(), after) == after
+  expect rebooked(world, Terms.by_vans(), after) == after
 }
 
 test "two vanloads are fetched at once if a leisurely first would make the second late" {
@@ -38,7 +38,7 @@ test "two vanloads are fetched at once if a leisurely first would make the secon
 
   world.parties["a"] = ashore(8, at(9, 15))
   world.parties["b"] = ashore(8, at(9, 20))
-  after = rescued(world, Terms.by_vans(), schedule)
+  after = rebooked(world, Terms.by_vans(), schedule)
   expect times_of(after, "a") == [at(8, 20), at(8, 40)]
     and times_of(after, "b") == [at(9), at(9, 20)]
 }
@@ -48,10 +48,10 @@ test "a party ashore with time to spare makes room, but is never made late" {
   add_ashore(edit world, edit schedule, "a", ashore(8, at(9)))
   add_ashore(edit world, edit schedule, "b", ashore(8, at(18)))
   world.parties["b"] = ashore(8, at(8, 45))
-  expect in_trouble(world, rescued(world, Terms.by_vans(), schedule)) == ["b"]
+  expect in_trouble(world, rebooked(world, Terms.by_vans(), schedule)) == ["b"]
 
   world.parties["a"] = ashore(8, at(10))
-  expect in_trouble(world, rescued(world, Terms.by_vans(), schedule)).is_empty()
+  expect in_trouble(world, rebooked(world, Terms.by_vans(), schedule)).is_empty()
 }
 
 test "passengers whose ship is leaving are let out before those with time to spare" {
@@ -77,7 +77,7 @@ test "passengers whose ship is leaving are let out before those with time to spa
     stops,
   }
 
-  after = rescued(world, Terms.by_vans(), Schedule { trips: [running], last_number: 1 })
+  after = rebooked(world, Terms.by_vans(), Schedule { trips: [running], last_number: 1 })
   expect after.trips[0].stops.map(stop => stop.ride) == ["b", "c", "a"]
   expect in_trouble(world, after).is_empty() and is_sound(world, after.trips)
 }
@@ -89,7 +89,7 @@ test "only the party that's in the way gives up its van" {
   expect book(edit world, edit schedule, "far", party(8, at(14), at(17)))
   world.parties["a"] = ashore(8, at(8, 45))
   after =
-    ashore_first.for_all_at_once(world, Terms.by_vans(), rescued(world, Terms.by_vans(), schedule))
+    ashore_first.for_all_at_once(world, Terms.by_vans(), rebooked(world, Terms.by_vans(), schedule))
   expect in_trouble(world, after).is_empty() and times_of(after, "near").is_empty()
   expect times_of(after, "far") == times_of(schedule, "far")
 }
