@@ -1,5 +1,7 @@
 // Puts a party on the schedule, without spoiling the plans of those who are on it.
-import ./pooling { Leg, Option, Preference, Purpose }
+import ./driver_search
+import ./leg { Leg, Purpose, deadline_for }
+import ./pooling { Option }
 import ./rota
 import ./schedule { Schedule, Waiting, nobody }
 import ./terms { Naming }
@@ -11,18 +13,18 @@ pub fn with_round_trip(world: World, schedule: Schedule, ride: Str) -> Schedule?
 
   leg = way_out(world, ride, world.party(ride).deadline)
   options = pooling.options(world, schedule, leg)
-  cheapest = try pooling.choose(world, schedule, leg, options, :cheapest)
+  cheapest = try driver_search.choose(world, schedule, leg, options, :cheapest)
   if with_both_legs(world, schedule, leg, cheapest) is some(booked) { return booked }
 
   // The cheapest way out may be too late for any return, so then try the quickest.
-  soonest = try pooling.choose(world, schedule, leg, options, :soonest)
+  soonest = try driver_search.choose(world, schedule, leg, options, :soonest)
   if soonest != cheapest and with_both_legs(world, schedule, leg, soonest) is some(booked) {
     return booked
   }
 
   // And that may use up the only van, or the only driver, who could bring the party back.
   if not is_short_of_drivers(world, schedule, leg, options, soonest) { return none }
-  for option in pooling.by_other_drivers(world, schedule, leg, options) {
+  for option in driver_search.by_other_drivers(world, schedule, leg, options) {
     if with_both_legs(world, schedule, leg, option) is some(booked) { return booked }
   }
 
@@ -62,7 +64,7 @@ fn is_short_of_drivers(
   if best_option(world, schedule, back) is none { return false }
 
   unhindered =
-    pooling.choose(world, schedule, Leg { ..leg, naming: :if_possible }, options, :soonest)
+    driver_search.choose(world, schedule, Leg { ..leg, naming: :if_possible }, options, :soonest)
   if unhindered?.times != outward.times { return true }
 
   var nameless = copy schedule
@@ -105,7 +107,7 @@ pub fn add_return(
     party,
     purpose,
     ready_at: max(soonest, not_before),
-    deadline: pooling.deadline_for(world, waiting, ride),
+    deadline: deadline_for(world, waiting, ride),
     naming: if party.has_left() { naming } else { :required },
     waiting,
   }
@@ -137,11 +139,11 @@ fn best_option(world: World, schedule: Schedule, leg: Leg) -> Option? {
   claim if result is some(option) { option.is_harmless(world, schedule, leg) }
 
   options = pooling.options(world, schedule, leg)
-  best = try pooling.choose(world, schedule, leg, options, leg.preference())
+  best = try driver_search.choose(world, schedule, leg, options, leg.preference())
 
   // A driver isn't kept past their hours if somebody can have the party back in time within theirs.
   if best.runs_over
-      and pooling.choose(
+      and driver_search.choose(
         world,
         schedule,
         Leg { ..leg, naming: :required },

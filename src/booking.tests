@@ -134,7 +134,7 @@ test "a party going back isn't kept in the van for another's sake, even with tim
   expect book(edit world, edit schedule, "a", party(4, at(10), at(14)))
   world.parties["a"] = party(4, at(10), at(20))
   stop = schedule.trips[1].stops[1]
-  call = pooling.call_for(world, schedule.itineraries(), stop, :outward, nobody)
+  call = leg.call_for(world, schedule.itineraries(), stop, :outward, nobody)
   expect stop.at == at(13, 45) and call.visit.latest == at(14, 5)
 }
 

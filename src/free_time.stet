@@ -1,8 +1,7 @@
 // When each driver could take on a leg, counting the time that handing a trip over would free.
 import ./harbor { PlaceId, center }
-import ./pooling { margin, max_delay }
 import ./rota { Rota }
-import ./schedule { Slot }
+import ./schedule { Slot, margin, max_delay }
 import ./trip { Trip }
 import ./world { PassEnds, World }
 

@@ -1,9 +1,8 @@
 // Brings a schedule up to date with the world, and takes off it whatever no longer works. It adds
 // nothing, so it may leave a party without a return, for the planner to deal with.
 import ./harbor { center }
-import ./pooling { max_delay }
 import ./rota
-import ./schedule { Pickups, Schedule }
+import ./schedule { Pickups, Schedule, max_delay }
 import ./trip { Drive, Position, StopKind, Trip }
 import ./world { World }
 

@@ -1,7 +1,6 @@
 // Works out which parties a coordinator should look at, and why.
-import ./pooling { margin, max_delay }
 import ./ride { Ride }
-import ./schedule { Schedule }
+import ./schedule { Schedule, margin, max_delay }
 import ./trouble
 import ./world { Progress, World }
 

@@ -7,6 +7,12 @@ import ./world { World }
 // A trip is planned at least this long before it departs, so that a driver can claim it.
 pub const notice = 10m
 
+// Pooling makes no stop later than this after the time that was promised, except in a rescue.
+pub const max_delay = 20m
+
+// A return aims to be this long before its deadline, to allow for traffic.
+pub const margin = 15m
+
 // The trips are in the order that they depart.
 pub data Schedule { trips: List<Trip> = [], last_number: Int = 0 }
 

@@ -2,7 +2,7 @@
 // that one that will be late anyway waits for those who can be in time, unless it would then miss
 // its ship.
 import ./booking
-import ./pooling
+import ./leg { call_for, time_calls }
 import ./repair
 import ./schedule { Itineraries, Schedule, Waiting, nobody }
 import ./terms { Terms }
@@ -165,8 +165,8 @@ pub fn let_out_sooner(world: World, edit schedule: Schedule, ride: Str, waiting:
   plans = schedule.itineraries()
   for at in 0..(trip.stops.find(moved[0]) else panic("the trip has this stop")) + 1 {
     trip.stops = rest[..at] + moved + rest[at..]
-    calls = trip.stops.map(stop => pooling.call_for(world, plans, stop, :hurried_back, waiting))
-    trip.set_times(pooling.time_calls(world, slot, calls, slot.end_by) else continue)
+    calls = trip.stops.map(stop => call_for(world, plans, stop, :hurried_back, waiting))
+    trip.set_times(time_calls(world, slot, calls, slot.end_by) else continue)
     if world.can_reach(trip, trip.stops) { schedule.put(trip) }
     return
   }
