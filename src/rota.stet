@@ -10,7 +10,9 @@ pub table Reach | depth: Int {
   chain         | 6
 }
 
-// One hand-over is always searched in full. Longer chains give up after looking at this many trips.
+// One hand-over is always searched in full. Chains of this many or more can take far longer, so
+// they give up after looking at `max_chain_steps` trips between them.
+const shortest_chain = 2
 const max_chain_steps = 60
 
 // A trip that a driver is down for, with its position in the schedule.
@@ -21,7 +23,7 @@ fn duty_of(position: Size, trip: Trip) -> Duty {
   Duty { position, number: trip.number, from: trip.departs_at, until: trip.ends_at, is_claimed }
 }
 
-fn Duty.overlaps(self, trip: Trip) -> Bool { @from < trip.ends_at and trip.departs_at < @until }
+fn Duty.overlaps(self, trip: Trip) -> Bool { trip.is_out_between(@from, @until) }
 
 // Each driver's duties, by the driver's position in the roster.
 pub type Rota { duties: List<List<Duty>> }
@@ -52,9 +54,16 @@ pub fn Rota.after_hand_overs(self, world: World, trips: [Trip], drivers: [Size])
   tied
 }
 
+// A trip that a search has given to a driver. It may be new, and so have no position to be a Duty.
+type Assignment { driver: Size, number: Int, from: Moment, until: Moment }
+
 // The names that a search has given so far, which it doesn't change again, and the numbers of the
 // trips that it has taken from their drivers.
-type Draft { given: List<(Size, Duty)> = [], lifted: List<Int> = [], steps_left: Int = 0 }
+type Draft {
+  given: List<Assignment> = [],
+  lifted: List<Int> = [],
+  steps_left: Int = Int.max_value(),
+}
 
 // The names to pencil in so that this trip has a driver and every other keeps one, with as short a
 // chain of hand-overs as will do. The trip is new, or replaces the one in `trips` with its number.
@@ -62,12 +71,9 @@ type Draft { given: List<(Size, Duty)> = [], lifted: List<Int> = [], steps_left:
 pub fn Rota.names_for(self, world: World, trips: [Trip], trip: Trip, reach: Reach) -> Names? {
   var draft = Draft { lifted: [trip.number] }
   for depth in min(reach.depth, 1)..=reach.depth {
-    if depth <= 2 {
-      draft.steps_left = if depth == 2 { max_chain_steps } else { Int.max_value() }
-    }
-
+    if depth == shortest_chain { draft.steps_left = max_chain_steps }
     if @place(world, trips, trip, depth, edit draft) {
-      return Map.of(draft.given, ((driver, duty)) => (duty.number, some(world.roster.ids[driver])))
+      return Map.of(draft.given, each => (each.number, some(world.roster.ids[each.driver])))
     }
   }
 
@@ -95,7 +101,7 @@ fn Rota.place(
     if not is_free { busy.push(driver) }
     is_free
   }) is some(driver) {
-    draft.given.push((driver, duty_of(0, trip)))
+    draft.give(driver, trip)
     return true
   }
 
@@ -104,7 +110,7 @@ fn Rota.place(
   for driver in busy {
     in_the_way = @duties[driver].filter(duty => draft.keeps(duty) and duty.overlaps(trip))
     if in_the_way.any(duty => duty.is_claimed) or draft.has_taken(driver, trip) { continue }
-    draft.given.push((driver, duty_of(0, trip)))
+    draft.give(driver, trip)
     for duty in in_the_way { draft.lifted.push(duty.number) }
 
     // allow(deep-input): `depth` goes down by one each time, from at most 6.
@@ -121,8 +127,17 @@ fn Rota.place(
 
 fn Draft.keeps(self, duty: Duty) -> Bool { not @lifted.has(duty.number) }
 
+fn Draft.give(edit self, driver: Size, trip: Trip) {
+  @given.push(Assignment {
+    driver,
+    number: trip.number,
+    from: trip.departs_at,
+    until: trip.ends_at,
+  })
+}
+
 fn Draft.has_taken(self, driver: Size, trip: Trip) -> Bool {
-  @given.any(((other, duty)) => other == driver and duty.overlaps(trip))
+  @given.any(each => each.driver == driver and trip.is_out_between(each.from, each.until))
 }
 
 fn Rota.is_free(self, driver: Size, trip: Trip, draft: Draft = Draft {}) -> Bool {

@@ -67,8 +67,10 @@ pub fn Trip.name(self) -> read Text? {
 
 pub fn Trip.claimed_by(self, driver: Str) -> Trip { Trip { ..self, driver, pencilled: none } }
 
-pub fn Trip.overlaps(self, other: Trip) -> Bool {
-  @departs_at < other.ends_at and other.departs_at < @ends_at
+pub fn Trip.overlaps(self, other: Trip) -> Bool { @is_out_between(other.departs_at, other.ends_at) }
+
+pub fn Trip.is_out_between(self, from: Moment, until: Moment) -> Bool {
+  @departs_at < until and from < @ends_at
 }
 
 pub fn Trip.stop_of(self, ride: Str, kind: StopKind) -> read Stop? {
