@@ -3,9 +3,11 @@
 import error
 import random { Rng }
 import server/saved_state
-import ./dispatch
+import ./breakdown
+import ./claiming
 import ./fleet { Driver, Pass, People, Shift, Van }
 import ./harbor { Harbor, PlaceDetails, center }
+import ./reports
 import ./requests
 import ./ride { Ride }
 import ./rescue_model { is_let_in }
@@ -13,6 +15,7 @@ import ./risk_routes
 import ./sample { at }
 import ./schedule { Itineraries, Schedule }
 import ./ship { Ship }
+import ./starting
 import ./state { State, coordinator_role }
 import ./trip { Stop, StopKind, Trip }
 import ./trouble
@@ -100,7 +103,7 @@ fn set_hours(edit state: State, edit rng: Rng, name: Str, now: Moment) {
   })
 
   before = state.schedule().trips
-  dispatch.set_hours(edit state, name, hours, now)
+  claiming.set_hours(edit state, name, hours, now)
   check_names_stay(before, state, now)
 
   // A trip that has set off keeps its driver.
@@ -117,7 +120,7 @@ fn claim_trip(edit state: State, number: Int, name: Str, now: Moment) {
   var calm = copy state
   calm.replan(now)
   (world, before) = (state.world(now), state.schedule())
-  dispatch.claim_trip(edit state, number, name, now)
+  claiming.claim_trip(edit state, number, name, now)
   if calm.schedule() != before
       or before.trips.any(trip => trip.number == number and trip.driver == name) {
     return
@@ -215,14 +218,14 @@ fn drive(edit state: State, edit rng: Rng, now: Moment, day: Day) {
     return claim_trip(edit state, trip.number, "d{rng.below(4)}", now)
   }
 
-  if trip.phase is :planned { return dispatch.start(edit state, trip.number, now) }
+  if trip.phase is :planned { return starting.start(edit state, trip.number, now) }
   stop = trip.stops[if rng.below(8) == 0 { rng.below(trip.stops.size) } else { 0 }]
   if day.counts_heads and stop.kind is :leave_ship and rng.below(2) == 0 {
     return count_heads(edit state, trip.number, stop.ride, 1 + rng.below(8), now, day.has_detours)
   }
 
   is_no_show = rng.below(15) == 0
-  dispatch.report(edit state, trip.number, stop.ride, stop.kind, is_no_show, now)
+  reports.report(edit state, trip.number, stop.ride, stop.kind, is_no_show, now)
 
   // Nobody is given up on before the time that they were shown.
   if is_no_show { expect stop.at <= now }
@@ -242,7 +245,7 @@ fn check_stray_pickups(state: State, number: Int, last: Stop, was_no_show: Bool,
     is_in_van = last.kind.is_pickup and not was_no_show
 
     var after = copy state
-    dispatch.report(edit after, number, last.ride, kind, false, now) catch error.Error(refusal) {
+    reports.report(edit after, number, last.ride, kind, false, now) catch error.Error(refusal) {
       expect refusal.reason.contains("already been reported") == is_repeat
       expect refusal.reason.contains("Don't take this party") == (not is_repeat and not is_in_van)
       continue
@@ -262,10 +265,10 @@ fn count_heads(
   has_detours: Bool,
 ) {
   var plain = copy state
-  dispatch.report(edit plain, number, id, :leave_ship, false, now)
+  reports.report(edit plain, number, id, :leave_ship, false, now)
   (world, before) = (plain.world(now), plain.schedule())
   booked = world.party(id).people
-  dispatch.report(edit state, number, id, :leave_ship, false, now, people) catch refusal {
+  reports.report(edit state, number, id, :leave_ship, false, now, people) catch refusal {
     expect people > booked and not has_room(world, before.trips, id, people)
     if not has_detours {
       expect not could_go_anyway(world, before, number, id, people)
@@ -370,9 +373,9 @@ fn happen(edit state: State, edit rng: Rng, step: Int, now: Moment, day: Day) {
     90 if day.has_hours => set_driver(edit state, edit rng, "d{rng.below(4)}", day)
     29 => return requests.cancel(edit state, ride, now)
     30 => return requests.end_without_van(edit state, ride, now)
-    31 => return dispatch.release(edit state, trip, now)
+    31 => return claiming.release(edit state, trip, now)
     32 => if rng.below(3) == 0 {
-      return dispatch.break_down(edit state, trip, rng.below(6), now)
+      return breakdown.break_down(edit state, trip, rng.below(6), now)
     }
     33..=42 => return claim_trip(edit state, trip, "d{rng.below(4)}", now)
     else => return drive(edit state, edit rng, now, day)
@@ -665,8 +668,8 @@ fn with_seats_handed_over(edit rng: Rng) -> State {
     state = asked
   }
 
-  dispatch.claim_trip(edit state, 1, "dan", at(9))
-  dispatch.start(edit state, 1, at(9, 45))
+  claiming.claim_trip(edit state, 1, "dan", at(9))
+  starting.start(edit state, 1, at(9, 45))
   state
 }
 

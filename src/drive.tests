@@ -1,12 +1,14 @@
 // Changes the table at random while a van is on each of a ride's drives, and compares the plan with
 // when that drive began.
-import ./dispatch
+import ./claiming
 import ./harbor { PlaceDetails, TravelMinutes }
+import ./reports
 import ./requests
 import ./ride { Ride }
 import ./risk_routes
 import ./sample { at, driver, is_sound, mall, north_quay, port, van }
 import ./ship { Ship }
+import ./starting
 import ./state { State }
 import ./trip { StopKind }
 
@@ -30,11 +32,11 @@ fn after_stops(count: Int) -> State {
   }
 
   requests.request(edit state, "a", ride, at(9))
-  for number in [1, 2] { dispatch.claim_trip(edit state, number, "dan", at(9)) }
-  dispatch.start(edit state, 1, at(9, 45))
+  for number in [1, 2] { claiming.claim_trip(edit state, number, "dan", at(9)) }
+  starting.start(edit state, 1, at(9, 45))
   for i, time in [at(10), at(10, 20), at(15, 25), at(15, 45)][..count] {
-    if i == 2 { dispatch.start(edit state, 2, at(15, 15)) }
-    dispatch.report(edit state, 1 + i / 2, "a", StopKind.all[i], false, time)
+    if i == 2 { starting.start(edit state, 2, at(15, 15)) }
+    reports.report(edit state, 1 + i / 2, "a", StopKind.all[i], false, time)
   }
 
   state

@@ -4,7 +4,7 @@ import json { Json }
 import server/http { Request, Response, SignedIn, Staff }
 import server/verbs { Verbs }
 import ./access
-import ./dispatch
+import ./claiming
 import ./fleet { Driver, Pass, People, Shift, Van }
 import ./harbor { Code }
 import ./state { database }
@@ -111,7 +111,7 @@ fn put_hours(
 ) -> Response {
   database.write(request, signed_in, (state, tx) => {
     (id, _) = access.driver(state, access.writer(tx), tx.members.by_name(name)?.id)
-    dispatch.set_hours(edit state, id, body.read().hours, tx.now)
+    claiming.set_hours(edit state, id, body.read().hours, tx.now)
     http.empty(204)
   })
 }

@@ -4,9 +4,12 @@ import json { Json }
 import server/http { Request, Response, SignedIn, Staff }
 import server/verbs { Verbs }
 import ./access { Caller }
-import ./dispatch
+import ./breakdown
+import ./claiming
 import ./fleet { People }
 import ./harbor { Code }
+import ./reports
+import ./starting
 import ./state { State, database }
 import ./trip { StopKind }
 import ./trip_view { TripView }
@@ -55,7 +58,7 @@ fn claim_trip(signed_in: SignedIn<Text>, request: Request, number: Int) -> Respo
   database.write(request, signed_in, (state, tx) => {
     caller = access.writer(tx)
     access.check_is_driver(state, caller)
-    dispatch.claim_trip(edit state, number, caller.id, tx.now)
+    claiming.claim_trip(edit state, number, caller.id, tx.now)
     respond(state, caller, number, tx.now)
   })
 }
@@ -64,7 +67,7 @@ fn release(signed_in: SignedIn<Text>, request: Request, number: Int) -> Response
   database.write(request, signed_in, (state, tx) => {
     caller = access.writer(tx)
     access.check_runs_trip(state, caller, number)
-    dispatch.release(edit state, number, tx.now)
+    claiming.release(edit state, number, tx.now)
     respond(state, caller, number, tx.now)
   })
 }
@@ -73,7 +76,7 @@ fn start(signed_in: SignedIn<Text>, request: Request, number: Int) -> Response {
   database.write(request, signed_in, (state, tx) => {
     caller = access.writer(tx)
     access.check_runs_trip(state, caller, number)
-    dispatch.start(edit state, number, tx.now)
+    starting.start(edit state, number, tx.now)
     respond(state, caller, number, tx.now)
   })
 }
@@ -88,7 +91,7 @@ fn report(signed_in: SignedIn<Text>, request: Request, number: Int, body: Report
   database.write(request, signed_in, (state, tx) => {
     caller = access.writer(tx)
     access.check_runs_trip(state, caller, number)
-    dispatch.report(edit state, number, body.ride, body.kind, body.no_show, tx.now, body.people)
+    reports.report(edit state, number, body.ride, body.kind, body.no_show, tx.now, body.people)
     respond(state, caller, number, tx.now)
   })
 }
@@ -99,7 +102,7 @@ fn break_down(caller: Staff<Text>, request: Request, number: Int, body: Breakdow
   database.write(request, caller, (state, tx) => {
     place = state.harbor().find(body.passengers_at)
     passengers_at = error.check_field("passengers_at", place, "isn't a known place")
-    dispatch.break_down(edit state, number, passengers_at, tx.now)
+    breakdown.break_down(edit state, number, passengers_at, tx.now)
     http.empty(204)
   })
 }

@@ -1,7 +1,7 @@
 // A trip as the drivers and the coordinators see it.
 import json { Json }
 import ./access { Caller }
-import ./dispatch
+import ./claiming
 import ./schedule { Schedule }
 import ./state { State }
 import ./trip { StopKind, Trip }
@@ -58,7 +58,7 @@ pub fn of(state: State, world: World, schedule: Schedule, caller: Caller, trip: 
     van: trip.van,
     driver: state.driver_name(trip),
     pencilled: state.pencilled_name(trip),
-    can_claim: dispatch.claim_refusal(world, schedule, trip, caller.id) is none,
+    can_claim: claiming.claim_refusal(world, schedule, trip, caller.id) is none,
     fetches_party_ashore: world.serves_party_ashore(trip),
     departs_at: trip.departs_at,
     ends_at: trip.ends_at,

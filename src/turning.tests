@@ -1,10 +1,12 @@
 // Compares whether a party is turned back with the rule, worked out by hand for one van.
-import ./dispatch
+import ./claiming
 import ./fleet { Driver, Shift }
+import ./reports
 import ./requests
 import ./ride { Ride }
 import ./sample { at, driver, is_sound, mall, north_quay, port, south_quay, van }
 import ./ship { Ship }
+import ./starting
 import ./state { State }
 
 // A party of two from each of these ships is picked up at the north quay at 10:00. A ride's id is
@@ -36,10 +38,10 @@ fn riding_out(ships: [Str]) -> State {
     requests.request(edit state, "{i}", ride, at(9))
   }
 
-  dispatch.claim_trip(edit state, 1, "dan", at(9))
-  dispatch.start(edit state, 1, at(9, 45))
+  claiming.claim_trip(edit state, 1, "dan", at(9))
+  starting.start(edit state, 1, at(9, 45))
   for i in 0..ships.size {
-    dispatch.report(edit state, 1, "{i}", :leave_ship, false, at(10))
+    reports.report(edit state, 1, "{i}", :leave_ship, false, at(10))
   }
 
   state
@@ -188,7 +190,7 @@ test "a party on its ship keeps its trip and its driver if only going on would n
   ride = Ride { ..first, ship: "gull", people: 8, leave_at: at(11, 5), progress: :on_ship }
   requests.request(edit state, "1", ride, at(10))
   number = state.schedule().trips[1].number
-  dispatch.claim_trip(edit state, number, "dan", at(10))
+  claiming.claim_trip(edit state, number, "dan", at(10))
   claimed = state.trip(number)
 
   set_times(edit state, "tern", at(10, 30), 60, at(10, 5))
@@ -216,7 +218,7 @@ test "a party isn't turned back if another would then have nobody to fetch it" {
     hours: [Shift { from: at(15), until: at(16) }],
   })
 
-  dispatch.set_hours(edit state, "dan", [Shift { from: at(8), until }], at(10))
+  claiming.set_hours(edit state, "dan", [Shift { from: at(8), until }], at(10))
   set_times(edit state, "tern", at(10, 30), 60, at(10, 12))
   expect is_turned(state, "0") == (until == at(11, 24))
   expect state.schedule().return_trip("1")?.name() is not none

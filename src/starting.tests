@@ -1,4 +1,5 @@
-import ./fleet { Van }
+import ./claiming
+import ./fleet { Shift, Van }
 import ./harbor { Harbor, PlaceDetails }
 import ./ride { Ride }
 import ./sample { at, driver, van }
@@ -51,7 +52,7 @@ fn add_crew(edit state: State, id: Str, crew: Crew) {
   state.rides.put(id, ride)
   state.replan(at(8))
   for trip in state.schedule().trips {
-    claim_trip(edit state, trip.number, crew.quay.name, at(8)) catch _ {}
+    claiming.claim_trip(edit state, trip.number, crew.quay.name, at(8)) catch _ {}
   }
 }
 
@@ -133,7 +134,7 @@ test "a driver who sets off early for a party on its ship is still kept for one 
   state.rides.put("1", ride)
   state.replan(at(8))
   out = state.schedule().trips[1]
-  claim_trip(edit state, out.number, "north", at(8))
+  claiming.claim_trip(edit state, out.number, "north", at(8))
   if has_spare_driver { state.drivers.put("spare", driver(["north"])) }
 
   expect out.van == "red" and out.departs_at == at(9, 2)
