@@ -7,6 +7,7 @@ import ./breakdown
 import ./claiming
 import ./fleet { Driver, Pass, People, Shift, Van }
 import ./harbor { Harbor, PlaceDetails, center }
+import ./head_count
 import ./reports
 import ./requests
 import ./ride { Ride }
@@ -225,10 +226,15 @@ fn drive(edit state: State, edit rng: Rng, now: Moment, day: Day) {
   }
 
   is_no_show = rng.below(15) == 0
-  reports.report(edit state, trip.number, stop.ride, stop.kind, is_no_show, now)
+  if is_no_show {
+    reports.no_show(edit state, trip.number, stop.ride, stop.kind, now)
 
-  // Nobody is given up on before the time that they were shown.
-  if is_no_show { expect stop.at <= now }
+    // Nobody is given up on before the time that they were shown.
+    expect stop.at <= now
+  } else {
+    reports.stop_made(edit state, trip.number, stop.ride, stop.kind, now)
+  }
+
   check_stray_pickups(state, trip.number, stop, is_no_show, now)
 }
 
@@ -245,7 +251,7 @@ fn check_stray_pickups(state: State, number: Int, last: Stop, was_no_show: Bool,
     is_in_van = last.kind.is_pickup and not was_no_show
 
     var after = copy state
-    reports.report(edit after, number, last.ride, kind, false, now) catch error.Error(refusal) {
+    reports.stop_made(edit after, number, last.ride, kind, now) catch error.Error(refusal) {
       expect refusal.reason.contains("already been reported") == is_repeat
       expect refusal.reason.contains("Don't take this party") == (not is_repeat and not is_in_van)
       continue
@@ -265,10 +271,10 @@ fn count_heads(
   has_detours: Bool,
 ) {
   var plain = copy state
-  reports.report(edit plain, number, id, :leave_ship, false, now)
+  reports.stop_made(edit plain, number, id, :leave_ship, now)
   (world, before) = (plain.world(now), plain.schedule())
   booked = world.party(id).people
-  reports.report(edit state, number, id, :leave_ship, false, now, people) catch refusal {
+  head_count.record(edit state, number, id, people, now) catch refusal {
     expect people > booked and not has_room(world, before.trips, id, people)
     if not has_detours {
       expect not could_go_anyway(world, before, number, id, people)

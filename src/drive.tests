@@ -36,7 +36,7 @@ fn after_stops(count: Int) -> State {
   starting.start(edit state, 1, at(9, 45))
   for i, time in [at(10), at(10, 20), at(15, 25), at(15, 45)][..count] {
     if i == 2 { starting.start(edit state, 2, at(15, 15)) }
-    reports.report(edit state, 1 + i / 2, "a", StopKind.all[i], false, time)
+    reports.stop_made(edit state, 1 + i / 2, "a", StopKind.all[i], time)
   }
 
   state

@@ -1,16 +1,76 @@
-// Makes room for a party that has come down the gangway with more people than its trips have seats
-// for. Parties on ships give way to it, but those that were already ashore come before it.
+// A party that comes down the gangway with more or fewer people than it booked. If its trips
+// haven't the seats, parties on ships give way to it, but those that were already ashore come
+// before it.
+import error
+import ./audit
 import ./booking
+import ./fleet { People }
 import ./give_way
 import ./repair
+import ./reports
 import ./schedule { Schedule }
+import ./state { State }
 import ./trip { Stop, Trip }
 import ./world { World }
+
+// Records that this many of a party have left their ship. The pickup is reported as usual first,
+// since an early one may free time for a party ashore, which comes before any extra heads.
+pub fn record(edit state: State, number: Int, id: Str, people: People, now: Moment) {
+  reports.stop_made(edit state, number, id, :leave_ship, now)
+  if state.rides.get(id)?.people == people { return }
+  recount(edit state, id, people, now)
+  reports.expect_planned_pickup(edit state, id)
+}
+
+// Changes the size of a party that has just got in at its ship, and replans.
+fn recount(edit state: State, id: Str, people: People, now: Moment) {
+  state.edit_ride(id, ride => ride = ride.counted_as(people))
+  world = state.world(now)
+  var counted = state.schedule()
+  counted.resize(id, people)
+  counted.let_out_first(world)
+  if audit.has_enough_seats(world, counted.trips) {
+    state.set_schedule(counted)
+    return state.replan(now)
+  }
+
+  check_has_seats_now(world, counted, id)
+  if with_room(world, counted, id) is some(roomy) {
+    state.set_schedule(roomy)
+
+    // Planning the parties on ships again can slow a trip, so it's the final plan that's judged.
+    state.replan(now)
+    if worse_off(world, counted, state.schedule()).is_empty() { return }
+  }
+
+  fail error.conflict(
+    "With that many, not everyone could be back in time. Take fewer, or leave this party aboard.",
+    code: "no_workable_return",
+  )
+}
+
+// Those who are already in the van can't give way.
+fn check_has_seats_now(world: World, counted: Schedule, id: Str) {
+  full = counted.trips.first_where(trip => trip.aboard > world.van(trip.van).seats) else return
+  berth = world.party(id).berth
+  is_leaving_here = full.stops.chunks_by(stop => stop.place)[0].any(stop => {
+    stop.place == berth and stop.ride != id and not stop.kind.is_pickup
+  })
+
+  fail error.conflict(
+    if is_leaving_here {
+      "The van hasn't seats for that many yet. Report those who get out here, and count again."
+    } else {
+      "The van hasn't seats for that many. Take fewer, or leave this party aboard."
+    },
+    code: "not_enough_seats",
+  )
+}
 
 // The party is in its van, and `counted` has its new size. Returns none if it, or a party ashore
 // that it displaces, can't be given another return. A party on its ship may be left with one leg,
 // for the planner to complete.
-pub fn with_room(world: World, counted: Schedule, ride: Str) -> Schedule? {
+fn with_room(world: World, counted: Schedule, ride: Str) -> Schedule? {
   var schedule = copy counted
   for edit trip in schedule.trips { thin_out(world, edit trip, ride) }
   schedule = repair.retimed(world, schedule)
@@ -75,7 +135,7 @@ fn with_new_return(
 
 // The parties that have left their ships, and have lost their returns, or their drivers, or are
 // late or later than they were.
-pub fn worse_off(world: World, before: Schedule, after: Schedule) -> List<Text> {
+fn worse_off(world: World, before: Schedule, after: Schedule) -> List<Text> {
   world.parties.filter_map((ride, party) => {
     if not party.has_left() { return none }
     was = try before.arrival(ride)

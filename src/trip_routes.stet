@@ -8,6 +8,7 @@ import ./breakdown
 import ./claiming
 import ./fleet { People }
 import ./harbor { Code }
+import ./head_count
 import ./reports
 import ./starting
 import ./state { State, database }
@@ -91,7 +92,14 @@ fn report(signed_in: SignedIn<Text>, request: Request, number: Int, body: Report
   database.write(request, signed_in, (state, tx) => {
     caller = access.writer(tx)
     access.check_runs_trip(state, caller, number)
-    reports.report(edit state, number, body.ride, body.kind, body.no_show, tx.now, body.people)
+    if body.people is some(people) {
+      head_count.record(edit state, number, body.ride, people, tx.now)
+    } else if body.no_show {
+      reports.no_show(edit state, number, body.ride, body.kind, tx.now)
+    } else {
+      reports.stop_made(edit state, number, body.ride, body.kind, tx.now)
+    }
+
     respond(state, caller, number, tx.now)
   })
 }

@@ -40,9 +40,7 @@ fn riding_out(ships: [Str]) -> State {
 
   claiming.claim_trip(edit state, 1, "dan", at(9))
   starting.start(edit state, 1, at(9, 45))
-  for i in 0..ships.size {
-    reports.report(edit state, 1, "{i}", :leave_ship, false, at(10))
-  }
+  for i in 0..ships.size { reports.stop_made(edit state, 1, "{i}", :leave_ship, at(10)) }
 
   state
 }
