@@ -2,7 +2,8 @@
 // change, so a mistake in the planner can't be saved. They mustn't call the planner's helpers.
 import ./fleet { Driver }
 import ./harbor { center }
-import ./trip { Position, Stop, StopKind, Trip, has_pass }
+import ./trip { Stop, StopKind, Trip, has_pass }
+import ./whereabouts { Position }
 import ./world { Party, World }
 
 // Nobody is scheduled to leave their ship without a return that meets their deadline.
@@ -101,8 +102,8 @@ spec fn point(trip: Trip, i: Int) -> Position {
 
   match trip.phase {
     :planned => Position { place: center, at: trip.departs_at }
-    :running(position) => position
-    :heading_home => Position { place: center, at: trip.ends_at }
+    :running(van) => van.drive_end
+    :heading_home(_) => Position { place: center, at: trip.ends_at }
   }
 }
 

@@ -1,6 +1,8 @@
 // The planner never breaks these rules, so only these tests would notice if one were weakened.
 import ./fleet { Pass, Shift }
-import ./sample { at, driver, is_sound, mall, north_quay, party, port, set_driver, south_quay, van }
+import ./sample {
+  at, driver, is_sound, mall, north_quay, party, port, running, set_driver, south_quay, van,
+}
 
 fn stop(kind: StopKind, time: Moment) -> Stop {
   place = if kind.is_at_ship { north_quay } else { mall }
@@ -141,8 +143,6 @@ test "a claimed trip for a party on its ship ends within its driver's hours, eve
       Shift { from: at(13), until: at(15) },
     ]
     set_driver(edit world, "dan", Driver { ..driver(["north"]), hours })
-    if has_set_off {
-      trips[0].phase = :running(Position { place: center, at: at(9, 45) })
-    }
+    if has_set_off { trips[0].phase = running(center, at(9, 45)) }
   })
 }

@@ -2,8 +2,7 @@ import json
 import tasks
 import server/scenarios { Reply, TestClient, kill, start }
 import ./harbor { center }
-import ./sample { at, is_sound, north_quay, party, port, times_of, trip_with }
-import ./trip { Phase, Position }
+import ./sample { at, is_sound, north_quay, party, port, running, times_of, trip_with }
 import ./world { Party }
 import ./scenes {
   Mission, add_driver, add_pier, ask, drive_until, report_count, report_stop, set_departure,
@@ -401,7 +400,7 @@ test "a party ashore that's on the way out is fetched later, but never made late
     ("a", :reach_shore, at(8, 55)),
   ])
 
-  phase: Phase = :running(Position { place: north_quay, at: at(8) })
+  phase = running(north_quay, at(8))
   counted = Schedule { trips: [Trip { ..stops, driver: "dan", phase, aboard: 5 }], last_number: 1 }
   roomy = with_room(world, counted, "a")
   if deadline < at(8, 45) {

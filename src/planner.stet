@@ -53,7 +53,7 @@ fn tidied(world: World, take schedule: Schedule) -> Schedule {
   claim result.keeps_plans_of(old schedule, world, nobody)
 
   for edit trip in schedule.trips {
-    if trip.stops.is_empty() { trip.phase = :heading_home }
+    if trip.stops.is_empty() and trip.phase is :running(van) { trip.phase = :heading_home(van) }
   }
 
   schedule.trips.retain(trip => not trip.stops.is_empty() or trip.ends_at > world.now)

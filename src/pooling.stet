@@ -3,7 +3,8 @@
 import ./harbor { Harbor, center }
 import ./leg { Call, Leg, Preference, call_for, time_calls }
 import ./schedule { Itineraries, Names, Schedule, Slot, keeps, margin, may_move }
-import ./trip { Position, StopKind, Trip }
+import ./trip { StopKind, Trip }
+import ./whereabouts { Position }
 import ./world { PassEnds, World }
 
 // A trip takes no more parties once it has this many stops to make.

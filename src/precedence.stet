@@ -3,7 +3,8 @@
 // three plainest ways that this can happen, and rescue_model.tests looks for more.
 import ./audit
 import ./harbor { center }
-import ./trip { Position, Stop, Trip }
+import ./trip { Stop, Trip }
+import ./whereabouts { Position }
 import ./world { Party, World }
 
 // A new trip departs at least this long from now.

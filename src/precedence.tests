@@ -1,7 +1,7 @@
 // The planner never saves such plans, so only these tests would notice if the check were weakened.
 import ./fleet { Driver, Shift, Van }
 import ./sample {
-  at, driver, mall, party, port, set_driver, port_with_detour, south_quay, trip_with, van,
+  at, driver, mall, party, port, port_with_detour, running, set_driver, south_quay, trip_with, van,
 }
 
 // Party a is ashore with no return. The only van could have it back by 08:40, but is taking b.
@@ -64,7 +64,7 @@ fn with_call_on_the_way(deadline: Moment, change: fn(edit World)) -> List<Text> 
     ("b", :reach_shore, at(8, 45)),
   ])
 
-  (trip.driver, trip.phase) = ("dan", :running(Position { place: mall, at: at(8) }))
+  (trip.driver, trip.phase) = ("dan", running(mall, at(8)))
   change(edit world)
   rides_in_the_way(world, [trip])
 }

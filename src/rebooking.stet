@@ -137,7 +137,7 @@ fn with_trips_about_to_leave(world: World, schedule: Schedule, take bare: Schedu
       other.number == trip.number
         or (other.shares_van_or_driver(trip)
           and other.departs_at <= trip.departs_at
-          and other.phase is not :heading_home)
+          and other.phase is not :heading_home(_))
     })
 
     if not is_taken {

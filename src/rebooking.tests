@@ -1,6 +1,6 @@
 import ./ashore_first
-import ./sample { at, book, is_sound, mall, north_quay, party, port, south_quay, times_of }
-import ./trip { Phase, Position, Stop, Trip }
+import ./sample { at, book, is_sound, mall, north_quay, party, port, running, south_quay, times_of }
+import ./trip { Stop, Trip }
 import ./world { Party }
 import ./booking
 
@@ -65,8 +65,8 @@ test "passengers whose ship is leaving are let out before those with time to spa
     stops.push(Stop { ride, kind: :reach_ship, place, people: 2, at: arrives, promised: arrives })
   }
 
-  phase = Phase.running(Position { place: mall, at: at(8) })
-  running = Trip {
+  phase = running(mall, at(8))
+  trip = Trip {
     number: 1,
     van: "blue",
     driver: "dan",
@@ -77,7 +77,7 @@ test "passengers whose ship is leaving are let out before those with time to spa
     stops,
   }
 
-  after = rebooked(world, Terms.by_vans(), Schedule { trips: [running], last_number: 1 })
+  after = rebooked(world, Terms.by_vans(), Schedule { trips: [trip], last_number: 1 })
   expect after.trips[0].stops.map(stop => stop.ride) == ["b", "c", "a"]
   expect in_trouble(world, after).is_empty() and is_sound(world, after.trips)
 }

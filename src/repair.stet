@@ -3,12 +3,12 @@
 import ./harbor { center }
 import ./rota
 import ./schedule { Pickups, Schedule, max_delay }
-import ./trip { Drive, Position, StopKind, Trip }
+import ./trip { StopKind, Trip }
 import ./world { World }
 
 pub fn repaired(world: World, take schedule: Schedule) -> Schedule {
   for edit trip in schedule.trips {
-    advance(world, edit trip)
+    trip.advance(world.now, world.harbor)
     trip.stops.retain(stop => world.parties.has(stop.ride))
     for edit stop in trip.stops { stop.place = world.party(stop.ride).place_of(stop.kind) }
   }
@@ -58,40 +58,6 @@ pub fn retimed(world: World, take schedule: Schedule) -> Schedule {
 
   rota.rub_out_stale_names(world, edit schedule)
   schedule
-}
-
-// We don't know where a van is between stops, so it's taken to finish the drive that it's on, in
-// the table's present time. If it's overdue there, it can't go on before now.
-fn advance(world: World, edit trip: Trip) {
-  if trip.phase is :planned or (trip.phase is :heading_home and trip.ends_at <= world.now) {
-    return
-  }
-
-  Drive { from, to } = (trip.drive else first_drive(world, trip))
-  next = trip.stops.first()?.place else center
-  (began, place) = if to.at < world.now and to.place != next {
-    (to, next)
-  } else {
-    (from, to.place)
-  }
-
-  end = Position { place, at: max(began.at + world.harbor.travel(began.place, place), world.now) }
-  trip.drive = Drive { from: began, to: end }
-  if trip.phase is :heading_home {
-    trip.ends_at = end.at + world.harbor.travel(place, center)
-  } else {
-    trip.phase = :running(end)
-  }
-}
-
-// The van is usually still at its last stop. But an earlier release may have saved it further on,
-// with no drive, and it then mustn't be taken to get there any sooner.
-fn first_drive(world: World, trip: Trip) -> Drive {
-  (last, to) = (trip.last_stop else Position { place: center, at: trip.departs_at }, trip.start())
-  Drive {
-    from: Position { ..last, at: max(last.at, to.at - world.harbor.travel(last.place, to.place)) },
-    to,
-  }
 }
 
 // Passes each delay on to the later stops and trips. No pickup gets earlier.

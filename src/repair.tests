@@ -1,9 +1,10 @@
 import ./fleet { Shift, Van }
 import ./sample {
-  trip_with, at, book, driver, give_center_a_gate, mall, north_quay, party, port, set_driver,
-  south_quay, times_of, van,
+  at, book, driver, give_center_a_gate, mall, north_quay, party, port, running, set_driver,
+  south_quay, times_of, trip_with, van,
 }
 import ./world { Party }
+import ./whereabouts { Position }
 
 // Parties a and b share a trip out at 10:00, and one back at 13:25.
 fn two_parties() -> (World, Schedule) {
@@ -32,7 +33,7 @@ test "a van that's overdue at a stop goes on from there, now" {
   (world, booked) = two_parties()
   var schedule = copy booked
   schedule.trips[0] = schedule.trips[0].claimed_by("dan")
-  schedule.trips[0].phase = :running(Position { place: center, at: at(9, 45) })
+  schedule.trips[0].phase = running(center, at(9, 45))
   late = repaired(World { ..world, now: at(10, 30) }, schedule)
   expect late.trips[0].start() == Position { place: north_quay, at: at(10, 30) }
   expect times_of(late, "a") == [at(10, 30), at(10, 50), at(13, 25), at(13, 45)]
@@ -116,7 +117,7 @@ test "a van that's out still fetches a party ashore if its driver can't get back
   trip.driver = "dan"
   expect repaired(world, Schedule { trips: [trip] }).trips.is_empty()
 
-  trip.phase = :running(Position { place: center, at: at(8) })
+  trip.phase = running(center, at(8))
   after = repaired(world, Schedule { trips: [trip] })
   expect times_of(after, "a") == [at(8, 10), at(8, 30)] and times_of(after, "b").is_empty()
 }

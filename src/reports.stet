@@ -3,7 +3,8 @@
 import error
 import ./ride { Ending }
 import ./state { State }
-import ./trip { Position, Stop, StopKind, Trip }
+import ./trip { Stop, StopKind, Trip }
+import ./whereabouts { Position, Whereabouts }
 
 // Records that a party has got in or out.
 pub fn stop_made(edit state: State, number: Int, id: Str, kind: StopKind, now: Moment) {
@@ -65,7 +66,7 @@ fn arrive(edit state: State, number: Int, id: Str, kind: StopKind, now: Moment) 
     fail error.conflict("An earlier stop hasn't been reported.", code: "out_of_order")
   }
 
-  trip.go_on_from(Position { place: stop.place, at: now.round_down(1m) })
+  trip.phase = :running(Whereabouts.at_stop(Position { place: stop.place, at: now.round_down(1m) }))
   (trip, stop)
 }
 

@@ -5,7 +5,8 @@ import ./audit
 import ./fleet { Driver }
 import ./harbor { PlaceId, center }
 import ./sample { at, is_sound, mall, north_quay, party, port, trip_with, van }
-import ./trip { Position, Stop, StopKind, Trip }
+import ./trip { Stop, StopKind, Trip }
+import ./whereabouts { Position }
 import ./world { Party, World }
 
 // Returns a sound plan in which a driver has this party back by its deadline, if it finds one.
@@ -92,7 +93,9 @@ fn new_trips(world: World, trips: [Trip]) -> List<Trip> {
 fn orders(world: World, trip: Trip, ride: Str) -> List<List<Stop>> {
   var found = List<List<Stop>>()
   is_passenger = world.party(ride).progress is :riding_back
-  if trip.phase is :heading_home or (not is_passenger and trip.stops.size + 2 > 30) { return found }
+  if trip.phase is :heading_home(_) or (not is_passenger and trip.stops.size + 2 > 30) {
+    return found
+  }
 
   // A passenger stays in its own van, and is let out no later in the trip than was planned.
   planned = trip.stops.find_where(stop => stop.ride == ride)

@@ -2,7 +2,8 @@
 // driver is known by their position.
 import ./fleet { Driver, Shift }
 import ./harbor { Harbor, PlaceId, center }
-import ./trip { Position, Trip }
+import ./trip { Trip }
+import ./whereabouts { Position }
 
 // This is all the time that a Moment can hold. `forever` is only 31 years.
 const always = Shift {

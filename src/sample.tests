@@ -2,10 +2,11 @@
 import ./audit
 import ./booking
 import ./fleet { Driver, Pass, People, Shift, Van }
-import ./harbor { Harbor, PlaceDetails, PlaceId, center }
+import ./harbor { Harbor, PlaceDetails, PlaceId, TravelMinutes, center }
 import ./roster { Roster }
 import ./schedule { Schedule }
-import ./trip { Stop, StopKind, Trip }
+import ./trip { Phase, Stop, StopKind, Trip }
+import ./whereabouts { Position, Whereabouts }
 import ./world { Party, World }
 
 pub const mall: PlaceId = 1
@@ -72,6 +73,13 @@ pub fn give_center_a_gate(edit world: World, gate: Text) {
   world.roster = Frozen.of(Roster(world.drivers, world.harbor))
 }
 
+// Every drive to or from the north quay then takes this long.
+pub fn set_north_quay_times(edit harbor: Harbor, minutes: TravelMinutes) {
+  minutes_to: Map<Text, TravelMinutes> =
+    Map.of(["center", "mall", "south-quay"], code => (code, minutes))
+  harbor.put("north-quay", PlaceDetails { name: "North Quay", gate: "north", minutes_to })
+}
+
 // A party at the north quay that wants at least half an hour at the mall. Its ship sails an hour
 // after its deadline.
 pub fn party(people: People, ready_at: Moment, deadline: Moment) -> Party {
@@ -97,6 +105,11 @@ pub fn trip_with(world: World, departs_at: Moment, calls: [(Str, StopKind, Momen
   last = stops[stops.size - 1]
   ends_at = last.at + world.harbor.travel(last.place, center)
   Trip { number: 1, van: "blue", departs_at, ends_at, stops }
+}
+
+// The phase of a trip whose van is at this place then.
+pub fn running(place: PlaceId, time: Moment) -> Phase {
+  :running(Whereabouts.at(Position { place, at: time }))
 }
 
 pub fn is_sound(world: World, trips: [Trip]) -> Bool {

@@ -1,7 +1,8 @@
 // Every trip that hasn't ended, and the slots in which a van could take on more.
 import ./fleet { People, Shift }
 import ./harbor { center }
-import ./trip { Position, Stop, StopKind, Trip }
+import ./trip { Stop, StopKind, Trip }
+import ./whereabouts { Position }
 import ./world { World }
 
 // A trip is planned at least this long before it departs, so that a driver can claim it.
@@ -212,7 +213,7 @@ pub fn Schedule.slots(self, world: World, horizon: Moment) -> List<Slot> {
       if trip.van != code { continue }
       add_gaps(edit slots, code, van.shifts, free_at, trip.departs_at)
       free_at = max(free_at, trip.ends_at)
-      if trip.phase is :heading_home { continue }
+      if trip.phase is :heading_home(_) { continue }
       longest = van.shift_at(trip.departs_at) else continue
       slots.push(@slot_of(world, position, longest))
 

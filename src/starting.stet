@@ -3,7 +3,8 @@ import error
 import ./harbor { center }
 import ./schedule { Schedule }
 import ./state { State }
-import ./trip { Position, Trip }
+import ./trip { Trip }
+import ./whereabouts { Position, Whereabouts }
 import ./world { World, max_early_start }
 
 pub fn start(edit state: State, number: Int, now: Moment) {
@@ -13,10 +14,10 @@ pub fn start(edit state: State, number: Int, now: Moment) {
 
   // If the van or the driver was thought to be still heading home, they've got there.
   schedule.trips.retain(
-    other => other.phase is not :heading_home or not other.shares_van_or_driver(trip)
+    other => other.phase is not :heading_home(_) or not other.shares_van_or_driver(trip)
   )
-  position = Position { place: center, at: world.now }
-  schedule.put(Trip { ..trip, phase: :running(position), departs_at: world.now })
+  van = Whereabouts.at(Position { place: center, at: world.now })
+  schedule.put(Trip { ..trip, phase: :running(van), departs_at: world.now })
   state.set_schedule(schedule)
   state.replan(now)
 }

@@ -3,10 +3,10 @@
 import ./harbor { PlaceId, center }
 import ./planner
 import ./sample {
-  at, is_sound, mall, north_quay, party, port, south_quay, times_of, trip_with, van,
+  at, is_sound, mall, north_quay, party, port, running, south_quay, times_of, trip_with, van,
 }
 import ./schedule { Schedule }
-import ./trip { Position, StopKind }
+import ./trip { StopKind }
 import ./world { Party, Progress, World }
 
 // Minutes from 08:00, which is the time now.
@@ -188,7 +188,7 @@ test "a party whose ship has sailed stays in the van while another is let out in
 
   var trip = trip_with(world, at(7, 50), [("a", kind, at(8, 20)), ("b", :reach_ship, at(8, 25))])
   (trip.driver, trip.aboard) = ("dan", 8)
-  trip.phase = :running(Position { place: mall, at: at(8) })
+  trip.phase = running(mall, at(8))
 
   schedule = planner.replanned(world, Schedule { trips: [trip], last_number: 1 })
   expect is_sound(world, schedule.trips)

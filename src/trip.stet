@@ -1,6 +1,10 @@
 // A trip is one outing of a van, from the center and back to it.
+part old_trips
+
+import server/store
 import ./fleet { Driver, People }
 import ./harbor { Harbor, PlaceId, center }
+import ./whereabouts { Position, Whereabouts }
 
 // The four stops of a ride, in order.
 pub table StopKind | is_pickup: Bool | is_at_ship: Bool {
@@ -25,38 +29,32 @@ pub fn Stop.boarding(self) -> Int {
   if @kind.is_pickup { @people } else { -@people }
 }
 
-pub data Position { place: PlaceId, at: Moment }
-
-// Where and when a van began a drive, and where and when it was last worked out to end.
-pub data Drive { from: Position, to: Position }
-
-// A running trip has the next place and time from which its van can be sent somewhere.
-pub type Phase = planned | running(Position) | heading_home
+// A trip that's heading home has no stops left, and takes on no more.
+pub type Phase = planned | running(Whereabouts) | heading_home(Whereabouts)
 
 pub data Trip {
   number: Int,
   van: Text,
-  driver: Text? = none,  // the member who has claimed it
+  driver: Text? = none,     // the member who has claimed it
+  pencilled: Text? = none,  // the member who could drive it, while nobody has claimed it
   phase: Phase = :planned,
   departs_at: Moment,
   ends_at: Moment,
   aboard: Int = 0,    // the passengers who are in the van now
   stops: List<Stop>,  // those that haven't been reported yet
-
-  // The stop that was reported last. If the van has been turned since, this has when it's back
-  // there.
-  last_stop: Position? = none,
-
-  // The member who could drive it, while nobody has claimed it.
-  pencilled: Text? = none,
-
-  // The drive that its van is on, once a replan has seen it since its `last_stop`.
-  drive: Drive? = none,
 }
 
-// Records that the van is at this stop, or is on its way back to it.
-pub fn Trip.go_on_from(edit self, stop: Position) {
-  (@phase, @last_stop, @drive) = (:running(stop), stop, none)
+// Works out where its van has got to by now. One that's already home stays there.
+pub fn Trip.advance(edit self, now: Moment, harbor: Harbor) {
+  next = @stops.first()?.place else center
+  match edit @phase {
+    :planned => {}
+    :running(van) => van = van.as_of(now, harbor, next)
+    :heading_home(van) => if @ends_at > now {
+      van = van.as_of(now, harbor, next)
+      @ends_at = van.drive_end.at + harbor.travel(van.drive_end.place, center)
+    }
+  }
 }
 
 // Whoever is down to drive it.
@@ -81,8 +79,8 @@ pub fn Trip.stop_of(self, ride: Str, kind: StopKind) -> read Stop? {
 pub fn Trip.start(self) -> Position {
   match @phase {
     :planned => Position { place: center, at: @departs_at }
-    :running(position) => position
-    :heading_home => Position { place: center, at: @ends_at }
+    :running(van) => van.drive_end
+    :heading_home(_) => Position { place: center, at: @ends_at }
   }
 }
 

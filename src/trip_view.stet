@@ -53,7 +53,7 @@ pub fn of(state: State, world: World, schedule: Schedule, caller: Caller, trip: 
     status: match trip.phase {
       :planned => "planned"
       :running(_) => "running"
-      :heading_home => "heading_home"
+      :heading_home(_) => "heading_home"
     },
     van: trip.van,
     driver: state.driver_name(trip),

@@ -8,8 +8,9 @@ import ./repair
 import ./schedule { Schedule, notice }
 import ./staffing
 import ./terms { Terms }
-import ./trip { Position, Stop, StopKind, Trip }
+import ./trip { Stop, StopKind, Trip }
 import ./trouble { in_trouble }
+import ./whereabouts { Position, Whereabouts }
 import ./world { Party, World }
 
 // A whole replan for each van would take too long in a full port. So one is only tried where a
@@ -105,7 +106,7 @@ fn might_gain(plan: Plan, ride: Str) -> Bool {
   (party, going_on) = (world.party(ride), plan.arrival(ride))
   if party.progress is not :riding_out { return false }
   trip = schedule.trips[van_of(schedule, ride)]
-  stop = stop_at_ship(world, ride, back_at_last_stop(trip, world.now) else return false)
+  stop = stop_at_ship(world, ride, turning_point(trip, world.now) else return false)
   stop.at < going_on and party.catches_ship(stop.at) and world.can_reach(trip, [stop])
 }
 
@@ -127,11 +128,9 @@ fn Plan.arrival(self, ride: Str) -> Moment {
   @schedule.named_arrival(ride) else @world.now + forever
 }
 
-// We don't know where the van is, so it's taken to need as long to get back as it has been gone.
-// One that has already been turned may still be on its way there.
-fn back_at_last_stop(trip: Trip, now: Moment) -> Position? {
-  last = try trip.last_stop
-  Position { ..last, at: if now <= last.at { last.at } else { now + (now - last.at) } }
+// Where and when the trip's van could be, if it were turned now.
+fn turning_point(trip: Trip, now: Moment) -> Position? {
+  if trip.phase is :running(van) { van.back_at_last_stop(now) } else { none }
 }
 
 fn stop_at_ship(world: World, ride: Str, van: Position) -> Stop {
@@ -149,8 +148,8 @@ fn turned(world: World, before: Schedule, rides: [Text]) -> Plan {
   for i, edit trip in draft.schedule.trips {
     riders = rides.filter(ride => van_of(before, ride) == i)
     if riders.is_empty() { continue }
-    start = back_at_last_stop(trip, world.now) else panic("only such a van is turned")
-    trip.go_on_from(start)
+    start = turning_point(trip, world.now) else panic("only such a van is turned")
+    trip.phase = :running(Whereabouts.at_stop(start))
 
     // Letting a party out where the van already is holds up nobody.
     var van = start

@@ -1,7 +1,6 @@
 // Changes the table at random while a van is on each of a ride's drives, and compares the plan with
 // when that drive began.
 import ./claiming
-import ./harbor { PlaceDetails, TravelMinutes }
 import ./reports
 import ./requests
 import ./ride { Ride }
@@ -56,9 +55,7 @@ fn Change.make(self, edit state: State, edit now: Moment) {
   }
 
   var harbor = state.harbor()
-  minutes_to: Map<Text, TravelMinutes> =
-    Map.of(["center", "mall", "south-quay"], code => (code, @minutes))
-  harbor.put("north-quay", PlaceDetails { name: "North Quay", gate: "north", minutes_to })
+  sample.set_north_quay_times(edit harbor, @minutes)
   for id, place in harbor.places { state.places.put(id, place) }
   state.replan(now)
   expect is_sound(state.world(now), state.schedule().trips)
@@ -114,10 +111,14 @@ test "a van whose stop is called off finishes its drive, and then begins the nex
   }
 }
 
-test "a van that an earlier release saved on the road follows the table too" {
+test "the plan follows the table for a van whose drive an earlier release didn't save" {
   var state = after_stops(3), now = at(15, 30)
   state.replan(now)
-  expect state.trips.update(2, trip => trip.drive = none)
+  expect state.trips.update(2, trip => {
+    :running(van) = trip.phase else panic("it has a passenger")
+    trip.phase = :running(Whereabouts { ..van, may_have_started_later: true })
+  })
+
   minutes = each(20, 60)
   Change { wait: 0, minutes }.make(edit state, edit now)
   expect state.schedule().time_of("a", :reach_ship) == at(15, 25 + minutes)
