@@ -1,7 +1,7 @@
 import ./fleet { Driver, Pass, Shift, Van }
 import ./sample {
-  at, book, driver, give_center_a_gate, is_sound, party, port, set_driver, south_quay, times_of,
-  van,
+  ashore, at, book, driver, give_center_a_gate, is_sound, party, port, set_driver, south_quay,
+  times_of, van,
 }
 import ./world { Party }
 
@@ -148,7 +148,7 @@ test "giving a van one more shift never makes an urgent return later" (
 ) {
   var world = port(), schedule = Schedule {}
   world.vans["blue"] = Van { seats: 8, shifts: [Shift { from: at(8), until: at(12) }] }
-  world.parties["other"] = Party { ..party(4, at(8), at(9, other_deadline)), progress: :ashore }
+  world.parties["other"] = ashore(4, at(9, other_deadline))
   world.parties["a"] = Party { ..party(4, at(8, ready), at(8)), progress: :ashore }
   expect add_return(world, edit schedule, "other", :back)
 

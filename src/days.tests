@@ -14,8 +14,8 @@ import ./ride { Ride }
 import ./rescue_model { is_let_in }
 import ./risk_routes
 import ./sample { at }
+import ./sample_state { anns_ride, put_places, ship_at, stored_port }
 import ./schedule { Itineraries, Schedule }
-import ./ship { Ship }
 import ./starting
 import ./state { State, coordinator_role }
 import ./trip { Stop, StopKind, Trip }
@@ -54,7 +54,7 @@ fn set_place(edit state: State, edit rng: Rng, number: Int, has_detours: Bool) {
   }
 
   harbor.put("p{number}", details)
-  for id, place in harbor.places { state.places.put(id, place) }
+  put_places(edit state, harbor)
 }
 
 fn ragged_shift(edit rng: Rng) -> Shift {
@@ -150,7 +150,7 @@ fn set_ship(edit state: State, edit rng: Rng, id: Str, departs_at: Moment, now: 
     1 + rng.below(3)
   }
 
-  ship = Ship { name: id, berth, departs_at, boarding_minutes: 30 }
+  ship = ship_at(berth, departs_at, boarding_minutes: 30)
   if state.ships.has(id) { state.change_ship(id, ship, now) } else { state.ships.put(id, ship) }
 }
 
@@ -164,16 +164,11 @@ fn hurry_a_ship(edit state: State, edit rng: Rng, now: Moment) {
 
 fn ask(edit state: State, edit rng: Rng, id: Str, now: Moment, day: Day) {
   leave_at = now + 1m * rng.below(40)
-  ride = Ride {
-    requester: "cora",
-    ship: "s{rng.below(4)}",
-    contact: "A crew",
-    people: 1 + rng.below(6),
-    destination: if day.is_ragged and rng.below(3) == 0 { center } else { 4 + rng.below(2) },
-    leave_at,
-    back_by: leave_at + 1m * (60 + rng.below(300)),
-    min_stay_minutes: 1 + rng.below(60),
-  }
+  (ship, people) = ("s{rng.below(4)}", 1 + rng.below(6))
+  destination = if day.is_ragged and rng.below(3) == 0 { center } else { 4 + rng.below(2) }
+  back_by = leave_at + 1m * (60 + rng.below(300))
+  min_stay_minutes = 1 + rng.below(60)
+  ride = Ride { ..anns_ride(ship, people, leave_at, back_by), destination, min_stay_minutes }
 
   var if_nobody_asked = copy state
   if_nobody_asked.replan(now)
@@ -566,7 +561,7 @@ fn play(
 
   for step in 0..500 {
     now += 1s * rng.below(120)
-    var after = copy state, tx = saved_state.fake_tx("cora", now, coordinator_role)
+    var after = copy state, tx = saved_state.fake_tx("ann", now, coordinator_role)
 
     // A refusal is rolled back.
     happen(edit after, edit rng, step, now, day) catch _ { after = copy state }
@@ -651,24 +646,13 @@ test "the rules hold on a day when heads are counted" (
 // Dan is about to pick up party 0. The times are such that parties often get in where and when
 // others get out.
 fn with_seats_handed_over(edit rng: Rng) -> State {
-  var state = State {}
-  for id, place in sample.port().harbor.places { state.places.put(id, place) }
-  state.vans.put("blue", sample.van(8))
-  state.drivers.put("dan", sample.driver(gates))
+  var state = stored_port(gates)
   for i in 0..6 {
     berth = if i > 0 and rng.below(3) == 0 { sample.south_quay } else { sample.north_quay }
-    state.ships.put("{i}", Ship { name: "Tern", berth, departs_at: at(20), boarding_minutes: 60 })
-    ride = Ride {
-      requester: "cora",
-      ship: "{i}",
-      contact: "A crew",
-      people: 1 + rng.below(4),
-      destination: sample.mall,
-      leave_at: if i == 0 { at(10) } else { at(10, 40 * rng.below(4)) },
-      back_by: at(11, 35 + 40 * rng.below(4)),
-      min_stay_minutes: 30,
-    }
-
+    state.ships.put("{i}", ship_at(berth))
+    people = 1 + rng.below(4)
+    leave_at = if i == 0 { at(10) } else { at(10, 40 * rng.below(4)) }
+    ride = anns_ride("{i}", people, leave_at, back_by: at(11, 35 + 40 * rng.below(4)))
     var asked = copy state
     requests.request(edit asked, "{i}", ride, at(9)) catch _ { continue }
     state = asked

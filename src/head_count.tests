@@ -2,7 +2,7 @@ import json
 import tasks
 import server/scenarios { Reply, TestClient, kill, start }
 import ./harbor { center }
-import ./sample { at, is_sound, north_quay, party, port, running, times_of, trip_with }
+import ./sample { ashore, at, is_sound, north_quay, party, port, running, times_of, trip_with }
 import ./world { Party }
 import ./scenes {
   Mission, add_driver, add_pier, ask, drive_until, report_count, report_stop, set_departure,
@@ -393,7 +393,7 @@ test "a party ashore that's on the way out is fetched later, but never made late
     progress: :riding_out,
   }
 
-  world.parties["b"] = Party { ..party(4, at(8), deadline), progress: :ashore }
+  world.parties["b"] = ashore(4, deadline)
   stops = trip_with(world, at(8), [
     ("b", :leave_shore, at(8, 20)),
     ("b", :reach_ship, at(8, 40)),

@@ -1,16 +1,11 @@
 import ./fleet { Driver, Pass, Shift, Van }
 import ./sample {
-  at, book, is_sound, mall, party, port, set_driver, port_with_detour, south_quay, times_of,
-  trip_with,
+  ashore, at, book, is_sound, mall, party, port, port_with_detour, replan, set_driver, south_quay,
+  times_of, trip_with,
 }
 import ./trip { Trip }
 import ./trouble
 import ./world { Party }
-
-fn replan(world: World, edit schedule: Schedule) {
-  schedule = replanned(world, schedule)
-  expect is_sound(world, schedule.trips)
-}
 
 test "a party on its ship keeps its ride out, and its driver, if an earlier return fits" {
   var world = port(), schedule = Schedule {}
@@ -36,7 +31,7 @@ test "a party with no return loses its ride out, and gets it back if the ship st
 
 test "a party that gives way to one that's ashore goes later, if it can" {
   var world = port(), schedule = Schedule {}
-  world.parties["ashore"] = Party { ..party(8, at(8), at(20)), progress: :ashore }
+  world.parties["ashore"] = ashore(8, at(20))
   replan(world, edit schedule)
   inland = Party { ..party(8, at(8, 20), at(16)), berth: mall, destination: south_quay }
   expect book(edit world, edit schedule, "b", inland)
@@ -50,7 +45,7 @@ test "a party that gives way to one that's ashore goes later, if it can" {
 
 test "a trip that's about to leave goes straight to a party ashore, and keeps its driver" {
   var world = port()
-  world.parties["ashore"] = Party { ..party(4, at(8), at(8, 35)), progress: :ashore }
+  world.parties["ashore"] = ashore(4, at(8, 35))
   world.parties["b"] = party(4, at(8), at(16))
   trip = trip_with(world, at(8), [
     ("b", :leave_ship, at(8, 15)),
@@ -67,7 +62,7 @@ test "a trip that's about to leave goes straight to a party ashore, and keeps it
 
 test "a party ashore is rescued if its trip is slower without one that can't go any more" {
   var world = port_with_detour()
-  world.parties["ashore"] = Party { ..party(4, at(8), at(12)), progress: :ashore }
+  world.parties["ashore"] = ashore(4, at(12))
   world.parties["b"] = Party { ..party(4, at(11, 40), at(12, 30)), berth: south_quay }
   trip = trip_with(world, at(11, 20), [
     ("ashore", :leave_shore, at(11, 30)),
@@ -85,9 +80,9 @@ test "a party ashore is rescued if its trip is slower without one that can't go 
 // be taken off, and the rescue doesn't think of taking just one.
 test "a party on its ship gives way even where the rescue misses it" {
   var world = port_with_detour()
-  ashore = Party { ..party(2, at(8, 21), at(8, 31)), progress: :ashore }
-  world.parties["a"] = Party { ..ashore, berth: south_quay }
-  world.parties["c"] = Party { ..ashore, ready_at: at(11, 30), deadline: at(11, 50) }
+  waiting = Party { ..party(2, at(8, 21), at(8, 31)), progress: :ashore }
+  world.parties["a"] = Party { ..waiting, berth: south_quay }
+  world.parties["c"] = Party { ..waiting, ready_at: at(11, 30), deadline: at(11, 50) }
   for ride in ["b", "d"] {
     world.parties[ride] = Party { ..party(2, at(8), at(12)), destination: south_quay }
   }
@@ -123,7 +118,7 @@ test "a party ashore joins a van in the order that its driver's passes allow" {
     Pass { gate: "south", valid_until: at(48) },
   ]
   set_driver(edit world, "dan", Driver { name: "dan", passes })
-  world.parties["a"] = Party { ..party(4, at(8), at(12)), progress: :ashore }
+  world.parties["a"] = ashore(4, at(12))
   world.parties["b"] = Party { ..party(4, at(8), at(8, 35)), progress: :ashore, berth: south_quay }
   trip = trip_with(world, at(8), [("a", :leave_shore, at(8, 10)), ("a", :reach_ship, at(8, 30))])
   var schedule = Schedule { trips: [Trip { ..trip, driver: "dan" }], last_number: 1 }
@@ -136,7 +131,7 @@ test "a party on its ship isn't left on a trip that a rescue takes past its van'
   shifts = [Shift { from: at(8), until: at(9, 5) }, Shift { from: at(12), until: at(22) }]
   world.vans["blue"] = Van { seats: 8, shifts }
   expect book(edit world, edit schedule, "b", party(4, at(8, 30), at(16)))
-  world.parties["a"] = Party { ..party(4, at(8), at(8, 45)), progress: :ashore }
+  world.parties["a"] = ashore(4, at(8, 45))
   replan(world, edit schedule)
   expect times_of(schedule, "a") == [at(8, 20), at(8, 40)]
   expect times_of(schedule, "b")[0] == at(12, 15)

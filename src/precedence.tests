@@ -1,13 +1,14 @@
 // The planner never saves such plans, so only these tests would notice if the check were weakened.
 import ./fleet { Driver, Shift, Van }
 import ./sample {
-  at, driver, mall, party, port, port_with_detour, running, set_driver, south_quay, trip_with, van,
+  ashore, at, driver, mall, party, port, port_with_detour, running, set_driver, south_quay,
+  trip_with, van,
 }
 
 // Party a is ashore with no return. The only van could have it back by 08:40, but is taking b.
 fn with_van_taken(change: fn(edit World, edit Trip)) -> List<Text> {
   var world = port()
-  world.parties["a"] = Party { ..party(4, at(8), at(8, 40)), progress: :ashore }
+  world.parties["a"] = ashore(4, at(8, 40))
   world.parties["b"] = party(8, at(8), at(16))
   var trip =
     trip_with(world, at(8, 30), [("b", :leave_ship, at(8, 45)), ("b", :reach_shore, at(9, 5))])
@@ -79,9 +80,9 @@ test "it may call if the passenger is in time anyway, or would be late anyway" {
 
 test "a party on its ship isn't in the way if the road would be slower without its stop" {
   var world = port_with_detour()
-  world.parties["a"] = Party { ..party(4, at(8), at(9)), progress: :ashore }
+  world.parties["a"] = ashore(4, at(9))
   world.parties["b"] = Party { ..party(4, at(8), at(16)), destination: south_quay }
-  world.parties["c"] = Party { ..party(4, at(8), at(12)), progress: :ashore }
+  world.parties["c"] = ashore(4, at(12))
   out = trip_with(world, at(8, 30), [("b", :leave_ship, at(8, 45)), ("b", :reach_shore, at(8, 50))])
   back = trip_with(world, at(11, 20), [
     ("c", :leave_shore, at(11, 30)),
@@ -97,7 +98,7 @@ test "a party on its ship isn't in the way if the road would be slower without i
 // time.
 fn with_driver_taken(change: fn(edit World, edit Trip)) -> List<Text> {
   var world = port()
-  world.parties["a"] = Party { ..party(4, at(8), at(9)), progress: :ashore }
+  world.parties["a"] = ashore(4, at(9))
   world.parties["b"] = party(8, at(8), at(16))
   back =
     trip_with(world, at(8, 10), [("a", :leave_shore, at(8, 20)), ("a", :reach_ship, at(8, 40))])

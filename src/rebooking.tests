@@ -1,12 +1,10 @@
 import ./ashore_first
-import ./sample { at, book, is_sound, mall, north_quay, party, port, running, south_quay, times_of }
+import ./sample {
+  ashore, at, book, is_sound, mall, north_quay, party, port, running, south_quay, times_of,
+}
 import ./trip { Stop, Trip }
 import ./world { Party }
 import ./booking
-
-fn ashore(people: Int, deadline: Moment) -> Party {
-  Party { ..party(people, at(8), deadline), progress: :ashore, stay: 1m }
-}
 
 fn add_ashore(edit world: World, edit schedule: Schedule, ride: Str, take party: Party) {
   world.parties[ride] = party

@@ -1,7 +1,8 @@
 import server/scenarios
 import ./fleet { Driver, Shift }
-import ./planner
-import ./sample { at, book, driver, is_sound, party, port, set_driver, south_quay, times_of, van }
+import ./sample {
+  ashore, at, book, driver, is_sound, party, port, replan, set_driver, south_quay, times_of, van,
+}
 import ./scenes {
   Mission, add_driver, ask, report_stop, set_departure, set_hours, set_off, sign_up, skip_to,
   take_ashore_at_once, time, trip_for, with_two_vans,
@@ -76,14 +77,6 @@ fn two_vans() -> World {
   world
 }
 
-// It fills a van.
-fn ashore(deadline: Moment) -> Party { Party { ..party(8, at(8), deadline), progress: :ashore } }
-
-fn replan(world: World, edit schedule: Schedule) {
-  schedule = planner.replanned(world, schedule)
-  expect is_sound(world, schedule.trips) and planner.replanned(world, schedule) == schedule
-}
-
 fn name_for(schedule: Schedule, ride: Str) -> Text? {
   copy try (try schedule.return_trip(ride)).name()
 }
@@ -97,8 +90,8 @@ fn come(edit world: World, id: Str, from: Moment, until: Moment) {
 
 test "one party ashore is hurried so that the only driver can fetch another too" {
   var world = two_vans(), schedule = Schedule {}
-  world.parties["a"] = ashore(at(9, 15))
-  world.parties["b"] = ashore(at(9, 20))
+  world.parties["a"] = ashore(8, at(9, 15))
+  world.parties["b"] = ashore(8, at(9, 20))
   replan(world, edit schedule)
   expect schedule.covers(world, "a") and schedule.covers(world, "b")
 }
@@ -108,7 +101,7 @@ test "a party on its ship keeps its claimed driver if the one ashore can be fetc
   expect book(edit world, edit schedule, "b", party(8, at(12), at(13, 10)))
   schedule.trips[0] = schedule.trips[0].claimed_by("dan")
   claimed = copy schedule.trips[0]
-  world.parties["a"] = ashore(at(13))
+  world.parties["a"] = ashore(8, at(13))
   replan(world, edit schedule)
   expect schedule.covers(world, "a") and schedule.trips.has(claimed)
 }
@@ -125,7 +118,7 @@ test "a pencilled driver is taken before one who has claimed a trip, and only th
   schedule.trips[0] = schedule.trips[0].claimed_by("dan")
   before = copy schedule
 
-  world.parties["a"] = ashore(at(9))
+  world.parties["a"] = ashore(8, at(9))
   replan(world, edit schedule)
   expect name_for(schedule, "a") == "eve" and times_of(schedule, "c").is_empty()
   expect before.trips.count(trip => not schedule.trips.has(trip)) == 1
@@ -137,7 +130,7 @@ test "a trip whose driver is taken keeps its times if another driver is free for
   schedule.trips[0] = schedule.trips[0].claimed_by("dan")
   before = copy schedule.trips[0]
   set_driver(edit world, "eve", driver(["north"]))
-  world.parties["a"] = Party { ..ashore(at(8, 40)), berth: south_quay }
+  world.parties["a"] = Party { ..ashore(8, at(8, 40)), berth: south_quay }
   replan(world, edit schedule)
   expect name_for(schedule, "a") == "dan"
   expect schedule.trips.has(Trip { ..before, driver: none, pencilled: "eve" })
@@ -146,7 +139,7 @@ test "a trip whose driver is taken keeps its times if another driver is free for
 test "a party that's late anyway takes the driver from one on its ship" {
   var world = two_vans(), schedule = Schedule {}
   expect book(edit world, edit schedule, "b", party(8, at(8), at(9, 35)))
-  world.parties["a"] = ashore(at(8, 30))
+  world.parties["a"] = ashore(8, at(8, 30))
   replan(world, edit schedule)
   expect name_for(schedule, "a") == "dan" and times_of(schedule, "a") == [at(8, 20), at(8, 40)]
 }
@@ -155,8 +148,8 @@ test "a party that's late anyway takes the driver from one on its ship" {
 test "a party that's late anyway gives its driver to one that can be in time, unless it needs him to sail" {
   var world = two_vans(), schedule = Schedule {}
   sails_at = each(at(9, 20), at(9, 30))
-  world.parties["late"] = Party { ..ashore(at(8, 30)), sails_at }
-  world.parties["b"] = ashore(at(8, 45))
+  world.parties["late"] = Party { ..ashore(8, at(8, 30)), sails_at }
+  world.parties["b"] = ashore(8, at(8, 45))
   replan(world, edit schedule)
   expect schedule.covers(world, "b") == (sails_at == at(9, 30))
   (first, second) = if sails_at == at(9, 30) { ("b", "late") } else { ("late", "b") }
@@ -167,9 +160,9 @@ test "a party that's late anyway gives its driver to one that can be in time, un
 test "a party ashore doesn't lose its driver to another that's no better off" {
   var world = two_vans(), schedule = Schedule {}
   come(edit world, "dan", at(8), at(9))
-  world.parties["a"] = ashore(at(12))
+  world.parties["a"] = ashore(8, at(12))
   replan(world, edit schedule)
-  world.parties["b"] = ashore(at(10))
+  world.parties["b"] = ashore(8, at(10))
   replan(world, edit schedule)
   expect name_for(schedule, "a") == "dan" and name_for(schedule, "b") is none
   expect times_of(schedule, "b") == [at(9, 25), at(9, 45)]
@@ -179,9 +172,9 @@ test "a party ashore doesn't lose its driver to another that's no better off" {
 test "a party that's in time isn't put off until it has no driver, to save another" {
   var world = port(), schedule = Schedule {}
   come(edit world, "dan", at(8), at(9))
-  world.parties["a"] = ashore(at(12))
+  world.parties["a"] = ashore(8, at(12))
   replan(world, edit schedule)
-  world.parties["b"] = ashore(at(8, 45))
+  world.parties["b"] = ashore(8, at(8, 45))
   replan(world, edit schedule)
   expect schedule.covers(world, "a")
 }

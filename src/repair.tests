@@ -1,6 +1,6 @@
 import ./fleet { Shift, Van }
 import ./sample {
-  at, book, driver, give_center_a_gate, mall, north_quay, party, port, running, set_driver,
+  ashore, at, book, driver, give_center_a_gate, mall, north_quay, party, port, running, set_driver,
   south_quay, times_of, trip_with, van,
 }
 import ./world { Party }
@@ -86,9 +86,7 @@ test "stops follow a ship to its new berth" {
 test "a trip that loses its first stop isn't put off until its van is off duty" {
   var world = port()
   world.vans["blue"] = Van { seats: 8, shifts: [Shift { from: at(8), until: at(13) }] }
-  for ride in ["a", "b"] {
-    world.parties[ride] = Party { ..party(4, at(8), at(14)), progress: :ashore }
-  }
+  for ride in ["a", "b"] { world.parties[ride] = ashore(4, at(14)) }
 
   trip = trip_with(world, at(12, 25), [
     ("a", :leave_shore, at(12, 35)),
@@ -105,7 +103,7 @@ test "a trip that loses its first stop isn't put off until its van is off duty" 
 test "a van that's out still fetches a party ashore if its driver can't get back into the center" {
   var world = port()
   give_center_a_gate(edit world, "dock")
-  world.parties["a"] = Party { ..party(4, at(8), at(9)), progress: :ashore }
+  world.parties["a"] = ashore(4, at(9))
   world.parties["b"] = party(4, at(8), at(16))
   var trip = trip_with(world, at(8), [
     ("a", :leave_shore, at(8, 10)),

@@ -4,7 +4,7 @@
 import ./audit
 import ./fleet { Driver }
 import ./harbor { PlaceId, center }
-import ./sample { at, is_sound, mall, north_quay, party, port, trip_with, van }
+import ./sample { ashore, at, is_sound, mall, north_quay, party, port, trip_with, van }
 import ./trip { Stop, StopKind, Trip }
 import ./whereabouts { Position }
 import ./world { Party, World }
@@ -191,7 +191,7 @@ pub fn is_let_in(world: World, driver: Driver, place: PlaceId, time: Moment) -> 
 
 test "the model takes a van from a party on its ship, and only spare seats from one ashore" {
   var world = port()
-  world.parties["a"] = Party { ..party(4, at(8), at(8, 40)), progress: :ashore }
+  world.parties["a"] = ashore(4, at(8, 40))
   world.parties["b"] = Party { ..party(8, at(8), at(16)), berth: mall, destination: north_quay }
   out = trip_with(world, at(8, 10), [("b", :leave_ship, at(8, 20)), ("b", :reach_shore, at(8, 40))])
   expect timely_plan(world, [out], "a") is not none

@@ -3,6 +3,7 @@ import ./audit
 import ./booking
 import ./fleet { Driver, Pass, People, Shift, Van }
 import ./harbor { Harbor, PlaceDetails, PlaceId, TravelMinutes, center }
+import ./planner
 import ./roster { Roster }
 import ./schedule { Schedule }
 import ./trip { Phase, Stop, StopKind, Trip }
@@ -95,6 +96,11 @@ pub fn party(people: People, ready_at: Moment, deadline: Moment) -> Party {
   }
 }
 
+// The same, once it's at the mall.
+pub fn ashore(people: People, deadline: Moment) -> Party {
+  Party { ..party(people, at(8), deadline), progress: :ashore }
+}
+
 // A trip of the blue van, with each stop's ride, kind and time.
 pub fn trip_with(world: World, departs_at: Moment, calls: [(Str, StopKind, Moment)]) -> Trip {
   stops = calls.map(((ride, kind, time)) => {
@@ -133,6 +139,12 @@ pub fn book(edit world: World, edit schedule: Schedule, ride: Str, take party: P
   schedule = booked
   expect is_sound(world, schedule.trips)
   true
+}
+
+// The new plan has to be sound, and to stay as it is in another replan.
+pub fn replan(world: World, edit schedule: Schedule) {
+  schedule = planner.replanned(world, schedule)
+  expect is_sound(world, schedule.trips) and planner.replanned(world, schedule) == schedule
 }
 
 // The times of the stops that a ride has left.

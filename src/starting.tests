@@ -3,7 +3,7 @@ import ./fleet { Shift, Van }
 import ./harbor { Harbor, PlaceDetails }
 import ./ride { Ride }
 import ./sample { at, driver, van }
-import ./ship { Ship }
+import ./sample_state { anns_ride, put_places, ship_at }
 import ./trouble
 
 // Each quay has a gate, a ship and a driver of its own, so their parties can't share a trip.
@@ -19,17 +19,11 @@ fn small_port(road: Road, has_second_van: Bool) -> State {
     for place in harbor.places { details.minutes_to[place.code] = road }
     harbor.put(quay.name, details)
     berth = harbor.find(quay.name) else panic("it was just added")
-    state.ships.put(quay.name, Ship {
-      name: quay.name,
-      berth,
-      departs_at: at(20),
-      boarding_minutes: 0,
-    })
-
+    state.ships.put(quay.name, ship_at(berth, boarding_minutes: 0))
     state.drivers.put(quay.name, driver([quay.name]))
   }
 
-  for id, place in harbor.places { state.places.put(id, place) }
+  put_places(edit state, harbor)
   state.vans.put("blue", van(8))
   if has_second_van { state.vans.put("red", van(8)) }
   state
@@ -37,15 +31,10 @@ fn small_port(road: Road, has_second_van: Bool) -> State {
 
 // The drivers claim whatever they can of the crew's trips.
 fn add_crew(edit state: State, id: Str, crew: Crew) {
+  back_by = at(if crew.is_ashore { 9 } else { 12 }, crew.spare)
   ride = Ride {
-    requester: "ann",
-    ship: crew.quay.name,
-    contact: "Ann",
-    people: 8,
+    ..anns_ride(crew.quay.name, 8, at(8, 50 + crew.spare), back_by),
     destination: center,
-    leave_at: at(8, 50 + crew.spare),
-    back_by: at(if crew.is_ashore { 9 } else { 12 }, crew.spare),
-    min_stay_minutes: 30,
     progress: if crew.is_ashore { :ashore } else { :on_ship },
   }
 
@@ -112,17 +101,7 @@ test "a driver who sets off early for a party on its ship is still kept for one 
   has_spare_driver = each(false, true)
   state.vans.put("blue", Van { seats: 8, shifts: [Shift { from: at(8), until: at(9) }] })
   state.vans.put("red", van(4))
-  ride = Ride {
-    requester: "ann",
-    ship: "north",
-    contact: "Ann",
-    people: 4,
-    destination: center,
-    leave_at: at(9, 5),
-    back_by: at(12),
-    min_stay_minutes: 30,
-  }
-
+  ride = Ride { ..anns_ride("north", 4, at(9, 5), at(12)), destination: center }
   state.rides.put("0", Ride {
     ..ride,
     people: 8,

@@ -1,24 +1,16 @@
 // These break each rule in `State.rules` on purpose. The routes never do, so nothing else would
 // notice if a rule were weakened or removed.
 import ./requests
-import ./sample { at, driver, mall, north_quay, port, van }
+import ./sample { at, driver, north_quay, van }
+import ./sample_state { anns_ride, ship_at, stored_port }
 import ./world { Progress }
 
 // Ann has ride a, with two trips, and ride b, with none.
 fn with_two_rides(progress_of_b: Progress) -> State {
-  var state = State {}
-  for id, place in port().harbor.places { state.places.put(id, place) }
-  state.vans.put("blue", van(8))
-  state.drivers.put("dan", driver(["north"]))
-  state.ships.put("tern", Ship {
-    name: "Tern",
-    berth: north_quay,
-    departs_at: at(20),
-    boarding_minutes: 60,
-  })
-
-  requests.request(edit state, "a", anns_ride(), at(8))
-  state.rides.put("b", Ride { ..anns_ride(), progress: progress_of_b })
+  var state = stored_port(["north"])
+  state.ships.put("tern", ship_at(north_quay))
+  requests.request(edit state, "a", four_to_the_mall(), at(8))
+  state.rides.put("b", Ride { ..four_to_the_mall(), progress: progress_of_b })
   state
 }
 
@@ -32,22 +24,11 @@ fn broken_by(member: Str, make_edit: fn(edit State), progress_of_b: Progress = :
   "{(try tx.broken_rule).text()}"
 }
 
-fn anns_ride() -> Ride {
-  Ride {
-    requester: "ann",
-    ship: "tern",
-    contact: "Ann",
-    people: 4,
-    destination: mall,
-    leave_at: at(10),
-    back_by: at(14),
-    min_stay_minutes: 30,
-  }
-}
+fn four_to_the_mall() -> Ride { anns_ride("tern", 4, at(10), at(14)) }
 
 // The van could only have it back in time in place of the trip out at 09:45.
 fn stranded_ride() -> Ride {
-  Ride { ..anns_ride(), progress: :ashore, missed_pickup_at: at(9, 40), back_by: at(10, 20) }
+  Ride { ..four_to_the_mall(), progress: :ashore, missed_pickup_at: at(9, 40), back_by: at(10, 20) }
 }
 
 fn move_departure(edit state: State, departs_at: Moment) {
@@ -68,7 +49,7 @@ test "a ride is asked for and canceled by its own party" {
   rule = "a ride is asked for and canceled by its own party"
   expect broken_by(each("ann", "cora"), state => state.end_ride("b", :canceled, at(8))) is none
   expect broken_by("bo", state => state.end_ride("b", :canceled, at(8))) == rule
-  expect broken_by("bo", state => state.rides.put("c", anns_ride())) == rule
+  expect broken_by("bo", state => state.rides.put("c", four_to_the_mall())) == rule
 }
 
 test "a ride stays as it was asked for" {
@@ -89,7 +70,7 @@ test "a party's size only changes as it leaves its ship, and the number booked i
   expect broken_by("dan", state => count_heads(edit state, :on_ship)) == rule
   expect broken_by("ann", state => count_heads(edit state, :riding_out)) == rule
   expect broken_by("cora", state => count_heads(edit state, :ashore), :ashore) == rule
-  expect broken_by("ann", state => state.rides.put("c", anns_ride().counted_as(3))) == rule
+  expect broken_by("ann", state => state.rides.put("c", four_to_the_mall().counted_as(3))) == rule
 
   expect broken_by(each("dan", "cora"), state => {
     state.edit_ride("b", ride => (ride.people, ride.progress) = (3, :riding_out))

@@ -3,7 +3,8 @@
 import ./harbor { PlaceId, center }
 import ./planner
 import ./sample {
-  at, is_sound, mall, north_quay, party, port, running, south_quay, times_of, trip_with, van,
+  ashore, at, is_sound, mall, north_quay, party, port, running, south_quay, times_of, trip_with,
+  van,
 }
 import ./schedule { Schedule }
 import ./trip { StopKind }
@@ -199,12 +200,12 @@ test "a party whose ship has sailed stays in the van while another is let out in
 test "a trip that's about to leave for a party whose ship has sailed first fetches one in time" {
   var world = port()
   world.parties["a"] = sailed(8, :ashore)
-  world.parties["b"] = Party { ..party(8, at(8), at(16)), progress: :ashore }
+  world.parties["b"] = ashore(8, at(16))
   var schedule = planner.replanned(world, Schedule {})
   schedule.trips[0] = schedule.trips[0].claimed_by("dan")
 
   world.now = at(8, 8)
-  world.parties["b"] = Party { ..party(8, at(8), at(8, 45)), progress: :ashore }
+  world.parties["b"] = ashore(8, at(8, 45))
   schedule = planner.replanned(world, schedule)
   expect times_of(schedule, "b") == [at(8, 20), at(8, 40)]
   expect times_of(schedule, "a") == [at(9), at(9, 20)]

@@ -4,7 +4,8 @@ import ./fleet { Driver, Shift }
 import ./reports
 import ./requests
 import ./ride { Ride }
-import ./sample { at, driver, is_sound, mall, north_quay, port, south_quay, van }
+import ./sample { at, driver, is_sound, north_quay, south_quay, van }
+import ./sample_state { anns_ride, ship_at, stored_port }
 import ./ship { Ship }
 import ./starting
 import ./state { State }
@@ -12,30 +13,10 @@ import ./state { State }
 // A party of two from each of these ships is picked up at the north quay at 10:00. A ride's id is
 // its position. If they go on to the mall, they can all be back at 10:41.
 fn riding_out(ships: [Str]) -> State {
-  var state = State {}
-  for id, place in port().harbor.places { state.places.put(id, place) }
-  state.vans.put("blue", van(8))
-  state.drivers.put("dan", driver(["north", "south"]))
+  var state = stored_port(["north", "south"])
   for i, ship in ships {
-    state.ships.put(ship, Ship {
-      name: ship,
-      berth: north_quay,
-      departs_at: at(20),
-      boarding_minutes: 60,
-    })
-
-    ride = Ride {
-      requester: "ann",
-      ship,
-      contact: "Ann",
-      people: 2,
-      destination: mall,
-      leave_at: at(10),
-      back_by: at(16),
-      min_stay_minutes: 30,
-    }
-
-    requests.request(edit state, "{i}", ride, at(9))
+    state.ships.put(ship, ship_at(north_quay))
+    requests.request(edit state, "{i}", anns_ride(ship, 2, at(10), at(16)), at(9))
   }
 
   claiming.claim_trip(edit state, 1, "dan", at(9))
@@ -150,8 +131,7 @@ test "a party isn't turned back to a gate that its driver can't pass" {
   var state = riding_out(["tern"])
   state.drivers.put("dan", driver(["north"]))
   state.drivers.put("eve", driver(["south"]))
-  moved = Ship { name: "Tern", berth: south_quay, departs_at: at(11, 30), boarding_minutes: 60 }
-  state.change_ship("tern", moved, at(10, 5))
+  state.change_ship("tern", ship_at(south_quay, at(11, 30)), at(10, 5))
   expect not is_turned(state, "0")
 }
 
@@ -160,13 +140,7 @@ test "a party isn't turned back to a gate that its driver can't pass" {
 test "a party isn't turned back if another would then miss its ship" {
   var state = riding_out(["tern"])
   sails_at = each(at(10, 50), at(10, 51))
-  state.ships.put("gull", Ship {
-    name: "Gull",
-    berth: south_quay,
-    departs_at: sails_at,
-    boarding_minutes: 60,
-  })
-
+  state.ships.put("gull", ship_at(south_quay, sails_at))
   ride = state.rides.get("0") else panic("it was booked")
   state.rides.put("1", Ride { ..ride, ship: "gull", progress: :ashore })
   set_times(edit state, "tern", at(10, 30), 60, at(10, 5))
@@ -177,13 +151,7 @@ test "a party isn't turned back if another would then miss its ship" {
 // If the van went on, it would be fetching the first party when the second's trip is to leave.
 test "a party on its ship keeps its trip and its driver if only going on would need them" {
   var state = riding_out(["tern"])
-  state.ships.put("gull", Ship {
-    name: "Gull",
-    berth: south_quay,
-    departs_at: at(20),
-    boarding_minutes: 60,
-  })
-
+  state.ships.put("gull", ship_at(south_quay))
   first = state.rides.get("0") else panic("it was booked")
   ride = Ride { ..first, ship: "gull", people: 8, leave_at: at(11, 5), progress: :on_ship }
   requests.request(edit state, "1", ride, at(10))
@@ -202,13 +170,7 @@ test "a party isn't turned back if another would then have nobody to fetch it" {
   var state = riding_out(["tern"])
   until = each(at(11, 23), at(11, 24))
   state.vans.put("red", van(12))
-  state.ships.put("gull", Ship {
-    name: "Gull",
-    berth: south_quay,
-    departs_at: at(20),
-    boarding_minutes: 60,
-  })
-
+  state.ships.put("gull", ship_at(south_quay))
   ride = state.rides.get("0") else panic("it was booked")
   state.rides.put("1", Ride { ..ride, ship: "gull", people: 12, progress: :ashore })
   state.drivers.put("eve", Driver {

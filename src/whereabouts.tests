@@ -3,34 +3,18 @@
 import ./claiming
 import ./reports
 import ./requests
-import ./ride { Ride }
 import ./risk_routes
-import ./sample { at, driver, is_sound, mall, north_quay, port, van }
-import ./ship { Ship }
+import ./sample { at, is_sound, north_quay }
+import ./sample_state { anns_ride, put_places, ship_at, stored_port }
 import ./starting
 import ./state { State }
 import ./trip { StopKind }
 
 // Dan takes a party out on trip 1 and back on trip 2, and has made this many of its stops.
 fn after_stops(count: Int) -> State {
-  var state = State {}
-  for id, place in port().harbor.places { state.places.put(id, place) }
-  state.vans.put("blue", van(8))
-  state.drivers.put("dan", driver(["north"]))
-  ship = Ship { name: "Tern", berth: north_quay, departs_at: at(20), boarding_minutes: 60 }
-  state.ships.put("tern", ship)
-  ride = Ride {
-    requester: "ann",
-    ship: "tern",
-    contact: "Ann",
-    people: 4,
-    destination: mall,
-    leave_at: at(10),
-    back_by: at(16),
-    min_stay_minutes: 30,
-  }
-
-  requests.request(edit state, "a", ride, at(9))
+  var state = stored_port(["north"])
+  state.ships.put("tern", ship_at(north_quay))
+  requests.request(edit state, "a", anns_ride("tern", 4, at(10), at(16)), at(9))
   for number in [1, 2] { claiming.claim_trip(edit state, number, "dan", at(9)) }
   starting.start(edit state, 1, at(9, 45))
   for i, time in [at(10), at(10, 20), at(15, 25), at(15, 45)][..count] {
@@ -56,7 +40,7 @@ fn Change.make(self, edit state: State, edit now: Moment) {
 
   var harbor = state.harbor()
   sample.set_north_quay_times(edit harbor, @minutes)
-  for id, place in harbor.places { state.places.put(id, place) }
+  put_places(edit state, harbor)
   state.replan(now)
   expect is_sound(state.world(now), state.schedule().trips)
 }
