@@ -1,6 +1,7 @@
 import server/scenarios { kill, start }
 import ./scenes {
-  add_driver, log_in, periods, try_hours, set_hours, set_passes, sign_up, with_mission, with_server,
+  add_driver, add_pier, all_stops, ask, log_in, periods, set_hours, set_passes, sign_up, skip_to,
+  try_hours, van, with_mission, with_server,
 }
 
 with scenarios
@@ -18,6 +19,19 @@ test "a coordinator lists up to 20 vans, whose shifts end after they begin" {
     for i in 0..20 { expect cora.put("/vans/v{i}", van).status() == 204 }
     expect cora.put("/vans/blue", van).text_at("error") == "too_many_vans"
     expect cora.get("/vans").int_at("vans.size") == 20
+  })
+}
+
+test "a smaller van that still fits costs nobody their ride" {
+  with_mission(mission => {
+    gull = add_pier(mission)
+    skip_to("10:00")
+    _ = ask(sign_up("ann"), mission.ship, 4, "10:00", "16:00")
+    _ = ask(sign_up("bo"), mission.ship, 3, "15:45", "19:00")
+    _ = ask(sign_up("cy"), gull, 1, "14:30", "16:10")
+    before = all_stops(mission)
+    expect mission.cora.put("/vans/blue", van(5)).status() == 204
+    expect all_stops(mission) == before
   })
 }
 

@@ -1,12 +1,12 @@
-import json
 import tasks
 import server/scenarios { Reply, TestClient, kill, start }
 import ./harbor { center }
 import ./sample { ashore, at, is_sound, north_quay, party, port, running, times_of, trip_with }
 import ./world { Party }
 import ./scenes {
-  Mission, add_driver, add_pier, ask, drive_until, report_count, report_stop, set_departure,
-  set_hours, set_off, sign_up, skip_to, take_ashore_at_once, time, trip_for, van, with_mission,
+  Mission, add_driver, add_pier, all_stops, ask, drive_until, report_count, report_stop,
+  set_departure, set_hours, set_off, sign_up, skip_to, take_ashore_at_once, time, trip_for, van,
+  with_mission,
 }
 
 // It's 10:25, and Dan is at the quay on trip 1 for Ann's party, whose return is trip 2.
@@ -257,19 +257,6 @@ test "a count fits if its party gets out where another gets in" with scenarios {
   })
 }
 
-// Each stop's ride, kind and time, with its trip's number and driver.
-fn all_stops(mission: Mission) -> Set<List<Text>> {
-  var stops = Set<List<Text>>()
-  for trip in json.parse(mission.cora.get("/trips").body).at("trips").items() {
-    for stop in trip.at("stops").items() {
-      own: List<Text> = ["ride", "kind", "at"].map(field => stop.at(field).text())
-      stops.add(own + ["{trip.at("number").int()} {trip.at("driver").opt_text() else ""}"])
-    }
-  }
-
-  stops
-}
-
 test "a count that only meets another party at the gangway costs a third nothing" with scenarios {
   with_mission(mission => {
     (dan, gull) = (mission.dan, add_pier(mission))
@@ -286,19 +273,6 @@ test "a count that only meets another party at the gangway costs a third nothing
     after = all_stops(mission)
     expect before.has_all(after) and after.size == before.size - 1
     expect mission.cora.get("/at-risk").int_at("at_risk.size") == 0
-  })
-}
-
-test "nor does a smaller van that still fits cost anyone their ride" with scenarios {
-  with_mission(mission => {
-    gull = add_pier(mission)
-    skip_to("10:00")
-    _ = ask(sign_up("ann"), mission.ship, 4, "10:00", "16:00")
-    _ = ask(sign_up("bo"), mission.ship, 3, "15:45", "19:00")
-    _ = ask(sign_up("cy"), gull, 1, "14:30", "16:10")
-    before = all_stops(mission)
-    expect mission.cora.put("/vans/blue", van(5)).status() == 204
-    expect all_stops(mission) == before
   })
 }
 

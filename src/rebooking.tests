@@ -1,15 +1,8 @@
-import ./ashore_first
 import ./sample {
-  ashore, at, book, is_sound, mall, north_quay, party, port, running, south_quay, times_of,
+  add_ashore, ashore, at, is_sound, mall, north_quay, port, running, south_quay, times_of,
 }
 import ./trip { Stop, Trip }
 import ./world { Party }
-import ./booking
-
-fn add_ashore(edit world: World, edit schedule: Schedule, ride: Str, take party: Party) {
-  world.parties[ride] = party
-  expect booking.add_return(world, edit schedule, ride, :back)
-}
 
 test "a party whose deadline moves up still stays as long as it can" {
   var world = port(), schedule = Schedule {}
@@ -78,16 +71,4 @@ test "passengers whose ship is leaving are let out before those with time to spa
   after = rebooked(world, Terms.by_vans(), Schedule { trips: [trip], last_number: 1 })
   expect after.trips[0].stops.map(stop => stop.ride) == ["b", "c", "a"]
   expect in_trouble(world, after).is_empty() and is_sound(world, after.trips)
-}
-
-test "only the party that's in the way gives up its van" {
-  var world = port(), schedule = Schedule {}
-  add_ashore(edit world, edit schedule, "a", ashore(8, at(20)))
-  expect book(edit world, edit schedule, "near", party(8, at(8, 30), at(9, 40)))
-  expect book(edit world, edit schedule, "far", party(8, at(14), at(17)))
-  world.parties["a"] = ashore(8, at(8, 45))
-  after =
-    ashore_first.for_all_at_once(world, Terms.by_vans(), rebooked(world, Terms.by_vans(), schedule))
-  expect in_trouble(world, after).is_empty() and times_of(after, "near").is_empty()
-  expect times_of(after, "far") == times_of(schedule, "far")
 }

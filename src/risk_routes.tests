@@ -1,9 +1,9 @@
 import json
-import server/scenarios { Reply, TestClient, kill, start, wait }
+import server/scenarios { Reply, kill, start, wait }
 import ./scenes {
-  Mission, add_driver, add_pier, add_ship, ask, book, confirm, drive_until, expect_return, reasons,
-  report_stop, set_hours, set_off, sign_up, skip_to, take_ashore, take_ashore_at_once, time,
-  trip_for, with_mission, with_two_vans,
+  Mission, add_driver, add_ship, ask, book, confirm, drive_until, expect_return, late_rides,
+  reasons, report_stop, set_hours, set_off, sign_up, skip_to, take_ashore, time, trip_for,
+  with_mission, with_two_vans,
 }
 
 with scenarios
@@ -180,102 +180,6 @@ test "a return that was put back before its party left is listed if it moves up 
     set_off(mission.dan, ride.int_at("outward.trip"))
     _ = report_stop(mission.dan, ride.int_at("outward.trip"), id, "leave_ship")
     expect move_departure(mission, "14:00").text_at("at_risk.0.reasons.0") == "pickup_moved_up"
-  })
-}
-
-// Six from the Tern, at the quay, and six from the Gull, at the pier, are at the mall at 10:00. The
-// van is at the center.
-data TwoCrews { gull: Text, of_tern: Text, of_gull: Text }
-
-fn two_crews_ashore(mission: Mission) -> TwoCrews {
-  (ann, gull) = (sign_up("ann"), add_pier(mission))
-  ids = [mission.ship, gull].map(ship => {
-    take_ashore_at_once(mission.dan, ask(ann, ship, 6, "09:00", "16:00"))
-  })
-
-  skip_to("10:00")
-  wait(1s)
-  TwoCrews { gull, of_tern: ids[0], of_gull: ids[1] }
-}
-
-fn late_rides(listing: Reply) -> List<Text> {
-  List
-    .filled_by(listing.int_at("at_risk.size"), i => i)
-    .filter(i => listing.text_at("at_risk.{i}.reasons.0") == "late_return")
-    .map(i => listing.text_at("at_risk.{i}.ride.id"))
-}
-
-test "a party that will be late anyway waits for one that can be in time" {
-  with_mission(mission => {
-    crews = two_crews_ashore(mission)
-    (departs_at, boarding) = each(("09:55", 60), ("13:20", 180))
-    change = json.object().put("departs_at", time(departs_at)).put("boarding_minutes", boarding)
-    _ = mission.cora.patch("/ships/{mission.ship}", change.finish())
-    moved = scenes.set_departure(mission.cora, crews.gull, "11:50")
-    expect_return(mission, crews.of_gull, "10:20", "10:45")
-    expect_return(mission, crews.of_tern, "11:10", "11:30")
-    expect late_rides(moved) == [crews.of_tern]
-  })
-}
-
-test "a party that will be late anyway doesn't wait if it would then miss its ship" {
-  with_mission(mission => {
-    crews = two_crews_ashore(mission)
-    _ = move_departure(mission, "11:20")
-    moved = scenes.set_departure(mission.cora, crews.gull, "11:50")
-    expect_return(mission, crews.of_tern, "10:20", "10:40")
-    expect_return(mission, crews.of_gull, "11:00", "11:25")
-    expect late_rides(moved) == [crews.of_tern, crews.of_gull]
-  })
-}
-
-// Four are picked up at the quay at 10:00, and at 10:05 their ship is given this departure.
-fn change_as_they_ride_out(mission: Mission, departure: Str) -> (Text, Reply) {
-  id = ask(sign_up("ann"), mission.ship, 4, "10:00", "16:00").text_at("id")
-  skip_to("09:45")
-  set_off(mission.dan, 1)
-  skip_to("10:00")
-  expect report_stop(mission.dan, 1, id, "leave_ship").status() == 200
-  skip_to("10:05")
-  (id, move_departure(mission, departure))
-}
-
-fn expect_only_stop(trip: Reply, kind: Str, clock: Str) {
-  expect trip.int_at("stops.size") == 1
-  expect trip.text_at("stops.0.kind") == kind and trip.text_at("stops.0.at") == time(clock)
-}
-
-test "a party that's riding out is turned back if it would be late, and is listed until it's aboard" {
-  with_mission(mission => {
-    (id, moved) = change_as_they_ride_out(mission, "11:30")
-    expect moved.text_at("at_risk.0.ride.return.arrives_at") == time("10:10")
-    expect moved.json_at("at_risk.0.reasons") == `["turned_back"]`
-    expect moved.text_at("at_risk.0.ride.status") == "riding_back"
-    expect mission.cora.get("/trips").int_at("trips.size") == 1
-    expect_only_stop(mission.dan.get("/trips/1"), "reach_ship", "10:10")
-
-    skip_to("10:07")
-    kill()
-    start([])
-    expect move_departure(mission, "20:00").json_at("at_risk.0.reasons") == `["turned_back"]`
-    expect_only_stop(mission.dan.get("/trips/1"), "reach_ship", "10:10")
-
-    uncalled = report_stop(mission.dan, 1, id, "reach_shore")
-    expect uncalled.text_at("error") == "not_on_trip" and uncalled.contains("Look at the trip")
-    expect report_stop(mission.dan, 1, id, "reach_ship").status() == 200
-    expect mission.cora.get("/rides/{id}").text_at("status") == "back_aboard"
-    expect mission.cora.get("/at-risk").int_at("at_risk.size") == 0
-  })
-}
-
-test "a party that's riding out goes on if it will be in time, or if its ship has sailed" {
-  with_mission(mission => {
-    departure = each("11:45", "09:55")
-    (id, moved) = change_as_they_ride_out(mission, departure)
-    expect moved.text_at("at_risk.0.ride.outward.arrives_at") == time("10:20")
-    expect_return(mission, id, "10:21", "10:41")
-    expect late_rides(moved).has(id) == (departure == "09:55")
-    expect not moved.contains("turned_back")
   })
 }
 

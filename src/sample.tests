@@ -151,3 +151,9 @@ pub fn replan(world: World, edit schedule: Schedule) {
 pub fn times_of(schedule: Schedule, ride: Str) -> List<Moment> {
   StopKind.all.filter_map(kind => schedule.time_of(ride, kind))
 }
+
+// Adds a party that has left its ship, with a return in time.
+pub fn add_ashore(edit world: World, edit schedule: Schedule, ride: Str, take party: Party) {
+  world.parties[ride] = party
+  expect booking.add_return(world, edit schedule, ride, :back)
+}

@@ -275,3 +275,32 @@ pub fn expect_pages_of_two(cora: TestClient, list: Str, ids: [Text]) {
   expect not last.contains(`"next"`)
   for limit in [0, 201] { expect cora.get("/{list}?limit={limit}").status() == 400 }
 }
+
+// The rides that an at-risk list has as late, in its order.
+pub fn late_rides(listing: Reply) -> List<Text> {
+  List
+    .filled_by(listing.int_at("at_risk.size"), i => i)
+    .filter(i => listing.text_at("at_risk.{i}.reasons.0") == "late_return")
+    .map(i => listing.text_at("at_risk.{i}.ride.id"))
+}
+
+// Has Dan drive as planned until `clock`, which is just when the party gets back aboard.
+pub fn expect_aboard_at(mission: Mission, id: Str, clock: Str) {
+  drive_until(mission.dan, clock)
+  expect mission.cora.get("/rides/{id}").text_at("status") == "riding_back"
+  drive_through(mission.dan, clock)
+  expect mission.cora.get("/rides/{id}").text_at("status") == "back_aboard"
+}
+
+// Each stop's ride, kind and time, with its trip's number and driver.
+pub fn all_stops(mission: Mission) -> Set<List<Text>> {
+  var stops = Set<List<Text>>()
+  for trip in json.parse(mission.cora.get("/trips").body).at("trips").items() {
+    for stop in trip.at("stops").items() {
+      own: List<Text> = ["ride", "kind", "at"].map(field => stop.at(field).text())
+      stops.add(own + ["{trip.at("number").int()} {trip.at("driver").opt_text() else ""}"])
+    }
+  }
+
+  stops
+}

@@ -1,10 +1,16 @@
 // Compares the planner with a plain model of one van, which tries the parties in every order.
 // There's only one driver, so a spare van changes nothing.
+import json
+import server/scenarios { wait }
 import ./harbor { PlaceId, center }
 import ./planner
 import ./sample {
   ashore, at, is_sound, mall, north_quay, party, port, running, south_quay, times_of, trip_with,
   van,
+}
+import ./scenes {
+  Mission, add_pier, ask, expect_return, late_rides, set_departure, sign_up, skip_to,
+  take_ashore_at_once, time, with_mission,
 }
 import ./schedule { Schedule }
 import ./trip { StopKind }
@@ -222,4 +228,43 @@ test "a party that's in time isn't made late, even so that another can catch its
   )
 
   expect fates(world, arrivals_in(world, schedule)) == [:in_time, :misses_ship]
+}
+
+// Six from the Tern, at the quay, and six from the Gull, at the pier, are at the mall at 10:00. The
+// van is at the center.
+data TwoCrews { gull: Text, of_tern: Text, of_gull: Text }
+
+fn two_crews_ashore(mission: Mission) -> TwoCrews {
+  (ann, gull) = (sign_up("ann"), add_pier(mission))
+  ids = [mission.ship, gull].map(ship => {
+    take_ashore_at_once(mission.dan, ask(ann, ship, 6, "09:00", "16:00"))
+  })
+
+  skip_to("10:00")
+  wait(1s)
+  TwoCrews { gull, of_tern: ids[0], of_gull: ids[1] }
+}
+
+test "a party that will be late anyway waits for one that can be in time" with scenarios {
+  with_mission(mission => {
+    crews = two_crews_ashore(mission)
+    (departs_at, boarding) = each(("09:55", 60), ("13:20", 180))
+    change = json.object().put("departs_at", time(departs_at)).put("boarding_minutes", boarding)
+    _ = mission.cora.patch("/ships/{mission.ship}", change.finish())
+    moved = set_departure(mission.cora, crews.gull, "11:50")
+    expect_return(mission, crews.of_gull, "10:20", "10:45")
+    expect_return(mission, crews.of_tern, "11:10", "11:30")
+    expect late_rides(moved) == [crews.of_tern]
+  })
+}
+
+test "a party that will be late anyway doesn't wait if it would then miss its ship" with scenarios {
+  with_mission(mission => {
+    crews = two_crews_ashore(mission)
+    _ = set_departure(mission.cora, mission.ship, "11:20")
+    moved = set_departure(mission.cora, crews.gull, "11:50")
+    expect_return(mission, crews.of_tern, "10:20", "10:40")
+    expect_return(mission, crews.of_gull, "11:00", "11:25")
+    expect late_rides(moved) == [crews.of_tern, crews.of_gull]
+  })
 }

@@ -1,4 +1,7 @@
-// Compares whether a party is turned back with the rule, worked out by hand for one van.
+// When a party is turned back. The first tests compare that with the rule, worked out by hand for
+// one van, and the last go through the routes.
+import json
+import server/scenarios { Reply, kill, start }
 import ./claiming
 import ./fleet { Driver, Shift }
 import ./reports
@@ -6,6 +9,11 @@ import ./requests
 import ./ride { Ride }
 import ./sample { at, driver, is_sound, north_quay, south_quay, van }
 import ./sample_state { anns_ride, ship_at, stored_port }
+import ./scenes {
+  Mission, add_driver, ask, book, drive_until, expect_aboard_at, expect_return, late_rides, reasons,
+  report_stop, set_departure, set_hours, set_off, sign_up, skip_to, time, with_mission,
+  with_two_vans,
+}
 import ./ship { Ship }
 import ./starting
 import ./state { State }
@@ -182,4 +190,99 @@ test "a party isn't turned back if another would then have nobody to fetch it" {
   set_times(edit state, "tern", at(10, 30), 60, at(10, 12))
   expect is_turned(state, "0") == (until == at(11, 24))
   expect state.schedule().return_trip("1")?.name() is not none
+}
+
+// Four are picked up at the quay at 10:00, and at 10:05 their ship is given this departure.
+fn change_as_they_ride_out(mission: Mission, departure: Str) -> (Text, Reply) {
+  id = ask(sign_up("ann"), mission.ship, 4, "10:00", "16:00").text_at("id")
+  skip_to("09:45")
+  set_off(mission.dan, 1)
+  skip_to("10:00")
+  expect report_stop(mission.dan, 1, id, "leave_ship").status() == 200
+  skip_to("10:05")
+  (id, set_departure(mission.cora, mission.ship, departure))
+}
+
+fn expect_only_stop(trip: Reply, kind: Str, clock: Str) {
+  expect trip.int_at("stops.size") == 1
+  expect trip.text_at("stops.0.kind") == kind and trip.text_at("stops.0.at") == time(clock)
+}
+
+test "a party that's riding out is turned back if it would be late, and is listed until it's aboard"
+    with scenarios {
+  with_mission(mission => {
+    (id, moved) = change_as_they_ride_out(mission, "11:30")
+    expect moved.text_at("at_risk.0.ride.return.arrives_at") == time("10:10")
+    expect moved.json_at("at_risk.0.reasons") == `["turned_back"]`
+    expect moved.text_at("at_risk.0.ride.status") == "riding_back"
+    expect mission.cora.get("/trips").int_at("trips.size") == 1
+    expect_only_stop(mission.dan.get("/trips/1"), "reach_ship", "10:10")
+
+    skip_to("10:07")
+    kill()
+    start([])
+    expect set_departure(mission.cora, mission.ship, "20:00").json_at("at_risk.0.reasons")
+      == `["turned_back"]`
+    expect_only_stop(mission.dan.get("/trips/1"), "reach_ship", "10:10")
+
+    uncalled = report_stop(mission.dan, 1, id, "reach_shore")
+    expect uncalled.text_at("error") == "not_on_trip" and uncalled.contains("Look at the trip")
+    expect report_stop(mission.dan, 1, id, "reach_ship").status() == 200
+    expect mission.cora.get("/rides/{id}").text_at("status") == "back_aboard"
+    expect mission.cora.get("/at-risk").int_at("at_risk.size") == 0
+  })
+}
+
+test "a party that's riding out goes on if it will be in time, or if its ship has sailed"
+    with scenarios {
+  with_mission(mission => {
+    departure = each("11:45", "09:55")
+    (id, moved) = change_as_they_ride_out(mission, departure)
+    expect moved.text_at("at_risk.0.ride.outward.arrives_at") == time("10:20")
+    expect_return(mission, id, "10:21", "10:41")
+    expect late_rides(moved).has(id) == (departure == "09:55")
+    expect not moved.contains("turned_back")
+  })
+}
+
+// Ann's party is at the mall, and Bo's has been in the van for a minute. The scene gets their ids.
+fn with_party_just_picked_up(scene: fn(Mission, Text, Text)) {
+  with_two_vans((mission, _) => {
+    (ann, bo) = (book("ann", mission.ship, 6), book("bo", mission.ship, 4))
+    drive_until(mission.dan, "11:06")
+    scene(mission, ann, bo)
+  })
+}
+
+// Dan could only have it aboard at 12:30. That's late, or else after the ship has sailed.
+test "a party is turned back if only a van with no driver could have it back in time"
+    with scenarios {
+  with_party_just_picked_up((mission, ann, bo) => {
+    (departs_at, boarding) = each(("13:00", 60), ("12:10", 10))
+    change = json.object().put("departs_at", time(departs_at)).put("boarding_minutes", boarding)
+    _ = mission.cora.patch("/ships/{mission.ship}", change.finish())
+    expect reasons(mission, bo).has("turned_back")
+    expect_aboard_at(mission, bo, "11:07")
+    expect_aboard_at(mission, ann, "11:47")
+  })
+}
+
+test "a party goes on if there's a second driver for the van that would have it back in time"
+    with scenarios {
+  with_party_just_picked_up((mission, _, bo) => {
+    _ = add_driver(mission.cora, "eve", "north")
+    _ = set_departure(mission.cora, mission.ship, "13:00")
+    expect not reasons(mission, bo).has("turned_back")
+    expect_return(mission, bo, "11:26", "11:46", "eve")
+  })
+}
+
+test "a party isn't turned back just because its driver can't come for it later" with scenarios {
+  with_two_vans((mission, _) => {
+    ann = book("ann", mission.ship, 4)
+    drive_until(mission.dan, "10:27")
+    set_hours(mission.dan, [("10:00", "10:55")])
+    expect mission.cora.get("/rides/{ann}").text_at("status") == "riding_out"
+    expect reasons(mission, ann).has("nobody_free")
+  })
 }

@@ -1,19 +1,11 @@
 // Whole days through the routes, with two vans and only Dan to drive them.
-import json
 import server/scenarios
 import ./scenes {
-  Mission, add_driver, add_ship, book, drive_through, drive_until, expect_return, reasons,
+  Mission, add_driver, add_ship, book, drive_until, expect_aboard_at, expect_return, reasons,
   set_departure, set_hours, time, trip_for, with_two_vans,
 }
 
 with scenarios
-
-fn expect_aboard_at(mission: Mission, id: Str, clock: Str) {
-  drive_until(mission.dan, clock)
-  expect mission.cora.get("/rides/{id}").text_at("status") == "riding_back"
-  drive_through(mission.dan, clock)
-  expect mission.cora.get("/rides/{id}").text_at("status") == "back_aboard"
-}
 
 test "a late party ashore is fetched before a new one is taken off its ship" {
   with_two_vans(starts_at: "09:00", (mission, gull) => {
@@ -60,46 +52,6 @@ test "a party that only a second driver could get to its ship is listed as havin
 
     _ = add_driver(mission.cora, "eve", "south")
     expect_return(mission, bo, "11:20", "11:45", "eve")
-  })
-}
-
-// Ann's party is at the mall, and Bo's has been in the van for a minute. The scene gets their ids.
-fn with_party_just_picked_up(scene: fn(Mission, Text, Text)) {
-  with_two_vans((mission, _) => {
-    (ann, bo) = (book("ann", mission.ship, 6), book("bo", mission.ship, 4))
-    drive_until(mission.dan, "11:06")
-    scene(mission, ann, bo)
-  })
-}
-
-// Dan could only have it aboard at 12:30. That's late, or else after the ship has sailed.
-test "a party is turned back if only a van with no driver could have it back in time" {
-  with_party_just_picked_up((mission, ann, bo) => {
-    (departs_at, boarding) = each(("13:00", 60), ("12:10", 10))
-    change = json.object().put("departs_at", time(departs_at)).put("boarding_minutes", boarding)
-    _ = mission.cora.patch("/ships/{mission.ship}", change.finish())
-    expect reasons(mission, bo).has("turned_back")
-    expect_aboard_at(mission, bo, "11:07")
-    expect_aboard_at(mission, ann, "11:47")
-  })
-}
-
-test "it goes on if there's a second driver for that van" {
-  with_party_just_picked_up((mission, _, bo) => {
-    _ = add_driver(mission.cora, "eve", "north")
-    _ = set_departure(mission.cora, mission.ship, "13:00")
-    expect not reasons(mission, bo).has("turned_back")
-    expect_return(mission, bo, "11:26", "11:46", "eve")
-  })
-}
-
-test "a party isn't turned back just because its driver can't come for it later" {
-  with_two_vans((mission, _) => {
-    ann = book("ann", mission.ship, 4)
-    drive_until(mission.dan, "10:27")
-    set_hours(mission.dan, [("10:00", "10:55")])
-    expect mission.cora.get("/rides/{ann}").text_at("status") == "riding_out"
-    expect reasons(mission, ann).has("nobody_free")
   })
 }
 
