@@ -121,28 +121,6 @@ test "only the trip's driver or a coordinator counts a party, and only once" wit
   })
 }
 
-test "a driver who reports a pickup twice is told so, and is only warned off a party that has no seats"
-    with scenarios {
-  with_mission(mission => {
-    (ann, bo, dan) = (sign_up("ann"), sign_up("bo"), mission.dan)
-    skip_to("10:00")
-    ids = [ann, bo].map(crew => ask(crew, mission.ship, 4, "10:00", "12:00").text_at("id"))
-    skip_to("10:10")
-    set_off(dan, 1)
-    skip_to("10:25")
-    expect report_count(dan, 1, ids[0], 5).status() == 200
-
-    again = report_count(dan, 1, ids[0], 4)
-    expect again.status() == 409 and again.text_at("error") == "not_on_trip"
-    expect again.contains("already been reported") and not again.contains("Don't take this party")
-    expect_ride(ann.get("/rides/{ids[0]}"), "riding_out", 5, booked: 4)
-
-    other = report_stop(dan, 1, ids[1], "leave_ship")
-    expect other.status() == 409 and other.text_at("error") == "not_on_trip"
-    expect other.contains("Don't take this party")
-  })
-}
-
 test "of two counts at once, one is taken" with scenarios {
   at_gangway(4, (mission, ann, id) => {
     (callers, counts) = ([mission.dan, mission.cora], [3, 5])

@@ -304,3 +304,7 @@ pub fn all_stops(mission: Mission) -> Set<List<Text>> {
 
   stops
 }
+
+pub fn expect_conflict(reply: Reply, code: Str) {
+  expect reply.status() == 409 and reply.text_at("error") == code
+}

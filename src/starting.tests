@@ -1,9 +1,13 @@
+import server/scenarios
 import ./claiming
 import ./fleet { Shift, Van }
 import ./harbor { Harbor, PlaceDetails }
 import ./ride { Ride }
 import ./sample { at, driver, van }
 import ./sample_state { anns_ride, put_places, ship_at }
+import ./scenes {
+  add_driver, add_ship, ask, report_stop, set_off, sign_up, skip_to, take_ashore, with_mission,
+}
 import ./trouble
 
 // Each quay has a gate, a ship and a driver of its own, so their parties can't share a trip.
@@ -120,4 +124,77 @@ test "a driver who sets off early for a party on its ship is still kept for one 
   start(edit state, out.number, at(8, 50))
   expect state.schedule().covers(state.world(at(8, 50)), "0")
   expect (state.trip(out.number) is not none) == has_spare_driver
+}
+
+test "a van can't set off again until it has let its passengers out" with scenarios {
+  with_mission(mission => {
+    (ann, eve) = (sign_up("ann"), add_driver(mission.cora, "eve", "north"))
+    id = ask(ann, mission.ship, 4, "10:00", "14:00").text_at("id")
+    skip_to("09:45")
+    set_off(mission.dan, 1)
+    _ = report_stop(mission.dan, 1, id, "leave_ship")
+    _ = eve.post("/trips/2/claim", "")
+    skip_to("13:15")
+    expect eve.post("/trips/2/start", "").text_at("error") == "still_out"
+  })
+}
+
+test "a van that's needed for a party ashore can't go for one that isn't" with scenarios {
+  with_mission(mission => {
+    (ann, eve) = (sign_up("ann"), add_driver(mission.cora, "eve", "north"))
+    _ = take_ashore(mission, ann, 8, "14:00")
+    _ = mission.dan.post("/trips/2/claim", "")
+    later = ask(ann, mission.ship, 8, "14:45", "18:00").int_at("outward.trip")
+    _ = eve.post("/trips/{later}/claim", "")
+    skip_to("14:30")
+    expect eve.post("/trips/{later}/start", "").text_at("error") == "ashore_first"
+  })
+}
+
+test "a driver who has claimed a party's return can't first take another van for one on its ship"
+    with scenarios {
+  with_mission(mission => {
+    (ann, dan) = (sign_up("ann"), mission.dan)
+    _ = mission.cora.put("/vans/red", scenes.van(12))
+    _ = take_ashore(mission, ann, 12, "14:00")
+    later = ask(ann, mission.ship, 8, "14:45", "18:00").int_at("outward.trip")
+    for trip in [2, later] { expect dan.post("/trips/{trip}/claim", "").status() == 200 }
+    skip_to("14:20")
+    expect dan.post("/trips/{later}/start", "").status() == 409
+    expect dan.post("/trips/2/start", "").status() == 200
+  })
+}
+
+// Each return takes 11 minutes, and they have different gates. Trip 2 is due at 13:39, and trip 4
+// at 13:50.
+test "one party's return only goes ahead of another's once both are due" with scenarios {
+  with_mission(mission => {
+    (ann, cora, dan) = (sign_up("ann"), mission.cora, mission.dan)
+    eve = add_driver(cora, "eve", "south")
+    _ = cora.put("/places/mall", `{"name":"Mall","minutes_to":{"center":1,"quay":5}}`)
+    _ = cora.put(
+      "/places/quay",
+      `{"name":"Quay","gate":"north","minutes_to":{"center":5,"mall":5}}`,
+    )
+    _ = cora.put(
+      "/places/dock",
+      `{"name":"Dock","gate":"south","minutes_to":{"center":5,"mall":5,"quay":5}}`,
+    )
+    _ = take_ashore(mission, ann, 8, "14:00")
+    second = ask(ann, add_ship(cora, "Gull", berth: "dock"), 8, "10:40", "14:11").text_at("id")
+    skip_to("10:35")
+    set_off(eve, 3)
+    for kind in ["leave_ship", "reach_shore"] { _ = report_stop(eve, 3, second, kind) }
+    for (driver, trip) in [(dan, 2), (eve, 4)] {
+      expect driver.post("/trips/{trip}/claim", "").status() == 200
+    }
+
+    skip_to("13:36")
+    expect eve.post("/trips/4/start", "").status() == 409
+    expect cora.get("/at-risk").int_at("at_risk.size") == 0
+
+    // Dan hasn't turned up, and that mustn't strand Eve's party too.
+    skip_to("13:50")
+    expect eve.post("/trips/4/start", "").status() == 200
+  })
 }
