@@ -171,7 +171,7 @@ test "a ride is accepted if handing over one driver's pencilled trips would do" 
   _ = play(seed)
 }
 
-test "those ports accept some rides, refuse others, and hand trips over" {
+test "the random ports accept some rides, refuse others, and hand trips over" {
   counts = List.filled_by(50, seed => play(u64(seed)))
   expect 60 <= counts.sum(count => count.0) <= 240 and counts.sum(count => count.1) >= 5
 }

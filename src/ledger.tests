@@ -298,7 +298,7 @@ test "what the routes show agrees with the ledger all day" (
   with_mission(mission => { _ = play(mission, seed, has_hours, counts_heads) })
 }
 
-test "those days bring parties back" with scenarios {
+test "the ledger's days bring parties back" with scenarios {
   seed = each(1, 2, 3)
   with_mission(mission => { expect play(mission, u64(seed)) >= 3 })
 }

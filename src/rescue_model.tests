@@ -184,9 +184,58 @@ pub fn has_driver(world: World, trip: Trip) -> Bool {
   })
 }
 
+// Whether this driver has the passes and the hours for the trip, and is down for none of `trips`
+// then.
+pub fn could_take(world: World, trips: [Trip], id: Str, trip: Trip) -> Bool {
+  world.drivers.get(id) is some(driver)
+    and has_driver(world, trip.claimed_by(id))
+    and driver.can_come(trip.departs_at, trip.ends_at)
+    and not trips.any(other => other.name() == id and other.overlaps(trip))
+}
+
 pub fn is_let_in(world: World, driver: Driver, place: PlaceId, time: Moment) -> Bool {
   world.harbor.places[place].gate is not some(gate)
     or driver.passes.any(pass => pass.gate == gate and time <= pass.valid_until)
+}
+
+// Whether a van could fetch this party in time, on a trip of its own, if only the `fixed` trips
+// were kept. It tries every minute. Unless the trip `needs_name`, any driver with its passes will
+// do.
+pub fn could_be_fetched(
+  world: World,
+  fixed: [Trip],
+  party: Party,
+  needs_name: Bool = false,
+) -> Bool {
+  harbor = world.harbor
+  for minute in 10..(party.deadline - world.now) / 1m {
+    departs_at = world.now + 1m * minute
+    pickup_at = departs_at + harbor.travel(center, party.destination)
+    arrives_at = pickup_at + harbor.travel(party.destination, party.berth)
+    ends_at = arrives_at + harbor.travel(party.berth, center)
+    meanwhile = fixed.filter(trip => trip.departs_at < ends_at and departs_at < trip.ends_at)
+    has_driver = world.drivers.any((id, driver) => {
+      is_free =
+        driver.can_come(departs_at, ends_at) and not meanwhile.any(trip => trip.name() == id)
+      (is_free or not needs_name)
+        and [party.destination, party.berth].all(
+          place => is_let_in(world, driver, place, arrives_at)
+        )
+        and is_let_in(world, driver, center, ends_at)
+    })
+
+    has_van = world.vans.any((code, van) => {
+      van.seats >= party.people
+        and van.shifts.any(shift => shift.from <= departs_at and ends_at <= shift.until)
+        and not meanwhile.any(trip => trip.van == code)
+    })
+
+    if has_driver and has_van and party.ready_at <= pickup_at and arrives_at <= party.deadline {
+      return true
+    }
+  }
+
+  false
 }
 
 test "the model takes a van from a party on its ship, and only spare seats from one ashore" {

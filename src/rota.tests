@@ -1,5 +1,6 @@
 import ./audit
 import ./fleet { Driver, Shift }
+import ./rescue_model { could_take }
 import ./sample { at, driver, party, port, set_driver }
 import ./trip { Stop }
 
@@ -32,13 +33,6 @@ fn Job.trip(self, number: Int) -> Trip {
   place = if @quay is :north { sample.north_quay } else { sample.south_quay }
   stop = Stop { ride: "a", kind: :leave_ship, place, people: 1, at: ends_at, promised: ends_at }
   Trip { number, van: "{number}", departs_at, ends_at, stops: [stop] }
-}
-
-fn could_take(world: World, trips: [Trip], id: Str, trip: Trip) -> Bool {
-  world.drivers.get(id) is some(volunteer)
-    and trip.is_open_to(volunteer, world.harbor)
-    and volunteer.can_come(trip.departs_at, trip.ends_at)
-    and not trips.any(other => other.name() == id and other.overlaps(trip))
 }
 
 // Whether some driver could take the trip, once their pencilled trips have gone to others.

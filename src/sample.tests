@@ -5,7 +5,7 @@ import ./fleet { Driver, Pass, People, Shift, Van }
 import ./harbor { Harbor, PlaceDetails, PlaceId, TravelMinutes, center }
 import ./planner
 import ./roster { Roster }
-import ./schedule { Schedule }
+import ./schedule { Itineraries, Schedule }
 import ./trip { Phase, Stop, StopKind, Trip }
 import ./whereabouts { Position, Whereabouts }
 import ./world { Party, World }
@@ -156,4 +156,8 @@ pub fn times_of(schedule: Schedule, ride: Str) -> List<Moment> {
 pub fn add_ashore(edit world: World, edit schedule: Schedule, ride: Str, take party: Party) {
   world.parties[ride] = party
   expect booking.add_return(world, edit schedule, ride, :back)
+}
+
+pub fn stay_of(plans: Itineraries, ride: Str) -> Duration? {
+  (try plans.at(ride, :leave_shore)) - (try plans.at(ride, :reach_shore))
 }
