@@ -32,9 +32,9 @@ These are the rules that neither SPEC.md nor README.md gives.
 ### Planning
 - Plans go by the minute. A new trip departs at least 10 minutes from now, fits within one shift,
   and has at most 30 stops to make. A party is never split between vans.
-- A party leaves as soon after `leave_at` as a van and a driver allow, which may be much later. If
-  no driver's passes last until its deadline, its return aims to be 15 minutes before they end, but
-  a trip may end just as its driver's hours do.
+- A party leaves as soon after `leave_at` as a van and a driver allow, which may be much later. Its
+  return aims to arrive 15 minutes before its deadline, or before the drivers' passes end if none
+  last that long. But a trip may end just as its driver's hours do.
 - A party shares a van if that saves more of the van's time than it costs the parties, or if there's
   no other way.
 - A new request never ends a claim, takes away another party's ride or its minimum stay, or makes a
@@ -110,8 +110,8 @@ These are the rules that neither SPEC.md nor README.md gives.
   with a driver who can come. Parties on ships give way to it if they have to.
 - A party ashore that was to be fetched on the counted party's way out may be fetched later, or by
   another van, if it's still in time and has a driver. It isn't fetched earlier to make room.
-- If room can't be made in those ways, the count is refused. But where a detour beats the direct
-  road, one can be accepted though it has a party fetched earlier, runs past a shift or cuts a stay.
+- If room can't be made in those ways, the count is refused. That isn't always so where a detour
+  beats the direct road, as README.md's limits say.
 - A party that gets out at that gangway has its seats until its stop is reported, and a refusal for
   want of them says to report that first.
 
@@ -139,16 +139,3 @@ These are the rules that neither SPEC.md nor README.md gives.
 - A van that's out still fetches the parties ashore that it has, even if its driver's pass for the
   center will have ended when it gets back. They're listed with `no_gate_pass`.
 - A van's seats can't be set below the number who are in it.
-
-### Terms and limits
-- A party counts as ashore from when it's picked up at its ship until it's dropped there again.
-- Boarding closes an hour before a ship sails, unless the coordinator sets another time for it. A
-  return aims to arrive 15 minutes before its deadline.
-- A trip's name is its driver's if it's claimed, or else that of one who's pencilled in.
-- Travel times have to include the wait at a gate, and getting in and out.
-- Nobody is sent a message. Crews and drivers have to look, and the coordinator has each `contact`.
-- Only a trip's own driver and the coordinators see its parties' contacts.
-- There are at most 100 places, 20 vans with 60 seats and 100 shifts each, 500 drivers with 30
-  passes and 100 periods each, and 200 open rides. Places, vans and ships can't be removed.
-- A member other than a coordinator has at most 10 open rides, and 200 in all.
-- A ride is deleted 30 days after it ends, and a trip as soon as it ends.

@@ -1,5 +1,5 @@
 // Shore Leave Van Rides: pools seafarers' ride requests into trips for volunteer drivers.
-// NOTES.md lists the rules that must always hold, and README.md says what enforces each.
+// NOTES.md lists the rules that must always hold, and README.md says what's proved or tested.
 
 import cores
 import settings
