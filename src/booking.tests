@@ -1,7 +1,6 @@
 import ./fleet { Driver, Pass, Shift, Van }
 import ./sample {
-  ashore, at, book, driver, give_center_a_gate, is_sound, party, port, set_driver, south_quay,
-  times_of, van,
+  ashore, at, book, driver, give_center_a_gate, party, port, set_driver, south_quay, times_of, van,
 }
 import ./world { Party }
 

@@ -1,7 +1,7 @@
 import ./fleet { Driver, Pass, Shift, Van }
 import ./sample {
-  ashore, at, book, is_sound, mall, party, port, port_with_detour, replan, set_driver, south_quay,
-  times_of, trip_with,
+  ashore, at, book, mall, party, port, port_with_detour, replan, set_driver, south_quay, times_of,
+  trip_with,
 }
 import ./trip { Trip }
 import ./trouble

@@ -1,7 +1,7 @@
 import server/scenarios
 import ./fleet { Driver, Shift }
 import ./sample {
-  ashore, at, book, driver, is_sound, party, port, replan, set_driver, south_quay, times_of, van,
+  ashore, at, book, driver, party, port, replan, set_driver, south_quay, times_of, van,
 }
 import ./scenes {
   Mission, add_driver, ask, report_stop, set_departure, set_hours, set_off, sign_up, skip_to,
